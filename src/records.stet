@@ -1,7 +1,7 @@
 // What a village keeps on file. These types are the library's input, and their JSON is the
 // command's.
 import json { Json }
-import time { Date }
+import time { Date, YearMonth }
 
 pub type Money = Decimal(2)
 pub type Amount = Money where it >= 0
@@ -27,4 +27,22 @@ pub data Contract {
   exit_fee: ExitFee? = none,
 }
 
-pub Contract is Json
+pub data Departure { contract: Label, date: Date }
+
+// A charge that comes off a refund, such as repairs or unpaid service fees.
+pub data Fee { contract: Label, amount: Amount, description: Text = "" }
+
+// Money for refunds that doesn't come from a departed resident's home.
+pub data Cash { date: Date, amount: Amount }
+
+// A record that's dated in the future is a forecast, and the plan counts on it.
+pub data Village {
+  month: YearMonth,          // The first month to plan.
+  opening_cash: Amount = 0,  // In hand as that month begins, so it includes all earlier receipts.
+  contracts: List<Contract> = [],
+  departures: List<Departure> = [],
+  fees: List<Fee> = [],
+  cash: List<Cash> = [],
+}
+
+pub Village is Json

@@ -1,6 +1,6 @@
 // Short ways for tests to write records.
 import time { Date }
-import ./records { Amount, Contract, Funding }
+import ./records { Amount, Contract, Departure, Funding, Village }
 
 pub fn day(text: Str) -> Date { Date.parse(text) else panic("a test's date is valid") }
 
@@ -14,4 +14,14 @@ pub fn contract(id: Str, entry_payment: Amount, funding: Funding = :queue) -> Co
     entry_payment,
     funding,
   }
+}
+
+// A village whose plan begins in January 2027.
+pub fn village(opening_cash: Amount = 0) -> Village {
+  Village { month: day("2027-01-01").year_month(), opening_cash }
+}
+
+pub fn add_leaver(edit records: Village, take terms: Contract, left: Str) {
+  records.departures.push(Departure { contract: terms.id, date: day(left) })
+  records.contracts.push(terms)
 }

@@ -1,0 +1,60 @@
+import ./records { Cash, Departure, Fee }
+import ./samples { add_leaver, contract, day, village }
+
+fn with_one_leaver() -> Village {
+  var records = village()
+  add_leaver(edit records, contract("a", 100), "2026-06-01")
+  records
+}
+
+test "the queue is in order of leaving, then of moving in, then of id" {
+  var records = village()
+  add_leaver(edit records, contract("tied", 100, :own_home), "2025-01-01")
+  add_leaver(edit records, contract("b", 100), "2026-06-01")
+  add_leaver(edit records, contract("a", 100), "2026-06-01")
+  add_leaver(
+    edit records,
+    Contract { ..contract("c", 100), moved_in: day("2010-01-01") },
+    "2026-06-01",
+  )
+  add_leaver(edit records, contract("d", 100), "2026-05-31")
+  records.contracts.push(contract("still here", 100))
+  expect Opening.of(records).leavers.map(leaver => leaver.contract.id)
+    == ["d", "c", "a", "b", "tied"]
+}
+
+test "all of a contract's fees come off its refund" {
+  var records = with_one_leaver()
+  records.fees = [Fee { contract: "a", amount: 10 }, Fee { contract: "a", amount: 0.05 }]
+  expect Opening.of(records).leavers[0].account.owed == 89.95
+}
+
+test "contracts, departures and fees have to agree" {
+  good = with_one_leaver()
+  expect Opening.of(Village { ..good, contracts: good.contracts + good.contracts }) fails :contract(
+    "a",
+    :repeated_id,
+  )
+  expect Opening.of(Village {
+    ..good,
+    departures: good.departures + good.departures,
+  }) fails :contract("a", :repeated_departure)
+
+  expect Opening.of(Village { ..good, contracts: [] }) fails :contract("a", :unknown_id)
+  expect Opening.of(Village { ..good, fees: [Fee { contract: "b", amount: 1 }] }) fails :contract(
+    "b",
+    :unknown_id,
+  )
+
+  too_soon = Departure { contract: "a", date: day("2020-01-14") }
+  expect Opening.of(Village { ..good, departures: [too_soon] }) fails :contract(
+    "a",
+    :left_before_moving_in,
+  )
+}
+
+test "amounts that can't be added up are refused" {
+  var records = village(Money.units(Int.max_value()))
+  records.cash = [Cash { date: day("2027-01-01"), amount: 0.01 }]
+  expect Opening.of(records) fails :too_large
+}
