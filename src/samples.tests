@@ -1,6 +1,6 @@
 // Short ways for tests to write records.
 import time { Date }
-import ./records { Amount, Contract, Departure, Funding, Village }
+import ./records { Amount, Cash, Contract, Departure, Funding, Village }
 
 pub fn day(text: Str) -> Date { Date.parse(text) else panic("a test's date is valid") }
 
@@ -24,4 +24,8 @@ pub fn village(opening_cash: Amount = 0) -> Village {
 pub fn add_leaver(edit records: Village, take terms: Contract, left: Str) {
   records.departures.push(Departure { contract: terms.id, date: day(left) })
   records.contracts.push(terms)
+}
+
+pub fn add_cash(edit records: Village, date: Str, amount: Amount) {
+  records.cash.push(Cash { date: day(date), amount })
 }
