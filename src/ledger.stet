@@ -6,11 +6,12 @@ import ./records { Amount, Money }
 // A departed resident, as things stand before the first payday.
 pub data Account {
   owed: Amount,
+  is_tied: Bool,     // Whether the refund is tied to their own home.
   queued_on: Date?,  // The day they join the common queue, if they ever do.
 }
 
 // What entitled a resident to a payment.
-pub type Basis = queue
+pub type Basis = own_home | queue
 
 pub data Entry { account: Size, payday: Date, amount: Amount, basis: Basis }
 
@@ -27,13 +28,8 @@ pub type Ledger {
   claim @cash + @entries.sum(entry => entry.amount) == @received
   // Each payment reduces what its resident is owed by exactly its amount, and never below nothing.
   claim every at, account in @accounts { @owed[at] + paid_to(@entries, at) == account.owed }
-  // A turn in the queue comes only after joining it, and after all those ahead are paid in full.
-  claim every entry in @entries {
-    if entry.basis is :queue {
-      has_joined(@accounts[entry.account], entry.payday)
-        and every ahead in 0..entry.account { @owed[ahead] == 0 }
-    }
-  }
+  claim every entry in @entries { is_entitled(@accounts, @owed, entry) }
+  // Once someone has had a turn in the queue, nobody ahead of them had anything left to get.
   claim every later in 0..@entries.size {
     every sooner in 0..later {
       if @entries[sooner].basis is :queue { @entries[later].account >= @entries[sooner].account }
@@ -42,6 +38,16 @@ pub type Ledger {
 
 spec fn paid_to(entries: [Entry], account: Int) -> Money {
   entries.sum(entry => if entry.account == account { entry.amount } else { 0 })
+}
+
+// The only grounds on which anyone is paid.
+spec fn is_entitled(accounts: [Account], owed: [Amount], entry: Entry) -> Bool {
+  account = accounts.get(entry.account) else return false
+  match entry.basis {
+    :own_home => account.is_tied
+    :queue => has_joined(account, entry.payday)
+      and every ahead in 0..entry.account { owed.get(ahead) == 0 }
+  }
 }
 
 pub fn is_in_queue_order(accounts: [Account]) -> Bool {
@@ -68,6 +74,22 @@ pub fn Ledger.receive(edit self, amount: Amount) {
   @cash += amount
 }
 
+// Takes in the proceeds of this account's home.
+pub fn Ledger.receive_resale(edit self, account: Size, proceeds: Amount, payday: Date) {
+  require account < @accounts.size
+  spec share = if (old @accounts)[account].is_tied { min(proceeds, old @owed[account]) } else { 0 }
+  claim @owed == (old @owed).with_item_at(account, old @owed[account] - share)
+  claim @received == old @received + proceeds and @cash == old @cash + proceeds - share
+
+  // None of the proceeds reach anyone else while a tied resident is still owed something.
+  claim if @accounts[account].is_tied and @owed[account] > 0 { @cash == old @cash }
+
+  @receive(proceeds)
+  if @accounts[account].is_tied {
+    @pay(Entry { account, payday, amount: min(proceeds, @owed[account]), basis: :own_home })
+  }
+}
+
 // The account whose turn it is, if anyone is waiting.
 pub fn Ledger.front_of_queue(self, payday: Date) -> Size? {
   front = try @owed.find_where(owed => owed > 0)
@@ -82,8 +104,16 @@ pub fn Ledger.pay_queue(edit self, payday: Date, limit: Amount) {
 
   account = @front_of_queue(payday) else return
   amount = min(limit, min(@cash, @owed[account]))
-  if amount == 0 { return }
-  @cash -= amount
-  @owed[account] -= amount
-  @entries.push(Entry { account, payday, amount, basis: :queue })
+  @pay(Entry { account, payday, amount, basis: :queue })
+}
+
+fn Ledger.pay(edit self, entry: Entry) {
+  proved require entry.account < @accounts.size
+  proved require entry.amount <= @cash and entry.amount <= @owed[entry.account]
+  proved require is_entitled(@accounts, @owed, entry)
+
+  if entry.amount == 0 { return }
+  @cash -= entry.amount
+  @owed[entry.account] -= entry.amount
+  @entries.push(entry)
 }

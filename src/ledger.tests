@@ -1,6 +1,8 @@
 import ./samples { day }
 
-fn queued(owed: Amount, since: Str) -> Account { Account { owed, queued_on: day(since) } }
+fn queued(owed: Amount, since: Str) -> Account {
+  Account { owed, is_tied: false, queued_on: day(since) }
+}
 
 test "the front of the queue is paid in full before the next gets anything" {
   payday = day("2027-01-31")

@@ -2,7 +2,7 @@
 // resident before the first payday.
 import time { Date }
 import ./ledger { Account }
-import ./records { Amount, Contract, Money, Village }
+import ./records { Amount, Contract, Money, Resale, Village }
 import ./refund { Refund }
 
 // A mistake in the records of one contract.
@@ -11,36 +11,54 @@ pub table Mistake       | message: Str {
   unknown_id            | "isn't among the contracts"
   repeated_departure    | "has two departures"
   left_before_moving_in | "has a departure before the day of moving in"
+  repeated_resale       | "has two resales"
+  resold_before_leaving | "has a resale with no departure on or before it"
 }
 
-pub type BadRecords = contract(id: Text, mistake: Mistake) | too_large
+pub type BadRecords =
+  | contract(id: Text, mistake: Mistake)
+  | too_large
+  | proceeds_missing(owed: Amount)
 
 pub BadRecords is Shown {
   fn text(self) -> Text {
     match self {
       :contract(id, mistake) => "contract {id} {mistake.message}"
       :too_large => "the amounts add up to more than can be counted"
+      :proceeds_missing(owed) =>
+        "the opening cash is less than the {owed} that earlier resales owe to their own residents"
     }
   }
 }
 
-pub data Leaver { contract: Contract, left: Date, refund: Refund, account: Account }
+pub data Leaver {
+  contract: Contract,
+  left: Date,
+  refund: Refund,
+  resale: Resale?,  // Its proceeds are the part that hasn't been shared out yet.
+  account: Account,
+}
 
 pub data Opening {
   leavers: List<Leaver>,  // In the order of the common queue.
-  cash: Amount,
+  cash: Amount,  // The opening cash, less the earlier proceeds that belong to tied residents.
 }
 
 pub fn Opening.of(village: Village) -> Opening {
   check_total(village)
 
+  start = village.month.first_day()
   var leavers = List<Leaver>()
   for _, file in files_by_contract(village) {
-    if file.left is some(left) { leavers.push(file.leaver(left)) }
+    if file.left is some(left) { leavers.push(file.leaver(left, start)) }
   }
 
   leavers.sort_by(leaver => leaver.queue_key())
-  Opening { leavers, cash: village.opening_cash }
+  tied_up = leavers
+    .filter_map(leaver => leaver.resale)
+    .sum(resale => if resale.date < start { resale.proceeds } else { 0 })
+  if tied_up > village.opening_cash { fail BadRecords.proceeds_missing(tied_up) }
+  Opening { leavers, cash: village.opening_cash - tied_up }
 }
 
 // Ties go to whoever moved in first, and then by id, so the order of the records never matters.
@@ -53,6 +71,7 @@ fn Leaver.queue_key(self) -> (Bool, Date, Date, Str) {
 fn check_total(village: Village) {
   amounts = village.contracts.map(contract => contract.entry_payment)
     + village.fees.map(fee => fee.amount)
+    + village.resales.map(resale => resale.proceeds)
     + village.cash.map(cash => cash.amount)
   var total: Money = village.opening_cash
   for amount in amounts {
@@ -61,7 +80,7 @@ fn check_total(village: Village) {
 }
 
 // All the records that name one contract.
-type File { contract: Contract, left: Date? = none, fees: Amount = 0 }
+type File { contract: Contract, left: Date? = none, fees: Amount = 0, resale: Resale? = none }
 
 fn files_by_contract(village: Village) -> Map<Text, File> {
   var files = Map<Text, File>()
@@ -82,6 +101,16 @@ fn files_by_contract(village: Village) -> Map<Text, File> {
     file.fees += fee.amount
   }
 
+  for resale in village.resales {
+    edit file = files.get(resale.contract) else fail unknown(resale.contract)
+    if file.resale is not none { fail file.bad(:repeated_resale) }
+    if not (file.left is some(left) and left <= resale.date) {
+      fail file.bad(:resold_before_leaving)
+    }
+
+    file.resale = resale
+  }
+
   files
 }
 
@@ -89,12 +118,25 @@ fn unknown(id: Str) -> BadRecords { :contract(id, :unknown_id) }
 
 fn File.bad(self, mistake: Mistake) -> BadRecords { :contract(@contract.id, mistake) }
 
-fn File.leaver(self, left: Date) -> Leaver {
+fn File.leaver(self, left: Date, start: Date) -> Leaver {
   refund = Refund.of(@contract, left, @fees)
-  queued_on: Date? = match @contract.funding {
-    :queue => left
-    :own_home => none
+  is_tied = @contract.funding is :own_home
+  account = Account {
+    owed: refund.amount,
+    is_tied,
+    queued_on: if is_tied { @resale?.date } else { left },
   }
 
-  Leaver { contract: @contract, left, refund, account: Account { owed: refund.amount, queued_on } }
+  Leaver { contract: @contract, left, refund, resale: @unshared_resale(account, start), account }
+}
+
+// An earlier resale's proceeds are in the opening cash, but a tied resident's share is still
+// theirs.
+fn File.unshared_resale(self, account: Account, start: Date) -> Resale? {
+  resale = try @resale
+  if resale.date >= start { return resale }
+  Resale {
+    ..resale,
+    proceeds: if account.is_tied { min(resale.proceeds, account.owed) } else { 0 },
+  }
 }

@@ -1,5 +1,5 @@
 import ./records { Cash, Departure, Fee }
-import ./samples { add_leaver, contract, day, village }
+import ./samples { add_leaver, add_resale, contract, day, village }
 
 fn with_one_leaver() -> Village {
   var records = village()
@@ -57,4 +57,21 @@ test "amounts that can't be added up are refused" {
   var records = village(Money.units(Int.max_value()))
   records.cash = [Cash { date: day("2027-01-01"), amount: 0.01 }]
   expect Opening.of(records) fails :too_large
+}
+
+test "a home is resold once, after its resident leaves" {
+  var records = with_one_leaver()
+  add_resale(edit records, "a", "2026-06-01", 100)
+  expect Opening.of(records).leavers.size == 1
+  expect Opening.of(Village { ..records, departures: [] }) fails :contract(
+    "a",
+    :resold_before_leaving,
+  )
+  expect Opening.of(Village {
+    ..records,
+    resales: records.resales + records.resales,
+  }) fails :contract("a", :repeated_resale)
+
+  records.resales[0].date = day("2026-05-31")
+  expect Opening.of(records) fails :contract("a", :resold_before_leaving)
 }

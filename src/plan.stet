@@ -42,6 +42,7 @@ fn run_payday(edit ledger: Ledger, payday: Date, today: [Event]) {
   for event in today {
     match event.what {
       :cash(amount) => ledger.receive(amount)
+      :resale(account, proceeds) => ledger.receive_resale(account, proceeds, payday)
       :claim_opens => {}
     }
   }

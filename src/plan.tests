@@ -1,4 +1,4 @@
-import ./samples { add_cash, add_leaver, contract, village }
+import ./samples { add_cash, add_leaver, add_resale, contract, village }
 
 // The whole plan's payments, one to a line.
 fn payments(records: Village) -> List<Text> {
@@ -33,4 +33,46 @@ test "cash from before the first month isn't counted twice" {
 
 test "an empty village has one month with no payments" {
   expect Plan.of(village()).months.map(month => month.payments.size) == [0]
+}
+
+test "a tied home's proceeds pay its resident first, and the rest goes to the queue" {
+  var records = village()
+  add_leaver(edit records, contract("queued", 100), "2026-01-01")
+  add_leaver(edit records, contract("tied", 80, :own_home), "2026-09-01")
+  add_resale(edit records, "tied", "2027-02-10", 110)
+  expect payments(records) == ["2027-02-28 tied 80.00 own_home", "2027-02-28 queued 30.00 queue"]
+}
+
+test "a queued resident's home pays whoever is at the front" {
+  var records = village()
+  add_leaver(edit records, contract("a", 100), "2026-01-01")
+  add_leaver(edit records, contract("b", 100), "2026-09-01")
+  add_resale(edit records, "b", "2027-01-10", 110)
+  expect payments(records) == ["2027-01-31 a 100.00 queue", "2027-01-31 b 10.00 queue"]
+}
+
+test "a tied resident waits for the resale, and what it leaves unpaid joins the back of the queue" {
+  var records = village(10)
+  add_leaver(edit records, contract("tied", 80, :own_home), "2025-01-01")
+  add_leaver(edit records, contract("a", 50), "2027-02-09")
+  add_leaver(edit records, contract("b", 50), "2027-02-11")
+  add_resale(edit records, "tied", "2027-02-10", 60)
+  add_cash(edit records, "2027-03-01", 65)
+  expect payments(records) == [
+    "2027-02-28 tied 60.00 own_home",
+    "2027-02-28 a 10.00 queue",
+    "2027-03-31 a 40.00 queue",
+    "2027-03-31 tied 20.00 queue",
+    "2027-03-31 b 5.00 queue",
+  ]
+}
+
+test "proceeds that arrived before the first month still pay their own resident first" {
+  var records = village(110)
+  add_leaver(edit records, contract("queued", 100), "2026-01-01")
+  add_leaver(edit records, contract("tied", 80, :own_home), "2026-09-01")
+  add_resale(edit records, "tied", "2026-12-10", 110)
+  add_resale(edit records, "queued", "2026-12-10", 999)
+  expect payments(records) == ["2027-01-31 tied 80.00 own_home", "2027-01-31 queued 30.00 queue"]
+  expect Plan.of(Village { ..records, opening_cash: 79.99 }) fails :proceeds_missing(80)
 }

@@ -32,6 +32,9 @@ pub data Departure { contract: Label, date: Date }
 // A charge that comes off a refund, such as repairs or unpaid service fees.
 pub data Fee { contract: Label, amount: Amount, description: Text = "" }
 
+// The sale of the home that a contract's resident left. `proceeds` is what it leaves for refunds.
+pub data Resale { contract: Label, date: Date, proceeds: Amount }
+
 // Money for refunds that doesn't come from a departed resident's home.
 pub data Cash { date: Date, amount: Amount }
 
@@ -42,6 +45,7 @@ pub data Village {
   contracts: List<Contract> = [],
   departures: List<Departure> = [],
   fees: List<Fee> = [],
+  resales: List<Resale> = [],
   cash: List<Cash> = [],
 }
 

@@ -1,6 +1,6 @@
 // Short ways for tests to write records.
 import time { Date }
-import ./records { Amount, Cash, Contract, Departure, Funding, Village }
+import ./records { Amount, Cash, Contract, Departure, Funding, Resale, Village }
 
 pub fn day(text: Str) -> Date { Date.parse(text) else panic("a test's date is valid") }
 
@@ -28,4 +28,8 @@ pub fn add_leaver(edit records: Village, take terms: Contract, left: Str) {
 
 pub fn add_cash(edit records: Village, date: Str, amount: Amount) {
   records.cash.push(Cash { date: day(date), amount })
+}
+
+pub fn add_resale(edit records: Village, id: Str, date: Str, proceeds: Amount) {
+  records.resales.push(Resale { contract: id, date: day(date), proceeds })
 }
