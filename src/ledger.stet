@@ -6,12 +6,13 @@ import ./records { Amount, Money }
 // A departed resident, as things stand before the first payday.
 pub data Account {
   owed: Amount,
-  is_tied: Bool,     // Whether the refund is tied to their own home.
-  queued_on: Date?,  // The day they join the common queue, if they ever do.
+  is_tied: Bool,         // Whether the refund is tied to their own home.
+  queued_on: Date?,      // The day they join the common queue, if they ever do.
+  due_on: Date? = none,  // The payday by which a guarantee has to be honored.
 }
 
 // What entitled a resident to a payment.
-pub type Basis = own_home | queue
+pub type Basis = own_home | guarantee | queue
 
 pub data Entry { account: Size, payday: Date, amount: Amount, basis: Basis }
 
@@ -45,6 +46,7 @@ spec fn is_entitled(accounts: [Account], owed: [Amount], entry: Entry) -> Bool {
   account = accounts.get(entry.account) else return false
   match entry.basis {
     :own_home => account.is_tied
+    :guarantee => account.due_on is some(due_on) and due_on <= entry.payday
     :queue => has_joined(account, entry.payday)
       and every ahead in 0..entry.account { owed.get(ahead) == 0 }
   }
@@ -88,6 +90,15 @@ pub fn Ledger.receive_resale(edit self, account: Size, proceeds: Amount, payday:
   if @accounts[account].is_tied {
     @pay(Entry { account, payday, amount: min(proceeds, @owed[account]), basis: :own_home })
   }
+}
+
+// Pays as much as there's cash for.
+pub fn Ledger.pay_guarantee(edit self, account: Size, payday: Date) {
+  require account < @accounts.size
+  require @accounts[account].due_on is some(due_on) and due_on <= payday
+  claim @owed[account] == 0 or @cash == 0
+
+  @pay(Entry { account, payday, amount: min(@cash, @owed[account]), basis: :guarantee })
 }
 
 // The account whose turn it is, if anyone is waiting.

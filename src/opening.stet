@@ -6,13 +6,15 @@ import ./records { Amount, Contract, Money, Resale, Village }
 import ./refund { Refund }
 
 // A mistake in the records of one contract.
-pub table Mistake       | message: Str {
-  repeated_id           | "is listed twice"
-  unknown_id            | "isn't among the contracts"
-  repeated_departure    | "has two departures"
-  left_before_moving_in | "has a departure before the day of moving in"
-  repeated_resale       | "has two resales"
-  resold_before_leaving | "has a resale with no departure on or before it"
+pub table Mistake          | message: Str {
+  repeated_id              | "is listed twice"
+  unknown_id               | "isn't among the contracts"
+  repeated_departure       | "has two departures"
+  left_before_moving_in    | "has a departure before the day of moving in"
+  repeated_resale          | "has two resales"
+  resold_before_leaving    | "has a resale with no departure on or before it"
+  guarantee_before_leaving | "has a guaranteed date before its departure"
+  guarantee_too_far        | "has a guaranteed date after the year 9999"
 }
 
 pub type BadRecords =
@@ -35,6 +37,7 @@ pub data Leaver {
   contract: Contract,
   left: Date,
   refund: Refund,
+  deadline: Date?,
   resale: Resale?,  // Its proceeds are the part that hasn't been shared out yet.
   account: Account,
 }
@@ -121,13 +124,38 @@ fn File.bad(self, mistake: Mistake) -> BadRecords { :contract(@contract.id, mist
 fn File.leaver(self, left: Date, start: Date) -> Leaver {
   refund = Refund.of(@contract, left, @fees)
   is_tied = @contract.funding is :own_home
+  deadline = @deadline(left)
   account = Account {
     owed: refund.amount,
     is_tied,
     queued_on: if is_tied { @resale?.date } else { left },
+    due_on: deadline.map(date => last_payday_by(date, left)),
   }
 
-  Leaver { contract: @contract, left, refund, resale: @unshared_resale(account, start), account }
+  Leaver {
+    contract: @contract,
+    left,
+    refund,
+    deadline,
+    resale: @unshared_resale(account, start),
+    account,
+  }
+}
+
+fn File.deadline(self, left: Date) -> Date? {
+  match try @contract.guarantee {
+    :months_after_leaving(months) => left.plus_months(months) else fail @bad(:guarantee_too_far)
+    :date(date) => if date < left { fail @bad(:guarantee_before_leaving) } else { date }
+  }
+}
+
+// If no payday falls between leaving and the deadline, this is the first one after them.
+fn last_payday_by(deadline: Date, left: Date) -> Date {
+  require left <= deadline
+
+  month = deadline.year_month()
+  if deadline == month.last_day() or month == left.year_month() { return month.last_day() }
+  month.first_day().plus_days(-1) else panic("the resident left in an earlier month")
 }
 
 // An earlier resale's proceeds are in the opening cash, but a tied resident's share is still

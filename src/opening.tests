@@ -75,3 +75,24 @@ test "a home is resold once, after its resident leaves" {
   records.resales[0].date = day("2026-05-31")
   expect Opening.of(records) fails :contract("a", :resold_before_leaving)
 }
+
+test "a guarantee counts from the departure, or names its date" {
+  var records = village()
+  add_leaver(edit records, contract("a", 100), "2026-08-31")
+  records.contracts[0].guarantee = :months_after_leaving(18)
+  expect Opening.of(records).leavers[0].deadline == day("2028-02-29")
+
+  records.contracts[0].guarantee = :months_after_leaving(100_000)
+  expect Opening.of(records) fails :contract("a", :guarantee_too_far)
+  records.contracts[0].guarantee = :date(day("2026-08-30"))
+  expect Opening.of(records) fails :contract("a", :guarantee_before_leaving)
+}
+
+test "a guarantee is due on the last payday that isn't too late" {
+  left = day("2026-12-05")
+  expect last_payday_by(day("2027-03-31"), left) == day("2027-03-31")
+  expect last_payday_by(day("2027-03-30"), left) == day("2027-02-28")
+  expect last_payday_by(day("2027-01-01"), left) == day("2026-12-31")
+  expect last_payday_by(day("2026-12-20"), left) == day("2026-12-31")
+  expect last_payday_by(day("0000-01-02"), day("0000-01-01")) == day("0000-01-31")
+}

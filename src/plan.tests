@@ -1,4 +1,4 @@
-import ./samples { add_cash, add_leaver, add_resale, contract, village }
+import ./samples { add_cash, add_leaver, add_resale, contract, guaranteed, village }
 
 // The whole plan's payments, one to a line.
 fn payments(records: Village) -> List<Text> {
@@ -75,4 +75,45 @@ test "proceeds that arrived before the first month still pay their own resident 
   add_resale(edit records, "queued", "2026-12-10", 999)
   expect payments(records) == ["2027-01-31 tied 80.00 own_home", "2027-01-31 queued 30.00 queue"]
   expect Plan.of(Village { ..records, opening_cash: 79.99 }) fails :proceeds_missing(80)
+}
+
+test "a guarantee goes ahead of the queue on the last payday before its date" {
+  var records = village()
+  add_leaver(edit records, contract("front", 100), "2026-01-01")
+  add_leaver(edit records, guaranteed(contract("b", 40), "2027-03-15"), "2026-09-01")
+  add_cash(edit records, "2027-01-01", 10)
+  add_cash(edit records, "2027-02-01", 50)
+  expect payments(records) == [
+    "2027-01-31 front 10.00 queue",
+    "2027-02-28 b 40.00 guarantee",
+    "2027-02-28 front 10.00 queue",
+  ]
+}
+
+test "the earliest guaranteed date is paid first, and stays first once it's overdue" {
+  var records = village(30)
+  add_leaver(edit records, guaranteed(contract("a", 40), "2027-02-20"), "2026-01-01")
+  add_leaver(edit records, guaranteed(contract("b", 40), "2027-02-10"), "2026-09-01")
+  add_cash(edit records, "2027-06-01", 20)
+  expect payments(records) == [
+    "2027-01-31 b 30.00 guarantee",
+    "2027-06-30 b 10.00 guarantee",
+    "2027-06-30 a 10.00 guarantee",
+  ]
+}
+
+test "a tied home's proceeds pay its resident before someone else's overdue guarantee" {
+  var records = village()
+  add_leaver(edit records, guaranteed(contract("late", 100), "2026-12-01"), "2026-01-01")
+  add_leaver(edit records, contract("tied", 80, :own_home), "2026-09-01")
+  add_resale(edit records, "tied", "2027-01-10", 90)
+  expect payments(records) == ["2027-01-31 tied 80.00 own_home", "2027-01-31 late 10.00 guarantee"]
+}
+
+test "once a guarantee has paid a tied resident, their home's proceeds go to the others" {
+  var records = village(80)
+  add_leaver(edit records, guaranteed(contract("tied", 80, :own_home), "2027-01-31"), "2026-01-01")
+  add_leaver(edit records, contract("a", 100), "2026-02-01")
+  add_resale(edit records, "tied", "2027-05-10", 90)
+  expect payments(records) == ["2027-01-31 tied 80.00 guarantee", "2027-05-31 a 90.00 queue"]
 }

@@ -17,6 +17,9 @@ pub type Funding =
 // there.
 pub data ExitFee { percent_per_year: Percent, max_percent: Percent = 100 }
 
+// The date by which the village promises to have paid in full, whether or not any home has sold.
+pub type Guarantee = months_after_leaving(Size) | date(Date)
+
 pub data Contract {
   id: Label,
   resident: Label,
@@ -25,6 +28,7 @@ pub data Contract {
   entry_payment: Amount,
   funding: Funding,
   exit_fee: ExitFee? = none,
+  guarantee: Guarantee? = none,
 }
 
 pub data Departure { contract: Label, date: Date }

@@ -33,3 +33,7 @@ pub fn add_cash(edit records: Village, date: Str, amount: Amount) {
 pub fn add_resale(edit records: Village, id: Str, date: Str, proceeds: Amount) {
   records.resales.push(Resale { contract: id, date: day(date), proceeds })
 }
+
+pub fn guaranteed(take terms: Contract, date: Str) -> Contract {
+  Contract { ..terms, guarantee: :date(day(date)) }
+}

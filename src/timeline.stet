@@ -6,7 +6,8 @@ import ./records { Amount, Village }
 pub type Happening =
   | cash(Amount)
   | resale(account: Size, proceeds: Amount)
-  | claim_opens  // Someone may now be paid who couldn't be before.
+  | falls_due(account: Size)  // It's the last payday on which a guaranteed date can be met.
+  | claim_opens               // Someone may now be paid who couldn't be before.
 
 pub data Event { payday: Date, what: Happening }
 
@@ -26,8 +27,20 @@ pub fn events_of(village: Village, opening: Opening) -> List<Event> {
     }
   }
 
+  // The sort is stable, so a payday's guarantees stay in order, after all its receipts.
+  events.append(guarantees_by_date(village, opening))
   events.sort_by(event => event.payday)
   events
+}
+
+fn guarantees_by_date(village: Village, opening: Opening) -> List<Event> {
+  var dated = List<(Date, Event)>()
+  for account, leaver in opening.leavers {
+    (some(deadline), some(due_on)) = (leaver.deadline, leaver.account.due_on) else continue
+    dated.push((deadline, Event { payday: payday_for(due_on, village), what: :falls_due(account) }))
+  }
+
+  dated.sorted_by(((deadline, _)) => deadline).map(((_, event)) => event)
 }
 
 // The plan's first payday on or after this date.
