@@ -11,25 +11,42 @@ pub data Account {
   due_on: Date? = none,  // The payday by which a guarantee has to be honored.
 }
 
-// What entitled a resident to a payment.
-pub type Basis = own_home | guarantee | queue
+// A recorded hardship, which allows up to `amount` to be advanced from the day `from`.
+pub data Approval { account: Size, from: Date, amount: Amount }
 
-pub data Entry { account: Size, payday: Date, amount: Amount, basis: Basis }
+// What entitled a resident to a payment.
+pub type Basis = own_home | guarantee | advance | queue
+
+pub data Entry {
+  account: Size,
+  payday: Date,
+  amount: Amount,
+  basis: Basis,
+  approval: Size? = none,  // The one that an advance draws on.
+}
 
 pub type Ledger {
   pub readonly accounts: List<Account>,  // In the order of the common queue.
   pub readonly owed: List<Amount>,       // What each account is still owed.
-  pub readonly entries: List<Entry>,     // Every payment, in the order that it was made.
-  pub readonly received: Amount,         // All the cash that has come in.
+  pub readonly approvals: List<Approval>,
+  pub readonly unadvanced: List<Amount>,  // What's left of each approval.
+  pub readonly entries: List<Entry>,      // Every payment, in the order that it was made.
+  pub readonly received: Amount,          // All the cash that has come in.
   pub readonly cash: Amount,
 }
   claim @owed.size == @accounts.size and is_in_queue_order(@accounts)
+  claim @unadvanced.size == @approvals.size
+  claim every approval in @approvals { approval.account < @accounts.size }
   claim every entry in @entries { entry.account < @accounts.size and entry.amount > 0 }
   // Cash is neither made nor lost.
   claim @cash + @entries.sum(entry => entry.amount) == @received
   // Each payment reduces what its resident is owed by exactly its amount, and never below nothing.
   claim every at, account in @accounts { @owed[at] + paid_to(@entries, at) == account.owed }
-  claim every entry in @entries { is_entitled(@accounts, @owed, entry) }
+  // No more is advanced than was approved.
+  claim every at, approval in @approvals {
+    @unadvanced[at] + drawn_on(@entries, at) == approval.amount
+  }
+  claim every entry in @entries { is_entitled(@accounts, @approvals, @owed, entry) }
   // Once someone has had a turn in the queue, nobody ahead of them had anything left to get.
   claim every later in 0..@entries.size {
     every sooner in 0..later {
@@ -41,12 +58,25 @@ spec fn paid_to(entries: [Entry], account: Int) -> Money {
   entries.sum(entry => if entry.account == account { entry.amount } else { 0 })
 }
 
+spec fn drawn_on(entries: [Entry], approval: Int) -> Money {
+  entries.sum(entry => if entry.approval == approval { entry.amount } else { 0 })
+}
+
 // The only grounds on which anyone is paid.
-spec fn is_entitled(accounts: [Account], owed: [Amount], entry: Entry) -> Bool {
+spec fn is_entitled(
+  accounts: [Account],
+  approvals: [Approval],
+  owed: [Amount],
+  entry: Entry,
+) -> Bool {
   account = accounts.get(entry.account) else return false
   match entry.basis {
     :own_home => account.is_tied
     :guarantee => account.due_on is some(due_on) and due_on <= entry.payday
+    :advance => entry.approval is some(at)
+      and approvals.get(at) is some(approval)
+      and approval.account == entry.account
+      and approval.from <= entry.payday
     :queue => has_joined(account, entry.payday)
       and every ahead in 0..entry.account { owed.get(ahead) == 0 }
   }
@@ -62,11 +92,17 @@ pub fn has_joined(account: Account, day: Date) -> Bool {
   account.queued_on is some(joined) and joined <= day
 }
 
-pub fn Ledger.new(take accounts: List<Account>, cash: Amount) -> Ledger {
+pub fn Ledger.new(
+  take accounts: List<Account>,
+  cash: Amount,
+  take approvals: List<Approval> = [],
+) -> Ledger {
   require is_in_queue_order(accounts)
+  require approvals.all(approval => approval.account < accounts.size)
 
   owed = accounts.map(account => account.owed)
-  Ledger { accounts, owed, entries: [], received: cash, cash }
+  unadvanced = approvals.map(approval => approval.amount)
+  Ledger { accounts, owed, approvals, unadvanced, entries: [], received: cash, cash }
 }
 
 pub fn Ledger.receive(edit self, amount: Amount) {
@@ -101,6 +137,18 @@ pub fn Ledger.pay_guarantee(edit self, account: Size, payday: Date) {
   @pay(Entry { account, payday, amount: min(@cash, @owed[account]), basis: :guarantee })
 }
 
+// Advances as much of an approval as it can, up to `limit`.
+pub fn Ledger.pay_advance(edit self, approval: Size, payday: Date, limit: Amount) {
+  require approval < @approvals.size and @approvals[approval].from <= payday
+  spec payee = (old @approvals)[approval].account
+  spec wanted = min(old @unadvanced[approval], old @owed[payee])
+  claim @owed[payee] == old @owed[payee] - min(wanted, min(limit, old @cash))
+
+  account = @approvals[approval].account
+  amount = min(min(@unadvanced[approval], @owed[account]), min(limit, @cash))
+  @pay(Entry { account, payday, amount, basis: :advance, approval })
+}
+
 // The account whose turn it is, if anyone is waiting.
 pub fn Ledger.front_of_queue(self, payday: Date) -> Size? {
   front = try @owed.find_where(owed => owed > 0)
@@ -121,10 +169,14 @@ pub fn Ledger.pay_queue(edit self, payday: Date, limit: Amount) {
 fn Ledger.pay(edit self, entry: Entry) {
   proved require entry.account < @accounts.size
   proved require entry.amount <= @cash and entry.amount <= @owed[entry.account]
-  proved require is_entitled(@accounts, @owed, entry)
+  proved require is_entitled(@accounts, @approvals, @owed, entry)
+  proved require if entry.approval is some(at) {
+    at < @approvals.size and entry.amount <= @unadvanced[at]
+  }
 
   if entry.amount == 0 { return }
   @cash -= entry.amount
   @owed[entry.account] -= entry.amount
+  if entry.approval is some(at) { @unadvanced[at] -= entry.amount }
   @entries.push(entry)
 }

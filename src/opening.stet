@@ -1,20 +1,21 @@
 // Checks a village's records against each other, and works out where they leave each departed
 // resident before the first payday.
 import time { Date }
-import ./ledger { Account }
-import ./records { Amount, Contract, Money, Resale, Village }
+import ./ledger { Account, Approval }
+import ./records { Amount, Contract, Hardship, Money, Resale, Village }
 import ./refund { Refund }
 
 // A mistake in the records of one contract.
-pub table Mistake          | message: Str {
-  repeated_id              | "is listed twice"
-  unknown_id               | "isn't among the contracts"
-  repeated_departure       | "has two departures"
-  left_before_moving_in    | "has a departure before the day of moving in"
-  repeated_resale          | "has two resales"
-  resold_before_leaving    | "has a resale with no departure on or before it"
-  guarantee_before_leaving | "has a guaranteed date before its departure"
-  guarantee_too_far        | "has a guaranteed date after the year 9999"
+pub table Mistake            | message: Str {
+  repeated_id                | "is listed twice"
+  unknown_id                 | "isn't among the contracts"
+  repeated_departure         | "has two departures"
+  left_before_moving_in      | "has a departure before the day of moving in"
+  repeated_resale            | "has two resales"
+  resold_before_leaving      | "has a resale with no departure on or before it"
+  guarantee_before_leaving   | "has a guaranteed date before its departure"
+  guarantee_too_far          | "has a guaranteed date after the year 9999"
+  hardship_without_departure | "has a hardship but no departure, so there's no refund to advance"
 }
 
 pub type BadRecords =
@@ -39,11 +40,13 @@ pub data Leaver {
   refund: Refund,
   deadline: Date?,
   resale: Resale?,  // Its proceeds are the part that hasn't been shared out yet.
+  hardships: List<Hardship>,
   account: Account,
 }
 
 pub data Opening {
   leavers: List<Leaver>,  // In the order of the common queue.
+  approvals: List<Approval>,  // In order of priority.
   cash: Amount,  // The opening cash, less the earlier proceeds that belong to tied residents.
 }
 
@@ -61,7 +64,7 @@ pub fn Opening.of(village: Village) -> Opening {
     .filter_map(leaver => leaver.resale)
     .sum(resale => if resale.date < start { resale.proceeds } else { 0 })
   if tied_up > village.opening_cash { fail BadRecords.proceeds_missing(tied_up) }
-  Opening { leavers, cash: village.opening_cash - tied_up }
+  Opening { leavers, approvals: approvals_of(leavers), cash: village.opening_cash - tied_up }
 }
 
 // Ties go to whoever moved in first, and then by id, so the order of the records never matters.
@@ -70,11 +73,25 @@ fn Leaver.queue_key(self) -> (Bool, Date, Date, Str) {
   (queued_on is none, queued_on else @left, @contract.moved_in, @contract.id)
 }
 
+// The hardship that was recorded first is served first.
+fn approvals_of(leavers: [Leaver]) -> List<Approval> {
+  var recorded = List<(Date, Approval)>()
+  for account, leaver in leavers {
+    for hardship in leaver.hardships {
+      from = max(hardship.date, leaver.left)
+      recorded.push((hardship.date, Approval { account, from, amount: hardship.amount }))
+    }
+  }
+
+  recorded.sorted_by(((date, _)) => date).map(((_, approval)) => approval)
+}
+
 // No sum in a plan is larger than this one, so none of them can overflow.
 fn check_total(village: Village) {
   amounts = village.contracts.map(contract => contract.entry_payment)
     + village.fees.map(fee => fee.amount)
     + village.resales.map(resale => resale.proceeds)
+    + village.hardships.map(hardship => hardship.amount)
     + village.cash.map(cash => cash.amount)
   var total: Money = village.opening_cash
   for amount in amounts {
@@ -83,7 +100,13 @@ fn check_total(village: Village) {
 }
 
 // All the records that name one contract.
-type File { contract: Contract, left: Date? = none, fees: Amount = 0, resale: Resale? = none }
+type File {
+  contract: Contract,
+  left: Date? = none,
+  fees: Amount = 0,
+  resale: Resale? = none,
+  hardships: List<Hardship> = [],
+}
 
 fn files_by_contract(village: Village) -> Map<Text, File> {
   var files = Map<Text, File>()
@@ -114,6 +137,12 @@ fn files_by_contract(village: Village) -> Map<Text, File> {
     file.resale = resale
   }
 
+  for hardship in village.hardships {
+    edit file = files.get(hardship.contract) else fail unknown(hardship.contract)
+    if file.left is none { fail file.bad(:hardship_without_departure) }
+    file.hardships.push(hardship)
+  }
+
   files
 }
 
@@ -138,6 +167,7 @@ fn File.leaver(self, left: Date, start: Date) -> Leaver {
     refund,
     deadline,
     resale: @unshared_resale(account, start),
+    hardships: @hardships.sorted_by(hardship => (hardship.date, hardship.amount)),
     account,
   }
 }

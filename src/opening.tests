@@ -1,5 +1,5 @@
 import ./records { Cash, Departure, Fee }
-import ./samples { add_leaver, add_resale, contract, day, village }
+import ./samples { add_hardship, add_leaver, add_resale, contract, day, village }
 
 fn with_one_leaver() -> Village {
   var records = village()
@@ -95,4 +95,11 @@ test "a guarantee is due on the last payday that isn't too late" {
   expect last_payday_by(day("2027-01-01"), left) == day("2026-12-31")
   expect last_payday_by(day("2026-12-20"), left) == day("2026-12-31")
   expect last_payday_by(day("0000-01-02"), day("0000-01-01")) == day("0000-01-31")
+}
+
+test "a hardship needs a departure" {
+  var records = village()
+  records.contracts.push(contract("a", 100))
+  add_hardship(edit records, "a", "2027-01-01", 10)
+  expect Opening.of(records) fails :contract("a", :hardship_without_departure)
 }

@@ -1,4 +1,4 @@
-import ./samples { add_cash, add_leaver, add_resale, contract, guaranteed, village }
+import ./samples { add_cash, add_hardship, add_leaver, add_resale, contract, guaranteed, village }
 
 // The whole plan's payments, one to a line.
 fn payments(records: Village) -> List<Text> {
@@ -116,4 +116,48 @@ test "once a guarantee has paid a tied resident, their home's proceeds go to the
   add_leaver(edit records, contract("a", 100), "2026-02-01")
   add_resale(edit records, "tied", "2027-05-10", 90)
   expect payments(records) == ["2027-01-31 tied 80.00 guarantee", "2027-05-31 a 90.00 queue"]
+}
+
+test "an advance goes ahead of the queue, and comes off the final refund" {
+  var records = village(50)
+  add_leaver(edit records, contract("front", 100), "2026-01-01")
+  add_leaver(edit records, contract("care", 80), "2026-09-01")
+  add_hardship(edit records, "care", "2027-01-05", 30.01)
+  add_cash(edit records, "2027-02-01", 500)
+  expect payments(records) == [
+    "2027-01-31 care 30.01 advance",
+    "2027-01-31 front 19.99 queue",
+    "2027-02-28 front 80.01 queue",
+    "2027-02-28 care 49.99 queue",
+  ]
+}
+
+test "an advance stops at the refund, and leaves the home's proceeds to the others" {
+  var records = village(500)
+  add_leaver(edit records, contract("care", 80, :own_home), "2026-09-01")
+  add_hardship(edit records, "care", "2027-01-05", 200)
+  add_resale(edit records, "care", "2027-03-01", 90)
+  expect payments(records) == ["2027-01-31 care 80.00 advance"]
+  expect Plan.of(records).months.last()?.cash_left == 510
+}
+
+test "advances are paid in the order recorded, and never before the record or the departure" {
+  var records = village(15)
+  for id in ["a", "b", "c"] {
+    add_leaver(edit records, contract(id, 80, :own_home), "2026-09-01")
+  }
+
+  add_leaver(edit records, contract("d", 80, :own_home), "2027-04-01")
+  add_hardship(edit records, "a", "2026-12-02", 10)
+  add_hardship(edit records, "b", "2026-12-01", 10)
+  add_hardship(edit records, "c", "2027-03-01", 10)
+  add_hardship(edit records, "d", "2026-11-01", 10)
+  add_cash(edit records, "2027-02-01", 500)
+  expect payments(records) == [
+    "2027-01-31 b 10.00 advance",
+    "2027-01-31 a 5.00 advance",
+    "2027-02-28 a 5.00 advance",
+    "2027-03-31 c 10.00 advance",
+    "2027-04-30 d 10.00 advance",
+  ]
 }

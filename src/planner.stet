@@ -10,7 +10,8 @@ pub type Planner {
 }
 
 pub fn Planner.new(opening: Opening) -> Planner {
-  Planner { ledger: Ledger.new(opening.leavers.map(leaver => leaver.account), opening.cash) }
+  accounts = opening.leavers.map(leaver => leaver.account)
+  Planner { ledger: Ledger.new(accounts, opening.cash, opening.approvals) }
 }
 
 pub fn Planner.run_payday(edit self, payday: Date, today: [Event]) {
@@ -24,12 +25,19 @@ pub fn Planner.run_payday(edit self, payday: Date, today: [Event]) {
   }
 
   @pay_guarantees(payday)
+  @pay_advances(payday)
   @pay_queue(payday)
 }
 
 fn Planner.pay_guarantees(edit self, payday: Date) {
   for account in @due { @ledger.pay_guarantee(account, payday) }
   @due.retain(account => @ledger.owed[account] > 0)
+}
+
+fn Planner.pay_advances(edit self, payday: Date) {
+  for at in 0..@ledger.approvals.size {
+    if @ledger.approvals[at].from <= payday { @ledger.pay_advance(at, payday, @ledger.cash) }
+  }
 }
 
 fn Planner.pay_queue(edit self, payday: Date) {

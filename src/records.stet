@@ -42,6 +42,9 @@ pub data Resale { contract: Label, date: Date, proceeds: Amount }
 // Money for refunds that doesn't come from a departed resident's home.
 pub data Cash { date: Date, amount: Amount }
 
+// Approves an advance of up to `amount` on a refund, such as for a move into care.
+pub data Hardship { contract: Label, date: Date, amount: Amount, reason: Label }
+
 // A record that's dated in the future is a forecast, and the plan counts on it.
 pub data Village {
   month: YearMonth,          // The first month to plan.
@@ -51,6 +54,7 @@ pub data Village {
   fees: List<Fee> = [],
   resales: List<Resale> = [],
   cash: List<Cash> = [],
+  hardships: List<Hardship> = [],
 }
 
 pub Village is Json

@@ -1,6 +1,6 @@
 // Short ways for tests to write records.
 import time { Date }
-import ./records { Amount, Cash, Contract, Departure, Funding, Resale, Village }
+import ./records { Amount, Cash, Contract, Departure, Funding, Hardship, Resale, Village }
 
 pub fn day(text: Str) -> Date { Date.parse(text) else panic("a test's date is valid") }
 
@@ -36,4 +36,8 @@ pub fn add_resale(edit records: Village, id: Str, date: Str, proceeds: Amount) {
 
 pub fn guaranteed(take terms: Contract, date: Str) -> Contract {
   Contract { ..terms, guarantee: :date(day(date)) }
+}
+
+pub fn add_hardship(edit records: Village, id: Str, date: Str, amount: Amount) {
+  records.hardships.push(Hardship { contract: id, date: day(date), amount, reason: "care" })
 }

@@ -27,6 +27,10 @@ pub fn events_of(village: Village, opening: Opening) -> List<Event> {
     }
   }
 
+  for approval in opening.approvals {
+    events.push(Event { payday: payday_for(approval.from, village), what: :claim_opens })
+  }
+
   // The sort is stable, so a payday's guarantees stay in order, after all its receipts.
   events.append(guarantees_by_date(village, opening))
   events.sort_by(event => event.payday)
