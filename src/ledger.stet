@@ -137,15 +137,24 @@ pub fn Ledger.pay_guarantee(edit self, account: Size, payday: Date) {
   @pay(Entry { account, payday, amount: min(@cash, @owed[account]), basis: :guarantee })
 }
 
+// What an approval could be paid on this payday, if there were cash for it.
+pub fn Ledger.advance_wanted(self, approval: Size, payday: Date) -> Amount {
+  require approval < @approvals.size
+
+  if @approvals[approval].from > payday { return 0 }
+  min(@unadvanced[approval], @owed[@approvals[approval].account])
+}
+
 // Advances as much of an approval as it can, up to `limit`.
 pub fn Ledger.pay_advance(edit self, approval: Size, payday: Date, limit: Amount) {
-  require approval < @approvals.size and @approvals[approval].from <= payday
+  require approval < @approvals.size
   spec payee = (old @approvals)[approval].account
-  spec wanted = min(old @unadvanced[approval], old @owed[payee])
+  spec wanted = (old self).advance_wanted(approval, payday)
   claim @owed[payee] == old @owed[payee] - min(wanted, min(limit, old @cash))
 
   account = @approvals[approval].account
-  amount = min(min(@unadvanced[approval], @owed[account]), min(limit, @cash))
+  amount = min(@advance_wanted(approval, payday), min(limit, @cash))
+  if amount == 0 { return }
   @pay(Entry { account, payday, amount, basis: :advance, approval })
 }
 

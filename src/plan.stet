@@ -5,11 +5,17 @@ import ./ledger { Basis, Entry }
 import ./opening { Opening }
 import ./planner { Planner }
 import ./records { Amount, Village }
-import ./timeline { events_of }
+import ./timeline { events_after, events_of }
 
 pub data Payment { contract: Text, date: Date, amount: Amount, basis: Basis }
 
-pub data Month { payday: Date, received: Amount, payments: List<Payment>, cash_left: Amount }
+pub data Month {
+  payday: Date,
+  received: Amount,
+  payments: List<Payment>,
+  cash_left: Amount,
+  is_cash_held: Bool,  // Someone is waiting, but the cash that's left is needed for a guarantee.
+}
 
 pub data Plan {
   months: List<Month>,  // The first month, and each later one in which money comes or goes.
@@ -27,13 +33,14 @@ pub fn Plan.of(village: Village) -> Plan {
     payday = today[0].payday
     entries_before = planner.ledger.entries.size
     received_before = planner.ledger.received
-    planner.run_payday(payday, today)
+    planner.run_payday(payday, today, events_after(events, payday, village.look_ahead_months))
 
     ledger = planner.ledger
     received = ledger.received - received_before
     payments = ledger.entries[entries_before..].map(entry => payment_of(entry, opening))
     if months.is_empty() or received > 0 or not payments.is_empty() {
-      months.push(Month { payday, received, payments, cash_left: ledger.cash })
+      is_cash_held = planner.is_holding_cash(payday)
+      months.push(Month { payday, received, payments, cash_left: ledger.cash, is_cash_held })
     }
   }
 

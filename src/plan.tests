@@ -161,3 +161,54 @@ test "advances are paid in the order recorded, and never before the record or th
     "2027-04-30 d 10.00 advance",
   ]
 }
+
+// The second in the queue is guaranteed 80 by the end of June, and only 30 more will come in.
+fn with_a_june_guarantee() -> Village {
+  var records = village(70)
+  add_leaver(edit records, contract("front", 100), "2026-01-01")
+  add_leaver(edit records, guaranteed(contract("june", 80), "2027-06-30"), "2026-09-01")
+  add_cash(edit records, "2027-05-01", 30)
+  records
+}
+
+test "the queue gets only what a coming guarantee doesn't need" {
+  records = with_a_june_guarantee()
+  expect payments(records) == ["2027-01-31 front 20.00 queue", "2027-06-30 june 80.00 guarantee"]
+  expect Plan.of(records).months.map(month => month.is_cash_held) == [true, true, false]
+}
+
+test "an advance gets only what a coming guarantee doesn't need" {
+  var records = with_a_june_guarantee()
+  add_hardship(edit records, "front", "2027-01-01", 50)
+  expect payments(records) == ["2027-01-31 front 20.00 advance", "2027-06-30 june 80.00 guarantee"]
+}
+
+test "cash that's held for a resident can be advanced to that resident" {
+  var records = with_a_june_guarantee()
+  add_hardship(edit records, "june", "2027-01-01", 45)
+  expect payments(records) == [
+    "2027-01-31 june 45.00 advance",
+    "2027-01-31 front 20.00 queue",
+    "2027-06-30 june 35.00 guarantee",
+  ]
+}
+
+test "an advance is safe if the resident's own resale will bring it back in time" {
+  var records = with_a_june_guarantee()
+  records.opening_cash = 50
+  add_leaver(edit records, contract("care", 60, :own_home), "2026-12-01")
+  add_hardship(edit records, "care", "2027-01-01", 40)
+  add_resale(edit records, "care", "2027-04-01", 60)
+  expect payments(records) == [
+    "2027-01-31 care 40.00 advance",
+    "2027-04-30 care 20.00 own_home",
+    "2027-06-30 june 80.00 guarantee",
+  ]
+}
+
+test "cash is held only for the guarantees within the look-ahead" {
+  records = with_a_june_guarantee()
+  expect payments(Village { ..records, look_ahead_months: 5 }) == payments(records)
+  expect payments(Village { ..records, look_ahead_months: 4 })
+    == ["2027-01-31 front 70.00 queue", "2027-06-30 june 30.00 guarantee"]
+}

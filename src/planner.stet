@@ -1,5 +1,6 @@
 // Decides who is paid on a payday, and in what order.
 import time { Date }
+import ./forecast { spare_cash }
 import ./ledger { Ledger }
 import ./opening { Opening }
 import ./timeline { Event }
@@ -14,7 +15,8 @@ pub fn Planner.new(opening: Opening) -> Planner {
   Planner { ledger: Ledger.new(accounts, opening.cash, opening.approvals) }
 }
 
-pub fn Planner.run_payday(edit self, payday: Date, today: [Event]) {
+// `ahead` is the later events that cash may be held back for.
+pub fn Planner.run_payday(edit self, payday: Date, today: [Event], ahead: [Event]) {
   for event in today {
     match event.what {
       :cash(amount) => @ledger.receive(amount)
@@ -25,8 +27,15 @@ pub fn Planner.run_payday(edit self, payday: Date, today: [Event]) {
   }
 
   @pay_guarantees(payday)
-  @pay_advances(payday)
-  @pay_queue(payday)
+  @pay_advances(payday, ahead)
+  @pay_queue(payday, ahead)
+}
+
+// After a payday, whether there's cash that someone would have had but for a coming guarantee.
+pub fn Planner.is_holding_cash(self, payday: Date) -> Bool {
+  is_anyone_waiting = @ledger.front_of_queue(payday) is not none
+    or any at in 0..@ledger.approvals.size { @ledger.advance_wanted(at, payday) > 0 }
+  @ledger.cash > 0 and is_anyone_waiting
 }
 
 fn Planner.pay_guarantees(edit self, payday: Date) {
@@ -34,15 +43,16 @@ fn Planner.pay_guarantees(edit self, payday: Date) {
   @due.retain(account => @ledger.owed[account] > 0)
 }
 
-fn Planner.pay_advances(edit self, payday: Date) {
+fn Planner.pay_advances(edit self, payday: Date, ahead: [Event]) {
   for at in 0..@ledger.approvals.size {
-    if @ledger.approvals[at].from <= payday { @ledger.pay_advance(at, payday, @ledger.cash) }
+    if @ledger.cash == 0 or @ledger.advance_wanted(at, payday) == 0 { continue }
+    @ledger.pay_advance(at, payday, spare_cash(@ledger, @ledger.approvals[at].account, ahead))
   }
 }
 
-fn Planner.pay_queue(edit self, payday: Date) {
+fn Planner.pay_queue(edit self, payday: Date, ahead: [Event]) {
   while @ledger.front_of_queue(payday) is some(front) {
-    @ledger.pay_queue(payday, @ledger.cash)
+    @ledger.pay_queue(payday, spare_cash(@ledger, front, ahead))
     if @ledger.owed[front] > 0 { break }
   }
 }

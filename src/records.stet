@@ -47,8 +47,9 @@ pub data Hardship { contract: Label, date: Date, amount: Amount, reason: Label }
 
 // A record that's dated in the future is a forecast, and the plan counts on it.
 pub data Village {
-  month: YearMonth,          // The first month to plan.
+  month: YearMonth,  // The first month to plan.
   opening_cash: Amount = 0,  // In hand as that month begins, so it includes all earlier receipts.
+  look_ahead_months: Size? = none,  // How far ahead cash is held for guarantees. None is no limit.
   contracts: List<Contract> = [],
   departures: List<Departure> = [],
   fees: List<Fee> = [],

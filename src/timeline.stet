@@ -37,6 +37,14 @@ pub fn events_of(village: Village, opening: Opening) -> List<Event> {
   events
 }
 
+// The events after `payday`, as far as `months` ahead if there's a limit.
+pub fn events_after(events: [Event], payday: Date, months: Size?) -> [Event] {
+  later = events[events.partition_point(event => event.payday <= payday)..]
+  limit = months else return later
+  now = payday.year_month()
+  later[..later.partition_point(event => now.months_until(event.payday.year_month()) <= limit)]
+}
+
 fn guarantees_by_date(village: Village, opening: Opening) -> List<Event> {
   var dated = List<(Date, Event)>()
   for account, leaver in opening.leavers {
