@@ -2,6 +2,7 @@
 import json { Json }
 import time { Date }
 import ./ledger { Basis, Entry }
+import ./misses { Miss, missed_deadlines }
 import ./opening { Opening }
 import ./planner { Planner }
 import ./records { Amount, Village }
@@ -18,6 +19,7 @@ pub data Month {
 }
 
 pub data Plan {
+  missed: List<Miss>,   // The guaranteed dates that won't be met, earliest first.
   months: List<Month>,  // The first month, and each later one in which money comes or goes.
 }
 
@@ -44,8 +46,10 @@ pub fn Plan.of(village: Village) -> Plan {
     }
   }
 
-  Plan { months }
+  Plan { missed: missed_deadlines(opening.leavers, planner.ledger.entries), months }
 }
+
+pub fn Plan.first_missed(self) -> read Miss? { @missed.first() }
 
 fn payment_of(entry: Entry, opening: Opening) -> Payment {
   contract = opening.leavers[entry.account].contract.id

@@ -1,4 +1,6 @@
-import ./samples { add_cash, add_hardship, add_leaver, add_resale, contract, guaranteed, village }
+import ./samples {
+  add_cash, add_hardship, add_leaver, add_resale, contract, day, guaranteed, village,
+}
 
 // The whole plan's payments, one to a line.
 fn payments(records: Village) -> List<Text> {
@@ -211,4 +213,29 @@ test "cash is held only for the guarantees within the look-ahead" {
   expect payments(Village { ..records, look_ahead_months: 5 }) == payments(records)
   expect payments(Village { ..records, look_ahead_months: 4 })
     == ["2027-01-31 front 70.00 queue", "2027-06-30 june 30.00 guarantee"]
+}
+
+test "missed dates are listed earliest first, with what's unpaid on the day" {
+  var records = village(50)
+  add_leaver(edit records, guaranteed(contract("may", 40), "2027-05-31"), "2026-01-01")
+  add_leaver(edit records, guaranteed(contract("march", 40), "2027-03-15"), "2026-02-01")
+  add_leaver(edit records, guaranteed(contract("met", 40), "2027-01-31"), "2026-03-01")
+  add_cash(edit records, "2027-03-01", 45)  // The next payday is too late for March 15.
+
+  plan = Plan.of(records)
+  first = Miss { contract: "march", deadline: day("2027-03-15"), shortfall: 30 }
+  expect plan.first_missed() == first
+  expect plan.missed
+    == [first, Miss { contract: "may", deadline: day("2027-05-31"), shortfall: 25 }]
+}
+
+test "a date before the first payday is missed, however much cash there is" {
+  var records = village(500)
+  add_leaver(edit records, guaranteed(contract("a", 40), "2027-01-30"), "2026-01-01")
+  expect Plan.of(records).first_missed()?.shortfall == 40
+  expect payments(records) == ["2027-01-31 a 40.00 guarantee"]
+}
+
+test "a date that's met to the cent isn't reported" {
+  expect Plan.of(with_a_june_guarantee()).first_missed() is none
 }
