@@ -6,6 +6,7 @@ import ./misses { Miss, missed_deadlines }
 import ./opening { Opening }
 import ./planner { Planner }
 import ./records { Amount, Village }
+import ./standings { Standing, standings_of }
 import ./timeline { events_after, events_of }
 
 pub data Payment { contract: Text, date: Date, amount: Amount, basis: Basis }
@@ -19,7 +20,8 @@ pub data Month {
 }
 
 pub data Plan {
-  missed: List<Miss>,   // The guaranteed dates that won't be met, earliest first.
+  missed: List<Miss>,  // The guaranteed dates that won't be met, earliest first.
+  standings: List<Standing>,
   months: List<Month>,  // The first month, and each later one in which money comes or goes.
 }
 
@@ -46,7 +48,11 @@ pub fn Plan.of(village: Village) -> Plan {
     }
   }
 
-  Plan { missed: missed_deadlines(opening.leavers, planner.ledger.entries), months }
+  Plan {
+    missed: missed_deadlines(opening.leavers, planner.ledger.entries),
+    standings: standings_of(opening.leavers, planner.ledger, village.month.last_day()),
+    months,
+  }
 }
 
 pub fn Plan.first_missed(self) -> read Miss? { @missed.first() }

@@ -239,3 +239,34 @@ test "a date before the first payday is missed, however much cash there is" {
 test "a date that's met to the cent isn't reported" {
   expect Plan.of(with_a_june_guarantee()).first_missed() is none
 }
+
+test "everyone has a place, or a reason for having none" {
+  var records = village()
+  add_leaver(edit records, contract("nothing owed", 0), "2025-01-01")
+  add_leaver(edit records, contract("leaving", 10), "2027-02-01")
+  add_leaver(edit records, contract("unsold", 10, :own_home), "2025-01-01")
+  add_leaver(edit records, contract("sold well", 10, :own_home), "2025-01-01")
+  add_leaver(edit records, contract("sold low", 10, :own_home), "2025-01-01")
+  add_leaver(edit records, contract("queued", 10), "2026-01-01")
+  add_resale(edit records, "sold well", "2027-01-02", 10)
+  add_resale(edit records, "sold low", "2027-01-03", 9.99)
+  expect Plan.of(records).standings.map(one => "{one.contract}: {one.status} {one.place else 0}")
+    == [
+      "queued: queue 1",
+      "sold low: queue 2",
+      "sold well: own_home 0",
+      "unsold: own_home 0",
+      "leaving: departure 0",
+      "nothing owed: settled 0",
+    ]
+}
+
+test "a standing shows the advances, the final refund and when it's paid" {
+  var records = with_a_june_guarantee()
+  add_hardship(edit records, "june", "2027-01-01", 45)
+  [front, june] = Plan.of(records).standings else panic("two residents have left")
+  expect front.owed == 100 and front.unfunded == 80 and front.paid_in_full_on is none
+  expect june.advances == 45
+    and june.final_refund == 35
+    and june.paid_in_full_on == day("2027-06-30")
+}

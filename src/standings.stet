@@ -1,0 +1,77 @@
+// Says where each departed resident stands, and what the plan will do for them.
+import time { Date }
+import ./ledger { Entry, Ledger, has_joined }
+import ./opening { Leaver }
+import ./records { Amount }
+import ./refund { Refund }
+
+// What a resident is waiting for, as the first payday begins.
+pub type Status =
+  | queue      // Their turn.
+  | own_home   // The proceeds of their own home.
+  | departure  // They haven't left yet.
+  | settled    // Nothing, since nothing is owed.
+
+pub data Standing {
+  contract: Text,
+  resident: Text,
+  home: Text,
+  status: Status,
+  place: Size?,  // In the common queue, where 1 is the front.
+  left: Date,
+  deadline: Date?,
+  refund: Refund,
+  advances: Amount,        // By the end of the plan.
+  final_refund: Amount,    // The refund, less the advances.
+  owed: Amount,            // Before the first payday.
+  unfunded: Amount,        // Still owed when the plan's cash has run out.
+  paid_in_full_on: Date?,  // The payday in this plan that settles it, if one does.
+}
+
+// Lists the queue from the front, and then everyone else. `ledger` is as the plan leaves it.
+pub fn standings_of(leavers: [Leaver], ledger: Ledger, first_payday: Date) -> List<Standing> {
+  var entries = List.filled(leavers.size, List<Entry>())
+  for entry in ledger.entries { entries[entry.account].push(entry) }
+
+  var standings = List<Standing>(), queue_size = 0
+  for at, leaver in leavers {
+    var standing = standing_of(leaver, entries[at], ledger.owed[at], first_payday)
+    if standing.status is :queue {
+      queue_size += 1
+      standing.place = queue_size
+    }
+
+    standings.push(standing)
+  }
+
+  standings.sort_by(standing => Int(standing.status))
+  standings
+}
+
+fn standing_of(leaver: Leaver, entries: [Entry], unfunded: Amount, first_payday: Date) -> Standing {
+  advances = entries.sum(entry => if entry.basis is :advance { entry.amount } else { 0 })
+  Standing {
+    contract: leaver.contract.id,
+    resident: leaver.contract.resident,
+    home: leaver.contract.home,
+    status: status_of(leaver, first_payday),
+    place: none,
+    left: leaver.left,
+    deadline: leaver.deadline,
+    refund: leaver.refund,
+    advances,
+    final_refund: leaver.refund.amount - advances,
+    owed: leaver.account.owed,
+    unfunded,
+    paid_in_full_on: if unfunded == 0 { entries.last()?.payday } else { none },
+  }
+}
+
+fn status_of(leaver: Leaver, first_payday: Date) -> Status {
+  account = leaver.account
+  if leaver.left > first_payday { return :departure }
+  if account.owed == 0 { return :settled }
+
+  is_covered = account.is_tied and leaver.resale is some(resale) and resale.proceeds >= account.owed
+  if has_joined(account, first_payday) and not is_covered { :queue } else { :own_home }
+}
