@@ -1,7 +1,7 @@
 // Moves the money. Every payment is made here, so the claims on Ledger hold for any plan, whatever
 // limits the planner asks for.
 import time { Date }
-import ./records { Amount, Money }
+import ./records { Amount, Basis, Money }
 
 // A departed resident, as things stand before the first payday.
 pub data Account {
@@ -13,9 +13,6 @@ pub data Account {
 
 // A recorded hardship, which allows up to `amount` to be advanced from the day `from`.
 pub data Approval { account: Size, from: Date, amount: Amount }
-
-// What entitled a resident to a payment.
-pub type Basis = own_home | guarantee | advance | queue
 
 pub data Entry {
   account: Size,

@@ -2,7 +2,7 @@
 // resident before the first payday.
 import time { Date }
 import ./ledger { Account, Approval }
-import ./records { Amount, Contract, Hardship, Money, Resale, Village }
+import ./records { Amount, Basis, Contract, Hardship, Money, Payment, Resale, Village }
 import ./refund { Refund }
 
 // A mistake in the records of one contract.
@@ -16,6 +16,11 @@ pub table Mistake            | message: Str {
   guarantee_before_leaving   | "has a guaranteed date before its departure"
   guarantee_too_far          | "has a guaranteed date after the year 9999"
   hardship_without_departure | "has a hardship but no departure, so there's no refund to advance"
+  payment_without_departure  | "has a payment but no departure"
+  payment_not_past           | "has a payment that isn't before the first month of the plan"
+  overpaid                   | "has payments that add up to more than its refund"
+  advance_not_approved       | "has more in advances than its hardships had approved"
+  proceeds_overdrawn         | "has more in own_home payments than a resale of its tied home had brought in"
 }
 
 pub type BadRecords =
@@ -39,8 +44,9 @@ pub data Leaver {
   left: Date,
   refund: Refund,
   deadline: Date?,
-  resale: Resale?,  // Its proceeds are the part that hasn't been shared out yet.
-  hardships: List<Hardship>,
+  resale: Resale?,            // Its proceeds are the part that hasn't been shared out yet.
+  hardships: List<Hardship>,  // Each one's amount is the part that hasn't been advanced yet.
+  advanced: Amount,
   account: Account,
 }
 
@@ -92,6 +98,7 @@ fn check_total(village: Village) {
     + village.fees.map(fee => fee.amount)
     + village.resales.map(resale => resale.proceeds)
     + village.hardships.map(hardship => hardship.amount)
+    + village.payments.map(payment => payment.amount)
     + village.cash.map(cash => cash.amount)
   var total: Money = village.opening_cash
   for amount in amounts {
@@ -106,6 +113,7 @@ type File {
   fees: Amount = 0,
   resale: Resale? = none,
   hardships: List<Hardship> = [],
+  payments: List<Payment> = [],
 }
 
 fn files_by_contract(village: Village) -> Map<Text, File> {
@@ -143,6 +151,13 @@ fn files_by_contract(village: Village) -> Map<Text, File> {
     file.hardships.push(hardship)
   }
 
+  for payment in village.payments {
+    edit file = files.get(payment.contract) else fail unknown(payment.contract)
+    if file.left is none { fail file.bad(:payment_without_departure) }
+    if payment.date >= village.month.first_day() { fail file.bad(:payment_not_past) }
+    file.payments.push(payment)
+  }
+
   files
 }
 
@@ -151,11 +166,19 @@ fn unknown(id: Str) -> BadRecords { :contract(id, :unknown_id) }
 fn File.bad(self, mistake: Mistake) -> BadRecords { :contract(@contract.id, mistake) }
 
 fn File.leaver(self, left: Date, start: Date) -> Leaver {
+  // What was paid before the plan, advances included, comes off the refund exactly.
+  claim if succeeds {
+    result.account.owed + @payments.sum(payment => payment.amount) == result.refund.amount
+  }
+
   refund = Refund.of(@contract, left, @fees)
+  paid = @payments.sum(payment => payment.amount)
+  if paid > refund.amount { fail @bad(:overpaid) }
+
   is_tied = @contract.funding is :own_home
   deadline = @deadline(left)
   account = Account {
-    owed: refund.amount,
+    owed: refund.amount - paid,
     is_tied,
     queued_on: if is_tied { @resale?.date } else { left },
     due_on: deadline.map(date => last_payday_by(date, left)),
@@ -167,9 +190,29 @@ fn File.leaver(self, left: Date, start: Date) -> Leaver {
     refund,
     deadline,
     resale: @unshared_resale(account, start),
-    hardships: @hardships.sorted_by(hardship => (hardship.date, hardship.amount)),
+    hardships: @unadvanced_hardships(start),
+    advanced: @paid_as(:advance),
     account,
   }
+}
+
+fn File.paid_as(self, basis: Basis) -> Amount {
+  @payments.sum(payment => if payment.basis == basis { payment.amount } else { 0 })
+}
+
+// Earlier advances use up the oldest hardships first.
+fn File.unadvanced_hardships(self, start: Date) -> List<Hardship> {
+  var hardships = @hardships.sorted_by(hardship => (hardship.date, hardship.amount))
+  var advanced = @paid_as(:advance)
+  for edit hardship in hardships {
+    if hardship.date >= start { break }
+    used = min(advanced, hardship.amount)
+    hardship.amount -= used
+    advanced -= used
+  }
+
+  if advanced > 0 { fail @bad(:advance_not_approved) }
+  hardships
 }
 
 fn File.deadline(self, left: Date) -> Date? {
@@ -191,10 +234,18 @@ fn last_payday_by(deadline: Date, left: Date) -> Date {
 // An earlier resale's proceeds are in the opening cash, but a tied resident's share is still
 // theirs.
 fn File.unshared_resale(self, account: Account, start: Date) -> Resale? {
+  past_proceeds: Amount = match @resale {
+    some(resale) if account.is_tied and resale.date < start => resale.proceeds
+    else => 0
+  }
+
+  unshared = past_proceeds - @paid_as(:own_home)
+  if unshared < 0 { fail @bad(:proceeds_overdrawn) }
+
   resale = try @resale
-  if resale.date >= start { return resale }
-  Resale {
-    ..resale,
-    proceeds: if account.is_tied { min(resale.proceeds, account.owed) } else { 0 },
+  if resale.date >= start {
+    resale
+  } else {
+    Resale { ..resale, proceeds: min(unshared, account.owed) }
   }
 }

@@ -1,5 +1,5 @@
 import ./records { Cash, Departure, Fee }
-import ./samples { add_hardship, add_leaver, add_resale, contract, day, village }
+import ./samples { add_hardship, add_leaver, add_payment, add_resale, contract, day, village }
 
 fn with_one_leaver() -> Village {
   var records = village()
@@ -102,4 +102,31 @@ test "a hardship needs a departure" {
   records.contracts.push(contract("a", 100))
   add_hardship(edit records, "a", "2027-01-01", 10)
   expect Opening.of(records) fails :contract("a", :hardship_without_departure)
+}
+
+fn after_paying(date: Str, amount: Amount, basis: Basis) -> Village {
+  var records = with_one_leaver()
+  add_hardship(edit records, "a", "2026-07-01", 10)
+  add_hardship(edit records, "a", "2027-01-01", 10)
+  add_payment(edit records, "a", date, amount, basis)
+  records
+}
+
+test "earlier payments have to fit the other records" {
+  expect Opening.of(after_paying("2026-12-31", 100, :queue)).leavers[0].account.owed == 0
+  expect Opening.of(after_paying("2026-12-31", 100.01, :queue)) fails :contract("a", :overpaid)
+  expect Opening.of(after_paying("2027-01-01", 1, :queue)) fails :contract("a", :payment_not_past)
+  expect Opening.of(after_paying("2026-12-31", 10.01, :advance)) fails :contract(
+    "a",
+    :advance_not_approved,
+  )
+  expect Opening.of(after_paying("2026-12-31", 1, :own_home)) fails :contract(
+    "a",
+    :proceeds_overdrawn,
+  )
+  expect Opening.of(Village {
+    ..after_paying("2026-12-31", 1, :queue),
+    departures: [],
+    hardships: [],
+  }) fails :contract("a", :payment_without_departure)
 }

@@ -1,15 +1,13 @@
 // The library's entry point: `Plan.of(village)` decides each month's payments.
 import json { Json }
 import time { Date }
-import ./ledger { Basis, Entry }
+import ./ledger { Entry }
 import ./misses { Miss, missed_deadlines }
 import ./opening { Opening }
 import ./planner { Planner }
-import ./records { Amount, Village }
+import ./records { Amount, Payment, Village }
 import ./standings { Standing, standings_of }
 import ./timeline { events_after, events_of }
-
-pub data Payment { contract: Text, date: Date, amount: Amount, basis: Basis }
 
 pub data Month {
   payday: Date,
@@ -32,15 +30,15 @@ pub fn Plan.of(village: Village) -> Plan {
   opening = Opening.of(village)
   events = events_of(village, opening)
   var planner = Planner.new(opening)
-  var months = List<Month>()
+  var months = List<Month>(), received_before = village.opening_cash
   for today in events.chunks_by(event => event.payday) {
     payday = today[0].payday
     entries_before = planner.ledger.entries.size
-    received_before = planner.ledger.received
     planner.run_payday(payday, today, events_after(events, payday, village.look_ahead_months))
 
     ledger = planner.ledger
     received = ledger.received - received_before
+    received_before = ledger.received
     payments = ledger.entries[entries_before..].map(entry => payment_of(entry, opening))
     if months.is_empty() or received > 0 or not payments.is_empty() {
       is_cash_held = planner.is_holding_cash(payday)

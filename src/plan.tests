@@ -1,5 +1,5 @@
 import ./samples {
-  add_cash, add_hardship, add_leaver, add_resale, contract, day, guaranteed, village,
+  add_cash, add_hardship, add_leaver, add_payment, add_resale, contract, day, guaranteed, village,
 }
 
 // The whole plan's payments, one to a line.
@@ -269,4 +269,23 @@ test "a standing shows the advances, the final refund and when it's paid" {
   expect june.advances == 45
     and june.final_refund == 35
     and june.paid_in_full_on == day("2027-06-30")
+}
+
+test "an advance that was already paid isn't paid again, and still comes off the refund" {
+  var records = village(500)
+  add_leaver(edit records, contract("care", 80), "2026-09-01")
+  add_hardship(edit records, "care", "2026-10-01", 30)
+  add_payment(edit records, "care", "2026-10-31", 25, :advance)
+  expect payments(records) == ["2027-01-31 care 5.00 advance", "2027-01-31 care 50.00 queue"]
+  expect Plan.of(records).standings[0].final_refund == 50
+}
+
+test "proceeds that were already paid out give no second claim" {
+  var records = village(30)
+  add_leaver(edit records, contract("front", 100), "2026-01-01")
+  add_leaver(edit records, contract("tied", 80, :own_home), "2026-09-01")
+  add_resale(edit records, "tied", "2026-12-10", 60)
+  add_payment(edit records, "tied", "2026-12-31", 55, :own_home)
+  expect payments(records) == ["2027-01-31 tied 5.00 own_home", "2027-01-31 front 25.00 queue"]
+  expect Plan.of(records).months[0].received == 0
 }

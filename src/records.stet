@@ -45,6 +45,11 @@ pub data Cash { date: Date, amount: Amount }
 // Approves an advance of up to `amount` on a refund, such as for a move into care.
 pub data Hardship { contract: Label, date: Date, amount: Amount, reason: Label }
 
+// What entitled a resident to a payment.
+pub type Basis = own_home | guarantee | advance | queue
+
+pub data Payment { contract: Label, date: Date, amount: Amount, basis: Basis }
+
 // A record that's dated in the future is a forecast, and the plan counts on it.
 pub data Village {
   month: YearMonth,  // The first month to plan.
@@ -56,6 +61,7 @@ pub data Village {
   resales: List<Resale> = [],
   cash: List<Cash> = [],
   hardships: List<Hardship> = [],
+  payments: List<Payment> = [],  // Those already made, before `month`.
 }
 
 pub Village is Json

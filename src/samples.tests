@@ -1,6 +1,8 @@
 // Short ways for tests to write records.
 import time { Date }
-import ./records { Amount, Cash, Contract, Departure, Funding, Hardship, Resale, Village }
+import ./records {
+  Amount, Basis, Cash, Contract, Departure, Funding, Hardship, Payment, Resale, Village,
+}
 
 pub fn day(text: Str) -> Date { Date.parse(text) else panic("a test's date is valid") }
 
@@ -40,4 +42,8 @@ pub fn guaranteed(take terms: Contract, date: Str) -> Contract {
 
 pub fn add_hardship(edit records: Village, id: Str, date: Str, amount: Amount) {
   records.hardships.push(Hardship { contract: id, date: day(date), amount, reason: "care" })
+}
+
+pub fn add_payment(edit records: Village, id: Str, date: Str, amount: Amount, basis: Basis) {
+  records.payments.push(Payment { contract: id, date: day(date), amount, basis })
 }

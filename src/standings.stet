@@ -21,7 +21,7 @@ pub data Standing {
   left: Date,
   deadline: Date?,
   refund: Refund,
-  advances: Amount,        // By the end of the plan.
+  advances: Amount,        // Those already paid, and those in the plan.
   final_refund: Amount,    // The refund, less the advances.
   owed: Amount,            // Before the first payday.
   unfunded: Amount,        // Still owed when the plan's cash has run out.
@@ -49,7 +49,8 @@ pub fn standings_of(leavers: [Leaver], ledger: Ledger, first_payday: Date) -> Li
 }
 
 fn standing_of(leaver: Leaver, entries: [Entry], unfunded: Amount, first_payday: Date) -> Standing {
-  advances = entries.sum(entry => if entry.basis is :advance { entry.amount } else { 0 })
+  advances =
+    leaver.advanced + entries.sum(entry => if entry.basis is :advance { entry.amount } else { 0 })
   Standing {
     contract: leaver.contract.id,
     resident: leaver.contract.resident,
