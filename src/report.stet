@@ -1,0 +1,101 @@
+// Writes a plan for people to read. All text from the records goes through `format_table`, which
+// keeps control characters away from the terminal.
+import unicode { format_table }
+import ./misses { Miss }
+import ./plan { Month, Plan }
+import ./records { Basis, Money }
+import ./standings { Standing, Status }
+
+pub fn report(plan: Plan) -> Text {
+  sections = [
+    missed_section(plan.missed),
+    places_section(plan.standings),
+    refunds_section(plan.standings),
+  ]
+  (sections + plan.months.map(month_section)).filter(section => not section.is_empty()).join("\n")
+}
+
+fn missed_section(missed: [Miss]) -> Text {
+  if missed.is_empty() { return "No guaranteed date is expected to be missed.\n" }
+
+  var rows = List<List<Text>>()
+  for at, miss in missed {
+    label = if at == 0 { "First date likely to be missed:" } else { "Then:" }
+    rows.push([label, "{miss.deadline}", miss.contract, "short by {money(miss.shortfall)}"])
+  }
+
+  format_table(rows, [])
+}
+
+fn places_section(standings: [Standing]) -> Text {
+  var rows: List<List<Text>> = [
+    ["Place", "Contract", "Resident", "Home", "Guaranteed", "Paid in full"],
+  ]
+  for standing in standings {
+    if standing.status is :settled { continue }
+    rows.push([
+      standing.place.map(place => "{place}") else status_text(standing.status),
+      standing.contract,
+      standing.resident,
+      standing.home,
+      standing.deadline.map(date => "{date}") else "-",
+      standing.paid_in_full_on.map(date => "{date}") else outlook(standing),
+    ])
+  }
+
+  if rows.size == 1 { "Nobody is waiting for a refund.\n" } else { format_table(rows, []) }
+}
+
+fn outlook(standing: Standing) -> Text {
+  if standing.unfunded == 0 { "nothing owed" } else { "no date for {money(standing.unfunded)}" }
+}
+
+fn refunds_section(standings: [Standing]) -> Text {
+  if standings.is_empty() { return "" }
+
+  var rows: List<List<Text>> = [
+    ["Contract", "Entry payment", "Exit fee", "Other fees", "Advances", "Final refund", "Owed now"],
+  ]
+  for standing in standings {
+    refund = standing.refund
+    rows.push([
+      standing.contract,
+      money(refund.entry_payment),
+      money(refund.exit_fee),
+      money(refund.other_fees),
+      money(standing.advances),
+      money(standing.final_refund),
+      money(standing.owed),
+    ])
+  }
+
+  format_table(rows, [:left, :right, :right, :right, :right, :right, :right])
+}
+
+fn month_section(month: Month) -> Text {
+  held = if month.is_cash_held { ", held for guaranteed dates" } else { "" }
+  heading = "{month.payday}: {money(month.received)} in, {money(month.cash_left)} left{held}\n"
+  rows: List<List<Text>> = month.payments.map(payment => [
+    "",
+    payment.contract,
+    money(payment.amount),
+    basis_text(payment.basis),
+  ])
+  heading + format_table(rows, [:left, :left, :right])
+}
+
+table status_text(status: Status) -> Str {
+  :queue     => "in the queue"
+  :own_home  => "own home"
+  :departure => "yet to leave"
+  :settled   => "settled"
+}
+
+table basis_text(basis: Basis) -> Str {
+  :own_home  => "from their own home"
+  :guarantee => "guaranteed date"
+  :advance   => "hardship advance"
+  :queue     => "turn in the queue"
+}
+
+fn money(amount: Money) -> Text { amount.text().with_commas() }
