@@ -1,0 +1,154 @@
+// A slow, plain planner for generated villages, written from the rules and sharing no code with the
+// real one. It visits every month, and offers cash a dollar at a time.
+import time { Date }
+import ./generated { generated_village }
+import ./plan { Plan }
+import ./records { Basis, Hardship, Money, Payment, Resale, Village }
+
+const months_to_run = 18  // Every generated date is within these.
+
+type Person { id: Text, is_tied: Bool, left: Date, deadline: Date?, resale: Resale?, owed: Money }
+
+type Model {
+  records: Village,
+  people: List<Person>,
+  hardships: List<Hardship>,
+  cash: Money,
+  paid: List<Payment> = [],
+}
+
+fn Person.joins_on(self) -> Date? {
+  if @is_tied { @resale?.date } else { @left }
+}
+
+fn Model.new(records: Village) -> Model {
+  var people = List<Person>()
+  for departure in records.departures {
+    id = departure.contract
+    terms = records.contracts.first_where(one => one.id == id) else panic("it's generated")
+    people.push(Person {
+      id,
+      is_tied: terms.funding is :own_home,
+      left: departure.date,
+      deadline: if terms.guarantee is some(:date(date)) { date } else { none },
+      resale: records.resales.first_where(one => one.contract == id),
+      owed: terms.entry_payment,
+    })
+  }
+
+  people.sort_by(one => (one.joins_on() is none, one.joins_on() else one.left, one.id[..]))
+  hardships =
+    records.hardships.sorted_by(one => (one.date, position(people, one.contract), one.amount))
+  Model { records, people, hardships, cash: records.opening_cash }
+}
+
+fn position(people: [Person], id: Str) -> Size {
+  people.find_where(one => one.id == id) else panic("it's generated")
+}
+
+fn Model.payday(self, month: Int) -> Date {
+  (@records.month.plus_months(month) else panic("it's near 2027")).last_day()
+}
+
+fn Model.pay(edit self, who: Size, month: Int, amount: Money, basis: Basis) {
+  if amount == 0 { return }
+  @cash -= amount
+  @people[who].owed -= amount
+  @paid.push(Payment { contract: @people[who].id, date: @payday(month), amount, basis })
+}
+
+// A guarantee is due once its resident has left, and the next payday would be too late.
+fn Model.is_due(self, person: Person, month: Int) -> Bool {
+  person.left <= @payday(month) and person.deadline is some(date) and date < @payday(month + 1)
+}
+
+fn Model.pay_what_must_be_paid(edit self, month: Int) {
+  now = @payday(month).year_month()
+  @cash += @records.cash.sum(one => if one.date.year_month() == now { one.amount } else { 0 })
+  for who, person in copy @people {
+    if person.resale is some(resale) and resale.date.year_month() == now {
+      @cash += resale.proceeds
+      if person.is_tied {
+        @pay(who, month, min(person.owed, resale.proceeds), :own_home)
+      }
+    }
+  }
+
+  due = @people.filter(one => @is_due(one, month)).sorted_by(one => one.deadline else one.left)
+  for person in due {
+    @pay(position(@people, person.id), month, min(@cash, person.owed), :guarantee)
+  }
+}
+
+// What's overdue to each person after each later payday, if only resales and guarantees are paid.
+fn Model.coming_arrears(self, month: Int) -> List<Money> {
+  var future = copy self, arrears = List<Money>()
+  last = min(month + (@records.look_ahead_months else months_to_run), months_to_run)
+  for later in month + 1..=last {
+    future.pay_what_must_be_paid(later)
+    for person in future.people {
+      arrears.push(if @is_due(person, later) { person.owed } else { 0 })
+    }
+  }
+
+  arrears
+}
+
+// Pays as many dollars as leave no guarantee worse off, and returns how many that is.
+fn Model.offer(edit self, who: Size, month: Int, wanted: Money, basis: Basis) -> Money {
+  var amount = min(wanted, min(@cash, @people[who].owed))
+  if amount == 0 { return 0 }
+
+  arrears = @coming_arrears(month)
+  while amount > 0 {
+    var trial = copy self
+    trial.pay(who, month, amount, basis)
+    after = trial.coming_arrears(month)
+    if every at in 0..arrears.size { after[at] <= arrears[at] } { break }
+    amount -= 1
+  }
+
+  @pay(who, month, amount, basis)
+  amount
+}
+
+fn Model.run_month(edit self, month: Int) {
+  payday = @payday(month)
+  @pay_what_must_be_paid(month)
+  for at, hardship in copy @hardships {
+    who = position(@people, hardship.contract)
+    if hardship.date > payday or @people[who].left > payday { continue }
+    advanced = @offer(who, month, hardship.amount, :advance)
+    @hardships[at].amount -= advanced
+  }
+
+  for who, person in copy @people {
+    if not (person.joins_on() is some(date) and date <= payday) { continue }
+    if @offer(who, month, person.owed, :queue) < person.owed { break }
+  }
+}
+
+test "a plan makes the same payments as the model" {
+  records = generated_village(u64(each(0..400)))
+  var model = Model.new(records)
+  for month in 0..=months_to_run { model.run_month(month) }
+  expect Plan.of(records).months.flat_map(month => month.payments) == model.paid
+}
+
+test "a date is missed only if it would be with no queue and no advances, and by as much" {
+  records = Village { ..generated_village(u64(each(0..1000))), look_ahead_months: none }
+  var model = Model.new(records)
+  for month in 0..=months_to_run { model.pay_what_must_be_paid(month) }
+
+  var expected = List<(Date, Text, Money)>()
+  for person in Model.new(records).people {
+    deadline = person.deadline else continue
+    in_time = model.paid.filter(one => one.contract == person.id and one.date <= deadline)
+    shortfall = person.owed - in_time.sum(one => one.amount)
+    if shortfall > 0 { expected.push((deadline, person.id, shortfall)) }
+  }
+
+  missed =
+    Plan.of(records).missed.map(miss => (miss.deadline, miss.contract, Money(miss.shortfall)))
+  expect missed == expected.sorted_by(((deadline, _, _)) => deadline)
+}
