@@ -23,7 +23,7 @@ pub fn spare_cash(ledger: Ledger, payee: Size, ahead: [Event]) -> Amount {
         owed[account] -= share
         balance += proceeds - share
       }
-      :falls_due(account) => if owed[account] > 0 {
+      :falls_due(account, _) => if owed[account] > 0 {
         balance -= owed[account]
         owed[account] = 0
         room = max(balance, 0)

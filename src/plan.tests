@@ -289,3 +289,11 @@ test "proceeds that were already paid out give no second claim" {
   expect payments(records) == ["2027-01-31 tied 5.00 own_home", "2027-01-31 front 25.00 queue"]
   expect Plan.of(records).months[0].received == 0
 }
+
+test "the earlier of two overdue dates is paid first, even if it fell due second" {
+  var records = village()
+  add_leaver(edit records, guaranteed(contract("later", 40), "2027-03-25"), "2026-01-01")
+  add_leaver(edit records, guaranteed(contract("sooner", 40), "2027-03-20"), "2027-03-05")
+  add_cash(edit records, "2027-03-10", 30)
+  expect payments(records) == ["2027-03-31 sooner 30.00 guarantee"]
+}

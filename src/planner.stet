@@ -7,7 +7,8 @@ import ./timeline { Event }
 
 pub type Planner {
   pub readonly ledger: Ledger,
-  due: List<Size> = [],  // The accounts with a guarantee that's due and unpaid, earliest first.
+  // The deadline and account of each guarantee that's due and unpaid.
+  due: List<(Date, Size)> = [],
 }
 
 pub fn Planner.new(opening: Opening) -> Planner {
@@ -21,7 +22,7 @@ pub fn Planner.run_payday(edit self, payday: Date, today: [Event], ahead: [Event
     match event.what {
       :cash(amount) => @ledger.receive(amount)
       :resale(account, proceeds) => @ledger.receive_resale(account, proceeds, payday)
-      :falls_due(account) => @due.push(account)
+      :falls_due(account, deadline) => @due.push((deadline, account))
       :claim_opens => {}
     }
   }
@@ -39,8 +40,9 @@ pub fn Planner.is_holding_cash(self, payday: Date) -> Bool {
 }
 
 fn Planner.pay_guarantees(edit self, payday: Date) {
-  for account in @due { @ledger.pay_guarantee(account, payday) }
-  @due.retain(account => @ledger.owed[account] > 0)
+  @due.sort()
+  for (_, account) in @due { @ledger.pay_guarantee(account, payday) }
+  @due.retain(((_, account)) => @ledger.owed[account] > 0)
 }
 
 fn Planner.pay_advances(edit self, payday: Date, ahead: [Event]) {

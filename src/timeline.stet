@@ -6,8 +6,8 @@ import ./records { Amount, Village }
 pub type Happening =
   | cash(Amount)
   | resale(account: Size, proceeds: Amount)
-  | falls_due(account: Size)  // It's the last payday on which a guaranteed date can be met.
-  | claim_opens               // Someone may now be paid who couldn't be before.
+  | falls_due(account: Size, deadline: Date)  // It's the last payday that can meet the deadline.
+  | claim_opens                               // Someone may now be paid who couldn't be before.
 
 pub data Event { payday: Date, what: Happening }
 
@@ -49,7 +49,9 @@ fn guarantees_by_date(village: Village, opening: Opening) -> List<Event> {
   var dated = List<(Date, Event)>()
   for account, leaver in opening.leavers {
     (some(deadline), some(due_on)) = (leaver.deadline, leaver.account.due_on) else continue
-    dated.push((deadline, Event { payday: payday_for(due_on, village), what: :falls_due(account) }))
+    dated.push(
+      (deadline, Event { payday: payday_for(due_on, village), what: :falls_due(account, deadline) })
+    )
   }
 
   dated.sorted_by(((deadline, _)) => deadline).map(((_, event)) => event)

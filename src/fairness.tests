@@ -1,0 +1,81 @@
+// What a resident relies on, checked on the finished plans of generated villages.
+import random
+import ./generated { generated_village }
+import ./plan { Plan }
+import ./records { Amount, Basis, Money, Payment, Village }
+
+fn payments_in(plan: Plan) -> List<Payment> { plan.months.flat_map(month => month.payments) }
+
+fn total(payments: [Payment]) -> Money { payments.sum(payment => payment.amount) }
+
+test "every cent that comes in is paid out or left over" (seed: u64) {
+  records = generated_village(seed)
+  plan = Plan.of(records)
+  var cash: Money = records.opening_cash
+  for month in plan.months {
+    cash += month.received - total(month.payments)
+    expect cash == month.cash_left
+  }
+
+  expect plan.months.sum(month => month.received)
+    == records.cash.sum(one => one.amount) + records.resales.sum(one => one.proceeds)
+}
+
+test "a standing agrees with the payments, and advances come off the final refund exactly" (
+  seed: u64,
+) {
+  plan = Plan.of(generated_village(seed))
+  for standing in plan.standings {
+    own = payments_in(plan).filter(payment => payment.contract == standing.contract)
+    advances = total(own.filter(payment => payment.basis is :advance))
+    expect standing.advances == advances
+    expect standing.final_refund == standing.refund.amount - advances
+    expect total(own) - advances + standing.unfunded == standing.final_refund
+  }
+}
+
+test "the places that are shown are the order in which turns come" (seed: u64) {
+  plan = Plan.of(generated_village(seed))
+  for turn in payments_in(plan).filter(payment => payment.basis is :queue) {
+    place = plan.standings.first_where(one => one.contract == turn.contract)?.place
+    for other in plan.standings {
+      other_place = other.place else continue
+      if place is some(own_place) and own_place <= other_place { continue }
+      expect other.paid_in_full_on is some(date) and date <= turn.date
+    }
+  }
+}
+
+test "the order of the records doesn't matter" (seed: u64) {
+  records = generated_village(seed)
+  var shuffled = copy records, rng = random.new(seed)
+  rng.shuffle(edit shuffled.contracts)
+  rng.shuffle(edit shuffled.departures)
+  rng.shuffle(edit shuffled.resales)
+  rng.shuffle(edit shuffled.cash)
+  rng.shuffle(edit shuffled.hardships)
+  expect Plan.of(shuffled) == Plan.of(records)
+}
+
+test "recording a month's payments and planning again changes nothing" {
+  var records = generated_village(u64(each(0..3000)))
+  expected = payments_in(Plan.of(records))
+  for _ in 0..18 {
+    month = Plan.of(records).months[0]
+    records.payments.extend(month.payments)
+    records.opening_cash = month.cash_left
+    records.month = records.month.plus_months(1) else panic("it's near 2027")
+  }
+
+  expect records.payments == expected
+}
+
+test "the generated villages reach every kind of outcome" {
+  plans = List.filled_by(400, seed => Plan.of(generated_village(u64(seed))))
+  for basis in Basis.all {
+    expect plans.count(plan => payments_in(plan).any(payment => payment.basis == basis)) >= 40
+  }
+
+  expect plans.count(plan => plan.first_missed() is not none) >= 40
+  expect plans.count(plan => plan.months.any(month => month.is_cash_held)) >= 40
+}
