@@ -1,8 +1,9 @@
 // What a resident relies on, checked on the finished plans of generated villages.
 import random
+import time { Date, YearMonth }
 import ./generated { generated_village }
 import ./plan { Plan }
-import ./records { Amount, Basis, Money, Payment, Village }
+import ./records { Amount, Basis, Contract, Departure, Hardship, Money, Payment, Resale, Village }
 
 fn payments_in(plan: Plan) -> List<Payment> { plan.months.flat_map(month => month.payments) }
 
@@ -78,4 +79,26 @@ test "the generated villages reach every kind of outcome" {
 
   expect plans.count(plan => plan.first_missed() is not none) >= 40
   expect plans.count(plan => plan.months.any(month => month.is_cash_held)) >= 40
+}
+
+// The generated villages are small and near 2027. This one takes any dates and amounts at all.
+test "any records give a plan or a reason, and never an overpayment" (
+  month: YearMonth,
+  opening_cash: Amount,
+  people: List<(Contract, Date, Date, Amount, Amount)>,
+) {
+  var records = Village { month, opening_cash }
+  for number, (terms, one, other, proceeds, advance) in people {
+    id = "{number}"
+    left = max(terms.moved_in, min(one, other))
+    records.contracts.push(Contract { ..terms, id })
+    records.departures.push(Departure { contract: id, date: left })
+    records.resales.push(Resale { contract: id, date: max(left, max(one, other)), proceeds })
+    records.hardships.push(Hardship { contract: id, date: other, amount: advance, reason: "care" })
+  }
+
+  plan = Plan.of(records) catch _ { return }
+  for terms in records.contracts {
+    expect total(payments_in(plan).filter(one => one.contract == terms.id)) <= terms.entry_payment
+  }
 }

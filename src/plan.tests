@@ -1,3 +1,4 @@
+import ./records { Money }
 import ./samples {
   add_cash, add_hardship, add_leaver, add_payment, add_resale, contract, day, guaranteed, village,
 }
@@ -296,4 +297,13 @@ test "the earlier of two overdue dates is paid first, even if it fell due second
   add_leaver(edit records, guaranteed(contract("sooner", 40), "2027-03-20"), "2027-03-05")
   add_cash(edit records, "2027-03-10", 30)
   expect payments(records) == ["2027-03-31 sooner 30.00 guarantee"]
+}
+
+test "a plan can reach the last day of the calendar, with the largest amounts" {
+  half: Amount = Money.units(Int.max_value() / 2)
+  var records = village()
+  add_leaver(edit records, guaranteed(contract("a", half), "9999-12-31"), "2026-01-01")
+  add_resale(edit records, "a", "9999-12-31", half)
+  expect payments(records) == ["9999-12-31 a {half} guarantee"]
+  expect Plan.of(records).first_missed() is none
 }
