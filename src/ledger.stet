@@ -74,7 +74,8 @@ spec fn is_entitled(
       and approvals.get(at) is some(approval)
       and approval.account == entry.account
       and approval.from <= entry.payday
-    :queue => has_joined(account, entry.payday)
+    :queue => account.queued_on is some(joined)
+      and joined <= entry.payday
       and every ahead in 0..entry.account { owed.get(ahead) == 0 }
   }
 }
@@ -157,8 +158,19 @@ pub fn Ledger.pay_advance(edit self, approval: Size, payday: Date, limit: Amount
 
 // The account whose turn it is, if anyone is waiting.
 pub fn Ledger.front_of_queue(self, payday: Date) -> Size? {
+  claim (result is not none) == any at in 0..@accounts.size { is_next(self, at, payday) }
+  claim if result is some(at) { is_next(self, at, payday) }
+
   front = try @owed.find_where(owed => owed > 0)
   if has_joined(@accounts[front], payday) { front } else { none }
+}
+
+spec fn is_next(ledger: Ledger, at: Int, payday: Date) -> Bool {
+  account = ledger.accounts.get(at) else return false
+  ledger.owed[at] > 0
+    and account.queued_on is some(joined)
+    and joined <= payday
+    and every ahead in 0..at { ledger.owed[ahead] == 0 }
 }
 
 // Pays the front of the queue as much as it can, up to `limit`.
