@@ -32,7 +32,12 @@ SPEC.md is silent on these. Each says what the program does today.
   and that date, the date is reported as missed, and the refund is due on the first payday after it.
 - Cash is held for a guarantee even if it will still fall short, and even if its resident's
   departure is only a forecast.
-- The exit fee counts whole months from moving in to leaving, and is rounded down to the cent.
+- The exit fee counts whole months from moving in to leaving, and is rounded down to the cent. A
+  month is whole once the day of moving in has come round or been passed. So January 31 to
+  February 28 is no month, and to March 1 is one.
+- A guarantee in months keeps the day of leaving, or falls on the last day of a month that's too
+  short. So one month from January 31 is February 28, and from February 28 it's March 28. At a
+  month's end this differs from the exit fee's count, and each way favors the resident.
 - All of a contract's fees come off before its first payment. If they're more than the entry payment,
   the refund is 0, and the plan doesn't collect the rest.
 - An advance is never more than what's still owed, and isn't paid before the departure. The part

@@ -88,6 +88,21 @@ test "a guarantee counts from the departure, or names its date" {
   expect Opening.of(records) fails :contract("a", :guarantee_before_leaving)
 }
 
+fn deadline_after(left: Str, months: Size) -> Date? {
+  var records = village()
+  add_leaver(edit records, contract("a", 100), left)
+  records.contracts[0].guarantee = :months_after_leaving(months)
+  Opening.of(records).leavers[0].deadline
+}
+
+test "a guarantee in months keeps the day of leaving, or ends with a month that's too short" {
+  expect deadline_after("2027-01-31", 0) == day("2027-01-31")
+  expect deadline_after("2027-01-31", 1) == day("2027-02-28")
+  expect deadline_after("2027-01-31", 2) == day("2027-03-31")
+  expect deadline_after("2028-01-31", 1) == day("2028-02-29")
+  expect deadline_after("2027-02-28", 1) == day("2027-03-28")
+}
+
 test "a guarantee is due on the last payday that isn't too late" {
   left = day("2026-12-05")
   expect last_payday_by(day("2027-03-31"), left) == day("2027-03-31")

@@ -20,6 +20,20 @@ test "only whole months count, up to the contract's cap" {
   expect exit_fee_at(terms, day("9999-12-31")) == 120_000
 }
 
+test "a month isn't whole until the day of moving in comes round, even if it's a short one" {
+  terms = Contract { ..three_percent_a_year(400_000), moved_in: day("2027-01-31") }
+  expect exit_fee_at(terms, day("2027-02-28")) == 0
+  expect exit_fee_at(terms, day("2027-03-01")) == 1000
+  expect exit_fee_at(terms, day("2027-03-30")) == 1000
+  expect exit_fee_at(terms, day("2027-03-31")) == 2000
+  expect exit_fee_at(terms, day("2027-04-30")) == 2000
+  expect exit_fee_at(terms, day("2028-02-29")) == 12_000
+
+  leap_day = Contract { ..terms, moved_in: day("2024-02-29") }
+  expect exit_fee_at(leap_day, day("2024-03-29")) == 1000
+  expect exit_fee_at(leap_day, day("2025-02-28")) == 11_000
+}
+
 test "a fraction of a cent goes to the resident" {
   expect exit_fee_at(three_percent_a_year(103.99), day("2020-02-15")) == 0.25
 }
