@@ -18,16 +18,19 @@ test "every cent that comes in is paid out or left over" (seed: u64) {
     expect cash == month.cash_left
   }
 
+  start = records.month.first_day()
   expect plan.months.sum(month => month.received)
-    == records.cash.sum(one => one.amount) + records.resales.sum(one => one.proceeds)
+    == records.cash.filter(one => one.date >= start).sum(one => one.amount)
+      + records.resales.filter(one => one.date >= start).sum(one => one.proceeds)
 }
 
 test "a standing agrees with the payments, and advances come off the final refund exactly" (
   seed: u64,
 ) {
-  plan = Plan.of(generated_village(seed))
+  records = generated_village(seed)
+  plan = Plan.of(records)
   for standing in plan.standings {
-    own = payments_in(plan).filter(payment => payment.contract == standing.contract)
+    own = (records.payments + payments_in(plan)).filter(one => one.contract == standing.contract)
     advances = total(own.filter(payment => payment.basis is :advance))
     expect standing.advances == advances
     expect standing.final_refund == standing.refund.amount - advances
@@ -55,12 +58,14 @@ test "the order of the records doesn't matter" (seed: u64) {
   rng.shuffle(edit shuffled.resales)
   rng.shuffle(edit shuffled.cash)
   rng.shuffle(edit shuffled.hardships)
+  rng.shuffle(edit shuffled.fees)
+  rng.shuffle(edit shuffled.payments)
   expect Plan.of(shuffled) == Plan.of(records)
 }
 
 test "recording a month's payments and planning again changes nothing" {
   var records = generated_village(u64(each(0..3000)))
-  expected = payments_in(Plan.of(records))
+  expected = records.payments + payments_in(Plan.of(records))
   for _ in 0..18 {
     month = Plan.of(records).months[0]
     records.payments.extend(month.payments)
@@ -79,6 +84,26 @@ test "the generated villages reach every kind of outcome" {
 
   expect plans.count(plan => plan.first_missed() is not none) >= 40
   expect plans.count(plan => plan.months.any(month => month.is_cash_held)) >= 40
+}
+
+test "the generated villages have every kind of record" {
+  villages = List.filled_by(400, seed => generated_village(u64(seed)))
+  for basis in Basis.all {
+    expect villages.count(one => one.payments.any(payment => payment.basis == basis)) >= 5
+  }
+
+  expect villages.count(one => one.resales.any(resale => resale.date.year < 2027)) >= 40
+  expect villages.count(one => one.cash.any(cash => cash.date.year < 2027)) >= 40
+  expect villages.count(one => one.departures.size < one.contracts.size) >= 40
+
+  contracts = villages.flat_map(one => one.contracts)
+  expect contracts.count(terms => terms.guarantee is some(:months_after_leaving(_))) >= 40
+  expect Set.of(contracts.map(terms => terms.moved_in)).size == 4
+
+  refunds = villages.flat_map(one => Plan.of(one).standings).map(standing => standing.refund)
+  expect refunds.count(refund => refund.exit_fee > 0) >= 40
+  expect refunds.count(refund => refund.other_fees > 0) >= 40
+  expect refunds.count(refund => refund.amount.units % 100 != 0) >= 40
 }
 
 // The generated villages are small and near 2027. This one takes any dates and amounts at all.

@@ -1,51 +1,111 @@
-// Makes small, crowded villages from a seed. Amounts are whole dollars and there are few dates, so
-// ties and exact fits are common.
+// Makes small, crowded villages from a seed. Most amounts are whole dollars and there are few
+// dates, so ties and exact fits are common.
 import random { Rng }
 import time { Date }
-import ./records { Amount, Cash, Departure, Hardship, Resale, Village }
+import ./records {
+  Amount, Basis, Cash, Contract, Departure, ExitFee, Fee, Hardship, Money, Payment, Rate, Resale,
+  Village,
+}
+import ./refund { Refund }
 import ./samples { contract, day, village }
 
-// All of its resales are in the plan's months, and it has no earlier payments.
+// Its records are always valid.
 pub fn generated_village(seed: u64) -> Village {
   var rng = random.new(seed)
-  var records = village(dollars(edit rng))
-  start = records.month.first_day()
+  var records = village(amount(edit rng))
   if rng.below(4) == 0 { records.look_ahead_months = rng.below(4) }
   for _ in 0..rng.below(5) {
-    records.cash.push(Cash { date: soon_after(start, edit rng), amount: dollars(edit rng) })
+    date = soon_after(day("2026-12-01"), edit rng)
+    records.cash.push(Cash { date, amount: amount(edit rng) })
   }
 
-  for number in 0..rng.below(7) {
-    id = "{number}"
-    left = soon_after(day("2026-10-01"), edit rng)
-    var terms = contract(id, dollars(edit rng), if rng.below(2) == 0 { :queue } else { :own_home })
-    if rng.below(2) == 0 { terms.guarantee = :date(soon_after(left, edit rng)) }
-    records.contracts.push(terms)
-    records.departures.push(Departure { contract: id, date: left })
-    if rng.below(2) == 0 {
-      date = soon_after(max(left, start), edit rng)
-      records.resales.push(Resale { contract: id, date, proceeds: dollars(edit rng) })
-    }
-
-    while rng.below(3) == 0 {
-      date = soon_after(day("2026-11-01"), edit rng)
-      records.hardships.push(Hardship {
-        contract: id,
-        date,
-        amount: dollars(edit rng),
-        reason: "care",
-      })
-    }
-  }
-
+  for number in 0..rng.below(9) { add_resident(edit records, "{number}", edit rng) }
   records
 }
 
-fn dollars(edit rng: Rng) -> Amount { Amount(rng.below(13)) }
+fn add_resident(edit records: Village, id: Str, edit rng: Rng) {
+  left = soon_after(day("2026-10-01"), edit rng)
+  terms = generated_contract(id, left, edit rng)
+  records.contracts.push(terms)
+  while rng.below(4) == 0 {
+    records.fees.push(Fee { contract: id, amount: amount(edit rng).div(4, :down) })
+  }
 
-// The start, middle or end of one of six months, and never before `date`.
+  if rng.below(12) == 0 { return }  // This one is staying.
+  records.departures.push(Departure { contract: id, date: left })
+  if rng.below(2) == 0 {
+    date = soon_after(left, edit rng)
+    records.resales.push(Resale { contract: id, date, proceeds: amount(edit rng) })
+  }
+
+  while rng.below(3) == 0 {
+    date = soon_after(day("2026-11-01"), edit rng)
+    records.hardships.push(Hardship {
+      contract: id,
+      date,
+      amount: amount(edit rng),
+      reason: "care",
+    })
+  }
+
+  add_history(edit records, terms, left, edit rng)
+}
+
+fn generated_contract(id: Str, left: Date, edit rng: Rng) -> Contract {
+  var terms = contract(id, amount(edit rng), if rng.below(2) == 0 { :queue } else { :own_home })
+  terms.moved_in = day(["2020-01-15", "2024-02-29", "2026-08-31", "2026-10-01"][rng.below(4)])
+  if rng.below(3) == 0 {
+    percent_per_year = Rate.units(rng.below(300_000))
+    terms.exit_fee = ExitFee { percent_per_year, max_percent: Rate(25 * rng.below(5)) }
+  }
+
+  terms.guarantee = match rng.below(4) {
+    0 => :date(soon_after(left, edit rng))
+    1 => :months_after_leaving(rng.below(10))
+    else => none
+  }
+
+  terms
+}
+
+// Makes some payments from before the plan, and leaves the unpaid part of an earlier tied resale in
+// the opening cash.
+fn add_history(edit records: Village, terms: Contract, left: Date, edit rng: Rng) {
+  date = day("2026-12-31")
+  if left > date { return }
+
+  id = terms.id
+  fees = records.fees.filter(one => one.contract == id).sum(one => one.amount)
+  approved =
+    records.hardships.filter(one => one.contract == id and one.date <= date).sum(one => one.amount)
+  var proceeds: Money = records.resales
+    .filter(one => one.contract == id and one.date <= date and terms.funding is :own_home)
+    .sum(one => one.proceeds)
+  var owed: Money = Refund.of(terms, left, fees).amount
+  for basis in Basis.all {
+    most: Money = match basis {
+      :own_home => proceeds
+      :advance => approved
+      :guarantee | :queue => if rng.below(4) == 0 { owed } else { 0 }
+    }
+
+    paid = min(amount(edit rng), min(most, owed))
+    if paid == 0 or rng.below(2) == 0 { continue }
+    records.payments.push(Payment { contract: id, date, amount: paid, basis })
+    owed -= paid
+    if basis is :own_home { proceeds -= paid }
+  }
+
+  records.opening_cash += min(proceeds, owed)
+}
+
+fn amount(edit rng: Rng) -> Amount {
+  cents = if rng.below(4) == 0 { [1, 50, 99][rng.below(3)] } else { 0 }
+  Money.units(100 * rng.below(13) + cents)
+}
+
+// The start, middle, 28th or end of one of six months, and never before `date`.
 fn soon_after(date: Date, edit rng: Rng) -> Date {
   month = date.year_month().plus_months(rng.below(6)) else panic("these dates are near 2027")
-  choices = [month.first_day(), month.first_day().with_day(15), month.last_day()]
-  max(date, choices[rng.below(3)])
+  max(date, month.first_day().with_day([1, 15, 28, 31, 31][rng.below(5)]))
 }

@@ -1,13 +1,21 @@
 // A slow, plain planner for generated villages, written from the rules and sharing no code with the
-// real one. It visits every month, and offers cash a dollar at a time.
+// real one. It visits every month, and finds what can be spared by trying amounts.
 import time { Date }
 import ./generated { generated_village }
 import ./plan { Plan }
-import ./records { Basis, Hardship, Money, Payment, Resale, Village }
+import ./records { Basis, Contract, Hardship, Money, Payment, Resale, Village }
 
 const months_to_run = 18  // Every generated date is within these.
 
-type Person { id: Text, is_tied: Bool, left: Date, deadline: Date?, resale: Resale?, owed: Money }
+type Person {
+  id: Text,
+  is_tied: Bool,
+  moved_in: Date,
+  left: Date,
+  deadline: Date?,
+  resale: Resale?,
+  owed: Money,
+}
 
 type Model {
   records: Village,
@@ -29,17 +37,68 @@ fn Model.new(records: Village) -> Model {
     people.push(Person {
       id,
       is_tied: terms.funding is :own_home,
+      moved_in: terms.moved_in,
       left: departure.date,
-      deadline: if terms.guarantee is some(:date(date)) { date } else { none },
+      deadline: deadline_of(terms, departure.date),
       resale: records.resales.first_where(one => one.contract == id),
-      owed: terms.entry_payment,
+      owed: refund_of(records, terms, departure.date)
+        - records.payments.filter(one => one.contract == id).sum(one => one.amount),
     })
   }
 
-  people.sort_by(one => (one.joins_on() is none, one.joins_on() else one.left, one.id[..]))
-  hardships =
+  people.sort_by(one => {
+    (one.joins_on() is none, one.joins_on() else one.left, one.moved_in, one.id[..])
+  })
+
+  var hardships =
     records.hardships.sorted_by(one => (one.date, position(people, one.contract), one.amount))
+  for person in people {
+    var advanced = paid_earlier(records, person.id, :advance)
+    for edit hardship in hardships {
+      if hardship.contract != person.id { continue }
+      used = min(advanced, hardship.amount)
+      hardship.amount -= used
+      advanced -= used
+    }
+  }
+
   Model { records, people, hardships, cash: records.opening_cash }
+}
+
+fn paid_earlier(records: Village, id: Str, basis: Basis) -> Money {
+  records.payments.filter(one => one.contract == id and one.basis == basis).sum(one => one.amount)
+}
+
+// The year, month and day that are so many months on. It may not exist, as with February 31.
+fn months_on(date: Date, months: Int) -> (Int, Int, Int) {
+  count = date.year * 12 + date.month - 1 + months
+  (count / 12, count % 12 + 1, date.day)
+}
+
+fn deadline_of(terms: Contract, left: Date) -> Date? {
+  match try terms.guarantee {
+    :date(date) => date
+    :months_after_leaving(months) => {
+      (year, month, day) = months_on(left, months)
+      [0, 1, 2, 3].filter_map(back => Date.of(year, month, day - back)).first()
+    }
+  }
+}
+
+fn refund_of(records: Village, terms: Contract, left: Date) -> Money {
+  var refund: Money = terms.entry_payment
+  refund -= records.fees.filter(one => one.contract == terms.id).sum(one => one.amount)
+  if terms.exit_fee is some(fee) {
+    var months = 0
+    while months_on(terms.moved_in, months + 1) <= months_on(left, 0) { months += 1 }
+
+    // A rate's units are millionths of the whole.
+    cents = terms.entry_payment.units
+    by_time = cents * fee.percent_per_year.units * months / 12_000_000
+    refund -= Money.units(min(by_time, cents * fee.max_percent.units / 1_000_000))
+  }
+
+  max(refund, 0)
 }
 
 fn position(people: [Person], id: Str) -> Size {
@@ -66,11 +125,11 @@ fn Model.pay_what_must_be_paid(edit self, month: Int) {
   now = @payday(month).year_month()
   @cash += @records.cash.sum(one => if one.date.year_month() == now { one.amount } else { 0 })
   for who, person in copy @people {
-    if person.resale is some(resale) and resale.date.year_month() == now {
-      @cash += resale.proceeds
-      if person.is_tied {
-        @pay(who, month, min(person.owed, resale.proceeds), :own_home)
-      }
+    resale = person.resale else continue
+    if resale.date.year_month() == now { @cash += resale.proceeds }
+    if person.is_tied and max(resale.date.year_month(), @records.month) == now {
+      unshared = resale.proceeds - paid_earlier(@records, person.id, :own_home)
+      @pay(who, month, min(person.owed, unshared), :own_home)
     }
   }
 
@@ -94,18 +153,27 @@ fn Model.coming_arrears(self, month: Int) -> List<Money> {
   arrears
 }
 
-// Pays as many dollars as leave no guarantee worse off, and returns how many that is.
+fn Model.would_hurt(self, who: Size, month: Int, amount: Money, arrears: [Money]) -> Bool {
+  var trial = copy self
+  trial.pay(who, month, amount, :queue)
+  after = trial.coming_arrears(month)
+  any at in 0..arrears.size { after[at] > arrears[at] }
+}
+
+// Pays as much as leaves no guarantee worse off, and returns how much that is. It comes down a
+// dollar at a time, and then goes back up by dimes and cents.
 fn Model.offer(edit self, who: Size, month: Int, wanted: Money, basis: Basis) -> Money {
-  var amount = min(wanted, min(@cash, @people[who].owed))
-  if amount == 0 { return 0 }
+  most = min(wanted, min(@cash, @people[who].owed))
+  if most == 0 { return 0 }
 
   arrears = @coming_arrears(month)
-  while amount > 0 {
-    var trial = copy self
-    trial.pay(who, month, amount, basis)
-    after = trial.coming_arrears(month)
-    if every at in 0..arrears.size { after[at] <= arrears[at] } { break }
-    amount -= 1
+  var amount = most
+  while amount > 0 and @would_hurt(who, month, amount, arrears) { amount = max(amount - 1, 0) }
+  steps: List<Money> = [0.10, 0.01]
+  for step in steps {
+    while amount + step <= most and not @would_hurt(who, month, amount + step, arrears) {
+      amount += step
+    }
   }
 
   @pay(who, month, amount, basis)
@@ -129,7 +197,7 @@ fn Model.run_month(edit self, month: Int) {
 }
 
 test "a plan makes the same payments as the model" {
-  records = generated_village(u64(each(0..400)))
+  records = generated_village(u64(each(0..3000)))
   var model = Model.new(records)
   for month in 0..=months_to_run { model.run_month(month) }
   expect Plan.of(records).months.flat_map(month => month.payments) == model.paid
