@@ -12,6 +12,7 @@ pub data Refund {
 pub fn Refund.of(contract: Contract, left: Date, other_fees: Amount) -> Refund {
   require contract.moved_in <= left
   claim result.entry_payment == contract.entry_payment and result.other_fees == other_fees
+  claim is_exit_fee(result.exit_fee, contract, left)
   claim result.amount == max(contract.entry_payment - result.exit_fee - other_fees, 0)
 
   // Fees never turn into a payment, in either direction.
@@ -23,10 +24,23 @@ pub fn Refund.of(contract: Contract, left: Date, other_fees: Amount) -> Refund {
   Refund { entry_payment, exit_fee, other_fees, amount }
 }
 
+// The contract's percentage for the whole months lived there, up to its cap and rounded down.
+pub spec fn is_exit_fee(amount: Amount, contract: Contract, left: Date) -> Bool {
+  fee = contract.exit_fee else return amount == 0
+  moved_in = contract.moved_in
+  months = (left.year - moved_in.year) * 12 + left.month - moved_in.month
+  whole_months = if left.day < moved_in.day { months - 1 } else { months }
+
+  // A percentage's units are millionths, and a month is a twelfth of a year.
+  share = min(fee.percent_per_year.units * whole_months, fee.max_percent.units * 12)
+  amount.units == contract.entry_payment.units * share / 12_000_000
+}
+
 // A fraction of a cent goes to the resident.
 fn exit_fee_at(contract: Contract, left: Date) -> Amount {
   require contract.moved_in <= left
   claim result <= contract.entry_payment
+  claim is_exit_fee(result, contract, left)
 
   fee = contract.exit_fee else return 0
   months = contract.moved_in.months_until(left)
