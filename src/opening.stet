@@ -2,7 +2,12 @@
 // resident before the first payday.
 import time { Date }
 import ./ledger { Account, Approval }
-import ./records { Amount, Basis, Contract, Hardship, Money, Payment, Resale, Village }
+import ./recorded {
+  are_as_recorded, are_lined_up, fees_of, is_as_recorded, is_deadline, is_due_on, resale_of,
+}
+import ./records {
+  Amount, Basis, Contract, Departure, Fee, Hardship, Money, Payment, Resale, Village,
+}
 import ./refund { Refund }
 
 // A mistake in the records of one contract.
@@ -57,20 +62,43 @@ pub data Opening {
 }
 
 pub fn Opening.of(village: Village) -> Opening {
+  claim if succeeds {
+    are_as_recorded(result.leavers, village) and are_lined_up(result.leavers)
+  }
+
   check_total(village)
 
   start = village.month.first_day()
-  var leavers = List<Leaver>()
-  for _, file in files_by_contract(village) {
-    if file.left is some(left) { leavers.push(file.leaver(left, start)) }
-  }
-
-  leavers.sort_by(leaver => leaver.queue_key())
+  leavers = leavers_of(village)
   tied_up = leavers
     .filter_map(leaver => leaver.resale)
     .sum(resale => if resale.date < start { resale.proceeds } else { 0 })
   if tied_up > village.opening_cash { fail BadRecords.proceeds_missing(tied_up) }
   Opening { leavers, approvals: approvals_of(leavers), cash: village.opening_cash - tied_up }
+}
+
+fn leavers_of(village: Village) -> List<Leaver> {
+  claim if succeeds { are_as_recorded(result, village) and are_lined_up(result) }
+
+  files = files_by_contract(village)
+  var leavers = List<Leaver>()
+  for _, file in files {
+    invariant leavers.all_distinct(leaver => leaver.contract.id)
+    invariant every leaver in leavers {
+      is_as_recorded(leaver, village) and not _rest.has(leaver.contract.id)
+    }
+
+    invariant every id, done in files {
+      if not _rest.has(id) and done.left is some(left) {
+        any leaver in leavers { leaver.contract.id == id and leaver.left == left }
+      }
+    }
+
+    if file.left is some(left) { leavers.push(file.leaver(left, village)) }
+  }
+
+  leavers.sort_by(leaver => leaver.queue_key())
+  leavers
 }
 
 // Ties go to whoever moved in first, and then by id, so the order of the records never matters.
@@ -117,25 +145,40 @@ type File {
 }
 
 fn files_by_contract(village: Village) -> Map<Text, File> {
+  claim if succeeds { has_contracts(result, village.contracts) }
+  claim if succeeds { has_departures(result, village.departures) }
+  claim if succeeds { has_fees(result, village.fees) }
+  claim if succeeds { has_resales(result, village.resales) }
+  claim if succeeds { has_hardships(result, village.hardships) }
+  claim if succeeds { has_payments(result, village.payments) }
+
   var files = Map<Text, File>()
   for contract in village.contracts {
+    invariant has_contracts(files, village.contracts)
+
     if files.has(contract.id) { fail BadRecords.contract(contract.id, :repeated_id) }
     files[contract.id] = File { contract }
   }
 
-  for departure in village.departures {
+  for at, departure in village.departures {
+    invariant has_departures(files, village.departures[..at])
+
     edit file = files.get(departure.contract) else fail unknown(departure.contract)
     if file.left is not none { fail file.bad(:repeated_departure) }
     if departure.date < file.contract.moved_in { fail file.bad(:left_before_moving_in) }
     file.left = departure.date
   }
 
-  for fee in village.fees {
+  for at, fee in village.fees {
+    invariant has_fees(files, village.fees[..at])
+
     edit file = files.get(fee.contract) else fail unknown(fee.contract)
     file.fees += fee.amount
   }
 
-  for resale in village.resales {
+  for at, resale in village.resales {
+    invariant has_resales(files, village.resales[..at])
+
     edit file = files.get(resale.contract) else fail unknown(resale.contract)
     if file.resale is not none { fail file.bad(:repeated_resale) }
     if not (file.left is some(left) and left <= resale.date) {
@@ -145,13 +188,17 @@ fn files_by_contract(village: Village) -> Map<Text, File> {
     file.resale = resale
   }
 
-  for hardship in village.hardships {
+  for at, hardship in village.hardships {
+    invariant has_hardships(files, village.hardships[..at])
+
     edit file = files.get(hardship.contract) else fail unknown(hardship.contract)
     if file.left is none { fail file.bad(:hardship_without_departure) }
     file.hardships.push(hardship)
   }
 
-  for payment in village.payments {
+  for at, payment in village.payments {
+    invariant has_payments(files, village.payments[..at])
+
     edit file = files.get(payment.contract) else fail unknown(payment.contract)
     if file.left is none { fail file.bad(:payment_without_departure) }
     if payment.date >= village.month.first_day() { fail file.bad(:payment_not_past) }
@@ -161,16 +208,58 @@ fn files_by_contract(village: Village) -> Map<Text, File> {
   files
 }
 
+spec fn has_contracts(files: Map<Text, File>, contracts: [Contract]) -> Bool {
+  every id, file in files { file.contract.id == id and contracts.has(file.contract) }
+}
+
+spec fn has_departures(files: Map<Text, File>, departures: [Departure]) -> Bool {
+  (every one in departures {
+    files.get(one.contract) is some(file) and file.left == one.date
+  })
+    and every id, file in files {
+      if file.left is some(left) {
+        any one in departures { one.contract == id and one.date == left }
+      }
+    }
+}
+
+spec fn has_fees(files: Map<Text, File>, fees: [Fee]) -> Bool {
+  every id, file in files { file.fees == fees_of(fees, id) }
+}
+
+spec fn has_resales(files: Map<Text, File>, resales: [Resale]) -> Bool {
+  every id, file in files { file.resale == resale_of(resales, id) }
+}
+
+spec fn has_hardships(files: Map<Text, File>, hardships: [Hardship]) -> Bool {
+  every id, file in files {
+    file.hardships == hardships.filter(one => one.contract == id)
+  }
+}
+
+spec fn has_payments(files: Map<Text, File>, payments: [Payment]) -> Bool {
+  every id, file in files { file.payments == payments.filter(one => one.contract == id) }
+}
+
 fn unknown(id: Str) -> BadRecords { :contract(id, :unknown_id) }
 
 fn File.bad(self, mistake: Mistake) -> BadRecords { :contract(@contract.id, mistake) }
 
-fn File.leaver(self, left: Date, start: Date) -> Leaver {
+fn File.leaver(self, left: Date, village: Village) -> Leaver {
+  spec id = @contract.id
+  proved require village.contracts.has(@contract)
+  proved require any one in village.departures { one.contract == id and one.date == left }
+  proved require @fees == fees_of(village.fees, id) and @resale == resale_of(village.resales, id)
+  proved require @payments == village.payments.filter(one => one.contract == id)
+  claim if succeeds { result.contract == @contract and result.left == left }
+  claim if succeeds { is_as_recorded(result, village) }
+
   // What was paid before the plan, advances included, comes off the refund exactly.
   claim if succeeds {
     result.account.owed + @payments.sum(payment => payment.amount) == result.refund.amount
   }
 
+  start = village.month.first_day()
   refund = Refund.of(@contract, left, @fees)
   paid = @payments.sum(payment => payment.amount)
   if paid > refund.amount { fail @bad(:overpaid) }
@@ -216,6 +305,8 @@ fn File.unadvanced_hardships(self, start: Date) -> List<Hardship> {
 }
 
 fn File.deadline(self, left: Date) -> Date? {
+  claim if succeeds { is_deadline(result, @contract, left) }
+
   match try @contract.guarantee {
     :months_after_leaving(months) => left.plus_months(months) else fail @bad(:guarantee_too_far)
     :date(date) => if date < left { fail @bad(:guarantee_before_leaving) } else { date }
@@ -225,6 +316,7 @@ fn File.deadline(self, left: Date) -> Date? {
 // If no payday falls between leaving and the deadline, this is the first one after them.
 fn last_payday_by(deadline: Date, left: Date) -> Date {
   require left <= deadline
+  claim is_due_on(result, deadline, left)
 
   month = deadline.year_month()
   if deadline == month.last_day() or month == left.year_month() { return month.last_day() }

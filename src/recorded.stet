@@ -1,0 +1,111 @@
+// What the records say about each departed resident, in terms for claims. None of it is built, and
+// none of it calls the code that it judges.
+import time { Date, month_length }
+import ./opening { Leaver }
+import ./records { Amount, Basis, Contract, Fee, Hardship, Money, Payment, Resale, Village }
+import ./refund { is_exit_fee }
+
+// There's one leaver for each departure, and each is as the records say.
+pub spec fn are_as_recorded(leavers: [Leaver], village: Village) -> Bool {
+  leavers.all_distinct(leaver => leaver.contract.id)
+    and (every leaver in leavers { is_as_recorded(leaver, village) })
+    and every departure in village.departures {
+      any leaver in leavers {
+        leaver.contract.id == departure.contract and leaver.left == departure.date
+      }
+    }
+}
+
+pub spec fn is_as_recorded(leaver: Leaver, village: Village) -> Bool {
+  id = leaver.contract.id
+  village.contracts.has(leaver.contract)
+    and (any one in village.departures { one.contract == id and one.date == leaver.left })
+    and is_owed_as_recorded(leaver, village)
+    and has_recorded_place(leaver, village)
+    and has_recorded_deadline(leaver)
+}
+
+// The refund is the entry payment less the fees, and earlier payments come off it exactly.
+pub spec fn is_owed_as_recorded(leaver: Leaver, village: Village) -> Bool {
+  id = leaver.contract.id
+  refund = leaver.refund
+  refund.entry_payment == leaver.contract.entry_payment
+    and is_exit_fee(refund.exit_fee, leaver.contract, leaver.left)
+    and refund.other_fees == fees_of(village.fees, id)
+    and refund.amount == max(refund.entry_payment - refund.exit_fee - refund.other_fees, 0)
+    and leaver.account.owed == refund.amount - paid(village.payments, id)
+    and leaver.advanced == paid_as(village.payments, id, :advance)
+}
+
+// A resident joins the queue on leaving, or on the day of the resale if their refund is tied to it.
+pub spec fn has_recorded_place(leaver: Leaver, village: Village) -> Bool {
+  account = leaver.account
+  resale = resale_of(village.resales, leaver.contract.id)
+  account.is_tied == (leaver.contract.funding is :own_home)
+    and account.queued_on == if account.is_tied { resale?.date } else { leaver.left }
+}
+
+pub spec fn has_recorded_deadline(leaver: Leaver) -> Bool {
+  is_deadline(leaver.deadline, leaver.contract, leaver.left)
+    and match (leaver.deadline, leaver.account.due_on) {
+      (some(deadline), some(due_on)) => is_due_on(due_on, deadline, leaver.left)
+      (none, none) => true
+      else => false
+    }
+}
+
+// A guarantee in months keeps the day of leaving, unless its month is too short.
+pub spec fn is_deadline(deadline: Date?, contract: Contract, left: Date) -> Bool {
+  guarantee = contract.guarantee else return deadline is none
+  date = deadline else return false
+  left <= date and match guarantee {
+    :date(promised) => date == promised
+    :months_after_leaving(months) => month_number(date) == month_number(left) + months
+      and date.day == min(left.day, month_length(date.year, date.month))
+  }
+}
+
+// No later payday would meet the deadline, so nobody passes the queue before they have to. This one
+// does meet it, or else it's the first since the resident left.
+pub spec fn is_due_on(due_on: Date, deadline: Date, left: Date) -> Bool {
+  is_payday(due_on)
+    and left <= due_on
+    and (due_on <= deadline or month_number(due_on) == month_number(left))
+    and every later: Date {
+      if is_payday(later) and due_on < later { deadline < later }
+    }
+}
+
+pub spec fn are_lined_up(leavers: [Leaver]) -> Bool {
+  every later in 0..leavers.size {
+    every sooner in 0..later { not is_ahead(leavers[later], leavers[sooner]) }
+  }
+}
+
+// The queue is in order of joining, then of moving in, then of id.
+pub spec fn is_ahead(one: Leaver, other: Leaver) -> Bool {
+  joined = one.account.queued_on else return false
+  other_joined = other.account.queued_on else return true
+  (joined, one.contract.moved_in, one.contract.id[..])
+    < (other_joined, other.contract.moved_in, other.contract.id[..])
+}
+
+pub spec fn is_payday(date: Date) -> Bool { date.day == month_length(date.year, date.month) }
+
+pub spec fn month_number(date: Date) -> Int { date.year * 12 + date.month }
+
+pub spec fn resale_of(resales: [Resale], id: Str) -> Resale? {
+  resales.first_where(resale => resale.contract == id)
+}
+
+pub spec fn fees_of(fees: [Fee], id: Str) -> Money {
+  fees.sum(fee => if fee.contract == id { fee.amount } else { 0 })
+}
+
+pub spec fn paid(payments: [Payment], id: Str) -> Money {
+  payments.sum(payment => if payment.contract == id { payment.amount } else { 0 })
+}
+
+pub spec fn paid_as(payments: [Payment], id: Str, basis: Basis) -> Money {
+  payments.sum(one => if one.contract == id and one.basis == basis { one.amount } else { 0 })
+}
