@@ -59,6 +59,10 @@ spec fn drawn_on(entries: [Entry], approval: Int) -> Money {
   entries.sum(entry => if entry.approval == approval { entry.amount } else { 0 })
 }
 
+pub spec fn approved_by(approvals: [Approval], account: Int, day: Date) -> Money {
+  approvals.sum(one => if one.account == account and one.from <= day { one.amount } else { 0 })
+}
+
 // The only grounds on which anyone is paid.
 spec fn is_entitled(
   accounts: [Account],

@@ -1,9 +1,10 @@
 // Checks a village's records against each other, and works out where they leave each departed
 // resident before the first payday.
 import time { Date }
-import ./ledger { Account, Approval }
+import ./ledger { Account, Approval, approved_by }
 import ./recorded {
-  are_as_recorded, are_lined_up, fees_of, is_as_recorded, is_deadline, is_due_on, resale_of,
+  are_approved, are_as_recorded, are_lined_up, recorded_by, fees_of, is_as_recorded, is_deadline,
+  is_due_on, resale_of,
 }
 import ./records {
   Amount, Basis, Contract, Departure, Fee, Hardship, Money, Payment, Resale, Village,
@@ -109,9 +110,24 @@ fn Leaver.queue_key(self) -> (Bool, Date, Date, Str) {
 
 // The hardship that was recorded first is served first.
 fn approvals_of(leavers: [Leaver]) -> List<Approval> {
+  claim are_approved(result, leavers)
+
   var recorded = List<(Date, Approval)>()
   for account, leaver in leavers {
-    for hardship in leaver.hardships {
+    invariant are_approved(recorded.map(one => one.1), leavers[..account])
+
+    spec before = recorded.map(one => one.1)
+    for at, hardship in leaver.hardships {
+      invariant every one in recorded { one.1.account <= account }
+      invariant every other in 0..account + 1 {
+        every day: Date {
+          is_open = other == account and leaver.left <= day
+          approved_by(recorded.map(one => one.1), other, day)
+            == approved_by(before, other, day)
+              + if is_open { recorded_by(leaver.hardships[..at], day) } else { 0 }
+        }
+      }
+
       from = max(hardship.date, leaver.left)
       recorded.push((hardship.date, Approval { account, from, amount: hardship.amount }))
     }
@@ -250,6 +266,7 @@ fn File.leaver(self, left: Date, village: Village) -> Leaver {
   proved require village.contracts.has(@contract)
   proved require any one in village.departures { one.contract == id and one.date == left }
   proved require @fees == fees_of(village.fees, id) and @resale == resale_of(village.resales, id)
+  proved require @hardships == village.hardships.filter(one => one.contract == id)
   proved require @payments == village.payments.filter(one => one.contract == id)
   claim if succeeds { result.contract == @contract and result.left == left }
   claim if succeeds { is_as_recorded(result, village) }
@@ -291,9 +308,23 @@ fn File.paid_as(self, basis: Basis) -> Amount {
 
 // Earlier advances use up the oldest hardships first.
 fn File.unadvanced_hardships(self, start: Date) -> List<Hardship> {
+  claim if succeeds {
+    every day: Date {
+      if day >= start {
+        recorded_by(result, day) + @paid_as(:advance) == recorded_by(@hardships, day)
+      }
+    }
+  }
+
   var hardships = @hardships.sorted_by(hardship => (hardship.date, hardship.amount))
   var advanced = @paid_as(:advance)
   for edit hardship in hardships {
+    invariant every day: Date {
+      if day >= start {
+        recorded_by(hardships, day) + @paid_as(:advance) - advanced == recorded_by(@hardships, day)
+      }
+    }
+
     if hardship.date >= start { break }
     used = min(advanced, hardship.amount)
     hardship.amount -= used

@@ -1,6 +1,7 @@
 // What the records say about each departed resident, in terms for claims. None of it is built, and
 // none of it calls the code that it judges.
 import time { Date, month_length }
+import ./ledger { Approval, approved_by }
 import ./opening { Leaver }
 import ./records { Amount, Basis, Contract, Fee, Hardship, Money, Payment, Resale, Village }
 import ./refund { is_exit_fee }
@@ -23,6 +24,8 @@ pub spec fn is_as_recorded(leaver: Leaver, village: Village) -> Bool {
     and is_owed_as_recorded(leaver, village)
     and has_recorded_place(leaver, village)
     and has_recorded_deadline(leaver)
+    and has_recorded_resale(leaver, village)
+    and has_recorded_hardships(leaver, village)
 }
 
 // The refund is the entry payment less the fees, and earlier payments come off it exactly.
@@ -51,6 +54,45 @@ pub spec fn has_recorded_deadline(leaver: Leaver) -> Bool {
       (some(deadline), some(due_on)) => is_due_on(due_on, deadline, leaver.left)
       (none, none) => true
       else => false
+    }
+}
+
+// Of a resale from before the plan, only what a tied resident has yet to be given is left.
+pub spec fn has_recorded_resale(leaver: Leaver, village: Village) -> Bool {
+  id = leaver.contract.id
+  recorded = resale_of(village.resales, id) else return leaver.resale is none
+  resale = leaver.resale else return false
+  unshared = recorded.proceeds - paid_as(village.payments, id, :own_home)
+  resale.date == recorded.date
+    and resale.proceeds
+      == if recorded.date >= village.month.first_day() {
+        recorded.proceeds
+      } else if leaver.account.is_tied {
+        min(unshared, leaver.account.owed)
+      } else {
+        0
+      }
+}
+
+// On any day of the plan, the hardships that are left are those recorded by then, less the earlier
+// advances.
+pub spec fn has_recorded_hardships(leaver: Leaver, village: Village) -> Bool {
+  every day: Date {
+    if day >= village.month.first_day() {
+      recorded_by(leaver.hardships, day) + leaver.advanced
+        == recorded_for(village.hardships, leaver.contract.id, day)
+    }
+  }
+}
+
+// A resident's approvals are their hardships, and none can be drawn on before they leave.
+pub spec fn are_approved(approvals: [Approval], leavers: [Leaver]) -> Bool {
+  (every approval in approvals { approval.account < leavers.size })
+    and every at, leaver in leavers {
+      every day: Date {
+        approved_by(approvals, at, day)
+          == if leaver.left <= day { recorded_by(leaver.hardships, day) } else { 0 }
+      }
     }
 }
 
@@ -96,6 +138,14 @@ pub spec fn month_number(date: Date) -> Int { date.year * 12 + date.month }
 
 pub spec fn resale_of(resales: [Resale], id: Str) -> Resale? {
   resales.first_where(resale => resale.contract == id)
+}
+
+pub spec fn recorded_by(hardships: [Hardship], day: Date) -> Money {
+  hardships.sum(one => if one.date <= day { one.amount } else { 0 })
+}
+
+pub spec fn recorded_for(hardships: [Hardship], id: Str, day: Date) -> Money {
+  hardships.sum(one => if one.contract == id and one.date <= day { one.amount } else { 0 })
 }
 
 pub spec fn fees_of(fees: [Fee], id: Str) -> Money {
