@@ -1,10 +1,12 @@
 // Checks a village's records against each other, and works out where they leave each departed
 // resident before the first payday.
+part proofs/opening
+
 import time { Date }
 import ./ledger { Account, Approval, approved_by }
 import ./recorded {
-  are_approved, are_as_recorded, are_lined_up, recorded_by, fees_of, is_as_recorded, is_deadline,
-  is_due_on, resale_of,
+  are_approved, proceeds_by, resold_by, has_recorded_cash, has_recorded_resale, are_as_recorded,
+  are_lined_up, recorded_by, fees_of, is_as_recorded, is_deadline, is_due_on, resale_of,
 }
 import ./records {
   Amount, Basis, Contract, Departure, Fee, Hardship, Money, Payment, Resale, Village,
@@ -67,6 +69,11 @@ pub fn Opening.of(village: Village) -> Opening {
     are_as_recorded(result.leavers, village) and are_lined_up(result.leavers)
   }
 
+  claim if succeeds { are_approved(result.approvals, result.leavers) }
+
+  // No cash is lost or counted twice by setting a tied resident's earlier proceeds aside.
+  claim if succeeds { has_recorded_cash(result, village) }
+
   check_total(village)
 
   start = village.month.first_day()
@@ -74,12 +81,22 @@ pub fn Opening.of(village: Village) -> Opening {
   tied_up = leavers
     .filter_map(leaver => leaver.resale)
     .sum(resale => if resale.date < start { resale.proceeds } else { 0 })
+  prove every day: Date {
+    if day >= start {
+      proceeds_by(leavers, day) == tied_up + resold_by(village.resales, start, day)
+    }
+  } by {
+    resales_add_up(leavers, village.resales, start, day)
+    proceeds_add_up(leavers, village, day)
+  }
+
   if tied_up > village.opening_cash { fail BadRecords.proceeds_missing(tied_up) }
   Opening { leavers, approvals: approvals_of(leavers), cash: village.opening_cash - tied_up }
 }
 
 fn leavers_of(village: Village) -> List<Leaver> {
   claim if succeeds { are_as_recorded(result, village) and are_lined_up(result) }
+  claim if succeeds { are_shared_out(village.resales, result) }
 
   files = files_by_contract(village)
   var leavers = List<Leaver>()
@@ -222,39 +239,6 @@ fn files_by_contract(village: Village) -> Map<Text, File> {
   }
 
   files
-}
-
-spec fn has_contracts(files: Map<Text, File>, contracts: [Contract]) -> Bool {
-  every id, file in files { file.contract.id == id and contracts.has(file.contract) }
-}
-
-spec fn has_departures(files: Map<Text, File>, departures: [Departure]) -> Bool {
-  (every one in departures {
-    files.get(one.contract) is some(file) and file.left == one.date
-  })
-    and every id, file in files {
-      if file.left is some(left) {
-        any one in departures { one.contract == id and one.date == left }
-      }
-    }
-}
-
-spec fn has_fees(files: Map<Text, File>, fees: [Fee]) -> Bool {
-  every id, file in files { file.fees == fees_of(fees, id) }
-}
-
-spec fn has_resales(files: Map<Text, File>, resales: [Resale]) -> Bool {
-  every id, file in files { file.resale == resale_of(resales, id) }
-}
-
-spec fn has_hardships(files: Map<Text, File>, hardships: [Hardship]) -> Bool {
-  every id, file in files {
-    file.hardships == hardships.filter(one => one.contract == id)
-  }
-}
-
-spec fn has_payments(files: Map<Text, File>, payments: [Payment]) -> Bool {
-  every id, file in files { file.payments == payments.filter(one => one.contract == id) }
 }
 
 fn unknown(id: Str) -> BadRecords { :contract(id, :unknown_id) }

@@ -2,7 +2,7 @@
 // none of it calls the code that it judges.
 import time { Date, month_length }
 import ./ledger { Approval, approved_by }
-import ./opening { Leaver }
+import ./opening { Leaver, Opening }
 import ./records { Amount, Basis, Contract, Fee, Hardship, Money, Payment, Resale, Village }
 import ./refund { is_exit_fee }
 
@@ -94,6 +94,30 @@ pub spec fn are_approved(approvals: [Approval], leavers: [Leaver]) -> Bool {
           == if leaver.left <= day { recorded_by(leaver.hardships, day) } else { 0 }
       }
     }
+}
+
+pub spec fn has_recorded_cash(opening: Opening, village: Village) -> Bool {
+  start = village.month.first_day()
+  every day: Date {
+    if day >= start {
+      opening.cash + proceeds_by(opening.leavers, day)
+        == village.opening_cash + resold_by(village.resales, start, day)
+    }
+  }
+}
+
+// The resales that come in from the start of the plan until this day.
+pub spec fn resold_by(resales: [Resale], start: Date, day: Date) -> Money {
+  resales.sum(resale => if start <= resale.date <= day { resale.proceeds } else { 0 })
+}
+
+// The proceeds that the plan has to share out by this day.
+pub spec fn proceeds_by(leavers: [Leaver], day: Date) -> Money {
+  leavers.sum(leaver => if leaver.resale is some(one) and one.date <= day {
+    one.proceeds
+  } else {
+    0
+  })
 }
 
 // A guarantee in months keeps the day of leaving, unless its month is too short.
