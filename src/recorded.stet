@@ -3,7 +3,7 @@
 import time { Date, month_length }
 import ./ledger { Approval, approved_by }
 import ./opening { Leaver, Opening }
-import ./records { Amount, Basis, Contract, Fee, Hardship, Money, Payment, Resale, Village }
+import ./records { Amount, Basis, Cash, Contract, Fee, Hardship, Money, Payment, Resale, Village }
 import ./refund { is_exit_fee }
 
 // There's one leaver for each departure, and each is as the records say.
@@ -106,6 +106,11 @@ pub spec fn has_recorded_cash(opening: Opening, village: Village) -> Bool {
   }
 }
 
+// The other cash that comes in from the start of the plan until this day.
+pub spec fn cash_by(cash: [Cash], start: Date, day: Date) -> Money {
+  cash.sum(one => if start <= one.date <= day { one.amount } else { 0 })
+}
+
 // The resales that come in from the start of the plan until this day.
 pub spec fn resold_by(resales: [Resale], start: Date, day: Date) -> Money {
   resales.sum(resale => if start <= resale.date <= day { resale.proceeds } else { 0 })
@@ -157,6 +162,10 @@ pub spec fn is_ahead(one: Leaver, other: Leaver) -> Bool {
 }
 
 pub spec fn is_payday(date: Date) -> Bool { date.day == month_length(date.year, date.month) }
+
+pub spec fn is_plans_payday(date: Date, village: Village) -> Bool {
+  is_payday(date) and village.month.first_day() <= date
+}
 
 pub spec fn month_number(date: Date) -> Int { date.year * 12 + date.month }
 

@@ -1,7 +1,10 @@
 // Lists all that will happen, in the order in which the paydays deal with it.
+part proofs/timeline
+
 import time { Date }
-import ./opening { Opening }
-import ./records { Amount, Village }
+import ./opening { Leaver, Opening }
+import ./recorded { cash_by, has_recorded_deadline, is_plans_payday, proceeds_by }
+import ./records { Amount, Money, Village }
 
 pub type Happening =
   | cash(Amount)
@@ -13,27 +16,73 @@ pub data Event { payday: Date, what: Happening }
 
 // A month with no event can't pay anything, so a plan skips it.
 pub fn events_of(village: Village, opening: Opening) -> List<Event> {
-  var events: List<Event> = [Event { payday: village.month.last_day(), what: :claim_opens }]
-  for cash in village.cash {
+  proved require every leaver in opening.leavers { has_recorded_deadline(leaver) }
+  claim is_timeline(result, opening.leavers, village)
+
+  dates = [village.month.first_day()] + opening.approvals.map(approval => approval.from)
+  openings = dates.map(date => Event { payday: payday_for(date, village), what: :claim_opens })
+  receipts = cash_events(village)
+  others = leaver_events(village, opening.leavers)
+  proof parts_make_a_whole(openings, receipts, others, opening.leavers, village)
+  var events = openings + receipts + others
+  spec unsorted = events
+  events.sort_by(event => event.order())
+  prove is_in_order(events)
+  proof reordering_keeps_all(unsorted, events, opening.leavers, village)
+  events
+}
+
+// A payday's guarantees come after its receipts, which the stable sort leaves as they were.
+fn Event.order(self) -> (Date, Bool, Date, Size) {
+  :falls_due(account, deadline) = @what else return (@payday, false, @payday, 0)
+  (@payday, true, deadline, account)
+}
+
+fn cash_events(village: Village) -> List<Event> {
+  spec start = village.month.first_day()
+  claim every event in result {
+    event.what is :cash(_) and is_plans_payday(event.payday, village)
+  }
+
+  claim every day: Date {
+    if is_plans_payday(day, village) { inflow_by(result, day) == cash_by(village.cash, start, day) }
+  }
+
+  var events = List<Event>()
+  for at, cash in village.cash {
+    invariant every day: Date {
+      if is_plans_payday(day, village) {
+        inflow_by(events, day) == cash_by(village.cash[..at], start, day)
+      }
+    }
+
     if cash.date < village.month.first_day() { continue }  // It's part of the opening cash.
     events.push(Event { payday: payday_for(cash.date, village), what: :cash(cash.amount) })
   }
 
-  for account, leaver in opening.leavers {
+  events
+}
+
+fn leaver_events(village: Village, leavers: [Leaver]) -> List<Event> {
+  proved require every leaver in leavers { has_recorded_deadline(leaver) }
+  claim has_events_of(result, leavers, leavers.size, village)
+
+  var events = List<Event>()
+  for account, leaver in leavers {
+    invariant has_events_of(events, leavers, account, village)
+
     events.push(Event { payday: payday_for(leaver.left, village), what: :claim_opens })
     if leaver.resale is some(resale) {
       what = Happening.resale(account, resale.proceeds)
       events.push(Event { payday: payday_for(resale.date, village), what })
     }
+
+    if leaver.deadline is some(deadline) and leaver.account.due_on is some(due_on) {
+      what = Happening.falls_due(account, deadline)
+      events.push(Event { payday: payday_for(due_on, village), what })
+    }
   }
 
-  for approval in opening.approvals {
-    events.push(Event { payday: payday_for(approval.from, village), what: :claim_opens })
-  }
-
-  // The sort is stable, so a payday's guarantees stay in order, after all its receipts.
-  events.append(guarantees_by_date(village, opening))
-  events.sort_by(event => event.payday)
   events
 }
 
@@ -45,19 +94,12 @@ pub fn events_after(events: [Event], payday: Date, months: Size?) -> [Event] {
   later[..later.partition_point(event => now.months_until(event.payday.year_month()) <= limit)]
 }
 
-fn guarantees_by_date(village: Village, opening: Opening) -> List<Event> {
-  var dated = List<(Date, Event)>()
-  for account, leaver in opening.leavers {
-    (some(deadline), some(due_on)) = (leaver.deadline, leaver.account.due_on) else continue
-    dated.push(
-      (deadline, Event { payday: payday_for(due_on, village), what: :falls_due(account, deadline) })
-    )
+// The plan's first payday on or after this date.
+pub fn payday_for(date: Date, village: Village) -> Date {
+  claim is_plans_payday(result, village)
+  claim every day: Date {
+    if is_plans_payday(day, village) { (result <= day) == (date <= day) }
   }
 
-  dated.sorted_by(((deadline, _)) => deadline).map(((_, event)) => event)
-}
-
-// The plan's first payday on or after this date.
-fn payday_for(date: Date, village: Village) -> Date {
   max(date.year_month(), village.month).last_day()
 }

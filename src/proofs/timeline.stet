@@ -1,0 +1,151 @@
+// What claims say about a list of events.
+part of timeline
+
+// The events are in order, and have each receipt and guarantee on its own payday, and nothing else.
+pub spec fn is_timeline(events: [Event], leavers: [Leaver], village: Village) -> Bool {
+  is_in_order(events) and has_all_events(events, leavers, village)
+}
+
+pub spec fn has_all_events(events: [Event], leavers: [Leaver], village: Village) -> Bool {
+  (every event in events { is_recorded(event, leavers, village) })
+    and (any event in events { event.payday == village.month.last_day() })
+    and (every at, leaver in leavers {
+      proceeds_for(events, at) == (leaver.resale?.proceeds else 0)
+    })
+    and (every at, leaver in leavers {
+      if leaver.deadline is not none { falls_due_in(events, at) }
+    })
+    and every day: Date {
+      if is_plans_payday(day, village) {
+        inflow_by(events, day)
+          == cash_by(village.cash, village.month.first_day(), day) + proceeds_by(leavers, day)
+      }
+    }
+}
+
+// These are the events of the first `count` leavers.
+spec fn has_events_of(events: [Event], leavers: [Leaver], count: Int, village: Village) -> Bool {
+  0 <= count <= leavers.size
+    and (every event in events { is_recorded(event, leavers, village) })
+    and (every at, leaver in leavers {
+      proceeds_for(events, at) == if at < count { leaver.resale?.proceeds else 0 } else { 0 }
+    })
+    and (every at in 0..count {
+      if leavers[at].deadline is not none { falls_due_in(events, at) }
+    })
+    and every day: Date {
+      if is_plans_payday(day, village) {
+        inflow_by(events, day) == proceeds_by(leavers[..count], day)
+      }
+    }
+}
+
+pub spec fn is_in_order(events: [Event]) -> Bool {
+  every later in 0..events.size {
+    every sooner in 0..later { may_precede(events[sooner], events[later]) }
+  }
+}
+
+// A payday's guarantees come after its receipts, with the earliest deadline first.
+pub spec fn may_precede(one: Event, other: Event) -> Bool {
+  if one.payday != other.payday { return one.payday < other.payday }
+  :falls_due(account, deadline) = one.what else return true
+  other.what is :falls_due(other_account, other_deadline)
+    and (deadline, account) <= (other_deadline, other_account)
+}
+
+pub spec fn is_recorded(event: Event, leavers: [Leaver], village: Village) -> Bool {
+  is_plans_payday(event.payday, village) and match event.what {
+    :resale(account, _) => leavers.get(account) is some(leaver)
+      and leaver.resale is some(resale)
+      and event.payday == payday_for(resale.date, village)
+    :falls_due(account, deadline) => leavers.get(account) is some(leaver)
+      and leaver.deadline == deadline
+      and leaver.account.due_on is some(due_on)
+      and event.payday == payday_for(due_on, village)
+    :cash(_) | :claim_opens => true
+  }
+}
+
+pub spec fn amount_of(event: Event) -> Money {
+  match event.what {
+    :cash(amount) => amount
+    :resale(_, proceeds) => proceeds
+    :falls_due(_, _) | :claim_opens => 0
+  }
+}
+
+pub spec fn inflow(events: [Event]) -> Money { events.sum(event => amount_of(event)) }
+
+pub spec fn inflow_by(events: [Event], day: Date) -> Money {
+  events.sum(event => if event.payday <= day { amount_of(event) } else { 0 })
+}
+
+pub spec fn proceeds_for(events: [Event], account: Int) -> Money {
+  events.sum(event => if event.what is :resale(at, proceeds) and at == account {
+    proceeds
+  } else {
+    0
+  })
+}
+
+pub spec fn falls_due_in(events: [Event], account: Int) -> Bool {
+  any event in events { event.what is :falls_due(at, _) and at == account }
+}
+
+proof fn parts_make_a_whole(
+  openings: [Event],
+  receipts: [Event],
+  others: [Event],
+  leavers: [Leaver],
+  village: Village,
+) {
+  require openings.size > 0 and openings[0].payday == village.month.last_day()
+  require every event in openings {
+    event.what is :claim_opens and is_plans_payday(event.payday, village)
+  }
+
+  require every event in receipts {
+    event.what is :cash(_) and is_plans_payday(event.payday, village)
+  }
+
+  require every day: Date {
+    if is_plans_payday(day, village) {
+      inflow_by(receipts, day) == cash_by(village.cash, village.month.first_day(), day)
+    }
+  }
+
+  require has_events_of(others, leavers, leavers.size, village)
+  claim has_all_events(openings + receipts + others, leavers, village)
+
+  events = openings + receipts + others
+  prove every at in 0..leavers.size {
+    proceeds_for(openings, at) == 0 and proceeds_for(receipts, at) == 0
+  }
+
+  prove every at in 0..leavers.size { proceeds_for(events, at) == proceeds_for(others, at) }
+  prove every at in 0..leavers.size {
+    if falls_due_in(others, at) { falls_due_in(events, at) }
+  }
+
+  prove every day: Date { inflow_by(openings, day) == 0 }
+  prove every day: Date {
+    inflow_by(events, day) == inflow_by(receipts, day) + inflow_by(others, day)
+  }
+
+  prove events[0].payday == village.month.last_day()
+}
+
+proof fn reordering_keeps_all(
+  before: [Event],
+  events: [Event],
+  leavers: [Leaver],
+  village: Village,
+) {
+  require has_all_events(before, leavers, village), is_permutation(events, before)
+  claim has_all_events(events, leavers, village)
+
+  permutation_has_same_items(events, before)
+  prove every at in 0..leavers.size { proceeds_for(events, at) == proceeds_for(before, at) }
+  prove every day: Date { inflow_by(events, day) == inflow_by(before, day) }
+}
