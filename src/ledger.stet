@@ -63,6 +63,16 @@ pub spec fn approved_by(approvals: [Approval], account: Int, day: Date) -> Money
   approvals.sum(one => if one.account == account and one.from <= day { one.amount } else { 0 })
 }
 
+// Whether `ledger` is `earlier`, with any further payments made on this payday.
+pub spec fn follows(ledger: Ledger, earlier: Ledger, payday: Date) -> Bool {
+  ledger.accounts == earlier.accounts
+    and ledger.approvals == earlier.approvals
+    and earlier.entries.is_prefix_of(ledger.entries)
+    and every at in earlier.entries.size..ledger.entries.size {
+      ledger.entries[at].payday == payday
+    }
+}
+
 // The only grounds on which anyone is paid.
 spec fn is_entitled(
   accounts: [Account],

@@ -1,9 +1,9 @@
 // Decides who is paid on a payday, and in what order.
 import time { Date }
 import ./forecast { spare_cash }
-import ./ledger { Ledger }
+import ./ledger { Ledger, follows }
 import ./opening { Opening }
-import ./timeline { Event }
+import ./timeline { Event, inflow }
 
 pub type Planner {
   pub readonly ledger: Ledger,
@@ -12,21 +12,20 @@ pub type Planner {
 }
 
 pub fn Planner.new(opening: Opening) -> Planner {
+  claim result.ledger.accounts == opening.leavers.map(leaver => leaver.account)
+  claim result.ledger.approvals == opening.approvals and result.ledger.entries.is_empty()
+  claim result.ledger.cash == opening.cash
+
   accounts = opening.leavers.map(leaver => leaver.account)
   Planner { ledger: Ledger.new(accounts, opening.cash, opening.approvals) }
 }
 
 // `ahead` is the later events that cash may be held back for.
 pub fn Planner.run_payday(edit self, payday: Date, today: [Event], ahead: [Event]) {
-  for event in today {
-    match event.what {
-      :cash(amount) => @ledger.receive(amount)
-      :resale(account, proceeds) => @ledger.receive_resale(account, proceeds, payday)
-      :falls_due(account, deadline) => @due.push((deadline, account))
-      :claim_opens => {}
-    }
-  }
+  claim follows(@ledger, old @ledger, payday)
+  claim @ledger.received == old @ledger.received + inflow(today)
 
+  @take_in(payday, today)
   @pay_guarantees(payday)
   @pay_advances(payday, ahead)
   @pay_queue(payday, ahead)
@@ -39,13 +38,31 @@ pub fn Planner.is_holding_cash(self, payday: Date) -> Bool {
   @ledger.cash > 0 and is_anyone_waiting
 }
 
+fn Planner.take_in(edit self, payday: Date, today: [Event]) {
+  claim follows(@ledger, old @ledger, payday)
+  claim @ledger.received == old @ledger.received + inflow(today)
+
+  for event in today {
+    match event.what {
+      :cash(amount) => @ledger.receive(amount)
+      :resale(account, proceeds) => @ledger.receive_resale(account, proceeds, payday)
+      :falls_due(account, deadline) => @due.push((deadline, account))
+      :claim_opens => {}
+    }
+  }
+}
+
 fn Planner.pay_guarantees(edit self, payday: Date) {
+  claim follows(@ledger, old @ledger, payday) and @ledger.received == old @ledger.received
+
   @due.sort()
   for (_, account) in @due { @ledger.pay_guarantee(account, payday) }
   @due.retain(((_, account)) => @ledger.owed[account] > 0)
 }
 
 fn Planner.pay_advances(edit self, payday: Date, ahead: [Event]) {
+  claim follows(@ledger, old @ledger, payday) and @ledger.received == old @ledger.received
+
   for at in 0..@ledger.approvals.size {
     if @ledger.cash == 0 or @ledger.advance_wanted(at, payday) == 0 { continue }
     @ledger.pay_advance(at, payday, spare_cash(@ledger, @ledger.approvals[at].account, ahead))
@@ -53,6 +70,8 @@ fn Planner.pay_advances(edit self, payday: Date, ahead: [Event]) {
 }
 
 fn Planner.pay_queue(edit self, payday: Date, ahead: [Event]) {
+  claim follows(@ledger, old @ledger, payday) and @ledger.received == old @ledger.received
+
   while @ledger.front_of_queue(payday) is some(front) {
     @ledger.pay_queue(payday, spare_cash(@ledger, front, ahead))
     if @ledger.owed[front] > 0 { break }

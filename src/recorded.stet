@@ -167,6 +167,12 @@ pub spec fn is_plans_payday(date: Date, village: Village) -> Bool {
   is_payday(date) and village.month.first_day() <= date
 }
 
+// Whether a day is within the look-ahead from this payday.
+pub spec fn is_in_sight(day: Date, payday: Date, look_ahead_months: Size?) -> Bool {
+  limit = look_ahead_months else return true
+  month_number(day) - month_number(payday) <= limit
+}
+
 pub spec fn month_number(date: Date) -> Int { date.year * 12 + date.month }
 
 pub spec fn resale_of(resales: [Resale], id: Str) -> Resale? {

@@ -3,7 +3,7 @@ part proofs/timeline
 
 import time { Date }
 import ./opening { Leaver, Opening }
-import ./recorded { cash_by, has_recorded_deadline, is_plans_payday, proceeds_by }
+import ./recorded { cash_by, has_recorded_deadline, is_in_sight, is_plans_payday, proceeds_by }
 import ./records { Amount, Money, Village }
 
 pub type Happening =
@@ -86,12 +86,26 @@ fn leaver_events(village: Village, leavers: [Leaver]) -> List<Event> {
   events
 }
 
-// The events after `payday`, as far as `months` ahead if there's a limit.
-pub fn events_after(events: [Event], payday: Date, months: Size?) -> [Event] {
-  later = events[events.partition_point(event => event.payday <= payday)..]
-  limit = months else return later
+// How many events there are up to the end of this payday.
+pub fn count_by(events: [Event], payday: Date) -> Size {
+  proved require is_in_order(events)
+  claim result <= events.size
+  claim every at, event in events { (at < result) == (event.payday <= payday) }
+
+  events.partition_point(event => event.payday <= payday)
+}
+
+// How many events there are up to the end of this payday's look-ahead.
+pub fn count_in_sight(events: [Event], payday: Date, look_ahead_months: Size?) -> Size {
+  proved require is_in_order(events)
+  claim result <= events.size
+  claim every at, event in events {
+    (at < result) == is_in_sight(event.payday, payday, look_ahead_months)
+  }
+
+  limit = look_ahead_months else return events.size
   now = payday.year_month()
-  later[..later.partition_point(event => now.months_until(event.payday.year_month()) <= limit)]
+  events.partition_point(event => now.months_until(event.payday.year_month()) <= limit)
 }
 
 // The plan's first payday on or after this date.

@@ -1,0 +1,113 @@
+// Why a plan keeps the rules. Each rule has an invariant that holds between paydays, a lemma that
+// carries it over one payday, and a lemma that reads the rule off at the end.
+part of plan
+
+spec fn is_between_paydays(events: [Event], done: Int) -> Bool {
+  0 <= done <= events.size and every later in done..events.size {
+    every sooner in 0..done { events[sooner].payday < events[later].payday }
+  }
+}
+
+// Whether `events[done..end]` are all the events of this payday.
+spec fn is_next_payday(events: [Event], done: Int, end: Int, payday: Date) -> Bool {
+  0 <= done < end <= events.size
+    and (every at in 0..done { events[at].payday < payday })
+    and (every at in done..end { events[at].payday == payday })
+    and every at in end..events.size { events[at].payday > payday }
+}
+
+// Whether the payments are the entries, with contracts in place of accounts.
+spec fn are_entries(payments: [Payment], entries: [Entry], leavers: [Leaver]) -> Bool {
+  payments.size == entries.size and every at, entry in entries {
+    leavers.get(entry.account) is some(leaver)
+      and payments[at].contract == leaver.contract.id
+      and payments[at].date == entry.payday
+      and payments[at].amount == entry.amount
+      and payments[at].basis == entry.basis
+  }
+}
+
+// A payday adds its month, unless it's a later one in which nothing came or went.
+spec fn adds_month(
+  earlier: [Month],
+  months: [Month],
+  before: Ledger,
+  ledger: Ledger,
+  received: Money,
+  payday: Date,
+  leavers: [Leaver],
+) -> Bool {
+  if not follows(ledger, before, payday) { return false }
+  added = ledger.entries[before.entries.size..]
+  if months == earlier { return months.size > 0 and received == 0 and added.size == 0 }
+  months.last() is some(month)
+    and months == earlier + [month]
+    and month.payday == payday
+    and month.received == received
+    and month.cash_left == ledger.cash
+    and are_entries(month.payments, added, leavers)
+}
+
+spec fn counts_cash(
+  months: [Month],
+  ledger: Ledger,
+  done: [Event],
+  opening: Opening,
+  village: Village,
+) -> Bool {
+  if ledger.received != opening.cash + inflow(done) { return false }
+  last = done.last() else return months.size == 0 and ledger.cash == opening.cash
+  months.last() is some(month)
+    and month.cash_left == ledger.cash
+    and month.payday <= last.payday
+    and are_balanced(months, village)
+    and every day: Date {
+      if is_plans_payday(day, village) {
+        village.opening_cash + received_by(months, day) == opening.cash + inflow_by(done, day)
+      }
+    }
+}
+
+proof fn cash_step(
+  earlier: [Month],
+  months: [Month],
+  before: Ledger,
+  ledger: Ledger,
+  received: Money,
+  events: [Event],
+  done: Int,
+  end: Int,
+  payday: Date,
+  opening: Opening,
+  village: Village,
+) {
+  require is_next_payday(events, done, end, payday), is_plans_payday(payday, village)
+  require done > 0 or payday == village.month.last_day()
+  require counts_cash(earlier, before, events[..done], opening, village)
+  require adds_month(earlier, months, before, ledger, received, payday, opening.leavers)
+  require ledger.received == before.received + inflow(events[done..end])
+  require received
+    == ledger.received - if done == 0 { village.opening_cash } else { before.received }
+  claim counts_cash(months, ledger, events[..end], opening, village)
+
+  added = ledger.entries[before.entries.size..]
+  prove ledger.entries == before.entries + added
+  prove ledger.cash == before.cash + inflow(events[done..end]) - added.sum(entry => entry.amount)
+  if months != earlier and months.last() is some(month) {
+    prove month.payments.sum(one => one.amount) == added.sum(entry => entry.amount)
+  }
+
+  prove are_balanced(months, village)
+  prove events[..end] == events[..done] + events[done..end]
+  prove every day: Date {
+    inflow_by(events[done..end], day) == if payday <= day { inflow(events[done..end]) } else { 0 }
+  }
+
+  prove every day: Date {
+    received_by(months, day) == received_by(earlier, day) + if payday <= day { received } else { 0 }
+  }
+
+  prove every day: Date {
+    if is_plans_payday(day, village) { village.month.last_day() <= day }
+  }
+}
