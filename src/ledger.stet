@@ -51,8 +51,16 @@ pub type Ledger {
     }
   }
 
-spec fn paid_to(entries: [Entry], account: Int) -> Money {
+pub spec fn paid_to(entries: [Entry], account: Int) -> Money {
   entries.sum(entry => if entry.account == account { entry.amount } else { 0 })
+}
+
+pub spec fn paid_to_as(entries: [Entry], account: Int, basis: Basis) -> Money {
+  entries.sum(one => if one.account == account and one.basis == basis { one.amount } else { 0 })
+}
+
+pub spec fn paid_to_by(entries: [Entry], account: Int, day: Date) -> Money {
+  entries.sum(one => if one.account == account and one.payday <= day { one.amount } else { 0 })
 }
 
 spec fn drawn_on(entries: [Entry], approval: Int) -> Money {

@@ -50,7 +50,7 @@ fn unpaid_by_deadline(leavers: [Leaver], entries: [Entry]) -> List<Money> {
   unpaid
 }
 
-spec fn shortfall_of(leavers: [Leaver], entries: [Entry], at: Int) -> Money {
+pub spec fn shortfall_of(leavers: [Leaver], entries: [Entry], at: Int) -> Money {
   leaver = leavers.get(at) else return 0
   leaver.account.owed - entries.sum(entry => {
     is_in_time = leaver.deadline is some(deadline) and entry.payday <= deadline
@@ -58,7 +58,7 @@ spec fn shortfall_of(leavers: [Leaver], entries: [Entry], at: Int) -> Money {
   })
 }
 
-spec fn describes(miss: Miss, leavers: [Leaver], entries: [Entry], at: Int) -> Bool {
+pub spec fn describes(miss: Miss, leavers: [Leaver], entries: [Entry], at: Int) -> Bool {
   leaver = leavers.get(at) else return false
   miss.contract == leaver.contract.id
     and leaver.deadline == miss.deadline

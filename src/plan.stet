@@ -3,17 +3,20 @@ part proofs/plan
 
 import json { Json }
 import time { Date }
-import ./ledger { Entry, Ledger, follows }
-import ./misses { Miss, missed_deadlines }
+import ./ledger { Entry, Ledger, follows, paid_to, paid_to_as, paid_to_by }
+import ./misses { Miss, describes, missed_deadlines, shortfall_of }
 import ./opening { Leaver, Opening }
 import ./planner { Planner }
-import ./records { Amount, Money, Payment, Village }
-import ./standings { Standing, standings_of }
+import ./records { Amount, Basis, Money, Payment, Village }
+import ./standings { Standing, shows, standings_of }
 import ./timeline {
   Event, count_by, count_in_sight, events_of, inflow, inflow_by, is_in_order, is_timeline,
 }
-import ./rules { are_balanced, income_by, keeps_cash, received_by }
-import ./recorded { are_as_recorded, has_recorded_cash, is_plans_payday }
+import ./rules {
+  is_miss_of, is_standing_of, lists_misses, payments_in, standings_agree, unpaid_on, are_balanced,
+  income_by, keeps_cash, received_by,
+}
+import ./recorded { paid, paid_as, paid_by, are_as_recorded, has_recorded_cash, is_plans_payday }
 
 pub data Month {
   payday: Date,
@@ -33,15 +36,24 @@ pub Plan is Json
 
 // Plans until nothing more can happen.
 pub fn Plan.of(village: Village) -> Plan {
+  // Each departure has a leaver, who is as the records say. The rules are stated of those.
+  claim if succeeds { are_as_recorded(Opening.of(village).leavers, village) }
+  claim if succeeds {
+    standings_agree(result.standings, payments_in(result.months), Opening.of(village).leavers)
+  }
+
   claim if succeeds { keeps_cash(result.months, village) }
+  claim if succeeds {
+    lists_misses(result.missed, payments_in(result.months), Opening.of(village).leavers)
+  }
 
   opening = Opening.of(village)
   (months, ledger) = run_months(village, opening)
-  Plan {
-    missed: missed_deadlines(opening.leavers, ledger.entries),
-    standings: standings_of(opening.leavers, ledger, village.month.last_day()),
-    months,
-  }
+  missed = missed_deadlines(opening.leavers, ledger.entries)
+  standings = standings_of(opening.leavers, ledger, village.month.last_day())
+  proof standings_follow(standings, payments_in(months), ledger, opening.leavers)
+  proof misses_follow(missed, payments_in(months), ledger, opening.leavers)
+  Plan { missed, standings, months }
 }
 
 pub fn Plan.first_missed(self) -> read Miss? { @missed.first() }
@@ -50,11 +62,13 @@ pub fn Plan.first_missed(self) -> read Miss? { @missed.first() }
 fn run_months(village: Village, opening: Opening) -> (List<Month>, Ledger) {
   proved require are_as_recorded(opening.leavers, village) and has_recorded_cash(opening, village)
   claim keeps_cash(result.0, village)
+  claim is_ledger_of(payments_in(result.0), result.1, opening.leavers)
 
   events = events_of(village, opening)
   var planner = Planner.new(opening), months = List<Month>(), done: Size = 0
   while done < events.size {
     invariant is_between_paydays(events, done)
+    invariant is_ledger_of(payments_in(months), planner.ledger, opening.leavers)
     invariant counts_cash(months, planner.ledger, events[..done], opening, village)
 
     payday = events[done].payday
@@ -76,6 +90,7 @@ fn run_months(village: Village, opening: Opening) -> (List<Month>, Ledger) {
 
     prove is_next_payday(events, done, end, payday)
     prove adds_month(months_before, months, before, ledger, received, payday, opening.leavers)
+    proof payments_step(months_before, months, before, ledger, received, payday, opening.leavers)
     proof cash_step(
       months_before, months, before, ledger, received, events, done, end, payday, opening, village,
     )

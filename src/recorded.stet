@@ -198,3 +198,7 @@ pub spec fn paid(payments: [Payment], id: Str) -> Money {
 pub spec fn paid_as(payments: [Payment], id: Str, basis: Basis) -> Money {
   payments.sum(one => if one.contract == id and one.basis == basis { one.amount } else { 0 })
 }
+
+pub spec fn paid_by(payments: [Payment], id: Str, day: Date) -> Money {
+  payments.sum(one => if one.contract == id and one.date <= day { one.amount } else { 0 })
+}

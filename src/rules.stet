@@ -1,9 +1,34 @@
 // The rules of NOTES.md, as they read on a finished plan. `Plan.of` claims each of them. None of
 // this is built.
 import time { Date }
+import ./misses { Miss }
+import ./opening { Leaver }
 import ./plan { Month }
-import ./recorded { cash_by, is_plans_payday, resold_by }
+import ./standings { Standing }
+import ./recorded { cash_by, paid, paid_as, paid_by, is_plans_payday, resold_by }
 import ./records { Money, Payment, Village }
+
+pub spec fn payments_in(months: [Month]) -> [Payment] { months.flat_map(month => month.payments) }
+
+// Rule 2. Each leaver has one standing, and it agrees with the payments.
+pub spec fn standings_agree(standings: [Standing], payments: [Payment], leavers: [Leaver]) -> Bool {
+  standings.size == leavers.size and every leaver in leavers {
+    any standing in standings { is_standing_of(standing, leaver, payments) }
+  }
+}
+
+// What's unfunded is an Amount, so nobody is paid more than they're owed.
+pub spec fn is_standing_of(standing: Standing, leaver: Leaver, payments: [Payment]) -> Bool {
+  id = leaver.contract.id
+  standing.contract == id
+    and standing.left == leaver.left
+    and standing.deadline == leaver.deadline
+    and standing.refund == leaver.refund
+    and standing.owed == leaver.account.owed
+    and standing.advances == leaver.advanced + paid_as(payments, id, :advance)
+    and standing.final_refund == leaver.refund.amount - standing.advances
+    and standing.unfunded == standing.owed - paid(payments, id)
+}
 
 // Rule 4. The months receive just what the records bring in, each amount on its own payday, and
 // what they don't pay out is left. That's an Amount, so it's never below 0.
@@ -30,4 +55,29 @@ pub spec fn received_by(months: [Month], day: Date) -> Money {
 pub spec fn income_by(village: Village, day: Date) -> Money {
   start = village.month.first_day()
   cash_by(village.cash, start, day) + resold_by(village.resales, start, day)
+}
+
+// Rule 6. The list has every date that the payments miss and no other, with the earliest first.
+pub spec fn lists_misses(missed: [Miss], payments: [Payment], leavers: [Leaver]) -> Bool {
+  (every leaver in leavers {
+    if leaver.deadline is some(deadline) and unpaid_on(deadline, leaver, payments) > 0 {
+      any miss in missed { is_miss_of(miss, leaver, payments) }
+    }
+  })
+    and (every miss in missed {
+      any leaver in leavers { is_miss_of(miss, leaver, payments) }
+    })
+    and every miss in missed { missed[0].deadline <= miss.deadline }
+}
+
+pub spec fn is_miss_of(miss: Miss, leaver: Leaver, payments: [Payment]) -> Bool {
+  miss.contract == leaver.contract.id
+    and leaver.deadline == miss.deadline
+    and miss.shortfall == unpaid_on(miss.deadline, leaver, payments)
+    and miss.shortfall > 0
+}
+
+// What a leaver is still owed at the end of this day.
+pub spec fn unpaid_on(day: Date, leaver: Leaver, payments: [Payment]) -> Money {
+  leaver.account.owed - paid_by(payments, leaver.contract.id, day)
 }

@@ -1,6 +1,6 @@
 // Says where each departed resident stands, and what the plan will do for them.
 import time { Date }
-import ./ledger { Entry, Ledger, has_joined }
+import ./ledger { Entry, Ledger, has_joined, paid_to_as }
 import ./opening { Leaver }
 import ./records { Amount }
 import ./refund { Refund }
@@ -30,11 +30,26 @@ pub data Standing {
 
 // Lists the queue from the front, and then everyone else. `ledger` is as the plan leaves it.
 pub fn standings_of(leavers: [Leaver], ledger: Ledger, first_payday: Date) -> List<Standing> {
+  claim result.size == leavers.size
+  claim every at, leaver in leavers {
+    any standing in result { shows(standing, leaver, ledger, at) }
+  }
+
   var entries = List.filled(leavers.size, List<Entry>())
-  for entry in ledger.entries { entries[entry.account].push(entry) }
+  for done, entry in ledger.entries {
+    invariant entries.size == leavers.size
+    invariant every at, own in entries {
+      own == ledger.entries[..done].filter(one => one.account == at)
+    }
+
+    entries[entry.account].push(entry)
+  }
 
   var standings = List<Standing>(), queue_size = 0
   for at, leaver in leavers {
+    invariant standings.size == at
+    invariant every done in 0..at { shows(standings[done], leavers[done], ledger, done) }
+
     var standing = standing_of(leaver, entries[at], ledger.owed[at], first_payday)
     if standing.status is :queue {
       queue_size += 1
@@ -46,6 +61,18 @@ pub fn standings_of(leavers: [Leaver], ledger: Ledger, first_payday: Date) -> Li
 
   standings.sort_by(standing => Int(standing.status))
   standings
+}
+
+// Whether a standing's dates and amounts are those of the account `at`.
+pub spec fn shows(standing: Standing, leaver: Leaver, ledger: Ledger, at: Int) -> Bool {
+  standing.contract == leaver.contract.id
+    and standing.left == leaver.left
+    and standing.deadline == leaver.deadline
+    and standing.refund == leaver.refund
+    and standing.owed == leaver.account.owed
+    and standing.advances == leaver.advanced + paid_to_as(ledger.entries, at, :advance)
+    and standing.final_refund == leaver.refund.amount - standing.advances
+    and ledger.owed.get(at) == standing.unfunded
 }
 
 fn standing_of(leaver: Leaver, entries: [Entry], unfunded: Amount, first_payday: Date) -> Standing {

@@ -111,3 +111,92 @@ proof fn cash_step(
     if is_plans_payday(day, village) { village.month.last_day() <= day }
   }
 }
+
+// Whether the ledger has these leavers' accounts, and has made just these payments.
+spec fn is_ledger_of(payments: [Payment], ledger: Ledger, leavers: [Leaver]) -> Bool {
+  leavers.all_distinct(leaver => leaver.contract.id)
+    and ledger.accounts == leavers.map(leaver => leaver.account)
+    and are_entries(payments, ledger.entries, leavers)
+}
+
+proof fn payments_step(
+  earlier: [Month],
+  months: [Month],
+  before: Ledger,
+  ledger: Ledger,
+  received: Money,
+  payday: Date,
+  leavers: [Leaver],
+) {
+  require is_ledger_of(payments_in(earlier), before, leavers)
+  require adds_month(earlier, months, before, ledger, received, payday, leavers)
+  claim is_ledger_of(payments_in(months), ledger, leavers)
+
+  if months != earlier and months.last() is some(month) {
+    prove payments_in(months) == payments_in(earlier) + month.payments
+  }
+}
+
+// A leaver's totals are the same by contract as by account.
+proof fn totals_agree(payments: [Payment], entries: [Entry], leavers: [Leaver], at: Int) {
+  require leavers.all_distinct(leaver => leaver.contract.id), 0 <= at < leavers.size
+  require are_entries(payments, entries, leavers)
+
+  spec id = leavers[at].contract.id
+  claim paid(payments, id) == paid_to(entries, at)
+  claim every basis: Basis {
+    paid_as(payments, id, basis) == paid_to_as(entries, at, basis)
+  }
+
+  claim every day: Date { paid_by(payments, id, day) == paid_to_by(entries, at, day) }
+
+  last = entries.size - 1
+  if last >= 0 { totals_agree(payments[..last], entries[..last], leavers, at) }
+}
+
+proof fn standings_follow(
+  standings: [Standing],
+  payments: [Payment],
+  ledger: Ledger,
+  leavers: [Leaver],
+) {
+  require is_ledger_of(payments, ledger, leavers), standings.size == leavers.size
+  require every at, leaver in leavers {
+    any standing in standings { shows(standing, leaver, ledger, at) }
+  }
+
+  claim standings_agree(standings, payments, leavers)
+
+  prove every at, leaver in leavers {
+    any standing in standings { is_standing_of(standing, leaver, payments) }
+  } by {
+    totals_agree(payments, ledger.entries, leavers, at)
+  }
+}
+
+proof fn misses_follow(missed: [Miss], payments: [Payment], ledger: Ledger, leavers: [Leaver]) {
+  spec entries = ledger.entries
+
+  require is_ledger_of(payments, ledger, leavers)
+  require every at in 0..leavers.size {
+    if leavers[at].deadline is not none and shortfall_of(leavers, entries, at) > 0 {
+      any miss in missed { describes(miss, leavers, entries, at) }
+    }
+  }
+
+  require every miss in missed {
+    miss.shortfall > 0 and any at in 0..leavers.size { describes(miss, leavers, entries, at) }
+  }
+
+  require every miss in missed { missed[0].deadline <= miss.deadline }
+
+  claim lists_misses(missed, payments, leavers)
+
+  prove every at, leaver in leavers {
+    if leaver.deadline is some(deadline) {
+      shortfall_of(leavers, entries, at) == unpaid_on(deadline, leaver, payments)
+    }
+  } by {
+    totals_agree(payments, entries, leavers, at)
+  }
+}
