@@ -1,5 +1,7 @@
 // Moves the money. Every payment is made here, so the claims on Ledger hold for any plan, whatever
 // limits the planner asks for.
+part proofs/ledger
+
 import time { Date }
 import ./records { Amount, Basis, Money }
 
@@ -61,6 +63,16 @@ pub spec fn paid_to_as(entries: [Entry], account: Int, basis: Basis) -> Money {
 
 pub spec fn paid_to_by(entries: [Entry], account: Int, day: Date) -> Money {
   entries.sum(one => if one.account == account and one.payday <= day { one.amount } else { 0 })
+}
+
+pub spec fn advanced_to_by(entries: [Entry], account: Int, day: Date) -> Money {
+  entries.sum(one => {
+    if one.account == account and one.basis is :advance and one.payday <= day {
+      one.amount
+    } else {
+      0
+    }
+  })
 }
 
 spec fn drawn_on(entries: [Entry], approval: Int) -> Money {

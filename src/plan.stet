@@ -3,7 +3,10 @@ part proofs/plan
 
 import json { Json }
 import time { Date }
-import ./ledger { Entry, Ledger, follows, paid_to, paid_to_as, paid_to_by }
+import ./ledger {
+  advanced_to_by, approved_by, advances_are_approved, turns_come_in_order, Entry, Ledger, follows,
+  paid_to, paid_to_as, paid_to_by,
+}
 import ./misses { Miss, describes, missed_deadlines, shortfall_of }
 import ./opening { Leaver, Opening }
 import ./planner { Planner }
@@ -13,10 +16,13 @@ import ./timeline {
   Event, count_by, count_in_sight, events_of, inflow, inflow_by, is_in_order, is_timeline,
 }
 import ./rules {
-  is_miss_of, is_standing_of, lists_misses, payments_in, standings_agree, unpaid_on, are_balanced,
-  income_by, keeps_cash, received_by,
+  all_have_grounds, has_grounds, owed_after, is_miss_of, is_standing_of, lists_misses, payments_in,
+  standings_agree, unpaid_on, are_balanced, income_by, keeps_cash, received_by,
 }
-import ./recorded { paid, paid_as, paid_by, are_as_recorded, has_recorded_cash, is_plans_payday }
+import ./recorded {
+  advanced_by, are_approved, are_lined_up, is_ahead, has_recorded_hardships, paid, paid_as, paid_by,
+  are_as_recorded, has_recorded_cash, is_plans_payday,
+}
 
 pub data Month {
   payday: Date,
@@ -42,6 +48,10 @@ pub fn Plan.of(village: Village) -> Plan {
     standings_agree(result.standings, payments_in(result.months), Opening.of(village).leavers)
   }
 
+  claim if succeeds {
+    all_have_grounds(payments_in(result.months), Opening.of(village).leavers, village)
+  }
+
   claim if succeeds { keeps_cash(result.months, village) }
   claim if succeeds {
     lists_misses(result.missed, payments_in(result.months), Opening.of(village).leavers)
@@ -52,6 +62,7 @@ pub fn Plan.of(village: Village) -> Plan {
   missed = missed_deadlines(opening.leavers, ledger.entries)
   standings = standings_of(opening.leavers, ledger, village.month.last_day())
   proof standings_follow(standings, payments_in(months), ledger, opening.leavers)
+  proof grounds_follow(payments_in(months), ledger, opening.leavers, village)
   proof misses_follow(missed, payments_in(months), ledger, opening.leavers)
   Plan { missed, standings, months }
 }
@@ -62,12 +73,16 @@ pub fn Plan.first_missed(self) -> read Miss? { @missed.first() }
 fn run_months(village: Village, opening: Opening) -> (List<Month>, Ledger) {
   proved require are_as_recorded(opening.leavers, village) and has_recorded_cash(opening, village)
   claim keeps_cash(result.0, village)
+  claim result.1.approvals == opening.approvals
+  claim every payment in payments_in(result.0) { is_plans_payday(payment.date, village) }
   claim is_ledger_of(payments_in(result.0), result.1, opening.leavers)
 
   events = events_of(village, opening)
   var planner = Planner.new(opening), months = List<Month>(), done: Size = 0
   while done < events.size {
     invariant is_between_paydays(events, done)
+    invariant planner.ledger.approvals == opening.approvals
+    invariant every entry in planner.ledger.entries { is_plans_payday(entry.payday, village) }
     invariant is_ledger_of(payments_in(months), planner.ledger, opening.leavers)
     invariant counts_cash(months, planner.ledger, events[..done], opening, village)
 

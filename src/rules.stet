@@ -5,7 +5,9 @@ import ./misses { Miss }
 import ./opening { Leaver }
 import ./plan { Month }
 import ./standings { Standing }
-import ./recorded { cash_by, paid, paid_as, paid_by, is_plans_payday, resold_by }
+import ./recorded {
+  advanced_by, is_ahead, recorded_for, cash_by, paid, paid_as, paid_by, is_plans_payday, resold_by,
+}
 import ./records { Money, Payment, Village }
 
 pub spec fn payments_in(months: [Month]) -> [Payment] { months.flat_map(month => month.payments) }
@@ -28,6 +30,42 @@ pub spec fn is_standing_of(standing: Standing, leaver: Leaver, payments: [Paymen
     and standing.advances == leaver.advanced + paid_as(payments, id, :advance)
     and standing.final_refund == leaver.refund.amount - standing.advances
     and standing.unfunded == standing.owed - paid(payments, id)
+}
+
+// Rule 3. Every payment is to a leaver, on the grounds that it names.
+pub spec fn all_have_grounds(payments: [Payment], leavers: [Leaver], village: Village) -> Bool {
+  every at, payment in payments {
+    payment.amount > 0 and any leaver in leavers {
+      leaver.contract.id == payment.contract and has_grounds(payments, at, leaver, leavers, village)
+    }
+  }
+}
+
+pub spec fn has_grounds(
+  payments: [Payment],
+  at: Int,
+  leaver: Leaver,
+  leavers: [Leaver],
+  village: Village,
+) -> Bool {
+  payment = payments.get(at) else return false
+  id = payment.contract
+  match payment.basis {
+    :own_home => leaver.account.is_tied  // Rule 1 says when, and how much.
+    :guarantee => leaver.account.due_on is some(due_on) and due_on <= payment.date
+    :advance => leaver.left <= payment.date
+      and leaver.advanced + advanced_by(payments, id, payment.date)
+        <= recorded_for(village.hardships, id, payment.date)
+    :queue => leaver.account.queued_on is some(joined)
+      and joined <= payment.date
+      and every other in leavers {
+        if is_ahead(other, leaver) { owed_after(payments[..at], other) == 0 }
+      }
+  }
+}
+
+pub spec fn owed_after(payments: [Payment], leaver: Leaver) -> Money {
+  leaver.account.owed - paid(payments, leaver.contract.id)
 }
 
 // Rule 4. The months receive just what the records bring in, each amount on its own payday, and

@@ -149,6 +149,9 @@ proof fn totals_agree(payments: [Payment], entries: [Entry], leavers: [Leaver], 
   }
 
   claim every day: Date { paid_by(payments, id, day) == paid_to_by(entries, at, day) }
+  claim every day: Date {
+    advanced_by(payments, id, day) == advanced_to_by(entries, at, day)
+  }
 
   last = entries.size - 1
   if last >= 0 { totals_agree(payments[..last], entries[..last], leavers, at) }
@@ -171,6 +174,34 @@ proof fn standings_follow(
     any standing in standings { is_standing_of(standing, leaver, payments) }
   } by {
     totals_agree(payments, ledger.entries, leavers, at)
+  }
+}
+
+proof fn grounds_follow(payments: [Payment], ledger: Ledger, leavers: [Leaver], village: Village) {
+  require is_ledger_of(payments, ledger, leavers), are_lined_up(leavers)
+  require are_approved(ledger.approvals, leavers)
+  require every leaver in leavers { has_recorded_hardships(leaver, village) }
+  require every payment in payments { is_plans_payday(payment.date, village) }
+  claim all_have_grounds(payments, leavers, village)
+
+  prove every at, entry in ledger.entries {
+    has_grounds(payments, at, leavers[entry.account], leavers, village)
+  } by {
+    if entry.basis is :advance {
+      totals_agree(payments, ledger.entries, leavers, entry.account)
+      advances_are_approved(ledger, entry.account, entry.payday)
+      prove advanced_to_by(ledger.entries, entry.account, entry.payday) >= entry.amount
+    }
+
+    if entry.basis is :queue {
+      prove every ahead, other in leavers {
+        if is_ahead(other, leavers[entry.account]) { owed_after(payments[..at], other) == 0 }
+      } by {
+        prove ahead < entry.account
+        turns_come_in_order(ledger, at, ahead)
+        totals_agree(payments[..at], ledger.entries[..at], leavers, ahead)
+      }
+    }
   }
 }
 
