@@ -65,6 +65,10 @@ pub spec fn paid_to_by(entries: [Entry], account: Int, day: Date) -> Money {
   entries.sum(one => if one.account == account and one.payday <= day { one.amount } else { 0 })
 }
 
+pub spec fn paid_to_before(entries: [Entry], account: Int, day: Date) -> Money {
+  entries.sum(one => if one.account == account and one.payday < day { one.amount } else { 0 })
+}
+
 pub spec fn advanced_to_by(entries: [Entry], account: Int, day: Date) -> Money {
   entries.sum(one => {
     if one.account == account and one.basis is :advance and one.payday <= day {
@@ -91,6 +95,12 @@ pub spec fn follows(ledger: Ledger, earlier: Ledger, payday: Date) -> Bool {
     and every at in earlier.entries.size..ledger.entries.size {
       ledger.entries[at].payday == payday
     }
+}
+
+// The same, and all of those payments have this basis.
+pub spec fn follows_with(ledger: Ledger, earlier: Ledger, payday: Date, basis: Basis) -> Bool {
+  follows(ledger, earlier, payday)
+    and every at in earlier.entries.size..ledger.entries.size { ledger.entries[at].basis == basis }
 }
 
 // The only grounds on which anyone is paid.

@@ -4,24 +4,26 @@ part proofs/plan
 import json { Json }
 import time { Date }
 import ./ledger {
-  advanced_to_by, approved_by, advances_are_approved, turns_come_in_order, Entry, Ledger, follows,
-  paid_to, paid_to_as, paid_to_by,
+  paid_to_before, advanced_to_by, approved_by, advances_are_approved, turns_come_in_order, Entry,
+  Ledger, follows, paid_to, paid_to_as, paid_to_by,
 }
 import ./misses { Miss, describes, missed_deadlines, shortfall_of }
 import ./opening { Leaver, Opening }
-import ./planner { Planner }
+import ./planner { Planner, are_in_steps_from, has_shared_out, share_of }
 import ./records { Amount, Basis, Money, Payment, Village }
 import ./standings { Standing, shows, standings_of }
 import ./timeline {
-  Event, count_by, count_in_sight, events_of, inflow, inflow_by, is_in_order, is_timeline,
+  is_recorded, payday_for, proceeds_for, Event, count_by, count_in_sight, events_of, inflow,
+  inflow_by, is_in_order, is_timeline,
 }
 import ./rules {
-  all_have_grounds, has_grounds, owed_after, is_miss_of, is_standing_of, lists_misses, payments_in,
-  standings_agree, unpaid_on, are_balanced, income_by, keeps_cash, received_by,
+  are_in_steps, has_own_share, homes_pay_first, step_of, all_have_grounds, has_grounds, owed_after,
+  is_miss_of, is_standing_of, lists_misses, payments_in, standings_agree, unpaid_on, are_balanced,
+  income_by, keeps_cash, received_by,
 }
 import ./recorded {
-  advanced_by, are_approved, are_lined_up, is_ahead, has_recorded_hardships, paid, paid_as, paid_by,
-  are_as_recorded, has_recorded_cash, is_plans_payday,
+  paid_before, advanced_by, are_approved, are_lined_up, is_ahead, has_recorded_hardships, paid,
+  paid_as, paid_by, are_as_recorded, has_recorded_cash, is_plans_payday,
 }
 
 pub data Month {
@@ -44,6 +46,10 @@ pub Plan is Json
 pub fn Plan.of(village: Village) -> Plan {
   // Each departure has a leaver, who is as the records say. The rules are stated of those.
   claim if succeeds { are_as_recorded(Opening.of(village).leavers, village) }
+  claim if succeeds {
+    homes_pay_first(payments_in(result.months), Opening.of(village).leavers, village)
+  }
+
   claim if succeeds {
     standings_agree(result.standings, payments_in(result.months), Opening.of(village).leavers)
   }
@@ -73,6 +79,7 @@ pub fn Plan.first_missed(self) -> read Miss? { @missed.first() }
 fn run_months(village: Village, opening: Opening) -> (List<Month>, Ledger) {
   proved require are_as_recorded(opening.leavers, village) and has_recorded_cash(opening, village)
   claim keeps_cash(result.0, village)
+  claim homes_pay_first(payments_in(result.0), opening.leavers, village)
   claim result.1.approvals == opening.approvals
   claim every payment in payments_in(result.0) { is_plans_payday(payment.date, village) }
   claim is_ledger_of(payments_in(result.0), result.1, opening.leavers)
@@ -81,6 +88,7 @@ fn run_months(village: Village, opening: Opening) -> (List<Month>, Ledger) {
   var planner = Planner.new(opening), months = List<Month>(), done: Size = 0
   while done < events.size {
     invariant is_between_paydays(events, done)
+    invariant pays_homes(planner.ledger, events[..done], opening.leavers, village)
     invariant planner.ledger.approvals == opening.approvals
     invariant every entry in planner.ledger.entries { is_plans_payday(entry.payday, village) }
     invariant is_ledger_of(payments_in(months), planner.ledger, opening.leavers)
@@ -105,6 +113,7 @@ fn run_months(village: Village, opening: Opening) -> (List<Month>, Ledger) {
 
     prove is_next_payday(events, done, end, payday)
     prove adds_month(months_before, months, before, ledger, received, payday, opening.leavers)
+    proof homes_step(before, ledger, events, done, end, payday, opening.leavers, village)
     proof payments_step(months_before, months, before, ledger, received, payday, opening.leavers)
     proof cash_step(
       months_before, months, before, ledger, received, events, done, end, payday, opening, village,
@@ -112,6 +121,7 @@ fn run_months(village: Village, opening: Opening) -> (List<Month>, Ledger) {
     done = end
   }
 
+  proof homes_follow(payments_in(months), planner.ledger, events, opening.leavers, village)
   (months, planner.ledger)
 }
 

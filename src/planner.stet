@@ -1,9 +1,13 @@
 // Decides who is paid on a payday, and in what order.
+part proofs/planner
+
 import time { Date }
 import ./forecast { spare_cash }
-import ./ledger { Ledger, follows }
+import ./ledger { Entry, Ledger, follows, follows_with, paid_to_as }
 import ./opening { Opening }
-import ./timeline { Event, inflow }
+import ./timeline { Event, inflow, proceeds_for }
+import ./records { Money }
+import ./rules { step_of }
 
 pub type Planner {
   pub readonly ledger: Ledger,
@@ -25,10 +29,15 @@ pub fn Planner.run_payday(edit self, payday: Date, today: [Event], ahead: [Event
   claim follows(@ledger, old @ledger, payday)
   claim @ledger.received == old @ledger.received + inflow(today)
 
+  claim has_shared_out(@ledger, old @ledger, today)
+  claim are_in_steps_from(@ledger.entries, old @ledger.entries.size)
+
   @take_in(payday, today)
+  spec taken_in = @ledger
   @pay_guarantees(payday)
   @pay_advances(payday, ahead)
   @pay_queue(payday, ahead)
+  proof shares_stay(@ledger, taken_in, payday)
 }
 
 // After a payday, whether there's cash that someone would have had but for a coming guarantee.
@@ -39,10 +48,17 @@ pub fn Planner.is_holding_cash(self, payday: Date) -> Bool {
 }
 
 fn Planner.take_in(edit self, payday: Date, today: [Event]) {
-  claim follows(@ledger, old @ledger, payday)
+  claim follows_with(@ledger, old @ledger, payday, :own_home)
+  claim has_shared_out(@ledger, old @ledger, today)
   claim @ledger.received == old @ledger.received + inflow(today)
 
-  for event in today {
+  for at, event in today {
+    invariant follows_with(@ledger, old @ledger, payday, :own_home)
+    invariant has_shared_out(@ledger, old @ledger, today[..at])
+    invariant every account, owed in @ledger.owed {
+      owed == (old @ledger).owed[account] - share_of(old @ledger, account, today[..at])
+    }
+
     match event.what {
       :cash(amount) => @ledger.receive(amount)
       :resale(account, proceeds) => @ledger.receive_resale(account, proceeds, payday)
@@ -53,7 +69,8 @@ fn Planner.take_in(edit self, payday: Date, today: [Event]) {
 }
 
 fn Planner.pay_guarantees(edit self, payday: Date) {
-  claim follows(@ledger, old @ledger, payday) and @ledger.received == old @ledger.received
+  claim follows_with(@ledger, old @ledger, payday, :guarantee)
+  claim @ledger.received == old @ledger.received
 
   @due.sort()
   for (_, account) in @due { @ledger.pay_guarantee(account, payday) }
@@ -61,7 +78,8 @@ fn Planner.pay_guarantees(edit self, payday: Date) {
 }
 
 fn Planner.pay_advances(edit self, payday: Date, ahead: [Event]) {
-  claim follows(@ledger, old @ledger, payday) and @ledger.received == old @ledger.received
+  claim follows_with(@ledger, old @ledger, payday, :advance)
+  claim @ledger.received == old @ledger.received
 
   for at in 0..@ledger.approvals.size {
     if @ledger.cash == 0 or @ledger.advance_wanted(at, payday) == 0 { continue }
@@ -70,7 +88,8 @@ fn Planner.pay_advances(edit self, payday: Date, ahead: [Event]) {
 }
 
 fn Planner.pay_queue(edit self, payday: Date, ahead: [Event]) {
-  claim follows(@ledger, old @ledger, payday) and @ledger.received == old @ledger.received
+  claim follows_with(@ledger, old @ledger, payday, :queue)
+  claim @ledger.received == old @ledger.received
 
   while @ledger.front_of_queue(payday) is some(front) {
     @ledger.pay_queue(payday, spare_cash(@ledger, front, ahead))

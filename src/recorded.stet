@@ -203,6 +203,10 @@ pub spec fn paid_by(payments: [Payment], id: Str, day: Date) -> Money {
   payments.sum(one => if one.contract == id and one.date <= day { one.amount } else { 0 })
 }
 
+pub spec fn paid_before(payments: [Payment], id: Str, day: Date) -> Money {
+  payments.sum(one => if one.contract == id and one.date < day { one.amount } else { 0 })
+}
+
 pub spec fn advanced_by(payments: [Payment], id: Str, day: Date) -> Money {
   payments.sum(one => {
     if one.contract == id and one.basis is :advance and one.date <= day { one.amount } else { 0 }

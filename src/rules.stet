@@ -5,12 +5,49 @@ import ./misses { Miss }
 import ./opening { Leaver }
 import ./plan { Month }
 import ./standings { Standing }
+import ./timeline { payday_for }
 import ./recorded {
-  advanced_by, is_ahead, recorded_for, cash_by, paid, paid_as, paid_by, is_plans_payday, resold_by,
+  paid_before, advanced_by, is_ahead, recorded_for, cash_by, paid, paid_as, paid_by,
+  is_plans_payday, resold_by,
 }
-import ./records { Money, Payment, Village }
+import ./records { Basis, Money, Payment, Village }
 
 pub spec fn payments_in(months: [Month]) -> [Payment] { months.flat_map(month => month.payments) }
+
+// Rule 1. On the payday of its resale, a tied home pays its resident before anything else is paid.
+pub spec fn homes_pay_first(payments: [Payment], leavers: [Leaver], village: Village) -> Bool {
+  are_in_steps(payments) and every leaver in leavers { has_own_share(payments, leaver, village) }
+}
+
+// A payday goes through own homes, guarantees, advances and the queue, in that order.
+pub spec fn are_in_steps(payments: [Payment]) -> Bool {
+  every later, second in payments {
+    every first in payments[..later] {
+      (first.date, step_of(first.basis)) <= (second.date, step_of(second.basis))
+    }
+  }
+}
+
+pub spec fn step_of(basis: Basis) -> Int {
+  match basis {
+    :own_home => 1
+    :guarantee => 2
+    :advance => 3
+    :queue => 4
+  }
+}
+
+// A tied resident gets the proceeds, up to all that they were owed as that payday began.
+pub spec fn has_own_share(payments: [Payment], leaver: Leaver, village: Village) -> Bool {
+  id = leaver.contract.id
+  share = paid_as(payments, id, :own_home)
+  (true, some(resale)) = (leaver.account.is_tied, leaver.resale) else return share == 0
+  payday = payday_for(resale.date, village)
+  share == min(resale.proceeds, leaver.account.owed - paid_before(payments, id, payday))
+    and every one in payments {
+      if one.contract == id and one.basis is :own_home { one.date == payday }
+    }
+}
 
 // Rule 2. Each leaver has one standing, and it agrees with the payments.
 pub spec fn standings_agree(standings: [Standing], payments: [Payment], leavers: [Leaver]) -> Bool {

@@ -150,6 +150,10 @@ proof fn totals_agree(payments: [Payment], entries: [Entry], leavers: [Leaver], 
 
   claim every day: Date { paid_by(payments, id, day) == paid_to_by(entries, at, day) }
   claim every day: Date {
+    paid_before(payments, id, day) == paid_to_before(entries, at, day)
+  }
+
+  claim every day: Date {
     advanced_by(payments, id, day) == advanced_to_by(entries, at, day)
   }
 
@@ -229,5 +233,128 @@ proof fn misses_follow(missed: [Miss], payments: [Payment], ledger: Ledger, leav
     }
   } by {
     totals_agree(payments, entries, leavers, at)
+  }
+}
+
+spec fn pays_homes(ledger: Ledger, done: [Event], leavers: [Leaver], village: Village) -> Bool {
+  entries = ledger.entries
+  (every entry in entries { done.last() is some(last) and entry.payday <= last.payday })
+    and (every later in 0..entries.size {
+      every sooner in 0..later {
+        (entries[sooner].payday, step_of(entries[sooner].basis))
+          <= (entries[later].payday, step_of(entries[later].basis))
+      }
+    })
+    and every at, leaver in leavers { pays_home(entries, done, at, leaver, village) }
+}
+
+spec fn pays_home(
+  entries: [Entry],
+  done: [Event],
+  at: Int,
+  leaver: Leaver,
+  village: Village,
+) -> Bool {
+  share = paid_to_as(entries, at, :own_home)
+  (true, some(resale)) = (leaver.account.is_tied, leaver.resale) else return share == 0
+  payday = payday_for(resale.date, village)
+  share == min(proceeds_for(done, at), leaver.account.owed - paid_to_before(entries, at, payday))
+    and every one in entries {
+      if one.account == at and one.basis is :own_home { one.payday == payday }
+    }
+}
+
+proof fn homes_step(
+  before: Ledger,
+  ledger: Ledger,
+  events: [Event],
+  done: Int,
+  end: Int,
+  payday: Date,
+  leavers: [Leaver],
+  village: Village,
+) {
+  require is_next_payday(events, done, end, payday), follows(ledger, before, payday)
+  require every event in events { is_recorded(event, leavers, village) }
+  require before.accounts == leavers.map(leaver => leaver.account)
+  require pays_homes(before, events[..done], leavers, village)
+  require has_shared_out(ledger, before, events[done..end])
+  require are_in_steps_from(ledger.entries, before.entries.size)
+  claim pays_homes(ledger, events[..end], leavers, village)
+
+  prove every entry in before.entries { entry.payday < payday }
+  prove events[..end] == events[..done] + events[done..end]
+  prove every at, leaver in leavers {
+    pays_home(ledger.entries, events[..end], at, leaver, village)
+  } by {
+    home_step(before, ledger, events[..done], events[done..end], payday, at, leavers, village)
+  }
+}
+
+proof fn home_step(
+  before: Ledger,
+  ledger: Ledger,
+  done: [Event],
+  today: [Event],
+  payday: Date,
+  at: Int,
+  leavers: [Leaver],
+  village: Village,
+) {
+  require 0 <= at < leavers.size, follows(ledger, before, payday)
+  require before.accounts == leavers.map(leaver => leaver.account)
+  require every event in done {
+    event.payday < payday and is_recorded(event, leavers, village)
+  }
+
+  require every event in today {
+    event.payday == payday and is_recorded(event, leavers, village)
+  }
+
+  require every entry in before.entries { entry.payday < payday }
+  require pays_home(before.entries, done, at, leavers[at], village)
+  require has_shared_out(ledger, before, today)
+  claim pays_home(ledger.entries, done + today, at, leavers[at], village)
+
+  added = ledger.entries[before.entries.size..]
+  prove ledger.entries == before.entries + added
+  prove paid_to_as(added, at, :own_home) == share_of(before, at, today)
+  if leavers[at].resale is some(resale) {
+    sold_on = payday_for(resale.date, village)
+    prove if sold_on != payday { proceeds_for(today, at) == 0 }
+    prove if sold_on >= payday { proceeds_for(done, at) == 0 }
+    prove if sold_on >= payday {
+      paid_to_before(before.entries, at, sold_on) == paid_to(before.entries, at)
+    }
+
+    prove if sold_on <= payday { paid_to_before(added, at, sold_on) == 0 }
+    prove paid_to_before(ledger.entries, at, sold_on) <= paid_to(ledger.entries, at)
+    prove every one in added {
+      if one.account == at and one.basis is :own_home {
+        paid_to_as(added, at, :own_home) >= one.amount
+      }
+    }
+  } else {
+    prove proceeds_for(today, at) == 0
+  }
+}
+
+proof fn homes_follow(
+  payments: [Payment],
+  ledger: Ledger,
+  events: [Event],
+  leavers: [Leaver],
+  village: Village,
+) {
+  require is_ledger_of(payments, ledger, leavers), pays_homes(ledger, events, leavers, village)
+  require every at, leaver in leavers {
+    proceeds_for(events, at) == (leaver.resale?.proceeds else 0)
+  }
+
+  claim homes_pay_first(payments, leavers, village)
+
+  prove are_in_steps(payments)
+  prove every at, leaver in leavers { has_own_share(payments, leaver, village) } by {
+    totals_agree(payments, ledger.entries, leavers, at)
   }
 }
