@@ -1,7 +1,7 @@
 // Works out how much can be paid today without hurting a guarantee that falls due later.
 import ./ledger { Ledger }
 import ./records { Amount, Money }
-import ./timeline { Event }
+import ./timeline { Event, falls_due_in, inflow, proceeds_for }
 
 // The most that `payee` can have today, such that no guarantee in `ahead` is left any shorter.
 //
@@ -9,13 +9,41 @@ import ./timeline { Event }
 // costs the common cash nothing once they would have been paid anyway, so each guarantee has to
 // leave room only for what the payee would still be owed by then.
 pub fn spare_cash(ledger: Ledger, payee: Size, ahead: [Event]) -> Amount {
+  proved require payee < ledger.accounts.size
   claim result <= ledger.cash
+  claim every count in 0..ahead.size + 1 { is_spare(result, ledger, payee, ahead[..count]) }
+
+  // Nothing is held back without need: one cent more would leave some guarantee shorter.
+  claim result == ledger.cash or any at, event in ahead {
+    event.what is :falls_due(_, _) and not is_spare(result + 0.01, ledger, payee, ahead[..at + 1])
+  }
 
   var spare = ledger.cash
   var balance: Money = ledger.cash  // Below 0, it's what the guarantees so far are short.
   var owed = copy ledger.owed
-  for event in ahead {
-    if spare == 0 or owed[payee] == 0 { break }
+  for at, event in ahead {
+    invariant owed == all_still_owed(ledger, ahead[..at])
+    invariant balance - owed.sum() == ledger.cash + inflow(ahead[..at]) - ledger.owed.sum()
+    invariant spare <= ledger.cash
+    invariant min(spare, owed[payee]) <= max(balance, 0)
+    invariant every count in 0..at + 1 { is_spare(spare, ledger, payee, ahead[..count]) }
+    invariant spare == ledger.cash or any done in 0..at {
+      ahead[done].what is :falls_due(_, _)
+        and not is_spare(spare + 0.01, ledger, payee, ahead[..done + 1])
+    }
+
+    if spare == 0 or owed[payee] == 0 {
+      prove every count in at..ahead.size + 1 {
+        is_spare(spare, ledger, payee, ahead[..count])
+      } by {
+        debts_only_fall(ledger, payee, ahead[..at], ahead[at..count])
+        prove ahead[..count] == ahead[..at] + ahead[at..count]
+      }
+
+      break
+    }
+
+    proof one_more_event(ledger, ahead, at)
     match event.what {
       :cash(amount) => balance += amount
       :resale(account, proceeds) => {
@@ -31,7 +59,51 @@ pub fn spare_cash(ledger: Ledger, payee: Size, ahead: [Event]) -> Amount {
       }
       :claim_opens => {}
     }
+
+    prove owed == all_still_owed(ledger, ahead[..at + 1])
+    prove balance == balance_after(ledger, ahead[..at + 1])
   }
 
   spare
+}
+
+// Whether paying this much today leaves the guarantees in `events` no shorter.
+pub spec fn is_spare(amount: Money, ledger: Ledger, payee: Int, events: [Event]) -> Bool {
+  min(amount, still_owed(ledger, payee, events)) <= max(balance_after(ledger, events), 0)
+}
+
+// What an account is owed after these events, if only resales and guarantees are paid.
+pub spec fn still_owed(ledger: Ledger, at: Int, events: [Event]) -> Money {
+  account = ledger.accounts.get(at) else return 0
+  if falls_due_in(events, at) { return 0 }
+  if account.is_tied { max(ledger.owed[at] - proceeds_for(events, at), 0) } else { ledger.owed[at] }
+}
+
+pub spec fn all_still_owed(ledger: Ledger, events: [Event]) -> [Money] {
+  range_list(0, ledger.accounts.size).map(at => still_owed(ledger, at, events))
+}
+
+// The cash that's left then. Below 0, it's what the guarantees are short.
+pub spec fn balance_after(ledger: Ledger, events: [Event]) -> Money {
+  paid_out = ledger.owed.sum() - all_still_owed(ledger, events).sum()
+  ledger.cash + inflow(events) - paid_out
+}
+
+proof fn debts_only_fall(ledger: Ledger, at: Int, events: [Event], more: [Event]) {
+  claim 0 <= still_owed(ledger, at, events + more) <= still_owed(ledger, at, events)
+
+  prove if falls_due_in(events, at) { falls_due_in(events + more, at) }
+}
+
+proof fn one_more_event(ledger: Ledger, events: [Event], done: Int) {
+  require 0 <= done < events.size
+  claim every at in 0..ledger.accounts.size {
+    owed = still_owed(ledger, at, events[..done])
+    still_owed(ledger, at, events[..done + 1]) == match events[done].what {
+      :resale(account, proceeds) if account == at and ledger.accounts[at].is_tied =>
+        max(owed - proceeds, 0)
+      :falls_due(account, _) if account == at => 0
+      else => owed
+    }
+  }
 }
