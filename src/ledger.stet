@@ -41,6 +41,7 @@ pub type Ledger {
   claim @cash + @entries.sum(entry => entry.amount) == @received
   // Each payment reduces what its resident is owed by exactly its amount, and never below nothing.
   claim every at, account in @accounts { @owed[at] + paid_to(@entries, at) == account.owed }
+  claim @owed.sum() + @entries.sum(entry => entry.amount) == @accounts.sum(account => account.owed)
   // No more is advanced than was approved.
   claim every at, approval in @approvals {
     @unadvanced[at] + drawn_on(@entries, at) == approval.amount

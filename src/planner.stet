@@ -2,11 +2,11 @@
 part proofs/planner
 
 import time { Date }
-import ./forecast { spare_cash }
-import ./ledger { Entry, Ledger, follows, follows_with, paid_to_as }
+import ./forecast { all_still_owed, balance_after, is_spare, spare_cash, still_owed }
+import ./ledger { Account, paid_to, Entry, Ledger, follows, follows_with, paid_to_as }
 import ./opening { Opening }
-import ./timeline { Event, inflow, proceeds_for }
-import ./records { Money }
+import ./timeline { falls_due_in, Event, inflow, proceeds_for }
+import ./records { Amount, Money }
 import ./rules { step_of }
 
 pub type Planner {
@@ -78,21 +78,38 @@ fn Planner.pay_guarantees(edit self, payday: Date) {
 }
 
 fn Planner.pay_advances(edit self, payday: Date, ahead: [Event]) {
+  claim takes_only_spare(@ledger, old @ledger, ahead)
+  claim if old @ledger.cash == 0 { @ledger == old @ledger }
   claim follows_with(@ledger, old @ledger, payday, :advance)
   claim @ledger.received == old @ledger.received
 
   for at in 0..@ledger.approvals.size {
+    invariant follows_with(@ledger, old @ledger, payday, :advance)
+    invariant takes_only_spare(@ledger, old @ledger, ahead)
+
     if @ledger.cash == 0 or @ledger.advance_wanted(at, payday) == 0 { continue }
-    @ledger.pay_advance(at, payday, spare_cash(@ledger, @ledger.approvals[at].account, ahead))
+    payee = @ledger.approvals[at].account
+    spare = spare_cash(@ledger, payee, ahead)
+    spec before = @ledger
+    @ledger.pay_advance(at, payday, spare)
+    proof spare_step(old @ledger, before, @ledger, payee, spare, payday, ahead)
   }
 }
 
 fn Planner.pay_queue(edit self, payday: Date, ahead: [Event]) {
+  claim takes_only_spare(@ledger, old @ledger, ahead)
+  claim if old @ledger.cash == 0 { @ledger == old @ledger }
   claim follows_with(@ledger, old @ledger, payday, :queue)
   claim @ledger.received == old @ledger.received
 
   while @ledger.front_of_queue(payday) is some(front) {
-    @ledger.pay_queue(payday, spare_cash(@ledger, front, ahead))
+    invariant follows_with(@ledger, old @ledger, payday, :queue)
+    invariant takes_only_spare(@ledger, old @ledger, ahead)
+
+    spare = spare_cash(@ledger, front, ahead)
+    spec before = @ledger
+    @ledger.pay_queue(payday, spare)
+    proof spare_step(old @ledger, before, @ledger, front, spare, payday, ahead)
     if @ledger.owed[front] > 0 { break }
   }
 }
