@@ -3,22 +3,24 @@ part proofs/planner
 
 import time { Date }
 import ./forecast { all_still_owed, balance_after, is_spare, spare_cash, still_owed }
-import ./ledger { Account, paid_to, Entry, Ledger, follows, follows_with, paid_to_as }
+import ./ledger {
+  owed_only_falls, Account, paid_to, Entry, Ledger, follows, follows_with, paid_to_as,
+}
 import ./opening { Opening }
-import ./timeline { falls_due_in, Event, inflow, proceeds_for }
+import ./timeline { is_in_order, may_precede, falls_due_in, Event, inflow, proceeds_for }
 import ./records { Amount, Money }
 import ./rules { step_of }
 
 pub type Planner {
   pub readonly ledger: Ledger,
   // The deadline and account of each guarantee that's due and unpaid.
-  due: List<(Date, Size)> = [],
+  pub readonly due: List<(Date, Size)> = [],
 }
 
 pub fn Planner.new(opening: Opening) -> Planner {
   claim result.ledger.accounts == opening.leavers.map(leaver => leaver.account)
   claim result.ledger.approvals == opening.approvals and result.ledger.entries.is_empty()
-  claim result.ledger.cash == opening.cash
+  claim result.ledger.cash == opening.cash and result.due.is_empty()
 
   accounts = opening.leavers.map(leaver => leaver.account)
   Planner { ledger: Ledger.new(accounts, opening.cash, opening.approvals) }
@@ -26,18 +28,27 @@ pub fn Planner.new(opening: Opening) -> Planner {
 
 // `ahead` is the later events that cash may be held back for.
 pub fn Planner.run_payday(edit self, payday: Date, today: [Event], ahead: [Event]) {
+  proved require is_in_order(today) and every event in today { event.payday == payday }
   claim follows(@ledger, old @ledger, payday)
   claim @ledger.received == old @ledger.received + inflow(today)
 
   claim has_shared_out(@ledger, old @ledger, today)
   claim are_in_steps_from(@ledger.entries, old @ledger.entries.size)
 
+  claim protects_coming(self, old self, today, ahead)
+  claim honors_today(self, old self, today)
+
   @take_in(payday, today)
-  spec taken_in = @ledger
+  spec taken_in = self
   @pay_guarantees(payday)
+  spec honored = self
   @pay_advances(payday, ahead)
+  spec advanced = @ledger
   @pay_queue(payday, ahead)
-  proof shares_stay(@ledger, taken_in, payday)
+  proof shares_stay(@ledger, taken_in.ledger, payday)
+  proof spare_twice(honored.ledger, advanced, @ledger, payday, ahead)
+  proof coming_are_protected(old self, taken_in, honored, self, payday, today, ahead)
+  proof todays_are_honored(old self, taken_in, honored, self, payday, today)
 }
 
 // After a payday, whether there's cash that someone would have had but for a coming guarantee.
@@ -50,14 +61,12 @@ pub fn Planner.is_holding_cash(self, payday: Date) -> Bool {
 fn Planner.take_in(edit self, payday: Date, today: [Event]) {
   claim follows_with(@ledger, old @ledger, payday, :own_home)
   claim has_shared_out(@ledger, old @ledger, today)
-  claim @ledger.received == old @ledger.received + inflow(today)
+  claim has_taken_in(self, old self, today)
 
   for at, event in today {
     invariant follows_with(@ledger, old @ledger, payday, :own_home)
     invariant has_shared_out(@ledger, old @ledger, today[..at])
-    invariant every account, owed in @ledger.owed {
-      owed == (old @ledger).owed[account] - share_of(old @ledger, account, today[..at])
-    }
+    invariant has_taken_in(self, old self, today[..at])
 
     match event.what {
       :cash(amount) => @ledger.receive(amount)
@@ -70,10 +79,27 @@ fn Planner.take_in(edit self, payday: Date, today: [Event]) {
 
 fn Planner.pay_guarantees(edit self, payday: Date) {
   claim follows_with(@ledger, old @ledger, payday, :guarantee)
-  claim @ledger.received == old @ledger.received
+  claim has_paid_by_date(self, old self)
 
   @due.sort()
-  for (_, account) in @due { @ledger.pay_guarantee(account, payday) }
+  for done, (_, account) in @due {
+    invariant follows_with(@ledger, old @ledger, payday, :guarantee)
+    invariant @ledger.received == old @ledger.received
+    invariant every at, owed in @ledger.owed {
+      owed == (old @ledger).owed[at] or is_due(@due[..done], at)
+    }
+
+    invariant every at in 0..done {
+      @ledger.owed.get(@due[at].1) is some(owed)
+        and (owed == 0
+          or (@ledger.cash == 0 and every other, left in @ledger.owed {
+            left == (old @ledger).owed[other] or is_due(@due[..at + 1], other)
+          }))
+    }
+
+    @ledger.pay_guarantee(account, payday)
+  }
+
   @due.retain(((_, account)) => @ledger.owed[account] > 0)
 }
 

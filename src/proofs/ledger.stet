@@ -85,3 +85,10 @@ pub proof fn turns_come_in_order(ledger: Ledger, turn: Int, ahead: Int) {
   prove paid_to(entries[turn..], ahead) == 0
   prove entries == entries[..turn] + entries[turn..]
 }
+
+pub proof fn owed_only_falls(ledger: Ledger, earlier: Ledger, payday: Date, account: Int) {
+  require follows(ledger, earlier, payday), 0 <= account < ledger.accounts.size
+  claim ledger.owed[account] <= earlier.owed[account]
+
+  prove ledger.entries == earlier.entries + ledger.entries[earlier.entries.size..]
+}

@@ -133,3 +133,253 @@ proof fn cost_of_paying(
     at => still_owed(before, at, events).units,
   )
 }
+
+pub spec fn is_due(due: [(Date, Size)], account: Int) -> Bool {
+  any one in due { one.1 == account }
+}
+
+// How much the cash exceeds what's due now and what falls due in these events.
+pub spec fn margin(planner: Planner, events: [Event]) -> Money {
+  ledger = planner.ledger
+  ledger.cash
+    + inflow(events)
+    - ledger.owed.sum()
+    + range_list(0, ledger.accounts.size).sum(at => can_wait(planner, at, events))
+}
+
+// The part of what an account is owed that these events don't have to pay.
+pub spec fn can_wait(planner: Planner, at: Int, events: [Event]) -> Money {
+  if is_due(planner.due, at) { 0 } else { still_owed(planner.ledger, at, events) }
+}
+
+// If the guarantees in some part of `ahead` are short after a payday, then they were short before
+// it, and its advances and turns cost them nothing.
+pub spec fn protects_coming(
+  planner: Planner,
+  earlier: Planner,
+  today: [Event],
+  ahead: [Event],
+) -> Bool {
+  every count in 0..ahead.size + 1 {
+    if margin(planner, ahead[..count]) < 0 {
+      margin(earlier, today + ahead[..count]) < 0
+        and cost_nothing(planner.ledger, earlier.ledger.entries.size, ahead[..count])
+    }
+  }
+}
+
+// A guarantee that falls due today is left unpaid only if it was short before, and then there are
+// no advances or turns.
+pub spec fn honors_today(planner: Planner, earlier: Planner, today: [Event]) -> Bool {
+  entries = planner.ledger.entries
+  every at, event in today {
+    if event.what is :falls_due(account, _)
+        and planner.ledger.owed.get(account) is some(owed)
+        and owed > 0 {
+      margin(earlier, today[..at + 1]) < 0
+        and every added in earlier.ledger.entries.size..entries.size {
+          entries[added].basis is :own_home | :guarantee
+        }
+    }
+  }
+}
+
+spec fn has_taken_in(planner: Planner, earlier: Planner, events: [Event]) -> Bool {
+  planner.ledger.accounts == earlier.ledger.accounts
+    and planner.ledger.received == earlier.ledger.received + inflow(events)
+    and (every at, owed in planner.ledger.owed {
+      owed == earlier.ledger.owed[at] - share_of(earlier.ledger, at, events)
+    })
+    and planner.due == earlier.due + events.filter_map(event => due_in(event))
+}
+
+spec fn due_in(event: Event) -> (Date, Size)? {
+  if event.what is :falls_due(account, deadline) { (deadline, account) } else { none }
+}
+
+// Only what's due has been paid. Where that's left unpaid, the cash ran out on it or on earlier
+// dates.
+spec fn has_paid_by_date(planner: Planner, earlier: Planner) -> Bool {
+  ledger = planner.ledger
+  ledger.accounts == earlier.ledger.accounts
+    and ledger.received == earlier.ledger.received
+    and (every at, owed in ledger.owed {
+      owed == earlier.ledger.owed[at] or is_due(earlier.due, at)
+    })
+    and (every one in planner.due { earlier.due.has(one) and ledger.cash == 0 })
+    and every one in earlier.due {
+      ledger.owed.get(one.1) is some(owed)
+        and (owed == 0 or (planner.due.has(one) and is_only_paid_up_to(one, ledger, earlier)))
+    }
+}
+
+spec fn is_only_paid_up_to(last: (Date, Size), ledger: Ledger, earlier: Planner) -> Bool {
+  every at, owed in ledger.owed {
+    earlier.ledger.owed.get(at) == owed or any one in earlier.due { one.1 == at and one <= last }
+  }
+}
+
+proof fn spare_twice(first: Ledger, second: Ledger, third: Ledger, payday: Date, ahead: [Event]) {
+  require follows(second, first, payday), follows(third, second, payday)
+  require takes_only_spare(second, first, ahead), takes_only_spare(third, second, ahead)
+  claim takes_only_spare(third, first, ahead)
+
+  prove every at in 0..second.entries.size { third.entries[..at] == second.entries[..at] }
+}
+
+proof fn newly_due(planner: Planner, earlier: Planner, events: [Event]) {
+  require has_taken_in(planner, earlier, events)
+  claim every at in 0..earlier.ledger.accounts.size {
+    is_due(planner.due, at) == (is_due(earlier.due, at) or falls_due_in(events, at))
+  }
+}
+
+// Taking in the day's events and paying what's due is just what a margin counts on.
+proof fn margin_is_kept(
+  earlier: Planner,
+  taken_in: Planner,
+  honored: Planner,
+  today: [Event],
+  coming: [Event],
+) {
+  require has_taken_in(taken_in, earlier, today), has_paid_by_date(honored, taken_in)
+  claim margin(honored, coming) == margin(earlier, today + coming)
+
+  accounts = range_list(0, earlier.ledger.accounts.size)
+  newly_due(taken_in, earlier, today)
+  prove every at in accounts {
+    can_wait(honored, at, coming) == can_wait(earlier, at, today + coming)
+  } by {
+    prove falls_due_in(today + coming, at) == (falls_due_in(today, at) or falls_due_in(coming, at))
+    prove can_wait(taken_in, at, coming) == can_wait(earlier, at, today + coming)
+  }
+
+  sum_same(
+    accounts,
+    at => can_wait(honored, at, coming).units,
+    at => can_wait(earlier, at, today + coming).units,
+  )
+}
+
+proof fn margin_is_balance(planner: Planner, events: [Event]) {
+  require planner.due.is_empty()
+  claim margin(planner, events) == balance_after(planner.ledger, events)
+}
+
+proof fn coming_are_protected(
+  earlier: Planner,
+  taken_in: Planner,
+  honored: Planner,
+  planner: Planner,
+  payday: Date,
+  today: [Event],
+  ahead: [Event],
+) {
+  require has_taken_in(taken_in, earlier, today), has_paid_by_date(honored, taken_in)
+  require follows_with(taken_in.ledger, earlier.ledger, payday, :own_home)
+  require follows_with(honored.ledger, taken_in.ledger, payday, :guarantee)
+  require follows(planner.ledger, honored.ledger, payday), planner.due == honored.due
+  require takes_only_spare(planner.ledger, honored.ledger, ahead)
+  require if honored.ledger.cash == 0 { planner.ledger == honored.ledger }
+  claim protects_coming(planner, earlier, today, ahead)
+
+  prove every at in earlier.ledger.entries.size..honored.ledger.entries.size {
+    planner.ledger.entries[at].basis is :own_home | :guarantee
+  }
+
+  prove every count in 0..ahead.size + 1 {
+    if margin(planner, ahead[..count]) < 0 {
+      margin(earlier, today + ahead[..count]) < 0
+        and cost_nothing(planner.ledger, earlier.ledger.entries.size, ahead[..count])
+    }
+  } by {
+    margin_is_kept(earlier, taken_in, honored, today, ahead[..count])
+    if honored.due.is_empty() {
+      margin_is_balance(honored, ahead[..count])
+      margin_is_balance(planner, ahead[..count])
+    } else {
+      prove honored.due.has(honored.due[0])
+      prove planner == honored
+    }
+  }
+}
+
+proof fn todays_are_honored(
+  earlier: Planner,
+  taken_in: Planner,
+  honored: Planner,
+  planner: Planner,
+  payday: Date,
+  today: [Event],
+) {
+  require is_in_order(today), every event in today { event.payday == payday }
+  require has_taken_in(taken_in, earlier, today), has_paid_by_date(honored, taken_in)
+  require follows_with(taken_in.ledger, earlier.ledger, payday, :own_home)
+  require follows_with(honored.ledger, taken_in.ledger, payday, :guarantee)
+  require follows(planner.ledger, honored.ledger, payday)
+  require if honored.ledger.cash == 0 { planner.ledger == honored.ledger }
+  claim honors_today(planner, earlier, today)
+
+  prove every at, event in today {
+    if event.what is :falls_due(account, _)
+        and planner.ledger.owed.get(account) is some(owed)
+        and owed > 0 {
+      margin(earlier, today[..at + 1]) < 0 and planner.ledger == honored.ledger
+    }
+  } by {
+    if event.what is :falls_due(account, deadline) {
+      owed_only_falls(planner.ledger, honored.ledger, payday, account)
+      unpaid_was_short(earlier, taken_in, honored, payday, today, at, account, deadline)
+    }
+  }
+}
+
+proof fn unpaid_was_short(
+  earlier: Planner,
+  taken_in: Planner,
+  honored: Planner,
+  payday: Date,
+  today: [Event],
+  at: Int,
+  account: Size,
+  deadline: Date,
+) {
+  require is_in_order(today), every event in today { event.payday == payday }
+  require has_taken_in(taken_in, earlier, today), has_paid_by_date(honored, taken_in)
+  require 0 <= at < today.size and today[at].what == :falls_due(account, deadline)
+  require honored.ledger.owed.get(account) is some(owed) and owed > 0
+  claim honored.ledger.cash == 0 and margin(earlier, today[..at + 1]) < 0
+
+  // All of the day's receipts have come in by this event.
+  sooner = today[..at + 1]
+  later = today[at + 1..]
+  prove today == sooner + later
+  prove every event in later { may_precede(today[at], event) }
+  prove inflow(later) == 0
+  prove taken_in.due.has((deadline, account))
+  prove honored.ledger.cash == 0
+
+  // Whoever could wait past this event has had none of the cash.
+  owed = honored.ledger.owed
+  accounts = range_list(0, owed.size)
+  prove every one in taken_in.due {
+    if one <= (deadline, account) { is_due(earlier.due, one.1) or falls_due_in(sooner, one.1) }
+  }
+
+  prove every other in accounts {
+    can_wait(earlier, other, sooner) <= if other == account { 0 } else { owed[other] }
+  } by {
+    prove proceeds_for(later, other) == 0
+  }
+
+  total_is_less(owed, account, other => can_wait(earlier, other, sooner))
+}
+
+proof fn total_is_less(owed: [Amount], short: Int, part: fn(Int) -> Money) {
+  require 0 <= short < owed.size
+  require every at in 0..owed.size {
+    part(at) <= if at == short { 0 } else { owed[at] }
+  }
+
+  claim range_list(0, owed.size).sum(at => part(at)) <= owed.sum() - owed[short]
+}
