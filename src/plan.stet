@@ -1,29 +1,34 @@
 // The library's entry point: `Plan.of(village)` decides each month's payments.
-part proofs/plan
+part proofs/plan, proofs/dates
 
 import json { Json }
 import time { Date }
 import ./ledger {
-  paid_to_before, advanced_to_by, approved_by, advances_are_approved, turns_come_in_order, Entry,
-  Ledger, follows, paid_to, paid_to_as, paid_to_by,
+  payee_was_owed, paid_to_before, advanced_to_by, approved_by, advances_are_approved,
+  turns_come_in_order, Entry, Ledger, follows, paid_to, paid_to_as, paid_to_by,
 }
 import ./misses { Miss, describes, missed_deadlines, shortfall_of }
 import ./opening { Leaver, Opening }
-import ./planner { Planner, are_in_steps_from, has_shared_out, share_of }
+import ./planner {
+  cost_nothing, honors_today, is_paid_anyway, margin, protects_coming, Planner, are_in_steps_from,
+  has_shared_out, share_of,
+}
 import ./records { Amount, Basis, Money, Payment, Village }
 import ./standings { Standing, shows, standings_of }
 import ./timeline {
-  is_recorded, payday_for, proceeds_for, Event, count_by, count_in_sight, events_of, inflow,
-  inflow_by, is_in_order, is_timeline,
+  falls_due_in, may_precede, is_recorded, payday_for, proceeds_for, Event, count_by, count_in_sight,
+  events_of, inflow, inflow_by, is_in_order, is_timeline,
 }
 import ./rules {
-  are_in_steps, has_own_share, homes_pay_first, step_of, all_have_grounds, has_grounds, owed_after,
-  is_miss_of, is_standing_of, lists_misses, payments_in, standings_agree, unpaid_on, are_balanced,
-  income_by, keeps_cash, received_by,
+  comes_first, protects_date, protects_dates, sells_in_time, are_in_steps, has_own_share,
+  homes_pay_first, step_of, all_have_grounds, has_grounds, owed_after, is_miss_of, is_standing_of,
+  lists_misses, payments_in, standings_agree, unpaid_on, are_balanced, income_by, keeps_cash,
+  received_by,
 }
 import ./recorded {
-  paid_before, advanced_by, are_approved, are_lined_up, is_ahead, has_recorded_hardships, paid,
-  paid_as, paid_by, are_as_recorded, has_recorded_cash, is_plans_payday,
+  has_recorded_deadline, is_in_sight, paid_before, advanced_by, are_approved, are_lined_up,
+  is_ahead, has_recorded_hardships, paid, paid_as, paid_by, are_as_recorded, has_recorded_cash,
+  is_plans_payday,
 }
 
 pub data Month {
@@ -60,6 +65,10 @@ pub fn Plan.of(village: Village) -> Plan {
 
   claim if succeeds { keeps_cash(result.months, village) }
   claim if succeeds {
+    protects_dates(payments_in(result.months), Opening.of(village).leavers, village)
+  }
+
+  claim if succeeds {
     lists_misses(result.missed, payments_in(result.months), Opening.of(village).leavers)
   }
 
@@ -79,6 +88,7 @@ pub fn Plan.first_missed(self) -> read Miss? { @missed.first() }
 fn run_months(village: Village, opening: Opening) -> (List<Month>, Ledger) {
   proved require are_as_recorded(opening.leavers, village) and has_recorded_cash(opening, village)
   claim keeps_cash(result.0, village)
+  claim protects_dates(payments_in(result.0), opening.leavers, village)
   claim homes_pay_first(payments_in(result.0), opening.leavers, village)
   claim result.1.approvals == opening.approvals
   claim every payment in payments_in(result.0) { is_plans_payday(payment.date, village) }
@@ -88,6 +98,7 @@ fn run_months(village: Village, opening: Opening) -> (List<Month>, Ledger) {
   var planner = Planner.new(opening), months = List<Month>(), done: Size = 0
   while done < events.size {
     invariant is_between_paydays(events, done)
+    invariant guards_dates(planner, events, done, opening.leavers, village)
     invariant pays_homes(planner.ledger, events[..done], opening.leavers, village)
     invariant planner.ledger.approvals == opening.approvals
     invariant every entry in planner.ledger.entries { is_plans_payday(entry.payday, village) }
@@ -99,6 +110,7 @@ fn run_months(village: Village, opening: Opening) -> (List<Month>, Ledger) {
     horizon = count_in_sight(events, payday, village.look_ahead_months)
     entries_before = planner.ledger.entries.size
     received_before = if months.is_empty() { village.opening_cash } else { planner.ledger.received }
+    spec earlier = planner
     spec before = planner.ledger
     spec months_before = months
     planner.run_payday(payday, events[done..end], events[end..horizon])
@@ -114,6 +126,7 @@ fn run_months(village: Village, opening: Opening) -> (List<Month>, Ledger) {
     prove is_next_payday(events, done, end, payday)
     prove adds_month(months_before, months, before, ledger, received, payday, opening.leavers)
     proof homes_step(before, ledger, events, done, end, payday, opening.leavers, village)
+    proof dates_step(earlier, planner, events, done, end, horizon, payday, opening.leavers, village)
     proof payments_step(months_before, months, before, ledger, received, payday, opening.leavers)
     proof cash_step(
       months_before, months, before, ledger, received, events, done, end, payday, opening, village,
@@ -122,6 +135,7 @@ fn run_months(village: Village, opening: Opening) -> (List<Month>, Ledger) {
   }
 
   proof homes_follow(payments_in(months), planner.ledger, events, opening.leavers, village)
+  proof dates_follow(payments_in(months), planner, events, opening.leavers, village)
   (months, planner.ledger)
 }
 

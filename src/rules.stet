@@ -7,7 +7,7 @@ import ./plan { Month }
 import ./standings { Standing }
 import ./timeline { payday_for }
 import ./recorded {
-  paid_before, advanced_by, is_ahead, recorded_for, cash_by, paid, paid_as, paid_by,
+  is_in_sight, paid_before, advanced_by, is_ahead, recorded_for, cash_by, paid, paid_as, paid_by,
   is_plans_payday, resold_by,
 }
 import ./records { Basis, Money, Payment, Village }
@@ -130,6 +130,46 @@ pub spec fn received_by(months: [Month], day: Date) -> Money {
 pub spec fn income_by(village: Village, day: Date) -> Money {
   start = village.month.first_day()
   cash_by(village.cash, start, day) + resold_by(village.resales, start, day)
+}
+
+// Rule 5. If a date is missed that a payday could have met, then each advance or turn that was paid
+// by that payday, and with it in the look-ahead, cost it nothing.
+pub spec fn protects_dates(payments: [Payment], leavers: [Leaver], village: Village) -> Bool {
+  every leaver in leavers { protects_date(payments, leaver, leavers, village) }
+}
+
+pub spec fn protects_date(
+  payments: [Payment],
+  leaver: Leaver,
+  leavers: [Leaver],
+  village: Village,
+) -> Bool {
+  (some(deadline), some(due_on)) = (leaver.deadline, leaver.account.due_on) else return true
+  payday = payday_for(due_on, village)
+  if payday > deadline or unpaid_on(deadline, leaver, payments) <= 0 { return true }
+  every at, payment in payments {
+    if payment.basis is :advance | :queue
+        and payment.date <= payday
+        and is_in_sight(payday, payment.date, village.look_ahead_months) {
+      any payee in leavers {
+        payee.contract.id == payment.contract
+          and (comes_first(payee, payday, deadline)
+            or sells_in_time(payee, payment.date, payday, owed_after(payments[..at], payee)))
+      }
+    }
+  }
+}
+
+// The payee's own guarantee is no later, so they'd have had the money by then anyway.
+pub spec fn comes_first(payee: Leaver, payday: Date, deadline: Date) -> Bool {
+  (some(own_deadline), some(due_on)) = (payee.deadline, payee.account.due_on) else return false
+  due_on <= payday and own_deadline <= deadline
+}
+
+// The payee's own home is yet to sell, and covers all that they were owed, so the money comes back.
+pub spec fn sells_in_time(payee: Leaver, paid_on: Date, payday: Date, owed: Money) -> Bool {
+  resale = payee.resale else return false
+  payee.account.is_tied and paid_on < resale.date <= payday and resale.proceeds >= owed
 }
 
 // Rule 6. The list has every date that the payments miss and no other, with the earliest first.

@@ -92,3 +92,13 @@ pub proof fn owed_only_falls(ledger: Ledger, earlier: Ledger, payday: Date, acco
 
   prove ledger.entries == earlier.entries + ledger.entries[earlier.entries.size..]
 }
+
+pub proof fn payee_was_owed(ledger: Ledger, at: Int) {
+  spec entries = ledger.entries
+
+  require 0 <= at < entries.size
+
+  claim paid_to(entries[..at], entries[at].account) < ledger.accounts[entries[at].account].owed
+
+  prove entries == entries[..at] + [entries[at]] + entries[at + 1..]
+}

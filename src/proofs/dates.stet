@@ -1,0 +1,221 @@
+// Why a plan keeps rule 5. A guarantee that's short has been short at every payday that had it in
+// sight, and those paydays spent nothing that it could have had.
+part of plan
+
+spec fn guards_dates(
+  planner: Planner,
+  events: [Event],
+  done: Int,
+  leavers: [Leaver],
+  village: Village,
+) -> Bool {
+  (every entry in planner.ledger.entries {
+    0 < done <= events.size and entry.payday <= events[done - 1].payday
+  })
+    and every at, event in events {
+      if is_short(planner, events, done, at) {
+        is_blameless(planner.ledger.entries, event, leavers, village)
+      }
+    }
+}
+
+// Whether the event `at` is a guarantee that wasn't paid on its payday, or that's heading that way.
+spec fn is_short(planner: Planner, events: [Event], done: Int, at: Int) -> Bool {
+  event = events.get(at) else return false
+  :falls_due(account, _) = event.what else return false
+  if 0 <= done <= at { return margin(planner, events[done..at + 1]) < 0 }
+  planner.ledger.accounts.get(account) is some(opened)
+    and opened.owed > paid_to_by(planner.ledger.entries, account, event.payday)
+}
+
+spec fn is_blameless(entries: [Entry], due: Event, leavers: [Leaver], village: Village) -> Bool {
+  every at, entry in entries {
+    if entry.basis is :advance | :queue
+        and entry.payday <= due.payday
+        and is_in_sight(due.payday, entry.payday, village.look_ahead_months) {
+      is_excused(entry, paid_to(entries[..at], entry.account), due, leavers)
+    }
+  }
+}
+
+spec fn is_excused(entry: Entry, paid_earlier: Money, due: Event, leavers: [Leaver]) -> Bool {
+  payee = leavers.get(entry.account) else return false
+  :falls_due(_, deadline) = due.what else return false
+  due.payday > deadline
+    or comes_first(payee, due.payday, deadline)
+    or sells_in_time(payee, entry.payday, due.payday, payee.account.owed - paid_earlier)
+}
+
+proof fn dates_step(
+  earlier: Planner,
+  planner: Planner,
+  events: [Event],
+  done: Int,
+  end: Int,
+  horizon: Int,
+  payday: Date,
+  leavers: [Leaver],
+  village: Village,
+) {
+  require is_timeline(events, leavers, village),
+    every leaver in leavers { has_recorded_deadline(leaver) }
+  require is_next_payday(events, done, end, payday), end <= horizon <= events.size
+  require every at, event in events {
+    (at < horizon) == is_in_sight(event.payday, payday, village.look_ahead_months)
+  }
+
+  require follows(planner.ledger, earlier.ledger, payday)
+  require earlier.ledger.accounts == leavers.map(leaver => leaver.account)
+  require protects_coming(planner, earlier, events[done..end], events[end..horizon])
+  require honors_today(planner, earlier, events[done..end])
+  require guards_dates(earlier, events, done, leavers, village)
+  claim guards_dates(planner, events, end, leavers, village)
+
+  before = earlier.ledger.entries
+  entries = planner.ledger.entries
+  prove every entry in before { entry.payday < payday }
+  prove every entry in entries { entry.payday <= payday }
+  prove entries == before + entries[before.size..]
+  prove every at, event in events {
+    if is_short(planner, events, end, at) { is_blameless(entries, event, leavers, village) }
+  } by {
+    if event.what is :falls_due(account, _) {
+      if at < done {
+        prove paid_to_by(entries[before.size..], account, event.payday) == 0
+        prove is_short(earlier, events, done, at)
+        stays_blameless(before, entries, event, leavers, village)
+      } else if at < end {
+        prove paid_to_by(entries, account, payday) == paid_to(entries, account)
+        prove events[done..end][at - done] == event
+        prove events[done..end][..at - done + 1] == events[done..at + 1]
+        prove is_short(earlier, events, done, at)
+        stays_blameless(before, entries, event, leavers, village)
+      } else if at < horizon {
+        coming = events[end..horizon][..at + 1 - end]
+        prove coming == events[end..at + 1]
+        prove events[done..end] + coming == events[done..at + 1]
+        prove is_short(earlier, events, done, at)
+          and cost_nothing(planner.ledger, before.size, coming)
+        prove every added in before.size..entries.size {
+          if entries[added].basis is :advance | :queue {
+            is_excused(
+              entries[added],
+              paid_to(entries[..added], entries[added].account),
+              event,
+              leavers,
+            )
+          }
+        } by {
+          payee_was_owed(planner.ledger, added)
+          prove is_recorded(events[done], leavers, village)
+          paid_anyway_is_excused(
+            entries[..added],
+            entries[added],
+            events,
+            end,
+            at,
+            leavers,
+            village,
+          )
+        }
+
+        stays_blameless(before, entries, event, leavers, village)
+      } else {
+        prove every entry in entries {
+          not is_in_sight(event.payday, entry.payday, village.look_ahead_months)
+        }
+      }
+    }
+  }
+}
+
+proof fn stays_blameless(
+  before: [Entry],
+  entries: [Entry],
+  due: Event,
+  leavers: [Leaver],
+  village: Village,
+) {
+  require before.is_prefix_of(entries), is_blameless(before, due, leavers, village)
+  require every at in before.size..entries.size {
+    if entries[at].basis is :advance | :queue and entries[at].payday <= due.payday {
+      is_excused(entries[at], paid_to(entries[..at], entries[at].account), due, leavers)
+    }
+  }
+
+  claim is_blameless(entries, due, leavers, village)
+
+  prove every at in 0..before.size { entries[..at] == before[..at] }
+}
+
+proof fn paid_anyway_is_excused(
+  before: [Entry],
+  entry: Entry,
+  events: [Event],
+  end: Int,
+  at: Int,
+  leavers: [Leaver],
+  village: Village,
+) {
+  require is_timeline(events, leavers, village),
+    every leaver in leavers { has_recorded_deadline(leaver) }
+  require 0 <= end <= at < events.size, events[at].what is :falls_due(_, _)
+  require is_plans_payday(entry.payday, village), entry.payday < events[end].payday
+  require is_paid_anyway(
+    leavers.map(leaver => leaver.account),
+    before,
+    entry.account,
+    events[end..at + 1],
+  )
+  require leavers.get(entry.account) is some(payee)
+    and payee.account.owed > paid_to(before, entry.account)
+  claim is_excused(entry, paid_to(before, entry.account), events[at], leavers)
+
+  coming = events[end..at + 1]
+  prove every event in coming {
+    is_recorded(event, leavers, village)
+      and may_precede(event, events[at])
+      and entry.payday < event.payday
+  }
+
+  if not falls_due_in(coming, entry.account) {
+    prove events == events[..end] + coming + events[at + 1..]
+    prove proceeds_for(coming, entry.account) <= proceeds_for(events, entry.account)
+    prove any event in coming {
+      event.what is :resale(account, _) and account == entry.account
+    }
+  }
+}
+
+proof fn dates_follow(
+  payments: [Payment],
+  planner: Planner,
+  events: [Event],
+  leavers: [Leaver],
+  village: Village,
+) {
+  require is_ledger_of(payments, planner.ledger, leavers), is_timeline(events, leavers, village)
+  require guards_dates(planner, events, events.size, leavers, village)
+  claim protects_dates(payments, leavers, village)
+
+  entries = planner.ledger.entries
+  prove every at, entry in entries {
+    paid(payments[..at], leavers[entry.account].contract.id)
+      == paid_to(entries[..at], entry.account)
+  } by {
+    totals_agree(payments[..at], entries[..at], leavers, entry.account)
+  }
+
+  prove every account, leaver in leavers { protects_date(payments, leaver, leavers, village) } by {
+    found = events.find_where(event => event.what is :falls_due(at, _) and at == account)
+    if found is some(at) and leaver.deadline is some(deadline) {
+      payday = events[at].payday
+      totals_agree(payments, entries, leavers, account)
+      if payday <= deadline and unpaid_on(deadline, leaver, payments) > 0 {
+        prove paid_to_by(entries, account, payday) <= paid_to_by(entries, account, deadline)
+        prove is_short(planner, events, events.size, at)
+        prove is_blameless(entries, events[at], leavers, village)
+      }
+    }
+  }
+}
