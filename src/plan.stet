@@ -1,17 +1,18 @@
 // The library's entry point: `Plan.of(village)` decides each month's payments.
-part proofs/plan, proofs/dates
+part proofs/plan, proofs/dates, proofs/arrears
 
 import json { Json }
 import time { Date }
 import ./ledger {
-  payee_was_owed, paid_to_before, advanced_to_by, approved_by, advances_are_approved,
-  turns_come_in_order, Entry, Ledger, follows, paid_to, paid_to_as, paid_to_by,
+  owed_only_falls, payee_was_owed, paid_to_before, advanced_to_by, approved_by,
+  advances_are_approved, turns_come_in_order, Entry, Ledger, follows, paid_to, paid_to_as,
+  paid_to_by,
 }
 import ./misses { Miss, describes, missed_deadlines, shortfall_of }
 import ./opening { Leaver, Opening }
 import ./planner {
-  cost_nothing, honors_today, is_paid_anyway, margin, protects_coming, Planner, are_in_steps_from,
-  has_shared_out, share_of,
+  is_due, keeps_due, cost_nothing, honors_today, is_paid_anyway, margin, protects_coming, Planner,
+  are_in_steps_from, has_shared_out, share_of,
 }
 import ./records { Amount, Basis, Money, Payment, Village }
 import ./standings { Standing, shows, standings_of }
@@ -20,10 +21,10 @@ import ./timeline {
   events_of, inflow, inflow_by, is_in_order, is_timeline,
 }
 import ./rules {
-  comes_first, protects_date, protects_dates, sells_in_time, are_in_steps, has_own_share,
-  homes_pay_first, step_of, all_have_grounds, has_grounds, owed_after, is_miss_of, is_standing_of,
-  lists_misses, payments_in, standings_agree, unpaid_on, are_balanced, income_by, keeps_cash,
-  received_by,
+  paid_out_by, pays_when_due, comes_first, protects_date, protects_dates, sells_in_time,
+  are_in_steps, has_own_share, homes_pay_first, step_of, all_have_grounds, has_grounds, owed_after,
+  is_miss_of, is_standing_of, lists_misses, payments_in, standings_agree, unpaid_on, are_balanced,
+  income_by, keeps_cash, received_by,
 }
 import ./recorded {
   has_recorded_deadline, is_in_sight, paid_before, advanced_by, are_approved, are_lined_up,
@@ -69,6 +70,10 @@ pub fn Plan.of(village: Village) -> Plan {
   }
 
   claim if succeeds {
+    pays_when_due(payments_in(result.months), Opening.of(village).leavers, village)
+  }
+
+  claim if succeeds {
     lists_misses(result.missed, payments_in(result.months), Opening.of(village).leavers)
   }
 
@@ -88,6 +93,7 @@ pub fn Plan.first_missed(self) -> read Miss? { @missed.first() }
 fn run_months(village: Village, opening: Opening) -> (List<Month>, Ledger) {
   proved require are_as_recorded(opening.leavers, village) and has_recorded_cash(opening, village)
   claim keeps_cash(result.0, village)
+  claim pays_when_due(payments_in(result.0), opening.leavers, village)
   claim protects_dates(payments_in(result.0), opening.leavers, village)
   claim homes_pay_first(payments_in(result.0), opening.leavers, village)
   claim result.1.approvals == opening.approvals
@@ -98,6 +104,7 @@ fn run_months(village: Village, opening: Opening) -> (List<Month>, Ledger) {
   var planner = Planner.new(opening), months = List<Month>(), done: Size = 0
   while done < events.size {
     invariant is_between_paydays(events, done)
+    invariant pays_arrears(planner, events[..done], opening.cash)
     invariant guards_dates(planner, events, done, opening.leavers, village)
     invariant pays_homes(planner.ledger, events[..done], opening.leavers, village)
     invariant planner.ledger.approvals == opening.approvals
@@ -127,6 +134,7 @@ fn run_months(village: Village, opening: Opening) -> (List<Month>, Ledger) {
     prove adds_month(months_before, months, before, ledger, received, payday, opening.leavers)
     proof homes_step(before, ledger, events, done, end, payday, opening.leavers, village)
     proof dates_step(earlier, planner, events, done, end, horizon, payday, opening.leavers, village)
+    proof arrears_step(earlier, planner, events, done, end, payday, opening.cash)
     proof payments_step(months_before, months, before, ledger, received, payday, opening.leavers)
     proof cash_step(
       months_before, months, before, ledger, received, events, done, end, payday, opening, village,
@@ -136,6 +144,7 @@ fn run_months(village: Village, opening: Opening) -> (List<Month>, Ledger) {
 
   proof homes_follow(payments_in(months), planner.ledger, events, opening.leavers, village)
   proof dates_follow(payments_in(months), planner, events, opening.leavers, village)
+  proof arrears_follow(payments_in(months), planner, events, opening, village)
   (months, planner.ledger)
 }
 

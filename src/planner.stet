@@ -37,6 +37,7 @@ pub fn Planner.run_payday(edit self, payday: Date, today: [Event], ahead: [Event
 
   claim protects_coming(self, old self, today, ahead)
   claim honors_today(self, old self, today)
+  claim keeps_due(self, old self, today)
 
   @take_in(payday, today)
   spec taken_in = self
@@ -49,6 +50,7 @@ pub fn Planner.run_payday(edit self, payday: Date, today: [Event], ahead: [Event
   proof spare_twice(honored.ledger, advanced, @ledger, payday, ahead)
   proof coming_are_protected(old self, taken_in, honored, self, payday, today, ahead)
   proof todays_are_honored(old self, taken_in, honored, self, payday, today)
+  proof due_are_kept(old self, taken_in, honored, self, payday, today)
 }
 
 // After a payday, whether there's cash that someone would have had but for a coming guarantee.

@@ -172,6 +172,26 @@ pub spec fn sells_in_time(payee: Leaver, paid_on: Date, payday: Date, owed: Mone
   payee.account.is_tied and paid_on < resale.date <= payday and resale.proceeds >= owed
 }
 
+// Rule 5, once a guarantee is due. On each payday that leaves it unpaid, all the cash has been paid
+// out, and none of that day's went to an advance or a turn.
+pub spec fn pays_when_due(payments: [Payment], leavers: [Leaver], village: Village) -> Bool {
+  every day: Date {
+    every leaver in leavers {
+      is_due = leaver.account.due_on is some(due_on) and due_on <= day
+      if is_plans_payday(day, village) and is_due and unpaid_on(day, leaver, payments) > 0 {
+        paid_out_by(payments, day) == village.opening_cash + income_by(village, day)
+          and every one in payments {
+            if one.date == day { one.basis is :own_home | :guarantee }
+          }
+      }
+    }
+  }
+}
+
+pub spec fn paid_out_by(payments: [Payment], day: Date) -> Money {
+  payments.sum(one => if one.date <= day { one.amount } else { 0 })
+}
+
 // Rule 6. The list has every date that the payments miss and no other, with the earliest first.
 pub spec fn lists_misses(missed: [Miss], payments: [Payment], leavers: [Leaver]) -> Bool {
   (every leaver in leavers {

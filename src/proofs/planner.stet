@@ -184,6 +184,20 @@ pub spec fn honors_today(planner: Planner, earlier: Planner, today: [Event]) -> 
   }
 }
 
+// A guarantee stays due until it's paid, and until then it takes all the common cash.
+pub spec fn keeps_due(planner: Planner, earlier: Planner, today: [Event]) -> Bool {
+  entries = planner.ledger.entries
+  every at, owed in planner.ledger.owed {
+    if owed > 0 and (is_due(earlier.due, at) or falls_due_in(today, at)) {
+      is_due(planner.due, at)
+        and planner.ledger.cash == 0
+        and every added in earlier.ledger.entries.size..entries.size {
+          entries[added].basis is :own_home | :guarantee
+        }
+    }
+  }
+}
+
 spec fn has_taken_in(planner: Planner, earlier: Planner, events: [Event]) -> Bool {
   planner.ledger.accounts == earlier.ledger.accounts
     and planner.ledger.received == earlier.ledger.received + inflow(events)
@@ -331,6 +345,31 @@ proof fn todays_are_honored(
       owed_only_falls(planner.ledger, honored.ledger, payday, account)
       unpaid_was_short(earlier, taken_in, honored, payday, today, at, account, deadline)
     }
+  }
+}
+
+proof fn due_are_kept(
+  earlier: Planner,
+  taken_in: Planner,
+  honored: Planner,
+  planner: Planner,
+  payday: Date,
+  today: [Event],
+) {
+  require has_taken_in(taken_in, earlier, today), has_paid_by_date(honored, taken_in)
+  require follows_with(taken_in.ledger, earlier.ledger, payday, :own_home)
+  require follows_with(honored.ledger, taken_in.ledger, payday, :guarantee)
+  require follows(planner.ledger, honored.ledger, payday), planner.due == honored.due
+  require if honored.ledger.cash == 0 { planner.ledger == honored.ledger }
+  claim keeps_due(planner, earlier, today)
+
+  newly_due(taken_in, earlier, today)
+  prove every at, owed in planner.ledger.owed {
+    if owed > 0 and is_due(taken_in.due, at) {
+      is_due(honored.due, at) and honored.ledger.cash == 0
+    }
+  } by {
+    owed_only_falls(planner.ledger, honored.ledger, payday, at)
   }
 }
 
