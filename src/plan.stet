@@ -52,6 +52,7 @@ pub Plan is Json
 pub fn Plan.of(village: Village) -> Plan {
   // Each departure has a leaver, who is as the records say. The rules are stated of those.
   claim if succeeds { are_as_recorded(Opening.of(village).leavers, village) }
+  claim if succeeds { are_lined_up(Opening.of(village).leavers) }
   claim if succeeds {
     homes_pay_first(payments_in(result.months), Opening.of(village).leavers, village)
   }

@@ -135,15 +135,16 @@ pub spec fn income_by(village: Village, day: Date) -> Money {
 // Rule 5. If a date is missed that a payday could have met, then each advance or turn that was paid
 // by that payday, and with it in the look-ahead, cost it nothing.
 pub spec fn protects_dates(payments: [Payment], leavers: [Leaver], village: Village) -> Bool {
-  every leaver in leavers { protects_date(payments, leaver, leavers, village) }
+  every place in 0..leavers.size { protects_date(payments, place, leavers, village) }
 }
 
 pub spec fn protects_date(
   payments: [Payment],
-  leaver: Leaver,
+  place: Int,
   leavers: [Leaver],
   village: Village,
 ) -> Bool {
+  leaver = leavers.get(place) else return false
   (some(deadline), some(due_on)) = (leaver.deadline, leaver.account.due_on) else return true
   payday = payday_for(due_on, village)
   if payday > deadline or unpaid_on(deadline, leaver, payments) <= 0 { return true }
@@ -151,19 +152,20 @@ pub spec fn protects_date(
     if payment.basis is :advance | :queue
         and payment.date <= payday
         and is_in_sight(payday, payment.date, village.look_ahead_months) {
-      any payee in leavers {
+      any payee_place, payee in leavers {
         payee.contract.id == payment.contract
-          and (comes_first(payee, payday, deadline)
+          and (comes_first(payee, payee_place, payday, (deadline, place))
             or sells_in_time(payee, payment.date, payday, owed_after(payments[..at], payee)))
       }
     }
   }
 }
 
-// The payee's own guarantee is no later, so they'd have had the money by then anyway.
-pub spec fn comes_first(payee: Leaver, payday: Date, deadline: Date) -> Bool {
-  (some(own_deadline), some(due_on)) = (payee.deadline, payee.account.due_on) else return false
-  due_on <= payday and own_deadline <= deadline
+// The payee's own guarantee is this one or ranks before it, so they'd have had the money anyway.
+// Guarantees rank by date, and then by the queue's order.
+pub spec fn comes_first(payee: Leaver, place: Int, payday: Date, rank: (Date, Int)) -> Bool {
+  (some(deadline), some(due_on)) = (payee.deadline, payee.account.due_on) else return false
+  due_on <= payday and (deadline, place) <= rank
 }
 
 // The payee's own home is yet to sell, and covers all that they were owed, so the money comes back.

@@ -40,9 +40,9 @@ spec fn is_blameless(entries: [Entry], due: Event, leavers: [Leaver], village: V
 
 spec fn is_excused(entry: Entry, paid_earlier: Money, due: Event, leavers: [Leaver]) -> Bool {
   payee = leavers.get(entry.account) else return false
-  :falls_due(_, deadline) = due.what else return false
+  :falls_due(account, deadline) = due.what else return false
   due.payday > deadline
-    or comes_first(payee, due.payday, deadline)
+    or comes_first(payee, entry.account, due.payday, (deadline, account))
     or sells_in_time(payee, entry.payday, due.payday, payee.account.owed - paid_earlier)
 }
 
@@ -206,7 +206,7 @@ proof fn dates_follow(
     totals_agree(payments[..at], entries[..at], leavers, entry.account)
   }
 
-  prove every account, leaver in leavers { protects_date(payments, leaver, leavers, village) } by {
+  prove every account, leaver in leavers { protects_date(payments, account, leavers, village) } by {
     found = events.find_where(event => event.what is :falls_due(at, _) and at == account)
     if found is some(at) and leaver.deadline is some(deadline) {
       payday = events[at].payday
