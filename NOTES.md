@@ -30,6 +30,10 @@ SPEC.md is silent on these. Each says what the program does today.
 - A tied resident with no guarantee and no resale gets only advances, however much cash there is.
 - If no payday falls between a departure and its guaranteed date, or between the start of the plan
   and that date, the date is reported as missed, and the refund is due on the first payday after it.
+- A date that passed before the plan is listed only while something is still owed. Its shortfall is
+  what's owed as the plan begins.
+- The look-ahead counts months to the payday that has to meet a date. So from January, one month
+  covers March 30, but not March 31.
 - Cash is held for a guarantee even if it will still fall short, and even if its resident's
   departure is only a forecast.
 - The exit fee counts whole months from moving in to leaving, and is rounded down to the cent. A

@@ -203,6 +203,52 @@ test "a plan makes the same payments as the model" {
   expect Plan.of(records).months.flat_map(month => month.payments) == model.paid
 }
 
+// Whether anyone could have had more on this payday, if cash had been no object.
+fn Model.is_anyone_waiting(self, month: Int) -> Bool {
+  payday = @payday(month)
+  @people.any(person => {
+    has_joined = person.joins_on() is some(date) and date <= payday
+    is_in_need =
+      @hardships.any(one => one.contract == person.id and one.date <= payday and one.amount > 0)
+    person.owed > 0 and person.left <= payday and (has_joined or is_in_need)
+  })
+}
+
+test "a plan's months and standings end up as the model's do" {
+  records = generated_village(u64(each(0..1000)))
+  plan = Plan.of(records)
+  var model = Model.new(records)
+  for month in 0..=months_to_run {
+    model.run_month(month)
+    listed = plan.months.first_where(one => one.payday == model.payday(month)) else continue
+    expect listed.cash_left == model.cash
+    expect listed.is_cash_held == (model.cash > 0 and model.is_anyone_waiting(month))
+  }
+
+  for person in model.people {
+    standing =
+      plan.standings.first_where(one => one.contract == person.id) else panic("it has left")
+    last_paid_on = model.paid.last_where(one => one.contract == person.id)?.date
+    expect standing.unfunded == person.owed
+    expect standing.paid_in_full_on == if person.owed == 0 { last_paid_on } else { none }
+  }
+}
+
+test "a place goes to everyone who has joined the queue, unless their own home will pay them" {
+  records = generated_village(u64(each(0..1000)))
+  model = Model.new(records)
+  var after_resales = copy model
+  for edit person in after_resales.people { person.deadline = none }
+  after_resales.pay_what_must_be_paid(0)
+  waiting = after_resales.people.filter(one => {
+    one.owed > 0 and one.joins_on() is some(date) and date <= model.payday(0)
+  })
+
+  placed = Plan.of(records).standings.filter(one => one.place is not none)
+  expect placed.map(one => one.contract) == waiting.map(one => one.id)
+  for at, standing in placed { expect standing.place == at + 1 }
+}
+
 test "a date is missed only if it would be with no queue and no advances, and by as much" {
   records = Village { ..generated_village(u64(each(0..1000))), look_ahead_months: none }
   var model = Model.new(records)

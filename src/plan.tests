@@ -237,6 +237,28 @@ test "a date before the first payday is missed, however much cash there is" {
   expect payments(records) == ["2027-01-31 a 40.00 guarantee"]
 }
 
+test "a date that has already passed is listed only while something is owed, with what's owed now" {
+  var records = village()
+  add_leaver(edit records, guaranteed(contract("a", 40), "2026-06-30"), "2026-01-01")
+  add_payment(edit records, "a", "2026-12-31", 30, :guarantee)
+  expect Plan.of(records).missed
+    == [Miss { contract: "a", deadline: day("2026-06-30"), shortfall: 10 }]
+
+  add_payment(edit records, "a", "2026-12-31", 10, :guarantee)
+  expect Plan.of(records).missed.is_empty()
+}
+
+test "the look-ahead counts to the payday that has to meet a date, and not to the date" {
+  var records = village(40)
+  records.look_ahead_months = 1
+  add_leaver(edit records, contract("front", 100), "2026-01-01")
+  add_leaver(edit records, guaranteed(contract("march", 40), "2027-03-30"), "2026-09-01")
+  expect payments(records) == ["2027-02-28 march 40.00 guarantee"]
+
+  records.contracts[1].guarantee = :date(day("2027-03-31"))
+  expect payments(records) == ["2027-01-31 front 40.00 queue"]
+}
+
 test "a date that's met to the cent isn't reported" {
   expect Plan.of(with_a_june_guarantee()).first_missed() is none
 }
