@@ -88,7 +88,12 @@ pub fn Plan.of(village: Village) -> Plan {
   Plan { missed, standings, months }
 }
 
-pub fn Plan.first_missed(self) -> read Miss? { @missed.first() }
+pub fn Plan.first_missed(self) -> read Miss? {
+  claim (result is none) == @missed.is_empty()
+  claim if result is some(miss) { miss == @missed[0] }
+
+  @missed.first()
+}
 
 // Returns the months, and the ledger as they leave it.
 fn run_months(village: Village, opening: Opening) -> (List<Month>, Ledger) {

@@ -1,0 +1,51 @@
+import ./generated { generated_village }
+import ./samples { add_leaver, contract, guaranteed, village }
+
+test "the report has every missed date, and every reason for having no place" {
+  var records = village(25)
+  add_leaver(edit records, guaranteed(contract("a", 40), "2027-05-31"), "2026-01-01")
+  add_leaver(edit records, guaranteed(contract("b", 1040.05), "2027-03-15"), "2026-02-01")
+  add_leaver(edit records, contract("c", 30, :own_home), "2026-03-01")
+  add_leaver(edit records, contract("d", 20), "2027-06-01")
+  add_leaver(edit records, contract("e", 0), "2027-07-01")
+  add_leaver(edit records, contract("f", 0), "2025-01-01")
+  expect report(Plan.of(records)) == """
+    First date likely to be missed:  2027-03-15  b  short by 1,015.05
+    Then:                            2027-05-31  a  short by 40.00
+
+    Place         Contract  Resident    Home    Guaranteed  Paid in full
+    1             a         Resident a  Home a  2027-05-31  no date for 40.00
+    2             b         Resident b  Home b  2027-03-15  no date for 1,015.05
+    own home      c         Resident c  Home c  -           no date for 30.00
+    yet to leave  d         Resident d  Home d  -           no date for 20.00
+    yet to leave  e         Resident e  Home e  -           nothing owed
+
+    Contract  Entry payment  Exit fee  Other fees  Advances  Final refund  Owed now
+    a                 40.00      0.00        0.00      0.00         40.00     40.00
+    b              1,040.05      0.00        0.00      0.00      1,040.05  1,040.05
+    c                 30.00      0.00        0.00      0.00         30.00     30.00
+    d                 20.00      0.00        0.00      0.00         20.00     20.00
+    e                  0.00      0.00        0.00      0.00          0.00      0.00
+    f                  0.00      0.00        0.00      0.00          0.00      0.00
+
+    2027-01-31: 0.00 in, 25.00 left, held for guaranteed dates
+
+    2027-02-28: 0.00 in, 0.00 left
+      b  25.00  guaranteed date
+
+    """
+}
+
+test "the report prints each of a plan's payments, under its payday and in order" (seed: u64) {
+  plan = Plan.of(generated_village(seed))
+  var printed = List<Text>(), payday = ""
+  for line in report(plan).lines() {
+    if line.contains(" in, ") { payday = copy line.cut(':').0 }
+    if line.starts_with(" ") {
+      printed.push("{payday} {line.words().list().first_items(2).join(" ")}")
+    }
+  }
+
+  payments = plan.months.flat_map(month => month.payments)
+  expect printed == payments.map(one => "{one.date} {one.contract} {one.amount}")
+}
