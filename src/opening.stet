@@ -5,12 +5,10 @@ part proofs/opening
 import time { Date }
 import ./ledger { Account, Approval, approved_by }
 import ./recorded {
-  are_approved, proceeds_by, resold_by, has_recorded_cash, has_recorded_resale, are_as_recorded,
-  are_lined_up, recorded_by, fees_of, is_as_recorded, is_deadline, is_due_on, resale_of,
+  are_approved, are_as_recorded, are_lined_up, fees_of, has_recorded_cash, is_as_recorded,
+  is_deadline, is_due_on, proceeds_by, recorded_by, resale_of, resold_by,
 }
-import ./records {
-  Amount, Basis, Contract, Departure, Fee, Hardship, Money, Payment, Resale, Village,
-}
+import ./records { Amount, Basis, Contract, Hardship, Money, Payment, Resale, Village }
 import ./refund { Refund }
 
 // A mistake in the records of one contract.

@@ -3,34 +3,18 @@ part proofs/plan, proofs/dates, proofs/arrears
 
 import json { Json }
 import time { Date }
-import ./ledger {
-  owed_only_falls, payee_was_owed, paid_to_before, advanced_to_by, approved_by,
-  advances_are_approved, turns_come_in_order, Entry, Ledger, follows, paid_to, paid_to_as,
-  paid_to_by,
-}
-import ./misses { Miss, describes, missed_deadlines, shortfall_of }
+import ./ledger { Entry, Ledger }
+import ./misses { Miss, missed_deadlines }
 import ./opening { Leaver, Opening }
-import ./planner {
-  is_due, keeps_due, cost_nothing, honors_today, is_paid_anyway, margin, protects_coming, Planner,
-  are_in_steps_from, has_shared_out, share_of,
-}
-import ./records { Amount, Basis, Money, Payment, Village }
-import ./standings { Standing, shows, standings_of }
-import ./timeline {
-  falls_due_in, may_precede, is_recorded, payday_for, proceeds_for, Event, count_by, count_in_sight,
-  events_of, inflow, inflow_by, is_in_order, is_timeline,
-}
+import ./planner { Planner }
+import ./recorded { are_as_recorded, are_lined_up, has_recorded_cash, is_plans_payday }
+import ./records { Amount, Payment, Village }
 import ./rules {
-  paid_out_by, pays_when_due, comes_first, protects_date, protects_dates, sells_in_time,
-  are_in_steps, has_own_share, homes_pay_first, step_of, all_have_grounds, has_grounds, owed_after,
-  is_miss_of, is_standing_of, lists_misses, payments_in, standings_agree, unpaid_on, are_balanced,
-  income_by, keeps_cash, received_by,
+  all_have_grounds, homes_pay_first, keeps_cash, lists_misses, payments_in, pays_when_due,
+  protects_dates, standings_agree,
 }
-import ./recorded {
-  has_recorded_deadline, is_in_sight, paid_before, advanced_by, are_approved, are_lined_up,
-  is_ahead, has_recorded_hardships, paid, paid_as, paid_by, are_as_recorded, has_recorded_cash,
-  is_plans_payday,
-}
+import ./standings { Standing, standings_of }
+import ./timeline { count_by, count_in_sight, events_of }
 
 pub data Month {
   payday: Date,
@@ -50,33 +34,20 @@ pub Plan is Json
 
 // Plans until nothing more can happen.
 pub fn Plan.of(village: Village) -> Plan {
-  // Each departure has a leaver, who is as the records say. The rules are stated of those.
-  claim if succeeds { are_as_recorded(Opening.of(village).leavers, village) }
-  claim if succeeds { are_lined_up(Opening.of(village).leavers) }
-  claim if succeeds {
-    homes_pay_first(payments_in(result.months), Opening.of(village).leavers, village)
-  }
+  spec leavers = Opening.of(village).leavers
+  spec payments = payments_in(result.months)
 
-  claim if succeeds {
-    standings_agree(result.standings, payments_in(result.months), Opening.of(village).leavers)
-  }
+  // Each departure has a leaver, who is as the records say.
+  claim if succeeds { are_as_recorded(leavers, village) and are_lined_up(leavers) }
 
-  claim if succeeds {
-    all_have_grounds(payments_in(result.months), Opening.of(village).leavers, village)
-  }
-
+  // The rules of NOTES.md, which rules.stet spells out.
+  claim if succeeds { homes_pay_first(payments, leavers, village) }
+  claim if succeeds { standings_agree(result.standings, payments, leavers) }
+  claim if succeeds { all_have_grounds(payments, leavers, village) }
   claim if succeeds { keeps_cash(result.months, village) }
-  claim if succeeds {
-    protects_dates(payments_in(result.months), Opening.of(village).leavers, village)
-  }
-
-  claim if succeeds {
-    pays_when_due(payments_in(result.months), Opening.of(village).leavers, village)
-  }
-
-  claim if succeeds {
-    lists_misses(result.missed, payments_in(result.months), Opening.of(village).leavers)
-  }
+  claim if succeeds { protects_dates(payments, leavers, village) }
+  claim if succeeds { pays_when_due(payments, leavers, village) }
+  claim if succeeds { lists_misses(result.missed, payments, leavers) }
 
   opening = Opening.of(village)
   (months, ledger) = run_months(village, opening)
@@ -97,26 +68,26 @@ pub fn Plan.first_missed(self) -> read Miss? {
 
 // Returns the months, and the ledger as they leave it.
 fn run_months(village: Village, opening: Opening) -> (List<Month>, Ledger) {
-  proved require are_as_recorded(opening.leavers, village) and has_recorded_cash(opening, village)
+  spec leavers = opening.leavers
+  spec made = payments_in(result.0)
+  proved require are_as_recorded(leavers, village) and has_recorded_cash(opening, village)
+  claim is_ledger_of(made, result.1, leavers) and result.1.approvals == opening.approvals
+  claim every payment in made { is_plans_payday(payment.date, village) }
+  claim homes_pay_first(made, leavers, village)
   claim keeps_cash(result.0, village)
-  claim pays_when_due(payments_in(result.0), opening.leavers, village)
-  claim protects_dates(payments_in(result.0), opening.leavers, village)
-  claim homes_pay_first(payments_in(result.0), opening.leavers, village)
-  claim result.1.approvals == opening.approvals
-  claim every payment in payments_in(result.0) { is_plans_payday(payment.date, village) }
-  claim is_ledger_of(payments_in(result.0), result.1, opening.leavers)
+  claim protects_dates(made, leavers, village) and pays_when_due(made, leavers, village)
 
   events = events_of(village, opening)
   var planner = Planner.new(opening), months = List<Month>(), done: Size = 0
   while done < events.size {
     invariant is_between_paydays(events, done)
-    invariant pays_arrears(planner, events[..done], opening.cash)
-    invariant guards_dates(planner, events, done, opening.leavers, village)
-    invariant pays_homes(planner.ledger, events[..done], opening.leavers, village)
+    invariant is_ledger_of(payments_in(months), planner.ledger, leavers)
     invariant planner.ledger.approvals == opening.approvals
     invariant every entry in planner.ledger.entries { is_plans_payday(entry.payday, village) }
-    invariant is_ledger_of(payments_in(months), planner.ledger, opening.leavers)
+    invariant pays_homes(planner.ledger, events[..done], leavers, village)
     invariant counts_cash(months, planner.ledger, events[..done], opening, village)
+    invariant guards_dates(planner, events, done, leavers, village)
+    invariant pays_arrears(planner, events[..done], opening.cash)
 
     payday = events[done].payday
     end = count_by(events, payday)
@@ -137,19 +108,19 @@ fn run_months(village: Village, opening: Opening) -> (List<Month>, Ledger) {
     }
 
     prove is_next_payday(events, done, end, payday)
-    prove adds_month(months_before, months, before, ledger, received, payday, opening.leavers)
-    proof homes_step(before, ledger, events, done, end, payday, opening.leavers, village)
-    proof dates_step(earlier, planner, events, done, end, horizon, payday, opening.leavers, village)
+    prove adds_month(months_before, months, before, ledger, received, payday, leavers)
+    proof homes_step(before, ledger, events, done, end, payday, leavers, village)
+    proof dates_step(earlier, planner, events, done, end, horizon, payday, leavers, village)
     proof arrears_step(earlier, planner, events, done, end, payday, opening.cash)
-    proof payments_step(months_before, months, before, ledger, received, payday, opening.leavers)
+    proof payments_step(months_before, months, before, ledger, received, payday, leavers)
     proof cash_step(
       months_before, months, before, ledger, received, events, done, end, payday, opening, village,
     )
     done = end
   }
 
-  proof homes_follow(payments_in(months), planner.ledger, events, opening.leavers, village)
-  proof dates_follow(payments_in(months), planner, events, opening.leavers, village)
+  proof homes_follow(payments_in(months), planner.ledger, events, leavers, village)
+  proof dates_follow(payments_in(months), planner, events, leavers, village)
   proof arrears_follow(payments_in(months), planner, events, opening, village)
   (months, planner.ledger)
 }

@@ -2,14 +2,10 @@
 part proofs/planner
 
 import time { Date }
-import ./forecast { all_still_owed, balance_after, is_spare, spare_cash, still_owed }
-import ./ledger {
-  owed_only_falls, Account, paid_to, Entry, Ledger, follows, follows_with, paid_to_as,
-}
+import ./forecast { spare_cash }
+import ./ledger { Ledger, follows, follows_with }
 import ./opening { Opening }
-import ./timeline { is_in_order, may_precede, falls_due_in, Event, inflow, proceeds_for }
-import ./records { Amount, Money }
-import ./rules { step_of }
+import ./timeline { Event, inflow, is_in_order }
 
 pub type Planner {
   pub readonly ledger: Ledger,

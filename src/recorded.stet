@@ -3,7 +3,7 @@
 import time { Date, month_length }
 import ./ledger { Approval, approved_by }
 import ./opening { Leaver, Opening }
-import ./records { Amount, Basis, Cash, Contract, Fee, Hardship, Money, Payment, Resale, Village }
+import ./records { Basis, Cash, Contract, Fee, Hardship, Money, Payment, Resale, Village }
 import ./refund { is_exit_fee }
 
 // There's one leaver for each departure, and each is as the records say.

@@ -4,13 +4,13 @@ import time { Date }
 import ./misses { Miss }
 import ./opening { Leaver }
 import ./plan { Month }
-import ./standings { Standing }
-import ./timeline { payday_for }
 import ./recorded {
-  is_in_sight, paid_before, advanced_by, is_ahead, recorded_for, cash_by, paid, paid_as, paid_by,
-  is_plans_payday, resold_by,
+  advanced_by, cash_by, is_ahead, is_in_sight, is_plans_payday, paid, paid_as, paid_before, paid_by,
+  recorded_for, resold_by,
 }
 import ./records { Basis, Money, Payment, Village }
+import ./standings { Standing }
+import ./timeline { payday_for }
 
 pub spec fn payments_in(months: [Month]) -> [Payment] { months.flat_map(month => month.payments) }
 

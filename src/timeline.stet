@@ -3,8 +3,8 @@ part proofs/timeline
 
 import time { Date }
 import ./opening { Leaver, Opening }
-import ./recorded { cash_by, has_recorded_deadline, is_in_sight, is_plans_payday, proceeds_by }
-import ./records { Amount, Money, Village }
+import ./recorded { cash_by, has_recorded_deadline, is_in_sight, is_plans_payday }
+import ./records { Amount, Village }
 
 pub type Happening =
   | cash(Amount)

@@ -1,6 +1,10 @@
 // Why a guarantee that's due takes all the common cash until it's paid.
 part of plan
 
+import ../ledger { owed_only_falls }
+import ../planner { is_due, keeps_due }
+import ../rules { paid_out_by }
+
 spec fn pays_arrears(planner: Planner, done: [Event], opening_cash: Money) -> Bool {
   ledger = planner.ledger
   ledger.received == opening_cash + inflow(done)

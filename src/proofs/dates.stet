@@ -2,6 +2,12 @@
 // sight, and those paydays spent nothing that it could have had.
 part of plan
 
+import ../ledger { payee_was_owed }
+import ../planner { cost_nothing, honors_today, is_paid_anyway, margin, protects_coming }
+import ../recorded { has_recorded_deadline, is_in_sight }
+import ../rules { comes_first, protects_date, sells_in_time }
+import ../timeline { falls_due_in, is_timeline, may_precede }
+
 spec fn guards_dates(
   planner: Planner,
   events: [Event],

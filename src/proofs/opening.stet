@@ -1,6 +1,9 @@
 // What the proofs about the opening position need.
 part of opening
 
+import ../recorded { has_recorded_resale }
+import ../records { Departure, Fee }
+
 // Each of these says that a file has all the records of one kind that name its contract, and no
 // others.
 spec fn has_contracts(files: Map<Text, File>, contracts: [Contract]) -> Bool {

@@ -2,6 +2,23 @@
 // carries it over one payday, and a lemma that reads the rule off at the end.
 part of plan
 
+import ../ledger {
+  advanced_to_by, advances_are_approved, follows, paid_to, paid_to_as, paid_to_before, paid_to_by,
+  turns_come_in_order,
+}
+import ../misses { describes, shortfall_of }
+import ../planner { are_in_steps_from, has_shared_out, share_of }
+import ../recorded {
+  advanced_by, are_approved, has_recorded_hardships, is_ahead, paid, paid_as, paid_before, paid_by,
+}
+import ../records { Basis, Money }
+import ../rules {
+  are_balanced, are_in_steps, has_grounds, has_own_share, is_standing_of, owed_after, received_by,
+  step_of, unpaid_on,
+}
+import ../standings { shows }
+import ../timeline { Event, inflow, inflow_by, is_recorded, payday_for, proceeds_for }
+
 spec fn is_between_paydays(events: [Event], done: Int) -> Bool {
   0 <= done <= events.size and every later in done..events.size {
     every sooner in 0..done { events[sooner].payday < events[later].payday }

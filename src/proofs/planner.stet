@@ -1,6 +1,12 @@
 // What claims say about a payday.
 part of planner
 
+import ../forecast { balance_after, is_spare, still_owed }
+import ../ledger { Account, Entry, owed_only_falls, paid_to, paid_to_as }
+import ../records { Amount, Money }
+import ../rules { step_of }
+import ../timeline { falls_due_in, may_precede, proceeds_for }
+
 // What an account gets of its own home's proceeds in these events.
 pub spec fn share_of(ledger: Ledger, at: Int, events: [Event]) -> Money {
   account = ledger.accounts.get(at) else return 0

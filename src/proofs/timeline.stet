@@ -1,6 +1,9 @@
 // What claims say about a list of events.
 part of timeline
 
+import ../recorded { proceeds_by }
+import ../records { Money }
+
 // The events are in order, and have each receipt and guarantee on its own payday, and nothing else.
 pub spec fn is_timeline(events: [Event], leavers: [Leaver], village: Village) -> Bool {
   is_in_order(events) and has_all_events(events, leavers, village)
