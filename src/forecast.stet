@@ -91,8 +91,6 @@ pub spec fn balance_after(ledger: Ledger, events: [Event]) -> Money {
 
 proof fn debts_only_fall(ledger: Ledger, at: Int, events: [Event], more: [Event]) {
   claim 0 <= still_owed(ledger, at, events + more) <= still_owed(ledger, at, events)
-
-  prove if falls_due_in(events, at) { falls_due_in(events + more, at) }
 }
 
 proof fn one_more_event(ledger: Ledger, events: [Event], done: Int) {

@@ -82,12 +82,10 @@ fn run_months(village: Village, opening: Opening) -> (List<Month>, Ledger) {
   while done < events.size {
     invariant is_between_paydays(events, done)
     invariant is_ledger_of(payments_in(months), planner.ledger, leavers)
-    invariant planner.ledger.approvals == opening.approvals
-    invariant every entry in planner.ledger.entries { is_plans_payday(entry.payday, village) }
-    invariant pays_homes(planner.ledger, events[..done], leavers, village)
-    invariant counts_cash(months, planner.ledger, events[..done], opening, village)
-    invariant guards_dates(planner, events, done, leavers, village)
-    invariant pays_arrears(planner, events[..done], opening.cash)
+    invariant pays_homes(planner.ledger, events[..done], leavers, village)  // Rule 1.
+    invariant counts_cash(months, planner.ledger, events[..done], opening, village)  // Rule 4.
+    invariant guards_dates(planner, events, done, leavers, village)  // Rule 5.
+    invariant pays_arrears(planner, events[..done], opening.cash)  // Rule 5, once it's due.
 
     payday = events[done].payday
     end = count_by(events, payday)

@@ -40,10 +40,8 @@ pub fn Planner.run_payday(edit self, payday: Date, today: [Event], ahead: [Event
   @pay_guarantees(payday)
   spec honored = self
   @pay_advances(payday, ahead)
-  spec advanced = @ledger
   @pay_queue(payday, ahead)
   proof shares_stay(@ledger, taken_in.ledger, payday)
-  proof spare_twice(honored.ledger, advanced, @ledger, payday, ahead)
   proof coming_are_protected(old self, taken_in, honored, self, payday, today, ahead)
   proof todays_are_honored(old self, taken_in, honored, self, payday, today)
   proof due_are_kept(old self, taken_in, honored, self, payday, today)

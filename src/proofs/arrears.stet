@@ -58,14 +58,6 @@ proof fn arrears_step(
   today = events[done..end]
   prove ledger.entries == earlier.ledger.entries + added and events[..end] == events[..done] + today
   prove every entry in earlier.ledger.entries { entry.payday < payday }
-  prove every entry in ledger.entries { entry.payday <= payday }
-  prove every at, owed in ledger.owed {
-    if owed > 0 and falls_due_in(events[..end], at) {
-      is_due(earlier.due, at) or falls_due_in(today, at)
-    }
-  } by {
-    owed_only_falls(ledger, earlier.ledger, payday, at)
-  }
 
   prove every day: Date {
     if is_in_arrears(ledger, events[..end], day) {
@@ -74,14 +66,12 @@ proof fn arrears_step(
   } by {
     if day < payday {
       prove every at in 0..ledger.accounts.size { paid_to_by(added, at, day) == 0 }
-      prove is_in_arrears(earlier.ledger, events[..done], day)
       prove spent_by(added, day) == 0 and inflow_by(today, day) == 0
     } else {
       prove every at in 0..ledger.accounts.size {
         paid_to_by(ledger.entries, at, day) == paid_to(ledger.entries, at)
       }
 
-      prove any at, owed in ledger.owed { owed > 0 and falls_due_in(events[..end], at) }
       prove spent_by(ledger.entries, day) == ledger.entries.sum(entry => entry.amount)
       prove inflow_by(events[..end], day) == inflow(events[..end])
     }

@@ -79,9 +79,6 @@ proof fn dates_step(
 
   before = earlier.ledger.entries
   entries = planner.ledger.entries
-  prove every entry in before { entry.payday < payday }
-  prove every entry in entries { entry.payday <= payday }
-  prove entries == before + entries[before.size..]
   prove every at, event in events {
     if is_short(planner, events, end, at) { is_blameless(entries, event, leavers, village) }
   } by {
@@ -92,9 +89,6 @@ proof fn dates_step(
         stays_blameless(before, entries, event, leavers, village)
       } else if at < end {
         prove paid_to_by(entries, account, payday) == paid_to(entries, account)
-        prove events[done..end][at - done] == event
-        prove events[done..end][..at - done + 1] == events[done..at + 1]
-        prove is_short(earlier, events, done, at)
         stays_blameless(before, entries, event, leavers, village)
       } else if at < horizon {
         coming = events[end..horizon][..at + 1 - end]
@@ -150,8 +144,6 @@ proof fn stays_blameless(
   }
 
   claim is_blameless(entries, due, leavers, village)
-
-  prove every at in 0..before.size { entries[..at] == before[..at] }
 }
 
 proof fn paid_anyway_is_excused(

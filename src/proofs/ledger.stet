@@ -7,17 +7,6 @@ pub proof fn advances_are_approved(ledger: Ledger, account: Int, day: Date) {
 
   approvals = ledger.approvals
   advances_are_drawn(ledger.entries, approvals, account, day)
-  sum_le(
-    range_list(0, approvals.size),
-    at => drawn_by(ledger.entries, approvals, at, account, day).units,
-    at => allowed_by(approvals, at, account, day).units,
-  )
-  allowances_add_up(approvals, approvals.size, account, day)
-}
-
-spec fn allowed_by(approvals: [Approval], at: Int, account: Int, day: Date) -> Money {
-  approval = approvals.get(at) else return 0
-  if approval.account == account and approval.from <= day { approval.amount } else { 0 }
 }
 
 spec fn drawn_by(
@@ -29,14 +18,6 @@ spec fn drawn_by(
 ) -> Money {
   approval = approvals.get(at) else return 0
   if approval.account == account and approval.from <= day { drawn_on(entries, at) } else { 0 }
-}
-
-proof fn allowances_add_up(approvals: [Approval], count: Int, account: Int, day: Date) {
-  require 0 <= count <= approvals.size
-  claim range_list(0, count).sum(at => allowed_by(approvals, at, account, day).units)
-    == approved_by(approvals[..count], account, day).units
-
-  if count > 0 { allowances_add_up(approvals, count - 1, account, day) }
 }
 
 proof fn advances_are_drawn(entries: [Entry], approvals: [Approval], account: Int, day: Date) {
@@ -62,12 +43,6 @@ proof fn advances_are_drawn(entries: [Entry], approvals: [Approval], account: In
         at => drawn_by(entries, approvals, at, account, day).units,
         at => drawn_by(earlier, approvals, at, account, day).units,
       )
-    } else {
-      sum_same(
-        range_list(0, approvals.size),
-        at => drawn_by(entries, approvals, at, account, day).units,
-        at => drawn_by(earlier, approvals, at, account, day).units,
-      )
     }
   }
 }
@@ -80,17 +55,11 @@ pub proof fn turns_come_in_order(ledger: Ledger, turn: Int, ahead: Int) {
   require 0 <= ahead < entries[turn].account
 
   claim paid_to(entries[..turn], ahead) == ledger.accounts[ahead].owed
-
-  prove every entry in entries[turn..] { entry.account != ahead }
-  prove paid_to(entries[turn..], ahead) == 0
-  prove entries == entries[..turn] + entries[turn..]
 }
 
 pub proof fn owed_only_falls(ledger: Ledger, earlier: Ledger, payday: Date, account: Int) {
   require follows(ledger, earlier, payday), 0 <= account < ledger.accounts.size
   claim ledger.owed[account] <= earlier.owed[account]
-
-  prove ledger.entries == earlier.entries + ledger.entries[earlier.entries.size..]
 }
 
 pub proof fn payee_was_owed(ledger: Ledger, at: Int) {
@@ -99,6 +68,4 @@ pub proof fn payee_was_owed(ledger: Ledger, at: Int) {
   require 0 <= at < entries.size
 
   claim paid_to(entries[..at], entries[at].account) < ledger.accounts[entries[at].account].owed
-
-  prove entries == entries[..at] + [entries[at]] + entries[at + 1..]
 }

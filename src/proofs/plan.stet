@@ -110,22 +110,14 @@ proof fn cash_step(
   added = ledger.entries[before.entries.size..]
   prove ledger.entries == before.entries + added
   prove ledger.cash == before.cash + inflow(events[done..end]) - added.sum(entry => entry.amount)
-  if months != earlier and months.last() is some(month) {
-    prove month.payments.sum(one => one.amount) == added.sum(entry => entry.amount)
-  }
 
   prove are_balanced(months, village)
-  prove events[..end] == events[..done] + events[done..end]
   prove every day: Date {
     inflow_by(events[done..end], day) == if payday <= day { inflow(events[done..end]) } else { 0 }
   }
 
   prove every day: Date {
     received_by(months, day) == received_by(earlier, day) + if payday <= day { received } else { 0 }
-  }
-
-  prove every day: Date {
-    if is_plans_payday(day, village) { village.month.last_day() <= day }
   }
 }
 
@@ -148,10 +140,6 @@ proof fn payments_step(
   require is_ledger_of(payments_in(earlier), before, leavers)
   require adds_month(earlier, months, before, ledger, received, payday, leavers)
   claim is_ledger_of(payments_in(months), ledger, leavers)
-
-  if months != earlier and months.last() is some(month) {
-    prove payments_in(months) == payments_in(earlier) + month.payments
-  }
 }
 
 // A leaver's totals are the same by contract as by account.
@@ -190,12 +178,6 @@ proof fn standings_follow(
   }
 
   claim standings_agree(standings, payments, leavers)
-
-  prove every at, leaver in leavers {
-    any standing in standings { is_standing_of(standing, leaver, payments) }
-  } by {
-    totals_agree(payments, ledger.entries, leavers, at)
-  }
 }
 
 proof fn grounds_follow(payments: [Payment], ledger: Ledger, leavers: [Leaver], village: Village) {
@@ -209,7 +191,6 @@ proof fn grounds_follow(payments: [Payment], ledger: Ledger, leavers: [Leaver], 
     has_grounds(payments, at, leavers[entry.account], leavers, village)
   } by {
     if entry.basis is :advance {
-      totals_agree(payments, ledger.entries, leavers, entry.account)
       advances_are_approved(ledger, entry.account, entry.payday)
       prove advanced_to_by(ledger.entries, entry.account, entry.payday) >= entry.amount
     }
@@ -218,9 +199,7 @@ proof fn grounds_follow(payments: [Payment], ledger: Ledger, leavers: [Leaver], 
       prove every ahead, other in leavers {
         if is_ahead(other, leavers[entry.account]) { owed_after(payments[..at], other) == 0 }
       } by {
-        prove ahead < entry.account
         turns_come_in_order(ledger, at, ahead)
-        totals_agree(payments[..at], ledger.entries[..at], leavers, ahead)
       }
     }
   }
@@ -248,8 +227,6 @@ proof fn misses_follow(missed: [Miss], payments: [Payment], ledger: Ledger, leav
     if leaver.deadline is some(deadline) {
       shortfall_of(leavers, entries, at) == unpaid_on(deadline, leaver, payments)
     }
-  } by {
-    totals_agree(payments, entries, leavers, at)
   }
 }
 
@@ -299,8 +276,6 @@ proof fn homes_step(
   require are_in_steps_from(ledger.entries, before.entries.size)
   claim pays_homes(ledger, events[..end], leavers, village)
 
-  prove every entry in before.entries { entry.payday < payday }
-  prove events[..end] == events[..done] + events[done..end]
   prove every at, leaver in leavers {
     pays_home(ledger.entries, events[..end], at, leaver, village)
   } by {
@@ -351,8 +326,6 @@ proof fn home_step(
         paid_to_as(added, at, :own_home) >= one.amount
       }
     }
-  } else {
-    prove proceeds_for(today, at) == 0
   }
 }
 
@@ -370,7 +343,6 @@ proof fn homes_follow(
 
   claim homes_pay_first(payments, leavers, village)
 
-  prove are_in_steps(payments)
   prove every at, leaver in leavers { has_own_share(payments, leaver, village) } by {
     totals_agree(payments, ledger.entries, leavers, at)
   }

@@ -29,8 +29,6 @@ pub spec fn are_in_steps_from(entries: [Entry], start: Size) -> Bool {
 }
 
 proof fn shares_stay(ledger: Ledger, earlier: Ledger, payday: Date) {
-  spec added = ledger.entries[earlier.entries.size..]
-
   require follows(ledger, earlier, payday)
   require every at in earlier.entries.size..ledger.entries.size {
     ledger.entries[at].basis is not :own_home
@@ -39,9 +37,6 @@ proof fn shares_stay(ledger: Ledger, earlier: Ledger, payday: Date) {
   claim every at in 0..ledger.accounts.size {
     paid_to_as(ledger.entries, at, :own_home) == paid_to_as(earlier.entries, at, :own_home)
   }
-
-  prove ledger.entries == earlier.entries + added
-  prove every at in 0..ledger.accounts.size { paid_to_as(added, at, :own_home) == 0 }
 }
 
 // If the guarantees in some part of `ahead` are short after the payments since `earlier`, then they
@@ -112,8 +107,6 @@ proof fn spare_step(
     }
   } by {
     cost_of_paying(before, ledger, payee, spare, payday, ahead[..count])
-    prove balance_after(before, ahead[..count]) < 0
-    prove ledger.entries[..before.entries.size] == before.entries
     prove every at in 0..before.entries.size { ledger.entries[..at] == before.entries[..at] }
   }
 }
@@ -239,14 +232,6 @@ spec fn is_only_paid_up_to(last: (Date, Size), ledger: Ledger, earlier: Planner)
   }
 }
 
-proof fn spare_twice(first: Ledger, second: Ledger, third: Ledger, payday: Date, ahead: [Event]) {
-  require follows(second, first, payday), follows(third, second, payday)
-  require takes_only_spare(second, first, ahead), takes_only_spare(third, second, ahead)
-  claim takes_only_spare(third, first, ahead)
-
-  prove every at in 0..second.entries.size { third.entries[..at] == second.entries[..at] }
-}
-
 proof fn newly_due(planner: Planner, earlier: Planner, events: [Event]) {
   require has_taken_in(planner, earlier, events)
   claim every at in 0..earlier.ledger.accounts.size {
@@ -267,12 +252,6 @@ proof fn margin_is_kept(
 
   accounts = range_list(0, earlier.ledger.accounts.size)
   newly_due(taken_in, earlier, today)
-  prove every at in accounts {
-    can_wait(honored, at, coming) == can_wait(earlier, at, today + coming)
-  } by {
-    prove falls_due_in(today + coming, at) == (falls_due_in(today, at) or falls_due_in(coming, at))
-    prove can_wait(taken_in, at, coming) == can_wait(earlier, at, today + coming)
-  }
 
   sum_same(
     accounts,
@@ -319,7 +298,6 @@ proof fn coming_are_protected(
       margin_is_balance(planner, ahead[..count])
     } else {
       prove honored.due.has(honored.due[0])
-      prove planner == honored
     }
   }
 }
@@ -369,7 +347,6 @@ proof fn due_are_kept(
   require if honored.ledger.cash == 0 { planner.ledger == honored.ledger }
   claim keeps_due(planner, earlier, today)
 
-  newly_due(taken_in, earlier, today)
   prove every at, owed in planner.ledger.owed {
     if owed > 0 and is_due(taken_in.due, at) {
       is_due(honored.due, at) and honored.ledger.cash == 0

@@ -120,23 +120,6 @@ proof fn parts_make_a_whole(
 
   require has_events_of(others, leavers, leavers.size, village)
   claim has_all_events(openings + receipts + others, leavers, village)
-
-  events = openings + receipts + others
-  prove every at in 0..leavers.size {
-    proceeds_for(openings, at) == 0 and proceeds_for(receipts, at) == 0
-  }
-
-  prove every at in 0..leavers.size { proceeds_for(events, at) == proceeds_for(others, at) }
-  prove every at in 0..leavers.size {
-    if falls_due_in(others, at) { falls_due_in(events, at) }
-  }
-
-  prove every day: Date { inflow_by(openings, day) == 0 }
-  prove every day: Date {
-    inflow_by(events, day) == inflow_by(receipts, day) + inflow_by(others, day)
-  }
-
-  prove events[0].payday == village.month.last_day()
 }
 
 proof fn reordering_keeps_all(
@@ -147,8 +130,4 @@ proof fn reordering_keeps_all(
 ) {
   require has_all_events(before, leavers, village), is_permutation(events, before)
   claim has_all_events(events, leavers, village)
-
-  permutation_has_same_items(events, before)
-  prove every at in 0..leavers.size { proceeds_for(events, at) == proceeds_for(before, at) }
-  prove every day: Date { inflow_by(events, day) == inflow_by(before, day) }
 }
