@@ -61,29 +61,49 @@ pub fn warning(records_json: Str) -> Text {
 ```
 
 ## What's proved, and what's tested
-Every payment goes through one ledger (src/ledger.stet). For the accounts that it's given, it's
-**proved** that:
+These are **proved** of every plan that `Plan.of` returns, against the records that it was given.
+src/rules.stet states the six rules of NOTES.md, src/recorded.stet says what the records mean, and
+src/proofs/ has the reasoning.
 
-- It never pays out more cash than has come in, and all the rest is still there.
-- Each payment, advances included, reduces what that resident is owed by exactly its amount, and
-  nobody is paid more than they're owed.
-- When it takes in a resale, a tied resident gets the proceeds up to all that they're owed, and only
-  the rest becomes common cash.
-- A turn in the queue comes only after everyone ahead has been paid in full. Every other payment is
-  to a tied resident for their home, for a guarantee that has fallen due, or for a recorded hardship,
-  within the amount approved.
+1. **Own home.** On the payday of the resale, a tied resident gets its proceeds, up to all that
+   they're owed, before any guarantee, advance or turn in the queue.
+2. **Refunds.** A refund is the entry payment less the exit fee and the other fees, or else 0, and
+   the exit fee is right to the cent. Each departure has a standing, whose advances, final refund
+   and unpaid amounts agree with the earlier payments and the plan's. Nobody is paid more than
+   they're owed.
+3. **The queue.** A turn comes only after everyone ahead has been paid in full. Every other payment
+   is from a tied resident's own home, for a guarantee that can't wait for the next payday, or an
+   advance after leaving that keeps within the hardships recorded by then.
+4. **Cash.** Each recorded receipt comes in on its own payday, and each month leaves just what it
+   didn't pay out, which is never below 0.
+5. **Guarantees.** If a date is missed that a payday could have met, then no advance or turn that
+   was paid with that payday in the look-ahead took its cash. Any such payment went to that
+   resident, to one whose guarantee comes first, or to one whose own home sells in time and covers
+   all they were owed. And while a guarantee is due and unpaid, no cash is kept, advanced or paid to
+   the queue.
+6. **Missed dates.** The list has every date that the payments miss and no other, with the right
+   shortfall, and begins with the earliest.
 
-It's also proved that a refund is the entry payment less the fees, or else 0, and that earlier
-payments come off it exactly. And given the plan's payments and deadlines, the list of missed dates
-has every one that's missed and no other, with the right shortfall, and begins with the earliest.
+It's also proved that a payday's four steps come in order, and that `spare_cash` gives the most
+that can be paid without leaving a guarantee in its forecast any shorter.
+
+**Where the proofs stop.** They start from a `Village` and end at a `Plan`, and say nothing of a
+call that refuses the records or panics. They say when an advance or a turn may be paid, and not
+that it will be. Forecasts and earlier payments are taken as they're recorded.
+
+**Only tested:**
+
+- That advances and turns are paid as soon as there's cash to spare, the order among hardships, and
+  the order among overdue guarantees.
+- The place, status and date of payment in a standing, and whether a month says that cash is held.
+- That good records get a plan, that bad ones are refused, and that extreme ones cause no panic.
+- Reading the JSON, the printed report and JSON, and the exit codes.
+
+Generated villages, with every kind of record, are compared with a slow model. They also show that,
+with no limit on the look-ahead, each shortfall is just what it would be with no queue and no
+advances, and that planning again a month later changes nothing.
 
 **Checked on every run:** that the ledger's accounts are in order of joining the queue.
-
-**Only tested:** the exit fee's size; reading the records into accounts, deadlines and paydays;
-passing each resale to its own account; the order of the four steps; how much cash is held back; the
-places; and the printed output. Generated villages are compared with a slow model. They also show
-that, with no limit on the look-ahead, the queue and advances never cause a missed date, and that
-planning again a month later changes nothing.
 
 Time grows with the square of the number of departures. In a hard case over thirty years, 500 took
 0.1 s, and 5,000 took 5 s and 45 MB.
