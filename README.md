@@ -78,9 +78,9 @@ src/proofs/ has the reasoning.
    didn't pay out, which is never below 0.
 5. **Guarantees.** If a date is missed that a payday could have met, then no advance or turn that
    was paid with that payday in the look-ahead took its cash. Any such payment went to that
-   resident, to one whose guarantee comes first, or to one whose own home sells in time and covers
-   all they were owed. And while a guarantee is due and unpaid, no cash is kept, advanced or paid to
-   the queue.
+   resident, to one whose guarantee comes first, or to a tied one whose home sells in time and
+   covers all they were owed. And a payday that leaves a due guarantee unpaid keeps no cash, and
+   pays no advance or turn.
 6. **Missed dates.** The list has every date that the payments miss and no other, with the right
    shortfall, and begins with the earliest.
 
