@@ -46,12 +46,12 @@ The program saves nothing. When a month has been paid, copy its payments from th
 
 ## The library
 `Plan.of` takes a `Village` (src/records.stet) and returns a `Plan` (src/plan.stet), or fails with
-`BadRecords`. It uses no files and no clock. From a module in src/:
+`BadRecords`. It uses no files and no clock. exit_refunds.stet lists all that a caller can import.
+In your own project, run `stet add THIS_FOLDER village/exit_refunds`, and then write:
 
 ```stet
 import json
-import ./plan { Plan }
-import ./records { Village }
+import village/exit_refunds { Plan, Village }
 
 pub fn warning(records_json: Str) -> Text {
   plan = Plan.of(json.decode_strict<Village>(records_json))

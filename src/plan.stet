@@ -5,7 +5,7 @@ import json { Json }
 import time { Date }
 import ./ledger { Entry, Ledger }
 import ./misses { Miss, missed_deadlines }
-import ./opening { Leaver, Opening }
+import ./opening { BadRecords, Leaver, Opening }
 import ./planner { Planner }
 import ./recorded { are_as_recorded, are_lined_up, has_recorded_cash, is_plans_payday }
 import ./records { Amount, Payment, Village }
@@ -33,7 +33,7 @@ pub data Plan {
 pub Plan is Json
 
 // Plans until nothing more can happen.
-pub fn Plan.of(village: Village) -> Plan {
+pub fn Plan.of(village: Village) -> Plan fails BadRecords {
   spec leavers = Opening.of(village).leavers
   spec payments = payments_in(result.months)
 
