@@ -1,4 +1,4 @@
-import ./records { Money }
+import ./records { Contract, Money }
 import ./samples {
   add_cash, add_hardship, add_leaver, add_payment, add_resale, contract, day, guaranteed, village,
 }
@@ -78,6 +78,30 @@ test "proceeds that arrived before the first month still pay their own resident 
   add_resale(edit records, "queued", "2026-12-10", 999)
   expect payments(records) == ["2027-01-31 tied 80.00 own_home", "2027-01-31 queued 30.00 queue"]
   expect Plan.of(Village { ..records, opening_cash: 79.99 }) fails :proceeds_missing(80)
+}
+
+// Two residents, each with a contract of their own, are tied to one home. It sells for 100.
+fn with_a_shared_home(share_of_a: Amount) -> Village {
+  var records = village()
+  add_leaver(edit records, contract("queued", 100), "2025-01-01")
+  for id in ["a", "b"] {
+    add_leaver(
+      edit records,
+      Contract { ..contract(id, 50, :own_home), home: "shared" },
+      "2026-01-01",
+    )
+  }
+
+  add_resale(edit records, "a", "2027-01-10", share_of_a)
+  records
+}
+
+test "a shared home's proceeds don't go to the queue while someone tied to it is left out" {
+  expect payments(with_a_shared_home(100)) fails :contract("b", _)
+
+  var records = with_a_shared_home(50)
+  add_resale(edit records, "b", "2027-01-10", 50)
+  expect payments(records) == ["2027-01-31 a 50.00 own_home", "2027-01-31 b 50.00 own_home"]
 }
 
 test "a guarantee goes ahead of the queue on the last payday before its date" {
