@@ -10,8 +10,8 @@ import ./planner { Planner }
 import ./recorded { are_as_recorded, are_lined_up, has_recorded_cash, is_plans_payday }
 import ./records { Amount, Payment, Village }
 import ./rules {
-  all_have_grounds, homes_pay_first, keeps_cash, lists_misses, payments_in, pays_when_due,
-  protects_dates, standings_agree,
+  all_have_grounds, homes_pass_nobody_by, homes_pay_first, keeps_cash, lists_misses, payments_in,
+  pays_when_due, protects_dates, standings_agree,
 }
 import ./standings { Standing, standings_of }
 import ./timeline { count_by, count_in_sight, events_of }
@@ -42,6 +42,7 @@ pub fn Plan.of(village: Village) -> Plan fails BadRecords {
 
   // The rules of NOTES.md, which rules.stet spells out.
   claim if succeeds { homes_pay_first(payments, leavers, village) }
+  claim if succeeds { homes_pass_nobody_by(leavers) }
   claim if succeeds { standings_agree(result.standings, payments, leavers) }
   claim if succeeds { all_have_grounds(payments, leavers, village) }
   claim if succeeds { keeps_cash(result.months, village) }

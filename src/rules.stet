@@ -49,6 +49,22 @@ pub spec fn has_own_share(payments: [Payment], leaver: Leaver, village: Village)
     }
 }
 
+// Rule 1, where a home has had several contracts. Under whichever of them it's resold, nobody who's
+// tied to it, has left and is still owed goes without a share of their own.
+pub spec fn homes_pass_nobody_by(leavers: [Leaver]) -> Bool {
+  every seller in leavers {
+    every leaver in leavers {
+      if seller.resale is some(resale)
+          and leaver.contract.home == seller.contract.home
+          and leaver.account.is_tied
+          and leaver.left <= resale.date
+          and leaver.account.owed > 0 {
+        leaver.resale is not none
+      }
+    }
+  }
+}
+
 // Rule 2. Each leaver has one standing, and it agrees with the payments.
 pub spec fn standings_agree(standings: [Standing], payments: [Payment], leavers: [Leaver]) -> Bool {
   standings.size == leavers.size and every leaver in leavers {
