@@ -48,6 +48,8 @@ SPEC.md is silent on these. Each says what the program does today.
   that can't be paid yet waits for a later month. Earlier advances use up the oldest hardship first.
 - A contract has at most one departure and one resale, and the resale can't come first. If two
   contracts share a home, record a resale for each, with its share of the proceeds.
+- Records are refused if a tied resident who's still owed has no resale, and their home is resold
+  under another contract on or after the day they left. Homes match if they're spelled just the same.
 - A hardship or a payment needs a departure, which may be a forecast.
 - Cash and resales dated before the first month are taken to be in the opening cash. A tied
   resident's unpaid share of those proceeds is paid first, and the records are refused if the opening

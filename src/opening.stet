@@ -10,6 +10,7 @@ import ./recorded {
 }
 import ./records { Amount, Basis, Contract, Hardship, Money, Payment, Resale, Village }
 import ./refund { Refund }
+import ./rules { homes_pass_nobody_by }
 
 // A mistake in the records of one contract.
 pub table Mistake            | message: Str {
@@ -19,6 +20,7 @@ pub table Mistake            | message: Str {
   left_before_moving_in      | "has a departure before the day of moving in"
   repeated_resale            | "has two resales"
   resold_before_leaving      | "has a resale with no departure on or before it"
+  left_out_of_resale         | "is tied to a home that's resold under another contract, and needs a resale for its own share"
   guarantee_before_leaving   | "has a guaranteed date before its departure"
   guarantee_too_far          | "has a guaranteed date after the year 9999"
   hardship_without_departure | "has a hardship but no departure, so there's no refund to advance"
@@ -68,6 +70,7 @@ pub fn Opening.of(village: Village) -> Opening {
   }
 
   claim if succeeds { are_approved(result.approvals, result.leavers) }
+  claim if succeeds { homes_pass_nobody_by(result.leavers) }
 
   // No cash is lost or counted twice by setting a tied resident's earlier proceeds aside.
   claim if succeeds { has_recorded_cash(result, village) }
@@ -76,6 +79,8 @@ pub fn Opening.of(village: Village) -> Opening {
 
   start = village.month.first_day()
   leavers = leavers_of(village)
+  check_shared_homes(leavers)
+
   tied_up = leavers
     .filter_map(leaver => leaver.resale)
     .sum(resale => if resale.date < start { resale.proceeds } else { 0 })
@@ -121,6 +126,28 @@ fn leavers_of(village: Village) -> List<Leaver> {
 fn Leaver.queue_key(self) -> (Bool, Date, Date, Str) {
   queued_on = @account.queued_on
   (queued_on is none, queued_on else @left, @contract.moved_in, @contract.id)
+}
+
+// Only the records can say how a home's proceeds are split among its contracts. Without a share, a
+// tied resident would see them go to others, and wait for ever for a home that has been sold.
+fn check_shared_homes(leavers: [Leaver]) {
+  claim succeeds == homes_pass_nobody_by(leavers)
+
+  var last_resold = Map<Text, Date>()
+  for at, leaver in leavers {
+    invariant has_last_resales(last_resold, leavers[..at])
+
+    resale = leaver.resale else continue
+    home = leaver.contract.home
+    last_resold[home] = max(resale.date, last_resold.get(home) else resale.date)
+  }
+
+  for leaver in leavers {
+    is_waiting = leaver.account.is_tied and leaver.account.owed > 0 and leaver.resale is none
+    if is_waiting and last_resold.get(leaver.contract.home) is some(date) and date >= leaver.left {
+      fail BadRecords.contract(leaver.contract.id, :left_out_of_resale)
+    }
+  }
 }
 
 // The hardship that was recorded first is served first.

@@ -76,6 +76,34 @@ test "a home is resold once, after its resident leaves" {
   expect Opening.of(records) fails :contract("a", :resold_before_leaving)
 }
 
+// "tied" left the home on June 1, and its resale is recorded under the contract "other".
+fn with_another_contracts_resale(other_left: Str, resold: Str) -> Village {
+  var records = village()
+  add_leaver(edit records, Contract { ..contract("tied", 100, :own_home), home: "1" }, "2026-06-01")
+  add_leaver(edit records, Contract { ..contract("other", 100), home: "1" }, other_left)
+  add_resale(edit records, "other", resold, 100)
+  records
+}
+
+test "a tied resident needs a share of their home's resale, from the day of leaving on" {
+  left_out = BadRecords.contract("tied", :left_out_of_resale)
+  expect Opening.of(with_another_contracts_resale("2026-06-01", "2026-06-01")) fails left_out
+  expect Opening.of(with_another_contracts_resale("2030-01-01", "2030-06-01")) fails left_out
+  expect Opening.of(with_another_contracts_resale("2026-01-01", "2026-05-31")).leavers.size == 2
+}
+
+test "no share of another contract's resale is needed by someone who isn't waiting for one" {
+  var records = with_another_contracts_resale("2026-06-01", "2027-02-01")
+  match each("not tied", "paid", "share of 0", "later share") {
+    "not tied" => records.contracts[0].funding = :queue
+    "paid" => add_payment(edit records, "tied", "2026-12-31", 100, :guarantee)
+    "share of 0" => add_resale(edit records, "tied", "2027-02-01", 0)
+    else => add_resale(edit records, "tied", "2027-09-01", 100)
+  }
+
+  expect Opening.of(records).leavers.size == 2
+}
+
 test "a guarantee counts from the departure, or names its date" {
   var records = village()
   add_leaver(edit records, contract("a", 100), "2026-08-31")

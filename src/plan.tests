@@ -97,7 +97,7 @@ fn with_a_shared_home(share_of_a: Amount) -> Village {
 }
 
 test "a shared home's proceeds don't go to the queue while someone tied to it is left out" {
-  expect payments(with_a_shared_home(100)) fails :contract("b", _)
+  expect payments(with_a_shared_home(100)) fails :contract("b", :left_out_of_resale)
 
   var records = with_a_shared_home(50)
   add_resale(edit records, "b", "2027-01-10", 50)
