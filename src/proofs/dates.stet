@@ -85,14 +85,12 @@ proof fn dates_step(
     if event.what is :falls_due(account, _) {
       if at < done {
         prove paid_to_by(entries[before.size..], account, event.payday) == 0
-        prove is_short(earlier, events, done, at)
         stays_blameless(before, entries, event, leavers, village)
       } else if at < end {
         prove paid_to_by(entries, account, payday) == paid_to(entries, account)
         stays_blameless(before, entries, event, leavers, village)
       } else if at < horizon {
         coming = events[end..horizon][..at + 1 - end]
-        prove coming == events[end..at + 1]
         prove events[done..end] + coming == events[done..at + 1]
         prove is_short(earlier, events, done, at)
           and cost_nothing(planner.ledger, before.size, coming)
@@ -129,6 +127,8 @@ proof fn dates_step(
   }
 }
 
+// The step that carries rule 5 over a payday: only that day's payments need an excuse. The prover
+// can do without it, and it's here for the reader.
 proof fn stays_blameless(
   before: [Entry],
   entries: [Entry],

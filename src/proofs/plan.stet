@@ -108,7 +108,6 @@ proof fn cash_step(
   claim counts_cash(months, ledger, events[..end], opening, village)
 
   added = ledger.entries[before.entries.size..]
-  prove ledger.entries == before.entries + added
   prove ledger.cash == before.cash + inflow(events[done..end]) - added.sum(entry => entry.amount)
 
   prove are_balanced(months, village)
@@ -190,10 +189,7 @@ proof fn grounds_follow(payments: [Payment], ledger: Ledger, leavers: [Leaver], 
   prove every at, entry in ledger.entries {
     has_grounds(payments, at, leavers[entry.account], leavers, village)
   } by {
-    if entry.basis is :advance {
-      advances_are_approved(ledger, entry.account, entry.payday)
-      prove advanced_to_by(ledger.entries, entry.account, entry.payday) >= entry.amount
-    }
+    if entry.basis is :advance { advances_are_approved(ledger, entry.account, entry.payday) }
 
     if entry.basis is :queue {
       prove every ahead, other in leavers {
