@@ -5,13 +5,34 @@ SPEC.md is silent on these. Each says what the program does today.
 
 1. **Does a guaranteed date outrank a hardship advance?** Yes. The date is a contract, so cash that
    a coming date needs is held back from advances as well as from the queue. With little forecast
-   cash, a distant date can therefore stop every advance. `look_ahead_months` limits that.
+   cash, a distant date can therefore stop every advance, even if its resident won't leave for years,
+   or no payday could meet it. `look_ahead_months` limits that. Advances could come first instead.
 2. **What if a resident's own home sells for less than their refund?** The rest is still owed. It
    joins the back of the common queue on the day of the resale.
 3. **On which day is money paid?** Once a month, on the last day. So a date in the middle of a month
-   has to be met at the end of the month before.
+   has to be met at the end of the month before. A January plan reports January 30 as missed however
+   much cash there is, and March 15 can be missed though the resident's own home sells on March 5.
+   The alternative is an extra payday on each guaranteed date.
 4. **Can a refund be paid in parts?** Yes. The person at the front of the queue gets whatever can be
    spared, and stays at the front.
+5. **Is cash held for an advance that can't be paid yet?** No. If a hardship is recorded in October
+   for someone who leaves in January, the queue can take all the cash first, and the advance waits
+   for more. It could be held, as it is for a guarantee.
+6. **Does an advance lapse once its resident has had other money?** No. Someone approved for 20, whose
+   own home then pays them 80 of their 100, still gets the last 20 ahead of the queue. Other payments
+   could count against the hardship instead.
+7. **Is a date that has already passed "the first likely to be missed"?** Yes, while anything is owed
+   on it, so the first date that can still be saved comes later in the list. Once it's paid, however
+   late, it isn't listed. Overdue dates could have a list of their own.
+8. **What if a fee is recorded after the refund has been paid?** If that leaves the resident overpaid,
+   by even a cent, the records are refused and nobody gets a plan. The plan could instead go on, and
+   show the overpayment.
+9. **What does a fixed guaranteed date mean for someone who hasn't left by then?** With no departure,
+   it's ignored: no cash is held, and there's no warning. With a later departure, the records are
+   refused. The refund could instead fall due on leaving.
+10. **Should the records say which are forecasts?** They don't, so a forecast counts as a fact once
+    `month` moves past it. If a tied home's sale slips and its date isn't changed, its resident is paid
+    from the opening cash, even what was held for a guarantee. A mark on each forecast would catch that.
 
 ## Rules that must always hold
 1. The proceeds of my home pay me first, if my contract ties my refund to it.
@@ -55,5 +76,6 @@ SPEC.md is silent on these. Each says what the program does today.
   resident's unpaid share of those proceeds is paid first, and the records are refused if the opening
   cash doesn't cover it.
 - Earlier payments are refused if they add up to more than the refund, than the hardships approved,
-  or than the tied home brought in. Whether they were made in the right order isn't checked.
+  or than the tied home brought in. They must be dated before the first month. Nothing else about
+  them is checked, such as their order or their grounds, and one that's listed twice counts twice.
 - Places are as they stand on the first payday, before it pays anyone.

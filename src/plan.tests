@@ -189,6 +189,24 @@ test "advances are paid in the order recorded, and never before the record or th
   ]
 }
 
+test "no cash is held for an advance whose resident is yet to leave" {
+  var records = village(50)
+  add_leaver(edit records, contract("front", 100), "2026-01-01")
+  add_leaver(edit records, contract("care", 80), "2027-02-01")
+  add_hardship(edit records, "care", "2026-10-01", 30)
+  expect payments(records) == ["2027-01-31 front 50.00 queue"]
+}
+
+test "an advance still goes ahead of the queue after the resident's own home has paid them more" {
+  var records = village()
+  add_leaver(edit records, contract("front", 100), "2025-01-01")
+  add_leaver(edit records, contract("care", 100, :own_home), "2026-01-01")
+  add_hardship(edit records, "care", "2026-02-01", 20)
+  add_resale(edit records, "care", "2027-01-05", 80)
+  add_cash(edit records, "2027-02-01", 20)
+  expect payments(records) == ["2027-01-31 care 80.00 own_home", "2027-02-28 care 20.00 advance"]
+}
+
 // The second in the queue is guaranteed 80 by the end of June, and only 30 more will come in.
 fn with_a_june_guarantee() -> Village {
   var records = village(70)
@@ -281,6 +299,14 @@ test "the look-ahead counts to the payday that has to meet a date, and not to th
 
   records.contracts[1].guarantee = :date(day("2027-03-31"))
   expect payments(records) == ["2027-01-31 front 40.00 queue"]
+}
+
+test "a fixed date counts for nothing until its contract has a departure" {
+  var records = village(100)
+  records.contracts.push(guaranteed(contract("staying", 100), "2027-03-31"))
+  add_leaver(edit records, contract("front", 100), "2026-01-01")
+  expect payments(records) == ["2027-01-31 front 100.00 queue"]
+  expect Plan.of(records).missed.is_empty()
 }
 
 test "a date that's met to the cent isn't reported" {
