@@ -10,6 +10,7 @@ the first guaranteed date that's likely to be missed.
 
 With no file, it reads standard input. It exits with 0 for any plan, even one that misses a date,
 with 1 for bad records, 2 for a wrong option or a file it can't read, and 3 if output was lost.
+If the reader of its output goes away, as with `| head`, it ends with 141.
 
 ## How a month is paid
 Money is paid on the last day of each month, in this order:
@@ -42,7 +43,8 @@ Amounts have up to two decimal places, and an unknown field is refused.
 | `payments` | Those already made: `contract`, `date`, `amount`, and `basis`, which is `"own_home"`, `"guarantee"`, `"advance"` or `"queue"` |
 
 The program saves nothing. When a month has been paid, copy its payments from the JSON plan into
-`payments`, move `month` on, and set `opening_cash` to what's left.
+`payments`, move `month` on, and set `opening_cash` to what's left. Give a new date to any forecast
+that didn't happen, since a record from before `month` is taken as a fact.
 
 ## The library
 `Plan.of` takes a `Village` (src/records.stet) and returns a `Plan` (src/plan.stet), or fails with
@@ -66,7 +68,9 @@ src/rules.stet states the six rules of NOTES.md, src/recorded.stet says what the
 src/proofs/ has the reasoning.
 
 1. **Own home.** On the payday of the resale, a tied resident gets its proceeds, up to all that
-   they're owed, before any guarantee, advance or turn in the queue.
+   they're owed, before any guarantee, advance or turn in the queue. If their home is resold under
+   another contract once they've left, and they're still owed, there's no plan until they have a
+   resale of their own.
 2. **Refunds.** A refund is the entry payment less the exit fee and the other fees, or else 0, and
    the exit fee is right to the cent. Each departure has a standing, whose advances, final refund
    and unpaid amounts agree with the earlier payments and the plan's. Nobody is paid more than
@@ -74,30 +78,34 @@ src/proofs/ has the reasoning.
 3. **The queue.** A turn comes only after everyone ahead has been paid in full. Every other payment
    is from a tied resident's own home, for a guarantee that can't wait for the next payday, or an
    advance after leaving that keeps within the hardships recorded by then.
-4. **Cash.** Each recorded receipt comes in on its own payday, and each month leaves just what it
-   didn't pay out, which is never below 0.
+4. **Cash.** Each receipt from the first month on comes in on its own payday, and each month leaves
+   just what it didn't pay out, which is never below 0.
 5. **Guarantees.** If a date is missed that a payday could have met, then no advance or turn that
    was paid with that payday in the look-ahead took its cash. Any such payment went to that
    resident, to one whose guarantee comes first, or to a tied one whose home sells in time and
    covers all they were owed. And a payday that leaves a due guarantee unpaid keeps no cash, and
    pays no advance or turn.
-6. **Missed dates.** The list has every date that the payments miss and no other, with the right
-   shortfall, and begins with the earliest.
+6. **Missed dates.** The list has every date that the plan's payments miss and no other, with the
+   right shortfall, and begins with the earliest. A date from before the plan counts as missed only
+   if something is still owed.
 
 It's also proved that a payday's four steps come in order, and that `spare_cash` gives the most
 that can be paid without leaving a guarantee in its forecast any shorter.
 
 **Where the proofs stop.** They start from a `Village` and end at a `Plan`, and say nothing of a
 call that refuses the records or panics. They say when an advance or a turn may be paid, and not
-that it will be. Forecasts and earlier payments are taken as they're recorded.
+that it will be. Forecasts, earlier payments and the split of a shared home's proceeds are taken as
+they're recorded.
 
 **Only tested:**
 
 - That advances and turns are paid as soon as there's cash to spare, the order among hardships, and
   the order among overdue guarantees.
-- The place, status and date of payment in a standing, and whether a month says that cash is held.
+- The order of the missed dates after the first.
+- The name, home, place, status and date of payment in a standing, and whether a month says that
+  cash is held.
 - That good records get a plan, that bad ones are refused, and that extreme ones cause no panic.
-- Reading the JSON, the printed report and JSON, and the exit codes.
+- Reading the JSON, the printed report and JSON, the exit codes, and use from another project.
 
 Generated villages, with every kind of record, are compared with a slow model. They also show that,
 with no limit on the look-ahead, each shortfall is just what it would be with no queue and no
