@@ -379,3 +379,11 @@ test "a plan can reach the last day of the calendar, with the largest amounts" {
   expect payments(records) == ["9999-12-31 a {half} guarantee"]
   expect Plan.of(records).first_missed() is none
 }
+
+test "a date that has already passed doesn't hide the first that can still be saved" {
+  var records = village()
+  add_leaver(edit records, guaranteed(contract("november", 50), "2026-11-30"), "2026-03-01")
+  add_leaver(edit records, guaranteed(contract("february", 80), "2027-02-10"), "2026-05-01")
+  expect Plan.of(records).first_missed()
+    == Miss { contract: "february", deadline: day("2027-02-10"), shortfall: 80 }
+}
