@@ -50,6 +50,11 @@ pub fn Plan.of(village: Village) -> Plan fails BadRecords {
   claim if succeeds { pays_when_due(payments, leavers, village) }
   claim if succeeds { lists_misses(result.missed, payments, leavers) }
 
+  // No date is called likely to be missed when it has already passed.
+  claim if succeeds {
+    every miss in result.missed { village.month.first_day() <= miss.deadline }
+  }
+
   opening = Opening.of(village)
   (months, ledger) = run_months(village, opening)
   missed = missed_deadlines(opening.leavers, ledger.entries)
