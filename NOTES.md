@@ -21,9 +21,6 @@ SPEC.md is silent on these. Each says what the program does today.
 6. **Does an advance lapse once its resident has had other money?** No. Someone approved for 20, whose
    own home then pays them 80 of their 100, still gets the last 20 ahead of the queue. Other payments
    could count against the hardship instead.
-7. **Is a date that has already passed "the first likely to be missed"?** Yes, while anything is owed
-   on it, so the first date that can still be saved comes later in the list. Once it's paid, however
-   late, it isn't listed. Overdue dates could have a list of their own.
 8. **What if a fee is recorded after the refund has been paid?** If that leaves the resident overpaid,
    by even a cent, the records are refused and nobody gets a plan. The plan could instead go on, and
    show the overpayment.
@@ -42,7 +39,8 @@ SPEC.md is silent on these. Each says what the program does today.
 4. The village never pays out cash that it doesn't have, and no cash goes missing.
 5. My guaranteed date isn't missed because the cash went to the queue or to an advance while that
    date was within the look-ahead.
-6. If a guaranteed date is going to be missed, the plan says so, and names the first.
+6. If a guaranteed date is going to be missed, the plan says so, and names the first. A date that has
+   already passed never hides it.
 
 ## Other rules
 - Ties in the queue go to whoever moved in first, and then to the id that sorts first. Equal
@@ -51,8 +49,8 @@ SPEC.md is silent on these. Each says what the program does today.
 - A tied resident with no guarantee and no resale gets only advances, however much cash there is.
 - If no payday falls between a departure and its guaranteed date, or between the start of the plan
   and that date, the date is reported as missed, and the refund is due on the first payday after it.
-- A date that passed before the plan is listed only while something is still owed. Its shortfall is
-  what's owed as the plan begins.
+- A date that passed before the plan is listed as overdue, and only while something is still owed.
+  Its shortfall is what's owed as the plan begins.
 - The look-ahead counts months to the payday that has to meet a date. So from January, one month
   covers March 30, but not March 31.
 - Cash is held for a guarantee even if it will still fall short, and even if its resident's

@@ -2,7 +2,7 @@
 
 A library, with a small command, that shares a retirement village's limited cash among the residents
 who have left. It decides each month's refunds and hardship advances, and shows everyone's place and
-the first guaranteed date that's likely to be missed.
+the first guaranteed date that's likely to be missed. Dates that are already overdue are listed apart.
 
     stet build
     tmp/main examples/village.json           # prints what's in examples/village.txt
@@ -57,7 +57,7 @@ import village/exit_refunds { Plan, Village }
 
 pub fn warning(records_json: Str) -> Text {
   plan = Plan.of(json.decode_strict<Village>(records_json))
-  miss = plan.first_missed() else return "every date is met"
+  miss = plan.first_missed() else return "every date from now on is met"
   "{miss.contract} will be {miss.shortfall} short on {miss.deadline}"
 }
 ```
@@ -85,9 +85,9 @@ src/proofs/ has the reasoning.
    resident, to one whose guarantee comes first, or to a tied one whose home sells in time and
    covers all they were owed. And a payday that leaves a due guarantee unpaid keeps no cash, and
    pays no advance or turn.
-6. **Missed dates.** The list has every date that the plan's payments miss and no other, with the
-   right shortfall, and begins with the earliest. A date from before the plan counts as missed only
-   if something is still owed.
+6. **Missed dates.** `missed` has every date from the first month on that the plan's payments miss,
+   and `overdue` has every earlier one on which something is still owed. They have no others, are in
+   order of date, and give the right shortfalls.
 
 It's also proved that a payday's four steps come in order, and that `spare_cash` gives the most
 that can be paid without leaving a guarantee in its forecast any shorter.
@@ -101,7 +101,7 @@ they're recorded.
 
 - That advances and turns are paid as soon as there's cash to spare, the order among hardships, and
   the order among overdue guarantees.
-- The order of the missed dates after the first.
+- The order among missed dates that fall on the same day.
 - The name, home, place, status and date of payment in a standing, and whether a month says that
   cash is held.
 - That good records get a plan, that bad ones are refused, and that extreme ones cause no panic.

@@ -83,6 +83,7 @@ test "the generated villages reach every kind of outcome" {
   }
 
   expect plans.count(plan => plan.first_missed() is not none) >= 40
+  expect plans.count(plan => not plan.overdue.is_empty()) >= 20
   expect plans.count(plan => plan.months.any(month => month.is_cash_held)) >= 40
 }
 

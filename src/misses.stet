@@ -21,7 +21,7 @@ pub fn missed_deadlines(leavers: [Leaver], entries: [Entry]) -> List<Miss> {
     miss.shortfall > 0 and any at in 0..leavers.size { describes(miss, leavers, entries, at) }
   }
 
-  claim every miss in result { result[0].deadline <= miss.deadline }
+  claim are_by_date(result)
 
   unpaid = unpaid_by_deadline(leavers, entries)
   var misses = List<Miss>()
@@ -48,6 +48,12 @@ fn unpaid_by_deadline(leavers: [Leaver], entries: [Entry]) -> List<Money> {
   }
 
   unpaid
+}
+
+pub spec fn are_by_date(misses: [Miss]) -> Bool {
+  every later in 0..misses.size {
+    every sooner in 0..later { misses[sooner].deadline <= misses[later].deadline }
+  }
 }
 
 pub spec fn shortfall_of(leavers: [Leaver], entries: [Entry], at: Int) -> Money {

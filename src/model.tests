@@ -2,6 +2,7 @@
 // real one. It visits every month, and finds what can be spared by trying amounts.
 import time { Date }
 import ./generated { generated_village }
+import ./misses { Miss }
 import ./plan { Plan }
 import ./records { Basis, Contract, Hardship, Money, Payment, Resale, Village }
 
@@ -254,15 +255,18 @@ test "a date is missed only if it would be with no queue and no advances, and by
   var model = Model.new(records)
   for month in 0..=months_to_run { model.pay_what_must_be_paid(month) }
 
-  var expected = List<(Date, Text, Money)>()
+  var expected = List<Miss>()
   for person in Model.new(records).people {
     deadline = person.deadline else continue
     in_time = model.paid.filter(one => one.contract == person.id and one.date <= deadline)
     shortfall = person.owed - in_time.sum(one => one.amount)
-    if shortfall > 0 { expected.push((deadline, person.id, shortfall)) }
+    if shortfall > 0 {
+      expected.push(Miss { contract: person.id, deadline, shortfall })
+    }
   }
 
-  missed =
-    Plan.of(records).missed.map(miss => (miss.deadline, miss.contract, Money(miss.shortfall)))
-  expect missed == expected.sorted_by(((deadline, _, _)) => deadline)
+  expected.sort_by(miss => miss.deadline)
+  plan = Plan.of(records)
+  expect plan.overdue == expected.filter(miss => miss.deadline.year < 2027)
+  expect plan.missed == expected.filter(miss => miss.deadline.year >= 2027)
 }

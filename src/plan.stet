@@ -25,7 +25,8 @@ pub data Month {
 }
 
 pub data Plan {
-  missed: List<Miss>,  // The guaranteed dates that won't be met, earliest first.
+  overdue: List<Miss>,  // The unpaid guaranteed dates from before the first month, earliest first.
+  missed: List<Miss>,   // The later ones that won't be met, earliest first.
   standings: List<Standing>,
   months: List<Month>,  // The first month, and each later one in which money comes or goes.
 }
@@ -36,6 +37,7 @@ pub Plan is Json
 pub fn Plan.of(village: Village) -> Plan fails BadRecords {
   spec leavers = Opening.of(village).leavers
   spec payments = payments_in(result.months)
+  spec start = village.month.first_day()
 
   // Each departure has a leaver, who is as the records say.
   claim if succeeds { are_as_recorded(leavers, village) and are_lined_up(leavers) }
@@ -48,23 +50,32 @@ pub fn Plan.of(village: Village) -> Plan fails BadRecords {
   claim if succeeds { keeps_cash(result.months, village) }
   claim if succeeds { protects_dates(payments, leavers, village) }
   claim if succeeds { pays_when_due(payments, leavers, village) }
-  claim if succeeds { lists_misses(result.missed, payments, leavers) }
-
-  // No date is called likely to be missed when it has already passed.
   claim if succeeds {
-    every miss in result.missed { village.month.first_day() <= miss.deadline }
+    lists_misses(result.overdue + result.missed, payments, leavers)
+  }
+
+  // No date is called likely to be missed when it has already passed, or overdue when it hasn't.
+  claim if succeeds {
+    every miss in result.missed { start <= miss.deadline }
+  }
+
+  claim if succeeds {
+    every miss in result.overdue { miss.deadline < start }
   }
 
   opening = Opening.of(village)
   (months, ledger) = run_months(village, opening)
-  missed = missed_deadlines(opening.leavers, ledger.entries)
+  misses = missed_deadlines(opening.leavers, ledger.entries)
+  passed = misses.partition_point(miss => miss.deadline < village.month.first_day())
   standings = standings_of(opening.leavers, ledger, village.month.last_day())
   proof standings_follow(standings, payments_in(months), ledger, opening.leavers)
   proof grounds_follow(payments_in(months), ledger, opening.leavers, village)
-  proof misses_follow(missed, payments_in(months), ledger, opening.leavers)
-  Plan { missed, standings, months }
+  proof misses_follow(misses, payments_in(months), ledger, opening.leavers)
+  prove misses[..passed] + misses[passed..] == misses
+  Plan { overdue: misses[..passed], missed: misses[passed..], standings, months }
 }
 
+// The first date that's likely to be missed. One that's already overdue doesn't count.
 pub fn Plan.first_missed(self) -> read Miss? {
   claim (result is none) == @missed.is_empty()
   claim if result is some(miss) { miss == @missed[0] }

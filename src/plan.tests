@@ -283,11 +283,11 @@ test "a date that has already passed is listed only while something is owed, wit
   var records = village()
   add_leaver(edit records, guaranteed(contract("a", 40), "2026-06-30"), "2026-01-01")
   add_payment(edit records, "a", "2026-12-31", 30, :guarantee)
-  expect Plan.of(records).missed
+  expect Plan.of(records).overdue
     == [Miss { contract: "a", deadline: day("2026-06-30"), shortfall: 10 }]
 
   add_payment(edit records, "a", "2026-12-31", 10, :guarantee)
-  expect Plan.of(records).missed.is_empty()
+  expect Plan.of(records).overdue.is_empty() and Plan.of(records).missed.is_empty()
 }
 
 test "the look-ahead counts to the payday that has to meet a date, and not to the date" {
@@ -386,4 +386,13 @@ test "a date that has already passed doesn't hide the first that can still be sa
   add_leaver(edit records, guaranteed(contract("february", 80), "2027-02-10"), "2026-05-01")
   expect Plan.of(records).first_missed()
     == Miss { contract: "february", deadline: day("2027-02-10"), shortfall: 80 }
+}
+
+test "a date is overdue only if it's before the first day of the plan" {
+  var records = village()
+  add_leaver(edit records, guaranteed(contract("a", 10), "2027-01-01"), "2026-01-01")
+  add_leaver(edit records, guaranteed(contract("b", 10), "2026-12-31"), "2026-02-01")
+  plan = Plan.of(records)
+  expect plan.overdue.map(miss => miss.contract) == ["b"]
+  expect plan.missed.map(miss => miss.contract) == ["a"]
 }

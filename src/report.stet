@@ -8,23 +8,34 @@ import ./standings { Standing, Status }
 
 pub fn report(plan: Plan) -> Text {
   sections = [
-    missed_section(plan.missed),
+    overdue_section(plan.overdue),
+    missed_section(plan),
     places_section(plan.standings),
     refunds_section(plan.standings),
   ]
   (sections + plan.months.map(month_section)).filter(section => not section.is_empty()).join("\n")
 }
 
-fn missed_section(missed: [Miss]) -> Text {
-  if missed.is_empty() { return "No guaranteed date is expected to be missed.\n" }
+fn overdue_section(overdue: [Miss]) -> Text {
+  format_table(overdue.map(miss => miss_row("Already overdue:", miss)), [])
+}
+
+fn missed_section(plan: Plan) -> Text {
+  if plan.missed.is_empty() {
+    other = if plan.overdue.is_empty() { "" } else { " other" }
+    return "No{other} guaranteed date is expected to be missed.\n"
+  }
 
   var rows = List<List<Text>>()
-  for at, miss in missed {
-    label = if at == 0 { "First date likely to be missed:" } else { "Then:" }
-    rows.push([label, "{miss.deadline}", miss.contract, "short by {money(miss.shortfall)}"])
+  for at, miss in plan.missed {
+    rows.push(miss_row(if at == 0 { "First date likely to be missed:" } else { "Then:" }, miss))
   }
 
   format_table(rows, [])
+}
+
+fn miss_row(label: Str, miss: Miss) -> List<Text> {
+  [label, "{miss.deadline}", miss.contract, "short by {money(miss.shortfall)}"]
 }
 
 fn places_section(standings: [Standing]) -> Text {

@@ -36,6 +36,24 @@ test "the report has every missed date, and every reason for having no place" {
     """
 }
 
+test "the report begins with the overdue dates, and then says whether any other will be missed" {
+  var records = village()
+  add_leaver(edit records, guaranteed(contract("a", 40), "2026-12-15"), "2026-01-01")
+  add_leaver(edit records, guaranteed(contract("bb", 1000), "2026-11-30"), "2026-02-01")
+  overdue = """
+    Already overdue:  2026-11-30  bb  short by 1,000.00
+    Already overdue:  2026-12-15  a   short by 40.00
+
+    """
+  expect report(Plan.of(records))
+    .starts_with("{overdue}\nNo other guaranteed date is expected to be missed.\n\nPlace")
+
+  add_leaver(edit records, guaranteed(contract("c", 5), "2027-02-10"), "2026-03-01")
+  expect report(Plan.of(records)).starts_with(
+    "{overdue}\nFirst date likely to be missed:  2027-02-10  c  short by 5.00\n\nPlace"
+  )
+}
+
 test "the report prints each of a plan's payments, under its payday and in order" (seed: u64) {
   plan = Plan.of(generated_village(seed))
   var printed = List<Text>(), payday = ""

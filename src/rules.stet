@@ -1,7 +1,7 @@
 // The rules of NOTES.md, as they read on a finished plan. `Plan.of` claims each of them. None of
 // this is built.
 import time { Date }
-import ./misses { Miss }
+import ./misses { Miss, are_by_date }
 import ./opening { Leaver }
 import ./plan { Month }
 import ./recorded {
@@ -210,7 +210,7 @@ pub spec fn paid_out_by(payments: [Payment], day: Date) -> Money {
   payments.sum(one => if one.date <= day { one.amount } else { 0 })
 }
 
-// Rule 6. The list has every date that the payments miss and no other, with the earliest first.
+// Rule 6. The list has every date that the payments miss and no other, in order of date.
 pub spec fn lists_misses(missed: [Miss], payments: [Payment], leavers: [Leaver]) -> Bool {
   (every leaver in leavers {
     if leaver.deadline is some(deadline) and unpaid_on(deadline, leaver, payments) > 0 {
@@ -220,7 +220,7 @@ pub spec fn lists_misses(missed: [Miss], payments: [Payment], leavers: [Leaver])
     and (every miss in missed {
       any leaver in leavers { is_miss_of(miss, leaver, payments) }
     })
-    and every miss in missed { missed[0].deadline <= miss.deadline }
+    and are_by_date(missed)
 }
 
 pub spec fn is_miss_of(miss: Miss, leaver: Leaver, payments: [Payment]) -> Bool {

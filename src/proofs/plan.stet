@@ -6,7 +6,7 @@ import ../ledger {
   advanced_to_by, advances_are_approved, follows, paid_to, paid_to_as, paid_to_before, paid_to_by,
   turns_come_in_order,
 }
-import ../misses { describes, shortfall_of }
+import ../misses { are_by_date, describes, shortfall_of }
 import ../planner { are_in_steps_from, has_shared_out, share_of }
 import ../recorded {
   advanced_by, are_approved, has_recorded_hardships, is_ahead, paid, paid_as, paid_before, paid_by,
@@ -215,7 +215,7 @@ proof fn misses_follow(missed: [Miss], payments: [Payment], ledger: Ledger, leav
     miss.shortfall > 0 and any at in 0..leavers.size { describes(miss, leavers, entries, at) }
   }
 
-  require every miss in missed { missed[0].deadline <= miss.deadline }
+  require are_by_date(missed)
 
   claim lists_misses(missed, payments, leavers)
 
