@@ -1,4 +1,4 @@
-import ./records { Contract, Money }
+import ./records { Contract, Fee, Money }
 import ./samples {
   add_cash, add_hardship, add_leaver, add_payment, add_resale, contract, day, guaranteed, village,
 }
@@ -395,4 +395,18 @@ test "a date is overdue only if it's before the first day of the plan" {
   plan = Plan.of(records)
   expect plan.overdue.map(miss => miss.contract) == ["b"]
   expect plan.missed.map(miss => miss.contract) == ["a"]
+}
+
+// "paid" had their whole 200 in November, and was then billed 0.25.
+fn with_a_late_fee() -> Village {
+  var records = village(60)
+  add_leaver(edit records, contract("paid", 200), "2026-03-01")
+  add_leaver(edit records, contract("waiting", 100), "2026-05-31")
+  add_payment(edit records, "paid", "2026-11-30", 200, :queue)
+  records.fees.push(Fee { contract: "paid", amount: 0.25 })
+  records
+}
+
+test "the plan goes on after a late fee, and doesn't count on getting it" {
+  expect payments(with_a_late_fee()) == ["2027-01-31 waiting 60.00 queue"]
 }
