@@ -3,11 +3,21 @@ import random
 import time { Date, YearMonth }
 import ./generated { generated_village }
 import ./plan { Plan }
-import ./records { Amount, Basis, Contract, Departure, Hardship, Money, Payment, Resale, Village }
+import ./records {
+  Amount, Basis, Contract, Departure, Fee, Hardship, Money, Payment, Resale, Village,
+}
 
 fn payments_in(plan: Plan) -> List<Payment> { plan.months.flat_map(month => month.payments) }
 
 fn total(payments: [Payment]) -> Money { payments.sum(payment => payment.amount) }
+
+// Records the first month's payments, and moves on to the next.
+fn pay_first_month(edit records: Village) {
+  month = Plan.of(records).months[0]
+  records.payments.extend(month.payments)
+  records.opening_cash = month.cash_left
+  records.month = records.month.plus_months(1) else panic("it's near 2027")
+}
 
 test "every cent that comes in is paid out or left over" (seed: u64) {
   records = generated_village(seed)
@@ -66,14 +76,22 @@ test "the order of the records doesn't matter" (seed: u64) {
 test "recording a month's payments and planning again changes nothing" {
   var records = generated_village(u64(each(0..3000)))
   expected = records.payments + payments_in(Plan.of(records))
-  for _ in 0..18 {
-    month = Plan.of(records).months[0]
-    records.payments.extend(month.payments)
-    records.opening_cash = month.cash_left
-    records.month = records.month.plus_months(1) else panic("it's near 2027")
-  }
-
+  for _ in 0..18 { pay_first_month(edit records) }
   expect records.payments == expected
+}
+
+test "a fee against someone who's been paid in full changes nobody's payments" {
+  var records = generated_village(u64(each(0..1000)))
+  for _ in 0..each(0, 2, 5) { pay_first_month(edit records) }
+  plan = Plan.of(records)
+  for standing in plan.standings.filter(one => one.owed == 0) {
+    amounts: List<Amount> = [0.01, standing.refund.amount, standing.refund.entry_payment + 1]
+    for amount in amounts {
+      var billed = copy records
+      billed.fees.push(Fee { contract: standing.contract, amount })
+      expect Plan.of(billed).months == plan.months
+    }
+  }
 }
 
 test "the generated villages reach every kind of outcome" {
