@@ -21,9 +21,6 @@ SPEC.md is silent on these. Each says what the program does today.
 6. **Does an advance lapse once its resident has had other money?** No. Someone approved for 20, whose
    own home then pays them 80 of their 100, still gets the last 20 ahead of the queue. Other payments
    could count against the hardship instead.
-8. **What if a fee is recorded after the refund has been paid?** If that leaves the resident overpaid,
-   by even a cent, the records are refused and nobody gets a plan. The plan could instead go on, and
-   show the overpayment.
 9. **What does a fixed guaranteed date mean for someone who hasn't left by then?** With no departure,
    it's ignored: no cash is held, and there's no warning. With a later departure, the records are
    refused. The refund could instead fall due on leaving.
@@ -33,14 +30,15 @@ SPEC.md is silent on these. Each says what the program does today.
 
 ## Rules that must always hold
 1. The proceeds of my home pay me first, if my contract ties my refund to it.
-2. An advance reduces my final refund by exactly the amount advanced, and nobody is paid more than
-   they're owed.
+2. An advance reduces my final refund by exactly the amount advanced, and the plan pays nobody more
+   than they're owed.
 3. Nobody passes me in the common queue without a contractual deadline or a recorded hardship.
 4. The village never pays out cash that it doesn't have, and no cash goes missing.
 5. My guaranteed date isn't missed because the cash went to the queue or to an advance while that
    date was within the look-ahead.
 6. If a guaranteed date is going to be missed, the plan says so, and names the first. A date that has
    already passed never hides it.
+7. A fee against someone who's been paid in full changes nobody's payments.
 
 ## Other rules
 - Ties in the queue go to whoever moved in first, and then to the id that sorts first. Equal
@@ -61,8 +59,11 @@ SPEC.md is silent on these. Each says what the program does today.
 - A guarantee in months keeps the day of leaving, or falls on the last day of a month that's too
   short. So one month from January 31 is February 28, and from February 28 it's March 28. At a
   month's end this differs from the exit fee's count, and each way favors the resident.
-- All of a contract's fees come off before its first payment. If they're more than the entry payment,
-  the refund is 0, and the plan doesn't collect the rest.
+- All of a contract's fees come off its refund. If they're more than the entry payment, the refund
+  is 0, and the plan doesn't collect the rest.
+- If a late fee leaves the refund below what has been paid, the resident is owed 0, and is shown as
+  overpaid by the difference. The plan neither collects that money nor counts on it. The final refund
+  is still the refund less the advances, even if that's below 0.
 - An advance is never more than what's still owed, and isn't paid before the departure. The part
   that can't be paid yet waits for a later month. Earlier advances use up the oldest hardship first.
 - A contract has at most one departure and one resale, and the resale can't come first. If two
@@ -73,7 +74,8 @@ SPEC.md is silent on these. Each says what the program does today.
 - Cash and resales dated before the first month are taken to be in the opening cash. A tied
   resident's unpaid share of those proceeds is paid first, and the records are refused if the opening
   cash doesn't cover it.
-- Earlier payments are refused if they add up to more than the refund, than the hardships approved,
-  or than the tied home brought in. They must be dated before the first month. Nothing else about
-  them is checked, such as their order or their grounds, and one that's listed twice counts twice.
+- Earlier payments are refused if they add up to more than the entry payment less the exit fee, than
+  the hardships approved, or than the tied home brought in. They must be dated before the first
+  month. Nothing else about them is checked, such as their order or their grounds, and one that's
+  listed twice counts twice.
 - Places are as they stand on the first payday, before it pays anyone.

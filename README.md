@@ -64,7 +64,7 @@ pub fn warning(records_json: Str) -> Text {
 
 ## What's proved, and what's tested
 These are **proved** of every plan that `Plan.of` returns, against the records that it was given.
-src/rules.stet states the six rules of NOTES.md, src/recorded.stet says what the records mean, and
+src/rules.stet states the first six rules of NOTES.md, src/recorded.stet says what the records mean, and
 src/proofs/ has the reasoning.
 
 1. **Own home.** On the payday of the resale, a tied resident gets its proceeds, up to all that
@@ -72,9 +72,9 @@ src/proofs/ has the reasoning.
    another contract once they've left, and they're still owed, there's no plan until they have a
    resale of their own.
 2. **Refunds.** A refund is the entry payment less the exit fee and the other fees, or else 0, and
-   the exit fee is right to the cent. Each departure has a standing, whose advances, final refund
-   and unpaid amounts agree with the earlier payments and the plan's. Nobody is paid more than
-   they're owed.
+   the exit fee is right to the cent. Each departure has a standing, whose advances, final refund,
+   and unpaid and overpaid amounts agree with the earlier payments and the plan's. The plan pays
+   nobody more than they're owed.
 3. **The queue.** A turn comes only after everyone ahead has been paid in full. Every other payment
    is from a tied resident's own home, for a guarantee that can't wait for the next payday, or an
    advance after leaving that keeps within the hardships recorded by then.
@@ -101,6 +101,7 @@ they're recorded.
 
 - That advances and turns are paid as soon as there's cash to spare, the order among hardships, and
   the order among overdue guarantees.
+- That a fee against someone who's been paid in full changes nobody's payments.
 - The order among missed dates that fall on the same day.
 - The name, home, place, status and date of payment in a standing, and whether a month says that
   cash is held.

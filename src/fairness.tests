@@ -44,7 +44,9 @@ test "a standing agrees with the payments, and advances come off the final refun
     advances = total(own.filter(payment => payment.basis is :advance))
     expect standing.advances == advances
     expect standing.final_refund == standing.refund.amount - advances
-    expect total(own) - advances + standing.unfunded == standing.final_refund
+    expect total(own) - advances + standing.unfunded - (standing.overpaid else 0)
+      == standing.final_refund
+    expect (standing.overpaid is not none) == (total(own) > standing.refund.amount)
   }
 }
 
@@ -102,6 +104,7 @@ test "the generated villages reach every kind of outcome" {
 
   expect plans.count(plan => plan.first_missed() is not none) >= 40
   expect plans.count(plan => not plan.overdue.is_empty()) >= 20
+  expect plans.count(plan => plan.standings.any(one => one.overpaid is not none)) >= 20
   expect plans.count(plan => plan.months.any(month => month.is_cash_held)) >= 40
 }
 

@@ -49,6 +49,11 @@ fn add_resident(edit records: Village, id: Str, edit rng: Rng) {
   }
 
   add_history(edit records, terms, left, edit rng)
+
+  // This fee is late, so the earlier payments took no account of it.
+  if records.payments.last()?.contract == id and rng.below(3) == 0 {
+    records.fees.push(Fee { contract: id, amount: amount(edit rng) })
+  }
 }
 
 fn generated_contract(id: Str, left: Date, edit rng: Rng) -> Contract {

@@ -4,6 +4,9 @@ import server/scenarios { CommandResult, run_command, start_command, write_file 
 const example: [u8] = embed "../examples/village.json"
 const example_report: [u8] = embed "../examples/village.txt"
 
+// Each NAME.json has what the command prints for it in NAME.out.
+const cases = embed "../test/cases/"
+
 fn text_of(bytes: [u8]) -> Text { bytes.utf8() else panic("the examples are UTF-8") }
 
 fn with_tool(scene: fn()) {
@@ -15,6 +18,16 @@ fn with_tool(scene: fn()) {
 
 fn refusal(message: Str) -> CommandResult {
   CommandResult { exit_code: 1, stderr: "exit-refunds: {message}\n" }
+}
+
+fn case_file(name: Str) -> Text {
+  (_, bytes) = cases.first_where(((file, _)) => file == name) else panic("it's in test/cases")
+  text_of(bytes)
+}
+
+fn expect_case(name: Str, options: Str = "") {
+  expect run_command(options, input: case_file("{name}.json"))
+    == CommandResult { stdout: case_file("{name}.out") }
 }
 
 test "the example's report, from a file or from standard input" with scenarios {
@@ -30,6 +43,16 @@ test "--json prints the whole plan" with scenarios {
     printed = run_command("--json village.json").stdout
     expect json.decode<Plan>(printed) == Plan.of(json.decode<Village>(example))
     expect json.parse(printed).at("missed").item(0).at("deadline").text() == "2027-09-30"
+  })
+}
+
+test "a late fee is shown as an overpayment, unless it can't explain the payments" with scenarios {
+  with_tool(() => {
+    expect_case("late-fee")
+    expect_case("late-fee-after-advance", "--json")
+    expect run_command("", input: case_file("paid-too-much.json")) == refusal(
+      "contract A1 has payments that add up to more than its entry payment less its exit fee"
+    )
   })
 }
 

@@ -35,6 +35,7 @@ fn Model.new(records: Village) -> Model {
   for departure in records.departures {
     id = departure.contract
     terms = records.contracts.first_where(one => one.id == id) else panic("it's generated")
+    paid = records.payments.filter(one => one.contract == id).sum(one => one.amount)
     people.push(Person {
       id,
       is_tied: terms.funding is :own_home,
@@ -42,8 +43,7 @@ fn Model.new(records: Village) -> Model {
       left: departure.date,
       deadline: deadline_of(terms, departure.date),
       resale: records.resales.first_where(one => one.contract == id),
-      owed: refund_of(records, terms, departure.date)
-        - records.payments.filter(one => one.contract == id).sum(one => one.amount),
+      owed: max(refund_of(records, terms, departure.date) - paid, 0),
     })
   }
 

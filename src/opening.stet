@@ -26,7 +26,7 @@ pub table Mistake            | message: Str {
   hardship_without_departure | "has a hardship but no departure, so there's no refund to advance"
   payment_without_departure  | "has a payment but no departure"
   payment_not_past           | "has a payment that isn't before the first month of the plan"
-  overpaid                   | "has payments that add up to more than its refund"
+  overpaid                   | "has payments that add up to more than its entry payment less its exit fee"
   advance_not_approved       | "has more in advances than its hardships had approved"
   proceeds_overdrawn         | "has more in own_home payments than a resale of its tied home had brought in"
 }
@@ -55,6 +55,7 @@ pub data Leaver {
   resale: Resale?,            // Its proceeds are the part that hasn't been shared out yet.
   hardships: List<Hardship>,  // Each one's amount is the part that hasn't been advanced yet.
   advanced: Amount,
+  overpaid: Amount,  // What late fees have left them with beyond their refund.
   account: Account,
 }
 
@@ -282,18 +283,21 @@ fn File.leaver(self, left: Date, village: Village) -> Leaver {
 
   // What was paid before the plan, advances included, comes off the refund exactly.
   claim if succeeds {
-    result.account.owed + @payments.sum(payment => payment.amount) == result.refund.amount
+    result.account.owed - result.overpaid + @payments.sum(payment => payment.amount)
+      == result.refund.amount
   }
 
   start = village.month.first_day()
   refund = Refund.of(@contract, left, @fees)
   paid = @payments.sum(payment => payment.amount)
-  if paid > refund.amount { fail @bad(:overpaid) }
+
+  // Any other fee may have been recorded after the payments, so it can explain an overpayment.
+  if paid > refund.entry_payment - refund.exit_fee { fail @bad(:overpaid) }
 
   is_tied = @contract.funding is :own_home
   deadline = @deadline(left)
   account = Account {
-    owed: refund.amount - paid,
+    owed: max(refund.amount - paid, 0),
     is_tied,
     queued_on: if is_tied { @resale?.date } else { left },
     due_on: deadline.map(date => last_payday_by(date, left)),
@@ -307,6 +311,7 @@ fn File.leaver(self, left: Date, village: Village) -> Leaver {
     resale: @unshared_resale(account, start),
     hardships: @unadvanced_hardships(start),
     advanced: @paid_as(:advance),
+    overpaid: max(paid - refund.amount, 0),
     account,
   }
 }

@@ -1,4 +1,4 @@
-import ./records { Cash, Departure, Fee }
+import ./records { Cash, Departure, ExitFee, Fee }
 import ./samples { add_hardship, add_leaver, add_payment, add_resale, contract, day, village }
 
 fn with_one_leaver() -> Village {
@@ -172,4 +172,15 @@ test "earlier payments have to fit the other records" {
     departures: [],
     hardships: [],
   }) fails :contract("a", :payment_without_departure)
+}
+
+test "a late fee explains payments up to the entry payment less the exit fee, and no more" {
+  var records = after_paying("2026-12-31", 70, :queue)
+  records.contracts[0].exit_fee = ExitFee { percent_per_year: 10, max_percent: 30 }
+  records.fees = [Fee { contract: "a", amount: 500 }]
+  [leaver] = Opening.of(records).leavers else panic("one resident has left")
+  expect leaver.account.owed == 0 and leaver.overpaid == 70
+
+  add_payment(edit records, "a", "2026-12-31", 0.01, :queue)
+  expect Opening.of(records) fails :contract("a", :overpaid)
 }

@@ -28,7 +28,8 @@ pub spec fn is_as_recorded(leaver: Leaver, village: Village) -> Bool {
     and has_recorded_hardships(leaver, village)
 }
 
-// The refund is the entry payment less the fees, and earlier payments come off it exactly.
+// The refund is the entry payment less the fees, and earlier payments come off it exactly. They
+// exceed it only by what a late fee could explain.
 pub spec fn is_owed_as_recorded(leaver: Leaver, village: Village) -> Bool {
   id = leaver.contract.id
   refund = leaver.refund
@@ -36,7 +37,9 @@ pub spec fn is_owed_as_recorded(leaver: Leaver, village: Village) -> Bool {
     and is_exit_fee(refund.exit_fee, leaver.contract, leaver.left)
     and refund.other_fees == fees_of(village.fees, id)
     and refund.amount == max(refund.entry_payment - refund.exit_fee - refund.other_fees, 0)
-    and leaver.account.owed == refund.amount - paid(village.payments, id)
+    and leaver.account.owed == max(refund.amount - paid(village.payments, id), 0)
+    and leaver.overpaid == max(paid(village.payments, id) - refund.amount, 0)
+    and paid(village.payments, id) <= refund.entry_payment - refund.exit_fee
     and leaver.advanced == paid_as(village.payments, id, :advance)
 }
 

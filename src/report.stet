@@ -12,6 +12,7 @@ pub fn report(plan: Plan) -> Text {
     missed_section(plan),
     places_section(plan.standings),
     refunds_section(plan.standings),
+    overpaid_section(plan.standings),
   ]
   (sections + plan.months.map(month_section)).filter(section => not section.is_empty()).join("\n")
 }
@@ -81,6 +82,16 @@ fn refunds_section(standings: [Standing]) -> Text {
   }
 
   format_table(rows, [:left, :right, :right, :right, :right, :right, :right])
+}
+
+fn overpaid_section(standings: [Standing]) -> Text {
+  var rows = List<List<Text>>()
+  for standing in standings {
+    overpaid = standing.overpaid else continue
+    rows.push(["Overpaid:", standing.contract, "by {money(overpaid)}"])
+  }
+
+  format_table(rows, [])
 }
 
 fn month_section(month: Month) -> Text {

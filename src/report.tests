@@ -1,5 +1,6 @@
 import ./generated { generated_village }
-import ./samples { add_leaver, contract, guaranteed, village }
+import ./records { Fee }
+import ./samples { add_leaver, add_payment, contract, guaranteed, village }
 
 test "the report has every missed date, and every reason for having no place" {
   var records = village(25)
@@ -52,6 +53,25 @@ test "the report begins with the overdue dates, and then says whether any other 
   expect report(Plan.of(records)).starts_with(
     "{overdue}\nFirst date likely to be missed:  2027-02-10  c  short by 5.00\n\nPlace"
   )
+}
+
+test "the overpaid are listed after the refunds, in that table's order" {
+  var records = village()
+  add_leaver(edit records, contract("a", 5000), "2026-02-01")
+  add_leaver(edit records, contract("bb", 5000), "2026-01-01")
+  for id in ["a", "bb"] { add_payment(edit records, id, "2026-11-30", 5000, :queue) }
+  records.fees = [Fee { contract: "a", amount: 1250 }, Fee { contract: "bb", amount: 0.01 }]
+  expect report(Plan.of(records)).ends_with("""
+    Contract  Entry payment  Exit fee  Other fees  Advances  Final refund  Owed now
+    bb             5,000.00      0.00        0.01      0.00      4,999.99      0.00
+    a              5,000.00      0.00    1,250.00      0.00      3,750.00      0.00
+
+    Overpaid:  bb  by 0.01
+    Overpaid:  a   by 1,250.00
+
+    2027-01-31: 0.00 in, 0.00 left
+
+    """)
 }
 
 test "the report prints each of a plan's payments, under its payday and in order" (seed: u64) {

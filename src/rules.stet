@@ -1,4 +1,4 @@
-// The rules of NOTES.md, as they read on a finished plan. `Plan.of` claims each of them. None of
+// Rules 1 to 6 of NOTES.md, as they read on a finished plan. `Plan.of` claims each of them. None of
 // this is built.
 import time { Date }
 import ./misses { Miss, are_by_date }
@@ -72,7 +72,7 @@ pub spec fn standings_agree(standings: [Standing], payments: [Payment], leavers:
   }
 }
 
-// What's unfunded is an Amount, so nobody is paid more than they're owed.
+// What's unfunded is an Amount, so the plan pays nobody more than they're owed.
 pub spec fn is_standing_of(standing: Standing, leaver: Leaver, payments: [Payment]) -> Bool {
   id = leaver.contract.id
   standing.contract == id
@@ -82,6 +82,7 @@ pub spec fn is_standing_of(standing: Standing, leaver: Leaver, payments: [Paymen
     and standing.owed == leaver.account.owed
     and standing.advances == leaver.advanced + paid_as(payments, id, :advance)
     and standing.final_refund == leaver.refund.amount - standing.advances
+    and standing.overpaid == (if leaver.overpaid > 0 { leaver.overpaid } else { none })
     and standing.unfunded == standing.owed - paid(payments, id)
 }
 

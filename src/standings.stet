@@ -2,7 +2,7 @@
 import time { Date }
 import ./ledger { Entry, Ledger, has_joined, paid_to_as }
 import ./opening { Leaver }
-import ./records { Amount }
+import ./records { Amount, Money }
 import ./refund { Refund }
 
 // What a resident is waiting for, as the first payday begins.
@@ -22,9 +22,10 @@ pub data Standing {
   deadline: Date?,
   refund: Refund,
   advances: Amount,        // Those already paid, and those in the plan.
-  final_refund: Amount,    // The refund, less the advances.
+  final_refund: Money,     // The refund, less the advances. A late fee can take it below 0.
   owed: Amount,            // Before the first payday.
   unfunded: Amount,        // Still owed when the plan's cash has run out.
+  overpaid: Amount?,       // The earlier payments less the refund, if that's above 0.
   paid_in_full_on: Date?,  // The payday in this plan that settles it, if one does.
 }
 
@@ -72,6 +73,7 @@ pub spec fn shows(standing: Standing, leaver: Leaver, ledger: Ledger, at: Int) -
     and standing.owed == leaver.account.owed
     and standing.advances == leaver.advanced + paid_to_as(ledger.entries, at, :advance)
     and standing.final_refund == leaver.refund.amount - standing.advances
+    and standing.overpaid == (if leaver.overpaid > 0 { leaver.overpaid } else { none })
     and ledger.owed.get(at) == standing.unfunded
 }
 
@@ -91,6 +93,7 @@ fn standing_of(leaver: Leaver, entries: [Entry], unfunded: Amount, first_payday:
     final_refund: leaver.refund.amount - advances,
     owed: leaver.account.owed,
     unfunded,
+    overpaid: if leaver.overpaid > 0 { leaver.overpaid } else { none },
     paid_in_full_on: if unfunded == 0 { entries.last()?.payday } else { none },
   }
 }
