@@ -46,6 +46,19 @@ test "--json prints the whole plan" with scenarios {
   })
 }
 
+test "a date inside a month is met with the cash that's there on the day" with scenarios {
+  with_tool(() => {
+    expect_case(each("date-in-first-month", "home-sells-in-time", "leaves-in-month-of-date"))
+  })
+}
+
+test "a shortfall is what the day's payments leave, after any overdue dates" with scenarios {
+  with_tool(() => {
+    expect_case("money-on-the-day", "--json")
+    expect_case("overdue-and-missed")
+  })
+}
+
 test "a late fee is shown as an overpayment, unless it can't explain the payments" with scenarios {
   with_tool(() => {
     expect_case("late-fee")
