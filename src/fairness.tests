@@ -34,6 +34,21 @@ test "every cent that comes in is paid out or left over" (seed: u64) {
       + records.resales.filter(one => one.date >= start).sum(one => one.proceeds)
 }
 
+// The cash that's in hand at the end of a day.
+fn cash_on(day: Date, records: Village, plan: Plan) -> Money {
+  start = records.month.first_day()
+  records.opening_cash
+    + records.cash.filter(one => start <= one.date <= day).sum(one => one.amount)
+    + records.resales.filter(one => start <= one.date <= day).sum(one => one.proceeds)
+    - total(payments_in(plan).filter(one => one.date <= day))
+}
+
+test "a date is missed only if the village has no cash left at the end of that day" {
+  records = generated_village(u64(each(0..3000)))
+  plan = Plan.of(records)
+  for miss in plan.missed { expect cash_on(miss.deadline, records, plan) == 0 }
+}
+
 test "a standing agrees with the payments, and advances come off the final refund exactly" (
   seed: u64,
 ) {

@@ -10,8 +10,8 @@ import ./planner { Planner }
 import ./recorded { are_as_recorded, are_lined_up, has_recorded_cash, is_plans_payday }
 import ./records { Amount, Payment, Village }
 import ./rules {
-  all_have_grounds, homes_pass_nobody_by, homes_pay_first, keeps_cash, lists_misses, payments_in,
-  pays_when_due, protects_dates, standings_agree,
+  all_have_grounds, homes_pass_nobody_by, homes_pay_first, keeps_cash, lists_misses,
+  misses_only_without_cash, payments_in, pays_when_due, protects_dates, standings_agree,
 }
 import ./standings { Standing, standings_of }
 import ./timeline { count_by, count_in_sight, events_of }
@@ -50,6 +50,7 @@ pub fn Plan.of(village: Village) -> Plan fails BadRecords {
   claim if succeeds { keeps_cash(result.months, village) }
   claim if succeeds { protects_dates(payments, leavers, village) }
   claim if succeeds { pays_when_due(payments, leavers, village) }
+  claim if succeeds { misses_only_without_cash(payments, leavers, village) }
   claim if succeeds {
     lists_misses(result.overdue + result.missed, payments, leavers)
   }

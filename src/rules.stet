@@ -207,6 +207,22 @@ pub spec fn pays_when_due(payments: [Payment], leavers: [Leaver], village: Villa
   }
 }
 
+// Rule 5, on the date itself. A date in the plan is missed only if all the cash that the village
+// has had by the end of that day has been paid out.
+pub spec fn misses_only_without_cash(
+  payments: [Payment],
+  leavers: [Leaver],
+  village: Village,
+) -> Bool {
+  every leaver in leavers {
+    if leaver.deadline is some(deadline)
+        and village.month.first_day() <= deadline
+        and unpaid_on(deadline, leaver, payments) > 0 {
+      paid_out_by(payments, deadline) == village.opening_cash + income_by(village, deadline)
+    }
+  }
+}
+
 pub spec fn paid_out_by(payments: [Payment], day: Date) -> Money {
   payments.sum(one => if one.date <= day { one.amount } else { 0 })
 }
