@@ -9,10 +9,6 @@ SPEC.md is silent on these. Each says what the program does today.
    or no payday could meet it. `look_ahead_months` limits that. Advances could come first instead.
 2. **What if a resident's own home sells for less than their refund?** The rest is still owed. It
    joins the back of the common queue on the day of the resale.
-3. **On which day is money paid?** Once a month, on the last day. So a date in the middle of a month
-   has to be met at the end of the month before. A January plan reports January 30 as missed however
-   much cash there is, and March 15 can be missed though the resident's own home sells on March 5.
-   The alternative is an extra payday on each guaranteed date.
 4. **Can a refund be paid in parts?** Yes. The person at the front of the queue gets whatever can be
    spared, and stays at the front.
 5. **Is cash held for an advance that can't be paid yet?** No. If a hardship is recorded in October
@@ -33,9 +29,10 @@ SPEC.md is silent on these. Each says what the program does today.
 2. An advance reduces my final refund by exactly the amount advanced, and the plan pays nobody more
    than they're owed.
 3. Nobody passes me in the common queue without a contractual deadline or a recorded hardship.
-4. The village never pays out cash that it doesn't have, and no cash goes missing.
-5. My guaranteed date isn't missed because the cash went to the queue or to an advance while that
-   date was within the look-ahead.
+4. The village never pays out cash that it doesn't have, and no cash goes missing. No payment uses
+   money that's dated after it, or another tied resident's share of their home.
+5. My guaranteed date in the plan is missed only if the village has no cash left at the end of that
+   day, and never because the cash went to the queue or to an advance within the look-ahead.
 6. If a guaranteed date is going to be missed, the plan says so, and names the first. A date that has
    already passed never hides it.
 7. A fee against someone who's been paid in full changes nobody's payments.
@@ -45,12 +42,17 @@ SPEC.md is silent on these. Each says what the program does today.
   guaranteed dates, and hardships recorded on the same day, go by the queue's order, with tied
   residents who have no resale last. The order of the records in the file never matters.
 - A tied resident with no guarantee and no resale gets only advances, however much cash there is.
-- If no payday falls between a departure and its guaranteed date, or between the start of the plan
-  and that date, the date is reported as missed, and the refund is due on the first payday after it.
+- A guarantee falls due at the last month's end on or before its date, and cash is held to meet it
+  then, even if money that comes later would still be in time. If its resident leaves in the month of
+  their date, it falls due on the date itself, and cash is held for that day.
+- Cash is held only from advances and the queue. So February 28 pays a March 25 guarantee even if
+  that leaves too little for someone who leaves on March 5 and is guaranteed March 19.
+- A guaranteed date is a payday if its resident is owed as its month begins, even if they've been
+  paid by the time it comes. A shortfall is what's still owed after that day's payments.
 - A date that passed before the plan is listed as overdue, and only while something is still owed.
   Its shortfall is what's owed as the plan begins.
-- The look-ahead counts months to the payday that has to meet a date. So from January, one month
-  covers March 30, but not March 31.
+- The look-ahead counts months to the day that a guarantee falls due. So from January, one month
+  covers March 30, but not March 31, nor any date of someone who leaves in March.
 - Cash is held for a guarantee even if it will still fall short, and even if its resident's
   departure is only a forecast.
 - The exit fee counts whole months from moving in to leaving, and is rounded down to the cent. A
@@ -78,4 +80,4 @@ SPEC.md is silent on these. Each says what the program does today.
   the hardships approved, or than the tied home brought in. They must be dated before the first
   month. Nothing else about them is checked, such as their order or their grounds, and one that's
   listed twice counts twice.
-- Places are as they stand on the first payday, before it pays anyone.
+- Places are as they'd stand at the end of the first month, before any of its payments.

@@ -13,16 +13,23 @@ with 1 for bad records, 2 for a wrong option or a file it can't read, and 3 if o
 If the reader of its output goes away, as with `| head`, it ends with 141.
 
 ## How a month is paid
-Money is paid on the last day of each month, in this order:
+The last day of each month is a payday, and pays in this order:
 
 1. **Own home.** A resale pays that home's resident first, if their contract is tied to it. The rest
    is common cash. If the proceeds are too little, what's unpaid joins the back of the queue.
-2. **Guarantees** that can't wait for the next payday, earliest date first.
+2. **Guarantees** that can't wait for the next month's end, earliest date first.
 3. **Hardship advances,** in the order that they were recorded.
 4. **The common queue,** in order of leaving. The front is paid in full before the next gets a turn.
 
-The last two get only the cash that coming guarantees don't need. The plan runs until nothing more
-can happen. It counts on every record that's dated in the future, so it's as good as that forecast.
+The last two get only the cash that coming guarantees don't need.
+
+A guaranteed date inside a month is an extra payday, if its resident is still owed as that month
+begins. It uses the cash in hand and the money that's dated on or before that day. It pays every tied
+resident whose home has sold by then, and then the guarantees dated on or before it, earliest first.
+The plan has one entry for a month, in which each payment has its own date.
+
+The plan runs until nothing more can happen. It counts on every record that's dated in the future, so
+it's as good as that forecast.
 [NOTES.md](NOTES.md) has the open questions and the finer rules.
 
 ## The records

@@ -49,6 +49,26 @@ test "a date is missed only if the village has no cash left at the end of that d
   for miss in plan.missed { expect cash_on(miss.deadline, records, plan) == 0 }
 }
 
+test "no payment uses money that's dated after it, or a tied resident's share of their home" {
+  records = generated_village(u64(each(0..3000)))
+  plan = Plan.of(records)
+  for day in payments_in(plan).map(payment => payment.date) {
+    expect cash_on(day, records, plan) >= 0
+    made = records.payments + payments_in(plan).filter(one => one.date <= day)
+    for resale in records.resales {
+      is_tied = records.contracts.any(one => one.id == resale.contract and one.funding is :own_home)
+      if not is_tied or resale.date > day { continue }
+
+      // By now they've had all of the proceeds, or all of their refund.
+      own = made.filter(one => one.contract == resale.contract)
+      expect total(own.filter(one => one.basis is :own_home)) == resale.proceeds
+        or plan.standings.any(
+          one => one.contract == resale.contract and one.refund.amount <= total(own)
+        )
+    }
+  }
+}
+
 test "a standing agrees with the payments, and advances come off the final refund exactly" (
   seed: u64,
 ) {
@@ -117,6 +137,9 @@ test "the generated villages reach every kind of outcome" {
     expect plans.count(plan => payments_in(plan).any(payment => payment.basis == basis)) >= 40
   }
 
+  expect plans.count(
+    plan => plan.months.any(month => month.payments.any(one => one.date < month.payday))
+  ) >= 40
   expect plans.count(plan => plan.first_missed() is not none) >= 40
   expect plans.count(plan => not plan.overdue.is_empty()) >= 20
   expect plans.count(plan => plan.standings.any(one => one.overpaid is not none)) >= 20

@@ -10,7 +10,7 @@ pub data Account {
   owed: Amount,
   is_tied: Bool,         // Whether the refund is tied to their own home.
   queued_on: Date?,      // The day they join the common queue, if they ever do.
-  due_on: Date? = none,  // The payday by which a guarantee has to be honored.
+  due_on: Date? = none,  // The day from which a guarantee may be paid.
 }
 
 // A recorded hardship, which allows up to `amount` to be advanced from the day `from`.

@@ -24,6 +24,7 @@ type Model {
   hardships: List<Hardship>,
   cash: Money,
   paid: List<Payment> = [],
+  last_payday: Date? = none,
 }
 
 fn Person.joins_on(self) -> Date? {
@@ -110,44 +111,78 @@ fn Model.payday(self, month: Int) -> Date {
   (@records.month.plus_months(month) else panic("it's near 2027")).last_day()
 }
 
-fn Model.pay(edit self, who: Size, month: Int, amount: Money, basis: Basis) {
+fn Model.pay(edit self, who: Size, date: Date, amount: Money, basis: Basis) {
   if amount == 0 { return }
   @cash -= amount
   @people[who].owed -= amount
-  @paid.push(Payment { contract: @people[who].id, date: @payday(month), amount, basis })
+  @paid.push(Payment { contract: @people[who].id, date, amount, basis })
 }
 
-// A guarantee is due once its resident has left, and the next payday would be too late.
+// A guarantee is due once its resident has left, and the next month's end would be too late.
 fn Model.is_due(self, person: Person, month: Int) -> Bool {
   person.left <= @payday(month) and person.deadline is some(date) and date < @payday(month + 1)
 }
 
 fn Model.pay_what_must_be_paid(edit self, month: Int) {
-  now = @payday(month).year_month()
-  @cash += @records.cash.sum(one => if one.date.year_month() == now { one.amount } else { 0 })
+  month_end = @payday(month)
+  guaranteed_dates = @people.filter(one => one.owed > 0).filter_map(one => one.deadline)
+  for day in 1..month_end.day {
+    date = month_end.with_day(day)
+    if not guaranteed_dates.has(date) { continue }
+    @take_in(date)
+    @pay_guarantees(@people.filter(one => one.deadline is some(due) and due <= date), date)
+  }
+
+  @take_in(month_end)
+  @pay_guarantees(@people.filter(one => @is_due(one, month)), month_end)
+}
+
+// Takes in the money that has come since the last payday, and pays the tied homes' residents.
+fn Model.take_in(edit self, payday: Date) {
+  start = @records.month.first_day()
+  for cash in @records.cash {
+    if cash.date >= start and @is_new(cash.date, payday) { @cash += cash.amount }
+  }
+
   for who, person in copy @people {
     resale = person.resale else continue
-    if resale.date.year_month() == now { @cash += resale.proceeds }
-    if person.is_tied and max(resale.date.year_month(), @records.month) == now {
+    if not @is_new(resale.date, payday) { continue }
+    if resale.date >= start { @cash += resale.proceeds }
+    if person.is_tied {
       unshared = resale.proceeds - paid_earlier(@records, person.id, :own_home)
-      @pay(who, month, min(person.owed, unshared), :own_home)
+      @pay(who, payday, min(person.owed, unshared), :own_home)
     }
   }
 
-  due = @people.filter(one => @is_due(one, month)).sorted_by(one => one.deadline else one.left)
-  for person in due {
-    @pay(position(@people, person.id), month, min(@cash, person.owed), :guarantee)
+  @last_payday = payday
+}
+
+fn Model.is_new(self, date: Date, payday: Date) -> Bool {
+  date <= payday and not (@last_payday is some(last) and date <= last)
+}
+
+fn Model.pay_guarantees(edit self, due: [Person], payday: Date) {
+  for person in due.sorted_by(one => one.deadline else one.left) {
+    @pay(position(@people, person.id), payday, min(@cash, person.owed), :guarantee)
   }
 }
 
-// What's overdue to each person after each later payday, if only resales and guarantees are paid.
+// What's due and unpaid at each later month's end, if only resales and guarantees are paid. For
+// someone who leaves in the month of their date, it also has what's unpaid on the date itself.
 fn Model.coming_arrears(self, month: Int) -> List<Money> {
   var future = copy self, arrears = List<Money>()
   last = min(month + (@records.look_ahead_months else months_to_run), months_to_run)
   for later in month + 1..=last {
     future.pay_what_must_be_paid(later)
+    now = @payday(later).year_month()
     for person in future.people {
       arrears.push(if @is_due(person, later) { person.owed } else { 0 })
+      if person.deadline is some(date)
+          and date.year_month() == now
+          and person.left.year_month() == now {
+        too_late = future.paid.filter(one => one.contract == person.id and one.date > date)
+        arrears.push(person.owed + too_late.sum(one => one.amount))
+      }
     }
   }
 
@@ -156,7 +191,7 @@ fn Model.coming_arrears(self, month: Int) -> List<Money> {
 
 fn Model.would_hurt(self, who: Size, month: Int, amount: Money, arrears: [Money]) -> Bool {
   var trial = copy self
-  trial.pay(who, month, amount, :queue)
+  trial.pay(who, @payday(month), amount, :queue)
   after = trial.coming_arrears(month)
   any at in 0..arrears.size { after[at] > arrears[at] }
 }
@@ -177,7 +212,7 @@ fn Model.offer(edit self, who: Size, month: Int, wanted: Money, basis: Basis) ->
     }
   }
 
-  @pay(who, month, amount, basis)
+  @pay(who, @payday(month), amount, basis)
   amount
 }
 

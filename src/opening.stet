@@ -300,7 +300,7 @@ fn File.leaver(self, left: Date, village: Village) -> Leaver {
     owed: max(refund.amount - paid, 0),
     is_tied,
     queued_on: if is_tied { @resale?.date } else { left },
-    due_on: deadline.map(date => last_payday_by(date, left)),
+    due_on: deadline.map(date => due_date(date, left)),
   }
 
   Leaver {
@@ -358,13 +358,13 @@ fn File.deadline(self, left: Date) -> Date? {
   }
 }
 
-// If no payday falls between leaving and the deadline, this is the first one after them.
-fn last_payday_by(deadline: Date, left: Date) -> Date {
+// The last month's end from leaving to the deadline, or the deadline itself if there isn't one.
+fn due_date(deadline: Date, left: Date) -> Date {
   require left <= deadline
   claim is_due_on(result, deadline, left)
 
   month = deadline.year_month()
-  if deadline == month.last_day() or month == left.year_month() { return month.last_day() }
+  if deadline == month.last_day() or month == left.year_month() { return deadline }
   month.first_day().plus_days(-1) else panic("the resident left in an earlier month")
 }
 

@@ -2,12 +2,12 @@
 part proofs/plan, proofs/dates, proofs/arrears
 
 import json { Json }
-import time { Date }
+import time { Date, YearMonth }
 import ./ledger { Entry, Ledger }
 import ./misses { Miss, missed_deadlines }
 import ./opening { BadRecords, Leaver, Opening }
 import ./planner { Planner }
-import ./recorded { are_as_recorded, are_lined_up, has_recorded_cash, is_plans_payday }
+import ./recorded { are_as_recorded, are_lined_up, has_recorded_cash, is_plans_month_end }
 import ./records { Amount, Payment, Village }
 import ./rules {
   all_have_grounds, homes_pass_nobody_by, homes_pay_first, keeps_cash, lists_misses,
@@ -17,9 +17,9 @@ import ./standings { Standing, standings_of }
 import ./timeline { count_by, count_in_sight, events_of }
 
 pub data Month {
-  payday: Date,
+  payday: Date,  // The month's last day. Each payment has its own date.
   received: Amount,
-  payments: List<Payment>,
+  payments: List<Payment>,  // In the order that they're made.
   cash_left: Amount,
   is_cash_held: Bool,  // Someone is waiting, but the cash that's left is needed for a guarantee.
 }
@@ -90,7 +90,7 @@ fn run_months(village: Village, opening: Opening) -> (List<Month>, Ledger) {
   spec made = payments_in(result.0)
   proved require are_as_recorded(leavers, village) and has_recorded_cash(opening, village)
   claim is_ledger_of(made, result.1, leavers) and result.1.approvals == opening.approvals
-  claim every payment in made { is_plans_payday(payment.date, village) }
+  claim every payment in made { is_plans_month_end(payment.date, village) }
   claim homes_pay_first(made, leavers, village)
   claim keeps_cash(result.0, village)
   claim protects_dates(made, leavers, village) and pays_when_due(made, leavers, village)
@@ -105,15 +105,13 @@ fn run_months(village: Village, opening: Opening) -> (List<Month>, Ledger) {
     invariant guards_dates(planner, events, done, leavers, village)  // Rule 5.
     invariant pays_arrears(planner, events[..done], opening.cash)  // Rule 5, once it's due.
 
-    payday = events[done].payday
-    end = count_by(events, payday)
-    horizon = count_in_sight(events, payday, village.look_ahead_months)
+    month = events[done].date.year_month()
+    payday = month.last_day()
     entries_before = planner.ledger.entries.size
     received_before = if months.is_empty() { village.opening_cash } else { planner.ledger.received }
-    spec earlier = planner
     spec before = planner.ledger
     spec months_before = months
-    planner.run_payday(payday, events[done..end], events[end..horizon])
+    end = run_month(edit planner, month, events, done, opening, village)
 
     ledger = planner.ledger
     received = ledger.received - received_before
@@ -125,9 +123,6 @@ fn run_months(village: Village, opening: Opening) -> (List<Month>, Ledger) {
 
     prove is_next_payday(events, done, end, payday)
     prove adds_month(months_before, months, before, ledger, received, payday, leavers)
-    proof homes_step(before, ledger, events, done, end, payday, leavers, village)
-    proof dates_step(earlier, planner, events, done, end, horizon, payday, leavers, village)
-    proof arrears_step(earlier, planner, events, done, end, payday, opening.cash)
     proof payments_step(months_before, months, before, ledger, received, payday, leavers)
     proof cash_step(
       months_before, months, before, ledger, received, events, done, end, payday, opening, village,
@@ -139,6 +134,47 @@ fn run_months(village: Village, opening: Opening) -> (List<Month>, Ledger) {
   proof dates_follow(payments_in(months), planner, events, leavers, village)
   proof arrears_follow(payments_in(months), planner, events, opening, village)
   (months, planner.ledger)
+}
+
+// Runs the paydays of the month whose events begin at `first`, and returns where they end.
+fn run_month(
+  edit planner: Planner,
+  month: YearMonth,
+  events: [Event],
+  first: Size,
+  opening: Opening,
+  village: Village,
+) -> Size {
+  spec leavers = opening.leavers
+  paydays = paydays_in(month, opening.leavers, planner.ledger)
+  var done = first
+  for payday in paydays {
+    end = count_by(events, payday)
+    horizon = count_in_sight(events, payday, village.look_ahead_months)
+    spec earlier = planner
+    planner.run_payday(payday, events[done..end], events[end..horizon])
+    proof homes_step(earlier.ledger, planner.ledger, events, done, end, payday, leavers, village)
+    proof dates_step(earlier, planner, events, done, end, horizon, payday, leavers, village)
+    proof arrears_step(earlier, planner, events, done, end, payday, opening.cash)
+    done = end
+  }
+
+  done
+}
+
+// A month's last day is a payday, and so is the guaranteed date of anyone who's still owed as the
+// month begins.
+fn paydays_in(month: YearMonth, leavers: [Leaver], ledger: Ledger) -> List<Date> {
+  var paydays: List<Date> = [month.last_day()]
+  for at, leaver in leavers {
+    if leaver.deadline is some(date) and date.year_month() == month and ledger.owed[at] > 0 {
+      paydays.push(date)
+    }
+  }
+
+  paydays.sort()
+  paydays.dedup()
+  paydays
 }
 
 fn payment_of(entry: Entry, leavers: [Leaver]) -> Payment {

@@ -104,7 +104,7 @@ test "a shared home's proceeds don't go to the queue while someone tied to it is
   expect payments(records) == ["2027-01-31 a 50.00 own_home", "2027-01-31 b 50.00 own_home"]
 }
 
-test "a guarantee goes ahead of the queue on the last payday before its date" {
+test "a guarantee goes ahead of the queue at the last month's end before its date" {
   var records = village()
   add_leaver(edit records, contract("front", 100), "2026-01-01")
   add_leaver(edit records, guaranteed(contract("b", 40), "2027-03-15"), "2026-09-01")
@@ -263,7 +263,7 @@ test "missed dates are listed earliest first, with what's unpaid on the day" {
   add_leaver(edit records, guaranteed(contract("may", 40), "2027-05-31"), "2026-01-01")
   add_leaver(edit records, guaranteed(contract("march", 40), "2027-03-15"), "2026-02-01")
   add_leaver(edit records, guaranteed(contract("met", 40), "2027-01-31"), "2026-03-01")
-  add_cash(edit records, "2027-03-01", 45)  // The next payday is too late for March 15.
+  add_cash(edit records, "2027-03-16", 45)  // It's a day too late for March 15.
 
   plan = Plan.of(records)
   first = Miss { contract: "march", deadline: day("2027-03-15"), shortfall: 30 }
@@ -272,11 +272,85 @@ test "missed dates are listed earliest first, with what's unpaid on the day" {
     == [first, Miss { contract: "may", deadline: day("2027-05-31"), shortfall: 25 }]
 }
 
-test "a date before the first payday is missed, however much cash there is" {
+test "a date in the first month is met on the day" {
+  date = each("2027-01-01", "2027-01-30", "2027-01-31")
   var records = village(500)
-  add_leaver(edit records, guaranteed(contract("a", 40), "2027-01-30"), "2026-01-01")
-  expect Plan.of(records).first_missed()?.shortfall == 40
-  expect payments(records) == ["2027-01-31 a 40.00 guarantee"]
+  add_leaver(edit records, guaranteed(contract("a", 40), date), "2026-01-01")
+  expect Plan.of(records).first_missed() is none
+  expect payments(records) == ["{date} a 40.00 guarantee"]
+}
+
+test "an extra payday leaves later dates, advances and the queue to wait" {
+  var records = village(500)
+  add_leaver(edit records, contract("front", 100), "2026-01-01")
+  add_leaver(edit records, guaranteed(contract("february", 10), "2027-02-05"), "2026-02-01")
+  add_leaver(edit records, guaranteed(contract("20th", 20), "2027-01-20"), "2026-03-01")
+  add_leaver(edit records, guaranteed(contract("10th", 30), "2027-01-10"), "2026-04-01")
+  add_leaver(edit records, guaranteed(contract("also 10th", 40), "2027-01-10"), "2026-05-01")
+  add_hardship(edit records, "front", "2026-12-01", 5)
+  expect payments(records) == [
+    "2027-01-10 10th 30.00 guarantee",
+    "2027-01-10 also 10th 40.00 guarantee",
+    "2027-01-20 20th 20.00 guarantee",
+    "2027-01-31 february 10.00 guarantee",
+    "2027-01-31 front 5.00 advance",
+    "2027-01-31 front 95.00 queue",
+  ]
+}
+
+test "a date is a payday just if its resident is owed as the month begins" {
+  var records = village()
+  add_leaver(edit records, guaranteed(contract("a", 10), "2027-02-10"), "2026-01-01")
+  add_leaver(edit records, guaranteed(contract("b", 20, :own_home), "2027-02-20"), "2026-01-01")
+  add_leaver(edit records, contract("c", 30, :own_home), "2026-01-01")
+  add_resale(edit records, "b", "2027-02-05", 30)
+  add_resale(edit records, "c", "2027-02-15", 30)
+  expect payments(records) == [
+    "2027-02-10 b 20.00 own_home",
+    "2027-02-10 a 10.00 guarantee",
+    "2027-02-20 c 30.00 own_home",
+  ]
+
+  records.opening_cash = 30
+  expect payments(records) == [
+    "2027-01-31 a 10.00 guarantee",
+    "2027-01-31 b 20.00 guarantee",
+    "2027-02-28 c 30.00 own_home",
+  ]
+}
+
+// "march" leaves in the month of their date, and more cash comes a day too late for it.
+fn with_a_short_guarantee() -> Village {
+  var records = village(50)
+  add_leaver(edit records, contract("front", 100), "2026-01-01")
+  add_leaver(edit records, guaranteed(contract("march", 40), "2027-03-19"), "2027-03-05")
+  add_cash(edit records, "2027-03-19", 10)
+  add_cash(edit records, "2027-03-20", 15)
+  records
+}
+
+test "cash is held to the day for someone who leaves in the month of their date" {
+  records = with_a_short_guarantee()
+  expect payments(Village { ..records, look_ahead_months: 2 }) == [
+    "2027-01-31 front 20.00 queue",
+    "2027-03-19 march 40.00 guarantee",
+    "2027-03-31 front 15.00 queue",
+  ]
+  expect payments(Village { ..records, look_ahead_months: 1 }) == [
+    "2027-01-31 front 50.00 queue",
+    "2027-03-19 march 10.00 guarantee",
+    "2027-03-31 march 15.00 guarantee",
+  ]
+}
+
+test "a month's end pays a later date ahead, even from cash that's held for an earlier one" {
+  var records = with_a_short_guarantee()
+  add_leaver(edit records, guaranteed(contract("later", 50), "2027-03-25"), "2026-06-01")
+  expect payments(records) == [
+    "2027-02-28 later 50.00 guarantee",
+    "2027-03-19 march 10.00 guarantee",
+    "2027-03-31 march 15.00 guarantee",
+  ]
 }
 
 test "a date that has already passed is listed only while something is owed, with what's owed now" {
@@ -368,7 +442,7 @@ test "the earlier of two overdue dates is paid first, even if it fell due second
   add_leaver(edit records, guaranteed(contract("later", 40), "2027-03-25"), "2026-01-01")
   add_leaver(edit records, guaranteed(contract("sooner", 40), "2027-03-20"), "2027-03-05")
   add_cash(edit records, "2027-03-10", 30)
-  expect payments(records) == ["2027-03-31 sooner 30.00 guarantee"]
+  expect payments(records) == ["2027-03-20 sooner 30.00 guarantee"]
 }
 
 test "a plan can reach the last day of the calendar, with the largest amounts" {

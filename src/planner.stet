@@ -24,7 +24,7 @@ pub fn Planner.new(opening: Opening) -> Planner {
 
 // `ahead` is the later events that cash may be held back for.
 pub fn Planner.run_payday(edit self, payday: Date, today: [Event], ahead: [Event]) {
-  proved require is_in_order(today) and every event in today { event.payday == payday }
+  proved require is_in_order(today) and every event in today { event.date == payday }
   claim follows(@ledger, old @ledger, payday)
   claim @ledger.received == old @ledger.received + inflow(today)
 
@@ -39,13 +39,19 @@ pub fn Planner.run_payday(edit self, payday: Date, today: [Event], ahead: [Event
   spec taken_in = self
   @pay_guarantees(payday)
   spec honored = self
-  @pay_advances(payday, ahead)
-  @pay_queue(payday, ahead)
+  if not is_extra(payday) {
+    @pay_advances(payday, ahead)
+    @pay_queue(payday, ahead)
+  }
+
   proof shares_stay(@ledger, taken_in.ledger, payday)
   proof coming_are_protected(old self, taken_in, honored, self, payday, today, ahead)
   proof todays_are_honored(old self, taken_in, honored, self, payday, today)
   proof due_are_kept(old self, taken_in, honored, self, payday, today)
 }
+
+// A payday before the month's end is only for own homes, and the guarantees whose dates have come.
+fn is_extra(payday: Date) -> Bool { payday < payday.year_month().last_day() }
 
 // After a payday, whether there's cash that someone would have had but for a coming guarantee.
 pub fn Planner.is_holding_cash(self, payday: Date) -> Bool {
@@ -78,7 +84,7 @@ fn Planner.pay_guarantees(edit self, payday: Date) {
   claim has_paid_by_date(self, old self)
 
   @due.sort()
-  for done, (_, account) in @due {
+  for done, (deadline, account) in @due {
     invariant follows_with(@ledger, old @ledger, payday, :guarantee)
     invariant @ledger.received == old @ledger.received
     invariant every at, owed in @ledger.owed {
@@ -93,6 +99,7 @@ fn Planner.pay_guarantees(edit self, payday: Date) {
           }))
     }
 
+    if is_extra(payday) and deadline > payday { continue }
     @ledger.pay_guarantee(account, payday)
   }
 

@@ -139,14 +139,14 @@ pub spec fn is_deadline(deadline: Date?, contract: Contract, left: Date) -> Bool
   }
 }
 
-// No later payday would meet the deadline, so nobody passes the queue before they have to. This one
-// does meet it, or else it's the first since the resident left.
+// No later month's end would meet the deadline, so nobody passes the queue before they have to.
+// It's a month's end itself, unless the resident leaves in the month of their date.
 pub spec fn is_due_on(due_on: Date, deadline: Date, left: Date) -> Bool {
-  is_payday(due_on)
-    and left <= due_on
-    and (due_on <= deadline or month_number(due_on) == month_number(left))
+  left <= due_on <= deadline
+    and (is_month_end(due_on)
+      or (due_on == deadline and month_number(due_on) == month_number(left)))
     and every later: Date {
-      if is_payday(later) and due_on < later { deadline < later }
+      if is_month_end(later) and due_on < later { deadline < later }
     }
 }
 
@@ -164,10 +164,10 @@ pub spec fn is_ahead(one: Leaver, other: Leaver) -> Bool {
     < (other_joined, other.contract.moved_in, other.contract.id[..])
 }
 
-pub spec fn is_payday(date: Date) -> Bool { date.day == month_length(date.year, date.month) }
+pub spec fn is_month_end(date: Date) -> Bool { date.day == month_length(date.year, date.month) }
 
-pub spec fn is_plans_payday(date: Date, village: Village) -> Bool {
-  is_payday(date) and village.month.first_day() <= date
+pub spec fn is_plans_month_end(date: Date, village: Village) -> Bool {
+  is_month_end(date) and village.month.first_day() <= date
 }
 
 // Whether a day is within the look-ahead from this payday.

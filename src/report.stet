@@ -3,7 +3,7 @@
 import unicode { format_table }
 import ./misses { Miss }
 import ./plan { Month, Plan }
-import ./records { Basis, Money }
+import ./records { Basis, Money, Payment }
 import ./standings { Standing, Status }
 
 pub fn report(plan: Plan) -> Text {
@@ -101,9 +101,14 @@ fn month_section(month: Month) -> Text {
     "",
     payment.contract,
     money(payment.amount),
-    basis_text(payment.basis),
+    grounds(payment, month),
   ])
   heading + format_table(rows, [:left, :left, :right])
+}
+
+fn grounds(payment: Payment, month: Month) -> Text {
+  basis = basis_text(payment.basis)
+  if payment.date < month.payday { "{basis}, on {payment.date}" } else { basis }
 }
 
 table status_text(status: Status) -> Str {

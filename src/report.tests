@@ -74,16 +74,21 @@ test "the overpaid are listed after the refunds, in that table's order" {
     """)
 }
 
-test "the report prints each of a plan's payments, under its payday and in order" (seed: u64) {
+test "the report prints each of a plan's payments, in order, under its month and with its date" (
+  seed: u64,
+) {
   plan = Plan.of(generated_village(seed))
   var printed = List<Text>(), payday = ""
   for line in report(plan).lines() {
     if line.contains(" in, ") { payday = copy line.cut(':').0 }
     if line.starts_with(" ") {
-      printed.push("{payday} {line.words().list().first_items(2).join(" ")}")
+      date = line.cut_text(", on ").1 else payday
+      printed.push("{payday} {date} {line.words().list().first_items(2).join(" ")}")
     }
   }
 
   payments = plan.months.flat_map(month => month.payments)
-  expect printed == payments.map(one => "{one.date} {one.contract} {one.amount}")
+  expect printed == payments.map(
+    one => "{one.date.year_month().last_day()} {one.date} {one.contract} {one.amount}"
+  )
 }

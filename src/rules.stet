@@ -5,12 +5,12 @@ import ./misses { Miss, are_by_date }
 import ./opening { Leaver }
 import ./plan { Month }
 import ./recorded {
-  advanced_by, cash_by, is_ahead, is_in_sight, is_plans_payday, paid, paid_as, paid_before, paid_by,
-  recorded_for, resold_by,
+  advanced_by, cash_by, is_ahead, is_in_sight, is_plans_month_end, paid, paid_as, paid_before,
+  paid_by, recorded_for, resold_by,
 }
 import ./records { Basis, Money, Payment, Village }
 import ./standings { Standing }
-import ./timeline { payday_for }
+import ./timeline { date_in_plan }
 
 pub spec fn payments_in(months: [Month]) -> [Payment] { months.flat_map(month => month.payments) }
 
@@ -42,7 +42,7 @@ pub spec fn has_own_share(payments: [Payment], leaver: Leaver, village: Village)
   id = leaver.contract.id
   share = paid_as(payments, id, :own_home)
   (true, some(resale)) = (leaver.account.is_tied, leaver.resale) else return share == 0
-  payday = payday_for(resale.date, village)
+  payday = date_in_plan(resale.date, village)
   share == min(resale.proceeds, leaver.account.owed - paid_before(payments, id, payday))
     and every one in payments {
       if one.contract == id and one.basis is :own_home { one.date == payday }
@@ -126,14 +126,14 @@ pub spec fn owed_after(payments: [Payment], leaver: Leaver) -> Money {
 // what they don't pay out is left. That's an Amount, so it's never below 0.
 pub spec fn keeps_cash(months: [Month], village: Village) -> Bool {
   are_balanced(months, village) and every day: Date {
-    if is_plans_payday(day, village) { received_by(months, day) == income_by(village, day) }
+    if is_plans_month_end(day, village) { received_by(months, day) == income_by(village, day) }
   }
 }
 
 pub spec fn are_balanced(months: [Month], village: Village) -> Bool {
   every at, month in months {
     carried = if at == 0 { village.opening_cash } else { months[at - 1].cash_left }
-    is_plans_payday(month.payday, village)
+    is_plans_month_end(month.payday, village)
       and (at == 0 or months[at - 1].payday < month.payday)
       and (every payment in month.payments { payment.date == month.payday })
       and month.cash_left == carried + month.received - month.payments.sum(one => one.amount)
@@ -163,7 +163,7 @@ pub spec fn protects_date(
 ) -> Bool {
   leaver = leavers.get(place) else return false
   (some(deadline), some(due_on)) = (leaver.deadline, leaver.account.due_on) else return true
-  payday = payday_for(due_on, village)
+  payday = date_in_plan(due_on, village)
   if payday > deadline or unpaid_on(deadline, leaver, payments) <= 0 { return true }
   every at, payment in payments {
     if payment.basis is :advance | :queue
@@ -197,7 +197,7 @@ pub spec fn pays_when_due(payments: [Payment], leavers: [Leaver], village: Villa
   every day: Date {
     every leaver in leavers {
       is_due = leaver.account.due_on is some(due_on) and due_on <= day
-      if is_plans_payday(day, village) and is_due and unpaid_on(day, leaver, payments) > 0 {
+      if is_plans_month_end(day, village) and is_due and unpaid_on(day, leaver, payments) > 0 {
         paid_out_by(payments, day) == village.opening_cash + income_by(village, day)
           and every one in payments {
             if one.date == day { one.basis is :own_home | :guarantee }

@@ -5,7 +5,7 @@ import ./opening { Leaver }
 import ./records { Amount, Money }
 import ./refund { Refund }
 
-// What a resident is waiting for, as the first payday begins.
+// What a resident is waiting for, by the first month's end and before any of its payments.
 pub type Status =
   | queue      // Their turn.
   | own_home   // The proceeds of their own home.
@@ -30,7 +30,7 @@ pub data Standing {
 }
 
 // Lists the queue from the front, and then everyone else. `ledger` is as the plan leaves it.
-pub fn standings_of(leavers: [Leaver], ledger: Ledger, first_payday: Date) -> List<Standing> {
+pub fn standings_of(leavers: [Leaver], ledger: Ledger, first_month_end: Date) -> List<Standing> {
   claim result.size == leavers.size
   claim every at, leaver in leavers {
     any standing in result { shows(standing, leaver, ledger, at) }
@@ -51,7 +51,7 @@ pub fn standings_of(leavers: [Leaver], ledger: Ledger, first_payday: Date) -> Li
     invariant standings.size == at
     invariant every done in 0..at { shows(standings[done], leavers[done], ledger, done) }
 
-    var standing = standing_of(leaver, entries[at], ledger.owed[at], first_payday)
+    var standing = standing_of(leaver, entries[at], ledger.owed[at], first_month_end)
     if standing.status is :queue {
       queue_size += 1
       standing.place = queue_size
@@ -77,14 +77,19 @@ pub spec fn shows(standing: Standing, leaver: Leaver, ledger: Ledger, at: Int) -
     and ledger.owed.get(at) == standing.unfunded
 }
 
-fn standing_of(leaver: Leaver, entries: [Entry], unfunded: Amount, first_payday: Date) -> Standing {
+fn standing_of(
+  leaver: Leaver,
+  entries: [Entry],
+  unfunded: Amount,
+  first_month_end: Date,
+) -> Standing {
   advances =
     leaver.advanced + entries.sum(entry => if entry.basis is :advance { entry.amount } else { 0 })
   Standing {
     contract: leaver.contract.id,
     resident: leaver.contract.resident,
     home: leaver.contract.home,
-    status: status_of(leaver, first_payday),
+    status: status_of(leaver, first_month_end),
     place: none,
     left: leaver.left,
     deadline: leaver.deadline,
@@ -98,11 +103,11 @@ fn standing_of(leaver: Leaver, entries: [Entry], unfunded: Amount, first_payday:
   }
 }
 
-fn status_of(leaver: Leaver, first_payday: Date) -> Status {
+fn status_of(leaver: Leaver, first_month_end: Date) -> Status {
   account = leaver.account
-  if leaver.left > first_payday { return :departure }
+  if leaver.left > first_month_end { return :departure }
   if account.owed == 0 { return :settled }
 
   is_covered = account.is_tied and leaver.resale is some(resale) and resale.proceeds >= account.owed
-  if has_joined(account, first_payday) and not is_covered { :queue } else { :own_home }
+  if has_joined(account, first_month_end) and not is_covered { :queue } else { :own_home }
 }

@@ -3,16 +3,17 @@ part proofs/timeline
 
 import time { Date }
 import ./opening { Leaver, Opening }
-import ./recorded { cash_by, has_recorded_deadline, is_in_sight, is_plans_payday }
+import ./recorded { cash_by, has_recorded_deadline, is_in_sight, is_plans_month_end }
 import ./records { Amount, Village }
 
 pub type Happening =
   | cash(Amount)
   | resale(account: Size, proceeds: Amount)
-  | falls_due(account: Size, deadline: Date)  // It's the last payday that can meet the deadline.
+  | falls_due(account: Size, deadline: Date)  // The guarantee is to be paid now.
   | claim_opens                               // Someone may now be paid who couldn't be before.
 
-pub data Event { payday: Date, what: Happening }
+// It takes effect on the first payday on or after its date.
+pub data Event { date: Date, what: Happening }
 
 // A month with no event can't pay anything, so a plan skips it.
 pub fn events_of(village: Village, opening: Opening) -> List<Event> {
@@ -20,7 +21,7 @@ pub fn events_of(village: Village, opening: Opening) -> List<Event> {
   claim is_timeline(result, opening.leavers, village)
 
   dates = [village.month.first_day()] + opening.approvals.map(approval => approval.from)
-  openings = dates.map(date => Event { payday: payday_for(date, village), what: :claim_opens })
+  openings = dates.map(date => Event { date: date_in_plan(date, village), what: :claim_opens })
   receipts = cash_events(village)
   others = leaver_events(village, opening.leavers)
   proof parts_make_a_whole(openings, receipts, others, opening.leavers, village)
@@ -32,32 +33,34 @@ pub fn events_of(village: Village, opening: Opening) -> List<Event> {
   events
 }
 
-// A payday's guarantees come after its receipts, which the stable sort leaves as they were.
+// A day's guarantees come after its receipts, which the stable sort leaves as they were.
 fn Event.order(self) -> (Date, Bool, Date, Size) {
-  :falls_due(account, deadline) = @what else return (@payday, false, @payday, 0)
-  (@payday, true, deadline, account)
+  :falls_due(account, deadline) = @what else return (@date, false, @date, 0)
+  (@date, true, deadline, account)
 }
 
 fn cash_events(village: Village) -> List<Event> {
   spec start = village.month.first_day()
   claim every event in result {
-    event.what is :cash(_) and is_plans_payday(event.payday, village)
+    event.what is :cash(_) and is_plans_month_end(event.date, village)
   }
 
   claim every day: Date {
-    if is_plans_payday(day, village) { inflow_by(result, day) == cash_by(village.cash, start, day) }
+    if is_plans_month_end(day, village) {
+      inflow_by(result, day) == cash_by(village.cash, start, day)
+    }
   }
 
   var events = List<Event>()
   for at, cash in village.cash {
     invariant every day: Date {
-      if is_plans_payday(day, village) {
+      if is_plans_month_end(day, village) {
         inflow_by(events, day) == cash_by(village.cash[..at], start, day)
       }
     }
 
     if cash.date < village.month.first_day() { continue }  // It's part of the opening cash.
-    events.push(Event { payday: payday_for(cash.date, village), what: :cash(cash.amount) })
+    events.push(Event { date: cash.date, what: :cash(cash.amount) })
   }
 
   events
@@ -71,15 +74,15 @@ fn leaver_events(village: Village, leavers: [Leaver]) -> List<Event> {
   for account, leaver in leavers {
     invariant has_events_of(events, leavers, account, village)
 
-    events.push(Event { payday: payday_for(leaver.left, village), what: :claim_opens })
+    events.push(Event { date: date_in_plan(leaver.left, village), what: :claim_opens })
     if leaver.resale is some(resale) {
       what = Happening.resale(account, resale.proceeds)
-      events.push(Event { payday: payday_for(resale.date, village), what })
+      events.push(Event { date: date_in_plan(resale.date, village), what })
     }
 
     if leaver.deadline is some(deadline) and leaver.account.due_on is some(due_on) {
       what = Happening.falls_due(account, deadline)
-      events.push(Event { payday: payday_for(due_on, village), what })
+      events.push(Event { date: date_in_plan(due_on, village), what })
     }
   }
 
@@ -90,9 +93,9 @@ fn leaver_events(village: Village, leavers: [Leaver]) -> List<Event> {
 pub fn count_by(events: [Event], payday: Date) -> Size {
   proved require is_in_order(events)
   claim result <= events.size
-  claim every at, event in events { (at < result) == (event.payday <= payday) }
+  claim every at, event in events { (at < result) == (event.date <= payday) }
 
-  events.partition_point(event => event.payday <= payday)
+  events.partition_point(event => event.date <= payday)
 }
 
 // How many events there are up to the end of this payday's look-ahead.
@@ -100,20 +103,13 @@ pub fn count_in_sight(events: [Event], payday: Date, look_ahead_months: Size?) -
   proved require is_in_order(events)
   claim result <= events.size
   claim every at, event in events {
-    (at < result) == is_in_sight(event.payday, payday, look_ahead_months)
+    (at < result) == is_in_sight(event.date, payday, look_ahead_months)
   }
 
   limit = look_ahead_months else return events.size
   now = payday.year_month()
-  events.partition_point(event => now.months_until(event.payday.year_month()) <= limit)
+  events.partition_point(event => now.months_until(event.date.year_month()) <= limit)
 }
 
-// The plan's first payday on or after this date.
-pub fn payday_for(date: Date, village: Village) -> Date {
-  claim is_plans_payday(result, village)
-  claim every day: Date {
-    if is_plans_payday(day, village) { (result <= day) == (date <= day) }
-  }
-
-  max(date.year_month(), village.month).last_day()
-}
+// Whatever is left over from before the plan happens on its first day.
+pub fn date_in_plan(date: Date, village: Village) -> Date { max(date, village.month.first_day()) }

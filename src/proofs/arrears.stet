@@ -8,9 +8,7 @@ import ../rules { paid_out_by }
 spec fn pays_arrears(planner: Planner, done: [Event], opening_cash: Money) -> Bool {
   ledger = planner.ledger
   ledger.received == opening_cash + inflow(done)
-    and (every entry in ledger.entries {
-      done.last() is some(last) and entry.payday <= last.payday
-    })
+    and (every entry in ledger.entries { done.last() is some(last) and entry.payday <= last.date })
     and (every at, owed in ledger.owed {
       if owed > 0 and falls_due_in(done, at) { is_due(planner.due, at) }
     })
@@ -21,7 +19,7 @@ spec fn pays_arrears(planner: Planner, done: [Event], opening_cash: Money) -> Bo
 
 spec fn is_in_arrears(ledger: Ledger, done: [Event], day: Date) -> Bool {
   any event in done {
-    event.payday <= day
+    event.date <= day
       and event.what is :falls_due(at, _)
       and ledger.accounts.get(at) is some(account)
       and account.owed > paid_to_by(ledger.entries, at, day)
@@ -98,7 +96,7 @@ proof fn arrears_follow(
   prove every day: Date { paid_out_by(payments, day) == spent_by(entries, day) }
   prove every at, leaver in leavers {
     every day: Date {
-      if is_plans_payday(day, village)
+      if is_plans_month_end(day, village)
           and leaver.account.due_on is some(due_on)
           and due_on <= day
           and unpaid_on(day, leaver, payments) > 0 {

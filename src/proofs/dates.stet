@@ -16,7 +16,7 @@ spec fn guards_dates(
   village: Village,
 ) -> Bool {
   (every entry in planner.ledger.entries {
-    0 < done <= events.size and entry.payday <= events[done - 1].payday
+    0 < done <= events.size and entry.payday <= events[done - 1].date
   })
     and every at, event in events {
       if is_short(planner, events, done, at) {
@@ -31,14 +31,14 @@ spec fn is_short(planner: Planner, events: [Event], done: Int, at: Int) -> Bool 
   :falls_due(account, _) = event.what else return false
   if 0 <= done <= at { return margin(planner, events[done..at + 1]) < 0 }
   planner.ledger.accounts.get(account) is some(opened)
-    and opened.owed > paid_to_by(planner.ledger.entries, account, event.payday)
+    and opened.owed > paid_to_by(planner.ledger.entries, account, event.date)
 }
 
 spec fn is_blameless(entries: [Entry], due: Event, leavers: [Leaver], village: Village) -> Bool {
   every at, entry in entries {
     if entry.basis is :advance | :queue
-        and entry.payday <= due.payday
-        and is_in_sight(due.payday, entry.payday, village.look_ahead_months) {
+        and entry.payday <= due.date
+        and is_in_sight(due.date, entry.payday, village.look_ahead_months) {
       is_excused(entry, paid_to(entries[..at], entry.account), due, leavers)
     }
   }
@@ -47,9 +47,9 @@ spec fn is_blameless(entries: [Entry], due: Event, leavers: [Leaver], village: V
 spec fn is_excused(entry: Entry, paid_earlier: Money, due: Event, leavers: [Leaver]) -> Bool {
   payee = leavers.get(entry.account) else return false
   :falls_due(account, deadline) = due.what else return false
-  due.payday > deadline
-    or comes_first(payee, entry.account, due.payday, (deadline, account))
-    or sells_in_time(payee, entry.payday, due.payday, payee.account.owed - paid_earlier)
+  due.date > deadline
+    or comes_first(payee, entry.account, due.date, (deadline, account))
+    or sells_in_time(payee, entry.payday, due.date, payee.account.owed - paid_earlier)
 }
 
 proof fn dates_step(
@@ -67,7 +67,7 @@ proof fn dates_step(
     every leaver in leavers { has_recorded_deadline(leaver) }
   require is_next_payday(events, done, end, payday), end <= horizon <= events.size
   require every at, event in events {
-    (at < horizon) == is_in_sight(event.payday, payday, village.look_ahead_months)
+    (at < horizon) == is_in_sight(event.date, payday, village.look_ahead_months)
   }
 
   require follows(planner.ledger, earlier.ledger, payday)
@@ -84,7 +84,7 @@ proof fn dates_step(
   } by {
     if event.what is :falls_due(account, _) {
       if at < done {
-        prove paid_to_by(entries[before.size..], account, event.payday) == 0
+        prove paid_to_by(entries[before.size..], account, event.date) == 0
         stays_blameless(before, entries, event, leavers, village)
       } else if at < end {
         prove paid_to_by(entries, account, payday) == paid_to(entries, account)
@@ -120,7 +120,7 @@ proof fn dates_step(
         stays_blameless(before, entries, event, leavers, village)
       } else {
         prove every entry in entries {
-          not is_in_sight(event.payday, entry.payday, village.look_ahead_months)
+          not is_in_sight(event.date, entry.payday, village.look_ahead_months)
         }
       }
     }
@@ -138,7 +138,7 @@ proof fn stays_blameless(
 ) {
   require before.is_prefix_of(entries), is_blameless(before, due, leavers, village)
   require every at in before.size..entries.size {
-    if entries[at].basis is :advance | :queue and entries[at].payday <= due.payday {
+    if entries[at].basis is :advance | :queue and entries[at].payday <= due.date {
       is_excused(entries[at], paid_to(entries[..at], entries[at].account), due, leavers)
     }
   }
@@ -158,7 +158,7 @@ proof fn paid_anyway_is_excused(
   require is_timeline(events, leavers, village),
     every leaver in leavers { has_recorded_deadline(leaver) }
   require 0 <= end <= at < events.size, events[at].what is :falls_due(_, _)
-  require is_plans_payday(entry.payday, village), entry.payday < events[end].payday
+  require is_plans_month_end(entry.payday, village), entry.payday < events[end].date
   require is_paid_anyway(
     leavers.map(leaver => leaver.account),
     before,
@@ -173,7 +173,7 @@ proof fn paid_anyway_is_excused(
   prove every event in coming {
     is_recorded(event, leavers, village)
       and may_precede(event, events[at])
-      and entry.payday < event.payday
+      and entry.payday < event.date
   }
 
   if not falls_due_in(coming, entry.account) {
@@ -207,7 +207,7 @@ proof fn dates_follow(
   prove every account, leaver in leavers { protects_date(payments, account, leavers, village) } by {
     found = events.find_where(event => event.what is :falls_due(at, _) and at == account)
     if found is some(at) and leaver.deadline is some(deadline) {
-      payday = events[at].payday
+      payday = events[at].date
       totals_agree(payments, entries, leavers, account)
       if payday <= deadline and unpaid_on(deadline, leaver, payments) > 0 {
         prove paid_to_by(entries, account, payday) <= paid_to_by(entries, account, deadline)

@@ -17,20 +17,20 @@ import ../rules {
   step_of, unpaid_on,
 }
 import ../standings { shows }
-import ../timeline { Event, inflow, inflow_by, is_recorded, payday_for, proceeds_for }
+import ../timeline { Event, inflow, inflow_by, is_recorded, date_in_plan, proceeds_for }
 
 spec fn is_between_paydays(events: [Event], done: Int) -> Bool {
   0 <= done <= events.size and every later in done..events.size {
-    every sooner in 0..done { events[sooner].payday < events[later].payday }
+    every sooner in 0..done { events[sooner].date < events[later].date }
   }
 }
 
 // Whether `events[done..end]` are all the events of this payday.
 spec fn is_next_payday(events: [Event], done: Int, end: Int, payday: Date) -> Bool {
   0 <= done < end <= events.size
-    and (every at in 0..done { events[at].payday < payday })
-    and (every at in done..end { events[at].payday == payday })
-    and every at in end..events.size { events[at].payday > payday }
+    and (every at in 0..done { events[at].date < payday })
+    and (every at in done..end { events[at].date == payday })
+    and every at in end..events.size { events[at].date > payday }
 }
 
 // Whether the payments are the entries, with contracts in place of accounts.
@@ -76,10 +76,10 @@ spec fn counts_cash(
   last = done.last() else return months.size == 0 and ledger.cash == opening.cash
   months.last() is some(month)
     and month.cash_left == ledger.cash
-    and month.payday <= last.payday
+    and month.payday <= last.date
     and are_balanced(months, village)
     and every day: Date {
-      if is_plans_payday(day, village) {
+      if is_plans_month_end(day, village) {
         village.opening_cash + received_by(months, day) == opening.cash + inflow_by(done, day)
       }
     }
@@ -98,7 +98,7 @@ proof fn cash_step(
   opening: Opening,
   village: Village,
 ) {
-  require is_next_payday(events, done, end, payday), is_plans_payday(payday, village)
+  require is_next_payday(events, done, end, payday), is_plans_month_end(payday, village)
   require done > 0 or payday == village.month.last_day()
   require counts_cash(earlier, before, events[..done], opening, village)
   require adds_month(earlier, months, before, ledger, received, payday, opening.leavers)
@@ -183,7 +183,7 @@ proof fn grounds_follow(payments: [Payment], ledger: Ledger, leavers: [Leaver], 
   require is_ledger_of(payments, ledger, leavers), are_lined_up(leavers)
   require are_approved(ledger.approvals, leavers)
   require every leaver in leavers { has_recorded_hardships(leaver, village) }
-  require every payment in payments { is_plans_payday(payment.date, village) }
+  require every payment in payments { is_plans_month_end(payment.date, village) }
   claim all_have_grounds(payments, leavers, village)
 
   prove every at, entry in ledger.entries {
@@ -228,7 +228,7 @@ proof fn misses_follow(missed: [Miss], payments: [Payment], ledger: Ledger, leav
 
 spec fn pays_homes(ledger: Ledger, done: [Event], leavers: [Leaver], village: Village) -> Bool {
   entries = ledger.entries
-  (every entry in entries { done.last() is some(last) and entry.payday <= last.payday })
+  (every entry in entries { done.last() is some(last) and entry.payday <= last.date })
     and (every later in 0..entries.size {
       every sooner in 0..later {
         (entries[sooner].payday, step_of(entries[sooner].basis))
@@ -247,7 +247,7 @@ spec fn pays_home(
 ) -> Bool {
   share = paid_to_as(entries, at, :own_home)
   (true, some(resale)) = (leaver.account.is_tied, leaver.resale) else return share == 0
-  payday = payday_for(resale.date, village)
+  payday = date_in_plan(resale.date, village)
   share == min(proceeds_for(done, at), leaver.account.owed - paid_to_before(entries, at, payday))
     and every one in entries {
       if one.account == at and one.basis is :own_home { one.payday == payday }
@@ -291,12 +291,10 @@ proof fn home_step(
 ) {
   require 0 <= at < leavers.size, follows(ledger, before, payday)
   require before.accounts == leavers.map(leaver => leaver.account)
-  require every event in done {
-    event.payday < payday and is_recorded(event, leavers, village)
-  }
+  require every event in done { event.date < payday and is_recorded(event, leavers, village) }
 
   require every event in today {
-    event.payday == payday and is_recorded(event, leavers, village)
+    event.date == payday and is_recorded(event, leavers, village)
   }
 
   require every entry in before.entries { entry.payday < payday }
@@ -308,7 +306,7 @@ proof fn home_step(
   prove ledger.entries == before.entries + added
   prove paid_to_as(added, at, :own_home) == share_of(before, at, today)
   if leavers[at].resale is some(resale) {
-    sold_on = payday_for(resale.date, village)
+    sold_on = date_in_plan(resale.date, village)
     prove if sold_on != payday { proceeds_for(today, at) == 0 }
     prove if sold_on >= payday { proceeds_for(done, at) == 0 }
     prove if sold_on >= payday {

@@ -310,7 +310,7 @@ proof fn todays_are_honored(
   payday: Date,
   today: [Event],
 ) {
-  require is_in_order(today), every event in today { event.payday == payday }
+  require is_in_order(today), every event in today { event.date == payday }
   require has_taken_in(taken_in, earlier, today), has_paid_by_date(honored, taken_in)
   require follows_with(taken_in.ledger, earlier.ledger, payday, :own_home)
   require follows_with(honored.ledger, taken_in.ledger, payday, :guarantee)
@@ -366,7 +366,7 @@ proof fn unpaid_was_short(
   account: Size,
   deadline: Date,
 ) {
-  require is_in_order(today), every event in today { event.payday == payday }
+  require is_in_order(today), every event in today { event.date == payday }
   require has_taken_in(taken_in, earlier, today), has_paid_by_date(honored, taken_in)
   require 0 <= at < today.size and today[at].what == :falls_due(account, deadline)
   require honored.ledger.owed.get(account) is some(owed) and owed > 0

@@ -11,7 +11,7 @@ pub spec fn is_timeline(events: [Event], leavers: [Leaver], village: Village) ->
 
 pub spec fn has_all_events(events: [Event], leavers: [Leaver], village: Village) -> Bool {
   (every event in events { is_recorded(event, leavers, village) })
-    and (any event in events { event.payday == village.month.last_day() })
+    and (any event in events { event.date == village.month.first_day() })
     and (every at, leaver in leavers {
       proceeds_for(events, at) == (leaver.resale?.proceeds else 0)
     })
@@ -19,7 +19,7 @@ pub spec fn has_all_events(events: [Event], leavers: [Leaver], village: Village)
       if leaver.deadline is not none { falls_due_in(events, at) }
     })
     and every day: Date {
-      if is_plans_payday(day, village) {
+      if is_plans_month_end(day, village) {
         inflow_by(events, day)
           == cash_by(village.cash, village.month.first_day(), day) + proceeds_by(leavers, day)
       }
@@ -37,7 +37,7 @@ spec fn has_events_of(events: [Event], leavers: [Leaver], count: Int, village: V
       if leavers[at].deadline is not none { falls_due_in(events, at) }
     })
     and every day: Date {
-      if is_plans_payday(day, village) {
+      if is_plans_month_end(day, village) {
         inflow_by(events, day) == proceeds_by(leavers[..count], day)
       }
     }
@@ -51,21 +51,21 @@ pub spec fn is_in_order(events: [Event]) -> Bool {
 
 // A payday's guarantees come after its receipts, with the earliest deadline first.
 pub spec fn may_precede(one: Event, other: Event) -> Bool {
-  if one.payday != other.payday { return one.payday < other.payday }
+  if one.date != other.date { return one.date < other.date }
   :falls_due(account, deadline) = one.what else return true
   other.what is :falls_due(other_account, other_deadline)
     and (deadline, account) <= (other_deadline, other_account)
 }
 
 pub spec fn is_recorded(event: Event, leavers: [Leaver], village: Village) -> Bool {
-  is_plans_payday(event.payday, village) and match event.what {
+  is_plans_month_end(event.date, village) and match event.what {
     :resale(account, _) => leavers.get(account) is some(leaver)
       and leaver.resale is some(resale)
-      and event.payday == payday_for(resale.date, village)
+      and event.date == date_in_plan(resale.date, village)
     :falls_due(account, deadline) => leavers.get(account) is some(leaver)
       and leaver.deadline == deadline
       and leaver.account.due_on is some(due_on)
-      and event.payday == payday_for(due_on, village)
+      and event.date == date_in_plan(due_on, village)
     :cash(_) | :claim_opens => true
   }
 }
@@ -81,7 +81,7 @@ pub spec fn amount_of(event: Event) -> Money {
 pub spec fn inflow(events: [Event]) -> Money { events.sum(event => amount_of(event)) }
 
 pub spec fn inflow_by(events: [Event], day: Date) -> Money {
-  events.sum(event => if event.payday <= day { amount_of(event) } else { 0 })
+  events.sum(event => if event.date <= day { amount_of(event) } else { 0 })
 }
 
 pub spec fn proceeds_for(events: [Event], account: Int) -> Money {
@@ -103,17 +103,17 @@ proof fn parts_make_a_whole(
   leavers: [Leaver],
   village: Village,
 ) {
-  require openings.size > 0 and openings[0].payday == village.month.last_day()
+  require openings.size > 0 and openings[0].date == village.month.first_day()
   require every event in openings {
-    event.what is :claim_opens and is_plans_payday(event.payday, village)
+    event.what is :claim_opens and is_plans_month_end(event.date, village)
   }
 
   require every event in receipts {
-    event.what is :cash(_) and is_plans_payday(event.payday, village)
+    event.what is :cash(_) and is_plans_month_end(event.date, village)
   }
 
   require every day: Date {
-    if is_plans_payday(day, village) {
+    if is_plans_month_end(day, village) {
       inflow_by(receipts, day) == cash_by(village.cash, village.month.first_day(), day)
     }
   }
