@@ -10,8 +10,9 @@ import ./planner { Planner }
 import ./recorded { are_as_recorded, are_lined_up, has_recorded_cash, is_plans_month_end }
 import ./records { Amount, Payment, Village }
 import ./rules {
-  all_have_grounds, homes_pass_nobody_by, homes_pay_first, keeps_cash, lists_misses,
-  misses_only_without_cash, payments_in, pays_when_due, protects_dates, standings_agree,
+  all_have_grounds, homes_pass_nobody_by, homes_pay_first, keeps_cash, keeps_to_paydays,
+  lists_misses, misses_only_without_cash, never_overdraws, payments_in, pays_when_due,
+  protects_dates, standings_agree,
 }
 import ./standings { Standing, standings_of }
 import ./timeline { count_by, count_in_sight, events_of }
@@ -43,11 +44,13 @@ pub fn Plan.of(village: Village) -> Plan fails BadRecords {
   claim if succeeds { are_as_recorded(leavers, village) and are_lined_up(leavers) }
 
   // The rules of NOTES.md, which rules.stet spells out.
+  claim if succeeds { keeps_to_paydays(payments, leavers, village) }
   claim if succeeds { homes_pay_first(payments, leavers, village) }
   claim if succeeds { homes_pass_nobody_by(leavers) }
   claim if succeeds { standings_agree(result.standings, payments, leavers) }
   claim if succeeds { all_have_grounds(payments, leavers, village) }
   claim if succeeds { keeps_cash(result.months, village) }
+  claim if succeeds { never_overdraws(payments, village) }
   claim if succeeds { protects_dates(payments, leavers, village) }
   claim if succeeds { pays_when_due(payments, leavers, village) }
   claim if succeeds { misses_only_without_cash(payments, leavers, village) }

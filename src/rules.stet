@@ -5,18 +5,42 @@ import ./misses { Miss, are_by_date }
 import ./opening { Leaver }
 import ./plan { Month }
 import ./recorded {
-  advanced_by, cash_by, is_ahead, is_in_sight, is_plans_month_end, paid, paid_as, paid_before,
-  paid_by, recorded_for, resold_by,
+  advanced_by, cash_by, is_ahead, is_in_sight, is_month_end, is_plans_month_end, paid, paid_as,
+  paid_before, paid_by, recorded_for, resold_by,
 }
 import ./records { Basis, Money, Payment, Village }
 import ./standings { Standing }
-import ./timeline { date_in_plan }
 
 pub spec fn payments_in(months: [Month]) -> [Payment] { months.flat_map(month => month.payments) }
 
-// Rule 1. On the payday of its resale, a tied home pays its resident before anything else is paid.
+// Each month's end is a payday, and so is the date of anyone who's still owed as its month begins.
+pub spec fn is_payday(day: Date, payments: [Payment], leavers: [Leaver], village: Village) -> Bool {
+  village.month.first_day() <= day
+    and (is_month_end(day) or any leaver in leavers {
+      leaver.deadline == day
+        and leaver.account.owed
+          > paid_before(payments, leaver.contract.id, day.year_month().first_day())
+    })
+}
+
+// Money is paid only on paydays. An extra one pays only own homes and the dates that have come.
+pub spec fn keeps_to_paydays(payments: [Payment], leavers: [Leaver], village: Village) -> Bool {
+  every payment in payments {
+    is_payday(payment.date, payments, leavers, village)
+      and (is_month_end(payment.date) or payment.basis is :own_home or any leaver in leavers {
+        leaver.contract.id == payment.contract
+          and payment.basis is :guarantee
+          and leaver.deadline is some(deadline)
+          and deadline <= payment.date
+      })
+  }
+}
+
+// Rule 1. On the first payday from its resale, a tied home pays its resident before anything else
+// is paid.
 pub spec fn homes_pay_first(payments: [Payment], leavers: [Leaver], village: Village) -> Bool {
-  are_in_steps(payments) and every leaver in leavers { has_own_share(payments, leaver, village) }
+  are_in_steps(payments)
+    and every leaver in leavers { has_own_share(payments, leaver, leavers, village) }
 }
 
 // A payday goes through own homes, guarantees, advances and the queue, in that order.
@@ -37,15 +61,23 @@ pub spec fn step_of(basis: Basis) -> Int {
   }
 }
 
-// A tied resident gets the proceeds, up to all that they were owed as that payday began.
-pub spec fn has_own_share(payments: [Payment], leaver: Leaver, village: Village) -> Bool {
+// A tied resident gets the proceeds, up to all that they were owed when the home sold.
+pub spec fn has_own_share(
+  payments: [Payment],
+  leaver: Leaver,
+  leavers: [Leaver],
+  village: Village,
+) -> Bool {
   id = leaver.contract.id
   share = paid_as(payments, id, :own_home)
   (true, some(resale)) = (leaver.account.is_tied, leaver.resale) else return share == 0
-  payday = date_in_plan(resale.date, village)
-  share == min(resale.proceeds, leaver.account.owed - paid_before(payments, id, payday))
+  share == min(resale.proceeds, leaver.account.owed - paid_before(payments, id, resale.date))
     and every one in payments {
-      if one.contract == id and one.basis is :own_home { one.date == payday }
+      if one.contract == id and one.basis is :own_home {
+        resale.date <= one.date and every day: Date {
+          if resale.date <= day < one.date { not is_payday(day, payments, leavers, village) }
+        }
+      }
     }
 }
 
@@ -122,7 +154,7 @@ pub spec fn owed_after(payments: [Payment], leaver: Leaver) -> Money {
   leaver.account.owed - paid(payments, leaver.contract.id)
 }
 
-// Rule 4. The months receive just what the records bring in, each amount on its own payday, and
+// Rule 4. The months receive just what the records bring in, each amount in its own month, and
 // what they don't pay out is left. That's an Amount, so it's never below 0.
 pub spec fn keeps_cash(months: [Month], village: Village) -> Bool {
   are_balanced(months, village) and every day: Date {
@@ -135,8 +167,19 @@ pub spec fn are_balanced(months: [Month], village: Village) -> Bool {
     carried = if at == 0 { village.opening_cash } else { months[at - 1].cash_left }
     is_plans_month_end(month.payday, village)
       and (at == 0 or months[at - 1].payday < month.payday)
-      and (every payment in month.payments { payment.date == month.payday })
+      and (every payment in month.payments {
+        payment.date.year_month() == month.payday.year_month()
+      })
       and month.cash_left == carried + month.received - month.payments.sum(one => one.amount)
+  }
+}
+
+// Rule 4, from day to day. No payment uses money that's dated after it.
+pub spec fn never_overdraws(payments: [Payment], village: Village) -> Bool {
+  every day: Date {
+    if village.month.first_day() <= day {
+      paid_out_by(payments, day) <= village.opening_cash + income_by(village, day)
+    }
   }
 }
 
@@ -149,8 +192,8 @@ pub spec fn income_by(village: Village, day: Date) -> Money {
   cash_by(village.cash, start, day) + resold_by(village.resales, start, day)
 }
 
-// Rule 5. If a date is missed that a payday could have met, then each advance or turn that was paid
-// by that payday, and with it in the look-ahead, cost it nothing.
+// Rule 5. If a date is missed, then each advance or turn that was paid by then, and with its due
+// date in the look-ahead, cost it nothing.
 pub spec fn protects_dates(payments: [Payment], leavers: [Leaver], village: Village) -> Bool {
   every place in 0..leavers.size { protects_date(payments, place, leavers, village) }
 }
@@ -163,36 +206,35 @@ pub spec fn protects_date(
 ) -> Bool {
   leaver = leavers.get(place) else return false
   (some(deadline), some(due_on)) = (leaver.deadline, leaver.account.due_on) else return true
-  payday = date_in_plan(due_on, village)
-  if payday > deadline or unpaid_on(deadline, leaver, payments) <= 0 { return true }
+  if unpaid_on(deadline, leaver, payments) <= 0 { return true }
   every at, payment in payments {
     if payment.basis is :advance | :queue
-        and payment.date <= payday
-        and is_in_sight(payday, payment.date, village.look_ahead_months) {
+        and payment.date <= deadline
+        and is_in_sight(due_on, payment.date, village.look_ahead_months) {
       any payee_place, payee in leavers {
         payee.contract.id == payment.contract
-          and (comes_first(payee, payee_place, payday, (deadline, place))
-            or sells_in_time(payee, payment.date, payday, owed_after(payments[..at], payee)))
+          and (comes_first(payee, payee_place, (due_on, deadline, place))
+            or sells_in_time(payee, payment.date, due_on, owed_after(payments[..at], payee)))
       }
     }
   }
 }
 
 // The payee's own guarantee is this one or ranks before it, so they'd have had the money anyway.
-// Guarantees rank by date, and then by the queue's order.
-pub spec fn comes_first(payee: Leaver, place: Int, payday: Date, rank: (Date, Int)) -> Bool {
+// Guarantees rank by when they fall due, then by date, and then by the queue's order.
+pub spec fn comes_first(payee: Leaver, place: Int, rank: (Date, Date, Int)) -> Bool {
   (some(deadline), some(due_on)) = (payee.deadline, payee.account.due_on) else return false
-  due_on <= payday and (deadline, place) <= rank
+  (due_on, deadline, place) <= rank
 }
 
 // The payee's own home is yet to sell, and covers all that they were owed, so the money comes back.
-pub spec fn sells_in_time(payee: Leaver, paid_on: Date, payday: Date, owed: Money) -> Bool {
+pub spec fn sells_in_time(payee: Leaver, paid_on: Date, due_on: Date, owed: Money) -> Bool {
   resale = payee.resale else return false
-  payee.account.is_tied and paid_on < resale.date <= payday and resale.proceeds >= owed
+  payee.account.is_tied and paid_on < resale.date <= due_on and resale.proceeds >= owed
 }
 
-// Rule 5, once a guarantee is due. On each payday that leaves it unpaid, all the cash has been paid
-// out, and none of that day's went to an advance or a turn.
+// Rule 5, once a guarantee is due. At each month's end that leaves it unpaid, all the cash has been
+// paid out, and none of that day's went to an advance or a turn.
 pub spec fn pays_when_due(payments: [Payment], leavers: [Leaver], village: Village) -> Bool {
   every day: Date {
     every leaver in leavers {

@@ -48,7 +48,7 @@ spec fn is_excused(entry: Entry, paid_earlier: Money, due: Event, leavers: [Leav
   payee = leavers.get(entry.account) else return false
   :falls_due(account, deadline) = due.what else return false
   due.date > deadline
-    or comes_first(payee, entry.account, due.date, (deadline, account))
+    or comes_first(payee, entry.account, (due.date, deadline, account))
     or sells_in_time(payee, entry.payday, due.date, payee.account.owed - paid_earlier)
 }
 

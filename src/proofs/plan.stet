@@ -337,7 +337,7 @@ proof fn homes_follow(
 
   claim homes_pay_first(payments, leavers, village)
 
-  prove every at, leaver in leavers { has_own_share(payments, leaver, village) } by {
+  prove every at, leaver in leavers { has_own_share(payments, leaver, leavers, village) } by {
     totals_agree(payments, ledger.entries, leavers, at)
   }
 }
