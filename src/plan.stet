@@ -1,5 +1,5 @@
 // The library's entry point: `Plan.of(village)` decides each month's payments.
-part proofs/plan, proofs/dates, proofs/arrears
+part proofs/plan, proofs/paydays, proofs/dates, proofs/arrears
 
 import json { Json }
 import time { Date, YearMonth }
@@ -7,7 +7,9 @@ import ./ledger { Entry, Ledger }
 import ./misses { Miss, missed_deadlines }
 import ./opening { BadRecords, Leaver, Opening }
 import ./planner { Planner }
-import ./recorded { are_as_recorded, are_lined_up, has_recorded_cash, is_plans_month_end }
+import ./recorded {
+  are_as_recorded, are_lined_up, has_recorded_cash, has_recorded_deadline, is_in_plan,
+}
 import ./records { Amount, Payment, Village }
 import ./rules {
   all_have_grounds, homes_pass_nobody_by, homes_pay_first, keeps_cash, keeps_to_paydays,
@@ -15,7 +17,7 @@ import ./rules {
   protects_dates, standings_agree,
 }
 import ./standings { Standing, standings_of }
-import ./timeline { count_by, count_in_sight, events_of }
+import ./timeline { count_by, count_in_sight, events_of, is_timeline }
 
 pub data Month {
   payday: Date,  // The month's last day. Each payment has its own date.
@@ -93,23 +95,21 @@ fn run_months(village: Village, opening: Opening) -> (List<Month>, Ledger) {
   spec made = payments_in(result.0)
   proved require are_as_recorded(leavers, village) and has_recorded_cash(opening, village)
   claim is_ledger_of(made, result.1, leavers) and result.1.approvals == opening.approvals
-  claim every payment in made { is_plans_month_end(payment.date, village) }
-  claim homes_pay_first(made, leavers, village)
-  claim keeps_cash(result.0, village)
+  claim every payment in made { is_in_plan(payment.date, village) }
+  claim keeps_to_paydays(made, leavers, village) and homes_pay_first(made, leavers, village)
+  claim keeps_cash(result.0, village) and never_overdraws(made, village)
   claim protects_dates(made, leavers, village) and pays_when_due(made, leavers, village)
+  claim misses_only_without_cash(made, leavers, village)
 
   events = events_of(village, opening)
   var planner = Planner.new(opening), months = List<Month>(), done: Size = 0
   while done < events.size {
-    invariant is_between_paydays(events, done)
+    invariant is_between_months(planner.ledger, events, done)
     invariant is_ledger_of(payments_in(months), planner.ledger, leavers)
-    invariant pays_homes(planner.ledger, events[..done], leavers, village)  // Rule 1.
-    invariant counts_cash(months, planner.ledger, events[..done], opening, village)  // Rule 4.
-    invariant guards_dates(planner, events, done, leavers, village)  // Rule 5.
-    invariant pays_arrears(planner, events[..done], opening.cash)  // Rule 5, once it's due.
+    invariant counts_cash(months, planner.ledger, events[..done], opening, village)
+    invariant keeps_rules(planner, events, done, none, opening, village)
 
     month = events[done].date.year_month()
-    payday = month.last_day()
     entries_before = planner.ledger.entries.size
     received_before = if months.is_empty() { village.opening_cash } else { planner.ledger.received }
     spec before = planner.ledger
@@ -117,6 +117,7 @@ fn run_months(village: Village, opening: Opening) -> (List<Month>, Ledger) {
     end = run_month(edit planner, month, events, done, opening, village)
 
     ledger = planner.ledger
+    payday = month.last_day()
     received = ledger.received - received_before
     payments = ledger.entries[entries_before..].map(entry => payment_of(entry, opening.leavers))
     if months.is_empty() or received > 0 or not payments.is_empty() {
@@ -124,7 +125,6 @@ fn run_months(village: Village, opening: Opening) -> (List<Month>, Ledger) {
       months.push(Month { payday, received, payments, cash_left: ledger.cash, is_cash_held })
     }
 
-    prove is_next_payday(events, done, end, payday)
     prove adds_month(months_before, months, before, ledger, received, payday, leavers)
     proof payments_step(months_before, months, before, ledger, received, payday, leavers)
     proof cash_step(
@@ -133,6 +133,7 @@ fn run_months(village: Village, opening: Opening) -> (List<Month>, Ledger) {
     done = end
   }
 
+  proof paydays_follow(payments_in(months), planner, leavers, village)
   proof homes_follow(payments_in(months), planner.ledger, events, leavers, village)
   proof dates_follow(payments_in(months), planner, events, leavers, village)
   proof arrears_follow(payments_in(months), planner, events, opening, village)
@@ -149,17 +150,41 @@ fn run_month(
   village: Village,
 ) -> Size {
   spec leavers = opening.leavers
+  proved require is_timeline(events, leavers, village)
+  proved require every leaver in leavers { has_recorded_deadline(leaver) }
+  proved require planner.ledger.accounts == leavers.map(leaver => leaver.account)
+  proved require first < events.size and events[first].date.year_month() == month
+  proved require is_between_months(planner.ledger, events, first)
+  proved require keeps_rules(planner, events, first, none, opening, village)
+  claim is_next_month(events, first, result, month)
+  claim is_between_months(planner.ledger, events, result)
+  claim follows_in(planner.ledger, old planner.ledger, month)
+  claim keeps_rules(planner, events, result, none, opening, village)
+
   paydays = paydays_in(month, opening.leavers, planner.ledger)
+  proof are_all_paydays(paydays, month, planner.ledger, leavers)
   var done = first
-  for payday in paydays {
+  spec var last: Date? = none
+  for at, payday in paydays {
+    invariant last == if at == 0 { none } else { paydays[at - 1] }
+    invariant first <= done and has_reached(planner.ledger, events, done, month, last)
+    invariant follows_in(planner.ledger, old planner.ledger, month)
+    invariant keeps_rules(planner, events, done, last, opening, village)
+
     end = count_by(events, payday)
     horizon = count_in_sight(events, payday, village.look_ahead_months)
     spec earlier = planner
+    proof payday_is_next(paydays, at, old planner.ledger, planner.ledger, month, last, leavers)
+    prove is_next_payday(planner.ledger, events, done, end, last, payday, leavers, village)
     planner.run_payday(payday, events[done..end], events[end..horizon])
-    proof homes_step(earlier.ledger, planner.ledger, events, done, end, payday, leavers, village)
-    proof dates_step(earlier, planner, events, done, end, horizon, payday, leavers, village)
-    proof arrears_step(earlier, planner, events, done, end, payday, opening.cash)
+    proof paydays_step(earlier, planner, events, done, end, last, payday, leavers, village)
+    proof homes_step(
+      earlier.ledger, planner.ledger, events, done, end, last, payday, leavers, village,
+    )
+    proof dates_step(earlier, planner, events, done, end, horizon, last, payday, leavers, village)
+    proof arrears_step(earlier, planner, events, done, end, last, payday, opening, village)
     done = end
+    spec last = payday
   }
 
   done
@@ -168,8 +193,13 @@ fn run_month(
 // A month's last day is a payday, and so is the guaranteed date of anyone who's still owed as the
 // month begins.
 fn paydays_in(month: YearMonth, leavers: [Leaver], ledger: Ledger) -> List<Date> {
+  proved require ledger.owed.size == leavers.size
+  claim is_rising(result) and lists_paydays(result, month, leavers, ledger)
+
   var paydays: List<Date> = [month.last_day()]
   for at, leaver in leavers {
+    invariant lists_paydays(paydays, month, leavers[..at], ledger)
+
     if leaver.deadline is some(date) and date.year_month() == month and ledger.owed[at] > 0 {
       paydays.push(date)
     }

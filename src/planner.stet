@@ -5,6 +5,7 @@ import time { Date }
 import ./forecast { spare_cash }
 import ./ledger { Ledger, follows, follows_with }
 import ./opening { Opening }
+import ./recorded { is_month_end }
 import ./timeline { Event, inflow, is_in_order }
 
 pub type Planner {
@@ -24,7 +25,7 @@ pub fn Planner.new(opening: Opening) -> Planner {
 
 // `ahead` is the later events that cash may be held back for.
 pub fn Planner.run_payday(edit self, payday: Date, today: [Event], ahead: [Event]) {
-  proved require is_in_order(today) and every event in today { event.date == payday }
+  proved require is_in_order(today) and every event in today { event.date <= payday }
   claim follows(@ledger, old @ledger, payday)
   claim @ledger.received == old @ledger.received + inflow(today)
 
@@ -32,8 +33,10 @@ pub fn Planner.run_payday(edit self, payday: Date, today: [Event], ahead: [Event
   claim are_in_steps_from(@ledger.entries, old @ledger.entries.size)
 
   claim protects_coming(self, old self, today, ahead)
-  claim honors_today(self, old self, today)
-  claim keeps_due(self, old self, today)
+  claim honors_today(self, old self, payday, today)
+  claim keeps_due(self, old self, payday, today)
+  claim is_month_end(payday)
+    or pays_only_dates(@ledger, old @ledger.entries.size, all_due(old self, today), payday)
 
   @take_in(payday, today)
   spec taken_in = self
@@ -81,22 +84,27 @@ fn Planner.take_in(edit self, payday: Date, today: [Event]) {
 
 fn Planner.pay_guarantees(edit self, payday: Date) {
   claim follows_with(@ledger, old @ledger, payday, :guarantee)
-  claim has_paid_by_date(self, old self)
+  claim has_paid_by_date(self, old self, payday)
+  claim is_month_end(payday) or pays_only_dates(@ledger, old @ledger.entries.size, old @due, payday)
 
   @due.sort()
   for done, (deadline, account) in @due {
     invariant follows_with(@ledger, old @ledger, payday, :guarantee)
     invariant @ledger.received == old @ledger.received
+    invariant is_month_end(payday)
+      or pays_only_dates(@ledger, old @ledger.entries.size, @due, payday)
     invariant every at, owed in @ledger.owed {
       owed == (old @ledger).owed[at] or is_due(@due[..done], at)
     }
 
     invariant every at in 0..done {
-      @ledger.owed.get(@due[at].1) is some(owed)
-        and (owed == 0
-          or (@ledger.cash == 0 and every other, left in @ledger.owed {
-            left == (old @ledger).owed[other] or is_due(@due[..at + 1], other)
-          }))
+      if is_payable(@due[at].0, payday) {
+        @ledger.owed.get(@due[at].1) is some(owed)
+          and (owed == 0
+            or (@ledger.cash == 0 and every other, left in @ledger.owed {
+              left == (old @ledger).owed[other] or is_due(@due[..at + 1], other)
+            }))
+      }
     }
 
     if is_extra(payday) and deadline > payday { continue }

@@ -166,8 +166,10 @@ pub spec fn is_ahead(one: Leaver, other: Leaver) -> Bool {
 
 pub spec fn is_month_end(date: Date) -> Bool { date.day == month_length(date.year, date.month) }
 
+pub spec fn is_in_plan(date: Date, village: Village) -> Bool { village.month.first_day() <= date }
+
 pub spec fn is_plans_month_end(date: Date, village: Village) -> Bool {
-  is_month_end(date) and village.month.first_day() <= date
+  is_month_end(date) and is_in_plan(date, village)
 }
 
 // Whether a day is within the look-ahead from this payday.

@@ -5,8 +5,8 @@ import ./misses { Miss, are_by_date }
 import ./opening { Leaver }
 import ./plan { Month }
 import ./recorded {
-  advanced_by, cash_by, is_ahead, is_in_sight, is_month_end, is_plans_month_end, paid, paid_as,
-  paid_before, paid_by, recorded_for, resold_by,
+  advanced_by, cash_by, is_ahead, is_in_plan, is_in_sight, is_month_end, is_plans_month_end, paid,
+  paid_as, paid_before, paid_by, recorded_for, resold_by,
 }
 import ./records { Basis, Money, Payment, Village }
 import ./standings { Standing }
@@ -15,7 +15,7 @@ pub spec fn payments_in(months: [Month]) -> [Payment] { months.flat_map(month =>
 
 // Each month's end is a payday, and so is the date of anyone who's still owed as its month begins.
 pub spec fn is_payday(day: Date, payments: [Payment], leavers: [Leaver], village: Village) -> Bool {
-  village.month.first_day() <= day
+  is_in_plan(day, village)
     and (is_month_end(day) or any leaver in leavers {
       leaver.deadline == day
         and leaver.account.owed
@@ -177,7 +177,7 @@ pub spec fn are_balanced(months: [Month], village: Village) -> Bool {
 // Rule 4, from day to day. No payment uses money that's dated after it.
 pub spec fn never_overdraws(payments: [Payment], village: Village) -> Bool {
   every day: Date {
-    if village.month.first_day() <= day {
+    if is_in_plan(day, village) {
       paid_out_by(payments, day) <= village.opening_cash + income_by(village, day)
     }
   }
@@ -258,7 +258,7 @@ pub spec fn misses_only_without_cash(
 ) -> Bool {
   every leaver in leavers {
     if leaver.deadline is some(deadline)
-        and village.month.first_day() <= deadline
+        and is_in_plan(deadline, village)
         and unpaid_on(deadline, leaver, payments) > 0 {
       paid_out_by(payments, deadline) == village.opening_cash + income_by(village, deadline)
     }

@@ -3,7 +3,7 @@ part proofs/timeline
 
 import time { Date }
 import ./opening { Leaver, Opening }
-import ./recorded { cash_by, has_recorded_deadline, is_in_sight, is_plans_month_end }
+import ./recorded { cash_by, has_recorded_deadline, is_in_plan, is_in_sight }
 import ./records { Amount, Village }
 
 pub type Happening =
@@ -41,20 +41,16 @@ fn Event.order(self) -> (Date, Bool, Date, Size) {
 
 fn cash_events(village: Village) -> List<Event> {
   spec start = village.month.first_day()
-  claim every event in result {
-    event.what is :cash(_) and is_plans_month_end(event.date, village)
-  }
+  claim every event in result { event.what is :cash(_) and is_in_plan(event.date, village) }
 
   claim every day: Date {
-    if is_plans_month_end(day, village) {
-      inflow_by(result, day) == cash_by(village.cash, start, day)
-    }
+    if is_in_plan(day, village) { inflow_by(result, day) == cash_by(village.cash, start, day) }
   }
 
   var events = List<Event>()
   for at, cash in village.cash {
     invariant every day: Date {
-      if is_plans_month_end(day, village) {
+      if is_in_plan(day, village) {
         inflow_by(events, day) == cash_by(village.cash[..at], start, day)
       }
     }

@@ -4,9 +4,9 @@ part of plan
 
 import ../ledger { payee_was_owed }
 import ../planner { cost_nothing, honors_today, is_paid_anyway, margin, protects_coming }
-import ../recorded { has_recorded_deadline, is_in_sight }
+import ../recorded { is_in_sight }
 import ../rules { comes_first, protects_date, sells_in_time }
-import ../timeline { falls_due_in, is_timeline, may_precede }
+import ../timeline { falls_due_in, may_precede }
 
 spec fn guards_dates(
   planner: Planner,
@@ -15,17 +15,16 @@ spec fn guards_dates(
   leavers: [Leaver],
   village: Village,
 ) -> Bool {
-  (every entry in planner.ledger.entries {
-    0 < done <= events.size and entry.payday <= events[done - 1].date
-  })
-    and every at, event in events {
-      if is_short(planner, events, done, at) {
-        is_blameless(planner.ledger.entries, event, leavers, village)
-      }
+  every at, event in events {
+    // Nothing can be held for one that's due as the plan begins.
+    if village.month.first_day() < event.date and is_short(planner, events, done, at) {
+      is_blameless(planner.ledger.entries, event, leavers, village)
     }
+  }
 }
 
-// Whether the event `at` is a guarantee that wasn't paid on its payday, or that's heading that way.
+// Whether the event `at` is a guarantee that wasn't paid as it fell due, or that's heading that
+// way.
 spec fn is_short(planner: Planner, events: [Event], done: Int, at: Int) -> Bool {
   event = events.get(at) else return false
   :falls_due(account, _) = event.what else return false
@@ -47,8 +46,7 @@ spec fn is_blameless(entries: [Entry], due: Event, leavers: [Leaver], village: V
 spec fn is_excused(entry: Entry, paid_earlier: Money, due: Event, leavers: [Leaver]) -> Bool {
   payee = leavers.get(entry.account) else return false
   :falls_due(account, deadline) = due.what else return false
-  due.date > deadline
-    or comes_first(payee, entry.account, (due.date, deadline, account))
+  comes_first(payee, entry.account, (due.date, deadline, account))
     or sells_in_time(payee, entry.payday, due.date, payee.account.owed - paid_earlier)
 }
 
@@ -59,13 +57,15 @@ proof fn dates_step(
   done: Int,
   end: Int,
   horizon: Int,
+  last: Date?,
   payday: Date,
   leavers: [Leaver],
   village: Village,
 ) {
   require is_timeline(events, leavers, village),
     every leaver in leavers { has_recorded_deadline(leaver) }
-  require is_next_payday(events, done, end, payday), end <= horizon <= events.size
+  require is_next_payday(earlier.ledger, events, done, end, last, payday, leavers, village)
+  require end <= horizon <= events.size
   require every at, event in events {
     (at < horizon) == is_in_sight(event.date, payday, village.look_ahead_months)
   }
@@ -73,21 +73,34 @@ proof fn dates_step(
   require follows(planner.ledger, earlier.ledger, payday)
   require earlier.ledger.accounts == leavers.map(leaver => leaver.account)
   require protects_coming(planner, earlier, events[done..end], events[end..horizon])
-  require honors_today(planner, earlier, events[done..end])
+  require honors_today(planner, earlier, payday, events[done..end])
   require guards_dates(earlier, events, done, leavers, village)
   claim guards_dates(planner, events, end, leavers, village)
 
   before = earlier.ledger.entries
   entries = planner.ledger.entries
+  prove every entry in before { entry.payday < payday }
   prove every at, event in events {
-    if is_short(planner, events, end, at) { is_blameless(entries, event, leavers, village) }
+    if village.month.first_day() < event.date and is_short(planner, events, end, at) {
+      is_blameless(entries, event, leavers, village)
+    }
   } by {
-    if event.what is :falls_due(account, _) {
-      if at < done {
+    if event.what is :falls_due(account, deadline) {
+      prove is_recorded(event, leavers, village) and has_recorded_deadline(leavers[account])
+      prove is_month_end(event.date) or event.date == deadline
+      if event.date < payday {
         prove paid_to_by(entries[before.size..], account, event.date) == 0
+        if not is_month_end(event.date) {
+          unpaid_date_is_payday(earlier.ledger, account, deadline, leavers)
+        }
+
+        prove at < done
         stays_blameless(before, entries, event, leavers, village)
       } else if at < end {
         prove paid_to_by(entries, account, payday) == paid_to(entries, account)
+        prove done <= at and events[done..end][..at - done + 1] == events[done..at + 1]
+        prove events[done..end][at - done] == event
+        prove is_short(earlier, events, done, at)
         stays_blameless(before, entries, event, leavers, village)
       } else if at < horizon {
         coming = events[end..horizon][..at + 1 - end]
@@ -105,7 +118,6 @@ proof fn dates_step(
           }
         } by {
           payee_was_owed(planner.ledger, added)
-          prove is_recorded(events[done], leavers, village)
           paid_anyway_is_excused(
             entries[..added],
             entries[added],
@@ -158,7 +170,7 @@ proof fn paid_anyway_is_excused(
   require is_timeline(events, leavers, village),
     every leaver in leavers { has_recorded_deadline(leaver) }
   require 0 <= end <= at < events.size, events[at].what is :falls_due(_, _)
-  require is_plans_month_end(entry.payday, village), entry.payday < events[end].date
+  require is_in_plan(entry.payday, village), entry.payday < events[end].date
   require is_paid_anyway(
     leavers.map(leaver => leaver.account),
     before,
@@ -193,6 +205,8 @@ proof fn dates_follow(
   village: Village,
 ) {
   require is_ledger_of(payments, planner.ledger, leavers), is_timeline(events, leavers, village)
+  require every leaver in leavers { has_recorded_deadline(leaver) }
+  require pays_on_paydays(planner, leavers, village)
   require guards_dates(planner, events, events.size, leavers, village)
   claim protects_dates(payments, leavers, village)
 
@@ -207,10 +221,20 @@ proof fn dates_follow(
   prove every account, leaver in leavers { protects_date(payments, account, leavers, village) } by {
     found = events.find_where(event => event.what is :falls_due(at, _) and at == account)
     if found is some(at) and leaver.deadline is some(deadline) {
-      payday = events[at].date
+      due_on = events[at].date
       totals_agree(payments, entries, leavers, account)
-      if payday <= deadline and unpaid_on(deadline, leaver, payments) > 0 {
-        prove paid_to_by(entries, account, payday) <= paid_to_by(entries, account, deadline)
+      prove is_recorded(events[at], leavers, village) and has_recorded_deadline(leaver)
+
+      // Advances and turns come at a month's end, and there's none between the two dates.
+      prove every entry in entries {
+        if entry.basis is :advance | :queue and entry.payday <= deadline {
+          village.month.first_day() < entry.payday <= due_on
+        }
+      }
+
+      if village.month.first_day() < due_on and unpaid_on(deadline, leaver, payments) > 0 {
+        prove leaver.account.due_on == due_on
+        prove paid_to_by(entries, account, due_on) <= paid_to_by(entries, account, deadline)
         prove is_short(planner, events, events.size, at)
         prove is_blameless(entries, events[at], leavers, village)
       }

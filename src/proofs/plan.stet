@@ -9,7 +9,8 @@ import ../ledger {
 import ../misses { are_by_date, describes, shortfall_of }
 import ../planner { are_in_steps_from, has_shared_out, share_of }
 import ../recorded {
-  advanced_by, are_approved, has_recorded_hardships, is_ahead, paid, paid_as, paid_before, paid_by,
+  advanced_by, are_approved, has_recorded_hardships, is_ahead, is_plans_month_end, paid, paid_as,
+  paid_before, paid_by,
 }
 import ../records { Basis, Money }
 import ../rules {
@@ -19,18 +20,46 @@ import ../rules {
 import ../standings { shows }
 import ../timeline { Event, inflow, inflow_by, is_recorded, date_in_plan, proceeds_for }
 
-spec fn is_between_paydays(events: [Event], done: Int) -> Bool {
-  0 <= done <= events.size and every later in done..events.size {
-    every sooner in 0..done { events[sooner].date < events[later].date }
-  }
+// The invariants that hold between paydays. `last` is the latest one, or none between months.
+spec fn keeps_rules(
+  planner: Planner,
+  events: [Event],
+  done: Int,
+  last: Date?,
+  opening: Opening,
+  village: Village,
+) -> Bool {
+  leavers = opening.leavers
+  0 <= done <= events.size
+    and pays_on_paydays(planner, leavers, village)
+    and pays_homes(planner.ledger, events[..done], leavers, village)  // Rule 1.
+    and stays_in_cash(planner.ledger, events[..done], opening.cash)   // Rule 4.
+    and guards_dates(planner, events, done, leavers, village)         // Rule 5.
+    and pays_arrears(planner, events[..done], last, opening.cash)     // Rule 5, once it's due.
 }
 
-// Whether `events[done..end]` are all the events of this payday.
-spec fn is_next_payday(events: [Event], done: Int, end: Int, payday: Date) -> Bool {
+spec fn is_between_months(ledger: Ledger, events: [Event], done: Int) -> Bool {
+  if not (0 <= done <= events.size) { return false }
+  next = events.get(done) else return true
+  has_reached(ledger, events, done, next.date.year_month(), none)
+}
+
+// Whether `events[done..end]` are all the events of this month.
+spec fn is_next_month(events: [Event], done: Int, end: Int, month: YearMonth) -> Bool {
   0 <= done < end <= events.size
-    and (every at in 0..done { events[at].date < payday })
-    and (every at in done..end { events[at].date == payday })
-    and every at in end..events.size { events[at].date > payday }
+    and (every at in 0..done { events[at].date.year_month() < month })
+    and (every at in done..end { events[at].date.year_month() == month })
+    and every at in end..events.size { events[at].date.year_month() > month }
+}
+
+// Whether `ledger` is `earlier`, with any further payments made in this month.
+spec fn follows_in(ledger: Ledger, earlier: Ledger, month: YearMonth) -> Bool {
+  ledger.accounts == earlier.accounts
+    and ledger.approvals == earlier.approvals
+    and earlier.entries.is_prefix_of(ledger.entries)
+    and every at in earlier.entries.size..ledger.entries.size {
+      ledger.entries[at].payday.year_month() == month
+    }
 }
 
 // Whether the payments are the entries, with contracts in place of accounts.
@@ -44,7 +73,7 @@ spec fn are_entries(payments: [Payment], entries: [Entry], leavers: [Leaver]) ->
   }
 }
 
-// A payday adds its month, unless it's a later one in which nothing came or went.
+// A month is added, unless it's a later one in which nothing came or went.
 spec fn adds_month(
   earlier: [Month],
   months: [Month],
@@ -54,7 +83,7 @@ spec fn adds_month(
   payday: Date,
   leavers: [Leaver],
 ) -> Bool {
-  if not follows(ledger, before, payday) { return false }
+  if not follows_in(ledger, before, payday.year_month()) { return false }
   added = ledger.entries[before.entries.size..]
   if months == earlier { return months.size > 0 and received == 0 and added.size == 0 }
   months.last() is some(month)
@@ -76,7 +105,7 @@ spec fn counts_cash(
   last = done.last() else return months.size == 0 and ledger.cash == opening.cash
   months.last() is some(month)
     and month.cash_left == ledger.cash
-    and month.payday <= last.date
+    and month.payday.year_month() <= last.date.year_month()
     and are_balanced(months, village)
     and every day: Date {
       if is_plans_month_end(day, village) {
@@ -98,21 +127,24 @@ proof fn cash_step(
   opening: Opening,
   village: Village,
 ) {
-  require is_next_payday(events, done, end, payday), is_plans_month_end(payday, village)
+  require is_next_month(events, done, end, payday.year_month()), is_plans_month_end(payday, village)
   require done > 0 or payday == village.month.last_day()
   require counts_cash(earlier, before, events[..done], opening, village)
   require adds_month(earlier, months, before, ledger, received, payday, opening.leavers)
-  require ledger.received == before.received + inflow(events[done..end])
+  require ledger.received == opening.cash + inflow(events[..end])
   require received
     == ledger.received - if done == 0 { village.opening_cash } else { before.received }
   claim counts_cash(months, ledger, events[..end], opening, village)
 
   added = ledger.entries[before.entries.size..]
+  prove events[..end] == events[..done] + events[done..end]
   prove ledger.cash == before.cash + inflow(events[done..end]) - added.sum(entry => entry.amount)
 
   prove are_balanced(months, village)
   prove every day: Date {
-    inflow_by(events[done..end], day) == if payday <= day { inflow(events[done..end]) } else { 0 }
+    if is_month_end(day) {
+      inflow_by(events[done..end], day) == if payday <= day { inflow(events[done..end]) } else { 0 }
+    }
   }
 
   prove every day: Date {
@@ -183,7 +215,7 @@ proof fn grounds_follow(payments: [Payment], ledger: Ledger, leavers: [Leaver], 
   require is_ledger_of(payments, ledger, leavers), are_lined_up(leavers)
   require are_approved(ledger.approvals, leavers)
   require every leaver in leavers { has_recorded_hardships(leaver, village) }
-  require every payment in payments { is_plans_month_end(payment.date, village) }
+  require every payment in payments { is_in_plan(payment.date, village) }
   claim all_have_grounds(payments, leavers, village)
 
   prove every at, entry in ledger.entries {
@@ -228,30 +260,38 @@ proof fn misses_follow(missed: [Miss], payments: [Payment], ledger: Ledger, leav
 
 spec fn pays_homes(ledger: Ledger, done: [Event], leavers: [Leaver], village: Village) -> Bool {
   entries = ledger.entries
-  (every entry in entries { done.last() is some(last) and entry.payday <= last.date })
-    and (every later in 0..entries.size {
-      every sooner in 0..later {
-        (entries[sooner].payday, step_of(entries[sooner].basis))
-          <= (entries[later].payday, step_of(entries[later].basis))
-      }
-    })
-    and every at, leaver in leavers { pays_home(entries, done, at, leaver, village) }
+  (every later in 0..entries.size {
+    every sooner in 0..later {
+      (entries[sooner].payday, step_of(entries[sooner].basis))
+        <= (entries[later].payday, step_of(entries[later].basis))
+    }
+  }) and every at in 0..leavers.size { pays_home(entries, done, at, leavers, village) }
 }
 
 spec fn pays_home(
   entries: [Entry],
   done: [Event],
   at: Int,
-  leaver: Leaver,
+  leavers: [Leaver],
   village: Village,
 ) -> Bool {
+  leaver = leavers.get(at) else return false
   share = paid_to_as(entries, at, :own_home)
   (true, some(resale)) = (leaver.account.is_tied, leaver.resale) else return share == 0
-  payday = date_in_plan(resale.date, village)
-  share == min(proceeds_for(done, at), leaver.account.owed - paid_to_before(entries, at, payday))
+  share
+      == min(proceeds_for(done, at), leaver.account.owed - paid_to_before(entries, at, resale.date))
     and every one in entries {
-      if one.account == at and one.basis is :own_home { one.payday == payday }
+      if one.account == at and one.basis is :own_home {
+        is_first_from(date_in_plan(resale.date, village), one.payday, entries, leavers)
+      }
     }
+}
+
+// Whether no payday comes sooner than this one, from `date` on.
+spec fn is_first_from(date: Date, payday: Date, entries: [Entry], leavers: [Leaver]) -> Bool {
+  date <= payday and every day: Date {
+    if date <= day < payday { not is_payday_of(day, entries, leavers) }
+  }
 }
 
 proof fn homes_step(
@@ -260,11 +300,14 @@ proof fn homes_step(
   events: [Event],
   done: Int,
   end: Int,
+  last: Date?,
   payday: Date,
   leavers: [Leaver],
   village: Village,
 ) {
-  require is_next_payday(events, done, end, payday), follows(ledger, before, payday)
+  require is_next_payday(before, events, done, end, last, payday, leavers, village)
+  require follows(ledger, before, payday),
+    every entry in before.entries { is_in_plan(entry.payday, village) }
   require every event in events { is_recorded(event, leavers, village) }
   require before.accounts == leavers.map(leaver => leaver.account)
   require pays_homes(before, events[..done], leavers, village)
@@ -272,10 +315,12 @@ proof fn homes_step(
   require are_in_steps_from(ledger.entries, before.entries.size)
   claim pays_homes(ledger, events[..end], leavers, village)
 
-  prove every at, leaver in leavers {
-    pays_home(ledger.entries, events[..end], at, leaver, village)
+  prove events[..end] == events[..done] + events[done..end]
+  prove every entry in before.entries { entry.payday < payday }
+  prove every at in 0..leavers.size {
+    pays_home(ledger.entries, events[..end], at, leavers, village)
   } by {
-    home_step(before, ledger, events[..done], events[done..end], payday, at, leavers, village)
+    home_step(before, ledger, events[..done], events[done..end], last, payday, at, leavers, village)
   }
 }
 
@@ -284,40 +329,67 @@ proof fn home_step(
   ledger: Ledger,
   done: [Event],
   today: [Event],
+  last: Date?,
   payday: Date,
   at: Int,
   leavers: [Leaver],
   village: Village,
 ) {
+  spec month = payday.year_month()
+
   require 0 <= at < leavers.size, follows(ledger, before, payday)
   require before.accounts == leavers.map(leaver => leaver.account)
-  require every event in done { event.date < payday and is_recorded(event, leavers, village) }
-
-  require every event in today {
-    event.date == payday and is_recorded(event, leavers, village)
+  require is_first_after(last, payday, before.entries, leavers)
+  require every event in done {
+    is_past(event.date, month, last) and is_recorded(event, leavers, village)
   }
 
-  require every entry in before.entries { entry.payday < payday }
-  require pays_home(before.entries, done, at, leavers[at], village)
+  require every event in today {
+    not is_past(event.date, month, last)
+      and event.date <= payday
+      and is_recorded(event, leavers, village)
+  }
+
+  require every entry in before.entries {
+    is_past(entry.payday, month, last) and is_in_plan(entry.payday, village)
+  }
+
+  require pays_home(before.entries, done, at, leavers, village)
   require has_shared_out(ledger, before, today)
-  claim pays_home(ledger.entries, done + today, at, leavers[at], village)
+
+  claim pays_home(ledger.entries, done + today, at, leavers, village)
 
   added = ledger.entries[before.entries.size..]
   prove ledger.entries == before.entries + added
   prove paid_to_as(added, at, :own_home) == share_of(before, at, today)
-  if leavers[at].resale is some(resale) {
+  if leavers[at].resale is some(resale) and leavers[at].account.is_tied {
     sold_on = date_in_plan(resale.date, village)
-    prove if sold_on != payday { proceeds_for(today, at) == 0 }
-    prove if sold_on >= payday { proceeds_for(done, at) == 0 }
-    prove if sold_on >= payday {
-      paid_to_before(before.entries, at, sold_on) == paid_to(before.entries, at)
+    is_done = is_past(sold_on, month, last)
+    prove if is_done or sold_on > payday { proceeds_for(today, at) == 0 }
+    prove if not is_done { proceeds_for(done, at) == 0 }
+    prove if not is_done {
+      paid_to_before(before.entries, at, resale.date) == paid_to(before.entries, at)
     }
 
-    prove if sold_on <= payday { paid_to_before(added, at, sold_on) == 0 }
-    prove paid_to_before(ledger.entries, at, sold_on) <= paid_to(ledger.entries, at)
+    prove if sold_on <= payday { paid_to_before(added, at, resale.date) == 0 }
+    prove paid_to_before(ledger.entries, at, resale.date) <= paid_to(ledger.entries, at)
     prove every one in added {
       if one.account == at and one.basis is :own_home {
         paid_to_as(added, at, :own_home) >= one.amount
+      }
+    }
+
+    prove every day: Date {
+      if day < payday {
+        is_payday_of(day, ledger.entries, leavers) == is_payday_of(day, before.entries, leavers)
+      }
+    } by {
+      paydays_stay(before.entries, ledger.entries, day, leavers)
+    }
+
+    prove every one in ledger.entries {
+      if one.account == at and one.basis is :own_home {
+        is_first_from(sold_on, one.payday, before.entries, leavers) and one.payday <= payday
       }
     }
   }
@@ -337,7 +409,16 @@ proof fn homes_follow(
 
   claim homes_pay_first(payments, leavers, village)
 
+  prove every day: Date {
+    if is_payday(day, payments, leavers, village) {
+      is_in_plan(day, village) and is_payday_of(day, ledger.entries, leavers)
+    }
+  } by {
+    paydays_agree(payments, ledger, day, leavers, village)
+  }
+
   prove every at, leaver in leavers { has_own_share(payments, leaver, leavers, village) } by {
     totals_agree(payments, ledger.entries, leavers, at)
+    prove pays_home(ledger.entries, events, at, leavers, village)
   }
 }

@@ -167,12 +167,39 @@ pub spec fn protects_coming(
   }
 }
 
+// Whether this payday pays a guarantee that's due.
+pub spec fn is_payable(deadline: Date, payday: Date) -> Bool {
+  is_month_end(payday) or deadline <= payday
+}
+
+// What's due once these events have been taken in.
+pub spec fn all_due(planner: Planner, events: [Event]) -> [(Date, Size)] {
+  planner.due + events.filter_map(event => due_in(event))
+}
+
+// Each payment from `start` on is from an own home, or for a date that has come.
+pub spec fn pays_only_dates(
+  ledger: Ledger,
+  start: Size,
+  due: [(Date, Size)],
+  payday: Date,
+) -> Bool {
+  every at in start..ledger.entries.size {
+    entry = ledger.entries[at]
+    entry.basis is :own_home
+      or (entry.basis is :guarantee
+        and any one in due { one.1 == entry.account and one.0 <= payday })
+  }
+}
+
 // A guarantee that falls due today is left unpaid only if it was short before, and then there are
 // no advances or turns.
-pub spec fn honors_today(planner: Planner, earlier: Planner, today: [Event]) -> Bool {
+pub spec fn honors_today(planner: Planner, earlier: Planner, payday: Date, today: [Event]) -> Bool {
   entries = planner.ledger.entries
   every at, event in today {
-    if event.what is :falls_due(account, _)
+    if event.what is :falls_due(account, deadline)
+        and event.date == payday
+        and is_payable(deadline, payday)
         and planner.ledger.owed.get(account) is some(owed)
         and owed > 0 {
       margin(earlier, today[..at + 1]) < 0
@@ -183,18 +210,21 @@ pub spec fn honors_today(planner: Planner, earlier: Planner, today: [Event]) -> 
   }
 }
 
-// A guarantee stays due until it's paid, and until then it takes all the common cash.
-pub spec fn keeps_due(planner: Planner, earlier: Planner, today: [Event]) -> Bool {
+// A guarantee stays due until it's paid, and until then it takes all the common cash of each payday
+// that may pay it.
+pub spec fn keeps_due(planner: Planner, earlier: Planner, payday: Date, today: [Event]) -> Bool {
   entries = planner.ledger.entries
-  every at, owed in planner.ledger.owed {
-    if owed > 0 and (is_due(earlier.due, at) or falls_due_in(today, at)) {
-      is_due(planner.due, at)
-        and planner.ledger.cash == 0
-        and every added in earlier.ledger.entries.size..entries.size {
+  (every at, owed in planner.ledger.owed {
+    if owed > 0 and (is_due(earlier.due, at) or falls_due_in(today, at)) { is_due(planner.due, at) }
+  })
+    and (every one in planner.due { all_due(earlier, today).has(one) })
+    and every one in planner.due {
+      if is_payable(one.0, payday) {
+        planner.ledger.cash == 0 and every added in earlier.ledger.entries.size..entries.size {
           entries[added].basis is :own_home | :guarantee
         }
+      }
     }
-  }
 }
 
 spec fn has_taken_in(planner: Planner, earlier: Planner, events: [Event]) -> Bool {
@@ -203,26 +233,30 @@ spec fn has_taken_in(planner: Planner, earlier: Planner, events: [Event]) -> Boo
     and (every at, owed in planner.ledger.owed {
       owed == earlier.ledger.owed[at] - share_of(earlier.ledger, at, events)
     })
-    and planner.due == earlier.due + events.filter_map(event => due_in(event))
+    and planner.due == all_due(earlier, events)
 }
 
-spec fn due_in(event: Event) -> (Date, Size)? {
+pub spec fn due_in(event: Event) -> (Date, Size)? {
   if event.what is :falls_due(account, deadline) { (deadline, account) } else { none }
 }
 
-// Only what's due has been paid. Where that's left unpaid, the cash ran out on it or on earlier
-// dates.
-spec fn has_paid_by_date(planner: Planner, earlier: Planner) -> Bool {
+// Only what's due has been paid. Where the payday may pay it and leaves it unpaid, the cash ran out
+// on it or on earlier dates.
+spec fn has_paid_by_date(planner: Planner, earlier: Planner, payday: Date) -> Bool {
   ledger = planner.ledger
   ledger.accounts == earlier.ledger.accounts
     and ledger.received == earlier.ledger.received
     and (every at, owed in ledger.owed {
       owed == earlier.ledger.owed[at] or is_due(earlier.due, at)
     })
-    and (every one in planner.due { earlier.due.has(one) and ledger.cash == 0 })
-    and every one in earlier.due {
-      ledger.owed.get(one.1) is some(owed)
-        and (owed == 0 or (planner.due.has(one) and is_only_paid_up_to(one, ledger, earlier)))
+    and (every one in earlier.due {
+      ledger.owed.get(one.1) is some(owed) and (owed == 0 or planner.due.has(one))
+    })
+    and (every one in planner.due { earlier.due.has(one) })
+    and every one in planner.due {
+      if is_payable(one.0, payday) {
+        ledger.cash == 0 and is_only_paid_up_to(one, ledger, earlier)
+      }
     }
 }
 
@@ -244,10 +278,11 @@ proof fn margin_is_kept(
   earlier: Planner,
   taken_in: Planner,
   honored: Planner,
+  payday: Date,
   today: [Event],
   coming: [Event],
 ) {
-  require has_taken_in(taken_in, earlier, today), has_paid_by_date(honored, taken_in)
+  require has_taken_in(taken_in, earlier, today), has_paid_by_date(honored, taken_in, payday)
   claim margin(honored, coming) == margin(earlier, today + coming)
 
   accounts = range_list(0, earlier.ledger.accounts.size)
@@ -274,12 +309,15 @@ proof fn coming_are_protected(
   today: [Event],
   ahead: [Event],
 ) {
-  require has_taken_in(taken_in, earlier, today), has_paid_by_date(honored, taken_in)
+  require has_taken_in(taken_in, earlier, today), has_paid_by_date(honored, taken_in, payday)
   require follows_with(taken_in.ledger, earlier.ledger, payday, :own_home)
   require follows_with(honored.ledger, taken_in.ledger, payday, :guarantee)
   require follows(planner.ledger, honored.ledger, payday), planner.due == honored.due
   require takes_only_spare(planner.ledger, honored.ledger, ahead)
-  require if honored.ledger.cash == 0 { planner.ledger == honored.ledger }
+  require if honored.ledger.cash == 0 or not is_month_end(payday) {
+    planner.ledger == honored.ledger
+  }
+
   claim protects_coming(planner, earlier, today, ahead)
 
   prove every at in earlier.ledger.entries.size..honored.ledger.entries.size {
@@ -292,7 +330,7 @@ proof fn coming_are_protected(
         and cost_nothing(planner.ledger, earlier.ledger.entries.size, ahead[..count])
     }
   } by {
-    margin_is_kept(earlier, taken_in, honored, today, ahead[..count])
+    margin_is_kept(earlier, taken_in, honored, payday, today, ahead[..count])
     if honored.due.is_empty() {
       margin_is_balance(honored, ahead[..count])
       margin_is_balance(planner, ahead[..count])
@@ -310,16 +348,21 @@ proof fn todays_are_honored(
   payday: Date,
   today: [Event],
 ) {
-  require is_in_order(today), every event in today { event.date == payday }
-  require has_taken_in(taken_in, earlier, today), has_paid_by_date(honored, taken_in)
+  require is_in_order(today), every event in today { event.date <= payday }
+  require has_taken_in(taken_in, earlier, today), has_paid_by_date(honored, taken_in, payday)
   require follows_with(taken_in.ledger, earlier.ledger, payday, :own_home)
   require follows_with(honored.ledger, taken_in.ledger, payday, :guarantee)
   require follows(planner.ledger, honored.ledger, payday)
-  require if honored.ledger.cash == 0 { planner.ledger == honored.ledger }
-  claim honors_today(planner, earlier, today)
+  require if honored.ledger.cash == 0 or not is_month_end(payday) {
+    planner.ledger == honored.ledger
+  }
+
+  claim honors_today(planner, earlier, payday, today)
 
   prove every at, event in today {
-    if event.what is :falls_due(account, _)
+    if event.what is :falls_due(account, deadline)
+        and event.date == payday
+        and is_payable(deadline, payday)
         and planner.ledger.owed.get(account) is some(owed)
         and owed > 0 {
       margin(earlier, today[..at + 1]) < 0 and planner.ledger == honored.ledger
@@ -340,17 +383,18 @@ proof fn due_are_kept(
   payday: Date,
   today: [Event],
 ) {
-  require has_taken_in(taken_in, earlier, today), has_paid_by_date(honored, taken_in)
+  require has_taken_in(taken_in, earlier, today), has_paid_by_date(honored, taken_in, payday)
   require follows_with(taken_in.ledger, earlier.ledger, payday, :own_home)
   require follows_with(honored.ledger, taken_in.ledger, payday, :guarantee)
   require follows(planner.ledger, honored.ledger, payday), planner.due == honored.due
-  require if honored.ledger.cash == 0 { planner.ledger == honored.ledger }
-  claim keeps_due(planner, earlier, today)
+  require if honored.ledger.cash == 0 or not is_month_end(payday) {
+    planner.ledger == honored.ledger
+  }
+
+  claim keeps_due(planner, earlier, payday, today)
 
   prove every at, owed in planner.ledger.owed {
-    if owed > 0 and is_due(taken_in.due, at) {
-      is_due(honored.due, at) and honored.ledger.cash == 0
-    }
+    if owed > 0 and is_due(taken_in.due, at) { is_due(honored.due, at) }
   } by {
     owed_only_falls(planner.ledger, honored.ledger, payday, at)
   }
@@ -366,9 +410,10 @@ proof fn unpaid_was_short(
   account: Size,
   deadline: Date,
 ) {
-  require is_in_order(today), every event in today { event.date == payday }
-  require has_taken_in(taken_in, earlier, today), has_paid_by_date(honored, taken_in)
+  require is_in_order(today), every event in today { event.date <= payday }
+  require has_taken_in(taken_in, earlier, today), has_paid_by_date(honored, taken_in, payday)
   require 0 <= at < today.size and today[at].what == :falls_due(account, deadline)
+  require today[at].date == payday, is_payable(deadline, payday)
   require honored.ledger.owed.get(account) is some(owed) and owed > 0
   claim honored.ledger.cash == 0 and margin(earlier, today[..at + 1]) < 0
 
@@ -379,6 +424,7 @@ proof fn unpaid_was_short(
   prove every event in later { may_precede(today[at], event) }
   prove inflow(later) == 0
   prove taken_in.due.has((deadline, account))
+  prove honored.due.has((deadline, account))
   prove honored.ledger.cash == 0
 
   // Whoever could wait past this event has had none of the cash.

@@ -4,7 +4,7 @@ part of timeline
 import ../recorded { proceeds_by }
 import ../records { Money }
 
-// The events are in order, and have each receipt and guarantee on its own payday, and nothing else.
+// The events are in order, and have each receipt and guarantee on its own day, and nothing else.
 pub spec fn is_timeline(events: [Event], leavers: [Leaver], village: Village) -> Bool {
   is_in_order(events) and has_all_events(events, leavers, village)
 }
@@ -19,7 +19,7 @@ pub spec fn has_all_events(events: [Event], leavers: [Leaver], village: Village)
       if leaver.deadline is not none { falls_due_in(events, at) }
     })
     and every day: Date {
-      if is_plans_month_end(day, village) {
+      if is_in_plan(day, village) {
         inflow_by(events, day)
           == cash_by(village.cash, village.month.first_day(), day) + proceeds_by(leavers, day)
       }
@@ -37,9 +37,7 @@ spec fn has_events_of(events: [Event], leavers: [Leaver], count: Int, village: V
       if leavers[at].deadline is not none { falls_due_in(events, at) }
     })
     and every day: Date {
-      if is_plans_month_end(day, village) {
-        inflow_by(events, day) == proceeds_by(leavers[..count], day)
-      }
+      if is_in_plan(day, village) { inflow_by(events, day) == proceeds_by(leavers[..count], day) }
     }
 }
 
@@ -49,7 +47,7 @@ pub spec fn is_in_order(events: [Event]) -> Bool {
   }
 }
 
-// A payday's guarantees come after its receipts, with the earliest deadline first.
+// A day's guarantees come after its receipts, with the earliest deadline first.
 pub spec fn may_precede(one: Event, other: Event) -> Bool {
   if one.date != other.date { return one.date < other.date }
   :falls_due(account, deadline) = one.what else return true
@@ -58,7 +56,7 @@ pub spec fn may_precede(one: Event, other: Event) -> Bool {
 }
 
 pub spec fn is_recorded(event: Event, leavers: [Leaver], village: Village) -> Bool {
-  is_plans_month_end(event.date, village) and match event.what {
+  is_in_plan(event.date, village) and match event.what {
     :resale(account, _) => leavers.get(account) is some(leaver)
       and leaver.resale is some(resale)
       and event.date == date_in_plan(resale.date, village)
@@ -105,15 +103,13 @@ proof fn parts_make_a_whole(
 ) {
   require openings.size > 0 and openings[0].date == village.month.first_day()
   require every event in openings {
-    event.what is :claim_opens and is_plans_month_end(event.date, village)
+    event.what is :claim_opens and is_in_plan(event.date, village)
   }
 
-  require every event in receipts {
-    event.what is :cash(_) and is_plans_month_end(event.date, village)
-  }
+  require every event in receipts { event.what is :cash(_) and is_in_plan(event.date, village) }
 
   require every day: Date {
-    if is_plans_month_end(day, village) {
+    if is_in_plan(day, village) {
       inflow_by(receipts, day) == cash_by(village.cash, village.month.first_day(), day)
     }
   }
