@@ -111,6 +111,7 @@ fn Planner.pay_guarantees(edit self, payday: Date) {
     @ledger.pay_guarantee(account, payday)
   }
 
+  proof sorted_are_paid_by_date(@due, @ledger, old self, payday)
   @due.retain(((_, account)) => @ledger.owed[account] > 0)
 }
 

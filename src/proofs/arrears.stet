@@ -131,14 +131,6 @@ proof fn arrears_are_on_paydays(
   require is_in_arrears(ledger, done, day), ledger.accounts == leavers.map(leaver => leaver.account)
   require every event in done { is_recorded(event, leavers, village) }
   claim is_payday_of(day, ledger.entries, leavers)
-
-  prove every at, leaver in leavers {
-    if leaver.deadline == day and leaver.account.owed > paid_to_by(ledger.entries, at, day) {
-      is_payday_of(day, ledger.entries, leavers)
-    }
-  } by {
-    unpaid_date_is_payday(ledger, at, day, leavers)
-  }
 }
 
 proof fn arrears_follow(

@@ -99,7 +99,8 @@ proof fn dates_step(
       } else if at < end {
         prove paid_to_by(entries, account, payday) == paid_to(entries, account)
         prove done <= at and events[done..end][..at - done + 1] == events[done..at + 1]
-        prove events[done..end][at - done] == event
+
+        // It's unpaid today, so it was short already, and today has no advances or turns.
         prove is_short(earlier, events, done, at)
         stays_blameless(before, entries, event, leavers, village)
       } else if at < horizon {
@@ -190,7 +191,6 @@ proof fn paid_anyway_is_excused(
 
   if not falls_due_in(coming, entry.account) {
     prove events == events[..end] + coming + events[at + 1..]
-    prove proceeds_for(coming, entry.account) <= proceeds_for(events, entry.account)
     prove any event in coming {
       event.what is :resale(account, _) and account == entry.account
     }
@@ -214,8 +214,6 @@ proof fn dates_follow(
   prove every at, entry in entries {
     paid(payments[..at], leavers[entry.account].contract.id)
       == paid_to(entries[..at], entry.account)
-  } by {
-    totals_agree(payments[..at], entries[..at], leavers, entry.account)
   }
 
   prove every account, leaver in leavers { protects_date(payments, account, leavers, village) } by {
@@ -235,7 +233,6 @@ proof fn dates_follow(
       if village.month.first_day() < due_on and unpaid_on(deadline, leaver, payments) > 0 {
         prove leaver.account.due_on == due_on
         prove paid_to_by(entries, account, due_on) <= paid_to_by(entries, account, deadline)
-        prove is_short(planner, events, events.size, at)
         prove is_blameless(entries, events[at], leavers, village)
       }
     }

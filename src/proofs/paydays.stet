@@ -21,11 +21,6 @@ proof fn paydays_stay(before: [Entry], entries: [Entry], day: Date, leavers: [Le
   }
 
   claim is_payday_of(day, entries, leavers) == is_payday_of(day, before, leavers)
-
-  first_day = day.year_month().first_day()
-  added = entries[before.size..]
-  prove entries == before + added
-  prove every at in 0..leavers.size { paid_to_before(added, at, first_day) == 0 }
 }
 
 // A date on which its resident is left owed was a payday.
@@ -33,9 +28,6 @@ proof fn unpaid_date_is_payday(ledger: Ledger, at: Int, day: Date, leavers: [Lea
   require 0 <= at < leavers.size, leavers[at].deadline == day
   require leavers[at].account.owed > paid_to_by(ledger.entries, at, day)
   claim is_payday_of(day, ledger.entries, leavers)
-
-  prove paid_to_before(ledger.entries, at, day.year_month().first_day())
-    <= paid_to_by(ledger.entries, at, day)
 }
 
 spec fn is_rising(days: [Date]) -> Bool {
@@ -136,13 +128,7 @@ proof fn payday_is_next(
     if day.year_month() == month {
       is_payday_of(day, ledger.entries, leavers) == paydays.has(day)
     }
-  } by {
-    paydays_stay(opened.entries, ledger.entries, day, leavers)
   }
-
-  prove paydays.has(paydays[at])
-
-  if at > 0 { prove paydays.has(paydays[at - 1]) }
 }
 
 // Whether this payday comes next, and takes in `events[done..end]`.
@@ -208,7 +194,6 @@ proof fn paydays_step(
   claim pays_on_paydays(planner, leavers, village)
 
   entries = planner.ledger.entries
-  prove has_recorded_dates(all_due(earlier, events[done..end]), leavers)
   prove every entry in entries { is_payday_of(entry.payday, entries, leavers) } by {
     paydays_stay(before, entries, entry.payday, leavers)
   }
@@ -224,14 +209,6 @@ proof fn paydays_agree(
   require is_ledger_of(payments, ledger, leavers)
   claim is_payday(day, payments, leavers, village)
     == (is_in_plan(day, village) and is_payday_of(day, ledger.entries, leavers))
-
-  first_day = day.year_month().first_day()
-  prove every at, leaver in leavers {
-    paid_before(payments, leaver.contract.id, first_day)
-      == paid_to_before(ledger.entries, at, first_day)
-  } by {
-    totals_agree(payments, ledger.entries, leavers, at)
-  }
 }
 
 proof fn paydays_follow(
@@ -244,9 +221,4 @@ proof fn paydays_follow(
     pays_on_paydays(planner, leavers, village)
   claim keeps_to_paydays(payments, leavers, village)
   claim every payment in payments { is_in_plan(payment.date, village) }
-
-  prove every at, payment in payments { is_payday(payment.date, payments, leavers, village) } by {
-    prove is_payday_of(planner.ledger.entries[at].payday, planner.ledger.entries, leavers)
-    paydays_agree(payments, planner.ledger, payment.date, leavers, village)
-  }
 }

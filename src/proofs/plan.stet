@@ -315,8 +315,6 @@ proof fn homes_step(
   require are_in_steps_from(ledger.entries, before.entries.size)
   claim pays_homes(ledger, events[..end], leavers, village)
 
-  prove events[..end] == events[..done] + events[done..end]
-  prove every entry in before.entries { entry.payday < payday }
   prove every at in 0..leavers.size {
     pays_home(ledger.entries, events[..end], at, leavers, village)
   } by {

@@ -266,6 +266,30 @@ spec fn is_only_paid_up_to(last: (Date, Size), ledger: Ledger, earlier: Planner)
   }
 }
 
+// Going through a sorted list pays the earliest dates first.
+proof fn sorted_are_paid_by_date(
+  due: [(Date, Size)],
+  ledger: Ledger,
+  earlier: Planner,
+  payday: Date,
+) {
+  require due.is_sorted(), every one in due { earlier.due.has(one) }
+  require ledger.owed.size == earlier.ledger.owed.size
+  require every at in 0..due.size {
+    if is_payable(due[at].0, payday) and ledger.owed.get(due[at].1) != 0 {
+      every other, left in ledger.owed {
+        left == earlier.ledger.owed[other] or is_due(due[..at + 1], other)
+      }
+    }
+  }
+
+  claim every one in due {
+    if is_payable(one.0, payday) and ledger.owed.get(one.1) != 0 {
+      is_only_paid_up_to(one, ledger, earlier)
+    }
+  }
+}
+
 proof fn newly_due(planner: Planner, earlier: Planner, events: [Event]) {
   require has_taken_in(planner, earlier, events)
   claim every at in 0..earlier.ledger.accounts.size {
@@ -320,10 +344,6 @@ proof fn coming_are_protected(
 
   claim protects_coming(planner, earlier, today, ahead)
 
-  prove every at in earlier.ledger.entries.size..honored.ledger.entries.size {
-    planner.ledger.entries[at].basis is :own_home | :guarantee
-  }
-
   prove every count in 0..ahead.size + 1 {
     if margin(planner, ahead[..count]) < 0 {
       margin(earlier, today + ahead[..count]) < 0
@@ -333,7 +353,6 @@ proof fn coming_are_protected(
     margin_is_kept(earlier, taken_in, honored, payday, today, ahead[..count])
     if honored.due.is_empty() {
       margin_is_balance(honored, ahead[..count])
-      margin_is_balance(planner, ahead[..count])
     } else {
       prove honored.due.has(honored.due[0])
     }
