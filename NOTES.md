@@ -1,28 +1,7 @@
 # Notes
 
 ## Open questions for the owner
-SPEC.md is silent on these. Each says what the program does today.
-
-1. **Does a guaranteed date outrank a hardship advance?** Yes. The date is a contract, so cash that
-   a coming date needs is held back from advances as well as from the queue. With little forecast
-   cash, a distant date can therefore stop every advance, even if its resident won't leave for years,
-   or no payday could meet it. `look_ahead_months` limits that. Advances could come first instead.
-2. **What if a resident's own home sells for less than their refund?** The rest is still owed. It
-   joins the back of the common queue on the day of the resale.
-4. **Can a refund be paid in parts?** Yes. The person at the front of the queue gets whatever can be
-   spared, and stays at the front.
-5. **Is cash held for an advance that can't be paid yet?** No. If a hardship is recorded in October
-   for someone who leaves in January, the queue can take all the cash first, and the advance waits
-   for more. It could be held, as it is for a guarantee.
-6. **Does an advance lapse once its resident has had other money?** No. Someone approved for 20, whose
-   own home then pays them 80 of their 100, still gets the last 20 ahead of the queue. Other payments
-   could count against the hardship instead.
-9. **What does a fixed guaranteed date mean for someone who hasn't left by then?** With no departure,
-   it's ignored: no cash is held, and there's no warning. With a later departure, the records are
-   refused. The refund could instead fall due on leaving.
-10. **Should the records say which are forecasts?** They don't, so a forecast counts as a fact once
-    `month` moves past it. If a tied home's sale slips and its date isn't changed, its resident is paid
-    from the opening cash, even what was held for a guarantee. A mark on each forecast would catch that.
+None.
 
 ## Rules that must always hold
 1. The proceeds of my home pay me first, if my contract ties my refund to it.
@@ -41,6 +20,9 @@ SPEC.md is silent on these. Each says what the program does today.
 - Ties in the queue go to whoever moved in first, and then to the id that sorts first. Equal
   guaranteed dates, and hardships recorded on the same day, go by the queue's order, with tied
   residents who have no resale last. The order of the records in the file never matters.
+- A refund can be paid in parts. The front of the queue gets whatever can be spared, and stays there.
+- If a tied home sells for less than its refund, the rest is still owed, and joins the back of the
+  common queue on the day of the resale.
 - A tied resident with no guarantee and no resale gets only advances, however much cash there is.
 - A guarantee falls due at the last month's end on or before its date, and cash is held to meet it
   then, even if money that comes later would still be in time. If its resident leaves in the month of
@@ -53,8 +35,11 @@ SPEC.md is silent on these. Each says what the program does today.
   Its shortfall is what's owed as the plan begins.
 - The look-ahead counts months to the day that a guarantee falls due. So from January, one month
   covers March 30, but not March 31, nor any date of someone who leaves in March.
-- Cash is held for a guarantee even if it will still fall short, and even if its resident's
-  departure is only a forecast.
+- A guaranteed date outranks a hardship advance. Cash is held for it even if it will still fall
+  short, and even if its resident's departure is only a forecast. So a distant date can stop every
+  advance, unless `look_ahead_months` limits that.
+- A fixed guaranteed date is ignored while its contract has no departure: no cash is held, and
+  there's no warning. With a departure after that date, the records are refused.
 - The exit fee counts whole months from moving in to leaving, and is rounded down to the cent. A
   month is whole once the day of moving in has come round or been passed. So January 31 to
   February 28 is no month, and to March 1 is one.
@@ -68,11 +53,17 @@ SPEC.md is silent on these. Each says what the program does today.
   is still the refund less the advances, even if that's below 0.
 - An advance is never more than what's still owed, and isn't paid before the departure. The part
   that can't be paid yet waits for a later month. Earlier advances use up the oldest hardship first.
+- No cash is held for an advance that can't be paid yet, such as one whose resident is yet to leave.
+- An advance doesn't lapse when its resident has other money. Someone approved for 20, whose own home
+  then pays them 80 of their 100, still gets the last 20 ahead of the queue.
 - A contract has at most one departure and one resale, and the resale can't come first. If two
   contracts share a home, record a resale for each, with its share of the proceeds.
 - Records are refused if a tied resident who's still owed has no resale, and their home is resold
   under another contract on or after the day they left. Homes match if they're spelled just the same.
 - A hardship or a payment needs a departure, which may be a forecast.
+- The records don't say which are forecasts, so a forecast counts as a fact once `month` moves past
+  it. If a tied home's sale slips and its date isn't changed, its resident is paid from the opening
+  cash, even what was held for a guarantee.
 - Cash and resales dated before the first month are taken to be in the opening cash. A tied
   resident's unpaid share of those proceeds is paid first, and the records are refused if the opening
   cash doesn't cover it.

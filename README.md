@@ -30,7 +30,7 @@ The plan has one entry for a month, in which each payment has its own date.
 
 The plan runs until nothing more can happen. It counts on every record that's dated in the future, so
 it's as good as that forecast.
-[NOTES.md](NOTES.md) has the open questions and the finer rules.
+[NOTES.md](NOTES.md) has the finer rules.
 
 ## The records
 [examples/village.json](examples/village.json) has every kind. Only `month` is required at the top.
