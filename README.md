@@ -71,32 +71,35 @@ pub fn warning(records_json: Str) -> Text {
 
 ## What's proved, and what's tested
 These are **proved** of every plan that `Plan.of` returns, against the records that it was given.
-src/rules.stet states the first six rules of NOTES.md, src/recorded.stet says what the records mean, and
-src/proofs/ has the reasoning.
+src/rules.stet states the first six rules of NOTES.md, src/recorded.stet says what the records mean,
+and src/proofs/ has the reasoning.
 
-1. **Own home.** On the payday of the resale, a tied resident gets its proceeds, up to all that
-   they're owed, before any guarantee, advance or turn in the queue. If their home is resold under
-   another contract once they've left, and they're still owed, there's no plan until they have a
-   resale of their own.
+1. **Own home.** On the first payday on or after the resale, a tied resident gets its proceeds, up to
+   all that they're owed, before any guarantee, advance or turn in the queue. If their home is resold
+   under another contract once they've left, and they're still owed, there's no plan until they have
+   a resale of their own.
 2. **Refunds.** A refund is the entry payment less the exit fee and the other fees, or else 0, and
    the exit fee is right to the cent. Each departure has a standing, whose advances, final refund,
    and unpaid and overpaid amounts agree with the earlier payments and the plan's. The plan pays
    nobody more than they're owed.
 3. **The queue.** A turn comes only after everyone ahead has been paid in full. Every other payment
-   is from a tied resident's own home, for a guarantee that can't wait for the next payday, or an
-   advance after leaving that keeps within the hardships recorded by then.
-4. **Cash.** Each receipt from the first month on comes in on its own payday, and each month leaves
-   just what it didn't pay out, which is never below 0.
-5. **Guarantees.** If a date is missed that a payday could have met, then no advance or turn that
-   was paid with that payday in the look-ahead took its cash. Any such payment went to that
-   resident, to one whose guarantee comes first, or to a tied one whose home sells in time and
-   covers all they were owed. And a payday that leaves a due guarantee unpaid keeps no cash, and
-   pays no advance or turn.
+   is from a tied resident's own home, for a guarantee that can't wait for the next month's end, or
+   an advance after leaving that keeps within the hardships recorded by then.
+4. **Cash.** Each receipt from the first month on is counted in its own month, and each month leaves
+   just what it didn't pay out. By the end of any day, no more has been paid than the opening cash
+   and the money that's dated by then.
+5. **Guarantees.** A date in the plan is missed only if no cash is left at the end of that day, and
+   no advance or turn that was paid with its due date in the look-ahead took its cash. Any such
+   payment went to that resident, to one whose guarantee comes first, or to a tied one whose home
+   sells by the due date and covers all they were owed. Guarantees rank by when they fall due, then
+   by date, and then by the queue's order. And a month's end that leaves a due guarantee unpaid keeps
+   no cash, and pays no advance or turn.
 6. **Missed dates.** `missed` has every date from the first month on that the plan's payments miss,
    and `overdue` has every earlier one on which something is still owed. They have no others, are in
    order of date, and give the right shortfalls.
 
-It's also proved that a payday's four steps come in order, and that `spare_cash` gives the most
+It's also proved that money is paid only on paydays, that an extra one pays only own homes and the
+guarantees dated by then, that a payday's steps come in order, and that `spare_cash` gives the most
 that can be paid without leaving a guarantee in its forecast any shorter.
 
 **Where the proofs stop.** They start from a `Village` and end at a `Plan`, and say nothing of a
@@ -107,7 +110,7 @@ they're recorded.
 **Only tested:**
 
 - That advances and turns are paid as soon as there's cash to spare, the order among hardships, and
-  the order among overdue guarantees.
+  the order among the guarantees that one payday pays.
 - That a fee against someone who's been paid in full changes nobody's payments.
 - The order among missed dates that fall on the same day.
 - The name, home, place, status and date of payment in a standing, and whether a month says that
@@ -119,7 +122,8 @@ Generated villages, with every kind of record, are compared with a slow model. T
 with no limit on the look-ahead, each shortfall is just what it would be with no queue and no
 advances, and that planning again a month later changes nothing.
 
-**Checked on every run:** that the ledger's accounts are in order of joining the queue.
+**Checked on every run:** that the ledger's accounts are in order of joining the queue, and that a
+guarantee has fallen due before it's paid.
 
 Time grows with the square of the number of departures. In a hard case over thirty years, 500 took
 0.1 s, and 5,000 took 5 s and 45 MB.
