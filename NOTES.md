@@ -15,6 +15,9 @@ None.
 6. If a guaranteed date is going to be missed, the plan says so, and names the first. A date that has
    already passed never hides it.
 7. A fee against someone who's been paid in full changes nobody's payments.
+8. No payment in the first month uses money that's only expected.
+9. However expected money slips within its delays, the first month's advances and turns leave no
+   guaranteed date in the look-ahead any shorter. Equal dates count as one.
 
 ## Other rules
 - Ties in the queue go to whoever moved in first, and then to the id that sorts first. Equal
@@ -61,10 +64,21 @@ None.
 - Records are refused if a tied resident who's still owed has no resale, and their home is resold
   under another contract on or after the day they left. Homes match if they're spelled just the same.
 - A hardship or a payment needs a departure, which may be a forecast.
-- The records don't say which are forecasts, so a forecast counts as a fact once `month` moves past
-  it. If a tied home's sale slips and its date isn't changed, its resident is paid from the opening
-  cash, even what was held for a guarantee.
-- Cash and resales dated before the first month are taken to be in the opening cash. A tied
+- A forecast that isn't marked as expected counts as a fact once `month` moves past it. If such a
+  sale of a tied home slips and its date isn't changed, its resident is paid from the opening cash,
+  even what was held for a guarantee.
+- An expected resale is refused if it's written before its departure, even if it would be planned
+  after it. Every other rule goes by the planned date, such as the day a tied resident joins the queue.
+- A late date is counted as a guarantee's months are, so March 31 with a delay of 1 is April 30.
+  Records are refused if a planned or late date is after the year 9999.
+- A firm record's own `delay_months` is refused even if it's 0.
+- A later month spends expected money once its planned date has come. It keeps a margin only for
+  what's still to come.
+- When cash is held, guarantees rank by when they fall due, then by date, and then by the queue's
+  order on the planned dates. `held_for` is judged as each falls due, with expected money late.
+- The late plan has its own queue order, and knows from the start that the money is late. If it's
+  refused, as when a shared home's late sale passes a tied resident by, the message is its own.
+- Firm cash and resales dated before the first month are taken to be in the opening cash. A tied
   resident's unpaid share of those proceeds is paid first, and the records are refused if the opening
   cash doesn't cover it.
 - Earlier payments are refused if they add up to more than the entry payment less the exit fee, than
