@@ -12,15 +12,15 @@ B2           200,000.00       0.00        0.00       0.00    200,000.00  200,000
 C3           260,000.00       0.00        0.00  40,000.00    220,000.00  245,000.00
 D4           180,000.00       0.00        0.00       0.00    180,000.00  180,000.00
 
-2027-01-31: 0.00 in, 95,000.00 left, held for guaranteed dates
+2027-01-31: 0.00 in, 95,000.00 left, held from A1 for D4 (guaranteed 2027-09-30)
   C3  25,000.00  hardship advance
 
-2027-03-31: 310,000.00 in, 185,000.00 left, held for guaranteed dates
+2027-03-31: 310,000.00 in, 185,000.00 left, held from A1 for D4 (guaranteed 2027-09-30)
   C3  220,000.00  from their own home
 
-2027-04-30: 60,000.00 in, 245,000.00 left, held for guaranteed dates
+2027-04-30: 60,000.00 in, 245,000.00 left, held from A1 for D4 (guaranteed 2027-09-30)
 
-2027-05-31: 0.00 in, 45,000.00 left, held for guaranteed dates
+2027-05-31: 0.00 in, 45,000.00 left, held from A1 for D4 (guaranteed 2027-09-30)
   B2  200,000.00  guaranteed date
 
 2027-09-30: 0.00 in, 0.00 left

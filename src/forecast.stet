@@ -3,22 +3,29 @@ import ./ledger { Ledger }
 import ./records { Amount, Money }
 import ./timeline { Event, falls_due_in, inflow, proceeds_for }
 
+pub data Spare {
+  amount: Amount,
+  held_for: Size?,  // The first guarantee that one more cent would leave shorter, if cash is left.
+}
+
 // The most that `payee` can have today, such that no guarantee in `ahead` is left any shorter.
 //
 // It plays out the coming events as if only resales and guarantees were paid. Paying someone early
 // costs the common cash nothing once they would have been paid anyway, so each guarantee has to
 // leave room only for what the payee would still be owed by then.
-pub fn spare_cash(ledger: Ledger, payee: Size, ahead: [Event]) -> Amount {
+pub fn spare_cash(ledger: Ledger, payee: Size, ahead: [Event]) -> Spare {
   proved require payee < ledger.accounts.size
-  claim result <= ledger.cash
-  claim every count in 0..ahead.size + 1 { is_spare(result, ledger, payee, ahead[..count]) }
+  claim result.amount <= ledger.cash
+  claim every count in 0..ahead.size + 1 { is_spare(result.amount, ledger, payee, ahead[..count]) }
 
   // Nothing is held back without need: one cent more would leave some guarantee shorter.
-  claim result == ledger.cash or any at, event in ahead {
-    event.what is :falls_due(_, _) and not is_spare(result + 0.01, ledger, payee, ahead[..at + 1])
+  claim result.amount == ledger.cash or any at, event in ahead {
+    event.what is :falls_due(_, _)
+      and not is_spare(result.amount + 0.01, ledger, payee, ahead[..at + 1])
   }
 
   var spare = ledger.cash
+  var held_for: Size? = none
   var balance: Money = ledger.cash  // Below 0, it's what the guarantees so far are short.
   var owed = copy ledger.owed
   for at, event in ahead {
@@ -55,7 +62,10 @@ pub fn spare_cash(ledger: Ledger, payee: Size, ahead: [Event]) -> Amount {
         balance -= owed[account]
         owed[account] = 0
         room = max(balance, 0)
-        if owed[payee] > room { spare = min(spare, room) }
+        if min(spare, owed[payee]) > room {
+          spare = room
+          held_for = account
+        }
       }
       :claim_opens => {}
     }
@@ -64,7 +74,7 @@ pub fn spare_cash(ledger: Ledger, payee: Size, ahead: [Event]) -> Amount {
     prove balance == balance_after(ledger, ahead[..at + 1])
   }
 
-  spare
+  Spare { amount: spare, held_for }
 }
 
 // Whether paying this much today leaves the guarantees in `events` no shorter.

@@ -98,7 +98,7 @@ test "bad records are refused, with the reason" with scenarios {
 
 test "a name can't send control characters to the terminal" with scenarios {
   with_tool(() => {
-    printed = run_command("", input: text_of(example).replace("D4", `D\u001b4`))
+    printed = run_command("", input: text_of(example).replace(each("A1", "D4"), `D\u001b4`))
     expect printed.exit_code == 0 and not printed.stdout.bytes.has(0x1b)
   })
 }

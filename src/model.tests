@@ -167,21 +167,28 @@ fn Model.pay_guarantees(edit self, due: [Person], payday: Date) {
   }
 }
 
+// What a guarantee is short on a day by which it should have been paid.
+data Arrear { id: Text, rank: (Date, Date, Size), amount: Money }
+
 // What's due and unpaid at each later month's end, if only resales and guarantees are paid. For
 // someone who leaves in the month of their date, it also has what's unpaid on the date itself.
-fn Model.coming_arrears(self, month: Int) -> List<Money> {
-  var future = copy self, arrears = List<Money>()
+fn Model.coming_arrears(self, month: Int) -> List<Arrear> {
+  var future = copy self, arrears = List<Arrear>()
   last = min(month + (@records.look_ahead_months else months_to_run), months_to_run)
   for later in month + 1..=last {
     future.pay_what_must_be_paid(later)
     now = @payday(later).year_month()
-    for person in future.people {
-      arrears.push(if @is_due(person, later) { person.owed } else { 0 })
-      if person.deadline is some(date)
-          and date.year_month() == now
-          and person.left.year_month() == now {
+    for who, person in future.people {
+      date = person.deadline else continue
+      if @is_due(person, later) {
+        rank = (@payday(later), date, who)
+        arrears.push(Arrear { id: person.id, rank, amount: person.owed })
+      }
+
+      if date.year_month() == now and person.left.year_month() == now {
         too_late = future.paid.filter(one => one.contract == person.id and one.date > date)
-        arrears.push(person.owed + too_late.sum(one => one.amount))
+        amount = person.owed + too_late.sum(one => one.amount)
+        arrears.push(Arrear { id: person.id, rank: (date, date, who), amount })
       }
     }
   }
@@ -189,11 +196,19 @@ fn Model.coming_arrears(self, month: Int) -> List<Money> {
   arrears
 }
 
-fn Model.would_hurt(self, who: Size, month: Int, amount: Money, arrears: [Money]) -> Bool {
-  var trial = copy self
+// The arrears that this payment would add to.
+fn Model.hurt_by(self, who: Size, month: Int, amount: Money, arrears: [Arrear]) -> List<Arrear> {
+  var trial = copy self, hurt = List<Arrear>()
   trial.pay(who, @payday(month), amount, :queue)
-  after = trial.coming_arrears(month)
-  any at in 0..arrears.size { after[at] > arrears[at] }
+  for at, after in trial.coming_arrears(month) {
+    if after.amount > arrears[at].amount { hurt.push(after) }
+  }
+
+  hurt
+}
+
+fn Model.would_hurt(self, who: Size, month: Int, amount: Money, arrears: [Arrear]) -> Bool {
+  not @hurt_by(who, month, amount, arrears).is_empty()
 }
 
 // Pays as much as leaves no guarantee worse off, and returns how much that is. It comes down a
@@ -250,6 +265,23 @@ fn Model.is_anyone_waiting(self, month: Int) -> Bool {
   })
 }
 
+// Who is kept waiting at this month's end, and whose guarantee their next cent would hurt first.
+fn Model.hold(self, month: Int) -> (Text, Text)? {
+  if @cash == 0 { return none }
+  payday = @payday(month)
+  waiting = @people.filter(one => one.owed > 0 and one.left <= payday)
+  in_need = @hardships.first_where(hardship => {
+    hardship.date <= payday
+      and hardship.amount > 0
+      and waiting.any(one => one.id == hardship.contract)
+  })
+
+  front = waiting.first_where(one => one.joins_on() is some(date) and date <= payday)
+  id: Text = try (in_need?.contract else front?.id)
+  hurt = @hurt_by(position(@people, id), month, 0.01, @coming_arrears(month))
+  (id, (try hurt.min_by(one => one.rank)).id)
+}
+
 test "a plan's months and standings end up as the model's do" {
   records = generated_village(u64(each(0..1000)))
   plan = Plan.of(records)
@@ -259,6 +291,8 @@ test "a plan's months and standings end up as the model's do" {
     listed = plan.months.first_where(one => one.payday == model.payday(month)) else continue
     expect listed.cash_left == model.cash
     expect listed.is_cash_held == (model.cash > 0 and model.is_anyone_waiting(month))
+    hold = model.hold(month)
+    expect listed.held_from == hold.map(one => one.0) and listed.held_for == hold.map(one => one.1)
   }
 
   for person in model.people {

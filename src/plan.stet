@@ -25,6 +25,8 @@ pub data Month {
   payments: List<Payment>,  // In the order that they're made.
   cash_left: Amount,
   is_cash_held: Bool,  // Someone is waiting, but the cash that's left is needed for a guarantee.
+  held_from: Text? = none,  // Then, the first who's waiting for an advance, or else for a turn.
+  held_for: Text? = none,  // The first guarantee that one more cent to them would leave shorter.
 }
 
 pub data Plan {
@@ -121,8 +123,17 @@ fn run_months(village: Village, opening: Opening) -> (List<Month>, Ledger) {
     received = ledger.received - received_before
     payments = ledger.entries[entries_before..].map(entry => payment_of(entry, opening.leavers))
     if months.is_empty() or received > 0 or not payments.is_empty() {
-      is_cash_held = planner.is_holding_cash(payday)
-      months.push(Month { payday, received, payments, cash_left: ledger.cash, is_cash_held })
+      horizon = count_in_sight(events, payday, village.look_ahead_months)
+      hold = planner.hold(payday, events[end..horizon])
+      months.push(Month {
+        payday,
+        received,
+        payments,
+        cash_left: ledger.cash,
+        is_cash_held: hold is not none,
+        held_from: hold.map(one => opening.leavers[one.waiting].contract.id),
+        held_for: hold.map(one => opening.leavers[one.guaranteed].contract.id),
+      })
     }
 
     prove adds_month(months_before, months, before, ledger, received, payday, leavers)

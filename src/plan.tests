@@ -228,6 +228,31 @@ test "an advance gets only what a coming guarantee doesn't need" {
   expect payments(records) == ["2027-01-31 front 20.00 advance", "2027-06-30 june 80.00 guarantee"]
 }
 
+// Who each month's cash is held from, and for.
+fn holds(records: Village) -> List<Text> {
+  Plan.of(records).months.map(month => "{month.held_from else "-"} {month.held_for else "-"}")
+}
+
+test "cash is held from the first waiting advance, or else from the front of the queue" {
+  var records = with_a_june_guarantee()
+  expect holds(records) == ["front june", "front june", "- -"]
+
+  for id in ["a", "b", "c"] { add_leaver(edit records, contract(id, 50), "2026-10-01") }
+  add_hardship(edit records, "c", "2026-11-01", 20)  // This one is paid in full.
+  add_hardship(edit records, "b", "2026-11-02", 20)
+  add_hardship(edit records, "a", "2026-11-03", 20)
+  expect holds(records) == ["b june", "b june", "- -"]
+}
+
+test "cash is held for the first guarantee that one more cent would leave shorter" {
+  var records = with_a_june_guarantee()
+  add_leaver(edit records, guaranteed(contract("march", 69.99), "2027-03-31"), "2026-10-01")
+  expect holds(records)[0] == "front june"
+
+  records.contracts[2].entry_payment = 70
+  expect holds(records)[0] == "front march"
+}
+
 test "cash that's held for a resident can be advanced to that resident" {
   var records = with_a_june_guarantee()
   add_hardship(edit records, "june", "2027-01-01", 45)

@@ -14,6 +14,9 @@ pub type Planner {
   pub readonly due: List<(Date, Size)> = [],
 }
 
+// Why cash is left while someone is waiting for it. Both are accounts.
+pub data Hold { waiting: Size, guaranteed: Size }
+
 pub fn Planner.new(opening: Opening) -> Planner {
   claim result.ledger.accounts == opening.leavers.map(leaver => leaver.account)
   claim result.ledger.approvals == opening.approvals and result.ledger.entries.is_empty()
@@ -56,11 +59,21 @@ pub fn Planner.run_payday(edit self, payday: Date, today: [Event], ahead: [Event
 // A payday before the month's end is only for own homes, and the guarantees whose dates have come.
 fn is_extra(payday: Date) -> Bool { payday < payday.year_month().last_day() }
 
-// After a payday, whether there's cash that someone would have had but for a coming guarantee.
-pub fn Planner.is_holding_cash(self, payday: Date) -> Bool {
-  is_anyone_waiting = @ledger.front_of_queue(payday) is not none
-    or any at in 0..@ledger.approvals.size { @ledger.advance_wanted(at, payday) > 0 }
-  @ledger.cash > 0 and is_anyone_waiting
+// After a month's end, who would have had the cash that's left but for a coming guarantee.
+pub fn Planner.hold(self, payday: Date, ahead: [Event]) -> Hold? {
+  if @ledger.cash == 0 { return none }
+  waiting = try @first_waiting(payday)
+  guaranteed = spare_cash(@ledger, waiting, ahead).held_for
+    else panic("they've had all that no guarantee needs")
+  Hold { waiting, guaranteed }
+}
+
+fn Planner.first_waiting(self, payday: Date) -> Size? {
+  for at, approval in @ledger.approvals {
+    if @ledger.advance_wanted(at, payday) > 0 { return approval.account }
+  }
+
+  @ledger.front_of_queue(payday)
 }
 
 fn Planner.take_in(edit self, payday: Date, today: [Event]) {
@@ -127,7 +140,7 @@ fn Planner.pay_advances(edit self, payday: Date, ahead: [Event]) {
 
     if @ledger.cash == 0 or @ledger.advance_wanted(at, payday) == 0 { continue }
     payee = @ledger.approvals[at].account
-    spare = spare_cash(@ledger, payee, ahead)
+    spare = spare_cash(@ledger, payee, ahead).amount
     spec before = @ledger
     @ledger.pay_advance(at, payday, spare)
     proof spare_step(old @ledger, before, @ledger, payee, spare, payday, ahead)
@@ -144,7 +157,7 @@ fn Planner.pay_queue(edit self, payday: Date, ahead: [Event]) {
     invariant follows_with(@ledger, old @ledger, payday, :queue)
     invariant takes_only_spare(@ledger, old @ledger, ahead)
 
-    spare = spare_cash(@ledger, front, ahead)
+    spare = spare_cash(@ledger, front, ahead).amount
     spec before = @ledger
     @ledger.pay_queue(payday, spare)
     proof spare_step(old @ledger, before, @ledger, front, spare, payday, ahead)

@@ -1,5 +1,6 @@
 // Writes a plan for people to read. All text from the records goes through `format_table`, which
 // keeps control characters away from the terminal.
+import time { Date }
 import unicode { format_table }
 import ./misses { Miss }
 import ./plan { Month, Plan }
@@ -14,7 +15,9 @@ pub fn report(plan: Plan) -> Text {
     refunds_section(plan.standings),
     overpaid_section(plan.standings),
   ]
-  (sections + plan.months.map(month_section)).filter(section => not section.is_empty()).join("\n")
+  deadlines = Map.of(plan.standings, standing => (standing.contract, standing.deadline))
+  months = plan.months.map(month => month_section(month, deadlines))
+  (sections + months).filter(section => not section.is_empty()).join("\n")
 }
 
 fn overdue_section(overdue: [Miss]) -> Text {
@@ -94,16 +97,22 @@ fn overpaid_section(standings: [Standing]) -> Text {
   format_table(rows, [])
 }
 
-fn month_section(month: Month) -> Text {
-  held = if month.is_cash_held { ", held for guaranteed dates" } else { "" }
-  heading = "{month.payday}: {money(month.received)} in, {money(month.cash_left)} left{held}\n"
+fn month_section(month: Month, deadlines: Map<Text, Date?>) -> Text {
+  held = held_text(month, deadlines)
+  heading = "{month.payday}: {money(month.received)} in, {money(month.cash_left)} left{held}"
   rows: List<List<Text>> = month.payments.map(payment => [
     "",
     payment.contract,
     money(payment.amount),
     grounds(payment, month),
   ])
-  heading + format_table(rows, [:left, :left, :right])
+  format_table([[heading]], []) + format_table(rows, [:left, :left, :right])
+}
+
+fn held_text(month: Month, deadlines: Map<Text, Date?>) -> Text {
+  (some(waiting), some(guaranteed)) = (month.held_from, month.held_for) else return ""
+  some(some(deadline)) = deadlines.get(guaranteed) else panic("cash is held for a guarantee")
+  ", held from {waiting} for {guaranteed} (guaranteed {deadline})"
 }
 
 fn grounds(payment: Payment, month: Month) -> Text {

@@ -29,7 +29,7 @@ test "the report has every missed date, and every reason for having no place" {
     e                  0.00      0.00        0.00      0.00          0.00      0.00
     f                  0.00      0.00        0.00      0.00          0.00      0.00
 
-    2027-01-31: 0.00 in, 25.00 left, held for guaranteed dates
+    2027-01-31: 0.00 in, 25.00 left, held from a for b (guaranteed 2027-03-15)
 
     2027-02-28: 0.00 in, 0.00 left
       b  25.00  guaranteed date

@@ -8,7 +8,7 @@ Contract  Entry payment  Exit fee  Other fees  Advances  Final refund    Owed no
 A1           100,000.00      0.00        0.00      0.00    100,000.00  100,000.00
 B2            90,000.00      0.00        0.00      0.00     90,000.00   90,000.00
 
-2027-01-31: 0.00 in, 90,000.00 left, held for guaranteed dates
+2027-01-31: 0.00 in, 90,000.00 left, held from A1 for B2 (guaranteed 2027-03-19)
   A1  30,000.00  turn in the queue
 
 2027-03-31: 100,000.00 in, 30,000.00 left
