@@ -69,6 +69,32 @@ test "a late fee is shown as an overpayment, unless it can't explain the payment
   })
 }
 
+test "money that's expected in the first month is planned for the next" with scenarios {
+  with_tool(() => { expect_case("expected-in-first-month") })
+}
+
+test "a guess that has passed is refused, and so is a delay on firm money" with scenarios {
+  with_tool(() => {
+    confirm = "has expected money from before the first month, which may or may not be in the "
+      + "opening cash, so confirm it or date it again"
+    expect run_command("", input: case_file("expected-in-past.json"))
+      == refusal("contract A1 {confirm}")
+
+    cash = `{"month": "2027-01", "cash": [{"date": "2026-12-31", "amount": 1, "expected": true}]}`
+    expect run_command("", input: cash) == refusal("the cash record of 2026-12-31 {confirm}")
+    expect run_command("", input: case_file("delay-on-firm.json"))
+      == refusal("contract A1 has delay_months on money that isn't expected")
+  })
+}
+
+test "a delay is a whole number of months, from 0" with scenarios {
+  with_tool(() => {
+    delay = each("-1", "1.5", `"3"`)
+    printed = run_command("", input: `{"month": "2027-01", "delay_months": ` + "{delay}}")
+    expect printed.exit_code == 1 and printed.stderr.contains("delay_months")
+  })
+}
+
 test "a village with nobody waiting says so" with scenarios {
   with_tool(() => {
     expect run_command("", input: `{"month": "2027-01"}`).stdout == """

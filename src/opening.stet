@@ -12,7 +12,7 @@ import ./records { Amount, Basis, Contract, Hardship, Money, Payment, Resale, Vi
 import ./refund { Refund }
 import ./rules { homes_pass_nobody_by }
 
-// A mistake in the records of one contract.
+// A mistake in the records of one contract, or in a cash record.
 pub table Mistake            | message: Str {
   repeated_id                | "is listed twice"
   unknown_id                 | "isn't among the contracts"
@@ -29,12 +29,16 @@ pub table Mistake            | message: Str {
   overpaid                   | "has payments that add up to more than its entry payment less its exit fee"
   advance_not_approved       | "has more in advances than its hardships had approved"
   proceeds_overdrawn         | "has more in own_home payments than a resale of its tied home had brought in"
+  expected_in_past           | "has expected money from before the first month, which may or may not be in the opening cash, so confirm it or date it again"
+  expected_too_far           | "has expected money that may come after the year 9999"
+  delay_on_firm              | "has delay_months on money that isn't expected"
 }
 
 pub type BadRecords =
   | contract(id: Text, mistake: Mistake)
   | too_large
   | proceeds_missing(owed: Amount)
+  | cash(date: Date, mistake: Mistake)
 
 pub BadRecords is Shown {
   fn text(self) -> Text {
@@ -43,6 +47,7 @@ pub BadRecords is Shown {
       :too_large => "the amounts add up to more than can be counted"
       :proceeds_missing(owed) =>
         "the opening cash is less than the {owed} that earlier resales owe to their own residents"
+      :cash(date, mistake) => "the cash record of {date} {mistake.message}"
     }
   }
 }

@@ -3,6 +3,7 @@ part proofs/plan, proofs/paydays, proofs/dates, proofs/arrears
 
 import json { Json }
 import time { Date, YearMonth }
+import ./expected { as_planned }
 import ./ledger { Entry, Ledger }
 import ./misses { Miss, missed_deadlines }
 import ./opening { BadRecords, Leaver, Opening }
@@ -17,12 +18,13 @@ import ./rules {
   protects_dates, standings_agree,
 }
 import ./standings { Standing, standings_of }
-import ./timeline { count_by, count_in_sight, events_of, is_timeline }
+import ./timeline { count_by, count_in_sight, events_of, expected_in, is_timeline }
 
 pub data Month {
   payday: Date,  // The month's last day. Each payment has its own date.
   received: Amount,
-  payments: List<Payment>,  // In the order that they're made.
+  expected: Amount? = none,  // The part of that which isn't firm, if it's above 0.
+  payments: List<Payment>,   // In the order that they're made.
   cash_left: Amount,
   is_cash_held: Bool,  // Someone is waiting, but the cash that's left is needed for a guarantee.
   held_from: Text? = none,  // Then, the first who's waiting for an advance, or else for a turn.
@@ -39,7 +41,10 @@ pub data Plan {
 pub Plan is Json
 
 // Plans until nothing more can happen.
-pub fn Plan.of(village: Village) -> Plan fails BadRecords {
+pub fn Plan.of(village: Village) -> Plan fails BadRecords { plan_for(as_planned(village)) }
+
+// Takes each record in on the date that it has.
+fn plan_for(village: Village) -> Plan fails BadRecords {
   spec leavers = Opening.of(village).leavers
   spec payments = payments_in(result.months)
   spec start = village.month.first_day()
@@ -123,11 +128,13 @@ fn run_months(village: Village, opening: Opening) -> (List<Month>, Ledger) {
     received = ledger.received - received_before
     payments = ledger.entries[entries_before..].map(entry => payment_of(entry, opening.leavers))
     if months.is_empty() or received > 0 or not payments.is_empty() {
+      expected = expected_in(events[done..end])
       horizon = count_in_sight(events, payday, village.look_ahead_months)
       hold = planner.hold(payday, events[end..horizon])
       months.push(Month {
         payday,
         received,
+        expected: if expected > 0 { expected } else { none },
         payments,
         cash_left: ledger.cash,
         is_cash_held: hold is not none,

@@ -37,10 +37,16 @@ pub data Departure { contract: Label, date: Date }
 pub data Fee { contract: Label, amount: Amount, description: Text = "" }
 
 // The sale of the home that a contract's resident left. `proceeds` is what it leaves for refunds.
-pub data Resale { contract: Label, date: Date, proceeds: Amount }
+pub data Resale {
+  contract: Label,
+  date: Date,
+  proceeds: Amount,
+  expected: Bool = false,      // It's a guess, and may come late. Otherwise it's firm.
+  delay_months: Size? = none,  // For an expected one, in place of the village's.
+}
 
 // Money for refunds that doesn't come from a departed resident's home.
-pub data Cash { date: Date, amount: Amount }
+pub data Cash { date: Date, amount: Amount, expected: Bool = false, delay_months: Size? = none }
 
 // Approves an advance of up to `amount` on a refund, such as for a move into care.
 pub data Hardship { contract: Label, date: Date, amount: Amount, reason: Label }
@@ -50,11 +56,13 @@ pub type Basis = own_home | guarantee | advance | queue
 
 pub data Payment { contract: Label, date: Date, amount: Amount, basis: Basis }
 
-// A record that's dated in the future is a forecast, and the plan counts on it.
+// A record that's dated in the future is a forecast, and the plan counts on it. It keeps a margin
+// only for those that are marked as expected.
 pub data Village {
   month: YearMonth,  // The first month to plan.
   opening_cash: Amount = 0,  // In hand as that month begins, so it includes all earlier receipts.
   look_ahead_months: Size? = none,  // How far ahead cash is held for guarantees. None is no limit.
+  delay_months: Size = 0,  // How late expected money may come.
   contracts: List<Contract> = [],
   departures: List<Departure> = [],
   fees: List<Fee> = [],

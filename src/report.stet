@@ -98,8 +98,9 @@ fn overpaid_section(standings: [Standing]) -> Text {
 }
 
 fn month_section(month: Month, deadlines: Map<Text, Date?>) -> Text {
-  held = held_text(month, deadlines)
-  heading = "{month.payday}: {money(month.received)} in, {money(month.cash_left)} left{held}"
+  expected = month.expected.map(amount => " ({money(amount)} expected)") else ""
+  left = "{money(month.cash_left)} left{held_text(month, deadlines)}"
+  heading = "{month.payday}: {money(month.received)} in{expected}, {left}"
   rows: List<List<Text>> = month.payments.map(payment => [
     "",
     payment.contract,

@@ -36,6 +36,14 @@ pub fn add_resale(edit records: Village, id: Str, date: Str, proceeds: Amount) {
   records.resales.push(Resale { contract: id, date: day(date), proceeds })
 }
 
+pub fn add_expected_cash(edit records: Village, date: Str, amount: Amount) {
+  records.cash.push(Cash { date: day(date), amount, expected: true })
+}
+
+pub fn add_expected_resale(edit records: Village, id: Str, date: Str, proceeds: Amount) {
+  records.resales.push(Resale { contract: id, date: day(date), proceeds, expected: true })
+}
+
 pub fn guaranteed(take terms: Contract, date: Str) -> Contract {
   Contract { ..terms, guarantee: :date(day(date)) }
 }

@@ -2,6 +2,7 @@
 part proofs/timeline
 
 import time { Date }
+import ./expected { late_date }
 import ./opening { Leaver, Opening }
 import ./recorded { cash_by, has_recorded_deadline, is_in_plan, is_in_sight }
 import ./records { Amount, Village }
@@ -13,7 +14,11 @@ pub type Happening =
   | claim_opens                               // Someone may now be paid who couldn't be before.
 
 // It takes effect on the first payday on or after its date.
-pub data Event { date: Date, what: Happening }
+pub data Event {
+  date: Date,
+  what: Happening,
+  late: Date? = none,  // For money that's only expected, the latest that it may come.
+}
 
 // A month with no event can't pay anything, so a plan skips it.
 pub fn events_of(village: Village, opening: Opening) -> List<Event> {
@@ -56,7 +61,8 @@ fn cash_events(village: Village) -> List<Event> {
     }
 
     if cash.date < village.month.first_day() { continue }  // It's part of the opening cash.
-    events.push(Event { date: cash.date, what: :cash(cash.amount) })
+    late = late_date(cash.date, cash.expected, cash.delay_months, village)
+    events.push(Event { date: cash.date, what: :cash(cash.amount), late })
   }
 
   events
@@ -73,7 +79,8 @@ fn leaver_events(village: Village, leavers: [Leaver]) -> List<Event> {
     events.push(Event { date: date_in_plan(leaver.left, village), what: :claim_opens })
     if leaver.resale is some(resale) {
       what = Happening.resale(account, resale.proceeds)
-      events.push(Event { date: date_in_plan(resale.date, village), what })
+      late = late_date(resale.date, resale.expected, resale.delay_months, village)
+      events.push(Event { date: date_in_plan(resale.date, village), what, late })
     }
 
     if leaver.deadline is some(deadline) and leaver.account.due_on is some(due_on) {
@@ -83,6 +90,14 @@ fn leaver_events(village: Village, leavers: [Leaver]) -> List<Event> {
   }
 
   events
+}
+
+// The part of these events' money that isn't firm.
+pub fn expected_in(events: [Event]) -> Amount {
+  events.sum(event => match event.what {
+    :cash(amount) | :resale(_, amount) if event.late is not none => amount
+    else => 0
+  })
 }
 
 // How many events there are up to the end of this payday.

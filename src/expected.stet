@@ -1,0 +1,58 @@
+// Dates the money that's only expected, and refuses the records that can't be given a date.
+import time { Date }
+import ./opening { BadRecords, Mistake }
+import ./records { Resale, Village }
+
+// The same records, with each expected one on its planned date. Every other rule goes by these.
+pub fn as_planned(village: Village) -> Village fails BadRecords {
+  var planned = copy village
+  for edit resale in planned.resales {
+    date = planned_date(resale.date, resale.expected, resale.delay_months, village) catch mistake {
+      fail BadRecords.contract(resale.contract, mistake)
+    }
+
+    // Moving a resale mustn't hide that it was written before its departure.
+    if date > resale.date and is_before_leaving(resale, village) {
+      fail BadRecords.contract(resale.contract, :resold_before_leaving)
+    }
+
+    resale.date = date
+  }
+
+  for edit cash in planned.cash {
+    cash.date = planned_date(cash.date, cash.expected, cash.delay_months, village) catch mistake {
+      fail BadRecords.cash(cash.date, mistake)
+    }
+  }
+
+  planned
+}
+
+fn planned_date(date: Date, is_expected: Bool, own_delay: Size?, village: Village) -> Date {
+  if not is_expected {
+    if own_delay is not none { fail Mistake.delay_on_firm }
+    return date
+  }
+
+  if date < village.month.first_day() { fail Mistake.expected_in_past }
+
+  // The first month's payments are the ones that are really made, so they use no guess.
+  next_month = village.month.plus_months(1) else fail Mistake.expected_too_far
+  planned = max(date, next_month.first_day())
+  if planned.plus_months(own_delay else village.delay_months) is none {
+    fail Mistake.expected_too_far
+  }
+
+  planned
+}
+
+fn is_before_leaving(resale: Resale, village: Village) -> Bool {
+  village.departures.any(one => one.contract == resale.contract and resale.date < one.date)
+}
+
+// The latest that a record of `as_planned` may come, or none if it's firm.
+pub fn late_date(planned: Date, is_expected: Bool, own_delay: Size?, village: Village) -> Date? {
+  if not is_expected { return none }
+  planned.plus_months(own_delay else village.delay_months)
+    else panic("`as_planned` refuses a late date that's past the calendar")
+}

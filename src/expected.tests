@@ -1,0 +1,114 @@
+import ./plan { Plan }
+import ./records { Amount, Contract }
+import ./samples {
+  add_cash, add_expected_cash, add_expected_resale, add_leaver, add_resale, contract, day, village,
+}
+
+fn with_one_leaver(left: Str = "2026-06-01") -> Village {
+  var records = village()
+  add_leaver(edit records, contract("a", 100, :own_home), left)
+  records
+}
+
+test "expected money keeps its date, unless that's in the first month" {
+  (written, planned) = each(
+    ("2027-01-01", "2027-02-01"),
+    ("2027-01-31", "2027-02-01"),
+    ("2027-02-01", "2027-02-01"),
+    ("2027-02-02", "2027-02-02"),
+  )
+  var records = with_one_leaver()
+  add_expected_resale(edit records, "a", written, 10)
+  add_expected_cash(edit records, written, 10)
+  add_cash(edit records, written, 10)
+  expect as_planned(records).resales[0].date == day(planned)
+  expect as_planned(records).cash.map(cash => cash.date) == [day(planned), day(written)]
+}
+
+test "expected money from before the first month has to be confirmed" {
+  var records = with_one_leaver()
+  add_expected_cash(edit records, "2026-12-31", 10)
+  expect Plan.of(records) fails BadRecords.cash(day("2026-12-31"), :expected_in_past)
+
+  // As a firm resale, this would be refused because its proceeds aren't in the opening cash.
+  records.cash.clear()
+  add_expected_resale(edit records, "a", "2026-12-31", 10)
+  expect Plan.of(records) fails :contract("a", :expected_in_past)
+}
+
+test "a firm record can't have a delay, even of 0" {
+  delay: Size = each(0, 2)
+  var records = with_one_leaver()
+  add_cash(edit records, "2026-03-01", 10)
+  records.cash[0].delay_months = delay
+  expect Plan.of(records) fails BadRecords.cash(day("2026-03-01"), :delay_on_firm)
+
+  records.cash.clear()
+  add_resale(edit records, "a", "2027-03-01", 10)
+  records.resales[0].delay_months = delay
+  expect Plan.of(records) fails :contract("a", :delay_on_firm)
+}
+
+test "a planned or late date has to be in the calendar" {
+  var records = with_one_leaver()
+  records.delay_months = 1 << 56
+  expect Plan.of(records).months.size == 1  // Nothing is expected, so nothing has this delay.
+
+  add_expected_resale(edit records, "a", "9999-11-30", 10)
+  expect Plan.of(records) fails :contract("a", :expected_too_far)
+  records.resales[0].delay_months = 2
+  expect Plan.of(records) fails :contract("a", :expected_too_far)
+  records.resales[0].delay_months = 1
+  expect Plan.of(records).months.size == 2
+
+  records = Village { month: day("9999-12-01").year_month() }
+  add_expected_cash(edit records, "9999-12-05", 10)
+  expect Plan.of(records) fails BadRecords.cash(day("9999-12-05"), :expected_too_far)
+}
+
+test "a resale that's written before its departure is refused, even if it's planned after it" {
+  var records = with_one_leaver("2027-01-20")
+  add_expected_resale(edit records, "a", "2027-01-19", 10)
+  expect Plan.of(records) fails :contract("a", :resold_before_leaving)
+
+  records.resales[0].date = day("2027-01-20")
+  expect Plan.of(records).months.size == 2
+}
+
+test "a tied resident joins the queue on the planned date" {
+  var records = with_one_leaver()
+  add_expected_resale(edit records, "a", "2027-01-10", 10)
+  add_leaver(edit records, contract("b", 100), "2027-01-20")
+  add_cash(edit records, "2027-02-01", 5)
+  plan = Plan.of(records)
+  expect plan.standings.map(one => "{one.contract} {one.status}") == ["b queue", "a own_home"]
+  expect plan.months[1].payments.map(one => "{one.contract} {one.basis}")
+    == ["a own_home", "b queue"]
+}
+
+// "a" leaves the home that "other" sells.
+fn with_a_shared_home(left: Str, resold: Str) -> Village {
+  var records = with_one_leaver(left)
+  add_leaver(edit records, Contract { ..contract("other", 100), home: "Home a" }, "2026-01-01")
+  add_expected_resale(edit records, "other", resold, 10)
+  records
+}
+
+test "a shared home's sale can't pass a tied resident by on its planned date" {
+  expect Plan.of(with_a_shared_home("2027-02-01", "2027-01-10")) fails :contract(
+    "a",
+    :left_out_of_resale,
+  )
+}
+
+test "a month says how much of its money is expected, if any is" {
+  var records = with_one_leaver()
+  add_cash(edit records, "2027-01-10", 1)
+  add_expected_cash(edit records, "2027-01-10", 2)
+  add_expected_resale(edit records, "a", "2027-02-28", 4)
+  add_cash(edit records, "2027-02-10", 8)
+  add_cash(edit records, "2027-03-10", 16)
+  add_expected_cash(edit records, "2027-03-10", 0)
+  amounts: List<(Amount, Amount?)> = [(1, none), (14, 6), (16, none)]
+  expect Plan.of(records).months.map(month => (month.received, month.expected)) == amounts
+}
