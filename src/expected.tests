@@ -1,7 +1,8 @@
 import ./plan { Plan }
 import ./records { Amount, Contract }
 import ./samples {
-  add_cash, add_expected_cash, add_expected_resale, add_leaver, add_resale, contract, day, village,
+  add_cash, add_expected_cash, add_expected_resale, add_hardship, add_leaver, add_resale, contract,
+  day, guaranteed, village,
 }
 
 fn with_one_leaver(left: Str = "2026-06-01") -> Village {
@@ -111,4 +112,71 @@ test "a month says how much of its money is expected, if any is" {
   add_expected_cash(edit records, "2027-03-10", 0)
   amounts: List<(Amount, Amount?)> = [(1, none), (14, 6), (16, none)]
   expect Plan.of(records).months.map(month => (month.received, month.expected)) == amounts
+}
+
+fn payments(records: Village) -> List<Text> {
+  Plan.of(records).months
+    .flat_map(month => month.payments)
+    .map(payment => "{payment.date} {payment.contract} {payment.amount} {payment.basis}")
+}
+
+// The guarantee needs 30 of the money that's expected on March 31, if the front is paid 20.
+fn with_a_june_guarantee(delay_months: Size) -> Village {
+  var records = Village { ..village(70), delay_months }
+  add_leaver(edit records, contract("front", 100), "2026-01-01")
+  add_leaver(edit records, guaranteed(contract("june", 80), "2027-06-30"), "2026-09-01")
+  add_expected_cash(edit records, "2027-03-31", 30)
+  records
+}
+
+test "a turn counts on expected money only if its late date is in time, until it has come" {
+  june = "2027-06-30 june 80.00 guarantee"
+  expect payments(with_a_june_guarantee(3)) == ["2027-01-31 front 20.00 queue", june]
+  expect payments(with_a_june_guarantee(4)) == ["2027-03-31 front 20.00 queue", june]
+}
+
+test "a record's own delay wins, whether it's longer or shorter" {
+  (usual, own) = each((Size(0), Size(4)), (Size(4), Size(0)))
+  var records = with_a_june_guarantee(usual)
+  records.cash[0].delay_months = own
+  expect payments(records) == payments(with_a_june_guarantee(own))
+}
+
+test "a delay is counted from the planned date" {
+  var records = with_a_june_guarantee(5)
+  records.cash[0].date = day("2027-01-10")
+  expect payments(records)[0] == "2027-02-28 front 20.00 queue"
+}
+
+test "no margin is kept for a guarantee beyond the look-ahead" {
+  records = Village { ..with_a_june_guarantee(4), look_ahead_months: 4 }
+  expect payments(records)[0] == "2027-01-31 front 70.00 queue"
+}
+
+test "an advance waits if the resident's own resale may bring it back too late" {
+  var records = with_a_june_guarantee(0)
+  records.opening_cash = 50
+  add_leaver(edit records, contract("care", 60, :own_home), "2026-12-01")
+  add_hardship(edit records, "care", "2027-01-01", 40)
+  add_expected_resale(edit records, "care", "2027-04-01", 60)
+  records.resales[0].delay_months = 2
+  expect payments(records)[0] == "2027-01-31 care 40.00 advance"
+
+  records.resales[0].delay_months = 3
+  expect payments(records)[0] == "2027-04-30 care 60.00 own_home"
+  first = Plan.of(records).months[0]
+  expect first.held_from == "care" and first.held_for == "june"
+}
+
+test "equal dates keep the rank that the planned dates give them" {
+  var records = village(50)
+  for id in ["a", "b"] {
+    add_leaver(edit records, guaranteed(contract(id, 80, :own_home), "2027-03-31"), "2026-01-01")
+  }
+
+  add_expected_resale(edit records, "a", "2027-05-01", 80)
+  records.resales[0].delay_months = 2
+  add_resale(edit records, "b", "2027-06-01", 80)
+  add_hardship(edit records, "a", "2027-01-01", 40)
+  expect payments(records)[0] == "2027-01-31 a 40.00 advance"
 }

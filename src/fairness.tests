@@ -1,7 +1,7 @@
 // What a resident relies on, checked on the finished plans of generated villages.
 import random
 import time { Date, YearMonth }
-import ./generated { generated_village }
+import ./generated { each_village, generated_village, guessing_village }
 import ./plan { Plan }
 import ./records {
   Amount, Basis, Contract, Departure, Fee, Hardship, Money, Payment, Resale, Village,
@@ -69,6 +69,15 @@ test "no payment uses money that's dated after it, or a tied resident's share of
   }
 }
 
+test "the first month pays no more than its firm money" {
+  records = guessing_village(u64(each(0..3000)))
+  var firm = copy records
+  firm.cash.retain(one => not one.expected)
+  firm.resales.retain(one => not one.expected)
+  plan = Plan.of(records)
+  for payment in plan.months[0].payments { expect cash_on(payment.date, firm, plan) >= 0 }
+}
+
 test "a standing agrees with the payments, and advances come off the final refund exactly" (
   seed: u64,
 ) {
@@ -98,7 +107,7 @@ test "the places that are shown are the order in which turns come" (seed: u64) {
 }
 
 test "the order of the records doesn't matter" (seed: u64) {
-  records = generated_village(seed)
+  records = each_village(seed)
   var shuffled = copy records, rng = random.new(seed)
   rng.shuffle(edit shuffled.contracts)
   rng.shuffle(edit shuffled.departures)
@@ -144,6 +153,16 @@ test "the generated villages reach every kind of outcome" {
   expect plans.count(plan => not plan.overdue.is_empty()) >= 20
   expect plans.count(plan => plan.standings.any(one => one.overpaid is not none)) >= 20
   expect plans.count(plan => plan.months.any(month => month.is_cash_held)) >= 40
+}
+
+test "a delay often changes the generated villages' payments" {
+  villages = List.filled_by(400, seed => guessing_village(u64(seed)))
+  expect villages.count(records => {
+    var on_time = Village { ..records, delay_months: 0 }
+    for edit resale in on_time.resales { resale.delay_months = none }
+    for edit cash in on_time.cash { cash.delay_months = none }
+    payments_in(Plan.of(on_time)) != payments_in(Plan.of(records))
+  }) >= 40
 }
 
 test "the generated villages have every kind of record" {

@@ -23,6 +23,39 @@ pub fn generated_village(seed: u64) -> Village {
   records
 }
 
+// The same village, with more guarantees and cash, and much of its money marked as expected.
+pub fn guessing_village(seed: u64) -> Village {
+  var records = generated_village(seed), rng = random.new(~seed)
+  start = records.month.first_day()
+  records.delay_months = rng.below(7)
+  for edit terms in records.contracts {
+    if terms.guarantee is none and rng.below(2) == 0 {
+      terms.guarantee = :months_after_leaving(3 + rng.below(7))
+    }
+  }
+
+  for _ in 0..2 {
+    records.cash.push(Cash { date: soon_after(start, edit rng), amount: amount(edit rng) })
+  }
+
+  for edit resale in records.resales {
+    resale.expected = resale.date >= start and rng.below(3) > 0
+    if resale.expected and rng.below(3) == 0 { resale.delay_months = rng.below(7) }
+  }
+
+  for edit cash in records.cash {
+    cash.expected = cash.date >= start and rng.below(3) > 0
+    if cash.expected and rng.below(3) == 0 { cash.delay_months = rng.below(7) }
+  }
+
+  records
+}
+
+// A village with only firm money, and then the same with some that's expected.
+pub fn each_village(seed: u64) -> Village {
+  if each(false, true) { guessing_village(seed) } else { generated_village(seed) }
+}
+
 fn add_resident(edit records: Village, id: Str, edit rng: Rng) {
   left = soon_after(day("2026-10-01"), edit rng)
   terms = generated_contract(id, left, edit rng)

@@ -1,10 +1,11 @@
 // A slow, plain planner for generated villages, written from the rules and sharing no code with the
 // real one. It visits every month, and finds what can be spared by trying amounts.
+import random
 import time { Date }
-import ./generated { generated_village }
+import ./generated { each_village, guessing_village }
 import ./misses { Miss }
 import ./plan { Plan }
-import ./records { Basis, Contract, Hardship, Money, Payment, Resale, Village }
+import ./records { Basis, Cash, Contract, Hardship, Money, Payment, Resale, Village }
 
 const months_to_run = 18  // Every generated date is within these.
 
@@ -31,7 +32,8 @@ fn Person.joins_on(self) -> Date? {
   if @is_tied { @resale?.date } else { @left }
 }
 
-fn Model.new(records: Village) -> Model {
+fn Model.new(written: Village) -> Model {
+  records = on_planned_dates(written)
   var people = List<Person>()
   for departure in records.departures {
     id = departure.contract
@@ -67,6 +69,39 @@ fn Model.new(records: Village) -> Model {
   Model { records, people, hardships, cash: records.opening_cash }
 }
 
+fn on_planned_dates(written: Village) -> Village {
+  var records = copy written
+  first_of_next = months_later(records.month.first_day(), 1)
+  for edit one in records.resales {
+    if one.expected and one.date.year_month() == written.month { one.date = first_of_next }
+  }
+
+  for edit one in records.cash {
+    if one.expected and one.date.year_month() == written.month { one.date = first_of_next }
+  }
+
+  records
+}
+
+// Makes the expected money that's planned after `today` firm. `arrival` chooses its day, given its
+// planned and late dates.
+fn slipped(written: Village, today: Date, arrival: fn(Date, Date) -> Date) -> Village {
+  var records = on_planned_dates(written)
+  for edit one in records.resales {
+    if not (one.expected and one.date > today) { continue }
+    date = arrival(one.date, months_later(one.date, one.delay_months else written.delay_months))
+    one = Resale { contract: one.contract, date, proceeds: one.proceeds }
+  }
+
+  for edit one in records.cash {
+    if not (one.expected and one.date > today) { continue }
+    date = arrival(one.date, months_later(one.date, one.delay_months else written.delay_months))
+    one = Cash { date, amount: one.amount }
+  }
+
+  records
+}
+
 fn paid_earlier(records: Village, id: Str, basis: Basis) -> Money {
   records.payments.filter(one => one.contract == id and one.basis == basis).sum(one => one.amount)
 }
@@ -77,13 +112,16 @@ fn months_on(date: Date, months: Int) -> (Int, Int, Int) {
   (count / 12, count % 12 + 1, date.day)
 }
 
+fn months_later(date: Date, months: Int) -> Date {
+  (year, month, day) = months_on(date, months)
+  [0, 1, 2, 3].filter_map(back => Date.of(year, month, day - back)).first()
+    else panic("a month has at least 28 days")
+}
+
 fn deadline_of(terms: Contract, left: Date) -> Date? {
   match try terms.guarantee {
     :date(date) => date
-    :months_after_leaving(months) => {
-      (year, month, day) = months_on(left, months)
-      [0, 1, 2, 3].filter_map(back => Date.of(year, month, day - back)).first()
-    }
+    :months_after_leaving(months) => months_later(left, months)
   }
 }
 
@@ -170,9 +208,22 @@ fn Model.pay_guarantees(edit self, due: [Person], payday: Date) {
 // What a guarantee is short on a day by which it should have been paid.
 data Arrear { id: Text, rank: (Date, Date, Size), amount: Money }
 
+// The arrears if the expected money comes as planned, and then if all that's still to come is late.
+// The people keep their order.
+fn Model.coming_arrears(self, month: Int) -> List<Arrear> {
+  var late = copy self
+  late.records = slipped(@records, @payday(month), (_, late_date) => late_date)
+  if late.records == @records { return @arrears_after(month) }
+  for edit person in late.people {
+    person.resale = late.records.resales.first_where(one => one.contract == person.id)
+  }
+
+  @arrears_after(month) + late.arrears_after(month)
+}
+
 // What's due and unpaid at each later month's end, if only resales and guarantees are paid. For
 // someone who leaves in the month of their date, it also has what's unpaid on the date itself.
-fn Model.coming_arrears(self, month: Int) -> List<Arrear> {
+fn Model.arrears_after(self, month: Int) -> List<Arrear> {
   var future = copy self, arrears = List<Arrear>()
   last = min(month + (@records.look_ahead_months else months_to_run), months_to_run)
   for later in month + 1..=last {
@@ -248,7 +299,7 @@ fn Model.run_month(edit self, month: Int) {
 }
 
 test "a plan makes the same payments as the model" {
-  records = generated_village(u64(each(0..3000)))
+  records = each_village(u64(each(0..3000)))
   var model = Model.new(records)
   for month in 0..=months_to_run { model.run_month(month) }
   expect Plan.of(records).months.flat_map(month => month.payments) == model.paid
@@ -282,14 +333,23 @@ fn Model.hold(self, month: Int) -> (Text, Text)? {
   (id, (try hurt.min_by(one => one.rank)).id)
 }
 
+fn Model.expected_in(self, month: Int) -> Money {
+  now = @payday(month).year_month()
+  @records.cash.filter(one => one.expected and one.date.year_month() == now).sum(one => one.amount)
+    + @records.resales
+      .filter(one => one.expected and one.date.year_month() == now)
+      .sum(one => one.proceeds)
+}
+
 test "a plan's months and standings end up as the model's do" {
-  records = generated_village(u64(each(0..1000)))
+  records = each_village(u64(each(0..1000)))
   plan = Plan.of(records)
   var model = Model.new(records)
   for month in 0..=months_to_run {
     model.run_month(month)
     listed = plan.months.first_where(one => one.payday == model.payday(month)) else continue
     expect listed.cash_left == model.cash
+    expect (listed.expected else 0) == model.expected_in(month)
     expect listed.is_cash_held == (model.cash > 0 and model.is_anyone_waiting(month))
     hold = model.hold(month)
     expect listed.held_from == hold.map(one => one.0) and listed.held_for == hold.map(one => one.1)
@@ -305,7 +365,7 @@ test "a plan's months and standings end up as the model's do" {
 }
 
 test "a place goes to everyone who has joined the queue, unless their own home will pay them" {
-  records = generated_village(u64(each(0..1000)))
+  records = each_village(u64(each(0..1000)))
   model = Model.new(records)
   var after_resales = copy model
   for edit person in after_resales.people { person.deadline = none }
@@ -320,7 +380,7 @@ test "a place goes to everyone who has joined the queue, unless their own home w
 }
 
 test "a date is missed only if it would be with no queue and no advances, and by as much" {
-  records = Village { ..generated_village(u64(each(0..1000))), look_ahead_months: none }
+  records = Village { ..each_village(u64(each(0..1000))), look_ahead_months: none }
   var model = Model.new(records)
   for month in 0..=months_to_run { model.pay_what_must_be_paid(month) }
 
@@ -338,4 +398,44 @@ test "a date is missed only if it would be with no queue and no advances, and by
   plan = Plan.of(records)
   expect plan.overdue == expected.filter(miss => miss.deadline.year < 2027)
   expect plan.missed == expected.filter(miss => miss.deadline.year >= 2027)
+}
+
+// What's unpaid on this date, of all the guarantees that have it and are in the first look-ahead.
+fn Model.short_on(self, date: Date) -> Money {
+  last = @records.look_ahead_months else months_to_run
+  @people.filter(one => one.deadline == date and @is_due(one, last)).sum(person => {
+    person.owed
+      + @paid.filter(one => one.contract == person.id and one.date > date).sum(one => one.amount)
+  })
+}
+
+// Each of these is planned anew, so it has the queue order that the real dates give.
+test "however expected money slips, the first month's advances and turns leave no date shorter" {
+  seed = u64(each(0..3000))
+  records = guessing_village(seed)
+  first = Plan.of(records).months[0]
+  var rng = random.new(seed)
+  for _ in 0..5 {
+    actual = slipped(records, first.payday, (planned, late) => {
+      days = planned.through(late)
+      between = days[rng.below(days.size)]
+      [planned, between, late][rng.below(3)]
+    })
+
+    var unpaid = Model.new(actual)
+    unpaid.pay_what_must_be_paid(0)
+    var paid = copy unpaid
+    for one in first.payments.filter(one => one.basis is :advance | :queue) {
+      paid.pay(position(paid.people, one.contract), one.date, one.amount, one.basis)
+    }
+
+    for month in 1..=months_to_run {
+      unpaid.pay_what_must_be_paid(month)
+      paid.pay_what_must_be_paid(month)
+    }
+
+    for date in paid.people.filter_map(one => one.deadline) {
+      expect paid.short_on(date) <= unpaid.short_on(date)
+    }
+  }
 }

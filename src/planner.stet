@@ -6,7 +6,7 @@ import ./forecast { spare_cash }
 import ./ledger { Ledger, follows, follows_with }
 import ./opening { Opening }
 import ./recorded { is_month_end }
-import ./timeline { Event, inflow, is_in_order }
+import ./timeline { Event, if_late, inflow, is_in_order }
 
 pub type Planner {
   pub readonly ledger: Ledger,
@@ -45,10 +45,7 @@ pub fn Planner.run_payday(edit self, payday: Date, today: [Event], ahead: [Event
   spec taken_in = self
   @pay_guarantees(payday)
   spec honored = self
-  if not is_extra(payday) {
-    @pay_advances(payday, ahead)
-    @pay_queue(payday, ahead)
-  }
+  if not is_extra(payday) { @pay_from_spare(payday, ahead) }
 
   proof shares_stay(@ledger, taken_in.ledger, payday)
   proof coming_are_protected(old self, taken_in, honored, self, payday, today, ahead)
@@ -63,7 +60,7 @@ fn is_extra(payday: Date) -> Bool { payday < payday.year_month().last_day() }
 pub fn Planner.hold(self, payday: Date, ahead: [Event]) -> Hold? {
   if @ledger.cash == 0 { return none }
   waiting = try @first_waiting(payday)
-  guaranteed = spare_cash(@ledger, waiting, ahead).held_for
+  guaranteed = spare_cash(@ledger, waiting, if_late(ahead)).held_for
     else panic("they've had all that no guarantee needs")
   Hold { waiting, guaranteed }
 }
@@ -126,6 +123,13 @@ fn Planner.pay_guarantees(edit self, payday: Date) {
 
   proof sorted_are_paid_by_date(@due, @ledger, old self, payday)
   @due.retain(((_, account)) => @ledger.owed[account] > 0)
+}
+
+// Money that comes sooner can only help a guarantee, so the latest dates cover all the others.
+fn Planner.pay_from_spare(edit self, payday: Date, ahead: [Event]) {
+  late = if_late(ahead)
+  @pay_advances(payday, late)
+  @pay_queue(payday, late)
 }
 
 fn Planner.pay_advances(edit self, payday: Date, ahead: [Event]) {

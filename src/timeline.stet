@@ -92,6 +92,16 @@ fn leaver_events(village: Village, leavers: [Leaver]) -> List<Event> {
   events
 }
 
+// The receipts and guarantees among these events, with all the expected money on its late dates.
+// The guarantees keep their order.
+pub fn if_late(events: [Event]) -> List<Event> {
+  var late = events
+    .filter(event => event.what is not :claim_opens)
+    .map(event => Event { ..event, date: event.late else event.date })
+  late.sort_by(event => event.order())
+  late
+}
+
 // The part of these events' money that isn't firm.
 pub fn expected_in(events: [Event]) -> Amount {
   events.sum(event => match event.what {
