@@ -30,6 +30,7 @@ pub type Plan = plan.Plan
 pub type Month = plan.Month
 pub type Miss = misses.Miss
 pub type Standing = standings.Standing
+pub type IfLate = standings.IfLate
 pub type Status = standings.Status
 pub type Refund = refund.Refund
 

@@ -1,7 +1,7 @@
 // Dates the money that's only expected, and refuses the records that can't be given a date.
 import time { Date }
 import ./opening { BadRecords, Mistake }
-import ./records { Resale, Village }
+import ./records { Cash, Resale, Village }
 
 // The same records, with each expected one on its planned date. Every other rule goes by these.
 pub fn as_planned(village: Village) -> Village fails BadRecords {
@@ -48,6 +48,27 @@ fn planned_date(date: Date, is_expected: Bool, own_delay: Size?, village: Villag
 
 fn is_before_leaving(resale: Resale, village: Village) -> Bool {
   village.departures.any(one => one.contract == resale.contract and resale.date < one.date)
+}
+
+// Whether any of the expected money has a delay above 0.
+pub fn may_slip(village: Village) -> Bool {
+  village.resales.any(one => one.expected and (one.delay_months else village.delay_months) > 0)
+    or village.cash.any(one => one.expected and (one.delay_months else village.delay_months) > 0)
+}
+
+// The records of `as_planned`, with each expected one firm on its late date.
+pub fn as_late(planned: Village) -> Village {
+  resales = planned.resales.map(one => {
+    date = late_date(one.date, one.expected, one.delay_months, planned) else one.date
+    Resale { contract: one.contract, date, proceeds: one.proceeds }
+  })
+
+  cash = planned.cash.map(one => {
+    date = late_date(one.date, one.expected, one.delay_months, planned) else one.date
+    Cash { date, amount: one.amount }
+  })
+
+  Village { ..planned, resales, cash }
 }
 
 // The latest that a record of `as_planned` may come, or none if it's firm.

@@ -102,6 +102,15 @@ test "a shared home's sale can't pass a tied resident by on its planned date" {
   )
 }
 
+test "records are refused if their late plan would be" {
+  var records = with_a_shared_home("2027-04-10", "2027-02-10")
+  records.delay_months = 1
+  expect Plan.of(records).standings.size == 2
+
+  records.delay_months = 2
+  expect Plan.of(records) fails :contract("a", :left_out_of_resale)
+}
+
 test "a month says how much of its money is expected, if any is" {
   var records = with_one_leaver()
   add_cash(edit records, "2027-01-10", 1)
@@ -179,4 +188,22 @@ test "equal dates keep the rank that the planned dates give them" {
   add_resale(edit records, "b", "2027-06-01", 80)
   add_hardship(edit records, "a", "2027-01-01", 40)
   expect payments(records)[0] == "2027-01-31 a 40.00 advance"
+}
+
+test "a date is at risk only if late money would leave it shorter" {
+  var records = with_a_june_guarantee(3)
+  records.opening_cash = 10
+  expect Plan.of(records).missed.map(miss => miss.shortfall) == [40]
+  expect Plan.of(records).at_risk.is_empty()
+
+  records.delay_months = 4
+  expect Plan.of(records).at_risk.map(miss => miss.shortfall) == [70]
+}
+
+test "standings say how they'd fare if late only when some expected record has a delay" {
+  var records = with_a_june_guarantee(4)
+  expect Plan.of(records).standings.all(one => one.if_late is not none)
+
+  records.cash[0].delay_months = 0
+  expect Plan.of(records).standings.all(one => one.if_late is none)
 }

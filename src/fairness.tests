@@ -155,7 +155,7 @@ test "the generated villages reach every kind of outcome" {
   expect plans.count(plan => plan.months.any(month => month.is_cash_held)) >= 40
 }
 
-test "a delay often changes the generated villages' payments" {
+test "a delay often changes the generated villages' payments, and puts dates at risk" {
   villages = List.filled_by(400, seed => guessing_village(u64(seed)))
   expect villages.count(records => {
     var on_time = Village { ..records, delay_months: 0 }
@@ -163,6 +163,8 @@ test "a delay often changes the generated villages' payments" {
     for edit cash in on_time.cash { cash.delay_months = none }
     payments_in(Plan.of(on_time)) != payments_in(Plan.of(records))
   }) >= 40
+
+  expect villages.count(records => not Plan.of(records).at_risk.is_empty()) >= 40
 }
 
 test "the generated villages have every kind of record" {

@@ -1,7 +1,7 @@
 // These tests import the library by its name, so they see only what another project would.
 import exit_refunds {
-  BadRecords, Cash, Contract, Departure, ExitFee, Fee, Hardship, Miss, Month, Payment, Plan, Refund,
-  Resale, Village,
+  BadRecords, Cash, Contract, Departure, ExitFee, Fee, Hardship, IfLate, Miss, Month, Payment, Plan,
+  Refund, Resale, Village,
 }
 import ./samples { day }
 
@@ -41,6 +41,16 @@ test "a caller can write every kind of record, and read every part of the plan" 
   payments: List<Payment> = [Payment { contract: "a", date: payday, amount: 70, basis: :own_home }]
   expect plan.months
     == [Month { payday, received: 78, payments, cash_left: 8, is_cash_held: false }]
+}
+
+test "a caller can mark money as expected, and see what's at risk" {
+  var records = Village { ..with_every_record(), delay_months: 1 }
+  records.contracts[0].guarantee = :date(day("2027-02-28"))
+  records.resales[0].expected = true
+  plan = Plan.of(records)
+  expect plan.at_risk == [Miss { contract: "a", deadline: day("2027-02-28"), shortfall: 62 }]
+  expect plan.standings[0].if_late == IfLate { unfunded: 0, paid_in_full_on: day("2027-03-31") }
+  expect plan.months[1].expected == 70
 }
 
 test "a caller can tell why records are refused" {

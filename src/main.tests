@@ -73,6 +73,19 @@ test "money that's expected in the first month is planned for the next" with sce
   with_tool(() => { expect_case("expected-in-first-month") })
 }
 
+test "cash is held in case expected money is late, and the report says for whom" with scenarios {
+  with_tool(() => {
+    expect_case(each("sale-may-come-late", "own-delay", "advance-before-late-sale"))
+  })
+}
+
+test "the dates that late money would miss come after the missed ones" with scenarios {
+  with_tool(() => {
+    expect_case("at-risk-if-late", "--json")
+    expect_case("missed-and-at-risk")
+  })
+}
+
 test "a guess that has passed is refused, and so is a delay on firm money" with scenarios {
   with_tool(() => {
     confirm = "has expected money from before the first month, which may or may not be in the "

@@ -6,6 +6,7 @@ import ./generated { each_village, guessing_village }
 import ./misses { Miss }
 import ./plan { Plan }
 import ./records { Basis, Cash, Contract, Hardship, Money, Payment, Resale, Village }
+import ./standings { IfLate }
 
 const months_to_run = 18  // Every generated date is within these.
 
@@ -437,5 +438,23 @@ test "however expected money slips, the first month's advances and turns leave n
     for date in paid.people.filter_map(one => one.deadline) {
       expect paid.short_on(date) <= unpaid.short_on(date)
     }
+  }
+}
+
+test "what's at risk comes from the plan with every expected record firm on its late date" {
+  records = guessing_village(u64(each(0..3000)))
+  today = records.month.last_day()
+  late_records = slipped(records, today, (_, late_date) => late_date)
+  plan = Plan.of(records)
+  late = Plan.of(late_records)
+  expect plan.at_risk == late.missed.filter(miss => {
+    not plan.missed.any(one => one.contract == miss.contract and one.shortfall >= miss.shortfall)
+  })
+
+  has_delay = late_records != slipped(records, today, (planned, _) => planned)
+  for one in late.standings {
+    standing = plan.standings.first_where(own => own.contract == one.contract) else panic("it left")
+    outcome = IfLate { unfunded: one.unfunded, paid_in_full_on: one.paid_in_full_on }
+    expect standing.if_late == if has_delay { outcome } else { none }
   }
 }

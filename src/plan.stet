@@ -3,7 +3,7 @@ part proofs/plan, proofs/paydays, proofs/dates, proofs/arrears
 
 import json { Json }
 import time { Date, YearMonth }
-import ./expected { as_planned }
+import ./expected { as_late, as_planned, may_slip }
 import ./ledger { Entry, Ledger }
 import ./misses { Miss, missed_deadlines }
 import ./opening { BadRecords, Leaver, Opening }
@@ -12,6 +12,7 @@ import ./recorded {
   are_as_recorded, are_lined_up, has_recorded_cash, has_recorded_deadline, is_in_plan,
 }
 import ./records { Amount, Payment, Village }
+import ./risks { at_risk, with_outcomes }
 import ./rules {
   all_have_grounds, homes_pass_nobody_by, homes_pay_first, keeps_cash, keeps_to_paydays,
   lists_misses, misses_only_without_cash, never_overdraws, payments_in, pays_when_due,
@@ -33,7 +34,8 @@ pub data Month {
 
 pub data Plan {
   overdue: List<Miss>,  // The unpaid guaranteed dates from before the first month, earliest first.
-  missed: List<Miss>,   // The later ones that won't be met, earliest first.
+  missed: List<Miss>,  // The later ones that won't be met, earliest first.
+  at_risk: List<Miss> = [],  // Those that late money would miss, or miss by more.
   standings: List<Standing>,
   months: List<Month>,  // The first month, and each later one in which money comes or goes.
 }
@@ -41,7 +43,17 @@ pub data Plan {
 pub Plan is Json
 
 // Plans until nothing more can happen.
-pub fn Plan.of(village: Village) -> Plan fails BadRecords { plan_for(as_planned(village)) }
+pub fn Plan.of(village: Village) -> Plan fails BadRecords {
+  records = as_planned(village)
+  var plan = plan_for(records)
+  if may_slip(records) {
+    late = plan_for(as_late(records))
+    plan.at_risk = at_risk(plan.missed, late.missed)
+    plan.standings = with_outcomes(plan.standings, late.standings)
+  }
+
+  plan
+}
 
 // Takes each record in on the date that it has.
 fn plan_for(village: Village) -> Plan fails BadRecords {

@@ -11,6 +11,7 @@ pub fn report(plan: Plan) -> Text {
   sections = [
     overdue_section(plan.overdue),
     missed_section(plan),
+    at_risk_section(plan.at_risk),
     places_section(plan.standings),
     refunds_section(plan.standings),
     overpaid_section(plan.standings),
@@ -38,6 +39,10 @@ fn missed_section(plan: Plan) -> Text {
   format_table(rows, [])
 }
 
+fn at_risk_section(at_risk: [Miss]) -> Text {
+  format_table(at_risk.map(miss => miss_row("At risk if late:", miss)), [])
+}
+
 fn miss_row(label: Str, miss: Miss) -> List<Text> {
   [label, "{miss.deadline}", miss.contract, "short by {money(miss.shortfall)}"]
 }
@@ -46,23 +51,27 @@ fn places_section(standings: [Standing]) -> Text {
   var rows: List<List<Text>> = [
     ["Place", "Contract", "Resident", "Home", "Guaranteed", "Paid in full"],
   ]
+  if standings.any(standing => standing.if_late is not none) { rows[0].push("If late") }
   for standing in standings {
     if standing.status is :settled { continue }
-    rows.push([
+    var row: List<Text> = [
       standing.place.map(place => "{place}") else status_text(standing.status),
       standing.contract,
       standing.resident,
       standing.home,
       standing.deadline.map(date => "{date}") else "-",
-      standing.paid_in_full_on.map(date => "{date}") else outlook(standing),
-    ])
+      outlook(standing.paid_in_full_on, standing.unfunded),
+    ]
+    if standing.if_late is some(late) { row.push(outlook(late.paid_in_full_on, late.unfunded)) }
+    rows.push(row)
   }
 
   if rows.size == 1 { "Nobody is waiting for a refund.\n" } else { format_table(rows, []) }
 }
 
-fn outlook(standing: Standing) -> Text {
-  if standing.unfunded == 0 { "nothing owed" } else { "no date for {money(standing.unfunded)}" }
+fn outlook(paid_in_full_on: Date?, unfunded: Money) -> Text {
+  if paid_in_full_on is some(date) { return "{date}" }
+  if unfunded == 0 { "nothing owed" } else { "no date for {money(unfunded)}" }
 }
 
 fn refunds_section(standings: [Standing]) -> Text {

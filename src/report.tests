@@ -1,6 +1,6 @@
 import ./generated { generated_village }
 import ./records { Fee }
-import ./samples { add_leaver, add_payment, contract, guaranteed, village }
+import ./samples { add_expected_cash, add_leaver, add_payment, contract, guaranteed, village }
 
 test "the report has every missed date, and every reason for having no place" {
   var records = village(25)
@@ -53,6 +53,26 @@ test "the report begins with the overdue dates, and then says whether any other 
   expect report(Plan.of(records)).starts_with(
     "{overdue}\nFirst date likely to be missed:  2027-02-10  c  short by 5.00\n\nPlace"
   )
+}
+
+test "a date can be at risk when none is missed, and \"If late\" is worded as \"Paid in full\" is" {
+  var records = village()
+  records.delay_months = 1
+  add_leaver(edit records, guaranteed(contract("a", 40), "2027-03-31"), "2026-01-01")
+  add_leaver(edit records, contract("b", 20), "2026-02-01")
+  add_leaver(edit records, contract("c", 0), "2027-07-01")
+  add_expected_cash(edit records, "2027-03-01", 45)
+  expect report(Plan.of(records)).starts_with("""
+    No guaranteed date is expected to be missed.
+
+    At risk if late:  2027-03-31  a  short by 40.00
+
+    Place         Contract  Resident    Home    Guaranteed  Paid in full       If late
+    1             a         Resident a  Home a  2027-03-31  2027-03-31         2027-04-30
+    2             b         Resident b  Home b  -           no date for 15.00  no date for 15.00
+    yet to leave  c         Resident c  Home c  -           nothing owed       nothing owed
+
+    """)
 }
 
 test "the overpaid are listed after the refunds, in that table's order" {

@@ -21,13 +21,17 @@ pub data Standing {
   left: Date,
   deadline: Date?,
   refund: Refund,
-  advances: Amount,        // Those already paid, and those in the plan.
-  final_refund: Money,     // The refund, less the advances. A late fee can take it below 0.
-  owed: Amount,            // Before the first payday.
-  unfunded: Amount,        // Still owed when the plan's cash has run out.
-  overpaid: Amount?,       // The earlier payments less the refund, if that's above 0.
-  paid_in_full_on: Date?,  // The payday in this plan that settles it, if one does.
+  advances: Amount,         // Those already paid, and those in the plan.
+  final_refund: Money,      // The refund, less the advances. A late fee can take it below 0.
+  owed: Amount,             // Before the first payday.
+  unfunded: Amount,         // Still owed when the plan's cash has run out.
+  overpaid: Amount?,        // The earlier payments less the refund, if that's above 0.
+  paid_in_full_on: Date?,   // The payday in this plan that settles it, if one does.
+  if_late: IfLate? = none,  // Everyone has this, if any expected money has a delay.
 }
+
+// How a resident fares if all the expected money comes on its late dates.
+pub data IfLate { unfunded: Amount, paid_in_full_on: Date? }
 
 // Lists the queue from the front, and then everyone else. `ledger` is as the plan leaves it.
 pub fn standings_of(leavers: [Leaver], ledger: Ledger, first_month_end: Date) -> List<Standing> {

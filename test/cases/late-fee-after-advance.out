@@ -1,6 +1,7 @@
 {
   "overdue": [],
   "missed": [],
+  "at_risk": [],
   "standings": [
     {
       "contract": "A1",

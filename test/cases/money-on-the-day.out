@@ -13,6 +13,7 @@
       "shortfall": 70000.00
     }
   ],
+  "at_risk": [],
   "standings": [
     {
       "contract": "A1",
