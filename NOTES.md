@@ -1,7 +1,15 @@
 # Notes
 
 ## Open questions for the owner
-None.
+1. **Should an advance wait when a late sale could swap two equal guaranteed dates?** The ticket says
+   that guarantees keep their planned rank, and with that rank rule 9 holds. But planning again after
+   a slip ranks them anew, and in one corner that reaches a third date. A and B are tied, owed 100
+   each and guaranteed March 25. C leaves on March 6 and is guaranteed 100 by March 10. There's 100 in
+   hand. A's sale is expected on March 1, so A ranks first and is advanced 50 in January. It slips
+   past B's sale of 100 on March 5. Now March 10 and March 25 are each 50 short, where without the
+   advance March 25 would be 100 short and March 10 met. It takes someone who leaves in the month of
+   the equal dates and is guaranteed an earlier day. The advance is paid today, since holding it
+   would go against the planned rank. src/expected.tests has the case.
 
 ## Rules that must always hold
 1. The proceeds of my home pay me first, if my contract ties my refund to it.
@@ -17,7 +25,7 @@ None.
 7. A fee against someone who's been paid in full changes nobody's payments.
 8. No payment in the first month uses money that's only expected.
 9. However expected money slips within its delays, the first month's advances and turns leave no
-   guaranteed date in the look-ahead any shorter. Equal dates count as one.
+   guaranteed date in the look-ahead any shorter. Equal dates count as one. (See question 1.)
 
 ## Other rules
 - Ties in the queue go to whoever moved in first, and then to the id that sorts first. Equal

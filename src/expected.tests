@@ -1,8 +1,8 @@
 import ./plan { Plan }
 import ./records { Amount, Contract }
 import ./samples {
-  add_cash, add_expected_cash, add_expected_resale, add_hardship, add_leaver, add_resale, contract,
-  day, guaranteed, village,
+  add_cash, add_expected_cash, add_expected_resale, add_hardship, add_leaver, add_payment,
+  add_resale, contract, day, guaranteed, village,
 }
 
 fn with_one_leaver(left: Str = "2026-06-01") -> Village {
@@ -206,4 +206,31 @@ test "standings say how they'd fare if late only when some expected record has a
 
   records.cash[0].delay_months = 0
   expect Plan.of(records).standings.all(one => one.if_late is none)
+}
+
+// This is the open question in NOTES.md. The sale of "a" slips past that of "b", and the records
+// are planned anew in February, with or without January's advance.
+fn missed_after_a_swap(advance: Amount) -> List<Text> {
+  var records = village(100)
+  for id in ["a", "b"] {
+    add_leaver(edit records, guaranteed(contract(id, 100, :own_home), "2027-03-25"), "2026-01-01")
+  }
+
+  add_leaver(edit records, guaranteed(contract("c", 100), "2027-03-10"), "2027-03-06")
+  add_expected_resale(edit records, "a", "2027-03-01", 100)
+  records.delay_months = 2
+  add_resale(edit records, "b", "2027-03-05", 100)
+  add_hardship(edit records, "a", "2027-01-01", 50)
+  expect payments(records)[0] == "2027-01-31 a 50.00 advance"
+
+  records.month = day("2027-02-01").year_month()
+  records.opening_cash -= advance
+  add_payment(edit records, "a", "2027-01-31", advance, :advance)
+  records.resales[0].date = day("2027-05-01")
+  Plan.of(records).missed.map(miss => "{miss.deadline} {miss.shortfall}")
+}
+
+test "if a slip swaps equal dates, an advance can move a shortfall to another date in their month" {
+  expect missed_after_a_swap(0) == ["2027-03-25 100.00"]
+  expect missed_after_a_swap(50) == ["2027-03-10 50.00", "2027-03-25 50.00"]
 }
