@@ -1,5 +1,5 @@
 // Decides who is paid on a payday, and in what order.
-part proofs/planner
+part proofs/planner, proofs/slips
 
 import time { Date }
 import ./forecast { spare_cash }
@@ -29,6 +29,7 @@ pub fn Planner.new(opening: Opening) -> Planner {
 // `ahead` is the later events that cash may be held back for.
 pub fn Planner.run_payday(edit self, payday: Date, today: [Event], ahead: [Event]) {
   proved require is_in_order(today) and every event in today { event.date <= payday }
+  proved require is_in_order(ahead)
   claim follows(@ledger, old @ledger, payday)
   claim @ledger.received == old @ledger.received + inflow(today)
 
@@ -127,9 +128,20 @@ fn Planner.pay_guarantees(edit self, payday: Date) {
 
 // Money that comes sooner can only help a guarantee, so the latest dates cover all the others.
 fn Planner.pay_from_spare(edit self, payday: Date, ahead: [Event]) {
+  proved require is_in_order(ahead)
+  claim survives_slips(@ledger, old @ledger, ahead)
+  claim takes_only_spare(@ledger, old @ledger, ahead)
+  claim if old @ledger.cash == 0 { @ledger == old @ledger }
+  claim only_pays(@ledger, old @ledger, payday)
+  claim are_in_steps_from(@ledger.entries, old @ledger.entries.size)
+  claim every at in old @ledger.entries.size..@ledger.entries.size {
+    @ledger.entries[at].basis is :advance | :queue
+  }
+
   late = if_late(ahead)
   @pay_advances(payday, late)
   @pay_queue(payday, late)
+  proof late_covers_all(@ledger, old @ledger, payday, ahead, late)
 }
 
 fn Planner.pay_advances(edit self, payday: Date, ahead: [Event]) {

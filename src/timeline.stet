@@ -18,7 +18,7 @@ pub data Event {
   date: Date,
   what: Happening,
   late: Date? = none,  // For money that's only expected, the latest that it may come.
-}
+} where if late is some(day) { date <= day and what is :cash(_) | :resale(_, _) }
 
 // A month with no event can't pay anything, so a plan skips it.
 pub fn events_of(village: Village, opening: Opening) -> List<Event> {
@@ -95,6 +95,8 @@ fn leaver_events(village: Village, leavers: [Leaver]) -> List<Event> {
 // The receipts and guarantees among these events, with all the expected money on its late dates.
 // The guarantees keep their order.
 pub fn if_late(events: [Event]) -> List<Event> {
+  claim is_late_list(result, events)
+
   var late = events
     .filter(event => event.what is not :claim_opens)
     .map(event => Event { ..event, date: event.late else event.date })

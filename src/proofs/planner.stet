@@ -39,15 +39,18 @@ proof fn shares_stay(ledger: Ledger, earlier: Ledger, payday: Date) {
   }
 }
 
-// If the guarantees in some part of `ahead` are short after the payments since `earlier`, then they
-// were short before, and those payments cost them nothing.
 spec fn takes_only_spare(ledger: Ledger, earlier: Ledger, ahead: [Event]) -> Bool {
-  every count in 0..ahead.size + 1 {
-    if balance_after(ledger, ahead[..count]) < 0 {
-      balance_after(earlier, ahead[..count]) < 0
-        and cost_nothing(ledger, earlier.entries.size, ahead[..count])
+  every count in 0..ahead.size + 1 { leaves_no_shorter(ledger, earlier, ahead[..count]) }
+}
+
+// If the guarantees in these events are short after the payments since `earlier`, then they were
+// just as short before, and those payments cost them nothing.
+spec fn leaves_no_shorter(ledger: Ledger, earlier: Ledger, events: [Event]) -> Bool {
+  balance_after(earlier, events) >= balance_after(ledger, events)
+    and if balance_after(ledger, events) < 0 {
+      balance_after(earlier, events) == balance_after(ledger, events)
+        and cost_nothing(ledger, earlier.entries.size, events)
     }
-  }
 }
 
 // Each advance or turn from `start` on went to someone whom these events would pay in full anyway.
@@ -100,12 +103,7 @@ proof fn spare_step(
   require every count in 0..ahead.size + 1 { is_spare(spare, before, payee, ahead[..count]) }
   claim takes_only_spare(ledger, start, ahead)
 
-  prove every count in 0..ahead.size + 1 {
-    if balance_after(ledger, ahead[..count]) < 0 {
-      balance_after(start, ahead[..count]) < 0
-        and cost_nothing(ledger, start.entries.size, ahead[..count])
-    }
-  } by {
+  prove every count in 0..ahead.size + 1 { leaves_no_shorter(ledger, start, ahead[..count]) } by {
     cost_of_paying(before, ledger, payee, spare, payday, ahead[..count])
     prove every at in 0..before.entries.size { ledger.entries[..at] == before.entries[..at] }
   }

@@ -55,6 +55,17 @@ pub spec fn may_precede(one: Event, other: Event) -> Bool {
     and (deadline, account) <= (other_deadline, other_account)
 }
 
+// The receipts and guarantees of `events` are in order again, with the expected money late.
+pub spec fn is_late_list(late: [Event], events: [Event]) -> Bool {
+  is_in_order(late) and is_permutation(late, on_late_dates(events))
+}
+
+pub spec fn on_late_dates(events: [Event]) -> [Event] {
+  events
+    .filter(event => event.what is not :claim_opens)
+    .map(event => Event { ..event, date: event.late else event.date })
+}
+
 pub spec fn is_recorded(event: Event, leavers: [Leaver], village: Village) -> Bool {
   is_in_plan(event.date, village) and match event.what {
     :resale(account, _) => leavers.get(account) is some(leaver)
