@@ -1,10 +1,15 @@
 // Dates the money that's only expected, and refuses the records that can't be given a date.
+part proofs/expected
+
 import time { Date }
 import ./opening { BadRecords, Mistake }
+import ./recorded { is_planned_on }
 import ./records { Cash, Resale, Village }
 
 // The same records, with each expected one on its planned date. Every other rule goes by these.
 pub fn as_planned(village: Village) -> Village fails BadRecords {
+  claim if succeeds { are_planned(result, village) }
+
   var planned = copy village
   for edit resale in planned.resales {
     date = planned_date(resale.date, resale.expected, resale.delay_months, village) catch mistake {
@@ -29,6 +34,8 @@ pub fn as_planned(village: Village) -> Village fails BadRecords {
 }
 
 fn planned_date(date: Date, is_expected: Bool, own_delay: Size?, village: Village) -> Date {
+  claim if succeeds { is_planned_on(result, date, is_expected, village) }
+
   if not is_expected {
     if own_delay is not none { fail Mistake.delay_on_firm }
     return date

@@ -24,6 +24,13 @@ pub fn spare_cash(ledger: Ledger, payee: Size, ahead: [Event]) -> Spare {
       and not is_spare(result.amount + 0.01, ledger, payee, ahead[..at + 1])
   }
 
+  claim (result.held_for is none) == (result.amount == ledger.cash)
+  claim if result.held_for is some(account) {
+    any at in 0..ahead.size {
+      is_first_hurt(account, at, result.amount + 0.01, ledger, payee, ahead)
+    }
+  }
+
   var spare = ledger.cash
   var held_for: Size? = none
   var balance: Money = ledger.cash  // Below 0, it's what the guarantees so far are short.
@@ -37,6 +44,13 @@ pub fn spare_cash(ledger: Ledger, payee: Size, ahead: [Event]) -> Spare {
     invariant spare == ledger.cash or any done in 0..at {
       ahead[done].what is :falls_due(_, _)
         and not is_spare(spare + 0.01, ledger, payee, ahead[..done + 1])
+    }
+
+    invariant (held_for is none) == (spare == ledger.cash)
+    invariant if held_for is some(account) {
+      any done in 0..at {
+        is_first_hurt(account, done, spare + 0.01, ledger, payee, ahead)
+      }
     }
 
     if spare == 0 or owed[payee] == 0 {
@@ -80,6 +94,22 @@ pub fn spare_cash(ledger: Ledger, payee: Size, ahead: [Event]) -> Spare {
 // Whether paying this much today leaves the guarantees in `events` no shorter.
 pub spec fn is_spare(amount: Money, ledger: Ledger, payee: Int, events: [Event]) -> Bool {
   min(amount, still_owed(ledger, payee, events)) <= max(balance_after(ledger, events), 0)
+}
+
+// Whether `events[at]` is this account's guarantee, and the first that paying so much would hurt.
+spec fn is_first_hurt(
+  account: Int,
+  at: Int,
+  amount: Money,
+  ledger: Ledger,
+  payee: Int,
+  events: [Event],
+) -> Bool {
+  event = events.get(at) else return false
+  event.what is :falls_due(due, _)
+    and due == account
+    and not is_spare(amount, ledger, payee, events[..at + 1])
+    and every count in 0..at + 1 { is_spare(amount, ledger, payee, events[..count]) }
 }
 
 // What an account is owed after these events, if only resales and guarantees are paid.

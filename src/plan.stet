@@ -3,20 +3,20 @@ part proofs/plan, proofs/paydays, proofs/dates, proofs/arrears
 
 import json { Json }
 import time { Date, YearMonth }
-import ./expected { as_late, as_planned, may_slip }
+import ./expected { as_late, as_planned, first_month_is_firm, may_slip }
 import ./ledger { Entry, Ledger }
 import ./misses { Miss, missed_deadlines }
 import ./opening { BadRecords, Leaver, Opening }
 import ./planner { Planner }
 import ./recorded {
-  are_as_recorded, are_lined_up, has_recorded_cash, has_recorded_deadline, is_in_plan,
+  are_as_recorded, are_lined_up, are_planned, has_recorded_cash, has_recorded_deadline, is_in_plan,
 }
 import ./records { Amount, Payment, Village }
 import ./risks { at_risk, with_outcomes }
 import ./rules {
-  all_have_grounds, homes_pass_nobody_by, homes_pay_first, keeps_cash, keeps_to_paydays,
-  lists_misses, misses_only_without_cash, never_overdraws, payments_in, pays_when_due,
-  protects_dates, standings_agree,
+  all_have_grounds, firm_income_by, homes_pass_nobody_by, homes_pay_first, income_by, keeps_cash,
+  keeps_to_paydays, lists_misses, misses_only_without_cash, never_overdraws, payments_in,
+  pays_when_due, protects_dates, standings_agree, starts_on_firm_money,
 }
 import ./standings { Standing, standings_of }
 import ./timeline { count_by, count_in_sight, events_of, expected_in, is_timeline }
@@ -44,8 +44,32 @@ pub Plan is Json
 
 // Plans until nothing more can happen.
 pub fn Plan.of(village: Village) -> Plan fails BadRecords {
+  spec planned = as_planned(village)
+  spec on_time = plan_for(planned)
+  spec payments = payments_in(result.months)
+
+  // It's the plan for the planned dates, so all that `plan_for` claims holds of it.
+  claim if succeeds { are_planned(planned, village) }
+  claim if succeeds {
+    result == Plan { ..on_time, at_risk: result.at_risk, standings: result.standings }
+  }
+
+  claim if succeeds {
+    standings_agree(result.standings, payments, Opening.of(planned).leavers)
+  }
+
+  claim if succeeds { starts_on_firm_money(payments, village) }
+
   records = as_planned(village)
   var plan = plan_for(records)
+  prove starts_on_firm_money(payments_in(plan.months), village) by {
+    prove every day: Date {
+      if day <= village.month.last_day() { income_by(records, day) == firm_income_by(village, day) }
+    } by {
+      first_month_is_firm(records, village, day)
+    }
+  }
+
   if may_slip(records) {
     late = plan_for(as_late(records))
     plan.at_risk = at_risk(plan.missed, late.missed)

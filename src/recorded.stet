@@ -6,6 +6,32 @@ import ./opening { Leaver, Opening }
 import ./records { Basis, Cash, Contract, Fee, Hardship, Money, Payment, Resale, Village }
 import ./refund { is_exit_fee }
 
+// The records are the village's, with nothing changed but the dates of expected money.
+pub spec fn are_planned(records: Village, village: Village) -> Bool {
+  records == Village { ..village, resales: records.resales, cash: records.cash }
+    and records.resales.size == village.resales.size
+    and records.cash.size == village.cash.size
+    and (every at, one in village.resales { is_resale_planned(records.resales[at], one, village) })
+    and every at, one in village.cash { is_cash_planned(records.cash[at], one, village) }
+}
+
+pub spec fn is_resale_planned(planned: Resale, written: Resale, village: Village) -> Bool {
+  planned == Resale { ..written, date: planned.date }
+    and is_planned_on(planned.date, written.date, written.expected, village)
+}
+
+pub spec fn is_cash_planned(planned: Cash, written: Cash, village: Village) -> Bool {
+  planned == Cash { ..written, date: planned.date }
+    and is_planned_on(planned.date, written.date, written.expected, village)
+}
+
+// Expected money is never from before the plan, and moves from its first month to the next.
+pub spec fn is_planned_on(date: Date, written: Date, is_expected: Bool, village: Village) -> Bool {
+  first = month_number(village.month.first_day())
+  if not is_expected or month_number(written) > first { return date == written }
+  month_number(written) == first and month_number(date) == first + 1 and date.day == 1
+}
+
 // There's one leaver for each departure, and each is as the records say.
 pub spec fn are_as_recorded(leavers: [Leaver], village: Village) -> Bool {
   leavers.all_distinct(leaver => leaver.contract.id)

@@ -1,5 +1,5 @@
-// Rules 1 to 6 of NOTES.md, as they read on a finished plan. `Plan.of` claims each of them. None of
-// this is built.
+// Rules 1 to 6 and 8 of NOTES.md, as they read on a finished plan. plan.stet claims each of them.
+// None of this is built.
 import time { Date }
 import ./misses { Miss, are_by_date }
 import ./opening { Leaver }
@@ -292,4 +292,19 @@ pub spec fn is_miss_of(miss: Miss, leaver: Leaver, payments: [Payment]) -> Bool 
 // What a leaver is still owed at the end of this day.
 pub spec fn unpaid_on(day: Date, leaver: Leaver, payments: [Payment]) -> Money {
   leaver.account.owed - paid_by(payments, leaver.contract.id, day)
+}
+
+// Rule 8. By each day of the first month, no more has been paid than the firm money covers.
+pub spec fn starts_on_firm_money(payments: [Payment], village: Village) -> Bool {
+  every day: Date {
+    if village.month.first_day() <= day <= village.month.last_day() {
+      paid_out_by(payments, day) <= village.opening_cash + firm_income_by(village, day)
+    }
+  }
+}
+
+pub spec fn firm_income_by(village: Village, day: Date) -> Money {
+  start = village.month.first_day()
+  cash_by(village.cash.filter(one => not one.expected), start, day)
+    + resold_by(village.resales.filter(one => not one.expected), start, day)
 }
