@@ -129,6 +129,14 @@ test "recording a month's payments and planning again changes nothing" {
 test "a fee against someone who's been paid in full changes nobody's payments" {
   var records = generated_village(u64(each(0..1000)))
   for _ in 0..each(0, 2, 5) { pay_first_month(edit records) }
+  expect_fees_to_change_nothing(records)
+}
+
+test "nor does it when money is expected" {
+  expect_fees_to_change_nothing(guessing_village(u64(each(0..1000))))
+}
+
+fn expect_fees_to_change_nothing(records: Village) {
   plan = Plan.of(records)
   for standing in plan.standings.filter(one => one.owed == 0) {
     amounts: List<Amount> = [0.01, standing.refund.amount, standing.refund.entry_payment + 1]
@@ -192,6 +200,7 @@ test "any records give a plan or a reason, and never an overpayment" (
   month: YearMonth,
   opening_cash: Amount,
   people: List<(Contract, Date, Date, Amount, Amount)>,
+  delay_months: Size,
 ) {
   var records = Village { month, opening_cash }
   for number, (terms, one, other, proceeds, advance) in people {
@@ -201,6 +210,11 @@ test "any records give a plan or a reason, and never an overpayment" (
     records.departures.push(Departure { contract: id, date: left })
     records.resales.push(Resale { contract: id, date: max(left, max(one, other)), proceeds })
     records.hardships.push(Hardship { contract: id, date: other, amount: advance, reason: "care" })
+  }
+
+  if each(false, true) {
+    records.delay_months = delay_months
+    for edit resale in records.resales { resale.expected = resale.date >= month.first_day() }
   }
 
   plan = Plan.of(records) catch _ { return }

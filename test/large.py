@@ -41,17 +41,29 @@ for number in range(size):
         {"contract": contract, "date": date(left), "amount": 150_000, "reason": "care"}
     )
 
-started = time.monotonic()
-printed = subprocess.run(
-    [os.environ["PROGRAM"], "--json"],
-    input=json.dumps({"month": "2027-01", **records}).encode(),
-    stdout=subprocess.PIPE,
-    check=True,
-).stdout
-print(f"{size} residents took {time.monotonic() - started:.1f} s")
 
-plan = json.loads(printed, parse_float=Decimal)
-paid = sum(payment["amount"] for month in plan["months"] for payment in month["payments"])
-assert len(plan["standings"]) == size
-assert paid + plan["months"][-1]["cash_left"] == 200_000 * size
-assert paid + sum(standing["unfunded"] for standing in plan["standings"]) == 300_000 * size
+def check_plan(name, **options):
+    started = time.monotonic()
+    printed = subprocess.run(
+        [os.environ["PROGRAM"], "--json"],
+        input=json.dumps({"month": "2027-01", **options, **records}).encode(),
+        stdout=subprocess.PIPE,
+        check=True,
+    ).stdout
+    print(f"{size} residents with {name} took {time.monotonic() - started:.1f} s")
+
+    plan = json.loads(printed, parse_float=Decimal)
+    paid = sum(payment["amount"] for month in plan["months"] for payment in month["payments"])
+    assert len(plan["standings"]) == size
+    assert paid + plan["months"][-1]["cash_left"] == 200_000 * size
+    assert paid + sum(standing["unfunded"] for standing in plan["standings"]) == 300_000 * size
+    return plan
+
+
+check_plan("firm sales")
+
+for resale in records["resales"]:
+    resale["expected"] = True
+plan = check_plan("expected sales", delay_months=6)
+assert sum(month.get("expected", 0) for month in plan["months"]) == 200_000 * size
+assert all("if_late" in standing for standing in plan["standings"])
