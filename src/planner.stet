@@ -138,6 +138,7 @@ fn Planner.pay_from_spare(edit self, payday: Date, ahead: [Event]) {
     @ledger.entries[at].basis is :advance | :queue
   }
 
+  if @ledger.cash == 0 or @first_waiting(payday) is none { return }
   late = if_late(ahead)
   @pay_advances(payday, late)
   @pay_queue(payday, late)
