@@ -3,6 +3,7 @@
 A library, with a small command, that shares a retirement village's limited cash among the residents
 who have left. It decides each month's refunds and hardship advances, and shows everyone's place and
 the first guaranteed date that's likely to be missed. Dates that are already overdue are listed apart.
+For money that's only expected, it keeps a margin, and shows what's at risk if that comes late.
 
     stet build
     tmp/main examples/village.json           # prints what's in examples/village.txt
@@ -21,7 +22,9 @@ The last day of each month is a payday, and pays in this order:
 3. **Hardship advances,** in the order that they were recorded.
 4. **The common queue,** in order of leaving. The front is paid in full before the next gets a turn.
 
-The last two get only the cash that coming guarantees don't need.
+The last two get only the cash that coming guarantees don't need. A month that holds cash says why.
+`held_from` is the first who's waiting for an advance, or else the front of the queue, and `held_for`
+is the first guarantee that one more cent to them would leave shorter.
 
 A guaranteed date inside a month is an extra payday, if its resident is still owed as that month
 begins. It uses the cash in hand and the money that's dated on or before that day. It pays every tied
@@ -32,6 +35,20 @@ The plan runs until nothing more can happen. It counts on every record that's da
 it's as good as that forecast.
 [NOTES.md](NOTES.md) has the finer rules.
 
+## Money that may come late
+Mark a resale or a cash record that's a guess with `"expected": true`, and say how late it may come
+with `delay_months`. **The margin covers a delay, and not a lower price.**
+
+- Its **planned date** is the one that's written, or the first day of the second month if that's in
+  the first. One that's dated before the first month is refused: confirm it, or date it again.
+- Its **late date** is the planned date plus its delay.
+- The plan takes it in on its planned date, and a month's `expected` is the part of `received` that
+  isn't firm. But an advance or a turn gets only what leaves no guarantee in the look-ahead any
+  shorter, even if all the expected money that's still to come arrives on its late dates.
+- The **late plan** is the plan with every expected record firm on its late date. If it would be
+  refused, so are the records. `at_risk` has its missed dates that this plan meets or misses by less.
+  If any expected record's delay is above 0, each standing's `if_late` says how the resident fares in it.
+
 ## The records
 [examples/village.json](examples/village.json) has every kind. Only `month` is required at the top.
 Amounts have up to two decimal places, and an unknown field is refused.
@@ -41,17 +58,19 @@ Amounts have up to two decimal places, and an unknown field is refused.
 | `month` | The first month to plan, such as `"2027-01"` |
 | `opening_cash` | The cash in hand as that month begins |
 | `look_ahead_months` | Hold cash only for guarantees that fall due within this many months. Leave it out to protect them all |
+| `delay_months` | How many whole months late expected money may come. It's 0 if left out |
 | `contracts` | `id`, `resident`, `home`, `moved_in`, `entry_payment`, and `funding`, which is `"own_home"` or `"queue"`. Optionally an `exit_fee`, with `percent_per_year` and `max_percent`, and a `guarantee`, with either `months_after_leaving` or `date` |
 | `departures` | `contract`, `date` |
 | `fees` | `contract`, `amount`, and optionally a `description` |
-| `resales` | `contract` (of the resident who left that home), `date`, `proceeds` |
-| `cash` | `date`, `amount`, for any other money that's available for refunds |
+| `resales` | `contract` (of the resident who left that home), `date`, `proceeds`. Optionally `expected`, and if that's true, its own `delay_months` |
+| `cash` | `date`, `amount`, for any other money that's available for refunds. It may be `expected`, as a resale may |
 | `hardships` | `contract`, `date`, `reason`, and the `amount` that may be advanced |
 | `payments` | Those already made: `contract`, `date`, `amount`, and `basis`, which is `"own_home"`, `"guarantee"`, `"advance"` or `"queue"` |
 
 The program saves nothing. When a month has been paid, copy its payments from the JSON plan into
 `payments`, move `month` on, and set `opening_cash` to what's left. Give a new date to any forecast
-that didn't happen, since a record from before `month` is taken as a fact.
+that didn't happen, since a firm record from before `month` is taken as a fact. When expected money
+has come, take off its `expected` and any `delay_months` of its own.
 
 ## The library
 `Plan.of` takes a `Village` (src/records.stet) and returns a `Plan` (src/plan.stet), or fails with
@@ -70,9 +89,9 @@ pub fn warning(records_json: Str) -> Text {
 ```
 
 ## What's proved, and what's tested
-These are **proved** of every plan that `Plan.of` returns, against the records that it was given.
-src/rules.stet states the first six rules of NOTES.md, src/recorded.stet says what the records mean,
-and src/proofs/ has the reasoning.
+These are **proved** of every plan that `Plan.of` returns, against the records that it was given, with
+expected money on its planned dates. src/rules.stet states these rules of NOTES.md, src/recorded.stet
+says what the records mean, and src/proofs/ has the reasoning.
 
 1. **Own home.** On the first payday on or after the resale, a tied resident gets its proceeds, up to
    all that they're owed, before any guarantee, advance or turn in the queue. If their home is resold
@@ -98,9 +117,18 @@ and src/proofs/ has the reasoning.
    and `overdue` has every earlier one on which something is still owed. They have no others, are in
    order of date, and give the right shortfalls.
 
+**Expected money** is proved to be planned for the right date, and never taken from before the first
+month. By each day of that month, no more has been paid than the opening cash and the firm money.
+
+**The margin** is proved of each month's end, against the forecast that the planner is given. Wherever
+each coming receipt falls from its planned date to its late one, that day's advances and turns add
+nothing to what a guarantee, with those that rank before it, is short as it falls due. The rank is
+the planned one. Putting the right late dates and look-ahead into that forecast is only tested.
+
 It's also proved that money is paid only on paydays, that an extra one pays only own homes and the
 guarantees dated by then, that a payday's steps come in order, and that `spare_cash` gives the most
-that can be paid without leaving a guarantee in its forecast any shorter.
+that can be paid without leaving a guarantee in its forecast any shorter, and names the first that
+one more cent would hurt.
 
 **Where the proofs stop.** They start from a `Village` and end at a `Plan`, and say nothing of a
 call that refuses the records or panics. They say when an advance or a turn may be paid, and not
@@ -113,17 +141,21 @@ they're recorded.
   the order among the guarantees that one payday pays.
 - That a fee against someone who's been paid in full changes nobody's payments.
 - The order among missed dates that fall on the same day.
-- The name, home, place, status and date of payment in a standing, and whether a month says that
-  cash is held.
+- The name, home, place, status and date of payment in a standing, whether a month says that
+  cash is held, its `held_from` and `held_for`, and its `expected`.
+- The late plan's dates, `at_risk` and `if_late`.
+- That the first month's advances and turns leave no date shorter when the records are planned again
+  after a slip. That can change the rank of equal dates, and NOTES.md has one corner where it fails.
 - That good records get a plan, that bad ones are refused, and that extreme ones cause no panic.
 - Reading the JSON, the printed report and JSON, the exit codes, and use from another project.
 
 Generated villages, with every kind of record, are compared with a slow model. They also show that,
 with no limit on the look-ahead, each shortfall is just what it would be with no queue and no
-advances, and that planning again a month later changes nothing.
+advances, and that with only firm money, planning again a month later changes nothing.
 
-**Checked on every run:** that the ledger's accounts are in order of joining the queue, and that a
-guarantee has fallen due before it's paid.
+**Checked on every run:** that the ledger's accounts are in order of joining the queue, that a
+guarantee has fallen due before it's paid, that no late date is before its planned date, and that
+cash that's kept from someone is held for some guarantee.
 
 Time grows with the square of the number of departures. In a hard case over thirty years, 500 took
-0.1 s, and 5,000 took 5 s and 45 MB.
+0.1 s, and 5,000 took 5 s and 45 MB. A delay doubles the time, since there are two plans.
