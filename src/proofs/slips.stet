@@ -59,11 +59,7 @@ proof fn inflow_splits(events: [Event], count: Int) {
   claim inflow(events)
     == other_cash(events, count) + range_list(0, count).sum(at => proceeds_for(events, at))
 
-  if count > 0 {
-    inflow_splits(events, count - 1)
-    prove other_cash(events, count - 1)
-      == other_cash(events, count) + proceeds_for(events, count - 1)
-  }
+  if count > 0 { inflow_splits(events, count - 1) }
 }
 
 proof fn more_money_helps(ledger: Ledger, events: [Event], worst: [Event]) {
@@ -73,6 +69,8 @@ proof fn more_money_helps(ledger: Ledger, events: [Event], worst: [Event]) {
   count = ledger.accounts.size
   inflow_splits(events, count)
   inflow_splits(worst, count)
+
+  // A home's own resident takes no more of the extra proceeds than there are.
   sum_le(
     range_list(0, count),
     at => proceeds_for(worst, at).units + still_owed(ledger, at, worst).units,
