@@ -1,15 +1,18 @@
 # Notes
 
 ## Open questions for the owner
-1. **Should an advance wait when a late sale could swap two equal guaranteed dates?** The ticket says
-   that guarantees keep their planned rank, and with that rank rule 9 holds. But planning again after
-   a slip ranks them anew, and in one corner that reaches a third date. A and B are tied, owed 100
-   each and guaranteed March 25. C leaves on March 6 and is guaranteed 100 by March 10. There's 100 in
-   hand. A's sale is expected on March 1, so A ranks first and is advanced 50 in January. It slips
-   past B's sale of 100 on March 5. Now March 10 and March 25 are each 50 short, where without the
-   advance March 25 would be 100 short and March 10 met. It takes someone who leaves in the month of
-   the equal dates and is guaranteed an earlier day. The advance is paid today, since holding it
-   would go against the planned rank. src/expected.tests has the case.
+1. **Should any part payment below `smallest_payment` still be made?** The ticket says none. But
+   rules 1 and 5 outrank it, so these three are made, as they were before:
+   - A tied home's proceeds, however little it sold for. Left out, they'd pay someone else.
+   - A guarantee's payment on its date. Left out, the date would be missed with cash in hand.
+   - A guarantee's payment at the month's end before its date, if someone who has yet to leave is
+     guaranteed a day by then. Rule 5 would give them the cash first.
+2. **Who may have the cash of a guarantee's payment that's left out?** The ticket gives it to the
+   payments that follow. But an advance or a turn could then cost someone their date, against rules
+   5 and 9. So I chose this, which now and then makes a small finishing payment wait:
+   - Until its date, the cash waits for that guarantee. No later guarantee, advance or turn gets it.
+   - After its date, later guarantees may have it. Advances and turns may too, but only if later
+     money alone will pay what's overdue and meet every coming guarantee in the look-ahead.
 
 ## Rules that must always hold
 1. The proceeds of my home pay me first, if my contract ties my refund to it.
@@ -25,13 +28,21 @@
 7. A fee against someone who's been paid in full changes nobody's payments.
 8. No payment in the first month uses money that's only expected.
 9. However expected money slips within its delays, the first month's advances and turns leave no
-   guaranteed date in the look-ahead any shorter. Equal dates count as one. (See question 1.)
+   guaranteed date in the look-ahead any shorter, with guarantees in the rank that the planned dates
+   give them. Equal dates count as one.
+10. A payment that finishes a refund is never left out for being small.
+11. With no smallest payment, or one of 0, no payment is left out.
 
 ## Other rules
 - Ties in the queue go to whoever moved in first, and then to the id that sorts first. Equal
   guaranteed dates, and hardships recorded on the same day, go by the queue's order, with tied
   residents who have no resale last. The order of the records in the file never matters.
 - A refund can be paid in parts. The front of the queue gets whatever can be spared, and stays there.
+  If that's too little to send, the rest of the queue waits too.
+- Two payments to one resident on one day aren't added up to reach the smallest payment.
+- If cash waits because a guarantee's payment was left out, `held_for` is the first guarantee that
+  needs it. If that's the waiting resident's own, it's the first other one that's due and unpaid, and
+  with no such one the cash isn't called held.
 - If a tied home sells for less than its refund, the rest is still owed, and joins the back of the
   common queue on the day of the resale.
 - A tied resident with no guarantee and no resale gets only advances, however much cash there is.
@@ -63,7 +74,9 @@
   overpaid by the difference. The plan neither collects that money nor counts on it. The final refund
   is still the refund less the advances, even if that's below 0.
 - An advance is never more than what's still owed, and isn't paid before the departure. The part
-  that can't be paid yet waits for a later month. Earlier advances use up the oldest hardship first.
+  that can't be paid yet waits for a later month.
+- Earlier advances use up the oldest hardship first. But one below the smallest payment that's just
+  what was left of a hardship uses up that one, so that the next plan doesn't send it again.
 - No cash is held for an advance that can't be paid yet, such as one whose resident is yet to leave.
 - An advance doesn't lapse when its resident has other money. Someone approved for 20, whose own home
   then pays them 80 of their 100, still gets the last 20 ahead of the queue.
