@@ -32,6 +32,7 @@ pub type Ledger {
   pub readonly entries: List<Entry>,      // Every payment, in the order that it was made.
   pub readonly received: Amount,          // All the cash that has come in.
   pub readonly cash: Amount,
+  pub readonly smallest_payment: Amount,
 }
   claim @owed.size == @accounts.size and is_in_queue_order(@accounts)
   claim @unadvanced.size == @approvals.size
@@ -92,6 +93,7 @@ pub spec fn approved_by(approvals: [Approval], account: Int, day: Date) -> Money
 pub spec fn follows(ledger: Ledger, earlier: Ledger, payday: Date) -> Bool {
   ledger.accounts == earlier.accounts
     and ledger.approvals == earlier.approvals
+    and ledger.smallest_payment == earlier.smallest_payment
     and earlier.entries.is_prefix_of(ledger.entries)
     and every at in earlier.entries.size..ledger.entries.size {
       ledger.entries[at].payday == payday
@@ -139,13 +141,23 @@ pub fn Ledger.new(
   take accounts: List<Account>,
   cash: Amount,
   take approvals: List<Approval> = [],
+  smallest_payment: Amount = 0,
 ) -> Ledger {
   require is_in_queue_order(accounts)
   require approvals.all(approval => approval.account < accounts.size)
 
   owed = accounts.map(account => account.owed)
   unadvanced = approvals.map(approval => approval.amount)
-  Ledger { accounts, owed, approvals, unadvanced, entries: [], received: cash, cash }
+  Ledger {
+    accounts,
+    owed,
+    approvals,
+    unadvanced,
+    entries: [],
+    received: cash,
+    cash,
+    smallest_payment,
+  }
 }
 
 pub fn Ledger.receive(edit self, amount: Amount) {
@@ -188,17 +200,28 @@ pub fn Ledger.advance_wanted(self, approval: Size, payday: Date) -> Amount {
   min(@unadvanced[approval], @owed[@approvals[approval].account])
 }
 
-// Advances as much of an approval as it can, up to `limit`.
+// Whether this is too little to send to someone who's waiting for `wanted`.
+pub fn Ledger.is_too_small(self, amount: Amount, wanted: Amount) -> Bool {
+  amount < wanted and amount < @smallest_payment
+}
+
+// Advances as much of an approval as it can, up to `limit`, unless that's too little to send.
 pub fn Ledger.pay_advance(edit self, approval: Size, payday: Date, limit: Amount) {
   require approval < @approvals.size
   spec payee = (old @approvals)[approval].account
   spec wanted = (old self).advance_wanted(approval, payday)
-  claim @owed[payee] == old @owed[payee] - min(wanted, min(limit, old @cash))
+  claim @owed[payee] == old @owed[payee] - sent(wanted, min(limit, old @cash), @smallest_payment)
 
   account = @approvals[approval].account
-  amount = min(@advance_wanted(approval, payday), min(limit, @cash))
-  if amount == 0 { return }
+  most = @advance_wanted(approval, payday)
+  amount = min(most, min(limit, @cash))
+  if amount == 0 or @is_too_small(amount, most) { return }
   @pay(Entry { account, payday, amount, basis: :advance, approval })
+}
+
+// All that's wanted is sent however small it is, and a part only from the smallest payment up.
+spec fn sent(wanted: Money, available: Money, smallest_payment: Money) -> Money {
+  if available >= wanted { wanted } else if available >= smallest_payment { available } else { 0 }
 }
 
 // The account whose turn it is, if anyone is waiting.
@@ -218,14 +241,16 @@ spec fn is_next(ledger: Ledger, at: Int, payday: Date) -> Bool {
     and every ahead in 0..at { ledger.owed[ahead] == 0 }
 }
 
-// Pays the front of the queue as much as it can, up to `limit`.
+// Pays the front of the queue as much as it can, up to `limit`, unless that's too little to send.
 pub fn Ledger.pay_queue(edit self, payday: Date, limit: Amount) {
   claim if (old self).front_of_queue(payday) is some(front) {
-    @owed[front] == old @owed[front] - min(limit, min(old @cash, old @owed[front]))
+    @owed[front]
+      == old @owed[front] - sent(old @owed[front], min(limit, old @cash), @smallest_payment)
   }
 
   account = @front_of_queue(payday) else return
   amount = min(limit, min(@cash, @owed[account]))
+  if @is_too_small(amount, @owed[account]) { return }
   @pay(Entry { account, payday, amount, basis: :queue })
 }
 

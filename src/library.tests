@@ -53,6 +53,17 @@ test "a caller can mark money as expected, and see what's at risk" {
   expect plan.months[1].expected == 70
 }
 
+test "a caller can set the smallest payment" {
+  var records = Village { ..with_every_record(), opening_cash: 5, resales: [] }
+  records.contracts[0].funding = :queue
+  records.contracts[0].guarantee = none
+  records.smallest_payment = 13
+  expect Plan.of(records).standings[0].unfunded == 57
+
+  records.smallest_payment = 13.01
+  expect Plan.of(records).standings[0].unfunded == 70
+}
+
 test "a caller can tell why records are refused" {
   records = Village { ..with_every_record(), contracts: [] }
   expect Plan.of(records) fails BadRecords.contract("a", :unknown_id)

@@ -108,6 +108,29 @@ test "a delay is a whole number of months, from 0" with scenarios {
   })
 }
 
+test "part payments wait until they reach the smallest payment" with scenarios {
+  with_tool(() => {
+    expect_case(each("levies-build-up", "exactly-the-smallest", "smallest-if-late"))
+  })
+}
+
+test "a small payment is made if it finishes a refund or a hardship" with scenarios {
+  with_tool(() => {
+    expect_case(each("small-but-finishing", "whole-hardship", "turn-after-small-advance"))
+  })
+}
+
+test "cash is called held only while a guarantee keeps some of it" with scenarios {
+  with_tool(() => { expect_case("too-little-is-spare", "--json") })
+}
+
+test "the smallest payment can't be below 0" with scenarios {
+  with_tool(() => {
+    expect run_command("", input: `{"month": "2027-01", "smallest_payment": -1}`)
+      == refusal(`"smallest_payment": must be at least 0`)
+  })
+}
+
 test "a village with nobody waiting says so" with scenarios {
   with_tool(() => {
     expect run_command("", input: `{"month": "2027-01"}`).stdout == """

@@ -27,9 +27,9 @@ pub data Month {
   expected: Amount? = none,  // The part of that which isn't firm, if it's above 0.
   payments: List<Payment>,   // In the order that they're made.
   cash_left: Amount,
-  is_cash_held: Bool,  // Someone is waiting, but the cash that's left is needed for a guarantee.
+  is_cash_held: Bool,  // Someone is waiting, but a guarantee needs some of the cash that's left.
   held_from: Text? = none,  // Then, the first who's waiting for an advance, or else for a turn.
-  held_for: Text? = none,  // The first guarantee that one more cent to them would leave shorter.
+  held_for: Text? = none,  // The first guarantee that a cent more than their share would hurt.
 }
 
 pub data Plan {
@@ -145,7 +145,8 @@ fn run_months(village: Village, opening: Opening) -> (List<Month>, Ledger) {
   claim misses_only_without_cash(made, leavers, village)
 
   events = events_of(village, opening)
-  var planner = Planner.new(opening), months = List<Month>(), done: Size = 0
+  var planner = Planner.new(opening, village.smallest_payment)
+  var months = List<Month>(), done: Size = 0
   while done < events.size {
     invariant is_between_months(planner.ledger, events, done)
     invariant is_ledger_of(payments_in(months), planner.ledger, leavers)

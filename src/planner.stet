@@ -6,6 +6,7 @@ import ./forecast { spare_cash }
 import ./ledger { Ledger, follows, follows_with }
 import ./opening { Opening }
 import ./recorded { is_month_end }
+import ./records { Amount }
 import ./timeline { Event, if_late, inflow, is_in_order }
 
 pub type Planner {
@@ -17,13 +18,14 @@ pub type Planner {
 // Why cash is left while someone is waiting for it. Both are accounts.
 pub data Hold { waiting: Size, guaranteed: Size }
 
-pub fn Planner.new(opening: Opening) -> Planner {
+pub fn Planner.new(opening: Opening, smallest_payment: Amount) -> Planner {
   claim result.ledger.accounts == opening.leavers.map(leaver => leaver.account)
   claim result.ledger.approvals == opening.approvals and result.ledger.entries.is_empty()
   claim result.ledger.cash == opening.cash and result.due.is_empty()
+  claim result.ledger.smallest_payment == smallest_payment
 
   accounts = opening.leavers.map(leaver => leaver.account)
-  Planner { ledger: Ledger.new(accounts, opening.cash, opening.approvals) }
+  Planner { ledger: Ledger.new(accounts, opening.cash, opening.approvals, smallest_payment) }
 }
 
 // `ahead` is the later events that cash may be held back for.
@@ -57,12 +59,15 @@ pub fn Planner.run_payday(edit self, payday: Date, today: [Event], ahead: [Event
 // A payday before the month's end is only for own homes, and the guarantees whose dates have come.
 fn is_extra(payday: Date) -> Bool { payday < payday.year_month().last_day() }
 
-// After a month's end, who would have had the cash that's left but for a coming guarantee.
+// After a month's end, the first who's waiting, if a guarantee keeps some of the cash from them.
 pub fn Planner.hold(self, payday: Date, ahead: [Event]) -> Hold? {
   if @ledger.cash == 0 { return none }
   waiting = try @first_waiting(payday)
-  guaranteed = spare_cash(@ledger, waiting, if_late(ahead)).held_for
-    else panic("they've had all that no guarantee needs")
+  guaranteed = spare_cash(@ledger, waiting, if_late(ahead)).held_for else {
+    if @ledger.cash < @ledger.smallest_payment { return none }
+    panic("they've had all that no guarantee needs")
+  }
+
   Hold { waiting, guaranteed }
 }
 

@@ -63,6 +63,7 @@ pub data Village {
   opening_cash: Amount = 0,  // In hand as that month begins, so it includes all earlier receipts.
   look_ahead_months: Size? = none,  // How far ahead cash is held for guarantees. None is no limit.
   delay_months: Size = 0,  // How late expected money may come.
+  smallest_payment: Amount = 0,  // A part payment below this waits for more cash to build up.
   contracts: List<Contract> = [],
   departures: List<Departure> = [],
   fees: List<Fee> = [],

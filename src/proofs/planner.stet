@@ -3,7 +3,7 @@ part of planner
 
 import ../forecast { balance_after, is_spare, still_owed }
 import ../ledger { Account, Entry, owed_only_falls, paid_to, paid_to_as }
-import ../records { Amount, Money }
+import ../records { Money }
 import ../rules { step_of }
 import ../timeline { falls_due_in, may_precede, proceeds_for }
 

@@ -1,0 +1,60 @@
+// Which payments the smallest payment leaves out, and who gets their cash.
+import ./plan { Plan }
+import ./records { Amount, Village }
+import ./samples { add_cash, add_hardship, add_leaver, add_resale, contract, guaranteed, village }
+
+// The smallest payment is 20.
+fn thrifty(opening_cash: Amount) -> Village {
+  Village { ..village(opening_cash), smallest_payment: 20 }
+}
+
+fn payments(records: Village) -> List<Text> {
+  Plan.of(records).months
+    .flat_map(month => month.payments)
+    .map(payment => "{payment.date} {payment.contract} {payment.amount} {payment.basis}")
+}
+
+// From whom the first month's cash is held, and for whom.
+fn first_hold(records: Village) -> Text? {
+  month = Plan.of(records).months[0]
+  "{try month.held_from} for {try month.held_for}"
+}
+
+test "nobody passes the front of the queue while its payment is too small" {
+  var records = thrifty(15)
+  add_leaver(edit records, contract("front", 100), "2026-01-01")
+  add_leaver(edit records, contract("next", 5), "2026-02-01")
+  expect payments(records).is_empty() and first_hold(records) is none
+}
+
+test "two payments to one resident are each judged alone" {
+  var records = thrifty(30)
+  add_leaver(edit records, contract("a", 100), "2026-01-01")
+  add_hardship(edit records, "a", "2026-12-01", 15)
+  expect payments(records) == ["2027-01-31 a 15.00 advance"]
+}
+
+test "an advance that finishes a refund is made, though some of its hardship is left" {
+  var records = thrifty(10)
+  add_leaver(edit records, contract("a", 5, :own_home), "2026-01-01")
+  add_hardship(edit records, "a", "2026-12-01", 50)
+  expect payments(records) == ["2027-01-31 a 5.00 advance"]
+}
+
+test "a tied home's proceeds pay its resident, however small they are" {
+  var records = thrifty(0)
+  add_leaver(edit records, contract("queued", 5), "2026-01-01")
+  add_leaver(edit records, contract("tied", 100, :own_home), "2026-02-01")
+  add_resale(edit records, "tied", "2027-01-10", 5)
+  expect payments(records) == ["2027-01-31 tied 5.00 own_home"]
+}
+
+test "cash is held for the guarantee that limits what could have been sent" {
+  var records = thrifty(30)
+  add_leaver(edit records, contract("front", 100), "2026-01-01")
+  add_leaver(edit records, guaranteed(contract("march", 12), "2027-03-31"), "2026-02-01")
+  add_leaver(edit records, guaranteed(contract("april", 8), "2027-04-30"), "2026-03-01")
+  add_leaver(edit records, guaranteed(contract("may", 50), "2027-05-31"), "2026-04-01")
+  add_cash(edit records, "2027-05-01", 50)
+  expect first_hold(records) == "front for april"
+}
