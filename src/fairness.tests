@@ -1,7 +1,9 @@
 // What a resident relies on, checked on the finished plans of generated villages.
 import random
 import time { Date, YearMonth }
-import ./generated { each_village, generated_village, guessing_village }
+import ./generated {
+  each_smallest, each_village, generated_village, guessing_village, with_smallest,
+}
 import ./plan { Plan }
 import ./records {
   Amount, Basis, Contract, Departure, Fee, Hardship, Money, Payment, Resale, Village,
@@ -10,6 +12,8 @@ import ./records {
 fn payments_in(plan: Plan) -> List<Payment> { plan.months.flat_map(month => month.payments) }
 
 fn total(payments: [Payment]) -> Money { payments.sum(payment => payment.amount) }
+
+fn each_firm_village(seed: u64) -> Village { each_smallest(generated_village(seed), seed) }
 
 // Records the first month's payments, and moves on to the next.
 fn pay_first_month(edit records: Village) {
@@ -20,7 +24,7 @@ fn pay_first_month(edit records: Village) {
 }
 
 test "every cent that comes in is paid out or left over" (seed: u64) {
-  records = generated_village(seed)
+  records = each_firm_village(seed)
   plan = Plan.of(records)
   var cash: Money = records.opening_cash
   for month in plan.months {
@@ -44,13 +48,13 @@ fn cash_on(day: Date, records: Village, plan: Plan) -> Money {
 }
 
 test "a date is missed only if the village has no cash left at the end of that day" {
-  records = generated_village(u64(each(0..3000)))
+  records = each_firm_village(u64(each(0..3000)))
   plan = Plan.of(records)
   for miss in plan.missed { expect cash_on(miss.deadline, records, plan) == 0 }
 }
 
 test "no payment uses money that's dated after it, or a tied resident's share of their home" {
-  records = generated_village(u64(each(0..3000)))
+  records = each_firm_village(u64(each(0..3000)))
   plan = Plan.of(records)
   for day in payments_in(plan).map(payment => payment.date) {
     expect cash_on(day, records, plan) >= 0
@@ -70,7 +74,8 @@ test "no payment uses money that's dated after it, or a tied resident's share of
 }
 
 test "the first month pays no more than its firm money" {
-  records = guessing_village(u64(each(0..3000)))
+  seed = u64(each(0..3000))
+  records = each_smallest(guessing_village(seed), seed)
   var firm = copy records
   firm.cash.retain(one => not one.expected)
   firm.resales.retain(one => not one.expected)
@@ -81,7 +86,7 @@ test "the first month pays no more than its firm money" {
 test "a standing agrees with the payments, and advances come off the final refund exactly" (
   seed: u64,
 ) {
-  records = generated_village(seed)
+  records = each_firm_village(seed)
   plan = Plan.of(records)
   for standing in plan.standings {
     own = (records.payments + payments_in(plan)).filter(one => one.contract == standing.contract)
@@ -95,7 +100,7 @@ test "a standing agrees with the payments, and advances come off the final refun
 }
 
 test "the places that are shown are the order in which turns come" (seed: u64) {
-  plan = Plan.of(generated_village(seed))
+  plan = Plan.of(each_firm_village(seed))
   for turn in payments_in(plan).filter(payment => payment.basis is :queue) {
     place = plan.standings.first_where(one => one.contract == turn.contract)?.place
     for other in plan.standings {
@@ -127,13 +132,14 @@ test "recording a month's payments and planning again changes nothing" {
 }
 
 test "a fee against someone who's been paid in full changes nobody's payments" {
-  var records = generated_village(u64(each(0..1000)))
+  var records = each_firm_village(u64(each(0..1000)))
   for _ in 0..each(0, 2, 5) { pay_first_month(edit records) }
   expect_fees_to_change_nothing(records)
 }
 
 test "nor does it when money is expected" {
-  expect_fees_to_change_nothing(guessing_village(u64(each(0..1000))))
+  seed = u64(each(0..1000))
+  expect_fees_to_change_nothing(each_smallest(guessing_village(seed), seed))
 }
 
 fn expect_fees_to_change_nothing(records: Village) {
@@ -175,6 +181,13 @@ test "a delay often changes the generated villages' payments, and puts dates at 
   expect villages.count(records => not Plan.of(records).at_risk.is_empty()) >= 40
 }
 
+test "a smallest payment often changes the generated villages' payments" {
+  expect List.filled_by(400, seed => u64(seed)).count(seed => {
+    records = generated_village(seed)
+    payments_in(Plan.of(with_smallest(records, seed))) != payments_in(Plan.of(records))
+  }) >= 40
+}
+
 test "the generated villages have every kind of record" {
   villages = List.filled_by(400, seed => generated_village(u64(seed)))
   for basis in Basis.all {
@@ -201,8 +214,10 @@ test "any records give a plan or a reason, and never an overpayment" (
   opening_cash: Amount,
   people: List<(Contract, Date, Date, Amount, Amount)>,
   delay_months: Size,
+  smallest_payment: Amount,
 ) {
   var records = Village { month, opening_cash }
+  if each(false, true) { records.smallest_payment = smallest_payment }
   for number, (terms, one, other, proceeds, advance) in people {
     id = "{number}"
     left = max(terms.moved_in, min(one, other))

@@ -53,7 +53,18 @@ pub fn guessing_village(seed: u64) -> Village {
 
 // A village with only firm money, and then the same with some that's expected.
 pub fn each_village(seed: u64) -> Village {
-  if each(false, true) { guessing_village(seed) } else { generated_village(seed) }
+  records = if each(false, true) { guessing_village(seed) } else { generated_village(seed) }
+  each_smallest(records, seed)
+}
+
+// The village with no smallest payment, and then with one.
+pub fn each_smallest(records: Village, seed: u64) -> Village {
+  if each(false, true) { with_smallest(records, seed) } else { records }
+}
+
+pub fn with_smallest(records: Village, seed: u64) -> Village {
+  var rng = random.new(seed ^ 0x5555)
+  Village { ..records, smallest_payment: 1 + amount(edit rng) }
 }
 
 fn add_resident(edit records: Village, id: Str, edit rng: Rng) {

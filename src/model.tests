@@ -2,7 +2,7 @@
 // real one. It visits every month, and finds what can be spared by trying amounts.
 import random
 import time { Date }
-import ./generated { each_village, guessing_village }
+import ./generated { each_smallest, each_village, guessing_village }
 import ./misses { Miss }
 import ./plan { Plan }
 import ./records { Basis, Cash, Contract, Hardship, Money, Payment, Resale, Village }
@@ -263,9 +263,9 @@ fn Model.would_hurt(self, who: Size, month: Int, amount: Money, arrears: [Arrear
   not @hurt_by(who, month, amount, arrears).is_empty()
 }
 
-// Pays as much as leaves no guarantee worse off, and returns how much that is. It comes down a
-// dollar at a time, and then goes back up by dimes and cents.
-fn Model.offer(edit self, who: Size, month: Int, wanted: Money, basis: Basis) -> Money {
+// As much of `wanted` as leaves no guarantee worse off. It comes down a dollar at a time, and then
+// goes back up by dimes and cents.
+fn Model.could_have(self, who: Size, month: Int, wanted: Money) -> Money {
   most = min(wanted, min(@cash, @people[who].owed))
   if most == 0 { return 0 }
 
@@ -279,8 +279,20 @@ fn Model.offer(edit self, who: Size, month: Int, wanted: Money, basis: Basis) ->
     }
   }
 
+  amount
+}
+
+// Pays what they could have, unless it's a small part payment, and returns how much it paid.
+fn Model.offer(edit self, who: Size, month: Int, wanted: Money, basis: Basis) -> Money {
+  amount = @could_have(who, month, wanted)
+  ends_hardship = basis is :advance and amount == wanted
+  if @is_small_part(who, amount) and not ends_hardship { return 0 }
   @pay(who, @payday(month), amount, basis)
   amount
+}
+
+fn Model.is_small_part(self, who: Size, amount: Money) -> Bool {
+  @people[who].owed - amount > 0 and amount < @records.smallest_payment
 }
 
 fn Model.run_month(edit self, month: Int) {
@@ -330,7 +342,10 @@ fn Model.hold(self, month: Int) -> (Text, Text)? {
 
   front = waiting.first_where(one => one.joins_on() is some(date) and date <= payday)
   id: Text = try (in_need?.contract else front?.id)
-  hurt = @hurt_by(position(@people, id), month, 0.01, @coming_arrears(month))
+  who = position(@people, id)
+  spare = @could_have(who, month, @cash)
+  if spare == @cash { return none }
+  hurt = @hurt_by(who, month, spare + 0.01, @coming_arrears(month))
   (id, (try hurt.min_by(one => one.rank)).id)
 }
 
@@ -351,8 +366,10 @@ test "a plan's months and standings end up as the model's do" {
     listed = plan.months.first_where(one => one.payday == model.payday(month)) else continue
     expect listed.cash_left == model.cash
     expect (listed.expected else 0) == model.expected_in(month)
-    expect listed.is_cash_held == (model.cash > 0 and model.is_anyone_waiting(month))
     hold = model.hold(month)
+    is_too_little = model.cash < records.smallest_payment and hold is none
+    expect listed.is_cash_held
+      == (model.cash > 0 and model.is_anyone_waiting(month) and not is_too_little)
     expect listed.held_from == hold.map(one => one.0) and listed.held_for == hold.map(one => one.1)
   }
 
@@ -413,7 +430,7 @@ fn Model.short_on(self, date: Date) -> Money {
 // Each of these is planned anew, so it has the queue order that the real dates give.
 test "however expected money slips, the first month's advances and turns leave no date shorter" {
   seed = u64(each(0..3000))
-  records = guessing_village(seed)
+  records = each_smallest(guessing_village(seed), seed)
   first = Plan.of(records).months[0]
   var rng = random.new(seed)
   for _ in 0..5 {
@@ -442,7 +459,8 @@ test "however expected money slips, the first month's advances and turns leave n
 }
 
 test "what's at risk comes from the plan with every expected record firm on its late date" {
-  records = guessing_village(u64(each(0..3000)))
+  seed = u64(each(0..3000))
+  records = each_smallest(guessing_village(seed), seed)
   today = records.month.last_day()
   late_records = slipped(records, today, (_, late_date) => late_date)
   plan = Plan.of(records)
