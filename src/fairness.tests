@@ -125,7 +125,7 @@ test "the order of the records doesn't matter" (seed: u64) {
 }
 
 test "recording a month's payments and planning again changes nothing" {
-  var records = generated_village(u64(each(0..3000)))
+  var records = each_firm_village(u64(each(0..3000)))
   expected = records.payments + payments_in(Plan.of(records))
   for _ in 0..18 { pay_first_month(edit records) }
   expect records.payments == expected

@@ -57,10 +57,17 @@ fn Model.new(written: Village) -> Model {
 
   var hardships =
     records.hardships.sorted_by(one => (one.date, position(people, one.contract), one.amount))
-  for person in people {
-    var advanced = paid_earlier(records, person.id, :advance)
-    for edit hardship in hardships {
-      if hardship.contract != person.id { continue }
+  advances = records.payments.filter(one => one.basis is :advance)
+  for advance in advances.sorted_by(one => (one.date, one.amount)) {
+    var advanced = advance.amount
+    whole = hardships.find_where(one => {
+      one.contract == advance.contract
+        and one.date.year_month() < records.month
+        and one.amount == advance.amount < records.smallest_payment
+    })
+
+    for at, edit hardship in hardships {
+      if hardship.contract != advance.contract or (whole else at) != at { continue }
       used = min(advanced, hardship.amount)
       hardship.amount -= used
       advanced -= used

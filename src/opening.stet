@@ -314,7 +314,7 @@ fn File.leaver(self, left: Date, village: Village) -> Leaver {
     refund,
     deadline,
     resale: @unshared_resale(account, start),
-    hardships: @unadvanced_hardships(start),
+    hardships: @unadvanced_hardships(start, village.smallest_payment),
     advanced: @paid_as(:advance),
     overpaid: max(paid - refund.amount, 0),
     account,
@@ -325,8 +325,8 @@ fn File.paid_as(self, basis: Basis) -> Amount {
   @payments.sum(payment => if payment.basis == basis { payment.amount } else { 0 })
 }
 
-// Earlier advances use up the oldest hardships first.
-fn File.unadvanced_hardships(self, start: Date) -> List<Hardship> {
+// What the earlier advances leave of each hardship, oldest first.
+fn File.unadvanced_hardships(self, start: Date, smallest_payment: Amount) -> List<Hardship> {
   claim if succeeds {
     every day: Date {
       if day >= start {
@@ -336,22 +336,51 @@ fn File.unadvanced_hardships(self, start: Date) -> List<Hardship> {
   }
 
   var hardships = @hardships.sorted_by(hardship => (hardship.date, hardship.amount))
-  var advanced = @paid_as(:advance)
+  advances = @payments.filter(one => one.basis is :advance).sorted_by(one => (one.date, one.amount))
+  for done, advance in advances {
+    invariant every day: Date {
+      if day >= start {
+        recorded_by(hardships, day) + advances[..done].sum(one => one.amount)
+          == recorded_by(@hardships, day)
+      }
+    }
+
+    // A small one may have passed an older hardship, whose part payment was left out.
+    whole = hardships.find_where(one => one.date < start and one.amount == advance.amount)
+    if advance.amount < smallest_payment and whole is some(at) {
+      hardships[at].amount = 0
+    } else if use_oldest(edit hardships, advance.amount, start) > 0 {
+      fail @bad(:advance_not_approved)
+    }
+  }
+
+  hardships
+}
+
+// Takes an advance off the hardships from before `start`, and returns the part that they can't
+// cover.
+fn use_oldest(edit hardships: List<Hardship>, advance: Amount, start: Date) -> Amount {
+  claim every day: Date {
+    if day >= start {
+      recorded_by(hardships, day) + advance - result == recorded_by(old hardships, day)
+    }
+  }
+
+  var left = advance
   for edit hardship in hardships {
     invariant every day: Date {
       if day >= start {
-        recorded_by(hardships, day) + @paid_as(:advance) - advanced == recorded_by(@hardships, day)
+        recorded_by(hardships, day) + advance - left == recorded_by(old hardships, day)
       }
     }
 
     if hardship.date >= start { break }
-    used = min(advanced, hardship.amount)
+    used = min(left, hardship.amount)
     hardship.amount -= used
-    advanced -= used
+    left -= used
   }
 
-  if advanced > 0 { fail @bad(:advance_not_approved) }
-  hardships
+  left
 }
 
 fn File.deadline(self, left: Date) -> Date? {

@@ -1,7 +1,9 @@
 // Which payments the smallest payment leaves out, and who gets their cash.
 import ./plan { Plan }
 import ./records { Amount, Village }
-import ./samples { add_cash, add_hardship, add_leaver, add_resale, contract, guaranteed, village }
+import ./samples {
+  add_cash, add_hardship, add_leaver, add_payment, add_resale, contract, day, guaranteed, village,
+}
 
 // The smallest payment is 20.
 fn thrifty(opening_cash: Amount) -> Village {
@@ -39,6 +41,19 @@ test "an advance that finishes a refund is made, though some of its hardship is 
   add_leaver(edit records, contract("a", 5, :own_home), "2026-01-01")
   add_hardship(edit records, "a", "2026-12-01", 50)
   expect payments(records) == ["2027-01-31 a 5.00 advance"]
+}
+
+test "a small hardship that was paid ahead of an older one isn't paid again by the next plan" {
+  var records = thrifty(15)
+  add_leaver(edit records, contract("a", 100, :own_home), "2026-01-01")
+  add_hardship(edit records, "a", "2026-11-01", 50)
+  add_hardship(edit records, "a", "2026-12-01", 5)
+  expect payments(records) == ["2027-01-31 a 5.00 advance"]
+
+  records.month = day("2027-02-01").year_month()
+  records.opening_cash = 10
+  add_payment(edit records, "a", "2027-01-31", 5, :advance)
+  expect payments(records).is_empty()
 }
 
 test "a tied home's proceeds pay its resident, however small they are" {
