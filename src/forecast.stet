@@ -1,4 +1,5 @@
 // Works out how much can be paid today without hurting a guarantee that falls due later.
+import time { Date }
 import ./ledger { Ledger }
 import ./records { Amount, Money }
 import ./timeline { Event, falls_due_in, inflow, proceeds_for }
@@ -89,6 +90,32 @@ pub fn spare_cash(ledger: Ledger, payee: Size, ahead: [Event]) -> Spare {
   }
 
   Spare { amount: spare, held_for }
+}
+
+// The first guarantee that's dated after `payday`, and that the money in `events` can't meet
+// without the cash in hand. Those that come before it are paid first.
+pub fn first_in_need(ledger: Ledger, payday: Date, events: [Event]) -> Size? {
+  var balance: Money = 0
+  var owed = copy ledger.owed  // Only a resident's own home comes off this.
+  var is_due = List.filled(owed.size, false)
+  for event in events {
+    match event.what {
+      :cash(amount) => balance += amount
+      :resale(account, proceeds) => {
+        share = if ledger.accounts[account].is_tied { min(proceeds, owed[account]) } else { 0 }
+        owed[account] -= share
+        balance += if is_due[account] { proceeds } else { proceeds - share }
+      }
+      :falls_due(account, deadline) => {
+        if not is_due[account] { balance -= owed[account] }
+        is_due[account] = true
+        if deadline > payday and owed[account] > 0 and balance < 0 { return account }
+      }
+      :claim_opens => {}
+    }
+  }
+
+  none
 }
 
 // Whether paying this much today leaves the guarantees in `events` no shorter.

@@ -209,7 +209,10 @@ fn Model.is_new(self, date: Date, payday: Date) -> Bool {
 
 fn Model.pay_guarantees(edit self, due: [Person], payday: Date) {
   for person in due.sorted_by(one => one.deadline else one.left) {
-    @pay(position(@people, person.id), payday, min(@cash, person.owed), :guarantee)
+    who = position(@people, person.id)
+    amount = min(@cash, person.owed)
+    if @is_small_part(who, amount) and person.deadline is some(date) and date < payday { continue }
+    @pay(who, payday, amount, :guarantee)
   }
 }
 
@@ -231,14 +234,17 @@ fn Model.coming_arrears(self, month: Int) -> List<Arrear> {
 
 // What's due and unpaid at each later month's end, if only resales and guarantees are paid. For
 // someone who leaves in the month of their date, it also has what's unpaid on the date itself.
+// They're paid by rank, in parts of any size, and dates that have passed aren't listed.
 fn Model.arrears_after(self, month: Int) -> List<Arrear> {
   var future = copy self, arrears = List<Arrear>()
+  future.records.smallest_payment = 0
   last = min(month + (@records.look_ahead_months else months_to_run), months_to_run)
   for later in month + 1..=last {
     future.pay_what_must_be_paid(later)
     now = @payday(later).year_month()
     for who, person in future.people {
       date = person.deadline else continue
+      if date <= @payday(month) { continue }
       if @is_due(person, later) {
         rank = (@payday(later), date, who)
         arrears.push(Arrear { id: person.id, rank, amount: person.owed })
@@ -270,11 +276,25 @@ fn Model.would_hurt(self, who: Size, month: Int, amount: Money, arrears: [Arrear
   not @hurt_by(who, month, amount, arrears).is_empty()
 }
 
+// Those whose guarantees are due and unpaid, earliest date first.
+fn Model.unpaid(self, month: Int) -> List<Person> {
+  @people
+    .filter(one => one.owed > 0 and @is_due(one, month))
+    .sorted_by(one => one.deadline else one.left)
+}
+
+// While a guarantee is unpaid, the first with a date to come that would be short without the cash.
+fn Model.kept_for(self, month: Int) -> Text? {
+  if @unpaid(month).is_empty() { return none }
+  without_cash = Model { ..self, cash: 0 }
+  without_cash.coming_arrears(month).filter(one => one.amount > 0).min_by(one => one.rank)?.id
+}
+
 // As much of `wanted` as leaves no guarantee worse off. It comes down a dollar at a time, and then
 // goes back up by dimes and cents.
 fn Model.could_have(self, who: Size, month: Int, wanted: Money) -> Money {
   most = min(wanted, min(@cash, @people[who].owed))
-  if most == 0 { return 0 }
+  if most == 0 or @kept_for(month) is not none { return 0 }
 
   arrears = @coming_arrears(month)
   var amount = most
@@ -349,6 +369,11 @@ fn Model.hold(self, month: Int) -> (Text, Text)? {
 
   front = waiting.first_where(one => one.joins_on() is some(date) and date <= payday)
   id: Text = try (in_need?.contract else front?.id)
+  if @kept_for(month) is some(needy) {
+    others = ([needy] + @unpaid(month).map(one => one.id)).filter(one => one != id)
+    return (id, try others.first())
+  }
+
   who = position(@people, id)
   spare = @could_have(who, month, @cash)
   if spare == @cash { return none }

@@ -2,7 +2,7 @@
 part proofs/planner, proofs/slips
 
 import time { Date }
-import ./forecast { spare_cash }
+import ./forecast { first_in_need, spare_cash }
 import ./ledger { Ledger, follows, follows_with }
 import ./opening { Opening }
 import ./recorded { is_month_end }
@@ -63,12 +63,27 @@ fn is_extra(payday: Date) -> Bool { payday < payday.year_month().last_day() }
 pub fn Planner.hold(self, payday: Date, ahead: [Event]) -> Hold? {
   if @ledger.cash == 0 { return none }
   waiting = try @first_waiting(payday)
-  guaranteed = spare_cash(@ledger, waiting, if_late(ahead)).held_for else {
+  late = if_late(ahead)
+  if @kept_for(payday, late) is some(needy) {
+    if needy != waiting { return Hold { waiting, guaranteed: needy } }
+    (_, guaranteed) = try @due.first_where(((_, account)) => account != waiting)
+    return Hold { waiting, guaranteed }
+  }
+
+  guaranteed = spare_cash(@ledger, waiting, late).held_for else {
     if @ledger.cash < @ledger.smallest_payment { return none }
     panic("they've had all that no guarantee needs")
   }
 
   Hold { waiting, guaranteed }
+}
+
+// Cash that's left while a guarantee is due and unpaid was too little to send. Any later guarantee
+// may get it, whatever its rank, so it's all kept if one of them needs any.
+fn Planner.kept_for(self, payday: Date, ahead: [Event]) -> Size? {
+  if @due.is_empty() { return none }
+  unpaid = @due.map(((deadline, at)) => Event { date: payday, what: :falls_due(at, deadline) })
+  first_in_need(@ledger, payday, unpaid + ahead)
 }
 
 fn Planner.first_waiting(self, payday: Date) -> Size? {
@@ -124,6 +139,7 @@ fn Planner.pay_guarantees(edit self, payday: Date) {
     }
 
     if is_extra(payday) and deadline > payday { continue }
+    if deadline < payday and @ledger.is_too_small(@ledger.cash, @ledger.owed[account]) { continue }
     @ledger.pay_guarantee(account, payday)
   }
 
@@ -145,6 +161,7 @@ fn Planner.pay_from_spare(edit self, payday: Date, ahead: [Event]) {
 
   if @ledger.cash == 0 or @first_waiting(payday) is none { return }
   late = if_late(ahead)
+  if @kept_for(payday, late) is not none { return }
   @pay_advances(payday, late)
   @pay_queue(payday, late)
   proof late_covers_all(@ledger, old @ledger, payday, ahead, late)

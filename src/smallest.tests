@@ -73,3 +73,70 @@ test "cash is held for the guarantee that limits what could have been sent" {
   add_cash(edit records, "2027-05-01", 50)
   expect first_hold(records) == "front for april"
 }
+
+fn with_a_passed_date(opening_cash: Amount) -> Village {
+  var records = thrifty(opening_cash)
+  add_leaver(edit records, guaranteed(contract("passed", 100), "2026-12-15"), "2026-06-01")
+  records
+}
+
+test "a guarantee is paid whatever there is on its date, and after that the cash builds up" {
+  date = each("2027-01-20", "2027-01-31")
+  var records = thrifty(8)
+  add_leaver(edit records, guaranteed(contract("a", 40), date), "2026-06-01")
+  for month in 2..=6 { add_cash(edit records, "2027-0{month}-15", 8) }
+  expect payments(records)
+    == ["{date} a 8.00 guarantee", "2027-04-30 a 24.00 guarantee", "2027-05-31 a 8.00 guarantee"]
+}
+
+test "cash that's too little for a passed date goes to a later one, on its day" {
+  var records = with_a_passed_date(10)
+  add_leaver(edit records, guaranteed(contract("met", 4), "2027-01-10"), "2026-07-01")
+  add_leaver(edit records, guaranteed(contract("missed", 50), "2027-01-20"), "2026-07-01")
+  expect payments(records) == ["2027-01-10 met 4.00 guarantee", "2027-01-20 missed 6.00 guarantee"]
+}
+
+test "it goes to advances and turns if no coming date needs it" {
+  var records = with_a_passed_date(10)
+  add_leaver(edit records, contract("front", 4), "2026-01-01")
+  add_hardship(edit records, "passed", "2026-12-01", 3)
+  if each(false, true) {
+    add_leaver(edit records, guaranteed(contract("june", 50), "2027-06-30"), "2026-07-01")
+    add_cash(edit records, "2027-06-30", 150)
+  }
+
+  expect payments(records)[..2] == ["2027-01-31 passed 3.00 advance", "2027-01-31 front 4.00 queue"]
+  expect first_hold(records) is none
+}
+
+test "a turn waits if a coming date needs the cash once the passed one is paid" {
+  var records = with_a_passed_date(10)
+  add_leaver(edit records, contract("front", 4), "2026-01-01")
+  add_leaver(edit records, guaranteed(contract("june", 50), "2027-06-30"), "2026-07-01")
+  add_cash(edit records, "2027-06-30", 140)
+  expect first_hold(records) == "front for june"
+  expect Plan.of(records).missed.is_empty()
+}
+
+test "so does an advance to the resident whose date has passed" {
+  var records = with_a_passed_date(10)
+  add_hardship(edit records, "passed", "2026-12-01", 3)
+  add_leaver(edit records, guaranteed(contract("june", 10), "2027-06-30"), "2026-07-01")
+  expect first_hold(records) == "passed for june"
+  expect payments(records) == ["2027-06-30 june 10.00 guarantee"]
+}
+
+test "a coming date that's settled, or that its own home will meet, keeps nothing" {
+  var records = with_a_passed_date(10)
+  add_leaver(edit records, contract("front", 4), "2026-01-01")
+  add_leaver(edit records, guaranteed(contract("settled", 0), "2027-05-31"), "2026-07-01")
+  add_leaver(edit records, guaranteed(contract("tied", 50, :own_home), "2027-06-30"), "2026-07-01")
+  add_resale(edit records, "tied", "2027-06-30", 50)
+  expect payments(records)[0] == "2027-01-31 front 4.00 queue"
+}
+
+test "cash isn't called held from a resident for their own date" {
+  var records = with_a_passed_date(10)
+  add_leaver(edit records, guaranteed(contract("front", 50), "2027-06-30"), "2026-01-01")
+  expect first_hold(records) == "front for passed"
+}
