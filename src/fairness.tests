@@ -53,6 +53,17 @@ test "a date is missed only if the village has no cash left at the end of that d
   for miss in plan.missed { expect cash_on(miss.deadline, records, plan) == 0 }
 }
 
+test "a smallest payment never leaves a date shorter, when every date is in the look-ahead" {
+  seed = u64(each(0..3000))
+  records = Village { ..generated_village(seed), look_ahead_months: none }
+  missed_without = Plan.of(records).missed
+  for miss in Plan.of(with_smallest(records, seed)).missed {
+    expect missed_without.any(
+      one => one.contract == miss.contract and one.shortfall >= miss.shortfall
+    )
+  }
+}
+
 test "no payment uses money that's dated after it, or a tied resident's share of their home" {
   records = each_firm_village(u64(each(0..3000)))
   plan = Plan.of(records)

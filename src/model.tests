@@ -211,9 +211,18 @@ fn Model.pay_guarantees(edit self, due: [Person], payday: Date) {
   for person in due.sorted_by(one => one.deadline else one.left) {
     who = position(@people, person.id)
     amount = min(@cash, person.owed)
-    if @is_small_part(who, amount) and person.deadline is some(date) and date < payday { continue }
+    date = person.deadline else panic("it's due")
+    if @is_small_part(who, amount) and date < payday { continue }
+    if @is_small_part(who, amount) and date > payday and not @has_rival(payday, date) { return }
     @pay(who, payday, amount, :guarantee)
   }
+}
+
+// Whether someone who leaves next month is guaranteed a day by this date, within the look-ahead.
+fn Model.has_rival(self, month_end: Date, date: Date) -> Bool {
+  @records.look_ahead_months != 0 and @people.any(one => {
+    one.owed > 0 and one.left > month_end and one.deadline is some(own) and own <= date
+  })
 }
 
 // What a guarantee is short on a day by which it should have been paid.
@@ -286,6 +295,11 @@ fn Model.unpaid(self, month: Int) -> List<Person> {
 // While a guarantee is unpaid, the first with a date to come that would be short without the cash.
 fn Model.kept_for(self, month: Int) -> Text? {
   if @unpaid(month).is_empty() { return none }
+  if @unpaid(month).first_where(one => one.deadline is some(date) and date > @payday(month))
+      is some(one) {
+    return one.id
+  }
+
   without_cash = Model { ..self, cash: 0 }
   without_cash.coming_arrears(month).filter(one => one.amount > 0).min_by(one => one.rank)?.id
 }

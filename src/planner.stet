@@ -46,7 +46,7 @@ pub fn Planner.run_payday(edit self, payday: Date, today: [Event], ahead: [Event
 
   @take_in(payday, today)
   spec taken_in = self
-  @pay_guarantees(payday)
+  @pay_guarantees(payday, ahead)
   spec honored = self
   if not is_extra(payday) { @pay_from_spare(payday, ahead) }
 
@@ -113,7 +113,7 @@ fn Planner.take_in(edit self, payday: Date, today: [Event]) {
   }
 }
 
-fn Planner.pay_guarantees(edit self, payday: Date) {
+fn Planner.pay_guarantees(edit self, payday: Date, ahead: [Event]) {
   claim follows_with(@ledger, old @ledger, payday, :guarantee)
   claim has_paid_by_date(self, old self, payday)
   claim is_month_end(payday) or pays_only_dates(@ledger, old @ledger.entries.size, old @due, payday)
@@ -139,12 +139,24 @@ fn Planner.pay_guarantees(edit self, payday: Date) {
     }
 
     if is_extra(payday) and deadline > payday { continue }
-    if deadline < payday and @ledger.is_too_small(@ledger.cash, @ledger.owed[account]) { continue }
+    if @ledger.is_too_small(@ledger.cash, @ledger.owed[account]) {
+      // On the date itself it's paid anyway, since a date is never missed with cash in hand.
+      if deadline < payday { continue }
+      if deadline > payday and not is_wanted_by(deadline, @ledger, ahead) { break }
+    }
+
     @ledger.pay_guarantee(account, payday)
   }
 
   proof sorted_are_paid_by_date(@due, @ledger, old self, payday)
   @due.retain(((_, account)) => @ledger.owed[account] > 0)
+}
+
+// Whether another guarantee falls due by this day, and would take any cash that waited until then.
+fn is_wanted_by(day: Date, ledger: Ledger, ahead: [Event]) -> Bool {
+  ahead.any(event => {
+    event.date <= day and event.what is :falls_due(account, _) and ledger.owed[account] > 0
+  })
 }
 
 // Money that comes sooner can only help a guarantee, so the latest dates cover all the others.

@@ -140,3 +140,40 @@ test "cash isn't called held from a resident for their own date" {
   add_leaver(edit records, guaranteed(contract("front", 50), "2027-06-30"), "2026-01-01")
   expect first_hold(records) == "front for passed"
 }
+
+// It falls due on January 31.
+fn with_a_february_date(opening_cash: Amount) -> Village {
+  var records = thrifty(opening_cash)
+  add_leaver(edit records, guaranteed(contract("february", 100), "2027-02-20"), "2026-06-01")
+  records
+}
+
+test "a small part payment waits for the guaranteed date, even if no more money comes" {
+  var records = with_a_february_date(10)
+  expect payments(records) == ["2027-02-20 february 10.00 guarantee"]
+  expect first_hold(records) is none
+
+  add_cash(edit records, "2027-02-10", 90)
+  expect payments(records) == ["2027-02-20 february 100.00 guarantee"]
+  expect payments(with_a_february_date(20)) == ["2027-01-31 february 20.00 guarantee"]
+}
+
+test "until then, its cash goes to no later guarantee, advance or turn" {
+  var records = with_a_february_date(10)
+  if each(false, true) { records.look_ahead_months = 0 }
+  add_leaver(edit records, contract("front", 2), "2026-01-01")
+  add_hardship(edit records, "front", "2026-12-01", 1)
+  add_leaver(edit records, guaranteed(contract("later", 3), "2027-02-25"), "2026-07-01")
+  add_cash(edit records, "2027-02-10", 90)
+  expect payments(records) == ["2027-02-20 february 100.00 guarantee"]
+  expect first_hold(records) == "front for february"
+}
+
+test "it doesn't wait if someone who has yet to leave would take its cash" {
+  var records = with_a_february_date(10)
+  add_leaver(edit records, guaranteed(contract("sooner", 50), "2027-02-19"), "2027-02-05")
+  expect payments(records) == ["2027-01-31 february 10.00 guarantee"]
+
+  records.contracts[1].guarantee = :date(day("2027-02-21"))
+  expect payments(records) == ["2027-02-20 february 10.00 guarantee"]
+}

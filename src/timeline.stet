@@ -86,6 +86,7 @@ fn leaver_events(village: Village, leavers: [Leaver]) -> List<Event> {
     if leaver.deadline is some(deadline) and leaver.account.due_on is some(due_on) {
       what = Happening.falls_due(account, deadline)
       events.push(Event { date: date_in_plan(due_on, village), what })
+      events.push(Event { date: date_in_plan(deadline, village), what: :claim_opens })
     }
   }
 
