@@ -62,7 +62,7 @@ fn Model.new(written: Village) -> Model {
     var advanced = advance.amount
     whole = hardships.find_where(one => {
       one.contract == advance.contract
-        and one.date.year_month() < records.month
+        and one.date <= advance.date
         and one.amount == advance.amount < records.smallest_payment
     })
 

@@ -346,7 +346,8 @@ fn File.unadvanced_hardships(self, start: Date, smallest_payment: Amount) -> Lis
     }
 
     // A small one may have passed an older hardship, whose part payment was left out.
-    whole = hardships.find_where(one => one.date < start and one.amount == advance.amount)
+    whole =
+      hardships.find_where(one => one.date <= advance.date < start and one.amount == advance.amount)
     if advance.amount < smallest_payment and whole is some(at) {
       hardships[at].amount = 0
     } else if use_oldest(edit hardships, advance.amount, start) > 0 {

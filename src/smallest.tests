@@ -56,6 +56,15 @@ test "a small hardship that was paid ahead of an older one isn't paid again by t
   expect payments(records).is_empty()
 }
 
+test "an earlier advance doesn't use up a hardship of its size that was recorded after it" {
+  var records = thrifty(10)
+  add_leaver(edit records, contract("a", 100, :own_home), "2026-01-01")
+  for _ in 0..2 { add_hardship(edit records, "a", "2026-10-01", 3) }
+  add_payment(edit records, "a", "2026-10-31", 6, :advance)
+  add_hardship(edit records, "a", "2026-12-01", 6)
+  expect payments(records) == ["2027-01-31 a 6.00 advance"]
+}
+
 test "a tied home's proceeds pay its resident, however small they are" {
   var records = thrifty(0)
   add_leaver(edit records, contract("queued", 5), "2026-01-01")
