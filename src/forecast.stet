@@ -95,10 +95,24 @@ pub fn spare_cash(ledger: Ledger, payee: Size, ahead: [Event]) -> Spare {
 // The first guarantee that's dated after `payday`, and that the money in `events` can't meet
 // without the cash in hand. Those that come before it are paid first.
 pub fn first_in_need(ledger: Ledger, payday: Date, events: [Event]) -> Size? {
+  claim (result is none) == needs_no_cash(ledger, payday, events)
+
   var balance: Money = 0
   var owed = copy ledger.owed  // Only a resident's own home comes off this.
   var is_due = List.filled(owed.size, false)
-  for event in events {
+  for at, event in events {
+    invariant owed.size == ledger.owed.size and is_due.size == owed.size
+    invariant every account, left in owed {
+      left == owed_past_home(ledger, account, events[..at])
+        and is_due[account] == falls_due_in(events[..at], account)
+    }
+
+    invariant balance == balance_after(ledger, events[..at]) - ledger.cash
+    invariant every done in 0..at {
+      not is_in_need(ledger, payday, events[done], events[..done + 1])
+    }
+
+    proof balance_step(ledger, events, at)
     match event.what {
       :cash(amount) => balance += amount
       :resale(account, proceeds) => {
@@ -116,6 +130,27 @@ pub fn first_in_need(ledger: Ledger, payday: Date, events: [Event]) -> Size? {
   }
 
   none
+}
+
+pub spec fn needs_no_cash(ledger: Ledger, payday: Date, events: [Event]) -> Bool {
+  every at, event in events { not is_in_need(ledger, payday, event, events[..at + 1]) }
+}
+
+pub spec fn is_in_need(ledger: Ledger, payday: Date, due: Event, events: [Event]) -> Bool {
+  is_to_meet(ledger, payday, due, events) and balance_after(ledger, events) < ledger.cash
+}
+
+// Whether `due` is a guarantee whose date is to come, and which these events leave to common cash.
+pub spec fn is_to_meet(ledger: Ledger, payday: Date, due: Event, events: [Event]) -> Bool {
+  due.what is :falls_due(account, deadline)
+    and deadline > payday
+    and owed_past_home(ledger, account, events) > 0
+}
+
+// What an account is owed after these events, if only its own home pays it.
+pub spec fn owed_past_home(ledger: Ledger, at: Int, events: [Event]) -> Money {
+  account = ledger.accounts.get(at) else return 0
+  if account.is_tied { max(ledger.owed[at] - proceeds_for(events, at), 0) } else { ledger.owed[at] }
 }
 
 // Whether paying this much today leaves the guarantees in `events` no shorter.
@@ -170,5 +205,33 @@ proof fn one_more_event(ledger: Ledger, events: [Event], done: Int) {
       :falls_due(account, _) if account == at => 0
       else => owed
     }
+  }
+}
+
+proof fn balance_step(ledger: Ledger, events: [Event], done: Int) {
+  spec before = events[..done]
+  spec after = events[..done + 1]
+
+  require 0 <= done < events.size
+
+  claim balance_after(ledger, after) - balance_after(ledger, before) == match events[done].what {
+    :cash(amount) => amount
+    :resale(at, proceeds) =>
+      proceeds + still_owed(ledger, at, after) - still_owed(ledger, at, before)
+    :falls_due(at, _) => -still_owed(ledger, at, before)
+    :claim_opens => 0
+  }
+
+  one_more_event(ledger, events, done)
+  accounts = range_list(0, ledger.accounts.size)
+  if events[done].what is :resale(account, _) | :falls_due(account, _) and account < accounts.size {
+    sum_differs_at(
+      accounts,
+      account,
+      at => still_owed(ledger, at, after).units,
+      at => still_owed(ledger, at, before).units,
+    )
+  } else {
+    prove all_still_owed(ledger, after) == all_still_owed(ledger, before)
   }
 }

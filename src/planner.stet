@@ -1,5 +1,5 @@
 // Decides who is paid on a payday, and in what order.
-part proofs/planner, proofs/slips
+part proofs/planner, proofs/slips, proofs/unpaid
 
 import time { Date }
 import ./forecast { first_in_need, spare_cash }
@@ -38,7 +38,7 @@ pub fn Planner.run_payday(edit self, payday: Date, today: [Event], ahead: [Event
   claim has_shared_out(@ledger, old @ledger, today)
   claim are_in_steps_from(@ledger.entries, old @ledger.entries.size)
 
-  claim protects_coming(self, old self, today, ahead)
+  claim protects_coming(self, old self, payday, today, ahead)
   claim honors_today(self, old self, payday, today)
   claim keeps_due(self, old self, payday, today)
   claim is_month_end(payday)
@@ -81,6 +81,9 @@ pub fn Planner.hold(self, payday: Date, ahead: [Event]) -> Hold? {
 // Cash that's left while a guarantee is due and unpaid was too little to send. Any later guarantee
 // may get it, whatever its rank, so it's all kept if one of them needs any.
 fn Planner.kept_for(self, payday: Date, ahead: [Event]) -> Size? {
+  claim (result is none)
+    == (@due.is_empty() or needs_no_cash(@ledger, payday, as_events(@due, payday) + ahead))
+
   if @due.is_empty() { return none }
   unpaid = @due.map(((deadline, at)) => Event { date: payday, what: :falls_due(at, deadline) })
   first_in_need(@ledger, payday, unpaid + ahead)
@@ -119,7 +122,9 @@ fn Planner.pay_guarantees(edit self, payday: Date, ahead: [Event]) {
   claim is_month_end(payday) or pays_only_dates(@ledger, old @ledger.entries.size, old @due, payday)
 
   @due.sort()
+  spec var end = @due.size
   for done, (deadline, account) in @due {
+    invariant end == @due.size
     invariant follows_with(@ledger, old @ledger, payday, :guarantee)
     invariant @ledger.received == old @ledger.received
     invariant is_month_end(payday)
@@ -128,27 +133,22 @@ fn Planner.pay_guarantees(edit self, payday: Date, ahead: [Event]) {
       owed == (old @ledger).owed[at] or is_due(@due[..done], at)
     }
 
-    invariant every at in 0..done {
-      if is_payable(@due[at].0, payday) {
-        @ledger.owed.get(@due[at].1) is some(owed)
-          and (owed == 0
-            or (@ledger.cash == 0 and every other, left in @ledger.owed {
-              left == (old @ledger).owed[other] or is_due(@due[..at + 1], other)
-            }))
-      }
-    }
+    invariant every at in 0..done { has_had_its_turn(@due, at, @ledger, old @ledger, payday) }
 
     if is_extra(payday) and deadline > payday { continue }
     if @ledger.is_too_small(@ledger.cash, @ledger.owed[account]) {
       // On the date itself it's paid anyway, since a date is never missed with cash in hand.
       if deadline < payday { continue }
-      if deadline > payday and not is_wanted_by(deadline, @ledger, ahead) { break }
+      if deadline > payday and not is_wanted_by(deadline, @ledger, ahead) {
+        spec end = done
+        break
+      }
     }
 
     @ledger.pay_guarantee(account, payday)
   }
 
-  proof sorted_are_paid_by_date(@due, @ledger, old self, payday)
+  proof sorted_are_paid_by_date(@due, end, @ledger, old self, payday)
   @due.retain(((_, account)) => @ledger.owed[account] > 0)
 }
 
@@ -163,6 +163,9 @@ fn is_wanted_by(day: Date, ledger: Ledger, ahead: [Event]) -> Bool {
 fn Planner.pay_from_spare(edit self, payday: Date, ahead: [Event]) {
   proved require is_in_order(ahead)
   claim survives_slips(@ledger, old @ledger, ahead)
+  claim @ledger == old @ledger
+    or @due.is_empty()
+    or meets_all_dates(self, old @ledger, payday, ahead)
   claim takes_only_spare(@ledger, old @ledger, ahead)
   claim if old @ledger.cash == 0 { @ledger == old @ledger }
   claim only_pays(@ledger, old @ledger, payday)
@@ -177,6 +180,7 @@ fn Planner.pay_from_spare(edit self, payday: Date, ahead: [Event]) {
   @pay_advances(payday, late)
   @pay_queue(payday, late)
   proof late_covers_all(@ledger, old @ledger, payday, ahead, late)
+  proof unneeded_is_safe(self, old @ledger, payday, ahead, late)
 }
 
 fn Planner.pay_advances(edit self, payday: Date, ahead: [Event]) {

@@ -233,20 +233,35 @@ pub spec fn sells_in_time(payee: Leaver, paid_on: Date, due_on: Date, owed: Mone
   payee.account.is_tied and paid_on < resale.date <= due_on and resale.proceeds >= owed
 }
 
-// Rule 5, once a guarantee is due. At each month's end that leaves it unpaid, all the cash has been
-// paid out, and none of that day's went to an advance or a turn.
+// Rule 5, once a guarantee is due. A month's end that leaves it unpaid keeps no cash, or less than
+// the smallest payment. Until its date has passed, that day pays no advance or turn. After that it
+// pays only small ones, and what it keeps couldn't finish the refund, which is rule 10.
 pub spec fn pays_when_due(payments: [Payment], leavers: [Leaver], village: Village) -> Bool {
   every day: Date {
     every leaver in leavers {
       is_due = leaver.account.due_on is some(due_on) and due_on <= day
       if is_plans_month_end(day, village) and is_due and unpaid_on(day, leaver, payments) > 0 {
-        paid_out_by(payments, day) == village.opening_cash + income_by(village, day)
-          and every one in payments {
-            if one.date == day { one.basis is :own_home | :guarantee }
-          }
+        keeps_little_from(leaver, day, payments, village)
       }
     }
   }
+}
+
+pub spec fn keeps_little_from(
+  leaver: Leaver,
+  day: Date,
+  payments: [Payment],
+  village: Village,
+) -> Bool {
+  left = village.opening_cash + income_by(village, day) - paid_out_by(payments, day)
+  has_passed = leaver.deadline is some(deadline) and deadline < day
+  (left == 0 or 0 < left < village.smallest_payment)
+    and (not has_passed or left < unpaid_on(day, leaver, payments))
+    and every one in payments {
+      if one.date == day and one.basis is :advance | :queue {
+        has_passed and one.amount < village.smallest_payment
+      }
+    }
 }
 
 // Rule 5, on the date itself. A date in the plan is missed only if all the cash that the village

@@ -1,10 +1,11 @@
 // Why no payday spends money that's yet to come, and why a guarantee that's due takes all the
-// common cash until it's paid.
+// common cash until it's paid, unless that's too little to send.
 part of plan
 
 import ../ledger { owed_only_falls }
-import ../planner { is_due, is_payable, keeps_due }
-import ../rules { paid_out_by }
+import ../planner { is_due, is_payable, is_too_little, keeps_due, may_pass }
+import ../rules { keeps_little_from, paid_out_by }
+import ../timeline { has_date_of }
 
 spec fn stays_in_cash(ledger: Ledger, done: [Event], opening_cash: Money) -> Bool {
   ledger.received == opening_cash + inflow(done) and every day: Date {
@@ -12,35 +13,58 @@ spec fn stays_in_cash(ledger: Ledger, done: [Event], opening_cash: Money) -> Boo
   }
 }
 
-// After an extra payday, it says nothing yet of the days that follow.
-spec fn pays_arrears(planner: Planner, done: [Event], last: Date?, opening_cash: Money) -> Bool {
+// It says nothing yet of the days after an extra payday, or of those from the next event on.
+spec fn pays_arrears(
+  planner: Planner,
+  events: [Event],
+  done: Int,
+  last: Date?,
+  opening_cash: Money,
+) -> Bool {
+  if not (0 <= done <= events.size) { return false }
   ledger = planner.ledger
   (every at, owed in ledger.owed {
-    if owed > 0 and falls_due_in(done, at) { is_due(planner.due, at) }
+    if owed > 0 and falls_due_in(events[..done], at) { is_due(planner.due, at) }
   })
     and every day: Date {
-      is_to_come = last is some(payday) and not is_month_end(payday) and payday < day
-      if not is_to_come and is_in_arrears(ledger, done, day) {
-        spends_all(ledger.entries, done, opening_cash, day)
+      every due in events[..done] {
+        if not is_to_come(day, events, done, last) and is_in_arrears(ledger, due, day) {
+          spends_all(ledger, events[..done], opening_cash, due, day)
+        }
       }
     }
 }
 
-// Whether a guarantee that's due is left unpaid, on its own date or at a month's end.
-spec fn is_in_arrears(ledger: Ledger, done: [Event], day: Date) -> Bool {
-  any event in done {
-    event.date <= day
-      and event.what is :falls_due(at, deadline)
-      and (is_month_end(day) or day == deadline)
-      and ledger.accounts.get(at) is some(account)
-      and account.owed > paid_to_by(ledger.entries, at, day)
-  }
+spec fn is_to_come(day: Date, events: [Event], done: Int, last: Date?) -> Bool {
+  (last is some(payday) and not is_month_end(payday) and payday < day)
+    or (events.get(done) is some(next) and next.date <= day)
 }
 
-spec fn spends_all(entries: [Entry], done: [Event], opening_cash: Money, day: Date) -> Bool {
-  spent_by(entries, day) == opening_cash + inflow_by(done, day) and every entry in entries {
-    if entry.payday == day { entry.basis is :own_home | :guarantee }
-  }
+// Whether a guarantee that's due is left unpaid, on its own date or at a month's end.
+spec fn is_in_arrears(ledger: Ledger, due: Event, day: Date) -> Bool {
+  due.date <= day
+    and due.what is :falls_due(at, deadline)
+    and (is_month_end(day) or day == deadline)
+    and ledger.accounts.get(at) is some(account)
+    and account.owed > paid_to_by(ledger.entries, at, day)
+}
+
+// Whether the day spends all the cash that this guarantee could be sent.
+spec fn spends_all(
+  ledger: Ledger,
+  done: [Event],
+  opening_cash: Money,
+  due: Event,
+  day: Date,
+) -> Bool {
+  :falls_due(at, deadline) = due.what else return false
+  account = ledger.accounts.get(at) else return false
+  left = opening_cash + inflow_by(done, day) - spent_by(ledger.entries, day)
+  unpaid = account.owed - paid_to_by(ledger.entries, at, day)
+  is_too_little(left, ledger.smallest_payment, unpaid, deadline, day)
+    and every entry in ledger.entries {
+      if entry.payday == day { may_pass(entry, ledger.smallest_payment, deadline) }
+    }
 }
 
 spec fn spent_by(entries: [Entry], day: Date) -> Money {
@@ -63,15 +87,15 @@ proof fn arrears_step(
   require is_next_payday(earlier.ledger, events, done, end, last, payday, leavers, village)
   require follows(planner.ledger, earlier.ledger, payday)
   require earlier.ledger.accounts == leavers.map(leaver => leaver.account)
-  require every event in events { is_recorded(event, leavers, village) }
+  require is_timeline(events, leavers, village)
   require planner.ledger.received == earlier.ledger.received + inflow(events[done..end])
   require keeps_due(planner, earlier, payday, events[done..end]),
     has_recorded_dates(planner.due, leavers)
   require stays_in_cash(earlier.ledger, events[..done], opening.cash)
-  require pays_arrears(earlier, events[..done], last, opening.cash)
+  require pays_arrears(earlier, events, done, last, opening.cash)
 
   claim stays_in_cash(planner.ledger, events[..end], opening.cash)
-  claim pays_arrears(planner, events[..end], payday, opening.cash)
+  claim pays_arrears(planner, events, end, payday, opening.cash)
 
   ledger = planner.ledger
   added = ledger.entries[earlier.ledger.entries.size..]
@@ -97,40 +121,36 @@ proof fn arrears_step(
   }
 
   prove every day: Date {
-    if (is_month_end(payday) or day <= payday) and is_in_arrears(ledger, events[..end], day) {
-      spends_all(ledger.entries, events[..end], opening.cash, day)
+    every due in events[..end] {
+      if not is_to_come(day, events, end, payday) and is_in_arrears(ledger, due, day) {
+        spends_all(ledger, events[..end], opening.cash, due, day)
+      }
     }
   } by {
-    if day < payday {
-      prove every at in 0..ledger.accounts.size { paid_to_by(added, at, day) == 0 }
-      prove is_in_arrears(earlier.ledger, events[..end], day)
-      arrears_are_on_paydays(earlier.ledger, events[..end], day, leavers, village)
-      prove is_past(day, payday.year_month(), last)
-      prove every event in today { day < event.date }
-      prove is_in_arrears(earlier.ledger, events[..done], day)
-      prove spent_by(added, day) == 0 and inflow_by(today, day) == 0
-    } else {
-      prove every at in 0..ledger.accounts.size {
-        paid_to_by(ledger.entries, at, day) == paid_to(ledger.entries, at)
-      }
+    if due.what is :falls_due(at, deadline) {
+      prove is_recorded(due, leavers, village)
+      if day < payday {
+        prove paid_to_by(added, at, day) == 0
+        prove is_in_arrears(earlier.ledger, due, day)
+        if not is_month_end(day) { unpaid_date_is_payday(earlier.ledger, at, day, leavers) }
+        prove is_past(day, payday.year_month(), last)
+        prove every event in today { day < event.date }
+        prove events[..done].has(due) and not is_to_come(day, events, done, last)
+        prove spends_all(earlier.ledger, events[..done], opening.cash, due, day)
+        prove spent_by(added, day) == 0 and inflow_by(today, day) == 0
+      } else {
+        prove paid_to_by(ledger.entries, at, day) == paid_to(ledger.entries, at)
+        prove falls_due_in(events[..end], at)
+        prove planner.due.has((deadline, at)) and is_payable(deadline, payday)
 
-      prove any one in planner.due { is_payable(one.0, payday) }
-      prove spent_by(ledger.entries, day) == ledger.entries.sum(entry => entry.amount)
-      prove inflow_by(events[..end], day) == inflow(events[..end])
+        // A date between this payday and `day` would be an event that's still to come.
+        prove has_date_of(events, leavers[at], village)
+        prove deadline <= payday or day < deadline
+        prove spent_by(ledger.entries, day) == ledger.entries.sum(entry => entry.amount)
+        prove inflow_by(events[..end], day) == inflow(events[..end])
+      }
     }
   }
-}
-
-proof fn arrears_are_on_paydays(
-  ledger: Ledger,
-  done: [Event],
-  day: Date,
-  leavers: [Leaver],
-  village: Village,
-) {
-  require is_in_arrears(ledger, done, day), ledger.accounts == leavers.map(leaver => leaver.account)
-  require every event in done { is_recorded(event, leavers, village) }
-  claim is_payday_of(day, ledger.entries, leavers)
 }
 
 proof fn arrears_follow(
@@ -146,7 +166,8 @@ proof fn arrears_follow(
   require has_recorded_cash(opening, village),
     every leaver in leavers { has_recorded_deadline(leaver) }
   require stays_in_cash(planner.ledger, events, opening.cash)
-  require pays_arrears(planner, events, none, opening.cash)
+  require pays_arrears(planner, events, events.size, none, opening.cash)
+  require planner.ledger.smallest_payment == village.smallest_payment
 
   claim never_overdraws(payments, village)
   claim pays_when_due(payments, leavers, village)
@@ -161,10 +182,18 @@ proof fn arrears_follow(
           and leaver.account.due_on is some(due_on)
           and due_on <= day
           and unpaid_on(day, leaver, payments) > 0 {
-        is_in_arrears(planner.ledger, events, day)
+        keeps_little_from(leaver, day, payments, village)
+          and (leaver.deadline != day
+            or paid_out_by(payments, day) == village.opening_cash + income_by(village, day))
       }
     }
   } by {
     totals_agree(payments, entries, leavers, at)
+    found = events.first_where(event => event.what is :falls_due(account, _) and account == at)
+    prove found is not none
+    if found is some(due) {
+      prove is_recorded(due, leavers, village) and is_in_arrears(planner.ledger, due, day)
+      prove spends_all(planner.ledger, events, opening.cash, due, day)
+    }
   }
 }

@@ -3,7 +3,7 @@
 part of plan
 
 import ../ledger { payee_was_owed }
-import ../planner { cost_nothing, honors_today, is_paid_anyway, margin, protects_coming }
+import ../planner { cost_nothing, falls_short, honors_today, is_paid_anyway, protects_coming }
 import ../recorded { is_in_sight }
 import ../rules { comes_first, protects_date, sells_in_time }
 import ../timeline { falls_due_in, may_precede }
@@ -28,7 +28,7 @@ spec fn guards_dates(
 spec fn is_short(planner: Planner, events: [Event], done: Int, at: Int) -> Bool {
   event = events.get(at) else return false
   :falls_due(account, _) = event.what else return false
-  if 0 <= done <= at { return margin(planner, events[done..at + 1]) < 0 }
+  if 0 <= done <= at { return falls_short(planner, event, events[done..at + 1]) }
   planner.ledger.accounts.get(account) is some(opened)
     and opened.owed > paid_to_by(planner.ledger.entries, account, event.date)
 }
@@ -72,7 +72,7 @@ proof fn dates_step(
 
   require follows(planner.ledger, earlier.ledger, payday)
   require earlier.ledger.accounts == leavers.map(leaver => leaver.account)
-  require protects_coming(planner, earlier, events[done..end], events[end..horizon])
+  require protects_coming(planner, earlier, payday, events[done..end], events[end..horizon])
   require honors_today(planner, earlier, payday, events[done..end])
   require guards_dates(earlier, events, done, leavers, village)
   claim guards_dates(planner, events, end, leavers, village)

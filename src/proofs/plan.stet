@@ -31,11 +31,12 @@ spec fn keeps_rules(
 ) -> Bool {
   leavers = opening.leavers
   0 <= done <= events.size
+    and planner.ledger.smallest_payment == village.smallest_payment
     and pays_on_paydays(planner, leavers, village)
     and pays_homes(planner.ledger, events[..done], leavers, village)  // Rule 1.
     and stays_in_cash(planner.ledger, events[..done], opening.cash)   // Rule 4.
     and guards_dates(planner, events, done, leavers, village)         // Rule 5.
-    and pays_arrears(planner, events[..done], last, opening.cash)     // Rule 5, once it's due.
+    and pays_arrears(planner, events, done, last, opening.cash)       // Rule 5, once it's due.
 }
 
 spec fn is_between_months(ledger: Ledger, events: [Event], done: Int) -> Bool {

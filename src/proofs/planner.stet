@@ -1,8 +1,12 @@
 // What claims say about a payday.
 part of planner
 
-import ../forecast { balance_after, is_spare, still_owed }
-import ../ledger { Account, Entry, owed_only_falls, paid_to, paid_to_as }
+import ../forecast {
+  balance_after, is_spare, is_to_meet, needs_no_cash, owed_past_home, still_owed,
+}
+import ../ledger {
+  Account, Entry, cash_falls_as_much, owed_only_falls, paid_to, paid_to_as, was_in_hand,
+}
 import ../records { Money }
 import ../rules { step_of }
 import ../timeline { falls_due_in, may_precede, proceeds_for }
@@ -149,18 +153,28 @@ pub spec fn can_wait(planner: Planner, at: Int, events: [Event]) -> Money {
   if is_due(planner.due, at) { 0 } else { still_owed(planner.ledger, at, events) }
 }
 
-// If the guarantees in some part of `ahead` are short after a payday, then they were short before
-// it, and its advances and turns cost them nothing.
+// Whether `due` is a guarantee that these events leave short.
+pub spec fn falls_short(planner: Planner, due: Event, events: [Event]) -> Bool {
+  due.what is :falls_due(account, _)
+    and owed_past_home(planner.ledger, account, events) > 0
+    and margin(planner, events) < 0
+}
+
+// If a coming guarantee is short after a payday, then it was short before it, and that day's
+// advances and turns cost it nothing.
 pub spec fn protects_coming(
   planner: Planner,
   earlier: Planner,
+  payday: Date,
   today: [Event],
   ahead: [Event],
 ) -> Bool {
-  every count in 0..ahead.size + 1 {
-    if margin(planner, ahead[..count]) < 0 {
-      margin(earlier, today + ahead[..count]) < 0
-        and cost_nothing(planner.ledger, earlier.ledger.entries.size, ahead[..count])
+  every at, event in ahead {
+    if event.what is :falls_due(_, deadline)
+        and deadline > payday
+        and falls_short(planner, event, ahead[..at + 1]) {
+      falls_short(earlier, event, today + ahead[..at + 1])
+        and cost_nothing(planner.ledger, earlier.ledger.entries.size, ahead[..at + 1])
     }
   }
 }
@@ -196,11 +210,11 @@ pub spec fn honors_today(planner: Planner, earlier: Planner, payday: Date, today
   entries = planner.ledger.entries
   every at, event in today {
     if event.what is :falls_due(account, deadline)
-        and event.date == payday
+        and event.date == payday <= deadline
         and is_payable(deadline, payday)
         and planner.ledger.owed.get(account) is some(owed)
         and owed > 0 {
-      margin(earlier, today[..at + 1]) < 0
+      falls_short(earlier, event, today[..at + 1])
         and every added in earlier.ledger.entries.size..entries.size {
           entries[added].basis is :own_home | :guarantee
         }
@@ -208,8 +222,29 @@ pub spec fn honors_today(planner: Planner, earlier: Planner, payday: Date, today
   }
 }
 
+// Whether the cash that's left is none, or too little for a guarantee that's due and unpaid.
+pub spec fn is_too_little(
+  cash: Money,
+  smallest: Money,
+  owed: Money,
+  deadline: Date,
+  day: Date,
+) -> Bool {
+  cash == 0 or (0 < cash < smallest and (day < deadline or (deadline < day and cash < owed)))
+}
+
+// Only cash that was too little for a passed date goes to an advance or a turn while it's unpaid.
+pub spec fn may_pass(entry: Entry, smallest: Money, deadline: Date) -> Bool {
+  entry.basis is :own_home | :guarantee or (deadline < entry.payday and entry.amount < smallest)
+}
+
+spec fn has_had_enough(ledger: Ledger, due: (Date, Size), payday: Date) -> Bool {
+  ledger.owed.get(due.1) is some(owed)
+    and is_too_little(ledger.cash, ledger.smallest_payment, owed, due.0, payday)
+}
+
 // A guarantee stays due until it's paid, and until then it takes all the common cash of each payday
-// that may pay it.
+// that may pay it, unless that's too little to send.
 pub spec fn keeps_due(planner: Planner, earlier: Planner, payday: Date, today: [Event]) -> Bool {
   entries = planner.ledger.entries
   (every at, owed in planner.ledger.owed {
@@ -218,9 +253,10 @@ pub spec fn keeps_due(planner: Planner, earlier: Planner, payday: Date, today: [
     and (every one in planner.due { all_due(earlier, today).has(one) })
     and every one in planner.due {
       if is_payable(one.0, payday) {
-        planner.ledger.cash == 0 and every added in earlier.ledger.entries.size..entries.size {
-          entries[added].basis is :own_home | :guarantee
-        }
+        has_had_enough(planner.ledger, one, payday)
+          and every added in earlier.ledger.entries.size..entries.size {
+            may_pass(entries[added], planner.ledger.smallest_payment, one.0)
+          }
       }
     }
 }
@@ -238,8 +274,8 @@ pub spec fn due_in(event: Event) -> (Date, Size)? {
   if event.what is :falls_due(account, deadline) { (deadline, account) } else { none }
 }
 
-// Only what's due has been paid. Where the payday may pay it and leaves it unpaid, the cash ran out
-// on it or on earlier dates.
+// Only what's due has been paid. Where the payday may pay it and leaves it unpaid, too little cash
+// is left. Unless its date has passed, the cash fell short of it or of an earlier date.
 spec fn has_paid_by_date(planner: Planner, earlier: Planner, payday: Date) -> Bool {
   ledger = planner.ledger
   ledger.accounts == earlier.ledger.accounts
@@ -250,12 +286,38 @@ spec fn has_paid_by_date(planner: Planner, earlier: Planner, payday: Date) -> Bo
     and (every one in earlier.due {
       ledger.owed.get(one.1) is some(owed) and (owed == 0 or planner.due.has(one))
     })
-    and (every one in planner.due { earlier.due.has(one) })
-    and every one in planner.due {
-      if is_payable(one.0, payday) {
-        ledger.cash == 0 and is_only_paid_up_to(one, ledger, earlier)
-      }
-    }
+    and (every one in planner.due { earlier.due.has(one) and ledger.owed.get(one.1) != 0 })
+    and every one in planner.due { is_rightly_unpaid(one, ledger, earlier, payday) }
+}
+
+spec fn is_rightly_unpaid(
+  due: (Date, Size),
+  ledger: Ledger,
+  earlier: Planner,
+  payday: Date,
+) -> Bool {
+  if not is_payable(due.0, payday) { return true }
+  has_had_enough(ledger, due, payday)
+    and (due.0 < payday
+      or (is_only_paid_up_to(due, ledger, earlier) and any one in earlier.due {
+        one <= due and ledger.owed.get(one.1) is some(owed) and ledger.cash < owed
+      }))
+}
+
+// Whether `due[at]` has been paid in full, or else has had all that this payday can give it.
+spec fn has_had_its_turn(
+  due: [(Date, Size)],
+  at: Int,
+  ledger: Ledger,
+  earlier: Ledger,
+  payday: Date,
+) -> Bool {
+  (deadline, account) = due.get(at) else return false
+  if not is_payable(deadline, payday) or ledger.owed.get(account) == 0 { return true }
+  if deadline < payday { return has_had_enough(ledger, due[at], payday) }
+  ledger.cash == 0 and account < ledger.owed.size and every other, left in ledger.owed {
+    earlier.owed.get(other) == left or is_due(due[..at + 1], other)
+  }
 }
 
 spec fn is_only_paid_up_to(last: (Date, Size), ledger: Ledger, earlier: Planner) -> Bool {
@@ -264,26 +326,44 @@ spec fn is_only_paid_up_to(last: (Date, Size), ledger: Ledger, earlier: Planner)
   }
 }
 
-// Going through a sorted list pays the earliest dates first.
+// Going through a sorted list pays the earliest dates first. It stops at `end`, if that one waits.
 proof fn sorted_are_paid_by_date(
   due: [(Date, Size)],
+  end: Int,
   ledger: Ledger,
   earlier: Planner,
   payday: Date,
 ) {
   require due.is_sorted(), every one in due { earlier.due.has(one) }
-  require ledger.owed.size == earlier.ledger.owed.size
-  require every at in 0..due.size {
-    if is_payable(due[at].0, payday) and ledger.owed.get(due[at].1) != 0 {
-      every other, left in ledger.owed {
-        left == earlier.ledger.owed[other] or is_due(due[..at + 1], other)
-      }
-    }
+  require ledger.owed.size == earlier.ledger.owed.size, 0 <= end <= due.size
+  require every at in 0..end { has_had_its_turn(due, at, ledger, earlier.ledger, payday) }
+  require every at, owed in ledger.owed {
+    owed == earlier.ledger.owed[at] or is_due(due[..end], at)
+  }
+
+  require if due.get(end) is some((deadline, account)) {
+    deadline > payday
+      and ledger.owed.get(account) is some(owed)
+      and ledger.is_too_small(ledger.cash, owed)
   }
 
   claim every one in due {
-    if is_payable(one.0, payday) and ledger.owed.get(one.1) != 0 {
-      is_only_paid_up_to(one, ledger, earlier)
+    if ledger.owed.get(one.1) is some(owed) and owed > 0 {
+      is_rightly_unpaid(one, ledger, earlier, payday)
+    }
+  }
+
+  prove every at, one in due {
+    if ledger.owed.get(one.1) is some(owed) and owed > 0 {
+      is_rightly_unpaid(one, ledger, earlier, payday)
+    }
+  } by {
+    if at < end {
+      prove has_had_its_turn(due, at, ledger, earlier.ledger, payday)
+      prove every sooner in due[..at + 1] { sooner <= one and earlier.due.has(sooner) }
+    } else {
+      prove due[end] <= one and earlier.due.has(due[end])
+      prove every sooner in due[..end] { sooner <= one and earlier.due.has(sooner) }
     }
   }
 }
@@ -340,19 +420,32 @@ proof fn coming_are_protected(
     planner.ledger == honored.ledger
   }
 
-  claim protects_coming(planner, earlier, today, ahead)
+  require planner.ledger == honored.ledger
+    or planner.due.is_empty()
+    or meets_all_dates(planner, honored.ledger, payday, ahead)
 
-  prove every count in 0..ahead.size + 1 {
-    if margin(planner, ahead[..count]) < 0 {
-      margin(earlier, today + ahead[..count]) < 0
-        and cost_nothing(planner.ledger, earlier.ledger.entries.size, ahead[..count])
+  claim protects_coming(planner, earlier, payday, today, ahead)
+
+  prove every at, event in ahead {
+    if event.what is :falls_due(_, deadline)
+        and deadline > payday
+        and falls_short(planner, event, ahead[..at + 1]) {
+      falls_short(earlier, event, today + ahead[..at + 1])
+        and cost_nothing(planner.ledger, earlier.ledger.entries.size, ahead[..at + 1])
     }
   } by {
-    margin_is_kept(earlier, taken_in, honored, payday, today, ahead[..count])
+    coming = ahead[..at + 1]
+    margin_is_kept(earlier, taken_in, honored, payday, today, coming)
+    if event.what is :falls_due(account, _) and account < planner.ledger.accounts.size {
+      owed_only_falls(planner.ledger, honored.ledger, payday, account)
+      owed_only_falls(honored.ledger, taken_in.ledger, payday, account)
+      prove owed_past_home(planner.ledger, account, coming)
+        <= owed_past_home(earlier.ledger, account, today + coming)
+    }
+
     if honored.due.is_empty() {
-      margin_is_balance(honored, ahead[..count])
-    } else {
-      prove honored.due.has(honored.due[0])
+      margin_is_balance(honored, coming)
+      margin_is_balance(planner, coming)
     }
   }
 }
@@ -374,15 +467,17 @@ proof fn todays_are_honored(
     planner.ledger == honored.ledger
   }
 
+  require planner.ledger == honored.ledger or every one in honored.due { one.0 < payday }
+
   claim honors_today(planner, earlier, payday, today)
 
   prove every at, event in today {
     if event.what is :falls_due(account, deadline)
-        and event.date == payday
+        and event.date == payday <= deadline
         and is_payable(deadline, payday)
         and planner.ledger.owed.get(account) is some(owed)
         and owed > 0 {
-      margin(earlier, today[..at + 1]) < 0 and planner.ledger == honored.ledger
+      falls_short(earlier, event, today[..at + 1]) and planner.ledger == honored.ledger
     }
   } by {
     if event.what is :falls_due(account, deadline) {
@@ -408,7 +503,22 @@ proof fn due_are_kept(
     planner.ledger == honored.ledger
   }
 
+  require planner.ledger == honored.ledger or every one in honored.due { one.0 < payday }
+  require planner.ledger.received == honored.ledger.received
+
   claim keeps_due(planner, earlier, payday, today)
+
+  prove every one in planner.due {
+    if is_payable(one.0, payday) { has_had_enough(planner.ledger, one, payday) }
+  } by {
+    cash_falls_as_much(planner.ledger, honored.ledger, payday, one.1)
+  }
+
+  prove every at in honored.ledger.entries.size..planner.ledger.entries.size {
+    planner.ledger.entries[at].amount <= honored.ledger.cash
+  } by {
+    was_in_hand(planner.ledger, honored.ledger, payday, at)
+  }
 
   prove every at, owed in planner.ledger.owed {
     if owed > 0 and is_due(taken_in.due, at) { is_due(honored.due, at) }
@@ -430,9 +540,10 @@ proof fn unpaid_was_short(
   require is_in_order(today), every event in today { event.date <= payday }
   require has_taken_in(taken_in, earlier, today), has_paid_by_date(honored, taken_in, payday)
   require 0 <= at < today.size and today[at].what == :falls_due(account, deadline)
-  require today[at].date == payday, is_payable(deadline, payday)
+  require today[at].date == payday <= deadline, is_payable(deadline, payday)
   require honored.ledger.owed.get(account) is some(owed) and owed > 0
-  claim honored.ledger.cash == 0 and margin(earlier, today[..at + 1]) < 0
+  require follows(honored.ledger, taken_in.ledger, payday)
+  claim honored.due.has((deadline, account)) and falls_short(earlier, today[at], today[..at + 1])
 
   // All of the day's receipts have come in by this event.
   sooner = today[..at + 1]
@@ -442,22 +553,35 @@ proof fn unpaid_was_short(
   prove inflow(later) == 0
   prove taken_in.due.has((deadline, account))
   prove honored.due.has((deadline, account))
-  prove honored.ledger.cash == 0
+  prove is_rightly_unpaid((deadline, account), honored.ledger, taken_in, payday)
+  owed_only_falls(honored.ledger, taken_in.ledger, payday, account)
+  prove proceeds_for(later, account) == 0
+  prove owed_past_home(earlier.ledger, account, sooner) > 0
 
-  // Whoever could wait past this event has had none of the cash.
+  // Whoever could wait past this event has had none of the cash, which is too little for `short`.
   owed = honored.ledger.owed
   accounts = range_list(0, owed.size)
   prove every one in taken_in.due {
     if one <= (deadline, account) { is_due(earlier.due, one.1) or falls_due_in(sooner, one.1) }
   }
 
-  prove every other in accounts {
-    can_wait(earlier, other, sooner) <= if other == account { 0 } else { owed[other] }
-  } by {
-    prove proceeds_for(later, other) == 0
-  }
+  found = taken_in.due.first_where(one => {
+    one <= (deadline, account) and owed.get(one.1) is some(left) and honored.ledger.cash < left
+  })
 
-  total_is_less(owed, account, other => can_wait(earlier, other, sooner))
+  prove found is not none
+  if found is some((_, short)) {
+    prove every other in accounts {
+      can_wait(earlier, other, sooner) <= if other == short { 0 } else { owed[other] }
+    } by {
+      prove proceeds_for(later, other) == 0
+    }
+
+    total_is_less(owed, short, other => can_wait(earlier, other, sooner))
+    prove honored.ledger.cash - owed.sum()
+      == earlier.ledger.cash + inflow(sooner) - earlier.ledger.owed.sum()
+    prove margin(earlier, sooner) < 0
+  }
 }
 
 proof fn total_is_less(owed: [Amount], short: Int, part: fn(Int) -> Money) {

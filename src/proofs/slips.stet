@@ -165,6 +165,28 @@ proof fn parts_are_no_worse(
   filter_join(first_worst, second_worst, event => may_precede(event, due))
 }
 
+proof fn slip_is_no_worse(slipped: [Event], ahead: [Event], late: [Event], due: Event, count: Int) {
+  require is_late_list(late, ahead), is_slip_of(slipped, ahead), due.what is :falls_due(_, _)
+  claim is_no_worse(up_to(slipped, due), up_to(late, due), count)
+
+  late_is_worst(slipped, ahead, due, count)
+  permutation_filter(late, on_late_dates(ahead), event => may_precede(event, due))
+  prove is_no_worse(up_to(on_late_dates(ahead), due), up_to(late, due), count)
+}
+
+proof fn planned_is_no_worse(ahead: [Event], at: Int, count: Int) {
+  require is_in_order(ahead), 0 <= at < ahead.size, ahead[at].what is :falls_due(_, _)
+  claim is_no_worse(ahead[..at + 1], up_to(ahead, ahead[at]), count)
+
+  due = ahead[at]
+  later = ahead[at + 1..]
+  prove ahead == ahead[..at + 1] + later
+  filter_all(ahead[..at + 1], event => may_precede(event, due))
+  prove every event in later { may_precede(due, event) }
+  prove every event in up_to(later, due) { event.what == due.what }
+  prove up_to(ahead, due) == ahead[..at + 1] + up_to(later, due)
+}
+
 proof fn slip_is_safe(
   ledger: Ledger,
   earlier: Ledger,
@@ -181,9 +203,7 @@ proof fn slip_is_safe(
 
   count = ledger.accounts.size
   up_to_is_prefix(late, due)
-  late_is_worst(slipped, ahead, due, count)
-  permutation_filter(late, on_late_dates(ahead), event => may_precede(event, due))
-  prove is_no_worse(up_to(on_late_dates(ahead), due), up_to(late, due), count)
+  slip_is_no_worse(slipped, ahead, late, due, count)
   spare_stays_spare(ledger, earlier, payday, up_to(slipped, due), up_to(late, due))
 }
 
@@ -205,11 +225,7 @@ proof fn planned_is_safe(
   } else if ahead[count - 1].what is :falls_due(_, _) {
     due = ahead[count - 1]
     slip_is_safe(ledger, earlier, payday, ahead, late, ahead, due)
-    prove ahead == ahead[..count] + ahead[count..]
-    filter_all(ahead[..count], event => may_precede(event, due))
-    prove every event in ahead[count..] { may_precede(due, event) }
-    prove every event in up_to(ahead[count..], due) { event.what == due.what }
-    prove up_to(ahead, due) == ahead[..count] + up_to(ahead[count..], due)
+    planned_is_no_worse(ahead, count - 1, ledger.accounts.size)
     spare_stays_spare(ledger, earlier, payday, ahead[..count], up_to(ahead, due))
   } else {
     planned_is_safe(ledger, earlier, payday, ahead, late, count - 1)

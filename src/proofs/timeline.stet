@@ -18,6 +18,7 @@ pub spec fn has_all_events(events: [Event], leavers: [Leaver], village: Village)
     and (every at, leaver in leavers {
       if leaver.deadline is not none { falls_due_in(events, at) }
     })
+    and (every leaver in leavers { has_date_of(events, leaver, village) })
     and every day: Date {
       if is_in_plan(day, village) {
         inflow_by(events, day)
@@ -36,9 +37,16 @@ spec fn has_events_of(events: [Event], leavers: [Leaver], count: Int, village: V
     and (every at in 0..count {
       if leavers[at].deadline is not none { falls_due_in(events, at) }
     })
+    and (every at in 0..count { has_date_of(events, leavers[at], village) })
     and every day: Date {
       if is_in_plan(day, village) { inflow_by(events, day) == proceeds_by(leavers[..count], day) }
     }
+}
+
+// A guaranteed date has an event, so its month is planned.
+pub spec fn has_date_of(events: [Event], leaver: Leaver, village: Village) -> Bool {
+  deadline = leaver.deadline else return true
+  any event in events { event.date == date_in_plan(deadline, village) }
 }
 
 pub spec fn is_in_order(events: [Event]) -> Bool {
