@@ -48,6 +48,13 @@ pub type Ledger {
     @unadvanced[at] + drawn_on(@entries, at) == approval.amount
   }
   claim every entry in @entries { is_entitled(@accounts, @approvals, @owed, entry) }
+  // An advance or a turn that's below the smallest payment finishes a refund or uses up an
+  // approval.
+  claim every at, entry in @entries {
+    if entry.basis is :advance | :queue and entry.amount < @smallest_payment {
+      finishes(@accounts, @entries[..at], entry) or uses_up(@approvals, @entries[..at], entry)
+    }
+  }
   // Once someone has had a turn in the queue, nobody ahead of them had anything left to get.
   claim every later in 0..@entries.size {
     every sooner in 0..later {
@@ -83,6 +90,18 @@ pub spec fn advanced_to_by(entries: [Entry], account: Int, day: Date) -> Money {
 
 spec fn drawn_on(entries: [Entry], approval: Int) -> Money {
   entries.sum(entry => if entry.approval == approval { entry.amount } else { 0 })
+}
+
+pub spec fn finishes(accounts: [Account], earlier: [Entry], entry: Entry) -> Bool {
+  account = accounts.get(entry.account) else return false
+  paid_to(earlier, entry.account) + entry.amount == account.owed
+}
+
+spec fn uses_up(approvals: [Approval], earlier: [Entry], entry: Entry) -> Bool {
+  entry.basis is :advance
+    and entry.approval is some(at)
+    and approvals.get(at) is some(approval)
+    and drawn_on(earlier, at) + entry.amount == approval.amount
 }
 
 pub spec fn approved_by(approvals: [Approval], account: Int, day: Date) -> Money {
@@ -260,6 +279,10 @@ fn Ledger.pay(edit self, entry: Entry) {
   proved require is_entitled(@accounts, @approvals, @owed, entry)
   proved require if entry.approval is some(at) {
     at < @approvals.size and entry.amount <= @unadvanced[at]
+  }
+
+  proved require if entry.basis is :advance | :queue and entry.amount < @smallest_payment {
+    finishes(@accounts, @entries, entry) or uses_up(@approvals, @entries, entry)
   }
 
   if entry.amount == 0 { return }

@@ -1,5 +1,5 @@
 // The library's entry point: `Plan.of(village)` decides each month's payments.
-part proofs/plan, proofs/paydays, proofs/dates, proofs/arrears
+part proofs/plan, proofs/paydays, proofs/dates, proofs/arrears, proofs/smallest
 
 import json { Json }
 import time { Date, YearMonth }
@@ -16,7 +16,7 @@ import ./risks { at_risk, with_outcomes }
 import ./rules {
   all_have_grounds, firm_income_by, homes_pass_nobody_by, homes_pay_first, income_by, keeps_cash,
   keeps_to_paydays, lists_misses, misses_only_without_cash, never_overdraws, payments_in,
-  pays_when_due, protects_dates, standings_agree, starts_on_firm_money,
+  pays_when_due, protects_dates, sends_no_small_parts, standings_agree, starts_on_firm_money,
 }
 import ./standings { Standing, standings_of }
 import ./timeline { count_by, count_in_sight, events_of, expected_in, is_timeline }
@@ -99,6 +99,7 @@ fn plan_for(village: Village) -> Plan fails BadRecords {
   claim if succeeds { protects_dates(payments, leavers, village) }
   claim if succeeds { pays_when_due(payments, leavers, village) }
   claim if succeeds { misses_only_without_cash(payments, leavers, village) }
+  claim if succeeds { sends_no_small_parts(payments, leavers, village) }
   claim if succeeds {
     lists_misses(result.overdue + result.missed, payments, leavers)
   }
@@ -143,6 +144,7 @@ fn run_months(village: Village, opening: Opening) -> (List<Month>, Ledger) {
   claim keeps_cash(result.0, village) and never_overdraws(made, village)
   claim protects_dates(made, leavers, village) and pays_when_due(made, leavers, village)
   claim misses_only_without_cash(made, leavers, village)
+  claim sends_no_small_parts(made, leavers, village)
 
   events = events_of(village, opening)
   var planner = Planner.new(opening, village.smallest_payment)
@@ -192,6 +194,7 @@ fn run_months(village: Village, opening: Opening) -> (List<Month>, Ledger) {
   proof homes_follow(payments_in(months), planner.ledger, events, leavers, village)
   proof dates_follow(payments_in(months), planner, events, leavers, village)
   proof arrears_follow(payments_in(months), planner, events, opening, village)
+  proof parts_follow(payments_in(months), planner.ledger, leavers, village)
   (months, planner.ledger)
 }
 
@@ -238,6 +241,15 @@ fn run_month(
     )
     proof dates_step(earlier, planner, events, done, end, horizon, last, payday, leavers, village)
     proof arrears_step(earlier, planner, events, done, end, last, payday, opening, village)
+    proof parts_step(
+      earlier,
+      planner.ledger,
+      events[done..end],
+      events[end..horizon],
+      payday,
+      leavers,
+      village,
+    )
     done = end
     spec last = payday
   }

@@ -41,6 +41,13 @@ pub fn Planner.run_payday(edit self, payday: Date, today: [Event], ahead: [Event
   claim protects_coming(self, old self, payday, today, ahead)
   claim honors_today(self, old self, payday, today)
   claim keeps_due(self, old self, payday, today)
+  claim has_no_small_parts(
+    @ledger,
+    old @ledger.entries.size,
+    all_due(old self, today),
+    payday,
+    ahead,
+  )
   claim is_month_end(payday)
     or pays_only_dates(@ledger, old @ledger.entries.size, all_due(old self, today), payday)
 
@@ -119,6 +126,7 @@ fn Planner.take_in(edit self, payday: Date, today: [Event]) {
 fn Planner.pay_guarantees(edit self, payday: Date, ahead: [Event]) {
   claim follows_with(@ledger, old @ledger, payday, :guarantee)
   claim has_paid_by_date(self, old self, payday)
+  claim has_no_small_parts(@ledger, old @ledger.entries.size, old @due, payday, ahead)
   claim is_month_end(payday) or pays_only_dates(@ledger, old @ledger.entries.size, old @due, payday)
 
   @due.sort()
@@ -127,6 +135,7 @@ fn Planner.pay_guarantees(edit self, payday: Date, ahead: [Event]) {
     invariant end == @due.size
     invariant follows_with(@ledger, old @ledger, payday, :guarantee)
     invariant @ledger.received == old @ledger.received
+    invariant has_no_small_parts(@ledger, old @ledger.entries.size, @due, payday, ahead)
     invariant is_month_end(payday)
       or pays_only_dates(@ledger, old @ledger.entries.size, @due, payday)
     invariant every at, owed in @ledger.owed {

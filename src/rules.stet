@@ -1,5 +1,5 @@
-// Rules 1 to 6 and 8 of NOTES.md, as they read on a finished plan. plan.stet claims each of them.
-// None of this is built.
+// Rules 1 to 6 and 8 of NOTES.md, and the smallest payment, as they read on a finished plan.
+// plan.stet claims each of them. None of this is built.
 import time { Date }
 import ./misses { Miss, are_by_date }
 import ./opening { Leaver }
@@ -322,4 +322,27 @@ pub spec fn firm_income_by(village: Village, day: Date) -> Money {
   start = village.month.first_day()
   cash_by(village.cash.filter(one => not one.expected), start, day)
     + resold_by(village.resales.filter(one => not one.expected), start, day)
+}
+
+// A turn or a guarantee's payment that's below the smallest finishes its refund, unless rule 5
+// needs it. A plan doesn't say which hardship an advance draws on, so the claim for those is on
+// Ledger.
+pub spec fn sends_no_small_parts(payments: [Payment], leavers: [Leaver], village: Village) -> Bool {
+  every at, payment in payments {
+    if payment.basis is :guarantee | :queue and payment.amount < village.smallest_payment {
+      any leaver in leavers {
+        leaver.contract.id == payment.contract
+          and (owed_after(payments[..at], leaver) == payment.amount
+            or (payment.basis is :guarantee and cannot_wait(leaver, payment.date, leavers)))
+      }
+    }
+  }
+}
+
+// It's their guaranteed date, or another guarantee falls due between this day and that one.
+pub spec fn cannot_wait(leaver: Leaver, day: Date, leavers: [Leaver]) -> Bool {
+  deadline = leaver.deadline else return false
+  day == deadline or any other in leavers {
+    other.account.due_on is some(due_on) and day < due_on <= deadline
+  }
 }

@@ -33,6 +33,7 @@ spec fn keeps_rules(
   0 <= done <= events.size
     and planner.ledger.smallest_payment == village.smallest_payment
     and pays_on_paydays(planner, leavers, village)
+    and lets_small_parts_wait(planner.ledger, leavers)
     and pays_homes(planner.ledger, events[..done], leavers, village)  // Rule 1.
     and stays_in_cash(planner.ledger, events[..done], opening.cash)   // Rule 4.
     and guards_dates(planner, events, done, leavers, village)         // Rule 5.

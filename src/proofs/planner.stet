@@ -5,7 +5,7 @@ import ../forecast {
   balance_after, is_spare, is_to_meet, needs_no_cash, owed_past_home, still_owed,
 }
 import ../ledger {
-  Account, Entry, cash_falls_as_much, owed_only_falls, paid_to, paid_to_as, was_in_hand,
+  Account, Entry, cash_falls_as_much, finishes, owed_only_falls, paid_to, paid_to_as, was_in_hand,
 }
 import ../records { Money }
 import ../rules { step_of }
@@ -202,6 +202,29 @@ pub spec fn pays_only_dates(
       or (entry.basis is :guarantee
         and any one in due { one.1 == entry.account and one.0 <= payday })
   }
+}
+
+// From `start` on, a guarantee's small payment finishes its refund, or else can't wait.
+pub spec fn has_no_small_parts(
+  ledger: Ledger,
+  start: Size,
+  due: [(Date, Size)],
+  payday: Date,
+  ahead: [Event],
+) -> Bool {
+  every at in start..ledger.entries.size {
+    entry = ledger.entries[at]
+    if entry.basis is :guarantee and entry.amount < ledger.smallest_payment {
+      finishes(ledger.accounts, ledger.entries[..at], entry) or any one in due {
+        one.1 == entry.account and is_last_chance(one.0, payday, ahead)
+      }
+    }
+  }
+}
+
+spec fn is_last_chance(deadline: Date, payday: Date, ahead: [Event]) -> Bool {
+  deadline == payday
+    or any event in ahead { event.what is :falls_due(_, _) and event.date <= deadline }
 }
 
 // A guarantee that falls due today is left unpaid only if it was short before, and then there are
