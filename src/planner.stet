@@ -202,7 +202,8 @@ fn Planner.pay_advances(edit self, payday: Date, ahead: [Event]) {
     invariant follows_with(@ledger, old @ledger, payday, :advance)
     invariant takes_only_spare(@ledger, old @ledger, ahead)
 
-    if @ledger.cash == 0 or @ledger.advance_wanted(at, payday) == 0 { continue }
+    wanted = @ledger.advance_wanted(at, payday)
+    if @ledger.cash == 0 or wanted == 0 or @ledger.is_too_small(@ledger.cash, wanted) { continue }
     payee = @ledger.approvals[at].account
     spare = spare_cash(@ledger, payee, ahead).amount
     spec before = @ledger

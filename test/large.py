@@ -67,3 +67,10 @@ for resale in records["resales"]:
 plan = check_plan("expected sales", delay_months=6)
 assert sum(month.get("expected", 0) for month in plan["months"]) == 200_000 * size
 assert all("if_late" in standing for standing in plan["standings"])
+
+plan = check_plan("a smallest payment", delay_months=6, smallest_payment=120_000)
+owed = {standing["contract"]: standing["owed"] for standing in plan["standings"]}
+for payment in (payment for month in plan["months"] for payment in month["payments"]):
+    owed[payment["contract"]] -= payment["amount"]
+    if payment["basis"] == "queue":
+        assert payment["amount"] >= 120_000 or owed[payment["contract"]] == 0
