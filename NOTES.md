@@ -2,11 +2,12 @@
 
 ## Open questions for the owner
 1. **Should any part payment below `smallest_payment` still be made?** The ticket says none. But
-   rules 1 and 5 outrank it, so these three are made, as they were before:
+   rules 1, 5 and 9 outrank it, so these three are made, as they were before:
    - A tied home's proceeds, however little it sold for. Left out, they'd pay someone else.
    - A guarantee's payment on its date. Left out, the date would be missed with cash in hand.
    - A guarantee's payment at the month's end before its date, if someone who has yet to leave is
-     guaranteed a day by then. Rule 5 would give them the cash first.
+     guaranteed a day by then, in the look-ahead. Left out, the cash would go to them, and an earlier
+     advance could then be what costs them their date.
 2. **Who may have the cash of a guarantee's payment that's left out?** The ticket gives it to the
    payments that follow. But an advance or a turn could then cost someone their date, against rules
    5 and 9. So I chose this, which now and then makes a small finishing payment wait:
@@ -49,8 +50,9 @@
 - A guarantee falls due at the last month's end on or before its date, and cash is held to meet it
   then, even if money that comes later would still be in time. If its resident leaves in the month of
   their date, it falls due on the date itself, and cash is held for that day.
-- Cash is held only from advances and the queue. So February 28 pays a March 25 guarantee even if
-  that leaves too little for someone who leaves on March 5 and is guaranteed March 19.
+- Cash for a guarantee that's yet to fall due is held only from advances and the queue. So
+  February 28 pays a March 25 guarantee even if that leaves too little for someone who leaves on
+  March 5 and is guaranteed March 19.
 - A guaranteed date is a payday if its resident is owed as its month begins, even if they've been
   paid by the time it comes. A shortfall is what's still owed after that day's payments.
 - A date that passed before the plan is listed as overdue, and only while something is still owed.

@@ -22,9 +22,10 @@ The last day of each month is a payday, and pays in this order:
 3. **Hardship advances,** in the order that they were recorded.
 4. **The common queue,** in order of leaving. The front is paid in full before the next gets a turn.
 
-The last two get only the cash that coming guarantees don't need. A month that holds cash says why.
-`held_from` is the first who's waiting for an advance, or else the front of the queue, and `held_for`
-is the first guarantee that one more cent to them would leave shorter.
+The last two get only the cash that coming guarantees don't need. A month says that cash is held if a
+guarantee keeps some of what's left from the first who's waiting. `held_from` is that resident, who's
+the first waiting for an advance, or else the front of the queue. `held_for` is the first guarantee
+that one cent more than they could have had would leave shorter.
 
 A guaranteed date inside a month is an extra payday, if its resident is still owed as that month
 begins. It uses the cash in hand and the money that's dated on or before that day. It pays every tied
@@ -34,6 +35,18 @@ The plan has one entry for a month, in which each payment has its own date.
 The plan runs until nothing more can happen. It counts on every record that's dated in the future, so
 it's as good as that forecast.
 [NOTES.md](NOTES.md) has the finer rules.
+
+## The smallest payment
+Set `smallest_payment` to let small sums build up. A part payment below it is left out, and one of
+exactly that amount is made. A part payment is one that leaves its resident still owed something,
+other than an advance of all that's left of its hardship. Each payment is judged alone, in the order
+above. The cash stays in hand for the payments that follow, and isn't called held merely because it's
+too little to send. The late plan uses the same amount, and earlier payments may be of any size.
+
+**Own homes and guaranteed dates come first.** A tied home's proceeds are paid however small they are,
+and so is whatever cash there is on a guaranteed date. Cash that's left out of a guarantee's payment
+waits for its date. After that date, advances and turns get it only if no coming date needs any.
+[NOTES.md](NOTES.md) begins with the details.
 
 ## Money that may come late
 Mark a resale or a cash record that's a guess with `"expected": true`, and say how late it may come
@@ -49,6 +62,11 @@ with `delay_months`. **The margin covers a delay, and not a lower price.**
   refused, so are the records. `at_risk` has its missed dates that this plan meets or misses by less.
   If any expected record's delay is above 0, each standing's `if_late` says how the resident fares in it.
 
+**The margin goes by the planned rank.** Planning again after a slip can swap two equal dates. If a
+third resident leaves in that month and is guaranteed an earlier day, an advance that was already paid
+can then move part of the shortfall onto their date. The total doesn't grow. src/expected.tests has
+such a case.
+
 ## The records
 [examples/village.json](examples/village.json) has every kind. Only `month` is required at the top.
 Amounts have up to two decimal places, and an unknown field is refused.
@@ -59,6 +77,7 @@ Amounts have up to two decimal places, and an unknown field is refused.
 | `opening_cash` | The cash in hand as that month begins |
 | `look_ahead_months` | Hold cash only for guarantees that fall due within this many months. Leave it out to protect them all |
 | `delay_months` | How many whole months late expected money may come. It's 0 if left out |
+| `smallest_payment` | The least that's sent as a part payment. It's 0 if left out, and can't be below 0 |
 | `contracts` | `id`, `resident`, `home`, `moved_in`, `entry_payment`, and `funding`, which is `"own_home"` or `"queue"`. Optionally an `exit_fee`, with `percent_per_year` and `max_percent`, and a `guarantee`, with either `months_after_leaving` or `date` |
 | `departures` | `contract`, `date` |
 | `fees` | `contract`, `amount`, and optionally a `description` |
@@ -112,7 +131,8 @@ says what the records mean, and src/proofs/ has the reasoning.
    payment went to that resident, to one whose guarantee comes first, or to a tied one whose home
    sells by the due date and covers all they were owed. Guarantees rank by when they fall due, then
    by date, and then by the queue's order. And a month's end that leaves a due guarantee unpaid keeps
-   no cash, and pays no advance or turn.
+   no cash, or less than the smallest payment. It pays no advance or turn until that date has passed.
+   After that it pays only ones below the smallest payment, and keeps too little to finish the refund.
 6. **Missed dates.** `missed` has every date from the first month on that the plan's payments miss,
    and `overdue` has every earlier one on which something is still owed. They have no others, are in
    order of date, and give the right shortfalls.
@@ -120,10 +140,18 @@ says what the records mean, and src/proofs/ has the reasoning.
 **Expected money** is proved to be planned for the right date, and never taken from before the first
 month. By each day of that month, no more has been paid than the opening cash and the firm money.
 
+**The smallest payment** is proved of turns and guarantees: one that's below it finishes its refund.
+The only exceptions are a guarantee's payment on its date, and one before its date when another
+guarantee falls due in between. Of the ledger that makes the payments, it's proved that an advance
+below it finishes a refund or uses up a hardship. It's also proved that the ledger sends an advance
+or a turn that does either, or that reaches the smallest payment, whenever it's offered the cash.
+
 **The margin** is proved of each month's end, against the forecast that the planner is given. Wherever
 each coming receipt falls from its planned date to its late one, that day's advances and turns add
 nothing to what a guarantee, with those that rank before it, is short as it falls due. The rank is
-the planned one. Putting the right late dates and look-ahead into that forecast is only tested.
+the planned one. While a guarantee is due and unpaid, they're paid only if there will still be enough
+for it and for every coming one. These sums take no account of the smallest payment. Putting the right
+late dates and look-ahead into that forecast is only tested.
 
 It's also proved that money is paid only on paydays, that an extra one pays only own homes and the
 guarantees dated by then, that a payday's steps come in order, and that `spare_cash` gives the most
@@ -139,23 +167,26 @@ they're recorded.
 
 - That advances and turns are paid as soon as there's cash to spare, the order among hardships, and
   the order among the guarantees that one payday pays.
+- Whether a guarantee's small payment waits for its date when another guarantee falls due in between,
+  and which hardship an earlier advance used up.
 - That a fee against someone who's been paid in full changes nobody's payments.
 - The order among missed dates that fall on the same day.
 - The name, home, place, status and date of payment in a standing, whether a month says that
   cash is held, its `held_from` and `held_for`, and its `expected`.
 - The late plan's dates, `at_risk` and `if_late`.
 - That the first month's advances and turns leave no date shorter when the records are planned again
-  after a slip. That can change the rank of equal dates, and NOTES.md has one corner where it fails.
+  after a slip, with or without a smallest payment. It fails in the corner of equal dates, above.
 - That good records get a plan, that bad ones are refused, and that extreme ones cause no panic.
 - Reading the JSON, the printed report and JSON, the exit codes, and use from another project.
 
 Generated villages, with every kind of record, are compared with a slow model. They also show that,
 with no limit on the look-ahead, each shortfall is just what it would be with no queue and no
-advances, and that with only firm money, planning again a month later changes nothing.
+advances. With only firm money, they show that a smallest payment then leaves no date shorter, and
+that planning again a month later changes nothing.
 
 **Checked on every run:** that the ledger's accounts are in order of joining the queue, that a
 guarantee has fallen due before it's paid, that no late date is before its planned date, and that
-cash that's kept from someone is held for some guarantee.
+cash that's kept from someone is held for some guarantee, or is less than the smallest payment.
 
 Time grows with the square of the number of departures. In a hard case over thirty years, 500 took
 0.1 s, and 5,000 took 5 s and 45 MB. A delay doubles the time, since there are two plans.

@@ -29,7 +29,7 @@ pub data Month {
   cash_left: Amount,
   is_cash_held: Bool,  // Someone is waiting, but a guarantee needs some of the cash that's left.
   held_from: Text? = none,  // Then, the first who's waiting for an advance, or else for a turn.
-  held_for: Text? = none,  // The first guarantee that a cent more than their share would hurt.
+  held_for: Text? = none,  // The first guarantee that a cent more than they could have would hurt.
 }
 
 pub data Plan {
