@@ -101,16 +101,12 @@ pub fn first_in_need(ledger: Ledger, payday: Date, events: [Event]) -> Size? {
   var owed = copy ledger.owed  // Only a resident's own home comes off this.
   var is_due = List.filled(owed.size, false)
   for at, event in events {
-    invariant owed.size == ledger.owed.size and is_due.size == owed.size
     invariant every account, left in owed {
       left == owed_past_home(ledger, account, events[..at])
         and is_due[account] == falls_due_in(events[..at], account)
     }
 
     invariant balance == balance_after(ledger, events[..at]) - ledger.cash
-    invariant every done in 0..at {
-      not is_in_need(ledger, payday, events[done], events[..done + 1])
-    }
 
     proof balance_step(ledger, events, at)
     match event.what {
@@ -222,7 +218,6 @@ proof fn balance_step(ledger: Ledger, events: [Event], done: Int) {
     :claim_opens => 0
   }
 
-  one_more_event(ledger, events, done)
   accounts = range_list(0, ledger.accounts.size)
   if events[done].what is :resale(account, _) | :falls_due(account, _) and account < accounts.size {
     sum_differs_at(

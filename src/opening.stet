@@ -369,12 +369,6 @@ fn use_oldest(edit hardships: List<Hardship>, advance: Amount, start: Date) -> A
 
   var left = advance
   for edit hardship in hardships {
-    invariant every day: Date {
-      if day >= start {
-        recorded_by(hardships, day) + advance - left == recorded_by(old hardships, day)
-      }
-    }
-
     if hardship.date >= start { break }
     used = min(left, hardship.amount)
     hardship.amount -= used

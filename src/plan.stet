@@ -121,7 +121,6 @@ fn plan_for(village: Village) -> Plan fails BadRecords {
   proof standings_follow(standings, payments_in(months), ledger, opening.leavers)
   proof grounds_follow(payments_in(months), ledger, opening.leavers, village)
   proof misses_follow(misses, payments_in(months), ledger, opening.leavers)
-  prove misses[..passed] + misses[passed..] == misses
   Plan { overdue: misses[..passed], missed: misses[passed..], standings, months }
 }
 
@@ -233,6 +232,8 @@ fn run_month(
     horizon = count_in_sight(events, payday, village.look_ahead_months)
     spec earlier = planner
     proof payday_is_next(paydays, at, old planner.ledger, planner.ledger, month, last, leavers)
+
+    // The steps below all start from this.
     prove is_next_payday(planner.ledger, events, done, end, last, payday, leavers, village)
     planner.run_payday(payday, events[done..end], events[end..horizon])
     proof paydays_step(earlier, planner, events, done, end, last, payday, leavers, village)

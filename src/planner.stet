@@ -132,12 +132,8 @@ fn Planner.pay_guarantees(edit self, payday: Date, ahead: [Event]) {
   @due.sort()
   spec var end = @due.size
   for done, (deadline, account) in @due {
-    invariant end == @due.size
     invariant follows_with(@ledger, old @ledger, payday, :guarantee)
-    invariant @ledger.received == old @ledger.received
     invariant has_no_small_parts(@ledger, old @ledger.entries.size, @due, payday, ahead)
-    invariant is_month_end(payday)
-      or pays_only_dates(@ledger, old @ledger.entries.size, @due, payday)
     invariant every at, owed in @ledger.owed {
       owed == (old @ledger).owed[at] or is_due(@due[..done], at)
     }

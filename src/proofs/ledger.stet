@@ -76,18 +76,10 @@ pub proof fn cash_falls_as_much(ledger: Ledger, earlier: Ledger, payday: Date, a
   claim if 0 <= account < ledger.accounts.size {
     earlier.owed[account] - ledger.owed[account] <= earlier.cash - ledger.cash
   }
-
-  added = ledger.entries[earlier.entries.size..]
-  prove ledger.entries == earlier.entries + added
-  prove paid_to(added, account) <= added.sum(entry => entry.amount)
 }
 
 pub proof fn was_in_hand(ledger: Ledger, earlier: Ledger, payday: Date, at: Int) {
   require follows(ledger, earlier, payday), ledger.received == earlier.received
   require earlier.entries.size <= at < ledger.entries.size
   claim ledger.entries[at].amount <= earlier.cash
-
-  added = ledger.entries[earlier.entries.size..]
-  prove ledger.entries == earlier.entries + added
-  prove added[at - earlier.entries.size].amount <= added.sum(entry => entry.amount)
 }

@@ -462,8 +462,6 @@ proof fn coming_are_protected(
     if event.what is :falls_due(account, _) and account < planner.ledger.accounts.size {
       owed_only_falls(planner.ledger, honored.ledger, payday, account)
       owed_only_falls(honored.ledger, taken_in.ledger, payday, account)
-      prove owed_past_home(planner.ledger, account, coming)
-        <= owed_past_home(earlier.ledger, account, today + coming)
     }
 
     if honored.due.is_empty() {
@@ -578,7 +576,6 @@ proof fn unpaid_was_short(
   prove honored.due.has((deadline, account))
   prove is_rightly_unpaid((deadline, account), honored.ledger, taken_in, payday)
   owed_only_falls(honored.ledger, taken_in.ledger, payday, account)
-  prove proceeds_for(later, account) == 0
   prove owed_past_home(earlier.ledger, account, sooner) > 0
 
   // Whoever could wait past this event has had none of the cash, which is too little for `short`.
@@ -592,7 +589,6 @@ proof fn unpaid_was_short(
     one <= (deadline, account) and owed.get(one.1) is some(left) and honored.ledger.cash < left
   })
 
-  prove found is not none
   if found is some((_, short)) {
     prove every other in accounts {
       can_wait(earlier, other, sooner) <= if other == short { 0 } else { owed[other] }
@@ -601,8 +597,6 @@ proof fn unpaid_was_short(
     }
 
     total_is_less(owed, short, other => can_wait(earlier, other, sooner))
-    prove honored.ledger.cash - owed.sum()
-      == earlier.ledger.cash + inflow(sooner) - earlier.ledger.owed.sum()
     prove margin(earlier, sooner) < 0
   }
 }

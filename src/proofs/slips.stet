@@ -226,10 +226,8 @@ proof fn planned_is_safe(
     due = ahead[count - 1]
     slip_is_safe(ledger, earlier, payday, ahead, late, ahead, due)
     planned_is_no_worse(ahead, count - 1, ledger.accounts.size)
-    spare_stays_spare(ledger, earlier, payday, ahead[..count], up_to(ahead, due))
   } else {
     planned_is_safe(ledger, earlier, payday, ahead, late, count - 1)
-    prove ahead[..count] == ahead[..count - 1] + [ahead[count - 1]]
     spare_stays_spare(ledger, earlier, payday, ahead[..count], ahead[..count - 1])
   }
 }

@@ -33,20 +33,10 @@ proof fn parts_step(
   require has_no_small_parts(ledger, before.size, all_due(earlier, today), payday, ahead)
 
   claim lets_small_parts_wait(ledger, leavers)
-
-  prove has_recorded_dates(all_due(earlier, today), leavers)
-  prove every at in 0..before.size { ledger.entries[..at] == before[..at] }
 }
 
 proof fn parts_follow(payments: [Payment], ledger: Ledger, leavers: [Leaver], village: Village) {
   require is_ledger_of(payments, ledger, leavers), lets_small_parts_wait(ledger, leavers)
   require ledger.smallest_payment == village.smallest_payment
   claim sends_no_small_parts(payments, leavers, village)
-
-  prove every at, entry in ledger.entries {
-    paid(payments[..at], leavers[entry.account].contract.id)
-      == paid_to(ledger.entries[..at], entry.account)
-  } by {
-    totals_agree(payments[..at], ledger.entries[..at], leavers, entry.account)
-  }
 }

@@ -37,7 +37,6 @@ proof fn margin_counts_due(planner: Planner, payday: Date, events: [Event]) {
 
   claim margin(planner, events) == balance_after(planner.ledger, all)
 
-  events_are_due(planner.due, payday, 0)
   sum_same(
     range_list(0, planner.ledger.accounts.size),
     at => can_wait(planner, at, events).units,
@@ -75,10 +74,8 @@ proof fn unpaid_is_in_need(
 
   all = as_events(due, payday) + late
   events = as_events(due[..at + 1], payday)
-  prove all[..at + 1] == events
   prove not is_in_need(ledger, payday, all[at], events)
   events_are_due(due[..at + 1], payday, 0)
-  prove is_due(due[..at + 1], due[at].1)
   if due[at].1 < ledger.owed.size {
     total_is_less(ledger.owed, due[at].1, other => still_owed(ledger, other, events))
   }
@@ -94,9 +91,7 @@ proof fn late_ends_on(late: [Event], ahead: [Event], due: Event) {
 
   up_to_is_prefix(late, due)
   prove on_late_dates(ahead).has(due)
-  prove late.has(due)
   prove late[..count].has(due)
-  prove may_precede(late[count - 1], due)
 }
 
 proof fn date_is_met(
@@ -165,6 +160,7 @@ proof fn unneeded_is_safe(
       }
     } by {
       if due.what is :falls_due(_, _) {
+        // So the late dates are enough to check.
         slip_is_no_worse(slipped, ahead, late, due, count)
         date_is_met(planner, earlier, payday, ahead, late, due, up_to(slipped, due))
       }
