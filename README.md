@@ -149,9 +149,9 @@ or a turn that does either, or that reaches the smallest payment, whenever it's 
 **The margin** is proved of each month's end, against the forecast that the planner is given. Wherever
 each coming receipt falls from its planned date to its late one, that day's advances and turns add
 nothing to what a guarantee, with those that rank before it, is short as it falls due. The rank is
-the planned one. While a guarantee is due and unpaid, they're paid only if there will still be enough
-for it and for every coming one. These sums take no account of the smallest payment. Putting the right
-late dates and look-ahead into that forecast is only tested.
+the planned one. While a guarantee is due and unpaid, they're paid only if each coming date
+could still be met with that one paid first. These sums take no account of the smallest payment.
+Putting the right late dates and look-ahead into that forecast is only tested.
 
 It's also proved that money is paid only on paydays, that an extra one pays only own homes and the
 guarantees dated by then, that a payday's steps come in order, and that `spare_cash` gives the most
