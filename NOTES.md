@@ -12,8 +12,8 @@
    payments that follow. But an advance or a turn could then cost someone their date, against rules
    5 and 9. So I chose this, which now and then makes a small finishing payment wait:
    - Until its date, the cash waits for that guarantee. No later guarantee, advance or turn gets it.
-   - After its date, later guarantees may have it. Advances and turns may too, but only if later
-     money alone will pay what's overdue and meet every coming guarantee in the look-ahead.
+   - After its date, later guarantees may have it. Advances and turns may too, unless a coming
+     guarantee in the look-ahead would be short without it, with what's overdue paid first.
 
 ## Rules that must always hold
 1. The proceeds of my home pay me first, if my contract ties my refund to it.

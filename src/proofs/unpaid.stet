@@ -160,7 +160,7 @@ proof fn unneeded_is_safe(
       }
     } by {
       if due.what is :falls_due(_, _) {
-        // So the late dates are enough to check.
+        // No slip is worse than the late dates, which are the ones that were checked.
         slip_is_no_worse(slipped, ahead, late, due, count)
         date_is_met(planner, earlier, payday, ahead, late, due, up_to(slipped, due))
       }
