@@ -108,60 +108,64 @@ pub fn warning(records_json: Str) -> Text {
 ```
 
 ## What's proved, and what's tested
-These are **proved** of every plan that `Plan.of` returns, against the records that it was given, with
-expected money on its planned dates. src/rules.stet states these rules of NOTES.md, src/recorded.stet
-says what the records mean, and src/proofs/ has the reasoning.
+These six rules are **proved** of every plan that `Plan.of` returns, with expected money on its planned
+dates. src/rules.stet states them, src/recorded.stet says what the records mean, and src/proofs/ has
+the reasoning.
+
+A guarantee **falls due** at the last month's end on or before its date, or on the date itself if its
+resident leaves in that month. Guarantees **rank** by when they fall due, then by date, and then by the
+queue's order. A **turn** is a payment to the front of the queue.
 
 1. **Own home.** On the first payday on or after the resale, a tied resident gets its proceeds, up to
-   all that they're owed, before any guarantee, advance or turn in the queue. If their home is resold
-   under another contract once they've left, and they're still owed, there's no plan until they have
-   a resale of their own.
+   all that they're owed, before any guarantee, advance or turn. If their home is resold under another
+   contract once they've left, and they're still owed, there's no plan until they have a resale of
+   their own. That needs both contracts to spell the home just the same.
 2. **Refunds.** A refund is the entry payment less the exit fee and the other fees, or else 0, and
    the exit fee is right to the cent. Each departure has a standing, whose advances, final refund,
    and unpaid and overpaid amounts agree with the earlier payments and the plan's. The plan pays
    nobody more than they're owed.
 3. **The queue.** A turn comes only after everyone ahead has been paid in full. Every other payment
-   is from a tied resident's own home, for a guarantee that can't wait for the next month's end, or
-   an advance after leaving that keeps within the hardships recorded by then.
+   is from a tied resident's own home, for a guarantee that has fallen due, or an advance after
+   leaving that keeps within the hardships recorded by then.
 4. **Cash.** Each receipt from the first month on is counted in its own month, and each month leaves
    just what it didn't pay out. By the end of any day, no more has been paid than the opening cash
-   and the money that's dated by then.
-5. **Guarantees.** A date in the plan is missed only if no cash is left at the end of that day, and
-   no advance or turn that was paid with its due date in the look-ahead took its cash. Any such
-   payment went to that resident, to one whose guarantee comes first, or to a tied one whose home
-   sells by the due date and covers all they were owed. Guarantees rank by when they fall due, then
-   by date, and then by the queue's order. And a month's end that leaves a due guarantee unpaid keeps
-   no cash, or less than the smallest payment. It pays no advance or turn until that date has passed.
-   After that it pays only ones below the smallest payment, and keeps too little to finish the refund.
+   and the money that's dated by then. In the first month, that holds without the expected money.
+5. **Guarantees.**
+   - A date in the plan is missed only if no cash is left at the end of that day.
+   - No advance or turn costs a guarantee its date, if the look-ahead then reached the day that it
+     falls due. If the date is missed, any such payment went to that resident, to one whose guarantee
+     ranks before theirs, or to a tied one whose home sells in time and covers all they were owed.
+   - A month's end that leaves a due guarantee unpaid keeps no cash, or less than the smallest
+     payment. Until the date has passed, it pays no advance or turn. After that, it pays only ones
+     below the smallest payment, and keeps too little to finish that refund.
 6. **Missed dates.** `missed` has every date from the first month on that the plan's payments miss,
    and `overdue` has every earlier one on which something is still owed. They have no others, are in
    order of date, and give the right shortfalls.
 
-**Expected money** is proved to be planned for the right date, and never taken from before the first
-month. By each day of that month, no more has been paid than the opening cash and the firm money.
+It's also proved that expected money gets the right planned date, and is refused if it's from before
+the first month. Money is paid only on paydays, in the four steps' order, and an extra payday pays only
+own homes and the guarantees dated by then.
 
-**The smallest payment** is proved of turns and guarantees: one that's below it finishes its refund.
-The only exceptions are a guarantee's payment on its date, and one before its date when another
-guarantee falls due in between. Of the ledger that makes the payments, it's proved that an advance
-below it finishes a refund or uses up a hardship. It's also proved that the ledger sends an advance
-or a turn that does either, or that reaches the smallest payment, whenever it's offered the cash.
+**The smallest payment.** It's proved that a turn below it finishes a refund. So does a guarantee's
+payment, unless it's made on its date, or before it when another guarantee falls due in between. An
+advance below it finishes a refund or uses up a hardship. A tied home's proceeds may be of any size.
 
-**The margin** is proved of each month's end, against the forecast that the planner is given. Wherever
-each coming receipt falls from its planned date to its late one, that day's advances and turns add
-nothing to what a guarantee, with those that rank before it, is short as it falls due. The rank is
-the planned one. While a guarantee is due and unpaid, they're paid only if each coming date
-could still be met with that one paid first. These sums take no account of the smallest payment.
-Putting the right late dates and look-ahead into that forecast is only tested.
+**The margin.** It's proved that a month's advances and turns add nothing to what a coming guarantee
+and those that rank before it are short together, however the expected money slips within its delays.
+While a guarantee is due and unpaid, they're paid only if each coming date could still be met with
+that one paid first. This is proved of a forecast that keeps the planned rank and ignores the smallest
+payment. Putting the right late dates and look-ahead into that forecast is only tested.
 
-It's also proved that money is paid only on paydays, that an extra one pays only own homes and the
-guarantees dated by then, that a payday's steps come in order, and that `spare_cash` gives the most
-that can be paid without leaving a guarantee in its forecast any shorter, and names the first that
-one more cent would hurt.
+**Where the proofs stop.**
 
-**Where the proofs stop.** They start from a `Village` and end at a `Plan`, and say nothing of a
-call that refuses the records or panics. They say when an advance or a turn may be paid, and not
-that it will be. Forecasts, earlier payments and the split of a shared home's proceeds are taken as
-they're recorded.
+- They say when an advance or a turn may be paid, and not that it will be. That goes for one that
+  would finish a refund, too. The amount to spare is proved to be the most that hurts no guarantee
+  in the forecast, but a plan can keep more while a guarantee is due and unpaid.
+- They don't say that `at_risk` has every date that a delay could cost. It looks only at the longest
+  delays, and with a smallest payment, a shorter one can miss a date that it doesn't list.
+- They start from a `Village` and end at a `Plan`, and say nothing of a call that refuses the records
+  or panics. Forecasts, earlier payments and the split of a shared home's proceeds are taken as
+  they're recorded.
 
 **Only tested:**
 
@@ -178,6 +182,9 @@ they're recorded.
   after a slip, with or without a smallest payment. It fails in the corner of equal dates, above.
 - That good records get a plan, that bad ones are refused, and that extreme ones cause no panic.
 - Reading the JSON, the printed report and JSON, the exit codes, and use from another project.
+
+[REVIEWS.md](REVIEWS.md) has cases in which a smallest payment wrongly keeps an advance or a turn
+waiting, or has cash wrongly called held.
 
 Generated villages, with every kind of record, are compared with a slow model. They also show that,
 with no limit on the look-ahead, each shortfall is just what it would be with no queue and no
