@@ -81,3 +81,59 @@ first eight, and the last is a test in src/expected.tests.
 8. **Old or missing records give no warning.** A forecast sale that's left in the past pays its tied
    resident from cash that a guarantee needed. A fixed guaranteed date with no departure is ignored.
 9. **A slip that swaps equal dates** can let an advance move a shortfall onto a third resident.
+
+## 2027-01-09, a second look (520d761)
+
+**I found no new bug.** The code hasn't changed, so the two above are still open.
+
+### What I tried
+- The tickets' promises that old plans don't change, against the program as it was built before each
+  of the last three. 30,000 random villages, with fees, shared homes and earlier advances, all agree.
+- 40,000 more, with places, dates of payment, `expected`, `at_risk`, `if_late` and the report's
+  headings worked out separately, and planned again from up to six months on. All agree. I also
+  changed one thing at a time: the cash, the look-ahead, the smallest payment, the hardships, and
+  each record's slip. That found gaps 11, 13 and 14.
+- Amounts, dates and guarantees in odd forms, nulls, a byte-order mark, names in other scripts, a
+  final refund below 0, links, pipes, a full disk, and the plan fed back in. Each was handled or refused.
+- From another project, README.md's example, and a `Village` and a `Plan` to JSON and back.
+- Cash held for thirty years against distant dates, with every sale expected and a hardship for
+  everyone: 0.1 s for 500 residents, and 13 s for 5,000. 500 with 36,000 cash records took 7 s.
+
+### More for the owner to decide
+I ran each of these. None breaks a ticket, README.md or NOTES.md, but each could hurt someone.
+
+10. **Lowering a fee can stop everyone's plan.** A is tied, with an entry payment of 100,000 and a
+    repair fee of 5,000. The home sells for 150,000 in January, so A gets 95,000 and the queue gets the
+    rest. In February the repair turns out to cost 4,750. With no opening cash, the records are refused:
+    "the opening cash is less than the 250.00 that earlier resales owe to their own residents". The
+    message names nobody, 50,000 is coming on February 5, and another resident's missed date goes
+    unreported. A fee that goes up no longer stops the plan. Should one that goes down?
+11. **`at_risk` can leave out a date even with no smallest payment,** when only some money is late.
+    README.md gives only the case with one (gap 1).
+    - Set `look_ahead_months` and `delay_months` to 2. B is the front of the queue, owed 3,000, and A is
+      owed 2,000 by May 31. 2,000 is expected on February 15, and 2,000 on May 28. Nothing is at risk,
+      and "If late" has A paid on May 31. But if the first is on time and the second is a week late, A
+      gets nothing by then. The late plan was saved only by the first being late too.
+    - With no look-ahead it can name the wrong resident. Take gap 7's A and B, no cash in hand, and
+      1,000 expected on each of February 10 and March 10, with a delay of 1. Only A is at risk. But if
+      just the second slips, to March 20, it's B's date that's missed.
+12. **A new resident in a tied home gives no warning.** A is tied to home 1 and left in June, and a new
+    contract moved into home 1 in December. If its 100,000 is in the opening cash and the resale wasn't
+    recorded, the queue gets it all, and A has "no date". The records show that the home was filled.
+13. **With a look-ahead, a smallest payment can cost a date.** A is the front, owed 3,000 by June 30.
+    There's 1,500 in hand, and 1,500 comes on June 1. B has a hardship of 1,500 from February 1, and the
+    look-ahead is 1. A's date is met. With a smallest payment of 2,000, A's January turn is left out, B
+    gets that cash, and A is 1,500 short. The plan does report the miss.
+14. **With a smallest payment, more cash can cost a date.** A is overdue and owed 200,000, B is owed
+    1,500 by April 30, and the smallest payment is 2,000. With 1,900 in hand, B's date is met. With
+    2,000, it all goes to A, and B gets nothing.
+15. **A small refund can wait with no reason given.** The smallest payment is 2,000, and there's 1,500
+    in hand. A is the front, owed 800, and B is owed 2,000 by June 10. January says "held from A for
+    B". Give B a hardship of 2,000, and A still waits, but it says only "1,500.00 left", since B is now
+    the first who's waiting.
+16. **A small advance waits for its resident's own date.** With that smallest payment and 800 in hand,
+    the only resident is owed 200,000 by February 27, and has a hardship of 500 from November. January
+    pays nothing, and they get the 800 on February 27. This is bug 1 with no second resident, but
+    NOTES.md's question 2 allows it, so decide it with that fix.
+17. **An advance that's recorded with the wrong basis is advanced again.** If B's 1,000 advance is
+    listed as `"queue"`, B gets another 1,000 ahead of the front, though B never had a turn.
