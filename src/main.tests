@@ -131,6 +131,14 @@ test "the smallest payment can't be below 0" with scenarios {
   })
 }
 
+test "a tied home that's filled with no resale is refused, naming both contracts" with scenarios {
+  with_tool(() => {
+    expect run_command("", input: case_file("home-filled.json")) == refusal(
+      "contract A1 is tied to a home that contract D4 moves into, so record the resale for A1"
+    )
+  })
+}
+
 test "a village with nobody waiting says so" with scenarios {
   with_tool(() => {
     expect run_command("", input: `{"month": "2027-01"}`).stdout == """
