@@ -10,7 +10,7 @@ import ./recorded {
 }
 import ./records { Amount, Basis, Contract, Hardship, Money, Payment, Resale, Village }
 import ./refund { Refund }
-import ./rules { homes_pass_nobody_by }
+import ./rules { filled_homes_are_resold, homes_pass_nobody_by }
 
 // A mistake in the records of one contract, or in a cash record.
 pub table Mistake            | message: Str {
@@ -77,6 +77,7 @@ pub fn Opening.of(village: Village) -> Opening {
 
   claim if succeeds { are_approved(result.approvals, result.leavers) }
   claim if succeeds { homes_pass_nobody_by(result.leavers) }
+  claim if succeeds { filled_homes_are_resold(result.leavers, village.contracts) }
 
   // No cash is lost or counted twice by setting a tied resident's earlier proceeds aside.
   claim if succeeds { has_recorded_cash(result, village) }

@@ -14,9 +14,10 @@ import ./recorded {
 import ./records { Amount, Payment, Village }
 import ./risks { at_risk, with_outcomes }
 import ./rules {
-  all_have_grounds, firm_income_by, homes_pass_nobody_by, homes_pay_first, income_by, keeps_cash,
-  keeps_to_paydays, lists_misses, misses_only_without_cash, never_overdraws, payments_in,
-  pays_when_due, protects_dates, sends_no_small_parts, standings_agree, starts_on_firm_money,
+  all_have_grounds, filled_homes_are_resold, firm_income_by, homes_pass_nobody_by, homes_pay_first,
+  income_by, keeps_cash, keeps_to_paydays, lists_misses, misses_only_without_cash, never_overdraws,
+  payments_in, pays_when_due, protects_dates, sends_no_small_parts, standings_agree,
+  starts_on_firm_money,
 }
 import ./standings { Standing, standings_of }
 import ./timeline { count_by, count_in_sight, events_of, expected_in, is_timeline }
@@ -92,6 +93,7 @@ fn plan_for(village: Village) -> Plan fails BadRecords {
   claim if succeeds { keeps_to_paydays(payments, leavers, village) }
   claim if succeeds { homes_pay_first(payments, leavers, village) }
   claim if succeeds { homes_pass_nobody_by(leavers) }
+  claim if succeeds { filled_homes_are_resold(leavers, village.contracts) }
   claim if succeeds { standings_agree(result.standings, payments, leavers) }
   claim if succeeds { all_have_grounds(payments, leavers, village) }
   claim if succeeds { keeps_cash(result.months, village) }

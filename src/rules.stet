@@ -8,7 +8,7 @@ import ./recorded {
   advanced_by, cash_by, is_ahead, is_in_plan, is_in_sight, is_month_end, is_plans_month_end, paid,
   paid_as, paid_before, paid_by, recorded_for, resold_by,
 }
-import ./records { Basis, Money, Payment, Village }
+import ./records { Basis, Contract, Money, Payment, Village }
 import ./standings { Standing }
 
 pub spec fn payments_in(months: [Month]) -> [Payment] { months.flat_map(month => month.payments) }
@@ -90,6 +90,22 @@ pub spec fn homes_pass_nobody_by(leavers: [Leaver]) -> Bool {
           and leaver.contract.home == seller.contract.home
           and leaver.account.is_tied
           and leaver.left <= resale.date
+          and leaver.account.owed > 0 {
+        leaver.resale is not none
+      }
+    }
+  }
+}
+
+// Rule 1, where a home has a new resident. Whoever is tied to it and still owed has a resale, so
+// the new resident's money can't pass for common cash.
+pub spec fn filled_homes_are_resold(leavers: [Leaver], contracts: [Contract]) -> Bool {
+  every leaver in leavers {
+    every other in contracts {
+      if other.id != leaver.contract.id
+          and other.home == leaver.contract.home
+          and leaver.left <= other.moved_in
+          and leaver.account.is_tied
           and leaver.account.owed > 0 {
         leaver.resale is not none
       }
