@@ -86,6 +86,8 @@
   contracts share a home, record a resale for each, with its share of the proceeds.
 - Records are refused if a tied resident who's still owed has no resale, and their home is resold
   under another contract on or after the day they left. Homes match if they're spelled just the same.
+- So are they if another contract moves into that home on or after that day, even as a forecast. The
+  message names the first to move in.
 - A hardship or a payment needs a departure, which may be a forecast.
 - A forecast that isn't marked as expected counts as a fact once `month` moves past it. If such a
   sale of a tied home slips and its date isn't changed, its resident is paid from the opening cash,

@@ -118,8 +118,9 @@ queue's order. A **turn** is a payment to the front of the queue.
 
 1. **Own home.** On the first payday on or after the resale, a tied resident gets its proceeds, up to
    all that they're owed, before any guarantee, advance or turn. If their home is resold under another
-   contract once they've left, and they're still owed, there's no plan until they have a resale of
-   their own. That needs both contracts to spell the home just the same.
+   contract once they've left, or another contract moves into it, and they're still owed, there's no
+   plan until they have a resale of their own. That needs both contracts to spell the home just the
+   same.
 2. **Refunds.** A refund is the entry payment less the exit fee and the other fees, or else 0, and
    the exit fee is right to the cent. Each departure has a standing, whose advances, final refund,
    and unpaid and overpaid amounts agree with the earlier payments and the plan's. The plan pays

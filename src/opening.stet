@@ -36,6 +36,7 @@ pub table Mistake            | message: Str {
 
 pub type BadRecords =
   | contract(id: Text, mistake: Mistake)
+  | home_filled(id: Text, newcomer: Text)
   | too_large
   | proceeds_missing(owed: Amount)
   | cash(date: Date, mistake: Mistake)
@@ -44,6 +45,8 @@ pub BadRecords is Shown {
   fn text(self) -> Text {
     match self {
       :contract(id, mistake) => "contract {id} {mistake.message}"
+      :home_filled(id, newcomer) => "contract {id} is tied to a home that contract {newcomer} "
+        + "moves into, so record the resale for {id}"
       :too_large => "the amounts add up to more than can be counted"
       :proceeds_missing(owed) =>
         "the opening cash is less than the {owed} that earlier resales owe to their own residents"
@@ -87,6 +90,7 @@ pub fn Opening.of(village: Village) -> Opening {
   start = village.month.first_day()
   leavers = leavers_of(village)
   check_shared_homes(leavers)
+  check_filled_homes(leavers, village.contracts)
 
   tied_up = leavers
     .filter_map(leaver => leaver.resale)
@@ -150,12 +154,30 @@ fn check_shared_homes(leavers: [Leaver]) {
   }
 
   for leaver in leavers {
-    is_waiting = leaver.account.is_tied and leaver.account.owed > 0 and leaver.resale is none
-    if is_waiting and last_resold.get(leaver.contract.home) is some(date) and date >= leaver.left {
+    if not leaver.awaits_resale() { continue }
+    if last_resold.get(leaver.contract.home) is some(date) and date >= leaver.left {
       fail BadRecords.contract(leaver.contract.id, :left_out_of_resale)
     }
   }
 }
+
+// A new resident has paid for the home. With no resale, that money would pass for common cash.
+fn check_filled_homes(leavers: [Leaver], contracts: [Contract]) {
+  claim succeeds == filled_homes_are_resold(leavers, contracts)
+
+  by_home = contracts.group_by(contract => contract.home)
+  for leaver in leavers {
+    if not leaver.awaits_resale() { continue }
+    id = leaver.contract.id
+    residents = by_home.get(leaver.contract.home) else continue
+    newcomers = residents.filter(other => other.id != id and other.moved_in >= leaver.left)
+    if newcomers.min_by(other => (other.moved_in, other.id[..])) is some(first) {
+      fail BadRecords.home_filled(id, first.id)
+    }
+  }
+}
+
+fn Leaver.awaits_resale(self) -> Bool { @account.is_tied and @account.owed > 0 and @resale is none }
 
 // The hardship that was recorded first is served first.
 fn approvals_of(leavers: [Leaver]) -> List<Approval> {

@@ -104,6 +104,47 @@ test "no share of another contract's resale is needed by someone who isn't waiti
   expect Opening.of(records).leavers.size == 2
 }
 
+// "tied" left the home on June 1, and the contract "new" moves into it.
+fn with_a_newcomer(moved_in: Str) -> Village {
+  var records = village()
+  add_leaver(edit records, Contract { ..contract("tied", 100, :own_home), home: "1" }, "2026-06-01")
+  records.contracts.push(Contract { ..contract("new", 100), home: "1", moved_in: day(moved_in) })
+  records
+}
+
+test "a tied home needs a resale if someone moves in, from the day of leaving on" {
+  expect Opening.of(with_a_newcomer(each("2026-06-01", "2030-01-01"))) fails :home_filled(
+    "tied",
+    "new",
+  )
+  expect Opening.of(with_a_newcomer("2026-05-31")).leavers.size == 1
+}
+
+test "of several newcomers, the first to move in is named" {
+  var records = with_a_newcomer("2026-07-01")
+  records.contracts.push(Contract { ..records.contracts[1], id: "a", moved_in: day("2026-08-01") })
+  if each(false, true) { records.contracts.reverse() }
+  expect Opening.of(records) fails :home_filled("tied", "new")
+}
+
+test "a newcomer needs no resale from someone who isn't waiting for one" {
+  var records = with_a_newcomer("2026-12-01")
+  match each("not tied", "paid", "resold", "spelled another way") {
+    "not tied" => records.contracts[0].funding = :queue
+    "paid" => add_payment(edit records, "tied", "2026-12-31", 100, :guarantee)
+    "resold" => add_resale(edit records, "tied", "2027-09-01", 100)
+    else => records.contracts[1].home = "1 "
+  }
+
+  expect Opening.of(records).leavers.size == 1
+}
+
+test "someone who leaves on the day of moving in doesn't fill their own home" {
+  var records = village()
+  add_leaver(edit records, contract("a", 100, :own_home), "2020-01-15")
+  expect Opening.of(records).leavers.size == 1
+}
+
 test "a guarantee counts from the departure, or names its date" {
   var records = village()
   add_leaver(edit records, contract("a", 100), "2026-08-31")
