@@ -139,6 +139,15 @@ test "a tied home that's filled with no resale is refused, naming both contracts
   })
 }
 
+test "a payment that's listed twice is refused, naming the contract and date" with scenarios {
+  with_tool(() => {
+    expect run_command("", input: case_file("payment-listed-twice.json")) == refusal(
+      "contract A1 has a repeated payment on 2026-12-31, so remove the copy, or record real "
+        + "payments that are alike as one sum"
+    )
+  })
+}
+
 test "a village with nobody waiting says so" with scenarios {
   with_tool(() => {
     expect run_command("", input: `{"month": "2027-01"}`).stdout == """
