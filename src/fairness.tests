@@ -142,6 +142,32 @@ test "recording a month's payments and planning again changes nothing" {
   expect records.payments == expected
 }
 
+// With each hardship doubled, a payday often makes advances that are alike.
+fn with_twin_hardships(records: Village) -> Village {
+  Village { ..records, hardships: records.hardships + records.hardships }
+}
+
+test "a plan's own payments are accepted once, and refused if they're copied in again" {
+  var records = with_twin_hardships(each_firm_village(u64(each(0..1000))))
+  for _ in 0..6 { pay_first_month(edit records) }
+  expect refusal_of(records) is none
+  for payment in records.payments {
+    var repeated = copy records
+    repeated.payments.push(payment)
+    if payment.basis is :advance {
+      for _ in records.hardships { repeated.payments.push(payment) }
+    }
+
+    expect refusal_of(repeated) is some(message)
+      and message.contains("{payment.contract} has a repeated payment on {payment.date}")
+  }
+}
+
+fn refusal_of(records: Village) -> Text? {
+  _ = Plan.of(records) catch e { return "{e}" }
+  none
+}
+
 test "a fee against someone who's been paid in full changes nobody's payments" {
   var records = each_firm_village(u64(each(0..1000)))
   for _ in 0..each(0, 2, 5) { pay_first_month(edit records) }

@@ -5,8 +5,8 @@ part proofs/opening
 import time { Date }
 import ./ledger { Account, Approval, approved_by }
 import ./recorded {
-  are_approved, are_as_recorded, are_lined_up, fees_of, has_recorded_cash, is_as_recorded,
-  is_deadline, is_due_on, proceeds_by, recorded_by, resale_of, resold_by,
+  are_approved, are_as_recorded, are_lined_up, fees_of, has_no_repeats, has_recorded_cash,
+  is_as_recorded, is_deadline, is_due_on, proceeds_by, recorded_by, resale_of, resold_by,
 }
 import ./records { Amount, Basis, Contract, Hardship, Money, Payment, Resale, Village }
 import ./refund { Refund }
@@ -78,6 +78,7 @@ pub fn Opening.of(village: Village) -> Opening {
     are_as_recorded(result.leavers, village) and are_lined_up(result.leavers)
   }
 
+  claim if succeeds { has_no_repeats(village) }
   claim if succeeds { are_approved(result.approvals, result.leavers) }
   claim if succeeds { homes_pass_nobody_by(result.leavers) }
   claim if succeeds { filled_homes_are_resold(result.leavers, village.contracts) }

@@ -9,7 +9,8 @@ import ./misses { Miss, missed_deadlines }
 import ./opening { BadRecords, Leaver, Opening }
 import ./planner { Planner }
 import ./recorded {
-  are_as_recorded, are_lined_up, are_planned, has_recorded_cash, has_recorded_deadline, is_in_plan,
+  are_as_recorded, are_lined_up, are_planned, has_no_repeats, has_recorded_cash,
+  has_recorded_deadline, is_in_plan,
 }
 import ./records { Amount, Payment, Village }
 import ./risks { at_risk, with_outcomes }
@@ -88,6 +89,7 @@ fn plan_for(village: Village) -> Plan fails BadRecords {
 
   // Each departure has a leaver, who is as the records say.
   claim if succeeds { are_as_recorded(leavers, village) and are_lined_up(leavers) }
+  claim if succeeds { has_no_repeats(village) }
 
   // The rules of NOTES.md, which rules.stet spells out.
   claim if succeeds { keeps_to_paydays(payments, leavers, village) }

@@ -69,6 +69,15 @@ pub spec fn is_owed_as_recorded(leaver: Leaver, village: Village) -> Bool {
     and leaver.advanced == paid_as(village.payments, id, :advance)
 }
 
+// An earlier payment is listed once. Each of a contract's hardships may explain an advance like it.
+pub spec fn has_no_repeats(village: Village) -> Bool {
+  every payment in village.payments {
+    copies = village.payments.count(one => one == payment)
+    hardships = village.hardships.count(one => one.contract == payment.contract)
+    copies == 1 or (payment.basis is :advance and copies <= hardships)
+  }
+}
+
 // A resident joins the queue on leaving, or on the day of the resale if their refund is tied to it.
 pub spec fn has_recorded_place(leaver: Leaver, village: Village) -> Bool {
   account = leaver.account
