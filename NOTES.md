@@ -33,6 +33,7 @@
    give them. Equal dates count as one.
 10. A payment that finishes a refund is never left out for being small.
 11. With no smallest payment, or one of 0, no payment is left out.
+12. A plan's own payments, copied in once, are never refused as repeats.
 
 ## Other rules
 - Ties in the queue go to whoever moved in first, and then to the id that sorts first. Equal
@@ -108,6 +109,7 @@
   cash doesn't cover it.
 - Earlier payments are refused if they add up to more than the entry payment less the exit fee, than
   the hardships approved, or than the tied home brought in. They must be dated before the first
-  month. Nothing else about them is checked, such as their order or their grounds, and one that's
-  listed twice counts twice.
+  month. Nothing else about them is checked, such as their order or their grounds, except for the
+  repeats that README.md describes. Every hardship counts toward the advances that may be alike,
+  whatever its date.
 - Places are as they'd stand at the end of the first month, before any of its payments.

@@ -91,6 +91,10 @@ The program saves nothing. When a month has been paid, copy its payments from th
 that didn't happen, since a firm record from before `month` is taken as a fact. When expected money
 has come, take off its `expected` and any `delay_months` of its own.
 
+Payments with the same contract, date, amount and basis are refused as repeats, so **record two real
+payments that are alike as one sum.** Advances may be alike, up to the number of that contract's
+hardships, since a payday can make one for each.
+
 ## The library
 `Plan.of` takes a `Village` (src/records.stet) and returns a `Plan` (src/plan.stet), or fails with
 `BadRecords`. It uses no files and no clock. exit_refunds.stet lists all that a caller can import.
@@ -124,7 +128,7 @@ queue's order. A **turn** is a payment to the front of the queue.
 2. **Refunds.** A refund is the entry payment less the exit fee and the other fees, or else 0, and
    the exit fee is right to the cent. Each departure has a standing, whose advances, final refund,
    and unpaid and overpaid amounts agree with the earlier payments and the plan's. The plan pays
-   nobody more than they're owed.
+   nobody more than they're owed, and there's no plan while an earlier payment is repeated.
 3. **The queue.** A turn comes only after everyone ahead has been paid in full. Every other payment
    is from a tied resident's own home, for a guarantee that has fallen due, or an advance after
    leaving that keeps within the hardships recorded by then.
@@ -175,6 +179,7 @@ payment. Putting the right late dates and look-ahead into that forecast is only 
 - Whether a guarantee's small payment waits for its date when another guarantee falls due in between,
   and which hardship an earlier advance used up.
 - That a fee against someone who's been paid in full changes nobody's payments.
+- That a plan's own payments, copied in once, are never refused as repeats.
 - The order among missed dates that fall on the same day.
 - The name, home, place, status and date of payment in a standing, whether a month says that
   cash is held, its `held_from` and `held_for`, and its `expected`.

@@ -37,6 +37,7 @@ pub table Mistake            | message: Str {
 pub type BadRecords =
   | contract(id: Text, mistake: Mistake)
   | home_filled(id: Text, newcomer: Text)
+  | repeated_payment(id: Text, date: Date)
   | too_large
   | proceeds_missing(owed: Amount)
   | cash(date: Date, mistake: Mistake)
@@ -47,6 +48,8 @@ pub BadRecords is Shown {
       :contract(id, mistake) => "contract {id} {mistake.message}"
       :home_filled(id, newcomer) => "contract {id} is tied to a home that contract {newcomer} "
         + "moves into, so record the resale for {id}"
+      :repeated_payment(id, date) => "contract {id} has a repeated payment on {date}, so remove "
+        + "the copy, or record real payments that are alike as one sum"
       :too_large => "the amounts add up to more than can be counted"
       :proceeds_missing(owed) =>
         "the opening cash is less than the {owed} that earlier resales owe to their own residents"
@@ -87,6 +90,7 @@ pub fn Opening.of(village: Village) -> Opening {
   claim if succeeds { has_recorded_cash(result, village) }
 
   check_total(village)
+  check_repeats(village)
 
   start = village.month.first_day()
   leavers = leavers_of(village)
@@ -219,6 +223,23 @@ fn check_total(village: Village) {
   var total: Money = village.opening_cash
   for amount in amounts {
     total = total.checked_add(amount) else fail BadRecords.too_large
+  }
+}
+
+// A payday makes an advance for each hardship, so those can be alike. Its other payments can't.
+fn check_repeats(village: Village) {
+  claim succeeds == has_no_repeats(village)
+
+  hardships = village.hardships.group_by(hardship => hardship.contract)
+  alike = village.payments.group_by(payment => payment)
+  for payment in village.payments {
+    copies = alike[payment].size
+    approved = hardships.get(payment.contract)?.size else 0
+    prove copies == village.payments.count(one => one == payment)
+    prove approved == village.hardships.count(one => one.contract == payment.contract)
+    if copies > 1 and not (payment.basis is :advance and copies <= approved) {
+      fail BadRecords.repeated_payment(payment.contract, payment.date)
+    }
   }
 }
 

@@ -225,3 +225,27 @@ test "a late fee explains payments up to the entry payment less the exit fee, an
   add_payment(edit records, "a", "2026-12-31", 0.01, :queue)
   expect Opening.of(records) fails :contract("a", :overpaid)
 }
+
+test "payments that differ in their contract, date, amount or basis aren't repeats" {
+  var records = after_paying("2026-12-31", 5, :queue)
+  add_leaver(edit records, contract("b", 100), "2026-06-01")
+  add_payment(edit records, "b", "2026-12-31", 5, :queue)
+  add_payment(edit records, "a", "2026-12-30", 5, :queue)
+  add_payment(edit records, "a", "2026-12-31", 5.01, :queue)
+  add_payment(edit records, "a", "2026-12-31", 5, :guarantee)
+  expect Opening.of(records).leavers.map(leaver => leaver.account.owed) == [79.99, 95]
+
+  add_payment(edit records, "a", "2026-12-31", 5, :queue)
+  expect Opening.of(records) fails :repeated_payment("a", _)
+}
+
+test "advances may be alike, up to the number of their own contract's hardships" {
+  var records = after_paying("2026-12-31", 2, :advance)
+  add_leaver(edit records, contract("b", 100), "2026-06-01")
+  add_hardship(edit records, "b", "2026-07-01", 10)
+  add_payment(edit records, "a", "2026-12-31", 2, :advance)
+  expect Opening.of(records).leavers[0].advanced == 4
+
+  add_payment(edit records, "a", "2026-12-31", 2, :advance)
+  expect Opening.of(records) fails BadRecords.repeated_payment("a", day("2026-12-31"))
+}
