@@ -148,6 +148,19 @@ test "a payment that's listed twice is refused, naming the contract and date" wi
   })
 }
 
+test "the rest of a tied resident's share is paid from the common cash" with scenarios {
+  with_tool(() => { expect_case(each("fee-lowered", "rest-of-share")) })
+}
+
+test "a wholly unpaid share has to be in hand, and the message says whose" with scenarios {
+  with_tool(() => {
+    expect run_command("", input: case_file("share-not-in-hand.json")) == refusal(
+      "the opening cash is less than the 100000.00 that earlier resales owe to their own "
+        + "residents: A1"
+    )
+  })
+}
+
 test "a village with nobody waiting says so" with scenarios {
   with_tool(() => {
     expect run_command("", input: `{"month": "2027-01"}`).stdout == """
