@@ -65,7 +65,22 @@ test "a smallest payment never leaves a date shorter, when every date is in the 
 }
 
 test "no payment uses money that's dated after it, or a tied resident's share of their home" {
-  records = each_firm_village(u64(each(0..3000)))
+  expect_homes_to_pay_first(each_firm_village(u64(each(0..3000))))
+}
+
+test "a home pays its resident first, even if a fee is lowered after its proceeds are shared out" {
+  var records = each_firm_village(u64(each(0..1000)))
+  for terms in records.contracts {
+    records.fees.push(Fee { contract: terms.id, amount: terms.entry_payment.div(3, :down) })
+  }
+
+  for _ in 0..each(2, 6) { pay_first_month(edit records) }
+  paid_by_home = records.payments.filter(one => one.basis is :own_home).map(one => one.contract)
+  records.fees.retain(fee => not paid_by_home.has(fee.contract))
+  expect_homes_to_pay_first(records)
+}
+
+fn expect_homes_to_pay_first(records: Village) {
   plan = Plan.of(records)
   for day in payments_in(plan).map(payment => payment.date) {
     expect cash_on(day, records, plan) >= 0
@@ -76,10 +91,16 @@ test "no payment uses money that's dated after it, or a tied resident's share of
 
       // By now they've had all of the proceeds, or all of their refund.
       own = made.filter(one => one.contract == resale.contract)
-      expect total(own.filter(one => one.basis is :own_home)) == resale.proceeds
+      has_had_share = total(own.filter(one => one.basis is :own_home)) == resale.proceeds
         or plan.standings.any(
           one => one.contract == resale.contract and one.refund.amount <= total(own)
         )
+      if has_had_share { continue }
+
+      // Or else the rest was spent before the plan, and they're first in line for all common cash.
+      expect records.payments.any(one => one.contract == resale.contract and one.basis is :own_home)
+      expect cash_on(day, records, plan) == 0
+      expect payments_in(plan).all(one => one.date > day or one.basis is :own_home)
     }
   }
 }
@@ -232,6 +253,7 @@ test "the generated villages have every kind of record" {
   }
 
   expect villages.count(one => one.resales.any(resale => resale.date.year < 2027)) >= 40
+  expect villages.count(one => one.payments.count(payment => payment.basis is :own_home) > 1) >= 10
   expect villages.count(one => one.cash.any(cash => cash.date.year < 2027)) >= 40
   expect villages.count(one => one.departures.size < one.contracts.size) >= 40
 

@@ -7,7 +7,7 @@ import ./records {
   Village,
 }
 import ./refund { Refund }
-import ./samples { contract, day, village }
+import ./samples { add_hardship, add_payment, contract, day, village }
 
 // Its records are always valid.
 pub fn generated_village(seed: u64) -> Village {
@@ -20,6 +20,7 @@ pub fn generated_village(seed: u64) -> Village {
   }
 
   for number in 0..rng.below(9) { add_resident(edit records, "{number}", edit rng) }
+  while rng.below(4) == 0 { add_partly_paid_home(edit records, edit rng) }
   records
 }
 
@@ -146,6 +147,25 @@ fn add_history(edit records: Village, terms: Contract, left: Date, edit rng: Rng
   }
 
   records.opening_cash += min(proceeds, owed)
+}
+
+// A tied resident who has had some of their home's proceeds. The rest were spent.
+fn add_partly_paid_home(edit records: Village, edit rng: Rng) {
+  id = "{records.contracts.size}"
+  left = day("2026-10-01")
+  terms = Contract { ..generated_contract(id, left, edit rng), funding: :own_home }
+  resold = day(["2026-10-31", "2026-12-15"][rng.below(2)])
+  proceeds = amount(edit rng)
+  paid = min(amount(edit rng), min(proceeds, Refund.of(terms, left, 0).amount)).div(2, :down)
+  if paid == 0 { return }
+
+  records.contracts.push(terms)
+  records.departures.push(Departure { contract: id, date: left })
+  records.resales.push(Resale { contract: id, date: resold, proceeds })
+  add_payment(edit records, id, "2026-12-31", paid, :own_home)
+  if rng.below(3) == 0 {
+    add_hardship(edit records, id, "2026-11-01", amount(edit rng))
+  }
 }
 
 fn amount(edit rng: Rng) -> Amount {

@@ -190,17 +190,31 @@ fn Model.take_in(edit self, payday: Date) {
     if cash.date >= start and @is_new(cash.date, payday) { @cash += cash.amount }
   }
 
+  for resale in @people.filter_map(person => person.resale) {
+    if resale.date >= start and @is_new(resale.date, payday) { @cash += resale.proceeds }
+  }
+
+  // Someone who has had part of their share gets the rest only from cash that's nobody else's.
   for who, person in copy @people {
-    resale = person.resale else continue
-    if not @is_new(resale.date, payday) { continue }
-    if resale.date >= start { @cash += resale.proceeds }
-    if person.is_tied {
-      unshared = resale.proceeds - paid_earlier(@records, person.id, :own_home)
-      @pay(who, payday, min(person.owed, unshared), :own_home)
-    }
+    others = @people.filter(one => not @is_partly_paid(one)).sum(one => @share_left(one, payday))
+    available = if @is_partly_paid(person) { @cash - others } else { @cash }
+    @pay(who, payday, min(@share_left(person, payday), available), :own_home)
   }
 
   @last_payday = payday
+}
+
+fn Model.is_partly_paid(self, person: Person) -> Bool {
+  paid_earlier(@records, person.id, :own_home) > 0
+}
+
+// What a tied resident has yet to get of their home's proceeds, if it has sold by this day.
+fn Model.share_left(self, person: Person, day: Date) -> Money {
+  resale = person.resale else return 0
+  if not person.is_tied or resale.date > day { return 0 }
+  in_plan = @paid.filter(one => one.contract == person.id and one.basis is :own_home)
+  paid = paid_earlier(@records, person.id, :own_home) + in_plan.sum(one => one.amount)
+  min(person.owed, resale.proceeds - paid)
 }
 
 fn Model.is_new(self, date: Date, payday: Date) -> Bool {
@@ -432,6 +446,9 @@ test "a place goes to everyone who has joined the queue, unless their own home w
   records = each_village(u64(each(0..1000)))
   model = Model.new(records)
   var after_resales = copy model
+
+  // The rest of a share is as good as paid.
+  after_resales.cash += model.people.sum(one => one.owed)
   for edit person in after_resales.people { person.deadline = none }
   after_resales.pay_what_must_be_paid(0)
   waiting = after_resales.people.filter(one => {
