@@ -16,7 +16,8 @@
      guarantee in the look-ahead would be short without it, with what's overdue paid first.
 
 ## Rules that must always hold
-1. The proceeds of my home pay me first, if my contract ties my refund to it.
+1. The proceeds of my home pay me first, if my contract ties my refund to it, even if a fee is
+   lowered after they were shared out.
 2. An advance reduces my final refund by exactly the amount advanced, and the plan pays nobody more
    than they're owed.
 3. Nobody passes me in the common queue without a contractual deadline or a recorded hardship.
@@ -106,7 +107,9 @@
   refused, as when a shared home's late sale passes a tied resident by, the message is its own.
 - Firm cash and resales dated before the first month are taken to be in the opening cash. A tied
   resident's unpaid share of those proceeds is paid first, and the records are refused if the opening
-  cash doesn't cover it.
+  cash doesn't cover it, unless they've had an own-home payment above 0. The message names everyone
+  whose share has to be there, since any of them may be the one that's missing.
+- A payday lists its own-home payments in order of resale, with at most one for each resident.
 - Earlier payments are refused if they add up to more than the entry payment less the exit fee, than
   the hardships approved, or than the tied home brought in. They must be dated before the first
   month. Nothing else about them is checked, such as their order or their grounds, except for the

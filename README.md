@@ -18,6 +18,9 @@ The last day of each month is a payday, and pays in this order:
 
 1. **Own home.** A resale pays that home's resident first, if their contract is tied to it. The rest
    is common cash. If the proceeds are too little, what's unpaid joins the back of the queue.
+   If a resident has an earlier own-home payment and some of their share is left, as after a fee is
+   lowered, every payday pays what it can of that from the common cash, however little. Several go
+   in order of resale, with ties as in the queue, and none takes another tied resident's share.
 2. **Guarantees** that can't wait for the next month's end, earliest date first.
 3. **Hardship advances,** in the order that they were recorded.
 4. **The common queue,** in order of leaving. The front is paid in full before the next gets a turn.

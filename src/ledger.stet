@@ -8,10 +8,11 @@ import ./records { Amount, Basis, Money }
 // A departed resident, as things stand before the first payday.
 pub data Account {
   owed: Amount,
-  is_tied: Bool,         // Whether the refund is tied to their own home.
-  queued_on: Date?,      // The day they join the common queue, if they ever do.
-  due_on: Date? = none,  // The day from which a guarantee may be paid.
-}
+  is_tied: Bool,              // Whether the refund is tied to their own home.
+  queued_on: Date?,           // The day they join the common queue, if they ever do.
+  due_on: Date? = none,       // The day from which a guarantee may be paid.
+  rest_of_share: Amount = 0,  // What the common cash owes them of an earlier resale of their home.
+} where rest_of_share == 0 or (is_tied and rest_of_share <= owed)
 
 // A recorded hardship, which allows up to `amount` to be advanced from the day `from`.
 pub data Approval { account: Size, from: Date, amount: Amount }
@@ -186,20 +187,30 @@ pub fn Ledger.receive(edit self, amount: Amount) {
   @cash += amount
 }
 
-// Takes in the proceeds of this account's home.
-pub fn Ledger.receive_resale(edit self, account: Size, proceeds: Amount, payday: Date) {
-  require account < @accounts.size
-  spec share = if (old @accounts)[account].is_tied { min(proceeds, old @owed[account]) } else { 0 }
-  claim @owed == (old @owed).with_item_at(account, old @owed[account] - share)
-  claim @received == old @received + proceeds and @cash == old @cash + proceeds - share
+// Takes in a payday's proceeds, which are listed by account, and pays the tied residents in order
+// of resale. Each gets their share of these, or what the common cash can pay of the rest of an
+// earlier one.
+pub fn Ledger.receive_resales(edit self, proceeds: [Amount], payday: Date) {
+  require proceeds.size == @accounts.size
 
-  // None of the proceeds reach anyone else while a tied resident is still owed something.
-  claim if @accounts[account].is_tied and @owed[account] > 0 { @cash == old @cash }
-
-  @receive(proceeds)
-  if @accounts[account].is_tied {
-    @pay(Entry { account, payday, amount: min(proceeds, @owed[account]), basis: :own_home })
+  shares = List.filled_by(proceeds.size, at => @share(at, proceeds[at]))
+  @receive(proceeds.sum())
+  var common: Amount = @cash - shares.sum()
+  for account, share in shares {
+    amount = max(share, min(@rest_of_share(account), share + common))
+    common -= amount - share
+    if amount > 0 { @pay(Entry { account, payday, amount, basis: :own_home }) }
   }
+}
+
+fn Ledger.share(self, account: Size, proceeds: Amount) -> Amount {
+  if @accounts[account].is_tied { min(proceeds, @owed[account]) } else { 0 }
+}
+
+// What's still unpaid of an account's share of an earlier resale.
+fn Ledger.rest_of_share(self, account: Size) -> Amount {
+  paid = @accounts[account].owed - @owed[account]
+  max(@accounts[account].rest_of_share - paid, 0)
 }
 
 // Pays as much as there's cash for.

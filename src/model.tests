@@ -196,9 +196,13 @@ fn Model.take_in(edit self, payday: Date) {
 
   // Someone who has had part of their share gets the rest only from cash that's nobody else's.
   for who, person in copy @people {
-    others = @people.filter(one => not @is_partly_paid(one)).sum(one => @share_left(one, payday))
-    available = if @is_partly_paid(person) { @cash - others } else { @cash }
-    @pay(who, payday, min(@share_left(person, payday), available), :own_home)
+    var amount = @share_left(person, payday)
+    if amount > 0 and @is_partly_paid(person) {
+      others = @people.filter(one => not @is_partly_paid(one)).sum(one => @share_left(one, payday))
+      amount = min(amount, @cash - others)
+    }
+
+    @pay(who, payday, amount, :own_home)
   }
 
   @last_payday = payday
@@ -211,7 +215,7 @@ fn Model.is_partly_paid(self, person: Person) -> Bool {
 // What a tied resident has yet to get of their home's proceeds, if it has sold by this day.
 fn Model.share_left(self, person: Person, day: Date) -> Money {
   resale = person.resale else return 0
-  if not person.is_tied or resale.date > day { return 0 }
+  if not person.is_tied or person.owed == 0 or resale.date > day { return 0 }
   in_plan = @paid.filter(one => one.contract == person.id and one.basis is :own_home)
   paid = paid_earlier(@records, person.id, :own_home) + in_plan.sum(one => one.amount)
   min(person.owed, resale.proceeds - paid)

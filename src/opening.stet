@@ -39,7 +39,7 @@ pub type BadRecords =
   | home_filled(id: Text, newcomer: Text)
   | repeated_payment(id: Text, date: Date)
   | too_large
-  | proceeds_missing(owed: Amount)
+  | proceeds_missing(owed: Amount, ids: List<Text>)
   | cash(date: Date, mistake: Mistake)
 
 pub BadRecords is Shown {
@@ -51,8 +51,8 @@ pub BadRecords is Shown {
       :repeated_payment(id, date) => "contract {id} has a repeated payment on {date}, so remove "
         + "the copy, or record real payments that are alike as one sum"
       :too_large => "the amounts add up to more than can be counted"
-      :proceeds_missing(owed) =>
-        "the opening cash is less than the {owed} that earlier resales owe to their own residents"
+      :proceeds_missing(owed, ids) => "the opening cash is less than the {owed} that earlier "
+        + "resales owe to their own residents: {ids.join(", ")}"
       :cash(date, mistake) => "the cash record of {date} {mistake.message}"
     }
   }
@@ -63,7 +63,7 @@ pub data Leaver {
   left: Date,
   refund: Refund,
   deadline: Date?,
-  resale: Resale?,            // Its proceeds are the part that hasn't been shared out yet.
+  resale: Resale?,            // An earlier one's proceeds are what the opening cash holds for them.
   hardships: List<Hardship>,  // Each one's amount is the part that hasn't been advanced yet.
   advanced: Amount,
   overpaid: Amount,  // What late fees have left them with beyond their refund.
@@ -109,7 +109,12 @@ pub fn Opening.of(village: Village) -> Opening {
     proceeds_add_up(leavers, village, day)
   }
 
-  if tied_up > village.opening_cash { fail BadRecords.proceeds_missing(tied_up) }
+  if tied_up > village.opening_cash {
+    unpaid =
+      leavers.filter(one => one.resale is some(sale) and sale.date < start and sale.proceeds > 0)
+    fail BadRecords.proceeds_missing(tied_up, unpaid.map(leaver => leaver.contract.id))
+  }
+
   Opening { leavers, approvals: approvals_of(leavers), cash: village.opening_cash - tied_up }
 }
 
@@ -346,11 +351,22 @@ fn File.leaver(self, left: Date, village: Village) -> Leaver {
 
   is_tied = @contract.funding is :own_home
   deadline = @deadline(left)
+  owed = max(refund.amount - paid, 0)
+
+  // The opening cash has to hold their share of an earlier resale, unless that was already shared
+  // out. Then a fee may have been lowered since, with the surplus spent.
+  share = min(@unshared_proceeds(is_tied, start), owed)
+  rest_of_share = if @paid_as(:own_home) > 0 { share } else { 0 }
+  resale = @resale.map(one => {
+    if one.date < start { Resale { ..one, proceeds: share - rest_of_share } } else { one }
+  })
+
   account = Account {
-    owed: max(refund.amount - paid, 0),
+    owed,
     is_tied,
     queued_on: if is_tied { @resale?.date } else { left },
     due_on: deadline.map(date => due_date(date, left)),
+    rest_of_share,
   }
 
   Leaver {
@@ -358,7 +374,7 @@ fn File.leaver(self, left: Date, village: Village) -> Leaver {
     left,
     refund,
     deadline,
-    resale: @unshared_resale(account, start),
+    resale,
     hardships: @unadvanced_hardships(start, village.smallest_payment),
     advanced: @paid_as(:advance),
     overpaid: max(paid - refund.amount, 0),
@@ -442,21 +458,14 @@ fn due_date(deadline: Date, left: Date) -> Date {
   month.first_day().plus_days(-1) else panic("the resident left in an earlier month")
 }
 
-// An earlier resale's proceeds are in the opening cash, but a tied resident's share is still
-// theirs.
-fn File.unshared_resale(self, account: Account, start: Date) -> Resale? {
+// What a tied home brought in before `start`, less what it has paid its resident.
+fn File.unshared_proceeds(self, is_tied: Bool, start: Date) -> Amount {
   past_proceeds: Amount = match @resale {
-    some(resale) if account.is_tied and resale.date < start => resale.proceeds
+    some(resale) if is_tied and resale.date < start => resale.proceeds
     else => 0
   }
 
   unshared = past_proceeds - @paid_as(:own_home)
   if unshared < 0 { fail @bad(:proceeds_overdrawn) }
-
-  resale = try @resale
-  if resale.date >= start {
-    resale
-  } else {
-    Resale { ..resale, proceeds: min(unshared, account.owed) }
-  }
+  unshared
 }

@@ -77,7 +77,68 @@ test "proceeds that arrived before the first month still pay their own resident 
   add_resale(edit records, "tied", "2026-12-10", 110)
   add_resale(edit records, "queued", "2026-12-10", 999)
   expect payments(records) == ["2027-01-31 tied 80.00 own_home", "2027-01-31 queued 30.00 queue"]
-  expect Plan.of(Village { ..records, opening_cash: 79.99 }) fails :proceeds_missing(80)
+  expect Plan.of(Village { ..records, opening_cash: 79.99 }) fails BadRecords.proceeds_missing(80, [
+    "tied",
+  ])
+}
+
+// Their home sold for 150 and paid them 95 of their 100, before a fee of 5 was taken back.
+fn add_partly_paid(edit records: Village, id: Str, resold: Str) {
+  add_leaver(edit records, contract(id, 100, :own_home), "2026-06-01")
+  add_resale(edit records, id, resold, 150)
+  add_payment(edit records, id, "2026-12-31", 95, :own_home)
+}
+
+test "the rests of shares are paid in order of resale, with ties as in the queue" {
+  var records = village(7)
+  add_partly_paid(edit records, "a", "2026-12-20")
+  add_partly_paid(edit records, "b", "2026-12-10")
+  add_partly_paid(edit records, "c", "2026-12-10")
+  records.contracts[2].moved_in = day("2019-01-01")
+  add_leaver(edit records, guaranteed(contract("overdue", 100), "2026-12-01"), "2026-01-01")
+  add_cash(edit records, "2027-03-01", 9)
+  expect payments(records) == [
+    "2027-01-31 c 5.00 own_home",
+    "2027-01-31 b 2.00 own_home",
+    "2027-03-31 b 3.00 own_home",
+    "2027-03-31 a 5.00 own_home",
+    "2027-03-31 overdue 1.00 guarantee",
+  ]
+}
+
+test "the rest of a share takes another tied home's surplus, and not its resident's share" {
+  var records = village(81)
+  add_partly_paid(edit records, "a", "2026-12-01")
+  for id in ["earlier", "later"] {
+    add_leaver(edit records, contract(id, 80, :own_home), "2026-06-01")
+  }
+
+  add_resale(edit records, "earlier", "2026-12-10", 150)
+  add_resale(edit records, "later", "2027-01-10", 82)
+  expect payments(records) == [
+    "2027-01-31 a 3.00 own_home",
+    "2027-01-31 earlier 80.00 own_home",
+    "2027-01-31 later 80.00 own_home",
+  ]
+
+  records.opening_cash = 79.99
+  expect Plan.of(records) fails BadRecords.proceeds_missing(80, ["earlier"])
+}
+
+test "what a lowered fee adds beyond the home's proceeds waits in the queue" {
+  var records = village(10)
+  add_leaver(edit records, contract("front", 100), "2026-01-01")
+  add_partly_paid(edit records, "a", "2026-12-01")
+  records.resales[0].proceeds = 97
+  expect payments(records) == ["2027-01-31 a 2.00 own_home", "2027-01-31 front 8.00 queue"]
+  expect Plan.of(records).standings[1].place == 2
+}
+
+test "an own-home payment of 0 doesn't excuse a share that's missing from the opening cash" {
+  var records = village()
+  for id in ["a", "b"] { add_partly_paid(edit records, id, "2026-12-01") }
+  for edit payment in records.payments { payment.amount = 0 }
+  expect Plan.of(records) fails BadRecords.proceeds_missing(200, ["a", "b"])
 }
 
 // Two residents, each with a contract of their own, are tied to one home. It sells for 100.

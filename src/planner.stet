@@ -109,18 +109,17 @@ fn Planner.take_in(edit self, payday: Date, today: [Event]) {
   claim has_shared_out(@ledger, old @ledger, today)
   claim has_taken_in(self, old self, today)
 
-  for at, event in today {
-    invariant follows_with(@ledger, old @ledger, payday, :own_home)
-    invariant has_shared_out(@ledger, old @ledger, today[..at])
-    invariant has_taken_in(self, old self, today[..at])
-
+  var proceeds = List.filled(@ledger.accounts.size, Amount(0))
+  for event in today {
     match event.what {
       :cash(amount) => @ledger.receive(amount)
-      :resale(account, proceeds) => @ledger.receive_resale(account, proceeds, payday)
+      :resale(account, amount) => proceeds[account] += amount
       :falls_due(account, deadline) => @due.push((deadline, account))
       :claim_opens => {}
     }
   }
+
+  @ledger.receive_resales(proceeds, payday)
 }
 
 fn Planner.pay_guarantees(edit self, payday: Date, ahead: [Event]) {
