@@ -124,10 +124,12 @@ resident leaves in that month. Guarantees **rank** by when they fall due, then b
 queue's order. A **turn** is a payment to the front of the queue.
 
 1. **Own home.** On the first payday on or after the resale, a tied resident gets its proceeds, up to
-   all that they're owed, before any guarantee, advance or turn. If their home is resold under another
-   contract once they've left, or another contract moves into it, and they're still owed, there's no
-   plan until they have a resale of their own. That needs both contracts to spell the home just the
-   same.
+   all that they're owed, before any guarantee, advance or turn.
+   - If they have an earlier own-home payment, the rest of their share may take several paydays. No
+     guarantee, advance or turn is paid until they've had it, and their home pays them no more.
+   - If their home is resold under another contract once they've left, or another contract moves into
+     it, and they're still owed, there's no plan until they have a resale of their own. That needs
+     both contracts to spell the home just the same.
 2. **Refunds.** A refund is the entry payment less the exit fee and the other fees, or else 0, and
    the exit fee is right to the cent. Each departure has a standing, whose advances, final refund,
    and unpaid and overpaid amounts agree with the earlier payments and the plan's. The plan pays
@@ -152,7 +154,8 @@ queue's order. A **turn** is a payment to the front of the queue.
 
 It's also proved that expected money gets the right planned date, and is refused if it's from before
 the first month. Money is paid only on paydays, in the four steps' order, and an extra payday pays only
-own homes and the guarantees dated by then.
+own homes and the guarantees dated by then. A payday that leaves the rest of a share unpaid keeps no
+cash, and pays none of the rest of a share from a later resale.
 
 **The smallest payment.** It's proved that a turn below it finishes a refund. So does a guarantee's
 payment, unless it's made on its date, or before it when another guarantee falls due in between. An

@@ -126,6 +126,42 @@ pub spec fn follows_with(ledger: Ledger, earlier: Ledger, payday: Date, basis: B
     and every at in earlier.entries.size..ledger.entries.size { ledger.entries[at].basis == basis }
 }
 
+// What an account gets of its own home's proceeds.
+pub spec fn own_share(ledger: Ledger, at: Int, proceeds: Money) -> Money {
+  account = ledger.accounts.get(at) else return 0
+  if account.is_tied { min(proceeds, ledger.owed[at]) } else { 0 }
+}
+
+pub spec fn rest_left(ledger: Ledger, at: Int) -> Money {
+  account = ledger.accounts.get(at) else return 0
+  max(account.rest_of_share - (account.owed - ledger.owed[at]), 0)
+}
+
+pub spec fn owes_rests(ledger: Ledger) -> Bool {
+  any at in 0..ledger.accounts.size { rest_left(ledger, at) > 0 }
+}
+
+// Since `earlier`, an account has had all its share of these proceeds, and beyond that no more than
+// the rest of an earlier share.
+pub spec fn has_had_share(ledger: Ledger, earlier: Ledger, at: Int, proceeds: Money) -> Bool {
+  paid = (earlier.owed.get(at) else 0) - (ledger.owed.get(at) else 0)
+  share = own_share(earlier, at, proceeds)
+  has_had(ledger, earlier, at, paid) and share <= paid <= max(share, rest_left(earlier, at))
+}
+
+// Whether an account has had just this much since `earlier`, all from its own home.
+spec fn has_had(ledger: Ledger, earlier: Ledger, at: Int, paid: Money) -> Bool {
+  (earlier.owed.get(at) else 0) - (ledger.owed.get(at) else 0) == paid
+    and paid_to_as(ledger.entries, at, :own_home)
+      == paid_to_as(earlier.entries, at, :own_home) + paid
+}
+
+spec fn is_in_turn(ledger: Ledger, earlier: Ledger, at: Int, proceeds: Money) -> Bool {
+  paid = (earlier.owed.get(at) else 0) - (ledger.owed.get(at) else 0)
+  paid == own_share(earlier, at, proceeds)
+    or every sooner in 0..at { rest_left(ledger, sooner) == 0 }
+}
+
 // The only grounds on which anyone is paid.
 spec fn is_entitled(
   accounts: [Account],
@@ -192,11 +228,28 @@ pub fn Ledger.receive(edit self, amount: Amount) {
 // earlier one.
 pub fn Ledger.receive_resales(edit self, proceeds: [Amount], payday: Date) {
   require proceeds.size == @accounts.size
+  claim follows_with(self, old self, payday, :own_home)
+  claim @received == old @received + proceeds.sum()
+  claim every at, amount in proceeds { has_had_share(self, old self, at, amount) }
+
+  // No cash is left for anyone else until the rests of all the shares are paid.
+  claim @cash == 0 or not owes_rests(self)
+
+  // Nobody gets the rest of theirs before someone whose home was resold sooner.
+  claim every later, amount in proceeds { is_in_turn(self, old self, later, amount) }
 
   shares = List.filled_by(proceeds.size, at => @share(at, proceeds[at]))
   @receive(proceeds.sum())
   var common: Amount = @cash - shares.sum()
   for account, share in shares {
+    invariant follows_with(self, old self, payday, :own_home)
+    invariant @received == old @received + proceeds.sum()
+    invariant @cash == common + shares[account..].sum()
+    invariant every at in 0..account { has_had_share(self, old self, at, proceeds[at]) }
+    invariant every at in 0..account { common == 0 or rest_left(self, at) == 0 }
+    invariant every at in 0..account { is_in_turn(self, old self, at, proceeds[at]) }
+    invariant every at in account..shares.size { has_had(self, old self, at, 0) }
+
     amount = max(share, min(@rest_of_share(account), share + common))
     common -= amount - share
     if amount > 0 { @pay(Entry { account, payday, amount, basis: :own_home }) }

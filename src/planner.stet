@@ -3,7 +3,7 @@ part proofs/planner, proofs/slips, proofs/unpaid
 
 import time { Date }
 import ./forecast { first_in_need, spare_cash }
-import ./ledger { Ledger, follows, follows_with }
+import ./ledger { Ledger, follows, follows_with, owes_rests }
 import ./opening { Opening }
 import ./recorded { is_month_end }
 import ./records { Amount }
@@ -37,6 +37,8 @@ pub fn Planner.run_payday(edit self, payday: Date, today: [Event], ahead: [Event
 
   claim has_shared_out(@ledger, old @ledger, today)
   claim are_in_steps_from(@ledger.entries, old @ledger.entries.size)
+  claim @ledger.cash == 0 or not owes_rests(@ledger)
+  claim pays_rests_first(@ledger, old @ledger.entries.size)
 
   claim protects_coming(self, old self, payday, today, ahead)
   claim honors_today(self, old self, payday, today)
@@ -58,6 +60,7 @@ pub fn Planner.run_payday(edit self, payday: Date, today: [Event], ahead: [Event
   if not is_extra(payday) { @pay_from_spare(payday, ahead) }
 
   proof shares_stay(@ledger, taken_in.ledger, payday)
+  proof rests_stay_first(@ledger, taken_in.ledger, payday)
   proof coming_are_protected(old self, taken_in, honored, self, payday, today, ahead)
   proof todays_are_honored(old self, taken_in, honored, self, payday, today)
   proof due_are_kept(old self, taken_in, honored, self, payday, today)
@@ -108,9 +111,15 @@ fn Planner.take_in(edit self, payday: Date, today: [Event]) {
   claim follows_with(@ledger, old @ledger, payday, :own_home)
   claim has_shared_out(@ledger, old @ledger, today)
   claim has_taken_in(self, old self, today)
+  claim @ledger.cash == 0 or not owes_rests(@ledger)
 
   var proceeds = List.filled(@ledger.accounts.size, Amount(0))
-  for event in today {
+  for at, event in today {
+    invariant follows(@ledger, old @ledger, payday) and @ledger.entries == old @ledger.entries
+    invariant @ledger.received + proceeds.sum() == old @ledger.received + inflow(today[..at])
+    invariant proceeds.size == @ledger.accounts.size and @due == all_due(old self, today[..at])
+    invariant every account, amount in proceeds { amount == proceeds_for(today[..at], account) }
+
     match event.what {
       :cash(amount) => @ledger.receive(amount)
       :resale(account, amount) => proceeds[account] += amount

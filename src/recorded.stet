@@ -95,21 +95,26 @@ pub spec fn has_recorded_deadline(leaver: Leaver) -> Bool {
     }
 }
 
-// Of a resale from before the plan, only what a tied resident has yet to be given is left.
+// Of a resale from before the plan, only what a tied resident has yet to be given is left. That's
+// in the opening cash, unless they've had an own-home payment.
 pub spec fn has_recorded_resale(leaver: Leaver, village: Village) -> Bool {
   id = leaver.contract.id
-  recorded = resale_of(village.resales, id) else return leaver.resale is none
+  rest = leaver.account.rest_of_share
+  recorded = resale_of(village.resales, id) else return leaver.resale is none and rest == 0
   resale = leaver.resale else return false
-  unshared = recorded.proceeds - paid_as(village.payments, id, :own_home)
-  resale.date == recorded.date
-    and resale.proceeds
-      == if recorded.date >= village.month.first_day() {
-        recorded.proceeds
-      } else if leaver.account.is_tied {
-        min(unshared, leaver.account.owed)
-      } else {
-        0
-      }
+  if resale.date != recorded.date { return false }
+  if recorded.date >= village.month.first_day() {
+    return resale.proceeds == recorded.proceeds and rest == 0
+  }
+
+  shared = paid_as(village.payments, id, :own_home)
+  share = if leaver.account.is_tied {
+    min(recorded.proceeds - shared, leaver.account.owed)
+  } else {
+    0
+  }
+
+  resale.proceeds + rest == share and (if shared > 0 { resale.proceeds == 0 } else { rest == 0 })
 }
 
 // On any day of the plan, the hardships that are left are those recorded by then, less the earlier

@@ -40,6 +40,7 @@ pub spec fn keeps_to_paydays(payments: [Payment], leavers: [Leaver], village: Vi
 // is paid.
 pub spec fn homes_pay_first(payments: [Payment], leavers: [Leaver], village: Village) -> Bool {
   are_in_steps(payments)
+    and rests_come_first(payments, leavers)
     and every leaver in leavers { has_own_share(payments, leaver, leavers, village) }
 }
 
@@ -61,7 +62,18 @@ pub spec fn step_of(basis: Basis) -> Int {
   }
 }
 
-// A tied resident gets the proceeds, up to all that they were owed when the home sold.
+// No guarantee, advance or turn is paid until everyone has had the rest of an earlier share.
+pub spec fn rests_come_first(payments: [Payment], leavers: [Leaver]) -> Bool {
+  every at, payment in payments {
+    every leaver in leavers {
+      payment.basis is :own_home
+        or paid(payments[..at], leaver.contract.id) >= leaver.account.rest_of_share
+    }
+  }
+}
+
+// A tied resident gets the proceeds, up to all that they were owed when the home sold. If those
+// were shared out before the plan, the rest of their share waits for common cash.
 pub spec fn has_own_share(
   payments: [Payment],
   leaver: Leaver,
@@ -71,6 +83,7 @@ pub spec fn has_own_share(
   id = leaver.contract.id
   share = paid_as(payments, id, :own_home)
   (true, some(resale)) = (leaver.account.is_tied, leaver.resale) else return share == 0
+  if leaver.account.rest_of_share > 0 { return share <= leaver.account.rest_of_share }
   share == min(resale.proceeds, leaver.account.owed - paid_before(payments, id, resale.date))
     and every one in payments {
       if one.contract == id and one.basis is :own_home {

@@ -2,7 +2,7 @@
 // sight, and those paydays spent nothing that it could have had.
 part of plan
 
-import ../ledger { payee_was_owed }
+import ../ledger { owes_rests, payee_was_owed }
 import ../planner { cost_nothing, falls_short, honors_today, is_paid_anyway, protects_coming }
 import ../recorded { is_in_sight }
 import ../rules { comes_first, protects_date, sells_in_time }
@@ -74,12 +74,13 @@ proof fn dates_step(
   require earlier.ledger.accounts == leavers.map(leaver => leaver.account)
   require protects_coming(planner, earlier, payday, events[done..end], events[end..horizon])
   require honors_today(planner, earlier, payday, events[done..end])
-  require guards_dates(earlier, events, done, leavers, village)
+  require guards_dates(earlier, events, done, leavers, village), pays_rests_first(earlier.ledger, 0)
   claim guards_dates(planner, events, end, leavers, village)
 
   before = earlier.ledger.entries
   entries = planner.ledger.entries
   prove every entry in before { entry.payday < payday }
+  only_homes_so_far(earlier.ledger)
   prove every at, event in events {
     if village.month.first_day() < event.date and is_short(planner, events, end, at) {
       is_blameless(entries, event, leavers, village)
@@ -101,12 +102,12 @@ proof fn dates_step(
         prove done <= at and events[done..end][..at - done + 1] == events[done..at + 1]
 
         // It's unpaid today, so it was short already, and today has no advances or turns.
-        prove is_short(earlier, events, done, at)
+        prove owes_rests(earlier.ledger) or is_short(earlier, events, done, at)
         stays_blameless(before, entries, event, leavers, village)
       } else if at < horizon {
         coming = events[end..horizon][..at + 1 - end]
         prove events[done..end] + coming == events[done..at + 1]
-        prove is_short(earlier, events, done, at)
+        prove (owes_rests(earlier.ledger) or is_short(earlier, events, done, at))
           and cost_nothing(planner.ledger, before.size, coming)
         prove every added in before.size..entries.size {
           if entries[added].basis is :advance | :queue {
@@ -137,6 +138,23 @@ proof fn dates_step(
         }
       }
     }
+  }
+}
+
+// While the rest of a share is owed, there's been no advance or turn to blame.
+proof fn only_homes_so_far(ledger: Ledger) {
+  spec entries = ledger.entries
+
+  require pays_rests_first(ledger, 0)
+
+  claim not owes_rests(ledger) or every entry in entries { entry.basis is :own_home }
+
+  prove every at in 0..entries.size {
+    every account in 0..ledger.accounts.size {
+      paid_to(entries[..at], account) <= paid_to(entries, account)
+    }
+  } by {
+    prove entries == entries[..at] + entries[at..]
   }
 }
 

@@ -7,15 +7,15 @@ import ../ledger {
   turns_come_in_order,
 }
 import ../misses { are_by_date, describes, shortfall_of }
-import ../planner { are_in_steps_from, has_shared_out, share_of }
+import ../planner { are_in_steps_from, has_shared_out, is_share, pays_rests_first, share_of }
 import ../recorded {
-  advanced_by, are_approved, has_recorded_hardships, is_ahead, is_plans_month_end, paid, paid_as,
-  paid_before, paid_by,
+  advanced_by, are_approved, has_recorded_hardships, has_recorded_resale, is_ahead,
+  is_plans_month_end, paid, paid_as, paid_before, paid_by,
 }
 import ../records { Basis, Money }
 import ../rules {
   are_balanced, are_in_steps, has_grounds, has_own_share, is_standing_of, owed_after, received_by,
-  step_of, unpaid_on,
+  rests_come_first, step_of, unpaid_on,
 }
 import ../standings { shows }
 import ../timeline { Event, inflow, inflow_by, is_recorded, date_in_plan, proceeds_for }
@@ -267,7 +267,9 @@ spec fn pays_homes(ledger: Ledger, done: [Event], leavers: [Leaver], village: Vi
       (entries[sooner].payday, step_of(entries[sooner].basis))
         <= (entries[later].payday, step_of(entries[later].basis))
     }
-  }) and every at in 0..leavers.size { pays_home(entries, done, at, leavers, village) }
+  })
+    and pays_rests_first(ledger, 0)
+    and every at in 0..leavers.size { pays_home(entries, done, at, leavers, village) }
 }
 
 spec fn pays_home(
@@ -279,6 +281,8 @@ spec fn pays_home(
 ) -> Bool {
   leaver = leavers.get(at) else return false
   share = paid_to_as(entries, at, :own_home)
+  rest = leaver.account.rest_of_share
+  if rest > 0 { return share <= rest + proceeds_for(done, at) }
   (true, some(resale)) = (leaver.account.is_tied, leaver.resale) else return share == 0
   share
       == min(proceeds_for(done, at), leaver.account.owed - paid_to_before(entries, at, resale.date))
@@ -315,8 +319,10 @@ proof fn homes_step(
   require pays_homes(before, events[..done], leavers, village)
   require has_shared_out(ledger, before, events[done..end])
   require are_in_steps_from(ledger.entries, before.entries.size)
+  require pays_rests_first(ledger, before.entries.size)
   claim pays_homes(ledger, events[..end], leavers, village)
 
+  prove every at in 0..before.entries.size { ledger.entries[..at] == before.entries[..at] }
   prove every at in 0..leavers.size {
     pays_home(ledger.entries, events[..end], at, leavers, village)
   } by {
@@ -361,8 +367,11 @@ proof fn home_step(
 
   added = ledger.entries[before.entries.size..]
   prove ledger.entries == before.entries + added
-  prove paid_to_as(added, at, :own_home) == share_of(before, at, today)
-  if leavers[at].resale is some(resale) and leavers[at].account.is_tied {
+  prove is_share(paid_to_as(added, at, :own_home), before, at, today)
+  if leavers[at].account.rest_of_share > 0 {
+    prove paid_to_as(before.entries, at, :own_home) <= paid_to(before.entries, at)
+  } else if leavers[at].resale is some(resale) and leavers[at].account.is_tied {
+    prove paid_to_as(added, at, :own_home) == share_of(before, at, today)
     sold_on = date_in_plan(resale.date, village)
     is_done = is_past(sold_on, month, last)
     prove if is_done or sold_on > payday { proceeds_for(today, at) == 0 }
@@ -407,8 +416,19 @@ proof fn homes_follow(
     proceeds_for(events, at) == (leaver.resale?.proceeds else 0)
   }
 
+  require every leaver in leavers { has_recorded_resale(leaver, village) }
+
   claim homes_pay_first(payments, leavers, village)
 
+  prove every at in 0..payments.size {
+    every account, leaver in leavers {
+      paid(payments[..at], leaver.contract.id) == paid_to(ledger.entries[..at], account)
+    }
+  } by {
+    totals_agree(payments[..at], ledger.entries[..at], leavers, account)
+  }
+
+  prove rests_come_first(payments, leavers)
   prove every day: Date {
     if is_payday(day, payments, leavers, village) {
       is_in_plan(day, village) and is_payday_of(day, ledger.entries, leavers)

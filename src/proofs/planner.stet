@@ -5,7 +5,8 @@ import ../forecast {
   balance_after, is_spare, is_to_meet, needs_no_cash, owed_past_home, still_owed,
 }
 import ../ledger {
-  Account, Entry, cash_falls_as_much, finishes, owed_only_falls, paid_to, paid_to_as, was_in_hand,
+  Account, Entry, cash_falls_as_much, finishes, own_share, owed_only_falls, paid_to, paid_to_as,
+  rest_left, was_in_hand,
 }
 import ../records { Money }
 import ../rules { step_of }
@@ -13,14 +14,50 @@ import ../timeline { falls_due_in, may_precede, proceeds_for }
 
 // What an account gets of its own home's proceeds in these events.
 pub spec fn share_of(ledger: Ledger, at: Int, events: [Event]) -> Money {
-  account = ledger.accounts.get(at) else return 0
-  if account.is_tied { min(proceeds_for(events, at), ledger.owed[at]) } else { 0 }
+  own_share(ledger, at, proceeds_for(events, at))
+}
+
+// Whether `paid` is all of that, and beyond it no more than the rest of an earlier share.
+pub spec fn is_share(paid: Money, ledger: Ledger, at: Int, events: [Event]) -> Bool {
+  share = share_of(ledger, at, events)
+  share <= paid <= max(share, rest_left(ledger, at))
 }
 
 pub spec fn has_shared_out(ledger: Ledger, earlier: Ledger, events: [Event]) -> Bool {
   every at in 0..earlier.accounts.size {
-    paid_to_as(ledger.entries, at, :own_home)
-      == paid_to_as(earlier.entries, at, :own_home) + share_of(earlier, at, events)
+    paid = paid_to_as(ledger.entries, at, :own_home) - paid_to_as(earlier.entries, at, :own_home)
+    is_share(paid, earlier, at, events)
+  }
+}
+
+// From `start` on, only own homes are paid until everyone has had the rest of their share.
+pub spec fn pays_rests_first(ledger: Ledger, start: Size) -> Bool {
+  every at in start..ledger.entries.size {
+    every payee, account in ledger.accounts {
+      ledger.entries[at].basis is :own_home
+        or paid_to(ledger.entries[..at], payee) >= account.rest_of_share
+    }
+  }
+}
+
+proof fn rests_stay_first(ledger: Ledger, earlier: Ledger, payday: Date) {
+  require only_pays(ledger, earlier, payday), earlier.cash == 0 or not owes_rests(earlier)
+  claim ledger.cash == 0 or not owes_rests(ledger)
+  claim pays_rests_first(ledger, earlier.entries.size)
+
+  cash_falls_as_much(ledger, earlier, payday, 0)
+  prove every at in 0..ledger.accounts.size { ledger.owed[at] <= earlier.owed[at] } by {
+    owed_only_falls(ledger, earlier, payday, at)
+  }
+
+  prove every at in earlier.entries.size..ledger.entries.size {
+    every payee, account in ledger.accounts {
+      paid_to(ledger.entries[..at], payee) >= account.rest_of_share
+    }
+  } by {
+    was_in_hand(ledger, earlier, payday, at)
+    prove rest_left(earlier, payee) == 0
+    prove ledger.entries[..at] == earlier.entries + ledger.entries[earlier.entries.size..at]
   }
 }
 
@@ -160,6 +197,11 @@ pub spec fn falls_short(planner: Planner, due: Event, events: [Event]) -> Bool {
     and margin(planner, events) < 0
 }
 
+// A margin leaves out the rests of shares, since no advance or turn is paid while any is owed.
+pub spec fn was_short(planner: Planner, due: Event, events: [Event]) -> Bool {
+  owes_rests(planner.ledger) or falls_short(planner, due, events)
+}
+
 // If a coming guarantee is short after a payday, then it was short before it, and that day's
 // advances and turns cost it nothing.
 pub spec fn protects_coming(
@@ -173,7 +215,7 @@ pub spec fn protects_coming(
     if event.what is :falls_due(_, deadline)
         and deadline > payday
         and falls_short(planner, event, ahead[..at + 1]) {
-      falls_short(earlier, event, today + ahead[..at + 1])
+      was_short(earlier, event, today + ahead[..at + 1])
         and cost_nothing(planner.ledger, earlier.ledger.entries.size, ahead[..at + 1])
     }
   }
@@ -237,7 +279,7 @@ pub spec fn honors_today(planner: Planner, earlier: Planner, payday: Date, today
         and is_payable(deadline, payday)
         and planner.ledger.owed.get(account) is some(owed)
         and owed > 0 {
-      falls_short(earlier, event, today[..at + 1])
+      was_short(earlier, event, today[..at + 1])
         and every added in earlier.ledger.entries.size..entries.size {
           entries[added].basis is :own_home | :guarantee
         }
@@ -288,7 +330,7 @@ spec fn has_taken_in(planner: Planner, earlier: Planner, events: [Event]) -> Boo
   planner.ledger.accounts == earlier.ledger.accounts
     and planner.ledger.received == earlier.ledger.received + inflow(events)
     and (every at, owed in planner.ledger.owed {
-      owed == earlier.ledger.owed[at] - share_of(earlier.ledger, at, events)
+      is_share(earlier.ledger.owed[at] - owed, earlier.ledger, at, events)
     })
     and planner.due == all_due(earlier, events)
 }
@@ -408,6 +450,7 @@ proof fn margin_is_kept(
   coming: [Event],
 ) {
   require has_taken_in(taken_in, earlier, today), has_paid_by_date(honored, taken_in, payday)
+  require not owes_rests(earlier.ledger)
   claim margin(honored, coming) == margin(earlier, today + coming)
 
   accounts = range_list(0, earlier.ledger.accounts.size)
@@ -453,12 +496,15 @@ proof fn coming_are_protected(
     if event.what is :falls_due(_, deadline)
         and deadline > payday
         and falls_short(planner, event, ahead[..at + 1]) {
-      falls_short(earlier, event, today + ahead[..at + 1])
+      was_short(earlier, event, today + ahead[..at + 1])
         and cost_nothing(planner.ledger, earlier.ledger.entries.size, ahead[..at + 1])
     }
   } by {
     coming = ahead[..at + 1]
-    margin_is_kept(earlier, taken_in, honored, payday, today, coming)
+    if not owes_rests(earlier.ledger) {
+      margin_is_kept(earlier, taken_in, honored, payday, today, coming)
+    }
+
     if event.what is :falls_due(account, _) and account < planner.ledger.accounts.size {
       owed_only_falls(planner.ledger, honored.ledger, payday, account)
       owed_only_falls(honored.ledger, taken_in.ledger, payday, account)
@@ -498,7 +544,7 @@ proof fn todays_are_honored(
         and is_payable(deadline, payday)
         and planner.ledger.owed.get(account) is some(owed)
         and owed > 0 {
-      falls_short(earlier, event, today[..at + 1]) and planner.ledger == honored.ledger
+      was_short(earlier, event, today[..at + 1]) and planner.ledger == honored.ledger
     }
   } by {
     if event.what is :falls_due(account, deadline) {
@@ -564,7 +610,7 @@ proof fn unpaid_was_short(
   require today[at].date == payday <= deadline, is_payable(deadline, payday)
   require honored.ledger.owed.get(account) is some(owed) and owed > 0
   require follows(honored.ledger, taken_in.ledger, payday)
-  claim honored.due.has((deadline, account)) and falls_short(earlier, today[at], today[..at + 1])
+  claim honored.due.has((deadline, account)) and was_short(earlier, today[at], today[..at + 1])
 
   // All of the day's receipts have come in by this event.
   sooner = today[..at + 1]
@@ -589,7 +635,7 @@ proof fn unpaid_was_short(
     one <= (deadline, account) and owed.get(one.1) is some(left) and honored.ledger.cash < left
   })
 
-  if found is some((_, short)) {
+  if found is some((_, short)) and not owes_rests(earlier.ledger) {
     prove every other in accounts {
       can_wait(earlier, other, sooner) <= if other == short { 0 } else { owed[other] }
     } by {
