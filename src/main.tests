@@ -124,6 +124,12 @@ test "cash is called held only while a guarantee keeps some of it" with scenario
   with_tool(() => { expect_case("too-little-is-spare", "--json") })
 }
 
+test "a turn or an advance doesn't wait for its own resident's date" with scenarios {
+  with_tool(() => {
+    expect_case(each("turn-meets-own-date", "advance-before-own-date"))
+  })
+}
+
 test "the smallest payment can't be below 0" with scenarios {
   with_tool(() => {
     expect run_command("", input: `{"month": "2027-01", "smallest_payment": -1}`)
