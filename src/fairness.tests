@@ -2,12 +2,13 @@
 import random
 import time { Date, YearMonth }
 import ./generated {
-  each_smallest, each_village, generated_village, guessing_village, with_smallest,
+  each_smallest, each_village, generated_village, guessing_village, stalled, with_smallest,
 }
 import ./plan { Plan }
 import ./records {
   Amount, Basis, Contract, Departure, Fee, Hardship, Money, Payment, Resale, Village,
 }
+import ./samples
 
 fn payments_in(plan: Plan) -> List<Payment> { plan.months.flat_map(month => month.payments) }
 
@@ -62,6 +63,24 @@ test "a smallest payment never leaves a date shorter, when every date is in the 
       one => one.contract == miss.contract and one.shortfall >= miss.shortfall
     )
   }
+}
+
+test "having the only coming date never costs a resident a first month's advance or turn" {
+  seed = u64(each(0..1000))
+  var records = stalled(generated_village(seed), seed)
+  for edit terms in records.contracts {
+    if terms.id != "overdue" { terms.guarantee = none }
+  }
+
+  without = Plan.of(records).months[0].payments
+  first = without.first_where(one => one.basis is :advance | :queue) else return
+  for edit terms in records.contracts {
+    if terms.id == first.contract and terms.guarantee is none {
+      terms.guarantee = :date(samples.day("2027-11-30"))
+    }
+  }
+
+  expect Plan.of(records).months[0].payments.has(first)
 }
 
 test "no payment uses money that's dated after it, or a tied resident's share of their home" {
@@ -157,7 +176,13 @@ test "the order of the records doesn't matter" (seed: u64) {
 }
 
 test "recording a month's payments and planning again changes nothing" {
-  var records = each_firm_village(u64(each(0..3000)))
+  seed = u64(each(0..3000))
+  var records = if each(false, true) {
+    stalled(generated_village(seed), seed)
+  } else {
+    each_firm_village(seed)
+  }
+
   expected = records.payments + payments_in(Plan.of(records))
   for _ in 0..18 { pay_first_month(edit records) }
   expect records.payments == expected

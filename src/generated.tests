@@ -7,7 +7,7 @@ import ./records {
   Village,
 }
 import ./refund { Refund }
-import ./samples { add_hardship, add_payment, contract, day, village }
+import ./samples { add_hardship, add_leaver, add_payment, contract, day, guaranteed, village }
 
 // Its records are always valid.
 pub fn generated_village(seed: u64) -> Village {
@@ -66,6 +66,25 @@ pub fn each_smallest(records: Village, seed: u64) -> Village {
 pub fn with_smallest(records: Village, seed: u64) -> Village {
   var rng = random.new(seed ^ 0x5555)
   Village { ..records, smallest_payment: 1 + amount(edit rng) }
+}
+
+// Someone is overdue, and the cash is often too little to send them, though it could pay all of a
+// small hardship or refund.
+pub fn stalled(base: Village, seed: u64) -> Village {
+  var records = copy base, rng = random.new(seed ^ 0xaaaa)
+  records.smallest_payment = Money.units(100 * (10 + rng.below(30)))
+  overdue = guaranteed(contract("overdue", 10 + amount(edit rng)), "2026-12-31")
+  add_leaver(edit records, overdue, "2026-12-01")
+  for departure in copy records.departures {
+    if rng.below(2) == 0 { continue }
+    add_hardship(edit records, departure.contract, "2027-01-01", amount(edit rng).div(3, :down))
+  }
+
+  records
+}
+
+pub fn each_stalled_village(seed: u64) -> Village {
+  stalled(if each(false, true) { guessing_village(seed) } else { generated_village(seed) }, seed)
 }
 
 fn add_resident(edit records: Village, id: Str, edit rng: Rng) {

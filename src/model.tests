@@ -2,7 +2,7 @@
 // real one. It visits every month, and finds what can be spared by trying amounts.
 import random
 import time { Date }
-import ./generated { each_smallest, each_village, guessing_village }
+import ./generated { each_smallest, each_stalled_village, each_village, guessing_village }
 import ./misses { Miss }
 import ./plan { Plan }
 import ./records { Basis, Cash, Contract, Hardship, Money, Payment, Resale, Village }
@@ -310,23 +310,28 @@ fn Model.unpaid(self, month: Int) -> List<Person> {
     .sorted_by(one => one.deadline else one.left)
 }
 
-// While a guarantee is unpaid, the first with a date to come that would be short without the cash.
-fn Model.kept_for(self, month: Int) -> Text? {
+// While a guarantee is unpaid, the first date that stops this payment. It's a due one that hasn't
+// passed, or else another resident's that would be short without the cash, after the payment.
+fn Model.stopped_by(self, who: Size, month: Int, amount: Money) -> Text? {
   if @unpaid(month).is_empty() { return none }
   if @unpaid(month).first_where(one => one.deadline is some(date) and date > @payday(month))
       is some(one) {
     return one.id
   }
 
-  without_cash = Model { ..self, cash: 0 }
-  without_cash.coming_arrears(month).filter(one => one.amount > 0).min_by(one => one.rank)?.id
+  var without_cash = copy self
+  without_cash.pay(who, @payday(month), amount, :queue)
+  without_cash.cash = 0
+  short = without_cash.coming_arrears(month).filter(one => one.amount > 0)
+  short.filter(one => one.id != @people[who].id).min_by(one => one.rank)?.id
 }
 
 // As much of `wanted` as leaves no guarantee worse off. It comes down a dollar at a time, and then
 // goes back up by dimes and cents.
 fn Model.could_have(self, who: Size, month: Int, wanted: Money) -> Money {
   most = min(wanted, min(@cash, @people[who].owed))
-  if most == 0 or @kept_for(month) is not none { return 0 }
+  if most == 0 or @stopped_by(who, month, most) is not none { return 0 }
+  if not @unpaid(month).is_empty() { return most }
 
   arrears = @coming_arrears(month)
   var amount = most
@@ -371,7 +376,14 @@ fn Model.run_month(edit self, month: Int) {
 }
 
 test "a plan makes the same payments as the model" {
-  records = each_village(u64(each(0..3000)))
+  expect_same_payments(each_village(u64(each(0..3000))))
+}
+
+test "it does so while the cash is too little for someone who's overdue" {
+  expect_same_payments(each_stalled_village(u64(each(0..1500))))
+}
+
+fn expect_same_payments(records: Village) {
   var model = Model.new(records)
   for month in 0..=months_to_run { model.run_month(month) }
   expect Plan.of(records).months.flat_map(month => month.payments) == model.paid
@@ -401,12 +413,12 @@ fn Model.hold(self, month: Int) -> (Text, Text)? {
 
   front = waiting.first_where(one => one.joins_on() is some(date) and date <= payday)
   id: Text = try (in_need?.contract else front?.id)
-  if @kept_for(month) is some(needy) {
+  who = position(@people, id)
+  if @stopped_by(who, month, 0) is some(needy) {
     others = ([needy] + @unpaid(month).map(one => one.id)).filter(one => one != id)
     return (id, try others.first())
   }
 
-  who = position(@people, id)
   spare = @could_have(who, month, @cash)
   if spare == @cash { return none }
   hurt = @hurt_by(who, month, spare + 0.01, @coming_arrears(month))
