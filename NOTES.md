@@ -1,19 +1,10 @@
 # Notes
 
 ## Open questions for the owner
-1. **Should any part payment below `smallest_payment` still be made?** The ticket says none. But
-   rules 1, 5 and 9 outrank it, so these three are made, as they were before:
-   - A tied home's proceeds, however little it sold for. Left out, they'd pay someone else.
-   - A guarantee's payment on its date. Left out, the date would be missed with cash in hand.
-   - A guarantee's payment at the month's end before its date, if someone who has yet to leave is
-     guaranteed a day by then, in the look-ahead. Left out, the cash would go to them, and an earlier
-     advance could then be what costs them their date.
-2. **Who may have the cash of a guarantee's payment that's left out?** The ticket gives it to the
-   payments that follow. But an advance or a turn could then cost someone their date, against rules
-   5 and 9. So I chose this, which now and then makes a small finishing payment wait:
-   - Until its date, the cash waits for that guarantee. No later guarantee, advance or turn gets it.
-   - After its date, later guarantees may have it. Advances and turns may too, unless a coming
-     guarantee in the look-ahead would be short without it, with what's overdue paid first.
+1. **Should a lowered fee stop the plan if the home never paid its resident anything?** Say that a
+   guarantee or advances paid a tied resident in full, their home then sold, and all its proceeds were
+   spent. If their fee is lowered after that, they have a share but no earlier own-home payment. The
+   records are refused, as the ticket says, unless the opening cash covers the difference.
 
 ## Rules that must always hold
 1. The proceeds of my home pay me first, if my contract ties my refund to it, even if a fee is
@@ -24,14 +15,15 @@
 4. The village never pays out cash that it doesn't have, and no cash goes missing. No payment uses
    money that's dated after it, or another tied resident's share of their home.
 5. My guaranteed date in the plan is missed only if the village has no cash left at the end of that
-   day, and never because the cash went to the queue or to an advance within the look-ahead.
+   day, and never because the cash went to someone else's turn or advance within the look-ahead.
 6. If a guaranteed date is going to be missed, the plan says so, and names the first. A date that has
    already passed never hides it.
 7. A fee against someone who's been paid in full changes nobody's payments.
 8. No payment in the first month uses money that's only expected.
 9. However expected money slips within its delays, the first month's advances and turns leave no
    guaranteed date in the look-ahead any shorter, with guarantees in the rank that the planned dates
-   give them. Equal dates count as one.
+   give them. Equal dates count as one. While a passed date is unpaid, my own advance never counts
+   as costing me my date.
 10. A payment that finishes a refund is never left out for being small.
 11. With no smallest payment, or one of 0, no payment is left out.
 12. A plan's own payments, copied in once, are never refused as repeats.
@@ -42,6 +34,18 @@
   residents who have no resale last. The order of the records in the file never matters.
 - A refund can be paid in parts. The front of the queue gets whatever can be spared, and stays there.
   If that's too little to send, the rest of the queue waits too.
+- Three kinds of part payment are made even below the smallest payment:
+  - A tied home's proceeds, or the rest of its resident's share.
+  - A guarantee's payment on its date.
+  - A guarantee's payment at the month's end before its date, if someone who has yet to leave is
+    guaranteed a day by then, in the look-ahead. Left out, the cash would go to them.
+- Until its date, the cash of a guarantee's payment that's left out waits for it. No later guarantee,
+  advance or turn gets it, not even that resident's own advance.
+- After its date, later guarantees may have that cash. An advance or a turn may too, unless another
+  resident's coming date in the look-ahead would still need some of it after that payment. A date
+  needs it if it would be short without it, with what's overdue and what ranks before it paid first.
+- An advance that's stopped in that way isn't tried again that day. If a later advance or turn frees
+  it, it's paid at the next month's end.
 - Two payments to one resident on one day aren't added up to reach the smallest payment.
 - If cash waits because a guarantee's payment was left out, `held_for` is the first guarantee that
   needs it. If that's the waiting resident's own, it's the first other one that's due and unpaid, and

@@ -48,8 +48,8 @@ too little to send. The late plan uses the same amount, and earlier payments may
 
 **Own homes and guaranteed dates come first.** A tied home's proceeds are paid however small they are,
 and so is whatever cash there is on a guaranteed date. Cash that's left out of a guarantee's payment
-waits for its date. After that date, advances and turns get it only if no coming date needs any.
-[NOTES.md](NOTES.md) begins with the details.
+waits for its date. After that date, an advance or a turn gets it unless another resident's coming date
+would still need some after that payment. [NOTES.md](NOTES.md) has the details.
 
 ## Money that may come late
 Mark a resale or a cash record that's a guess with `"expected": true`, and say how late it may come
@@ -163,8 +163,8 @@ advance below it finishes a refund or uses up a hardship. A tied home's proceeds
 
 **The margin.** It's proved that a month's advances and turns add nothing to what a coming guarantee
 and those that rank before it are short together, however the expected money slips within its delays.
-While a guarantee is due and unpaid, they're paid only if each coming date could still be met with
-that one paid first. This is proved of a forecast that keeps the planned rank and ignores the smallest
+While a guarantee is due and unpaid, they're paid only if every other resident's coming date could
+still be met with that one paid first. This is proved of a forecast that keeps the planned rank and ignores the smallest
 payment. Putting the right late dates and look-ahead into that forecast is only tested.
 
 **Where the proofs stop.**

@@ -93,9 +93,19 @@ pub fn spare_cash(ledger: Ledger, payee: Size, ahead: [Event]) -> Spare {
 }
 
 // The first guarantee that's dated after `payday`, and that the money in `events` can't meet
-// without the cash in hand. Those that come before it are paid first.
-pub fn first_in_need(ledger: Ledger, payday: Date, events: [Event]) -> Size? {
-  claim (result is none) == needs_no_cash(ledger, payday, events)
+// without the cash in hand, once `payee` has had `amount` of it. Those that come before it are paid
+// first. The payee's own doesn't count. With no payee, `amount` helps as much as a payment could.
+pub fn first_in_need(
+  ledger: Ledger,
+  payee: Size?,
+  amount: Amount,
+  payday: Date,
+  events: [Event],
+) -> Size? {
+  proved require if payee is some(paid) { paid < ledger.accounts.size }
+  claim if payee is some(paid) {
+    (result is none) == needs_no_cash(ledger, paid, amount, payday, events)
+  }
 
   var balance: Money = 0
   var owed = copy ledger.owed  // Only a resident's own home comes off this.
@@ -110,7 +120,7 @@ pub fn first_in_need(ledger: Ledger, payday: Date, events: [Event]) -> Size? {
 
     proof balance_step(ledger, events, at)
     match event.what {
-      :cash(amount) => balance += amount
+      :cash(receipt) => balance += receipt
       :resale(account, proceeds) => {
         share = if ledger.accounts[account].is_tied { min(proceeds, owed[account]) } else { 0 }
         owed[account] -= share
@@ -119,7 +129,11 @@ pub fn first_in_need(ledger: Ledger, payday: Date, events: [Event]) -> Size? {
       :falls_due(account, deadline) => {
         if not is_due[account] { balance -= owed[account] }
         is_due[account] = true
-        if deadline > payday and owed[account] > 0 and balance < 0 { return account }
+        if account == payee or deadline <= payday or owed[account] == 0 { continue }
+
+        // The payment helps only as far as the payee would have been paid by now anyway.
+        cost = if payee is some(paid) and not is_due[paid] { min(amount, owed[paid]) } else { 0 }
+        if balance + amount - cost < 0 { return account }
       }
       :claim_opens => {}
     }
@@ -128,8 +142,24 @@ pub fn first_in_need(ledger: Ledger, payday: Date, events: [Event]) -> Size? {
   none
 }
 
-pub spec fn needs_no_cash(ledger: Ledger, payday: Date, events: [Event]) -> Bool {
-  every at, event in events { not is_in_need(ledger, payday, event, events[..at + 1]) }
+pub spec fn needs_no_cash(
+  ledger: Ledger,
+  payee: Int,
+  amount: Money,
+  payday: Date,
+  events: [Event],
+) -> Bool {
+  every at, event in events {
+    so_far = events[..at + 1]
+    cost = min(amount, still_owed(ledger, payee, so_far))
+    if is_to_meet(ledger, payday, event, so_far) and not is_date_of(event, payee) {
+      balance_after(ledger, so_far) - cost >= ledger.cash - amount
+    }
+  }
+}
+
+pub spec fn is_date_of(due: Event, account: Int) -> Bool {
+  due.what is :falls_due(at, _) and at == account
 }
 
 pub spec fn is_in_need(ledger: Ledger, payday: Date, due: Event, events: [Event]) -> Bool {

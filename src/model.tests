@@ -2,7 +2,7 @@
 // real one. It visits every month, and finds what can be spared by trying amounts.
 import random
 import time { Date }
-import ./generated { each_smallest, each_stalled_village, each_village, guessing_village }
+import ./generated { each_smallest, each_stalled_village, each_village, guessing_village, stalled }
 import ./misses { Miss }
 import ./plan { Plan }
 import ./records { Basis, Cash, Contract, Hardship, Money, Payment, Resale, Village }
@@ -419,6 +419,7 @@ fn Model.hold(self, month: Int) -> (Text, Text)? {
     return (id, try others.first())
   }
 
+  if not @unpaid(month).is_empty() { return none }
   spare = @could_have(who, month, @cash)
   if spare == @cash { return none }
   hurt = @hurt_by(who, month, spare + 0.01, @coming_arrears(month))
@@ -434,7 +435,8 @@ fn Model.expected_in(self, month: Int) -> Money {
 }
 
 test "a plan's months and standings end up as the model's do" {
-  records = each_village(u64(each(0..1000)))
+  seed = u64(each(0..1000))
+  records = if each(false, true) { each_stalled_village(seed) } else { each_village(seed) }
   plan = Plan.of(records)
   var model = Model.new(records)
   for month in 0..=months_to_run {
@@ -476,8 +478,21 @@ test "a place goes to everyone who has joined the queue, unless their own home w
   for at, standing in placed { expect standing.place == at + 1 }
 }
 
+// The advances and turns that were paid while a passed date was unpaid. They keep the cash from
+// building up for that date as soon, which can change what's left for their own resident's.
+fn paid_past_a_date(plan: Plan) -> List<Payment> {
+  plan.months.flat_map(month => month.payments).filter(payment => {
+    payment.basis is :advance | :queue and plan.standings.any(one => {
+      is_settled = one.owed == 0 or (one.paid_in_full_on is some(date) and date <= payment.date)
+      one.deadline is some(deadline) and deadline < payment.date and not is_settled
+    })
+  })
+}
+
 test "a date is missed only if it would be with no queue and no advances, and by as much" {
-  records = Village { ..each_village(u64(each(0..1000))), look_ahead_months: none }
+  seed = u64(each(0..1000))
+  base = if each(false, true) { each_stalled_village(seed) } else { each_village(seed) }
+  records = Village { ..base, look_ahead_months: none }
   var model = Model.new(records)
   for month in 0..=months_to_run { model.pay_what_must_be_paid(month) }
 
@@ -494,13 +509,20 @@ test "a date is missed only if it would be with no queue and no advances, and by
   expected.sort_by(miss => miss.deadline)
   plan = Plan.of(records)
   expect plan.overdue == expected.filter(miss => miss.deadline.year < 2027)
-  expect plan.missed == expected.filter(miss => miss.deadline.year >= 2027)
+  own = paid_past_a_date(plan)
+  expect plan.missed.filter(miss => not has_had_one(miss, own))
+    == expected.filter(miss => miss.deadline.year >= 2027 and not has_had_one(miss, own))
+}
+
+fn has_had_one(miss: Miss, payments: [Payment]) -> Bool {
+  payments.any(one => one.contract == miss.contract and one.date < miss.deadline)
 }
 
 // What's unpaid on this date, of all the guarantees that have it and are in the first look-ahead.
-fn Model.short_on(self, date: Date) -> Money {
+fn Model.short_on(self, date: Date, except: [Text]) -> Money {
   last = @records.look_ahead_months else months_to_run
-  @people.filter(one => one.deadline == date and @is_due(one, last)).sum(person => {
+  counted = @people.filter(one => one.deadline == date and not except.has(one.id))
+  counted.filter(one => @is_due(one, last)).sum(person => {
     person.owed
       + @paid.filter(one => one.contract == person.id and one.date > date).sum(one => one.amount)
   })
@@ -509,8 +531,14 @@ fn Model.short_on(self, date: Date) -> Money {
 // Each of these is planned anew, so it has the queue order that the real dates give.
 test "however expected money slips, the first month's advances and turns leave no date shorter" {
   seed = u64(each(0..3000))
-  records = each_smallest(guessing_village(seed), seed)
-  first = Plan.of(records).months[0]
+  base = guessing_village(seed)
+  records = if each(false, true) { stalled(base, seed) } else { each_smallest(base, seed) }
+  plan = Plan.of(records)
+  first = plan.months[0]
+
+  // A resident's own advance never counts as costing them their date.
+  own = paid_past_a_date(plan).filter(one => one.date == first.payday and one.basis is :advance)
+  advanced = own.map(one => one.contract)
   var rng = random.new(seed)
   for _ in 0..5 {
     actual = slipped(records, first.payday, (planned, late) => {
@@ -532,7 +560,7 @@ test "however expected money slips, the first month's advances and turns leave n
     }
 
     for date in paid.people.filter_map(one => one.deadline) {
-      expect paid.short_on(date) <= unpaid.short_on(date)
+      expect paid.short_on(date, advanced) <= unpaid.short_on(date, advanced)
     }
   }
 }

@@ -152,13 +152,13 @@ fn run_months(village: Village, opening: Opening) -> (List<Month>, Ledger) {
   events = events_of(village, opening)
   var planner = Planner.new(opening, village.smallest_payment)
   var months = List<Month>(), done: Size = 0
-  while done < events.size {
+  var next: YearMonth? = village.month
+  while next is some(month) {
     invariant is_between_months(planner.ledger, events, done)
     invariant is_ledger_of(payments_in(months), planner.ledger, leavers)
     invariant counts_cash(months, planner.ledger, events[..done], opening, village)
     invariant keeps_rules(planner, events, done, none, opening, village)
 
-    month = events[done].date.year_month()
     entries_before = planner.ledger.entries.size
     received_before = if months.is_empty() { village.opening_cash } else { planner.ledger.received }
     spec before = planner.ledger
@@ -191,6 +191,10 @@ fn run_months(village: Village, opening: Opening) -> (List<Month>, Ledger) {
       months_before, months, before, ledger, received, events, done, end, payday, opening, village,
     )
     done = end
+
+    // While a guarantee is unpaid, an advance or a turn can free one that was stopped before it.
+    may_free = not planner.due.is_empty() and payments.any(one => one.basis is :advance | :queue)
+    next = if may_free { month.plus_months(1) } else { events.get(done)?.date.year_month() }
   }
 
   proof paydays_follow(payments_in(months), planner, leavers, village)

@@ -74,7 +74,7 @@ pub fn Planner.hold(self, payday: Date, ahead: [Event]) -> Hold? {
   if @ledger.cash == 0 { return none }
   waiting = try @first_waiting(payday)
   late = if_late(ahead)
-  if @kept_for(payday, late) is some(needy) {
+  if @stopped_by(waiting, 0, payday, late) is some(needy) {
     if needy != waiting { return Hold { waiting, guaranteed: needy } }
     (_, guaranteed) = try @due.first_where(((_, account)) => account != waiting)
     return Hold { waiting, guaranteed }
@@ -88,15 +88,24 @@ pub fn Planner.hold(self, payday: Date, ahead: [Event]) -> Hold? {
   Hold { waiting, guaranteed }
 }
 
-// Cash that's left while a guarantee is due and unpaid was too little to send. Any later guarantee
-// may get it, whatever its rank, so it's all kept if one of them needs any.
-fn Planner.kept_for(self, payday: Date, ahead: [Event]) -> Size? {
-  claim (result is none)
-    == (@due.is_empty() or needs_no_cash(@ledger, payday, as_events(@due, payday) + ahead))
+// The first date that stops this payment, while a guarantee is due and unpaid. The cash was too
+// little to send to that one, and waits for its date. After that, any later guarantee may get the
+// cash, whatever its rank, so it's all kept if another resident's would still need any.
+fn Planner.stopped_by(self, payee: Size?, amount: Amount, payday: Date, ahead: [Event]) -> Size? {
+  proved require if payee is some(at) { at < @ledger.accounts.size }
 
   if @due.is_empty() { return none }
+  if @due.first_where(((deadline, _)) => deadline > payday) is some((_, account)) { return account }
   unpaid = @due.map(((deadline, at)) => Event { date: payday, what: :falls_due(at, deadline) })
-  first_in_need(@ledger, payday, unpaid + ahead)
+  first_in_need(@ledger, payee, amount, payday, unpaid + ahead)
+}
+
+// How much of `wanted` the guarantees let this payee have.
+fn Planner.allowed(self, payee: Size, wanted: Amount, payday: Date, ahead: [Event]) -> Amount {
+  proved require payee < @ledger.accounts.size
+
+  amount = min(wanted, spare_cash(@ledger, payee, ahead).amount)
+  if @stopped_by(payee, amount, payday, ahead) is none { amount } else { 0 }
 }
 
 fn Planner.first_waiting(self, payday: Date) -> Size? {
@@ -189,7 +198,6 @@ fn Planner.pay_from_spare(edit self, payday: Date, ahead: [Event]) {
 
   if @ledger.cash == 0 or @first_waiting(payday) is none { return }
   late = if_late(ahead)
-  if @kept_for(payday, late) is not none { return }
   @pay_advances(payday, late)
   @pay_queue(payday, late)
   proof late_covers_all(@ledger, old @ledger, payday, ahead, late)
@@ -198,26 +206,34 @@ fn Planner.pay_from_spare(edit self, payday: Date, ahead: [Event]) {
 
 fn Planner.pay_advances(edit self, payday: Date, ahead: [Event]) {
   claim takes_only_spare(@ledger, old @ledger, ahead)
+  claim spares_others(self, old @ledger, payday, ahead)
   claim if old @ledger.cash == 0 { @ledger == old @ledger }
   claim follows_with(@ledger, old @ledger, payday, :advance)
   claim @ledger.received == old @ledger.received
 
+  // A date that no use of the cash could help stops everyone else, so they need no forecast.
+  var beyond_help = @stopped_by(none, @ledger.cash, payday, ahead)
   for at in 0..@ledger.approvals.size {
     invariant follows_with(@ledger, old @ledger, payday, :advance)
     invariant takes_only_spare(@ledger, old @ledger, ahead)
+    invariant spares_others(self, old @ledger, payday, ahead)
 
     wanted = @ledger.advance_wanted(at, payday)
     if @ledger.cash == 0 or wanted == 0 or @ledger.is_too_small(@ledger.cash, wanted) { continue }
     payee = @ledger.approvals[at].account
-    spare = spare_cash(@ledger, payee, ahead).amount
-    spec before = @ledger
+    if beyond_help is some(account) and account != payee { continue }
+    spare = @allowed(payee, wanted, payday, ahead)
+    spec before = self
     @ledger.pay_advance(at, payday, spare)
-    proof spare_step(old @ledger, before, @ledger, payee, spare, payday, ahead)
+    proof spare_step(old @ledger, before.ledger, @ledger, payee, spare, payday, ahead)
+    proof others_step(old @ledger, before, self, payee, spare, payday, ahead)
+    if spare > 0 { beyond_help = @stopped_by(none, @ledger.cash, payday, ahead) }
   }
 }
 
 fn Planner.pay_queue(edit self, payday: Date, ahead: [Event]) {
   claim takes_only_spare(@ledger, old @ledger, ahead)
+  claim spares_others(self, old @ledger, payday, ahead)
   claim if old @ledger.cash == 0 { @ledger == old @ledger }
   claim follows_with(@ledger, old @ledger, payday, :queue)
   claim @ledger.received == old @ledger.received
@@ -225,11 +241,13 @@ fn Planner.pay_queue(edit self, payday: Date, ahead: [Event]) {
   while @ledger.front_of_queue(payday) is some(front) {
     invariant follows_with(@ledger, old @ledger, payday, :queue)
     invariant takes_only_spare(@ledger, old @ledger, ahead)
+    invariant spares_others(self, old @ledger, payday, ahead)
 
-    spare = spare_cash(@ledger, front, ahead).amount
-    spec before = @ledger
+    spare = @allowed(front, @ledger.owed[front], payday, ahead)
+    spec before = self
     @ledger.pay_queue(payday, spare)
-    proof spare_step(old @ledger, before, @ledger, front, spare, payday, ahead)
+    proof spare_step(old @ledger, before.ledger, @ledger, front, spare, payday, ahead)
+    proof others_step(old @ledger, before, self, front, spare, payday, ahead)
     if @ledger.owed[front] > 0 { break }
   }
 }

@@ -147,7 +147,40 @@ test "a coming date that's settled, or that its own home will meet, keeps nothin
 test "cash isn't called held from a resident for their own date" {
   var records = with_a_passed_date(10)
   add_leaver(edit records, guaranteed(contract("front", 50), "2027-06-30"), "2026-01-01")
-  expect first_hold(records) == "front for passed"
+  expect first_hold(records) is none
+}
+
+// "june" needs 3 of the cash in hand, once "passed" has been paid.
+fn with_a_date_nearly_met() -> Village {
+  var records = with_a_passed_date(10)
+  add_leaver(edit records, guaranteed(contract("june", 50), "2027-06-30"), "2026-07-01")
+  add_cash(edit records, "2027-06-30", 147)
+  records
+}
+
+test "an advance is made if the coming date needs no cash after it" {
+  var records = with_a_date_nearly_met()
+  add_hardship(edit records, "passed", "2026-12-01", 3)
+  expect payments(records)[0] == "2027-01-31 passed 3.00 advance"
+
+  records.hardships[0].amount = 2.99
+  expect payments(records)[0] == "2027-06-30 passed 100.00 guarantee"
+}
+
+test "a resident's own advance still waits for another resident's date" {
+  var records = with_a_date_nearly_met()
+  add_leaver(edit records, guaranteed(contract("july", 5), "2027-07-31"), "2026-08-01")
+  add_hardship(edit records, "june", "2026-12-01", 4)
+  expect payments(records)[0] == "2027-06-30 passed 100.00 guarantee"
+}
+
+test "a payment that a later one frees is made at the next month's end, though no money comes" {
+  var records = with_a_passed_date(10)
+  add_leaver(edit records, guaranteed(contract("front", 5), "2027-11-30"), "2026-01-01")
+  add_leaver(edit records, contract("care", 100), "2026-07-01")
+  add_hardship(edit records, "care", "2026-12-01", 2)
+  expect payments(records) == ["2027-01-31 front 5.00 queue", "2027-02-28 care 2.00 advance"]
+  expect first_hold(records) is none
 }
 
 // It falls due on January 31.
@@ -176,6 +209,12 @@ test "until then, its cash goes to no later guarantee, advance or turn" {
   add_cash(edit records, "2027-02-10", 90)
   expect payments(records) == ["2027-02-20 february 100.00 guarantee"]
   expect first_hold(records) == "front for february"
+}
+
+test "nor does it go to that resident's own advance" {
+  var records = with_a_february_date(10)
+  add_hardship(edit records, "february", "2026-12-01", 5)
+  expect payments(records) == ["2027-02-20 february 10.00 guarantee"]
 }
 
 test "it doesn't wait if someone who has yet to leave would take its cash" {

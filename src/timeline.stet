@@ -20,7 +20,7 @@ pub data Event {
   late: Date? = none,  // For money that's only expected, the latest that it may come.
 } where if late is some(day) { date <= day and what is :cash(_) | :resale(_, _) }
 
-// A month with no event can't pay anything, so a plan skips it.
+// A plan skips a month with no event, unless the month before may have freed a payment.
 pub fn events_of(village: Village, opening: Opening) -> List<Event> {
   proved require every leaver in opening.leavers { has_recorded_deadline(leaver) }
   claim is_timeline(result, opening.leavers, village)

@@ -2,7 +2,7 @@
 part of planner
 
 import ../forecast {
-  balance_after, is_spare, is_to_meet, needs_no_cash, owed_past_home, still_owed,
+  balance_after, is_date_of, is_spare, is_to_meet, needs_no_cash, owed_past_home, still_owed,
 }
 import ../ledger {
   Account, Entry, cash_falls_as_much, finishes, own_share, owed_only_falls, paid_to, paid_to_as,

@@ -7,14 +7,82 @@ spec fn as_events(due: [(Date, Size)], payday: Date) -> [Event] {
   due.map(one => Event { date: payday, what: :falls_due(one.1, one.0) })
 }
 
+// Whether every payment since `earlier` went to the resident whose date this is.
+spec fn are_all_own(ledger: Ledger, earlier: Ledger, due: Event) -> Bool {
+  every at in earlier.entries.size..ledger.entries.size {
+    is_date_of(due, ledger.entries[at].account)
+  }
+}
+
+// If anything has been paid since `earlier` while guarantees are unpaid, then their dates have all
+// come, and a later date needs the cash only if its own resident had all those payments.
+spec fn spares_others(planner: Planner, earlier: Ledger, payday: Date, late: [Event]) -> Bool {
+  ledger = planner.ledger
+  if planner.due.is_empty() or ledger.entries.size == earlier.entries.size { return true }
+  events = as_events(planner.due, payday) + late
+  (every one in planner.due { one.0 <= payday }) and every at, due in events {
+    if is_in_need(ledger, payday, due, events[..at + 1]) { are_all_own(ledger, earlier, due) }
+  }
+}
+
+spec fn may_have(planner: Planner, payee: Int, amount: Money, payday: Date, late: [Event]) -> Bool {
+  planner.due.is_empty()
+    or ((every one in planner.due { one.0 <= payday })
+      and needs_no_cash(
+        planner.ledger,
+        payee,
+        amount,
+        payday,
+        as_events(planner.due, payday) + late,
+      ))
+}
+
+proof fn others_step(
+  start: Ledger,
+  before: Planner,
+  planner: Planner,
+  payee: Int,
+  amount: Amount,
+  payday: Date,
+  late: [Event],
+) {
+  spec ledger = planner.ledger
+
+  require pays_at_most(ledger, before.ledger, payee, amount, payday), planner.due == before.due
+  require ledger == before.ledger
+    or (ledger.owed[payee] == before.ledger.owed[payee] - amount
+      and may_have(before, payee, amount, payday, late))
+  require start.entries.size <= before.ledger.entries.size,
+    spares_others(before, start, payday, late)
+
+  claim spares_others(planner, start, payday, late)
+
+  if ledger != before.ledger and not planner.due.is_empty() {
+    events = as_events(planner.due, payday) + late
+    prove ledger.cash == before.ledger.cash - amount
+    prove every at, due in events {
+      if is_in_need(ledger, payday, due, events[..at + 1]) {
+        is_date_of(due, payee) and is_in_need(before.ledger, payday, due, events[..at + 1])
+      }
+    } by {
+      cost_of_paying(before.ledger, ledger, payee, amount, payday, events[..at + 1])
+    }
+  }
+}
+
 // Rule 9, while a guarantee is unpaid. No such one's date is still to come, and once they're paid,
-// every coming guarantee is met however the money slips. `earlier` is before the day's advances.
+// every coming guarantee is met however the money slips, unless its resident had all the day's
+// advances and turns. `earlier` is before those.
 spec fn meets_all_dates(planner: Planner, earlier: Ledger, payday: Date, ahead: [Event]) -> Bool {
-  (every one in planner.due { one.0 <= payday or (earlier.owed.get(one.1) else 0) == 0 })
-    and (every at, due in ahead { is_met(planner, payday, due, ahead[..at + 1]) })
+  (every one in planner.due { one.0 <= payday })
+    and (every at, due in ahead {
+      are_all_own(planner.ledger, earlier, due) or is_met(planner, payday, due, ahead[..at + 1])
+    })
     and every slipped: [Event] {
       every due in ahead {
-        if is_slip_of(slipped, ahead) { is_met(planner, payday, due, up_to(slipped, due)) }
+        if is_slip_of(slipped, ahead) and not are_all_own(planner.ledger, earlier, due) {
+          is_met(planner, payday, due, up_to(slipped, due))
+        }
       }
     }
 }
@@ -44,43 +112,6 @@ proof fn margin_counts_due(planner: Planner, payday: Date, events: [Event]) {
   )
 }
 
-// A payment costs the guarantees no more than its amount.
-proof fn cost_is_at_most_cash(ledger: Ledger, earlier: Ledger, payday: Date, events: [Event]) {
-  require only_pays(ledger, earlier, payday)
-  claim balance_after(ledger, events) >= balance_after(earlier, events) - earlier.cash
-
-  accounts = range_list(0, ledger.accounts.size)
-  prove every at in accounts { ledger.owed[at] <= earlier.owed[at] } by {
-    owed_only_falls(ledger, earlier, payday, at)
-  }
-
-  sum_le(
-    accounts,
-    at => ledger.owed[at].units + still_owed(earlier, at, events).units,
-    at => earlier.owed[at].units + still_owed(ledger, at, events).units,
-  )
-}
-
-// With no money to come first, a date that's still to come needs the cash in hand.
-proof fn unpaid_is_in_need(
-  ledger: Ledger,
-  due: [(Date, Size)],
-  at: Int,
-  payday: Date,
-  late: [Event],
-) {
-  require 0 <= at < due.size, needs_no_cash(ledger, payday, as_events(due, payday) + late)
-  claim due[at].0 <= payday or (ledger.owed.get(due[at].1) else 0) == 0
-
-  all = as_events(due, payday) + late
-  events = as_events(due[..at + 1], payday)
-  prove not is_in_need(ledger, payday, all[at], events)
-  events_are_due(due[..at + 1], payday, 0)
-  if due[at].1 < ledger.owed.size {
-    total_is_less(ledger.owed, due[at].1, other => still_owed(ledger, other, events))
-  }
-}
-
 proof fn late_ends_on(late: [Event], ahead: [Event], due: Event) {
   spec count = up_to(late, due).size
 
@@ -104,9 +135,11 @@ proof fn date_is_met(
   events: [Event],
 ) {
   spec unpaid = as_events(planner.due, payday)
+  spec ledger = planner.ledger
 
-  require only_pays(planner.ledger, earlier, payday), is_late_list(late, ahead)
-  require needs_no_cash(earlier, payday, unpaid + late), ahead.has(due)
+  require only_pays(ledger, earlier, payday), is_late_list(late, ahead), ahead.has(due)
+  require spares_others(planner, earlier, payday, late), not planner.due.is_empty()
+  require not are_all_own(ledger, earlier, due)
   require is_no_worse(events, up_to(late, due), earlier.accounts.size)
 
   claim is_met(planner, payday, due, events)
@@ -116,12 +149,11 @@ proof fn date_is_met(
     last = unpaid.size + worst.size - 1
     late_ends_on(late, ahead, due)
     events_are_due(planner.due, payday, earlier.accounts.size)
-    owed_only_falls(planner.ledger, earlier, payday, account)
     prove (unpaid + late)[..last + 1] == unpaid + worst
-    prove not is_in_need(earlier, payday, (unpaid + late)[last], unpaid + worst)
-    prove owed_past_home(earlier, account, unpaid + worst) > 0
-    more_money_helps(earlier, unpaid + events, unpaid + worst)
-    cost_is_at_most_cash(planner.ledger, earlier, payday, unpaid + events)
+    prove not are_all_own(ledger, earlier, (unpaid + late)[last])
+    prove not is_in_need(ledger, payday, (unpaid + late)[last], unpaid + worst)
+    prove owed_past_home(ledger, account, unpaid + worst) > 0
+    more_money_helps(ledger, unpaid + events, unpaid + worst)
     margin_counts_due(planner, payday, events)
   }
 }
@@ -134,19 +166,18 @@ proof fn unneeded_is_safe(
   late: [Event],
 ) {
   require only_pays(planner.ledger, earlier, payday), is_late_list(late, ahead), is_in_order(ahead)
-  require planner.due.is_empty()
-    or needs_no_cash(earlier, payday, as_events(planner.due, payday) + late)
-  claim planner.due.is_empty() or meets_all_dates(planner, earlier, payday, ahead)
+  require spares_others(planner, earlier, payday, late)
+  claim planner.ledger == earlier
+    or planner.due.is_empty()
+    or meets_all_dates(planner, earlier, payday, ahead)
 
-  if not planner.due.is_empty() {
+  if planner.ledger != earlier and not planner.due.is_empty() {
     count = earlier.accounts.size
-    prove every at, one in planner.due {
-      one.0 <= payday or (earlier.owed.get(one.1) else 0) == 0
+    prove every at, due in ahead {
+      if not are_all_own(planner.ledger, earlier, due) {
+        is_met(planner, payday, due, ahead[..at + 1])
+      }
     } by {
-      unpaid_is_in_need(earlier, planner.due, at, payday, late)
-    }
-
-    prove every at, due in ahead { is_met(planner, payday, due, ahead[..at + 1]) } by {
       if due.what is :falls_due(_, _) {
         planned_is_no_worse(ahead, at, count)
         slip_is_no_worse(ahead, ahead, late, due, count)
@@ -156,7 +187,9 @@ proof fn unneeded_is_safe(
 
     prove every slipped: [Event] {
       every due in ahead {
-        if is_slip_of(slipped, ahead) { is_met(planner, payday, due, up_to(slipped, due)) }
+        if is_slip_of(slipped, ahead) and not are_all_own(planner.ledger, earlier, due) {
+          is_met(planner, payday, due, up_to(slipped, due))
+        }
       }
     } by {
       if due.what is :falls_due(_, _) {
