@@ -154,9 +154,9 @@ fn run_months(village: Village, opening: Opening) -> (List<Month>, Ledger) {
   var months = List<Month>(), done: Size = 0
   var next: YearMonth? = village.month
   while next is some(month) {
-    invariant is_between_months(planner.ledger, events, done)
+    invariant is_before(next, planner.ledger, events, done, village)
     invariant is_ledger_of(payments_in(months), planner.ledger, leavers)
-    invariant counts_cash(months, planner.ledger, events[..done], opening, village)
+    invariant counts_cash(months, planner.ledger, events[..done], next, opening, village)
     invariant keeps_rules(planner, events, done, none, opening, village)
 
     entries_before = planner.ledger.entries.size
@@ -187,14 +187,15 @@ fn run_months(village: Village, opening: Opening) -> (List<Month>, Ledger) {
 
     prove adds_month(months_before, months, before, ledger, received, payday, leavers)
     proof payments_step(months_before, months, before, ledger, received, payday, leavers)
-    proof cash_step(
-      months_before, months, before, ledger, received, events, done, end, payday, opening, village,
-    )
-    done = end
 
     // While a guarantee is unpaid, an advance or a turn can free one that was stopped before it.
     may_free = not planner.due.is_empty() and payments.any(one => one.basis is :advance | :queue)
-    next = if may_free { month.plus_months(1) } else { events.get(done)?.date.year_month() }
+    next = if may_free { month.plus_months(1) } else { events.get(end)?.date.year_month() }
+    proof cash_step(
+      months_before, months, before, ledger, received, events, done, end, payday, next, opening,
+      village,
+    )
+    done = end
   }
 
   proof paydays_follow(payments_in(months), planner, leavers, village)
@@ -218,11 +219,9 @@ fn run_month(
   proved require is_timeline(events, leavers, village)
   proved require every leaver in leavers { has_recorded_deadline(leaver) }
   proved require planner.ledger.accounts == leavers.map(leaver => leaver.account)
-  proved require first < events.size and events[first].date.year_month() == month
-  proved require is_between_months(planner.ledger, events, first)
+  proved require village.month <= month and has_reached(planner.ledger, events, first, month, none)
   proved require keeps_rules(planner, events, first, none, opening, village)
   claim is_next_month(events, first, result, month)
-  claim is_between_months(planner.ledger, events, result)
   claim follows_in(planner.ledger, old planner.ledger, month)
   claim keeps_rules(planner, events, result, none, opening, village)
 

@@ -93,6 +93,9 @@ pub fn Planner.hold(self, payday: Date, ahead: [Event]) -> Hold? {
 // cash, whatever its rank, so it's all kept if another resident's would still need any.
 fn Planner.stopped_by(self, payee: Size?, amount: Amount, payday: Date, ahead: [Event]) -> Size? {
   proved require if payee is some(at) { at < @ledger.accounts.size }
+  claim if payee is some(at) {
+    (result is none) == may_have(self, at, amount, payday, ahead)
+  }
 
   if @due.is_empty() { return none }
   if @due.first_where(((deadline, _)) => deadline > payday) is some((_, account)) { return account }
@@ -103,6 +106,9 @@ fn Planner.stopped_by(self, payee: Size?, amount: Amount, payday: Date, ahead: [
 // How much of `wanted` the guarantees let this payee have.
 fn Planner.allowed(self, payee: Size, wanted: Amount, payday: Date, ahead: [Event]) -> Amount {
   proved require payee < @ledger.accounts.size
+  claim result <= wanted and result <= @ledger.cash
+  claim every count in 0..ahead.size + 1 { is_spare(result, @ledger, payee, ahead[..count]) }
+  claim result == 0 or may_have(self, payee, result, payday, ahead)
 
   amount = min(wanted, spare_cash(@ledger, payee, ahead).amount)
   if @stopped_by(payee, amount, payday, ahead) is none { amount } else { 0 }
@@ -199,7 +205,9 @@ fn Planner.pay_from_spare(edit self, payday: Date, ahead: [Event]) {
   if @ledger.cash == 0 or @first_waiting(payday) is none { return }
   late = if_late(ahead)
   @pay_advances(payday, late)
+  spec advanced = self
   @pay_queue(payday, late)
+  proof both_spare_others(old @ledger, advanced, self, payday, late)
   proof late_covers_all(@ledger, old @ledger, payday, ahead, late)
   proof unneeded_is_safe(self, old @ledger, payday, ahead, late)
 }

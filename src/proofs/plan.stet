@@ -40,15 +40,24 @@ spec fn keeps_rules(
     and pays_arrears(planner, events, done, last, opening.cash)       // Rule 5, once it's due.
 }
 
-spec fn is_between_months(ledger: Ledger, events: [Event], done: Int) -> Bool {
-  if not (0 <= done <= events.size) { return false }
-  next = events.get(done) else return true
-  has_reached(ledger, events, done, next.date.year_month(), none)
+// Whether all that comes before the next month to plan is done, and nothing else. After the last
+// month, there's none.
+spec fn is_before(
+  next: YearMonth?,
+  ledger: Ledger,
+  events: [Event],
+  done: Int,
+  village: Village,
+) -> Bool {
+  month = next else return done == events.size
+  village.month <= month
+    and (done > 0 or month == village.month)
+    and has_reached(ledger, events, done, month, none)
 }
 
 // Whether `events[done..end]` are all the events of this month.
 spec fn is_next_month(events: [Event], done: Int, end: Int, month: YearMonth) -> Bool {
-  0 <= done < end <= events.size
+  0 <= done <= end <= events.size
     and (every at in 0..done { events[at].date.year_month() < month })
     and (every at in done..end { events[at].date.year_month() == month })
     and every at in end..events.size { events[at].date.year_month() > month }
@@ -100,14 +109,15 @@ spec fn counts_cash(
   months: [Month],
   ledger: Ledger,
   done: [Event],
+  next: YearMonth?,
   opening: Opening,
   village: Village,
 ) -> Bool {
   if ledger.received != opening.cash + inflow(done) { return false }
-  last = done.last() else return months.size == 0 and ledger.cash == opening.cash
+  if done.size == 0 { return months.size == 0 and ledger.cash == opening.cash }
   months.last() is some(month)
     and month.cash_left == ledger.cash
-    and month.payday.year_month() <= last.date.year_month()
+    and (if next is some(later) { month.payday.year_month() < later } else { true })
     and are_balanced(months, village)
     and every day: Date {
       if is_plans_month_end(day, village) {
@@ -126,17 +136,19 @@ proof fn cash_step(
   done: Int,
   end: Int,
   payday: Date,
+  next: YearMonth?,
   opening: Opening,
   village: Village,
 ) {
   require is_next_month(events, done, end, payday.year_month()), is_plans_month_end(payday, village)
   require done > 0 or payday == village.month.last_day()
-  require counts_cash(earlier, before, events[..done], opening, village)
+  require end > 0, if next is some(later) { payday.year_month() < later }
+  require counts_cash(earlier, before, events[..done], payday.year_month(), opening, village)
   require adds_month(earlier, months, before, ledger, received, payday, opening.leavers)
   require ledger.received == opening.cash + inflow(events[..end])
   require received
     == ledger.received - if done == 0 { village.opening_cash } else { before.received }
-  claim counts_cash(months, ledger, events[..end], opening, village)
+  claim counts_cash(months, ledger, events[..end], next, opening, village)
 
   added = ledger.entries[before.entries.size..]
   prove events[..end] == events[..done] + events[done..end]

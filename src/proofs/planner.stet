@@ -486,6 +486,7 @@ proof fn coming_are_protected(
     planner.ledger == honored.ledger
   }
 
+  require planner.ledger.received == honored.ledger.received
   require planner.ledger == honored.ledger
     or planner.due.is_empty()
     or meets_all_dates(planner, honored.ledger, payday, ahead)
@@ -513,6 +514,8 @@ proof fn coming_are_protected(
     if honored.due.is_empty() {
       margin_is_balance(honored, coming)
       margin_is_balance(planner, coming)
+    } else if are_all_own(planner.ledger, honored.ledger, event) {
+      own_cost_nothing(planner, honored, payday, event, coming)
     }
   }
 }

@@ -70,6 +70,87 @@ proof fn others_step(
   }
 }
 
+proof fn both_spare_others(
+  start: Ledger,
+  before: Planner,
+  planner: Planner,
+  payday: Date,
+  late: [Event],
+) {
+  spec ledger = planner.ledger
+
+  require only_pays(before.ledger, start, payday), only_pays(ledger, before.ledger, payday)
+  require spares_others(before, start, payday, late),
+    spares_others(planner, before.ledger, payday, late)
+  require planner.due == before.due
+
+  claim spares_others(planner, start, payday, late)
+
+  events = as_events(planner.due, payday) + late
+  prove every at, due in events {
+    if is_in_need(ledger, payday, due, events[..at + 1]) {
+      is_in_need(before.ledger, payday, due, events[..at + 1])
+    }
+  } by {
+    paying_adds_no_need(ledger, before.ledger, payday, due, events[..at + 1])
+  }
+}
+
+// A payment costs the guarantees no more than its amount.
+proof fn paying_adds_no_need(
+  ledger: Ledger,
+  earlier: Ledger,
+  payday: Date,
+  due: Event,
+  events: [Event],
+) {
+  require only_pays(ledger, earlier, payday), is_in_need(ledger, payday, due, events)
+  claim is_in_need(earlier, payday, due, events)
+
+  accounts = range_list(0, ledger.accounts.size)
+  prove every at in accounts { ledger.owed[at] <= earlier.owed[at] } by {
+    owed_only_falls(ledger, earlier, payday, at)
+  }
+
+  sum_le(
+    accounts,
+    at => ledger.owed[at].units + still_owed(earlier, at, events).units,
+    at => earlier.owed[at].units + still_owed(ledger, at, events).units,
+  )
+}
+
+// Paying a resident early leaves their own guarantee's margin as it was.
+proof fn own_cost_nothing(
+  planner: Planner,
+  earlier: Planner,
+  payday: Date,
+  due: Event,
+  events: [Event],
+) {
+  spec ledger = planner.ledger
+
+  require only_pays(ledger, earlier.ledger, payday), planner.due == earlier.due
+  require are_all_own(ledger, earlier.ledger, due), events.has(due)
+
+  claim margin(planner, events) == margin(earlier, events)
+  claim cost_nothing(ledger, earlier.ledger.entries.size, events)
+
+  added = ledger.entries[earlier.ledger.entries.size..]
+  accounts = range_list(0, ledger.accounts.size)
+  prove ledger.entries == earlier.ledger.entries + added
+  prove every at in accounts {
+    can_wait(planner, at, events) == can_wait(earlier, at, events)
+  } by {
+    prove is_date_of(due, at) or paid_to(added, at) == 0
+  }
+
+  sum_same(
+    accounts,
+    at => can_wait(planner, at, events).units,
+    at => can_wait(earlier, at, events).units,
+  )
+}
+
 // Rule 9, while a guarantee is unpaid. No such one's date is still to come, and once they're paid,
 // every coming guarantee is met however the money slips, unless its resident had all the day's
 // advances and turns. `earlier` is before those.
