@@ -124,6 +124,10 @@ test "cash is called held only while a guarantee keeps some of it" with scenario
   with_tool(() => { expect_case("too-little-is-spare", "--json") })
 }
 
+test "cash that's too little to send to someone overdue isn't called held" with scenarios {
+  with_tool(() => { expect_case("too-little-for-overdue") })
+}
+
 test "a turn or an advance doesn't wait for its own resident's date" with scenarios {
   with_tool(() => {
     expect_case(each("turn-meets-own-date", "advance-before-own-date"))
