@@ -27,6 +27,7 @@
 10. A payment that finishes a refund is never left out for being small.
 11. With no smallest payment, or one of 0, no payment is left out.
 12. A plan's own payments, copied in once, are never refused as repeats.
+13. Cash is called held from me only for another resident's date that hasn't passed.
 
 ## Other rules
 - Ties in the queue go to whoever moved in first, and then to the id that sorts first. Equal

@@ -414,12 +414,13 @@ fn Model.hold(self, month: Int) -> (Text, Text)? {
   front = waiting.first_where(one => one.joins_on() is some(date) and date <= payday)
   id: Text = try (in_need?.contract else front?.id)
   who = position(@people, id)
-  if @stopped_by(who, month, 0) is some(needy) {
-    others = ([needy] + @unpaid(month).map(one => one.id)).filter(one => one != id)
-    return (id, try others.first())
+  if not @unpaid(month).is_empty() {
+    wanted = min(in_need?.amount else @people[who].owed, @people[who].owed)
+    if @cash < wanted and @cash < @records.smallest_payment { return none }
+    needy = try @stopped_by(who, month, min(wanted, @cash))
+    return if needy == id { none } else { (id, needy) }
   }
 
-  if not @unpaid(month).is_empty() { return none }
   spare = @could_have(who, month, @cash)
   if spare == @cash { return none }
   hurt = @hurt_by(who, month, spare + 0.01, @coming_arrears(month))

@@ -15,10 +15,10 @@ import ./recorded {
 import ./records { Amount, Payment, Village }
 import ./risks { at_risk, with_outcomes }
 import ./rules {
-  all_have_grounds, filled_homes_are_resold, firm_income_by, homes_pass_nobody_by, homes_pay_first,
-  income_by, keeps_cash, keeps_to_paydays, lists_misses, misses_only_without_cash, never_overdraws,
-  payments_in, pays_when_due, protects_dates, sends_no_small_parts, standings_agree,
-  starts_on_firm_money,
+  all_have_grounds, filled_homes_are_resold, firm_income_by, holds_only_for_others,
+  homes_pass_nobody_by, homes_pay_first, income_by, keeps_cash, keeps_to_paydays, lists_misses,
+  misses_only_without_cash, never_overdraws, payments_in, pays_when_due, protects_dates,
+  sends_no_small_parts, standings_agree, starts_on_firm_money,
 }
 import ./standings { Standing, standings_of }
 import ./timeline { count_by, count_in_sight, events_of, expected_in, is_timeline }
@@ -104,6 +104,7 @@ fn plan_for(village: Village) -> Plan fails BadRecords {
   claim if succeeds { pays_when_due(payments, leavers, village) }
   claim if succeeds { misses_only_without_cash(payments, leavers, village) }
   claim if succeeds { sends_no_small_parts(payments, leavers, village) }
+  claim if succeeds { holds_only_for_others(result.months, leavers) }
   claim if succeeds {
     lists_misses(result.overdue + result.missed, payments, leavers)
   }
@@ -147,7 +148,7 @@ fn run_months(village: Village, opening: Opening) -> (List<Month>, Ledger) {
   claim keeps_cash(result.0, village) and never_overdraws(made, village)
   claim protects_dates(made, leavers, village) and pays_when_due(made, leavers, village)
   claim misses_only_without_cash(made, leavers, village)
-  claim sends_no_small_parts(made, leavers, village)
+  claim sends_no_small_parts(made, leavers, village) and holds_only_for_others(result.0, leavers)
 
   events = events_of(village, opening)
   var planner = Planner.new(opening, village.smallest_payment)
@@ -158,6 +159,7 @@ fn run_months(village: Village, opening: Opening) -> (List<Month>, Ledger) {
     invariant is_ledger_of(payments_in(months), planner.ledger, leavers)
     invariant counts_cash(months, planner.ledger, events[..done], next, opening, village)
     invariant keeps_rules(planner, events, done, none, opening, village)
+    invariant holds_only_for_others(months, leavers)
 
     entries_before = planner.ledger.entries.size
     received_before = if months.is_empty() { village.opening_cash } else { planner.ledger.received }

@@ -71,6 +71,10 @@ fn is_extra(payday: Date) -> Bool { payday < payday.year_month().last_day() }
 
 // After a month's end, the first who's waiting, if a guarantee keeps some of the cash from them.
 pub fn Planner.hold(self, payday: Date, ahead: [Event]) -> Hold? {
+  claim if result is some(hold) {
+    hold.guaranteed != hold.waiting and has_coming_date(self, hold.guaranteed, payday, ahead)
+  }
+
   if @ledger.cash == 0 { return none }
   waiting = try @first_waiting(payday)
   late = if_late(ahead)

@@ -1,4 +1,4 @@
-// Rules 1 to 6 and 8 of NOTES.md, and the smallest payment, as they read on a finished plan.
+// Rules 1 to 6, 8 and 13 of NOTES.md, and the smallest payment, as they read on a finished plan.
 // plan.stet claims each of them. None of this is built.
 import time { Date }
 import ./misses { Miss, are_by_date }
@@ -373,5 +373,17 @@ pub spec fn cannot_wait(leaver: Leaver, day: Date, leavers: [Leaver]) -> Bool {
   deadline = leaver.deadline else return false
   day == deadline or any other in leavers {
     other.account.due_on is some(due_on) and day < due_on <= deadline
+  }
+}
+
+// Rule 13. Cash is called held from a resident only for another one's date that hasn't passed.
+pub spec fn holds_only_for_others(months: [Month], leavers: [Leaver]) -> Bool {
+  every month in months { holds_for_another(month, leavers) }
+}
+
+pub spec fn holds_for_another(month: Month, leavers: [Leaver]) -> Bool {
+  if not month.is_cash_held { return month.held_from is none and month.held_for is none }
+  month.held_from is not none and month.held_from != month.held_for and any leaver in leavers {
+    month.held_for == leaver.contract.id and leaver.deadline is some(date) and date > month.payday
   }
 }

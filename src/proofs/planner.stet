@@ -176,6 +176,11 @@ pub spec fn is_due(due: [(Date, Size)], account: Int) -> Bool {
   any one in due { one.1 == account }
 }
 
+// Whether an account's guarantee is due with its date still to come, or is yet to fall due.
+pub spec fn has_coming_date(planner: Planner, account: Int, payday: Date, ahead: [Event]) -> Bool {
+  falls_due_in(ahead, account) or any one in planner.due { one.1 == account and one.0 > payday }
+}
+
 // How much the cash exceeds what's due now and what falls due in these events.
 pub spec fn margin(planner: Planner, events: [Event]) -> Money {
   ledger = planner.ledger
