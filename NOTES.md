@@ -48,9 +48,6 @@
 - An advance that's stopped in that way isn't tried again that day. If a later advance or turn frees
   it, it's paid at the next month's end.
 - Two payments to one resident on one day aren't added up to reach the smallest payment.
-- If cash waits because a guarantee's payment was left out, `held_for` is the first guarantee that
-  needs it. If that's the waiting resident's own, it's the first other one that's due and unpaid, and
-  with no such one the cash isn't called held.
 - If a tied home sells for less than its refund, the rest is still owed, and joins the back of the
   common queue on the day of the resale.
 - A tied resident with no guarantee and no resale gets only advances, however much cash there is.

@@ -51,6 +51,9 @@ and so is whatever cash there is on a guaranteed date. Cash that's left out of a
 waits for its date. After that date, an advance or a turn gets it unless another resident's coming date
 would still need some after that payment. [NOTES.md](NOTES.md) has the details.
 
+While a guarantee is due and unpaid, cash is called held only if it's enough to send to the first who's
+waiting, and the first date that stops that payment is someone else's. That date gives `held_for`.
+
 ## Money that may come late
 Mark a resale or a cash record that's a guess with `"expected": true`, and say how late it may come
 with `delay_months`. **The margin covers a delay, and not a lower price.**
@@ -194,9 +197,6 @@ payment. Putting the right late dates and look-ahead into that forecast is only 
   after a slip, with or without a smallest payment. It fails in the corner of equal dates, above.
 - That good records get a plan, that bad ones are refused, and that extreme ones cause no panic.
 - Reading the JSON, the printed report and JSON, the exit codes, and use from another project.
-
-[REVIEWS.md](REVIEWS.md) has cases in which a smallest payment wrongly keeps an advance or a turn
-waiting, or has cash wrongly called held.
 
 Generated villages, with every kind of record, are compared with a slow model. They also show that,
 with no limit on the look-ahead, each shortfall is just what it would be with no queue and no

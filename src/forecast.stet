@@ -107,6 +107,12 @@ pub fn first_in_need(
     (result is none) == needs_no_cash(ledger, paid, amount, payday, events)
   }
 
+  claim if result is some(account) {
+    any event in events {
+      event.what is :falls_due(at, deadline) and at == account and deadline > payday
+    }
+  }
+
   var balance: Money = 0
   var owed = copy ledger.owed  // Only a resident's own home comes off this.
   var is_due = List.filled(owed.size, false)

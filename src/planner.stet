@@ -76,12 +76,12 @@ pub fn Planner.hold(self, payday: Date, ahead: [Event]) -> Hold? {
   }
 
   if @ledger.cash == 0 { return none }
-  waiting = try @first_waiting(payday)
+  (waiting, wanted) = try @first_waiting(payday)
   late = if_late(ahead)
-  if @stopped_by(waiting, 0, payday, late) is some(needy) {
-    if needy != waiting { return Hold { waiting, guaranteed: needy } }
-    (_, guaranteed) = try @due.first_where(((_, account)) => account != waiting)
-    return Hold { waiting, guaranteed }
+  if not @due.is_empty() {
+    if @ledger.is_too_small(@ledger.cash, wanted) { return none }
+    guaranteed = try @stopped_by(waiting, min(wanted, @ledger.cash), payday, late)
+    return if guaranteed == waiting { none } else { Hold { waiting, guaranteed } }
   }
 
   guaranteed = spare_cash(@ledger, waiting, late).held_for else {
@@ -101,6 +101,8 @@ fn Planner.stopped_by(self, payee: Size?, amount: Amount, payday: Date, ahead: [
     (result is none) == may_have(self, at, amount, payday, ahead)
   }
 
+  claim if result is some(account) { has_coming_date(self, account, payday, ahead) }
+
   if @due.is_empty() { return none }
   if @due.first_where(((deadline, _)) => deadline > payday) is some((_, account)) { return account }
   unpaid = @due.map(((deadline, at)) => Event { date: payday, what: :falls_due(at, deadline) })
@@ -118,12 +120,16 @@ fn Planner.allowed(self, payee: Size, wanted: Amount, payday: Date, ahead: [Even
   if @stopped_by(payee, amount, payday, ahead) is none { amount } else { 0 }
 }
 
-fn Planner.first_waiting(self, payday: Date) -> Size? {
+// The first account that's waiting for an advance, or else for a turn, and how much it's waiting
+// for.
+fn Planner.first_waiting(self, payday: Date) -> (Size, Amount)? {
   for at, approval in @ledger.approvals {
-    if @ledger.advance_wanted(at, payday) > 0 { return approval.account }
+    wanted = @ledger.advance_wanted(at, payday)
+    if wanted > 0 { return (approval.account, wanted) }
   }
 
-  @ledger.front_of_queue(payday)
+  front = try @ledger.front_of_queue(payday)
+  (front, @ledger.owed[front])
 }
 
 fn Planner.take_in(edit self, payday: Date, today: [Event]) {

@@ -150,6 +150,16 @@ test "cash isn't called held from a resident for their own date" {
   expect first_hold(records) is none
 }
 
+test "it's called held for another resident's later date, if that stops the payment" {
+  var records = with_a_passed_date(10)
+  add_leaver(edit records, guaranteed(contract("front", 5), "2027-06-30"), "2026-01-01")
+  add_leaver(edit records, guaranteed(contract("july", 50), "2027-07-31"), "2026-07-01")
+  expect first_hold(records) == "front for july"
+
+  records.contracts[1].entry_payment = 10.01
+  expect first_hold(records) is none
+}
+
 // "june" needs 3 of the cash in hand, once "passed" has been paid.
 fn with_a_date_nearly_met() -> Village {
   var records = with_a_passed_date(10)
@@ -215,6 +225,14 @@ test "nor does it go to that resident's own advance" {
   var records = with_a_february_date(10)
   add_hardship(edit records, "february", "2026-12-01", 5)
   expect payments(records) == ["2027-02-20 february 10.00 guarantee"]
+}
+
+test "cash that waits for a resident's own date isn't called held for a later or a passed one" {
+  var records = with_a_february_date(10)
+  add_hardship(edit records, "february", "2026-12-01", 5)
+  date = each("2026-12-15", "2027-02-25")
+  add_leaver(edit records, guaranteed(contract("other", 100), date), "2026-07-01")
+  expect first_hold(records) is none
 }
 
 test "it doesn't wait if someone who has yet to leave would take its cash" {
