@@ -42,17 +42,20 @@ for number in range(size):
     )
 
 
-def check_plan(name, **options):
+def plan_of(name, **village):
     started = time.monotonic()
     printed = subprocess.run(
         [os.environ["PROGRAM"], "--json"],
-        input=json.dumps({"month": "2027-01", **options, **records}).encode(),
+        input=json.dumps({"month": "2027-01", **village}).encode(),
         stdout=subprocess.PIPE,
         check=True,
     ).stdout
     print(f"{size} residents with {name} took {time.monotonic() - started:.1f} s")
+    return json.loads(printed, parse_float=Decimal)
 
-    plan = json.loads(printed, parse_float=Decimal)
+
+def check_plan(name, **options):
+    plan = plan_of(name, **options, **records)
     paid = sum(payment["amount"] for month in plan["months"] for payment in month["payments"])
     assert len(plan["standings"]) == size
     assert paid + plan["months"][-1]["cash_left"] == 200_000 * size
@@ -74,3 +77,23 @@ for payment in (payment for month in plan["months"] for payment in month["paymen
     owed[payment["contract"]] -= payment["amount"]
     if payment["basis"] == "queue":
         assert payment["amount"] >= 120_000 or owed[payment["contract"]] == 0
+
+# The cash stays too little for someone who's overdue, and distant dates stop every small advance.
+# Each tied resident is owed the last dollar of their share, as after a lowered fee.
+stalled = {name: [] for name in ["contracts", "departures", "resales", "hardships", "payments"]}
+stalled["cash"] = [{"date": date(month), "amount": size // 25} for month in range(360)]
+for number, terms in enumerate(records["contracts"]):
+    record = {"contract": terms["id"], "date": "2026-06-01"}
+    funding = "own_home" if number % 2 else "queue"
+    guarantee = {"date": "2057-06-30" if number % 4 else "2026-12-01"}
+    stalled["contracts"].append({**terms, "funding": funding, "guarantee": guarantee})
+    stalled["departures"].append(record)
+    stalled["hardships"].append({**record, "amount": 1, "reason": "care"})
+    if funding == "own_home":
+        stalled["resales"].append({**record, "proceeds": 100_001})
+        stalled["payments"].append({**record, "amount": 100_000, "basis": "own_home"})
+
+plan = plan_of("stalled cash", smallest_payment=100_000, **stalled)
+payments = [payment for month in plan["months"] for payment in month["payments"]]
+assert sum(one["amount"] for one in payments if one["basis"] == "own_home") == size // 2
+assert all(one["basis"] in ["own_home", "guarantee"] for one in payments)
