@@ -67,6 +67,7 @@ with `delay_months`. **The margin covers a delay, and not a lower price.**
 - The **late plan** is the plan with every expected record firm on its late date. If it would be
   refused, so are the records. `at_risk` has its missed dates that this plan meets or misses by less.
   If any expected record's delay is above 0, each standing's `if_late` says how the resident fares in it.
+  **`at_risk` can leave out a date when only some money is late,** even with no smallest payment.
 
 **The margin goes by the planned rank.** Planning again after a slip can swap two equal dates. If a
 third resident leaves in that month and is guaranteed an earlier day, an advance that was already paid
@@ -164,6 +165,9 @@ cash, and pays none of the rest of a share from a later resale.
 payment, unless it's made on its date, or before it when another guarantee falls due in between. An
 advance below it finishes a refund or uses up a hardship. A tied home's proceeds may be of any size.
 
+**Held cash.** It's proved that cash is called held from a resident only for another resident's date
+that hasn't passed.
+
 **The margin.** It's proved that a month's advances and turns add nothing to what a coming guarantee
 and those that rank before it are short together, however the expected money slips within its delays.
 While a guarantee is due and unpaid, they're paid only if every other resident's coming date could
@@ -176,7 +180,8 @@ payment. Putting the right late dates and look-ahead into that forecast is only 
   would finish a refund, too. The amount to spare is proved to be the most that hurts no guarantee
   in the forecast, but a plan can keep more while a guarantee is due and unpaid.
 - They don't say that `at_risk` has every date that a delay could cost. It looks only at the longest
-  delays, and with a smallest payment, a shorter one can miss a date that it doesn't list.
+  delays, so it can leave out a date when only some money is late, even with no smallest payment. With
+  one, a shorter delay can also miss a date that it doesn't list.
 - They start from a `Village` and end at a `Plan`, and say nothing of a call that refuses the records
   or panics. Forecasts, earlier payments and the split of a shared home's proceeds are taken as
   they're recorded.
@@ -191,21 +196,24 @@ payment. Putting the right late dates and look-ahead into that forecast is only 
 - That a plan's own payments, copied in once, are never refused as repeats.
 - The order among missed dates that fall on the same day.
 - The name, home, place, status and date of payment in a standing, whether a month says that
-  cash is held, its `held_from` and `held_for`, and its `expected`.
+  cash is held, just who its `held_from` and `held_for` are, and its `expected`.
 - The late plan's dates, `at_risk` and `if_late`.
 - That the first month's advances and turns leave no date shorter when the records are planned again
-  after a slip, with or without a smallest payment. It fails in the corner of equal dates, above.
+  after a slip, with or without a smallest payment. It fails in the corner of equal dates, above, and
+  leaves out the date of a resident who had an advance while a passed date was unpaid.
 - That good records get a plan, that bad ones are refused, and that extreme ones cause no panic.
 - Reading the JSON, the printed report and JSON, the exit codes, and use from another project.
 
 Generated villages, with every kind of record, are compared with a slow model. They also show that,
 with no limit on the look-ahead, each shortfall is just what it would be with no queue and no
-advances. With only firm money, they show that a smallest payment then leaves no date shorter, and
-that planning again a month later changes nothing.
+advances, but for a resident who had one of those while a passed date was unpaid. With only firm money,
+they show that a smallest payment then leaves no date shorter, and that planning again a month later
+changes nothing.
 
 **Checked on every run:** that the ledger's accounts are in order of joining the queue, that a
 guarantee has fallen due before it's paid, that no late date is before its planned date, and that
-cash that's kept from someone is held for some guarantee, or is less than the smallest payment.
+cash that's kept from someone while no guarantee is due and unpaid is held for some guarantee, or is
+less than the smallest payment.
 
 Time grows with the square of the number of departures. In a hard case over thirty years, 500 took
 0.1 s, and 5,000 took 5 s and 45 MB. A delay doubles the time, since there are two plans.
