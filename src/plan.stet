@@ -234,7 +234,6 @@ fn run_month(
   for at, payday in paydays {
     invariant last == if at == 0 { none } else { paydays[at - 1] }
     invariant first <= done and has_reached(planner.ledger, events, done, month, last)
-    invariant follows_in(planner.ledger, old planner.ledger, month)
     invariant keeps_rules(planner, events, done, last, opening, village)
 
     end = count_by(events, payday)

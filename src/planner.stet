@@ -140,7 +140,6 @@ fn Planner.take_in(edit self, payday: Date, today: [Event]) {
 
   var proceeds = List.filled(@ledger.accounts.size, Amount(0))
   for at, event in today {
-    invariant follows(@ledger, old @ledger, payday) and @ledger.entries == old @ledger.entries
     invariant @ledger.received + proceeds.sum() == old @ledger.received + inflow(today[..at])
     invariant proceeds.size == @ledger.accounts.size and @due == all_due(old self, today[..at])
     invariant every account, amount in proceeds { amount == proceeds_for(today[..at], account) }
@@ -234,7 +233,6 @@ fn Planner.pay_advances(edit self, payday: Date, ahead: [Event]) {
   for at in 0..@ledger.approvals.size {
     invariant follows_with(@ledger, old @ledger, payday, :advance)
     invariant takes_only_spare(@ledger, old @ledger, ahead)
-    invariant spares_others(self, old @ledger, payday, ahead)
 
     wanted = @ledger.advance_wanted(at, payday)
     if @ledger.cash == 0 or wanted == 0 or @ledger.is_too_small(@ledger.cash, wanted) { continue }
@@ -259,7 +257,6 @@ fn Planner.pay_queue(edit self, payday: Date, ahead: [Event]) {
   while @ledger.front_of_queue(payday) is some(front) {
     invariant follows_with(@ledger, old @ledger, payday, :queue)
     invariant takes_only_spare(@ledger, old @ledger, ahead)
-    invariant spares_others(self, old @ledger, payday, ahead)
 
     spare = @allowed(front, @ledger.owed[front], payday, ahead)
     spec before = self

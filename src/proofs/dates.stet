@@ -148,14 +148,6 @@ proof fn only_homes_so_far(ledger: Ledger) {
   require pays_rests_first(ledger, 0)
 
   claim not owes_rests(ledger) or every entry in entries { entry.basis is :own_home }
-
-  prove every at in 0..entries.size {
-    every account in 0..ledger.accounts.size {
-      paid_to(entries[..at], account) <= paid_to(entries, account)
-    }
-  } by {
-    prove entries == entries[..at] + entries[at..]
-  }
 }
 
 // The step that carries rule 5 over a payday: only that day's payments need an excuse. The prover

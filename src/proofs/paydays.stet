@@ -76,10 +76,6 @@ proof fn are_all_paydays(paydays: [Date], month: YearMonth, ledger: Ledger, leav
   require ledger.accounts == leavers.map(leaver => leaver.account)
   require every entry in ledger.entries { entry.payday.year_month() < month }
   claim are_paydays(paydays, month, ledger.entries, leavers)
-
-  prove every at in 0..leavers.size {
-    paid_to_before(ledger.entries, at, month.first_day()) == paid_to(ledger.entries, at)
-  }
 }
 
 // Whether a month's paydays have got as far as this day. `last` is the latest of them so far.
@@ -197,18 +193,6 @@ proof fn paydays_step(
   prove every entry in entries { is_payday_of(entry.payday, entries, leavers) } by {
     paydays_stay(before, entries, entry.payday, leavers)
   }
-}
-
-proof fn paydays_agree(
-  payments: [Payment],
-  ledger: Ledger,
-  day: Date,
-  leavers: [Leaver],
-  village: Village,
-) {
-  require is_ledger_of(payments, ledger, leavers)
-  claim is_payday(day, payments, leavers, village)
-    == (is_in_plan(day, village) and is_payday_of(day, ledger.entries, leavers))
 }
 
 proof fn paydays_follow(

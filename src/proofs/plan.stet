@@ -334,7 +334,6 @@ proof fn homes_step(
   require pays_rests_first(ledger, before.entries.size)
   claim pays_homes(ledger, events[..end], leavers, village)
 
-  prove every at in 0..before.entries.size { ledger.entries[..at] == before.entries[..at] }
   prove every at in 0..leavers.size {
     pays_home(ledger.entries, events[..end], at, leavers, village)
   } by {
@@ -432,21 +431,10 @@ proof fn homes_follow(
 
   claim homes_pay_first(payments, leavers, village)
 
-  prove every at in 0..payments.size {
-    every account, leaver in leavers {
-      paid(payments[..at], leaver.contract.id) == paid_to(ledger.entries[..at], account)
-    }
-  } by {
-    totals_agree(payments[..at], ledger.entries[..at], leavers, account)
-  }
-
-  prove rests_come_first(payments, leavers)
   prove every day: Date {
     if is_payday(day, payments, leavers, village) {
       is_in_plan(day, village) and is_payday_of(day, ledger.entries, leavers)
     }
-  } by {
-    paydays_agree(payments, ledger, day, leavers, village)
   }
 
   prove every at, leaver in leavers { has_own_share(payments, leaver, leavers, village) } by {

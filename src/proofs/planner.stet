@@ -45,19 +45,10 @@ proof fn rests_stay_first(ledger: Ledger, earlier: Ledger, payday: Date) {
   claim ledger.cash == 0 or not owes_rests(ledger)
   claim pays_rests_first(ledger, earlier.entries.size)
 
-  cash_falls_as_much(ledger, earlier, payday, 0)
-  prove every at in 0..ledger.accounts.size { ledger.owed[at] <= earlier.owed[at] } by {
-    owed_only_falls(ledger, earlier, payday, at)
-  }
-
   prove every at in earlier.entries.size..ledger.entries.size {
     every payee, account in ledger.accounts {
       paid_to(ledger.entries[..at], payee) >= account.rest_of_share
     }
-  } by {
-    was_in_hand(ledger, earlier, payday, at)
-    prove rest_left(earlier, payee) == 0
-    prove ledger.entries[..at] == earlier.entries + ledger.entries[earlier.entries.size..at]
   }
 }
 

@@ -137,18 +137,11 @@ proof fn own_cost_nothing(
 
   added = ledger.entries[earlier.ledger.entries.size..]
   accounts = range_list(0, ledger.accounts.size)
-  prove ledger.entries == earlier.ledger.entries + added
   prove every at in accounts {
     can_wait(planner, at, events) == can_wait(earlier, at, events)
   } by {
     prove is_date_of(due, at) or paid_to(added, at) == 0
   }
-
-  sum_same(
-    accounts,
-    at => can_wait(planner, at, events).units,
-    at => can_wait(earlier, at, events).units,
-  )
 }
 
 // Rule 9, while a guarantee is unpaid. No such one's date is still to come, and once they're paid,
