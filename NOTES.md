@@ -15,15 +15,16 @@
 4. The village never pays out cash that it doesn't have, and no cash goes missing. No payment uses
    money that's dated after it, or another tied resident's share of their home.
 5. My guaranteed date in the plan is missed only if the village has no cash left at the end of that
-   day, and never because the cash went to someone else's turn or advance within the look-ahead.
+   day, and never because the cash went to the queue or to an advance within the look-ahead. My own
+   advance never counts as costing me my date.
 6. If a guaranteed date is going to be missed, the plan says so, and names the first. A date that has
    already passed never hides it.
 7. A fee against someone who's been paid in full changes nobody's payments.
 8. No payment in the first month uses money that's only expected.
 9. However expected money slips within its delays, the first month's advances and turns leave no
    guaranteed date in the look-ahead any shorter, with guarantees in the rank that the planned dates
-   give them. Equal dates count as one. While a passed date is unpaid, my own advance never counts
-   as costing me my date.
+   give them. Equal dates count as one. While a passed date is unpaid, this leaves out the date of
+   the resident who gets the advance.
 10. A payment that finishes a refund is never left out for being small.
 11. With no smallest payment, or one of 0, no payment is left out.
 12. A plan's own payments, copied in once, are never refused as repeats.

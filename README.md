@@ -130,7 +130,7 @@ queue's order. A **turn** is a payment to the front of the queue.
 1. **Own home.** On the first payday on or after the resale, a tied resident gets its proceeds, up to
    all that they're owed, before any guarantee, advance or turn.
    - If they have an earlier own-home payment, the rest of their share may take several paydays. No
-     guarantee, advance or turn is paid until they've had it, and their home pays them no more.
+     guarantee, advance or turn is paid until they've had it, and their home pays no more than that.
    - If their home is resold under another contract once they've left, or another contract moves into
      it, and they're still owed, there's no plan until they have a resale of their own. That needs
      both contracts to spell the home just the same.
@@ -157,9 +157,9 @@ queue's order. A **turn** is a payment to the front of the queue.
    order of date, and give the right shortfalls.
 
 It's also proved that expected money gets the right planned date, and is refused if it's from before
-the first month. Money is paid only on paydays, in the four steps' order, and an extra payday pays only
-own homes and the guarantees dated by then. A payday that leaves the rest of a share unpaid keeps no
-cash, and pays none of the rest of a share from a later resale.
+the first month. Money is paid only on paydays, in the four steps' order, and an extra payday pays
+only own homes and the guarantees dated by then. A payday that leaves the rest of a share unpaid keeps
+no cash, and pays no such rest to anyone whose home was resold later.
 
 **The smallest payment.** It's proved that a turn below it finishes a refund. So does a guarantee's
 payment, unless it's made on its date, or before it when another guarantee falls due in between. An
