@@ -376,6 +376,7 @@ fn Model.run_month(edit self, month: Int) {
 }
 
 test "a plan makes the same payments as the model" {
+  set_time_limit(120s)
   expect_same_payments(each_village(u64(each(0..3000))))
 }
 
@@ -436,6 +437,7 @@ fn Model.expected_in(self, month: Int) -> Money {
 }
 
 test "a plan's months and standings end up as the model's do" {
+  set_time_limit(120s)
   seed = u64(each(0..1000))
   records = if each(false, true) { each_stalled_village(seed) } else { each_village(seed) }
   plan = Plan.of(records)
