@@ -208,7 +208,7 @@ test "standings say how they'd fare if late only when some expected record has a
   expect Plan.of(records).standings.all(one => one.if_late is none)
 }
 
-// README.md gives this limit of rule 9. The sale of "a" slips past that of "b", and the records
+// README.md gives this limit of the margin. The sale of "a" slips past that of "b", and the records
 // are planned anew in February, with or without January's advance.
 fn missed_after_a_swap(advance: Amount) -> List<Text> {
   var records = village(100)

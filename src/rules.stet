@@ -1,4 +1,4 @@
-// Rules 1 to 6, 8 and 13 of NOTES.md, and the smallest payment, as they read on a finished plan.
+// Rules 1 to 6, 8 and 12 of NOTES.md, and the smallest payment, as they read on a finished plan.
 // plan.stet claims each of them. None of this is built.
 import time { Date }
 import ./misses { Miss, are_by_date }
@@ -376,7 +376,7 @@ pub spec fn cannot_wait(leaver: Leaver, day: Date, leavers: [Leaver]) -> Bool {
   }
 }
 
-// Rule 13. Cash is called held from a resident only for another one's date that hasn't passed.
+// Rule 12. Cash is called held from a resident only for another one's date that hasn't passed.
 pub spec fn holds_only_for_others(months: [Month], leavers: [Leaver]) -> Bool {
   every month in months { holds_for_another(month, leavers) }
 }
