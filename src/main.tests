@@ -171,6 +171,47 @@ test "a wholly unpaid share has to be in hand, and the message says whose" with 
   })
 }
 
+test "a share from a lowered fee has to be in hand if the home never paid any" with scenarios {
+  with_tool(() => {
+    expect run_command("", input: case_file("fee-lowered-after-guarantee.json")) == refusal(
+      "the opening cash is less than the 250.00 that earlier resales owe to their own residents: A1"
+    )
+  })
+}
+
+test "the rests of two shares are paid in order of resale" with scenarios {
+  with_tool(() => { expect_case("rests-in-order-of-resale", "--json") })
+}
+
+test "a shared home is refused if only one of its tied residents has a resale" with scenarios {
+  with_tool(() => {
+    expect run_command("", input: case_file("shared-home.json")) == refusal(
+      "contract B2 is tied to a home that's resold under another contract, and needs a resale for "
+        + "its own share"
+    )
+  })
+}
+
+test "what a tied home leaves unpaid joins the queue on the day of the resale" with scenarios {
+  with_tool(() => { expect_case("home-sells-low") })
+}
+
+test "an exit fee and a guarantee each count their months in their own way" with scenarios {
+  with_tool(() => { expect_case("exit-fee-and-guarantee") })
+}
+
+test "no cash is held for a date until it's in the look-ahead" with scenarios {
+  with_tool(() => { expect_case("beyond-look-ahead") })
+}
+
+test "two earlier advances may be alike if there are two hardships" with scenarios {
+  with_tool(() => { expect_case("advances-alike") })
+}
+
+test "an advance that a turn frees is paid at the next month's end" with scenarios {
+  with_tool(() => { expect_case("turn-frees-advance") })
+}
+
 test "a village with nobody waiting says so" with scenarios {
   with_tool(() => {
     expect run_command("", input: `{"month": "2027-01"}`).stdout == """
