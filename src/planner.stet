@@ -11,9 +11,13 @@ import ./timeline { Event, if_late, inflow, is_in_order }
 
 pub type Planner {
   pub readonly ledger: Ledger,
-  // The deadline and account of each guarantee that's due and unpaid.
-  pub readonly due: List<(Date, Size)> = [],
+  pub readonly due: List<Due> = [],  // The guarantees that have fallen due and are unpaid.
 }
+
+// A guarantee that has fallen due. They sort by date, and then in the queue's order.
+pub data Due { deadline: Date, account: Size }
+
+pub Due is Ordered
 
 // Why cash is left while someone is waiting for it. Both are accounts.
 pub data Hold { waiting: Size, guaranteed: Size }
@@ -104,8 +108,8 @@ fn Planner.stopped_by(self, payee: Size?, amount: Amount, payday: Date, ahead: [
   claim if result is some(account) { has_coming_date(self, account, payday, ahead) }
 
   if @due.is_empty() { return none }
-  if @due.first_where(((deadline, _)) => deadline > payday) is some((_, account)) { return account }
-  unpaid = @due.map(((deadline, at)) => Event { date: payday, what: :falls_due(at, deadline) })
+  if @due.first_where(due => due.deadline > payday) is some(due) { return due.account }
+  unpaid = @due.map(due => Event { date: payday, what: :falls_due(due.account, due.deadline) })
   first_in_need(@ledger, payee, amount, payday, unpaid + ahead)
 }
 
@@ -147,7 +151,7 @@ fn Planner.take_in(edit self, payday: Date, today: [Event]) {
     match event.what {
       :cash(amount) => @ledger.receive(amount)
       :resale(account, amount) => proceeds[account] += amount
-      :falls_due(account, deadline) => @due.push((deadline, account))
+      :falls_due(account, deadline) => @due.push(Due { deadline, account })
       :claim_opens => {}
     }
   }
@@ -163,7 +167,7 @@ fn Planner.pay_guarantees(edit self, payday: Date, ahead: [Event]) {
 
   @due.sort()
   spec var end = @due.size
-  for done, (deadline, account) in @due {
+  for done, Due { deadline, account } in @due {
     invariant follows_with(@ledger, old @ledger, payday, :guarantee)
     invariant has_no_small_parts(@ledger, old @ledger.entries.size, @due, payday, ahead)
     invariant every at, owed in @ledger.owed {
@@ -186,7 +190,7 @@ fn Planner.pay_guarantees(edit self, payday: Date, ahead: [Event]) {
   }
 
   proof sorted_are_paid_by_date(@due, end, @ledger, old self, payday)
-  @due.retain(((_, account)) => @ledger.owed[account] > 0)
+  @due.retain(due => @ledger.owed[due.account] > 0)
 }
 
 // Whether another guarantee falls due by this day, and would take any cash that waited until then.

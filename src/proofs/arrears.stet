@@ -141,7 +141,7 @@ proof fn arrears_step(
       } else {
         prove paid_to_by(ledger.entries, at, day) == paid_to(ledger.entries, at)
         prove falls_due_in(events[..end], at)
-        prove planner.due.has((deadline, at)) and is_payable(deadline, payday)
+        prove planner.due.has(Due { deadline, account: at }) and is_payable(deadline, payday)
 
         // A date between this payday and `day` would be an event that's still to come.
         prove has_date_of(events, leavers[at], village)

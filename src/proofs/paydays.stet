@@ -1,7 +1,7 @@
 // Why a plan has every payday that it should, and no other.
 part of plan
 
-import ../planner { all_due, pays_only_dates }
+import ../planner { Due, all_due, pays_only_dates }
 import ../recorded { is_month_end }
 import ../rules { is_payday }
 
@@ -154,9 +154,9 @@ spec fn pays_on_paydays(planner: Planner, leavers: [Leaver], village: Village) -
     and every entry in entries { is_payday_of(entry.payday, entries, leavers) }
 }
 
-spec fn has_recorded_dates(due: [(Date, Size)], leavers: [Leaver]) -> Bool {
+spec fn has_recorded_dates(due: [Due], leavers: [Leaver]) -> Bool {
   every one in due {
-    leavers.get(one.1) is some(leaver) and leaver.deadline == one.0
+    leavers.get(one.account) is some(leaver) and leaver.deadline == one.deadline
   }
 }
 

@@ -163,13 +163,14 @@ proof fn cost_of_paying(
   )
 }
 
-pub spec fn is_due(due: [(Date, Size)], account: Int) -> Bool {
-  any one in due { one.1 == account }
+pub spec fn is_due(due: [Due], account: Int) -> Bool {
+  any one in due { one.account == account }
 }
 
 // Whether an account's guarantee is due with its date still to come, or is yet to fall due.
 pub spec fn has_coming_date(planner: Planner, account: Int, payday: Date, ahead: [Event]) -> Bool {
-  falls_due_in(ahead, account) or any one in planner.due { one.1 == account and one.0 > payday }
+  falls_due_in(ahead, account)
+    or any one in planner.due { one.account == account and one.deadline > payday }
 }
 
 // How much the cash exceeds what's due now and what falls due in these events.
@@ -223,22 +224,17 @@ pub spec fn is_payable(deadline: Date, payday: Date) -> Bool {
 }
 
 // What's due once these events have been taken in.
-pub spec fn all_due(planner: Planner, events: [Event]) -> [(Date, Size)] {
+pub spec fn all_due(planner: Planner, events: [Event]) -> [Due] {
   planner.due + events.filter_map(event => due_in(event))
 }
 
 // Each payment from `start` on is from an own home, or for a date that has come.
-pub spec fn pays_only_dates(
-  ledger: Ledger,
-  start: Size,
-  due: [(Date, Size)],
-  payday: Date,
-) -> Bool {
+pub spec fn pays_only_dates(ledger: Ledger, start: Size, due: [Due], payday: Date) -> Bool {
   every at in start..ledger.entries.size {
     entry = ledger.entries[at]
     entry.basis is :own_home
       or (entry.basis is :guarantee
-        and any one in due { one.1 == entry.account and one.0 <= payday })
+        and any one in due { one.account == entry.account and one.deadline <= payday })
   }
 }
 
@@ -246,7 +242,7 @@ pub spec fn pays_only_dates(
 pub spec fn has_no_small_parts(
   ledger: Ledger,
   start: Size,
-  due: [(Date, Size)],
+  due: [Due],
   payday: Date,
   ahead: [Event],
 ) -> Bool {
@@ -254,7 +250,7 @@ pub spec fn has_no_small_parts(
     entry = ledger.entries[at]
     if entry.basis is :guarantee and entry.amount < ledger.smallest_payment {
       finishes(ledger.accounts, ledger.entries[..at], entry) or any one in due {
-        one.1 == entry.account and is_last_chance(one.0, payday, ahead)
+        one.account == entry.account and is_last_chance(one.deadline, payday, ahead)
       }
     }
   }
@@ -299,9 +295,9 @@ pub spec fn may_pass(entry: Entry, smallest: Money, deadline: Date) -> Bool {
   entry.basis is :own_home | :guarantee or (deadline < entry.payday and entry.amount < smallest)
 }
 
-spec fn has_had_enough(ledger: Ledger, due: (Date, Size), payday: Date) -> Bool {
-  ledger.owed.get(due.1) is some(owed)
-    and is_too_little(ledger.cash, ledger.smallest_payment, owed, due.0, payday)
+spec fn has_had_enough(ledger: Ledger, due: Due, payday: Date) -> Bool {
+  ledger.owed.get(due.account) is some(owed)
+    and is_too_little(ledger.cash, ledger.smallest_payment, owed, due.deadline, payday)
 }
 
 // A guarantee stays due until it's paid, and until then it takes all the common cash of each payday
@@ -313,10 +309,10 @@ pub spec fn keeps_due(planner: Planner, earlier: Planner, payday: Date, today: [
   })
     and (every one in planner.due { all_due(earlier, today).has(one) })
     and every one in planner.due {
-      if is_payable(one.0, payday) {
+      if is_payable(one.deadline, payday) {
         has_had_enough(planner.ledger, one, payday)
           and every added in earlier.ledger.entries.size..entries.size {
-            may_pass(entries[added], planner.ledger.smallest_payment, one.0)
+            may_pass(entries[added], planner.ledger.smallest_payment, one.deadline)
           }
       }
     }
@@ -331,8 +327,8 @@ spec fn has_taken_in(planner: Planner, earlier: Planner, events: [Event]) -> Boo
     and planner.due == all_due(earlier, events)
 }
 
-pub spec fn due_in(event: Event) -> (Date, Size)? {
-  if event.what is :falls_due(account, deadline) { (deadline, account) } else { none }
+pub spec fn due_in(event: Event) -> Due? {
+  if event.what is :falls_due(account, deadline) { Due { deadline, account } } else { none }
 }
 
 // Only what's due has been paid. Where the payday may pay it and leaves it unpaid, too little cash
@@ -345,35 +341,30 @@ spec fn has_paid_by_date(planner: Planner, earlier: Planner, payday: Date) -> Bo
       owed == earlier.ledger.owed[at] or is_due(earlier.due, at)
     })
     and (every one in earlier.due {
-      ledger.owed.get(one.1) is some(owed) and (owed == 0 or planner.due.has(one))
+      ledger.owed.get(one.account) is some(owed) and (owed == 0 or planner.due.has(one))
     })
-    and (every one in planner.due { earlier.due.has(one) and ledger.owed.get(one.1) != 0 })
+    and (every one in planner.due { earlier.due.has(one) and ledger.owed.get(one.account) != 0 })
     and every one in planner.due { is_rightly_unpaid(one, ledger, earlier, payday) }
 }
 
-spec fn is_rightly_unpaid(
-  due: (Date, Size),
-  ledger: Ledger,
-  earlier: Planner,
-  payday: Date,
-) -> Bool {
-  if not is_payable(due.0, payday) { return true }
+spec fn is_rightly_unpaid(due: Due, ledger: Ledger, earlier: Planner, payday: Date) -> Bool {
+  if not is_payable(due.deadline, payday) { return true }
   has_had_enough(ledger, due, payday)
-    and (due.0 < payday
+    and (due.deadline < payday
       or (is_only_paid_up_to(due, ledger, earlier) and any one in earlier.due {
-        one <= due and ledger.owed.get(one.1) is some(owed) and ledger.cash < owed
+        one <= due and ledger.owed.get(one.account) is some(owed) and ledger.cash < owed
       }))
 }
 
 // Whether `due[at]` has been paid in full, or else has had all that this payday can give it.
 spec fn has_had_its_turn(
-  due: [(Date, Size)],
+  due: [Due],
   at: Int,
   ledger: Ledger,
   earlier: Ledger,
   payday: Date,
 ) -> Bool {
-  (deadline, account) = due.get(at) else return false
+  Due { deadline, account } = due.get(at) else return false
   if not is_payable(deadline, payday) or ledger.owed.get(account) == 0 { return true }
   if deadline < payday { return has_had_enough(ledger, due[at], payday) }
   ledger.cash == 0 and account < ledger.owed.size and every other, left in ledger.owed {
@@ -381,15 +372,16 @@ spec fn has_had_its_turn(
   }
 }
 
-spec fn is_only_paid_up_to(last: (Date, Size), ledger: Ledger, earlier: Planner) -> Bool {
+spec fn is_only_paid_up_to(last: Due, ledger: Ledger, earlier: Planner) -> Bool {
   every at, owed in ledger.owed {
-    earlier.ledger.owed.get(at) == owed or any one in earlier.due { one.1 == at and one <= last }
+    earlier.ledger.owed.get(at) == owed
+      or any one in earlier.due { one.account == at and one <= last }
   }
 }
 
 // Going through a sorted list pays the earliest dates first. It stops at `end`, if that one waits.
 proof fn sorted_are_paid_by_date(
-  due: [(Date, Size)],
+  due: [Due],
   end: Int,
   ledger: Ledger,
   earlier: Planner,
@@ -402,20 +394,20 @@ proof fn sorted_are_paid_by_date(
     owed == earlier.ledger.owed[at] or is_due(due[..end], at)
   }
 
-  require if due.get(end) is some((deadline, account)) {
+  require if due.get(end) is some(Due { deadline, account }) {
     deadline > payday
       and ledger.owed.get(account) is some(owed)
       and ledger.is_too_small(ledger.cash, owed)
   }
 
   claim every one in due {
-    if ledger.owed.get(one.1) is some(owed) and owed > 0 {
+    if ledger.owed.get(one.account) is some(owed) and owed > 0 {
       is_rightly_unpaid(one, ledger, earlier, payday)
     }
   }
 
   prove every at, one in due {
-    if ledger.owed.get(one.1) is some(owed) and owed > 0 {
+    if ledger.owed.get(one.account) is some(owed) and owed > 0 {
       is_rightly_unpaid(one, ledger, earlier, payday)
     }
   } by {
@@ -533,7 +525,7 @@ proof fn todays_are_honored(
     planner.ledger == honored.ledger
   }
 
-  require planner.ledger == honored.ledger or every one in honored.due { one.0 < payday }
+  require planner.ledger == honored.ledger or every one in honored.due { one.deadline < payday }
 
   claim honors_today(planner, earlier, payday, today)
 
@@ -569,15 +561,15 @@ proof fn due_are_kept(
     planner.ledger == honored.ledger
   }
 
-  require planner.ledger == honored.ledger or every one in honored.due { one.0 < payday }
+  require planner.ledger == honored.ledger or every one in honored.due { one.deadline < payday }
   require planner.ledger.received == honored.ledger.received
 
   claim keeps_due(planner, earlier, payday, today)
 
   prove every one in planner.due {
-    if is_payable(one.0, payday) { has_had_enough(planner.ledger, one, payday) }
+    if is_payable(one.deadline, payday) { has_had_enough(planner.ledger, one, payday) }
   } by {
-    cash_falls_as_much(planner.ledger, honored.ledger, payday, one.1)
+    cash_falls_as_much(planner.ledger, honored.ledger, payday, one.account)
   }
 
   prove every at in honored.ledger.entries.size..planner.ledger.entries.size {
@@ -603,13 +595,16 @@ proof fn unpaid_was_short(
   account: Size,
   deadline: Date,
 ) {
+  spec due = Due { deadline, account }
+
   require is_in_order(today), every event in today { event.date <= payday }
   require has_taken_in(taken_in, earlier, today), has_paid_by_date(honored, taken_in, payday)
   require 0 <= at < today.size and today[at].what == :falls_due(account, deadline)
   require today[at].date == payday <= deadline, is_payable(deadline, payday)
   require honored.ledger.owed.get(account) is some(owed) and owed > 0
   require follows(honored.ledger, taken_in.ledger, payday)
-  claim honored.due.has((deadline, account)) and was_short(earlier, today[at], today[..at + 1])
+
+  claim honored.due.has(due) and was_short(earlier, today[at], today[..at + 1])
 
   // All of the day's receipts have come in by this event.
   sooner = today[..at + 1]
@@ -617,9 +612,9 @@ proof fn unpaid_was_short(
   prove today == sooner + later
   prove every event in later { may_precede(today[at], event) }
   prove inflow(later) == 0
-  prove taken_in.due.has((deadline, account))
-  prove honored.due.has((deadline, account))
-  prove is_rightly_unpaid((deadline, account), honored.ledger, taken_in, payday)
+  prove taken_in.due.has(due)
+  prove honored.due.has(due)
+  prove is_rightly_unpaid(due, honored.ledger, taken_in, payday)
   owed_only_falls(honored.ledger, taken_in.ledger, payday, account)
   prove owed_past_home(earlier.ledger, account, sooner) > 0
 
@@ -627,14 +622,16 @@ proof fn unpaid_was_short(
   owed = honored.ledger.owed
   accounts = range_list(0, owed.size)
   prove every one in taken_in.due {
-    if one <= (deadline, account) { is_due(earlier.due, one.1) or falls_due_in(sooner, one.1) }
+    if one <= due {
+      is_due(earlier.due, one.account) or falls_due_in(sooner, one.account)
+    }
   }
 
   found = taken_in.due.first_where(one => {
-    one <= (deadline, account) and owed.get(one.1) is some(left) and honored.ledger.cash < left
+    one <= due and owed.get(one.account) is some(left) and honored.ledger.cash < left
   })
 
-  if found is some((_, short)) and not owes_rests(earlier.ledger) {
+  if found is some(Due { account: short, .. }) and not owes_rests(earlier.ledger) {
     prove every other in accounts {
       can_wait(earlier, other, sooner) <= if other == short { 0 } else { owed[other] }
     } by {

@@ -3,8 +3,8 @@ part of planner
 
 import ../forecast { is_in_need }
 
-spec fn as_events(due: [(Date, Size)], payday: Date) -> [Event] {
-  due.map(one => Event { date: payday, what: :falls_due(one.1, one.0) })
+spec fn as_events(due: [Due], payday: Date) -> [Event] {
+  due.map(one => Event { date: payday, what: :falls_due(one.account, one.deadline) })
 }
 
 // Whether every payment since `earlier` went to the resident whose date this is.
@@ -20,14 +20,14 @@ spec fn spares_others(planner: Planner, earlier: Ledger, payday: Date, late: [Ev
   ledger = planner.ledger
   if planner.due.is_empty() or ledger.entries.size == earlier.entries.size { return true }
   events = as_events(planner.due, payday) + late
-  (every one in planner.due { one.0 <= payday }) and every at, due in events {
+  (every one in planner.due { one.deadline <= payday }) and every at, due in events {
     if is_in_need(ledger, payday, due, events[..at + 1]) { are_all_own(ledger, earlier, due) }
   }
 }
 
 spec fn may_have(planner: Planner, payee: Int, amount: Money, payday: Date, late: [Event]) -> Bool {
   planner.due.is_empty()
-    or ((every one in planner.due { one.0 <= payday })
+    or ((every one in planner.due { one.deadline <= payday })
       and needs_no_cash(
         planner.ledger,
         payee,
@@ -148,7 +148,7 @@ proof fn own_cost_nothing(
 // every coming guarantee is met however the money slips, unless its resident had all the day's
 // advances and turns. `earlier` is before those.
 spec fn meets_all_dates(planner: Planner, earlier: Ledger, payday: Date, ahead: [Event]) -> Bool {
-  (every one in planner.due { one.0 <= payday })
+  (every one in planner.due { one.deadline <= payday })
     and (every at, due in ahead {
       are_all_own(planner.ledger, earlier, due) or is_met(planner, payday, due, ahead[..at + 1])
     })
@@ -165,7 +165,7 @@ spec fn is_met(planner: Planner, payday: Date, due: Event, events: [Event]) -> B
   not is_to_meet(planner.ledger, payday, due, events) or margin(planner, events) >= 0
 }
 
-proof fn events_are_due(due: [(Date, Size)], payday: Date, count: Int) {
+proof fn events_are_due(due: [Due], payday: Date, count: Int) {
   spec events = as_events(due, payday)
 
   claim inflow(events) == 0 and other_cash(events, count) == 0
