@@ -9,26 +9,28 @@ pub data Spare {
   held_for: Size?,  // The first guarantee that one more cent would leave shorter, if cash is left.
 }
 
-// The most that `payee` can have today, such that no guarantee in `ahead` is left any shorter.
+// The most that `payee` can have today, such that no guarantee in `events` is left any shorter.
 //
-// It plays out the coming events as if only resales and guarantees were paid. Paying someone early
+// It plays out the events as if only resales and guarantees were paid. Paying someone early
 // costs the common cash nothing once they would have been paid anyway, so each guarantee has to
 // leave room only for what the payee would still be owed by then.
-pub fn spare_cash(ledger: Ledger, payee: Size, ahead: [Event]) -> Spare {
+pub fn spare_cash(ledger: Ledger, payee: Size, events: [Event]) -> Spare {
   proved require payee < ledger.accounts.size
   claim result.amount <= ledger.cash
-  claim every count in 0..ahead.size + 1 { is_spare(result.amount, ledger, payee, ahead[..count]) }
+  claim every count in 0..events.size + 1 {
+    is_spare(result.amount, ledger, payee, events[..count])
+  }
 
   // Nothing is held back without need: one cent more would leave some guarantee shorter.
-  claim result.amount == ledger.cash or any at, event in ahead {
+  claim result.amount == ledger.cash or any at, event in events {
     event.what is :falls_due(_, _)
-      and not is_spare(result.amount + 0.01, ledger, payee, ahead[..at + 1])
+      and not is_spare(result.amount + 0.01, ledger, payee, events[..at + 1])
   }
 
   claim (result.held_for is none) == (result.amount == ledger.cash)
   claim if result.held_for is some(account) {
-    any at in 0..ahead.size {
-      is_first_hurt(account, at, result.amount + 0.01, ledger, payee, ahead)
+    any at in 0..events.size {
+      is_first_hurt(account, at, result.amount + 0.01, ledger, payee, events)
     }
   }
 
@@ -36,36 +38,36 @@ pub fn spare_cash(ledger: Ledger, payee: Size, ahead: [Event]) -> Spare {
   var held_for: Size? = none
   var balance: Money = ledger.cash  // Below 0, it's what the guarantees so far are short.
   var owed = copy ledger.owed
-  for at, event in ahead {
-    invariant owed == all_still_owed(ledger, ahead[..at])
-    invariant balance - owed.sum() == ledger.cash + inflow(ahead[..at]) - ledger.owed.sum()
+  for at, event in events {
+    invariant owed == all_still_owed(ledger, events[..at])
+    invariant balance - owed.sum() == ledger.cash + inflow(events[..at]) - ledger.owed.sum()
     invariant spare <= ledger.cash
     invariant min(spare, owed[payee]) <= max(balance, 0)
-    invariant every count in 0..at + 1 { is_spare(spare, ledger, payee, ahead[..count]) }
+    invariant every count in 0..at + 1 { is_spare(spare, ledger, payee, events[..count]) }
     invariant spare == ledger.cash or any done in 0..at {
-      ahead[done].what is :falls_due(_, _)
-        and not is_spare(spare + 0.01, ledger, payee, ahead[..done + 1])
+      events[done].what is :falls_due(_, _)
+        and not is_spare(spare + 0.01, ledger, payee, events[..done + 1])
     }
 
     invariant (held_for is none) == (spare == ledger.cash)
     invariant if held_for is some(account) {
       any done in 0..at {
-        is_first_hurt(account, done, spare + 0.01, ledger, payee, ahead)
+        is_first_hurt(account, done, spare + 0.01, ledger, payee, events)
       }
     }
 
     if spare == 0 or owed[payee] == 0 {
-      prove every count in at..ahead.size + 1 {
-        is_spare(spare, ledger, payee, ahead[..count])
+      prove every count in at..events.size + 1 {
+        is_spare(spare, ledger, payee, events[..count])
       } by {
-        debts_only_fall(ledger, payee, ahead[..at], ahead[at..count])
-        prove ahead[..count] == ahead[..at] + ahead[at..count]
+        debts_only_fall(ledger, payee, events[..at], events[at..count])
+        prove events[..count] == events[..at] + events[at..count]
       }
 
       break
     }
 
-    proof one_more_event(ledger, ahead, at)
+    proof one_more_event(ledger, events, at)
     match event.what {
       :cash(amount) => balance += amount
       :resale(account, proceeds) => {
@@ -85,8 +87,8 @@ pub fn spare_cash(ledger: Ledger, payee: Size, ahead: [Event]) -> Spare {
       :claim_opens => {}
     }
 
-    prove owed == all_still_owed(ledger, ahead[..at + 1])
-    prove balance == balance_after(ledger, ahead[..at + 1])
+    prove owed == all_still_owed(ledger, events[..at + 1])
+    prove balance == balance_after(ledger, events[..at + 1])
   }
 
   Spare { amount: spare, held_for }

@@ -1,4 +1,7 @@
 // Decides who is paid on a payday, and in what order.
+//
+// `ahead` is always the events in the look-ahead on their planned dates, and `late` is the same
+// events with all the expected money on its late dates.
 part proofs/planner, proofs/slips, proofs/unpaid
 
 import time { Date }
@@ -32,7 +35,7 @@ pub fn Planner.new(opening: Opening, smallest_payment: Amount) -> Planner {
   Planner { ledger: Ledger.new(accounts, opening.cash, opening.approvals, smallest_payment) }
 }
 
-// `ahead` is the later events that cash may be held back for.
+// Takes in `today` and makes the day's payments. It may hold cash back for the events `ahead`.
 pub fn Planner.run_payday(edit self, payday: Date, today: [Event], ahead: [Event]) {
   proved require is_in_order(today) and every event in today { event.date <= payday }
   proved require is_in_order(ahead)
@@ -99,29 +102,27 @@ pub fn Planner.hold(self, payday: Date, ahead: [Event]) -> Hold? {
 // The first date that stops this payment, while a guarantee is due and unpaid. The cash was too
 // little to send to that one, and waits for its date. After that, any later guarantee may get the
 // cash, whatever its rank, so it's all kept if another resident's would still need any.
-fn Planner.stopped_by(self, payee: Size?, amount: Amount, payday: Date, ahead: [Event]) -> Size? {
+fn Planner.stopped_by(self, payee: Size?, amount: Amount, payday: Date, late: [Event]) -> Size? {
   proved require if payee is some(at) { at < @ledger.accounts.size }
-  claim if payee is some(at) {
-    (result is none) == may_have(self, at, amount, payday, ahead)
-  }
+  claim if payee is some(at) { (result is none) == may_have(self, at, amount, payday, late) }
 
-  claim if result is some(account) { has_coming_date(self, account, payday, ahead) }
+  claim if result is some(account) { has_coming_date(self, account, payday, late) }
 
   if @due.is_empty() { return none }
   if @due.first_where(due => due.deadline > payday) is some(due) { return due.account }
   unpaid = @due.map(due => Event { date: payday, what: :falls_due(due.account, due.deadline) })
-  first_in_need(@ledger, payee, amount, payday, unpaid + ahead)
+  first_in_need(@ledger, payee, amount, payday, unpaid + late)
 }
 
 // How much of `wanted` the guarantees let this payee have.
-fn Planner.allowed(self, payee: Size, wanted: Amount, payday: Date, ahead: [Event]) -> Amount {
+fn Planner.allowed(self, payee: Size, wanted: Amount, payday: Date, late: [Event]) -> Amount {
   proved require payee < @ledger.accounts.size
   claim result <= wanted and result <= @ledger.cash
-  claim every count in 0..ahead.size + 1 { is_spare(result, @ledger, payee, ahead[..count]) }
-  claim result == 0 or may_have(self, payee, result, payday, ahead)
+  claim every count in 0..late.size + 1 { is_spare(result, @ledger, payee, late[..count]) }
+  claim result == 0 or may_have(self, payee, result, payday, late)
 
-  amount = min(wanted, spare_cash(@ledger, payee, ahead).amount)
-  if @stopped_by(payee, amount, payday, ahead) is none { amount } else { 0 }
+  amount = min(wanted, spare_cash(@ledger, payee, late).amount)
+  if @stopped_by(payee, amount, payday, late) is none { amount } else { 0 }
 }
 
 // The first account that's waiting for an advance, or else for a turn, and how much it's waiting
@@ -225,48 +226,48 @@ fn Planner.pay_from_spare(edit self, payday: Date, ahead: [Event]) {
   proof unneeded_is_safe(self, old @ledger, payday, ahead, late)
 }
 
-fn Planner.pay_advances(edit self, payday: Date, ahead: [Event]) {
-  claim takes_only_spare(@ledger, old @ledger, ahead)
-  claim spares_others(self, old @ledger, payday, ahead)
+fn Planner.pay_advances(edit self, payday: Date, late: [Event]) {
+  claim takes_only_spare(@ledger, old @ledger, late)
+  claim spares_others(self, old @ledger, payday, late)
   claim if old @ledger.cash == 0 { @ledger == old @ledger }
   claim follows_with(@ledger, old @ledger, payday, :advance)
   claim @ledger.received == old @ledger.received
 
   // A date that no use of the cash could help stops everyone else, so they need no forecast.
-  var beyond_help = @stopped_by(none, @ledger.cash, payday, ahead)
+  var beyond_help = @stopped_by(none, @ledger.cash, payday, late)
   for at in 0..@ledger.approvals.size {
     invariant follows_with(@ledger, old @ledger, payday, :advance)
-    invariant takes_only_spare(@ledger, old @ledger, ahead)
+    invariant takes_only_spare(@ledger, old @ledger, late)
 
     wanted = @ledger.advance_wanted(at, payday)
     if @ledger.cash == 0 or wanted == 0 or @ledger.is_too_small(@ledger.cash, wanted) { continue }
     payee = @ledger.approvals[at].account
     if beyond_help is some(account) and account != payee { continue }
-    spare = @allowed(payee, wanted, payday, ahead)
+    spare = @allowed(payee, wanted, payday, late)
     spec before = self
     @ledger.pay_advance(at, payday, spare)
-    proof spare_step(old @ledger, before.ledger, @ledger, payee, spare, payday, ahead)
-    proof others_step(old @ledger, before, self, payee, spare, payday, ahead)
-    if spare > 0 { beyond_help = @stopped_by(none, @ledger.cash, payday, ahead) }
+    proof spare_step(old @ledger, before.ledger, @ledger, payee, spare, payday, late)
+    proof others_step(old @ledger, before, self, payee, spare, payday, late)
+    if spare > 0 { beyond_help = @stopped_by(none, @ledger.cash, payday, late) }
   }
 }
 
-fn Planner.pay_queue(edit self, payday: Date, ahead: [Event]) {
-  claim takes_only_spare(@ledger, old @ledger, ahead)
-  claim spares_others(self, old @ledger, payday, ahead)
+fn Planner.pay_queue(edit self, payday: Date, late: [Event]) {
+  claim takes_only_spare(@ledger, old @ledger, late)
+  claim spares_others(self, old @ledger, payday, late)
   claim if old @ledger.cash == 0 { @ledger == old @ledger }
   claim follows_with(@ledger, old @ledger, payday, :queue)
   claim @ledger.received == old @ledger.received
 
   while @ledger.front_of_queue(payday) is some(front) {
     invariant follows_with(@ledger, old @ledger, payday, :queue)
-    invariant takes_only_spare(@ledger, old @ledger, ahead)
+    invariant takes_only_spare(@ledger, old @ledger, late)
 
-    spare = @allowed(front, @ledger.owed[front], payday, ahead)
+    spare = @allowed(front, @ledger.owed[front], payday, late)
     spec before = self
     @ledger.pay_queue(payday, spare)
-    proof spare_step(old @ledger, before.ledger, @ledger, front, spare, payday, ahead)
-    proof others_step(old @ledger, before, self, front, spare, payday, ahead)
+    proof spare_step(old @ledger, before.ledger, @ledger, front, spare, payday, late)
+    proof others_step(old @ledger, before, self, front, spare, payday, late)
     if @ledger.owed[front] > 0 { break }
   }
 }

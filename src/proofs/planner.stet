@@ -71,8 +71,8 @@ proof fn shares_stay(ledger: Ledger, earlier: Ledger, payday: Date) {
   }
 }
 
-spec fn takes_only_spare(ledger: Ledger, earlier: Ledger, ahead: [Event]) -> Bool {
-  every count in 0..ahead.size + 1 { leaves_no_shorter(ledger, earlier, ahead[..count]) }
+spec fn takes_only_spare(ledger: Ledger, earlier: Ledger, events: [Event]) -> Bool {
+  every count in 0..events.size + 1 { leaves_no_shorter(ledger, earlier, events[..count]) }
 }
 
 // If the guarantees in these events are short after the payments since `earlier`, then they were
@@ -129,14 +129,14 @@ proof fn spare_step(
   payee: Int,
   spare: Amount,
   payday: Date,
-  ahead: [Event],
+  late: [Event],
 ) {
-  require pays_at_most(ledger, before, payee, spare, payday), takes_only_spare(before, start, ahead)
-  require every count in 0..ahead.size + 1 { is_spare(spare, before, payee, ahead[..count]) }
-  claim takes_only_spare(ledger, start, ahead)
+  require pays_at_most(ledger, before, payee, spare, payday), takes_only_spare(before, start, late)
+  require every count in 0..late.size + 1 { is_spare(spare, before, payee, late[..count]) }
+  claim takes_only_spare(ledger, start, late)
 
-  prove every count in 0..ahead.size + 1 { leaves_no_shorter(ledger, start, ahead[..count]) } by {
-    cost_of_paying(before, ledger, payee, spare, payday, ahead[..count])
+  prove every count in 0..late.size + 1 { leaves_no_shorter(ledger, start, late[..count]) } by {
+    cost_of_paying(before, ledger, payee, spare, payday, late[..count])
     prove every at in 0..before.entries.size { ledger.entries[..at] == before.entries[..at] }
   }
 }
