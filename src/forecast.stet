@@ -96,58 +96,106 @@ pub fn spare_cash(ledger: Ledger, payee: Size, events: [Event]) -> Spare {
 
 // The first guarantee that's dated after `payday`, and that the money in `events` can't meet
 // without the cash in hand, once `payee` has had `amount` of it. Those that come before it are paid
-// first. The payee's own doesn't count. With no payee, `amount` helps as much as a payment could.
+// first. The payee's own doesn't count.
 pub fn first_in_need(
   ledger: Ledger,
-  payee: Size?,
+  payee: Size,
   amount: Amount,
   payday: Date,
   events: [Event],
 ) -> Size? {
-  proved require if payee is some(paid) { paid < ledger.accounts.size }
-  claim if payee is some(paid) {
-    (result is none) == needs_no_cash(ledger, paid, amount, payday, events)
-  }
-
+  proved require payee < ledger.accounts.size
+  claim (result is none) == needs_no_cash(ledger, payee, amount, payday, events)
   claim if result is some(account) {
     any event in events {
       event.what is :falls_due(at, deadline) and at == account and deadline > payday
     }
   }
 
-  var balance: Money = 0
-  var owed = copy ledger.owed  // Only a resident's own home comes off this.
-  var is_due = List.filled(owed.size, false)
+  var outlook = Outlook.new(ledger)
   for at, event in events {
-    invariant every account, left in owed {
-      left == owed_past_home(ledger, account, events[..at])
-        and is_due[account] == falls_due_in(events[..at], account)
-    }
-
-    invariant balance == balance_after(ledger, events[..at]) - ledger.cash
+    invariant is_outlook_after(outlook, ledger, events[..at])
 
     proof balance_step(ledger, events, at)
-    match event.what {
-      :cash(receipt) => balance += receipt
-      :resale(account, proceeds) => {
-        share = if ledger.accounts[account].is_tied { min(proceeds, owed[account]) } else { 0 }
-        owed[account] -= share
-        balance += if is_due[account] { proceeds } else { proceeds - share }
-      }
-      :falls_due(account, deadline) => {
-        if not is_due[account] { balance -= owed[account] }
-        is_due[account] = true
-        if account == payee or deadline <= payday or owed[account] == 0 { continue }
+    outlook.take_in(event, ledger)
+    account = outlook.date_to_meet(event, payday) else continue
 
-        // The payment helps only as far as the payee would have been paid by now anyway.
-        cost = if payee is some(paid) and not is_due[paid] { min(amount, owed[paid]) } else { 0 }
-        if balance + amount - cost < 0 { return account }
-      }
-      :claim_opens => {}
-    }
+    // The payment helps only as far as the payee would have been paid by now anyway.
+    cost = if outlook.is_due[payee] { 0 } else { min(amount, outlook.owed[payee]) }
+    if account != payee and outlook.balance + amount - cost < 0 { return account }
   }
 
   none
+}
+
+// The first guarantee that's dated after `payday`, and that the money in `events` can't meet even
+// with all the cash in hand.
+pub fn first_beyond_help(ledger: Ledger, payday: Date, events: [Event]) -> Size? {
+  claim if result is some(account) { is_beyond_help(ledger, account, payday, events) }
+
+  var outlook = Outlook.new(ledger)
+  for at, event in events {
+    invariant is_outlook_after(outlook, ledger, events[..at])
+
+    proof balance_step(ledger, events, at)
+    outlook.take_in(event, ledger)
+    account = outlook.date_to_meet(event, payday) else continue
+    if outlook.balance + ledger.cash < 0 { return account }
+  }
+
+  none
+}
+
+// How things stand after some events, if only resales and guarantees are paid.
+type Outlook {
+  balance: Money,      // The money that has come, less what it has to pay. None was in hand.
+  owed: List<Amount>,  // Only a resident's own home comes off this.
+  is_due: List<Bool>,
+}
+
+fn Outlook.new(ledger: Ledger) -> Outlook {
+  Outlook { balance: 0, owed: ledger.owed, is_due: List.filled(ledger.owed.size, false) }
+}
+
+fn Outlook.take_in(edit self, event: Event, ledger: Ledger) {
+  match event.what {
+    :cash(amount) => @balance += amount
+    :resale(account, proceeds) => {
+      share = if ledger.accounts[account].is_tied { min(proceeds, @owed[account]) } else { 0 }
+      @owed[account] -= share
+      @balance += if @is_due[account] { proceeds } else { proceeds - share }
+    }
+    :falls_due(account, _) => {
+      if not @is_due[account] { @balance -= @owed[account] }
+      @is_due[account] = true
+    }
+    :claim_opens => {}
+  }
+}
+
+// Whose guarantee this event is, if its date is still to come and it needs common cash.
+fn Outlook.date_to_meet(self, event: Event, payday: Date) -> Size? {
+  :falls_due(account, deadline) = event.what else return none
+  if deadline > payday and @owed[account] > 0 { account } else { none }
+}
+
+spec fn is_outlook_after(outlook: Outlook, ledger: Ledger, events: [Event]) -> Bool {
+  outlook.balance == balance_after(ledger, events) - ledger.cash
+    and outlook.owed.size == ledger.accounts.size
+    and outlook.is_due.size == ledger.accounts.size
+    and every account, left in outlook.owed {
+      left == owed_past_home(ledger, account, events)
+        and outlook.is_due[account] == falls_due_in(events, account)
+    }
+}
+
+// Whether this account's coming date is short even if all the cash in hand goes to guarantees.
+pub spec fn is_beyond_help(ledger: Ledger, account: Int, payday: Date, events: [Event]) -> Bool {
+  any at, event in events {
+    is_date_of(event, account)
+      and is_to_meet(ledger, payday, event, events[..at + 1])
+      and balance_after(ledger, events[..at + 1]) < 0
+  }
 }
 
 pub spec fn needs_no_cash(

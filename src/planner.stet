@@ -5,7 +5,7 @@
 part proofs/planner, proofs/slips, proofs/unpaid
 
 import time { Date }
-import ./forecast { first_in_need, spare_cash }
+import ./forecast { first_beyond_help, first_in_need, spare_cash }
 import ./ledger { Ledger, follows, follows_with, owes_rests }
 import ./opening { Opening }
 import ./recorded { is_month_end }
@@ -102,16 +102,33 @@ pub fn Planner.hold(self, payday: Date, ahead: [Event]) -> Hold? {
 // The first date that stops this payment, while a guarantee is due and unpaid. The cash was too
 // little to send to that one, and waits for its date. After that, any later guarantee may get the
 // cash, whatever its rank, so it's all kept if another resident's would still need any.
-fn Planner.stopped_by(self, payee: Size?, amount: Amount, payday: Date, late: [Event]) -> Size? {
-  proved require if payee is some(at) { at < @ledger.accounts.size }
-  claim if payee is some(at) { (result is none) == may_have(self, at, amount, payday, late) }
-
+fn Planner.stopped_by(self, payee: Size, amount: Amount, payday: Date, late: [Event]) -> Size? {
+  proved require payee < @ledger.accounts.size
+  claim (result is none) == may_have(self, payee, amount, payday, late)
   claim if result is some(account) { has_coming_date(self, account, payday, late) }
 
   if @due.is_empty() { return none }
-  if @due.first_where(due => due.deadline > payday) is some(due) { return due.account }
-  unpaid = @due.map(due => Event { date: payday, what: :falls_due(due.account, due.deadline) })
-  first_in_need(@ledger, payee, amount, payday, unpaid + late)
+  if @first_before_its_date(payday) is some(account) { return account }
+  first_in_need(@ledger, payee, amount, payday, @unpaid_events(payday) + late)
+}
+
+// A resident whose date stops every payment to anyone else, whatever its amount.
+fn Planner.stops_all_others(self, payday: Date, late: [Event]) -> Size? {
+  claim if result is some(account) { shuts_others_out(self, account, payday, late) }
+
+  if @due.is_empty() { return none }
+  if @first_before_its_date(payday) is some(account) { return account }
+  first_beyond_help(@ledger, payday, @unpaid_events(payday) + late)
+}
+
+// The first account whose guarantee is due and unpaid, with its date still to come.
+fn Planner.first_before_its_date(self, payday: Date) -> Size? {
+  @due.first_where(due => due.deadline > payday)?.account
+}
+
+// The unpaid guarantees, as events for a forecast to begin with.
+fn Planner.unpaid_events(self, payday: Date) -> List<Event> {
+  @due.map(due => Event { date: payday, what: :falls_due(due.account, due.deadline) })
 }
 
 // How much of `wanted` the guarantees let this payee have.
@@ -233,22 +250,28 @@ fn Planner.pay_advances(edit self, payday: Date, late: [Event]) {
   claim follows_with(@ledger, old @ledger, payday, :advance)
   claim @ledger.received == old @ledger.received
 
-  // A date that no use of the cash could help stops everyone else, so they need no forecast.
-  var beyond_help = @stopped_by(none, @ledger.cash, payday, late)
+  // This only saves time, since `allowed` would run a forecast for each approval that it stops.
+  var stopper = @stops_all_others(payday, late)
   for at in 0..@ledger.approvals.size {
     invariant follows_with(@ledger, old @ledger, payday, :advance)
     invariant takes_only_spare(@ledger, old @ledger, late)
+    invariant if stopper is some(account) { shuts_others_out(self, account, payday, late) }
 
     wanted = @ledger.advance_wanted(at, payday)
     if @ledger.cash == 0 or wanted == 0 or @ledger.is_too_small(@ledger.cash, wanted) { continue }
     payee = @ledger.approvals[at].account
-    if beyond_help is some(account) and account != payee { continue }
+    if stopper is some(account) and account != payee {
+      // Skipping them changes nothing, since they could have no amount at all.
+      prove may_have_nothing(self, payee, payday, late)
+      continue
+    }
+
     spare = @allowed(payee, wanted, payday, late)
     spec before = self
     @ledger.pay_advance(at, payday, spare)
     proof spare_step(old @ledger, before.ledger, @ledger, payee, spare, payday, late)
     proof others_step(old @ledger, before, self, payee, spare, payday, late)
-    if spare > 0 { beyond_help = @stopped_by(none, @ledger.cash, payday, late) }
+    if spare > 0 { stopper = @stops_all_others(payday, late) }
   }
 }
 

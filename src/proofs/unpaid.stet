@@ -37,6 +37,19 @@ spec fn may_have(planner: Planner, payee: Int, amount: Money, payday: Date, late
       ))
 }
 
+spec fn may_have_nothing(planner: Planner, payee: Int, payday: Date, late: [Event]) -> Bool {
+  every amount: Amount {
+    if amount <= planner.ledger.cash { not may_have(planner, payee, amount, payday, late) }
+  }
+}
+
+// Whether nobody but this account may have any of the cash.
+spec fn shuts_others_out(planner: Planner, account: Int, payday: Date, late: [Event]) -> Bool {
+  every payee in 0..planner.ledger.accounts.size {
+    payee == account or may_have_nothing(planner, payee, payday, late)
+  }
+}
+
 proof fn others_step(
   start: Ledger,
   before: Planner,
