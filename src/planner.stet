@@ -85,18 +85,41 @@ pub fn Planner.hold(self, payday: Date, ahead: [Event]) -> Hold? {
   if @ledger.cash == 0 { return none }
   (waiting, wanted) = try @first_waiting(payday)
   late = if_late(ahead)
-  if not @due.is_empty() {
-    if @ledger.is_too_small(@ledger.cash, wanted) { return none }
-    guaranteed = try @stopped_by(waiting, min(wanted, @ledger.cash), payday, late)
-    return if guaranteed == waiting { none } else { Hold { waiting, guaranteed } }
+  guaranteed = if @due.is_empty() {
+    @held_for_coming(waiting, late)
+  } else {
+    @held_while_unpaid(waiting, wanted, payday, late)
   }
 
-  guaranteed = spare_cash(@ledger, waiting, late).held_for else {
-    if @ledger.cash < @ledger.smallest_payment { return none }
-    panic("they've had all that no guarantee needs")
+  Hold { waiting, guaranteed: try guaranteed }
+}
+
+// With no guarantee due and unpaid, cash is held for the first that one more cent would hurt.
+fn Planner.held_for_coming(self, waiting: Size, late: [Event]) -> Size? {
+  proved require waiting < @ledger.accounts.size
+  claim if result is some(account) { account != waiting and falls_due_in(late, account) }
+
+  if spare_cash(@ledger, waiting, late).held_for is some(account) { return account }
+  if @ledger.cash < @ledger.smallest_payment { return none }
+  panic("they've had all that no guarantee needs")
+}
+
+// While one is unpaid, cash is held only if it's enough to send, and another's date stops it.
+fn Planner.held_while_unpaid(
+  self,
+  waiting: Size,
+  wanted: Amount,
+  payday: Date,
+  late: [Event],
+) -> Size? {
+  proved require waiting < @ledger.accounts.size
+  claim if result is some(account) {
+    account != waiting and has_coming_date(self, account, payday, late)
   }
 
-  Hold { waiting, guaranteed }
+  if @ledger.is_too_small(@ledger.cash, wanted) { return none }
+  account = try @stopped_by(waiting, min(wanted, @ledger.cash), payday, late)
+  if account == waiting { none } else { account }
 }
 
 // The first date that stops this payment, while a guarantee is due and unpaid. The cash was too
