@@ -218,20 +218,44 @@ fn Planner.pay_guarantees(edit self, payday: Date, ahead: [Event]) {
     invariant every at in 0..done { has_had_its_turn(@due, at, @ledger, old @ledger, payday) }
 
     if is_extra(payday) and deadline > payday { continue }
-    if @ledger.is_too_small(@ledger.cash, @ledger.owed[account]) {
-      // On the date itself it's paid anyway, since a date is never missed with cash in hand.
-      if deadline < payday { continue }
-      if deadline > payday and not is_wanted_by(deadline, @ledger, ahead) {
+    match cash_for_guarantee(account, deadline, payday, @ledger, ahead) {
+      :send => @ledger.pay_guarantee(account, payday)
+      :pass_on => {}
+      :keep => {
         spec end = done
         break
       }
     }
-
-    @ledger.pay_guarantee(account, payday)
   }
 
   proof sorted_are_paid_by_date(@due, end, @ledger, old self, payday)
   @due.retain(due => @ledger.owed[due.account] > 0)
+}
+
+// What becomes of the cash in hand when a guarantee's time comes to be paid.
+type CashUse =
+  | send     // The guarantee gets as much as it's owed.
+  | pass_on  // It gets nothing, and later ones may have the cash.
+  | keep     // It gets nothing today, and the cash waits for its date.
+
+// A guarantee gets the cash unless that's too little to send. Then its date decides.
+fn cash_for_guarantee(
+  account: Size,
+  deadline: Date,
+  payday: Date,
+  ledger: Ledger,
+  ahead: [Event],
+) -> CashUse {
+  if not ledger.is_too_small(ledger.cash, ledger.owed[account]) { return :send }
+
+  // After the date, the cash can no longer save it, and may save another.
+  if deadline < payday { return :pass_on }
+
+  // On the date it's sent anyway, since a date is never missed with cash in hand.
+  if deadline == payday { return :send }
+
+  // Before the date it waits to build up, unless waiting would lose it to another guarantee.
+  if is_wanted_by(deadline, ledger, ahead) { :send } else { :keep }
 }
 
 // Whether another guarantee falls due by this day, and would take any cash that waited until then.
