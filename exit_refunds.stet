@@ -5,10 +5,10 @@
 pub module
 
 import ./src/misses
-import ./src/opening
 import ./src/plan
 import ./src/records
 import ./src/refund
+import ./src/refusals
 import ./src/standings
 
 // The records that go in.
@@ -35,8 +35,8 @@ pub type Status = standings.Status
 pub type Refund = refund.Refund
 
 // Why records are refused.
-pub type BadRecords = opening.BadRecords
-pub type Mistake = opening.Mistake
+pub type BadRecords = refusals.BadRecords
+pub type Mistake = refusals.Mistake
 
 // The values in them.
 pub type Money = records.Money

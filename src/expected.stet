@@ -2,9 +2,9 @@
 part proofs/expected
 
 import time { Date }
-import ./opening { BadRecords, Mistake }
 import ./recorded { is_planned_on }
 import ./records { Cash, Resale, Village }
+import ./refusals { BadRecords, Mistake }
 
 // The same records, with each expected one on its planned date. Every other rule goes by these.
 pub fn as_planned(village: Village) -> Village fails BadRecords {

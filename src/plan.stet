@@ -6,13 +6,14 @@ import time { Date, YearMonth }
 import ./expected { as_late, as_planned, first_month_is_firm, may_slip }
 import ./ledger { Entry, Ledger }
 import ./misses { Miss, missed_deadlines }
-import ./opening { BadRecords, Leaver, Opening }
+import ./opening { Leaver, Opening }
 import ./planner { Planner }
 import ./recorded {
   are_as_recorded, are_lined_up, are_planned, has_no_repeats, has_recorded_cash,
   has_recorded_deadline, is_in_plan,
 }
 import ./records { Amount, Payment, Village }
+import ./refusals { BadRecords }
 import ./risks { at_risk, with_outcomes }
 import ./rules {
   all_have_grounds, filled_homes_are_resold, firm_income_by, holds_only_for_others,
