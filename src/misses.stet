@@ -1,7 +1,7 @@
 // Finds the guaranteed dates that a plan's payments don't meet.
 import time { Date }
+import ./leaver { Leaver }
 import ./ledger { Entry }
-import ./opening { Leaver }
 import ./records { Amount, Money }
 
 pub data Miss { contract: Text, deadline: Date, shortfall: Amount }

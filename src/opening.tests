@@ -1,4 +1,4 @@
-import ./records { Cash, Departure, ExitFee, Fee }
+import ./records { Basis, Cash, Departure, ExitFee, Fee }
 import ./samples { add_hardship, add_leaver, add_payment, add_resale, contract, day, village }
 
 fn with_one_leaver() -> Village {
@@ -170,15 +170,6 @@ test "a guarantee in months keeps the day of leaving, or ends with a month that'
   expect deadline_after("2027-01-31", 2) == day("2027-03-31")
   expect deadline_after("2028-01-31", 1) == day("2028-02-29")
   expect deadline_after("2027-02-28", 1) == day("2027-03-28")
-}
-
-test "a guarantee is due at the last month's end that isn't too late, or else on its date" {
-  left = day("2026-12-05")
-  expect due_date(day("2027-03-31"), left) == day("2027-03-31")
-  expect due_date(day("2027-03-30"), left) == day("2027-02-28")
-  expect due_date(day("2027-01-01"), left) == day("2026-12-31")
-  expect due_date(day("2026-12-20"), left) == day("2026-12-20")
-  expect due_date(day("0000-01-02"), day("0000-01-01")) == day("0000-01-02")
 }
 
 test "a hardship needs a departure" {

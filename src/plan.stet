@@ -4,9 +4,10 @@ part proofs/plan, proofs/paydays, proofs/dates, proofs/arrears, proofs/smallest
 import json { Json }
 import time { Date, YearMonth }
 import ./expected { as_late, as_planned, first_month_is_firm, may_slip }
+import ./leaver { Leaver }
 import ./ledger { Entry, Ledger }
 import ./misses { Miss, missed_deadlines }
-import ./opening { Leaver, Opening }
+import ./opening { Opening }
 import ./planner { Planner }
 import ./recorded {
   are_as_recorded, are_lined_up, are_planned, has_no_repeats, has_recorded_cash,

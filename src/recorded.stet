@@ -1,8 +1,9 @@
 // What the records say about each departed resident, in terms for claims. None of it is built, and
 // none of it calls the code that it judges.
 import time { Date, month_length }
+import ./leaver { Leaver }
 import ./ledger { Approval, approved_by }
-import ./opening { Leaver, Opening }
+import ./opening { Opening }
 import ./records { Basis, Cash, Contract, Fee, Hardship, Money, Payment, Resale, Village }
 import ./refund { is_exit_fee }
 

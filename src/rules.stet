@@ -1,8 +1,8 @@
 // Rules 1 to 6, 8 and 12 of NOTES.md, and the smallest payment, as they read on a finished plan.
 // plan.stet claims each of them. None of this is built.
 import time { Date }
+import ./leaver { Leaver }
 import ./misses { Miss, are_by_date }
-import ./opening { Leaver }
 import ./plan { Month }
 import ./recorded {
   advanced_by, cash_by, is_ahead, is_in_plan, is_in_sight, is_month_end, is_plans_month_end, paid,

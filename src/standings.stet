@@ -1,7 +1,7 @@
 // Says where each departed resident stands, and what the plan will do for them.
 import time { Date }
+import ./leaver { Leaver }
 import ./ledger { Entry, Ledger, has_joined, paid_to_as }
-import ./opening { Leaver }
 import ./records { Amount, Money }
 import ./refund { Refund }
 

@@ -3,7 +3,8 @@ part proofs/timeline
 
 import time { Date }
 import ./expected { late_date }
-import ./opening { Leaver, Opening }
+import ./leaver { Leaver }
+import ./opening { Opening }
 import ./recorded { cash_by, has_recorded_deadline, is_in_plan, is_in_sight }
 import ./records { Amount, Village }
 
