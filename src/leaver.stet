@@ -81,10 +81,6 @@ pub fn Leaver.queue_key(self) -> (Bool, Date, Date, Str) {
   (queued_on is none, queued_on else @left, @contract.moved_in, @contract.id)
 }
 
-pub fn Leaver.awaits_resale(self) -> Bool {
-  @account.is_tied and @account.owed > 0 and @resale is none
-}
-
 // What the earlier advances leave of each hardship, oldest first.
 fn unadvanced_hardships(file: File, start: Date, smallest_payment: Amount) -> List<Hardship> {
   claim if succeeds {

@@ -1,4 +1,4 @@
-import ./records { Basis, Cash, Departure, ExitFee, Fee }
+import ./records { Basis, Cash, Contract, Departure, ExitFee, Fee }
 import ./samples { add_hardship, add_leaver, add_payment, add_resale, contract, day, village }
 
 fn with_one_leaver() -> Village {

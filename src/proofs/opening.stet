@@ -3,18 +3,6 @@ part of opening
 
 import ../recorded { has_recorded_resale }
 
-// Each home that's resold has the date of its last resale, and no other home has one.
-spec fn has_last_resales(dates: Map<Text, Date>, leavers: [Leaver]) -> Bool {
-  (every leaver in leavers {
-    if leaver.resale is some(resale) {
-      dates.get(leaver.contract.home) is some(last) and resale.date <= last
-    }
-  })
-    and every home, last in dates {
-      any leaver in leavers { leaver.contract.home == home and leaver.resale?.date == last }
-    }
-}
-
 // Each resale is the only one of some leaver.
 spec fn are_shared_out(resales: [Resale], leavers: [Leaver]) -> Bool {
   resales.all_distinct(resale => resale.contract) and every resale in resales {
