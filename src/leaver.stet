@@ -11,7 +11,9 @@ pub data Leaver {
   left: Date,
   refund: Refund,
   deadline: Date?,
-  resale: Resale?,            // An earlier one's proceeds are what the opening cash holds for them.
+  resale: Resale?,
+  share: Amount,  // What a tied home's resale has yet to pay them, up to all that they're owed.
+  set_aside: Amount,  // That share, if the opening cash has to hold it.
   hardships: List<Hardship>,  // Each one's amount is the part that hasn't been advanced yet.
   advanced: Amount,
   overpaid: Amount,  // What late fees have left them with beyond their refund.
@@ -45,21 +47,20 @@ pub fn Leaver.of(file: File, left: Date, village: Village) -> Leaver {
   is_tied = file.contract.funding is :own_home
   deadline = deadline_of(file, left)
   owed = max(refund.amount - paid, 0)
-
-  // The opening cash has to hold their share of an earlier resale, unless that was already shared
-  // out. Then a fee may have been lowered since, with the surplus spent.
   share = min(unshared_proceeds(file, is_tied, start), owed)
-  rest_of_share = if file.paid_as(:own_home) > 0 { share } else { 0 }
-  resale = file.resale.map(one => {
-    if one.date < start { Resale { ..one, proceeds: share - rest_of_share } } else { one }
-  })
+
+  // The opening cash has to hold their share of an earlier resale, unless the home has paid them
+  // before. Then a fee may have been lowered since, with the surplus spent, so the rest of their
+  // share comes from the common cash.
+  was_resold = file.resale is some(resale) and resale.date < start
+  has_had_some = file.paid_as(:own_home) > 0
 
   account = Account {
     owed,
     is_tied,
     queued_on: if is_tied { file.resale?.date } else { left },
     due_on: deadline.map(date => due_date(date, left)),
-    rest_of_share,
+    rest_of_share: if has_had_some { share } else { 0 },
   }
 
   Leaver {
@@ -67,7 +68,9 @@ pub fn Leaver.of(file: File, left: Date, village: Village) -> Leaver {
     left,
     refund,
     deadline,
-    resale,
+    resale: file.resale,
+    share,
+    set_aside: if was_resold and not has_had_some { share } else { 0 },
     hardships: unadvanced_hardships(file, start, village.smallest_payment),
     advanced: file.paid_as(:advance),
     overpaid: max(paid - refund.amount, 0),
@@ -154,14 +157,11 @@ fn due_date(deadline: Date, left: Date) -> Date {
   month.first_day().plus_days(-1) else panic("the resident left in an earlier month")
 }
 
-// What a tied home brought in before `start`, less what it has paid its resident.
+// A tied home's proceeds, less what they've paid its resident.
 fn unshared_proceeds(file: File, is_tied: Bool, start: Date) -> Amount {
-  past_proceeds: Amount = match file.resale {
-    some(resale) if is_tied and resale.date < start => resale.proceeds
-    else => 0
-  }
-
-  unshared = past_proceeds - file.paid_as(:own_home)
-  if unshared < 0 { fail file.bad(:proceeds_overdrawn) }
-  unshared
+  resale = if is_tied { file.resale } else { none }
+  brought_in = if resale is some(one) and one.date < start { one.proceeds } else { 0 }
+  paid = file.paid_as(:own_home)
+  if paid > brought_in { fail file.bad(:proceeds_overdrawn) }
+  (resale?.proceeds else 0) - paid
 }

@@ -16,9 +16,9 @@ import ./refusals { BadRecords }
 import ./rules { filled_homes_are_resold, homes_pass_nobody_by }
 
 pub data Opening {
-  leavers: List<Leaver>,  // In the order of the common queue.
+  leavers: List<Leaver>,      // In the order of the common queue.
   approvals: List<Approval>,  // In order of priority.
-  cash: Amount,  // The opening cash, less the earlier proceeds that belong to tied residents.
+  cash: Amount,               // The opening cash, less what's set aside for tied residents.
 }
 
 pub fn Opening.of(village: Village) -> Opening {
@@ -37,30 +37,27 @@ pub fn Opening.of(village: Village) -> Opening {
   check_total(village)
   check_repeats(village)
 
-  start = village.month.first_day()
   leavers = leavers_of(village)
   check_shared_homes(leavers)
   check_filled_homes(leavers, village.contracts)
 
-  tied_up = leavers
-    .filter_map(leaver => leaver.resale)
-    .sum(resale => if resale.date < start { resale.proceeds } else { 0 })
+  set_aside = leavers.sum(leaver => leaver.set_aside)
+  spec start = village.month.first_day()
   prove every day: Date {
     if day >= start {
-      proceeds_by(leavers, day) == tied_up + resold_by(village.resales, start, day)
+      proceeds_by(leavers, start, day) == set_aside + resold_by(village.resales, start, day)
     }
   } by {
     resales_add_up(leavers, village.resales, start, day)
     proceeds_add_up(leavers, village, day)
   }
 
-  if tied_up > village.opening_cash {
-    unpaid =
-      leavers.filter(one => one.resale is some(sale) and sale.date < start and sale.proceeds > 0)
-    fail BadRecords.proceeds_missing(tied_up, unpaid.map(leaver => leaver.contract.id))
+  if set_aside > village.opening_cash {
+    unpaid = leavers.filter(leaver => leaver.set_aside > 0)
+    fail BadRecords.proceeds_missing(set_aside, unpaid.map(leaver => leaver.contract.id))
   }
 
-  Opening { leavers, approvals: approvals_of(leavers), cash: village.opening_cash - tied_up }
+  Opening { leavers, approvals: approvals_of(leavers), cash: village.opening_cash - set_aside }
 }
 
 fn leavers_of(village: Village) -> List<Leaver> {

@@ -96,26 +96,23 @@ pub spec fn has_recorded_deadline(leaver: Leaver) -> Bool {
     }
 }
 
-// Of a resale from before the plan, only what a tied resident has yet to be given is left. That's
-// in the opening cash, unless they've had an own-home payment.
+// A tied resident's share is what they have yet to be given of the proceeds. After a resale from
+// before the plan, that's in the opening cash, unless they've had an own-home payment.
 pub spec fn has_recorded_resale(leaver: Leaver, village: Village) -> Bool {
   id = leaver.contract.id
-  rest = leaver.account.rest_of_share
-  recorded = resale_of(village.resales, id) else return leaver.resale is none and rest == 0
-  resale = leaver.resale else return false
-  if resale.date != recorded.date { return false }
-  if recorded.date >= village.month.first_day() {
-    return resale.proceeds == recorded.proceeds and rest == 0
-  }
-
+  (share, set_aside, rest) = (leaver.share, leaver.set_aside, leaver.account.rest_of_share)
+  if leaver.resale != resale_of(village.resales, id) { return false }
+  resale = leaver.resale else return share == 0 and set_aside == 0 and rest == 0
   shared = paid_as(village.payments, id, :own_home)
-  share = if leaver.account.is_tied {
-    min(recorded.proceeds - shared, leaver.account.owed)
-  } else {
-    0
-  }
-
-  resale.proceeds + rest == share and (if shared > 0 { resale.proceeds == 0 } else { rest == 0 })
+  is_earlier = resale.date < village.month.first_day()
+  share
+      == (if leaver.account.is_tied {
+        min(resale.proceeds - shared, leaver.account.owed)
+      } else {
+        0
+      })
+    and set_aside == (if is_earlier and shared == 0 { share } else { 0 })
+    and rest == (if is_earlier and shared > 0 { share } else { 0 })
 }
 
 // On any day of the plan, the hardships that are left are those recorded by then, less the earlier
@@ -144,7 +141,7 @@ pub spec fn has_recorded_cash(opening: Opening, village: Village) -> Bool {
   start = village.month.first_day()
   every day: Date {
     if day >= start {
-      opening.cash + proceeds_by(opening.leavers, day)
+      opening.cash + proceeds_by(opening.leavers, start, day)
         == village.opening_cash + resold_by(village.resales, start, day)
     }
   }
@@ -160,12 +157,16 @@ pub spec fn resold_by(resales: [Resale], start: Date, day: Date) -> Money {
   resales.sum(resale => if start <= resale.date <= day { resale.proceeds } else { 0 })
 }
 
+// What a leaver's resale gives the plan to share out. Of an earlier one, that's what was set aside.
+pub spec fn proceeds_of(leaver: Leaver, start: Date) -> Money {
+  resale = leaver.resale else return 0
+  if resale.date < start { leaver.set_aside } else { resale.proceeds }
+}
+
 // The proceeds that the plan has to share out by this day.
-pub spec fn proceeds_by(leavers: [Leaver], day: Date) -> Money {
-  leavers.sum(leaver => if leaver.resale is some(one) and one.date <= day {
-    one.proceeds
-  } else {
-    0
+pub spec fn proceeds_by(leavers: [Leaver], start: Date, day: Date) -> Money {
+  leavers.sum(leaver => {
+    if leaver.resale is some(one) and one.date <= day { proceeds_of(leaver, start) } else { 0 }
   })
 }
 

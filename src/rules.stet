@@ -6,7 +6,7 @@ import ./misses { Miss, are_by_date }
 import ./plan { Month }
 import ./recorded {
   advanced_by, cash_by, is_ahead, is_in_plan, is_in_sight, is_month_end, is_plans_month_end, paid,
-  paid_as, paid_before, paid_by, recorded_for, resold_by,
+  paid_as, paid_before, paid_by, proceeds_of, recorded_for, resold_by,
 }
 import ./records { Basis, Contract, Money, Payment, Village }
 import ./standings { Standing }
@@ -84,7 +84,8 @@ pub spec fn has_own_share(
   share = paid_as(payments, id, :own_home)
   (true, some(resale)) = (leaver.account.is_tied, leaver.resale) else return share == 0
   if leaver.account.rest_of_share > 0 { return share <= leaver.account.rest_of_share }
-  share == min(resale.proceeds, leaver.account.owed - paid_before(payments, id, resale.date))
+  proceeds = proceeds_of(leaver, village.month.first_day())
+  share == min(proceeds, leaver.account.owed - paid_before(payments, id, resale.date))
     and every one in payments {
       if one.contract == id and one.basis is :own_home {
         resale.date <= one.date and every day: Date {

@@ -112,7 +112,6 @@ fn status_of(leaver: Leaver, first_month_end: Date) -> Status {
   if leaver.left > first_month_end { return :departure }
   if account.owed == 0 { return :settled }
 
-  proceeds = (leaver.resale?.proceeds else 0) + account.rest_of_share
-  is_covered = account.is_tied and proceeds >= account.owed
+  is_covered = leaver.share == account.owed
   if has_joined(account, first_month_end) and not is_covered { :queue } else { :own_home }
 }

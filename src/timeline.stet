@@ -79,7 +79,9 @@ fn leaver_events(village: Village, leavers: [Leaver]) -> List<Event> {
 
     events.push(Event { date: date_in_plan(leaver.left, village), what: :claim_opens })
     if leaver.resale is some(resale) {
-      what = Happening.resale(account, resale.proceeds)
+      // An earlier resale is part of the opening cash, so it brings only what was set aside.
+      is_earlier = resale.date < village.month.first_day()
+      what = Happening.resale(account, if is_earlier { leaver.set_aside } else { resale.proceeds })
       late = late_date(resale.date, resale.expected, resale.delay_months, village)
       events.push(Event { date: date_in_plan(resale.date, village), what, late })
     }

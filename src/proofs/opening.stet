@@ -33,10 +33,8 @@ proof fn proceeds_add_up(leavers: [Leaver], village: Village, day: Date) {
 
   require start <= day, every leaver in leavers { has_recorded_resale(leaver, village) }
 
-  claim proceeds_by(leavers, day)
-    == leavers
-        .filter_map(leaver => leaver.resale)
-        .sum(resale => if resale.date < start { resale.proceeds } else { 0 })
+  claim proceeds_by(leavers, start, day)
+    == leavers.sum(leaver => leaver.set_aside)
       + leavers.sum(leaver => resold_for(leaver, village.resales, start, day))
 
   if leavers.size > 0 { proceeds_add_up(leavers[..leavers.size - 1], village, day) }

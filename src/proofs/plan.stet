@@ -10,7 +10,7 @@ import ../misses { are_by_date, describes, shortfall_of }
 import ../planner { are_in_steps_from, has_shared_out, is_share, pays_rests_first, share_of }
 import ../recorded {
   advanced_by, are_approved, has_recorded_hardships, has_recorded_resale, is_ahead,
-  is_plans_month_end, paid, paid_as, paid_before, paid_by,
+  is_plans_month_end, paid, paid_as, paid_before, paid_by, proceeds_of,
 }
 import ../records { Basis, Money }
 import ../rules {
@@ -18,7 +18,7 @@ import ../rules {
   rests_come_first, step_of, unpaid_on,
 }
 import ../standings { shows }
-import ../timeline { Event, inflow, inflow_by, is_recorded, date_in_plan, proceeds_for }
+import ../timeline { Event, date_in_plan, inflow, inflow_by, is_recorded, proceeds_for }
 
 // The invariants that hold between paydays. `last` is the latest one, or none between months.
 spec fn keeps_rules(
@@ -424,7 +424,7 @@ proof fn homes_follow(
 ) {
   require is_ledger_of(payments, ledger, leavers), pays_homes(ledger, events, leavers, village)
   require every at, leaver in leavers {
-    proceeds_for(events, at) == (leaver.resale?.proceeds else 0)
+    proceeds_for(events, at) == proceeds_of(leaver, village.month.first_day())
   }
 
   require every leaver in leavers { has_recorded_resale(leaver, village) }

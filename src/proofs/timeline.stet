@@ -1,7 +1,7 @@
 // What claims say about a list of events.
 part of timeline
 
-import ../recorded { proceeds_by }
+import ../recorded { proceeds_by, proceeds_of }
 import ../records { Money }
 
 // The events are in order, and have each receipt and guarantee on its own day, and nothing else.
@@ -10,11 +10,10 @@ pub spec fn is_timeline(events: [Event], leavers: [Leaver], village: Village) ->
 }
 
 pub spec fn has_all_events(events: [Event], leavers: [Leaver], village: Village) -> Bool {
+  start = village.month.first_day()
   (every event in events { is_recorded(event, leavers, village) })
-    and (any event in events { event.date == village.month.first_day() })
-    and (every at, leaver in leavers {
-      proceeds_for(events, at) == (leaver.resale?.proceeds else 0)
-    })
+    and (any event in events { event.date == start })
+    and (every at, leaver in leavers { proceeds_for(events, at) == proceeds_of(leaver, start) })
     and (every at, leaver in leavers {
       if leaver.deadline is not none { falls_due_in(events, at) }
     })
@@ -22,24 +21,27 @@ pub spec fn has_all_events(events: [Event], leavers: [Leaver], village: Village)
     and every day: Date {
       if is_in_plan(day, village) {
         inflow_by(events, day)
-          == cash_by(village.cash, village.month.first_day(), day) + proceeds_by(leavers, day)
+          == cash_by(village.cash, start, day) + proceeds_by(leavers, start, day)
       }
     }
 }
 
 // These are the events of the first `count` leavers.
 spec fn has_events_of(events: [Event], leavers: [Leaver], count: Int, village: Village) -> Bool {
+  start = village.month.first_day()
   0 <= count <= leavers.size
     and (every event in events { is_recorded(event, leavers, village) })
     and (every at, leaver in leavers {
-      proceeds_for(events, at) == if at < count { leaver.resale?.proceeds else 0 } else { 0 }
+      proceeds_for(events, at) == if at < count { proceeds_of(leaver, start) } else { 0 }
     })
     and (every at in 0..count {
       if leavers[at].deadline is not none { falls_due_in(events, at) }
     })
     and (every at in 0..count { has_date_of(events, leavers[at], village) })
     and every day: Date {
-      if is_in_plan(day, village) { inflow_by(events, day) == proceeds_by(leavers[..count], day) }
+      if is_in_plan(day, village) {
+        inflow_by(events, day) == proceeds_by(leavers[..count], start, day)
+      }
     }
 }
 
