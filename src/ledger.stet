@@ -240,7 +240,7 @@ pub fn Ledger.receive_resales(edit self, proceeds: [Amount], payday: Date) {
 
   shares = List.filled_by(proceeds.size, at => @share(at, proceeds[at]))
   @receive(proceeds.sum())
-  var common: Amount = @cash - shares.sum()
+  var common: Amount = @cash - shares.sum()  // The cash that's nobody's share of these proceeds.
   for account, share in shares {
     invariant follows_with(self, old self, payday, :own_home)
     invariant @received == old @received + proceeds.sum()
@@ -250,8 +250,11 @@ pub fn Ledger.receive_resales(edit self, proceeds: [Amount], payday: Date) {
     invariant every at in 0..account { is_in_turn(self, old self, at, proceeds[at]) }
     invariant every at in account..shares.size { has_had(self, old self, at, 0) }
 
-    amount = max(share, min(@rest_of_share(account), share + common))
-    common -= amount - share
+    // The common cash pays what it can of any rest that their own proceeds leave unpaid.
+    rest = @unpaid_rest(account)
+    from_common = if rest > share { min(rest - share, common) } else { 0 }
+    common -= from_common
+    amount = share + from_common
     if amount > 0 { @pay(Entry { account, payday, amount, basis: :own_home }) }
   }
 }
@@ -260,8 +263,8 @@ fn Ledger.share(self, account: Size, proceeds: Amount) -> Amount {
   if @accounts[account].is_tied { min(proceeds, @owed[account]) } else { 0 }
 }
 
-// What's still unpaid of an account's share of an earlier resale.
-fn Ledger.rest_of_share(self, account: Size) -> Amount {
+// What the plan's payments so far have left of an account's `rest_of_share`.
+fn Ledger.unpaid_rest(self, account: Size) -> Amount {
   paid = @accounts[account].owed - @owed[account]
   max(@accounts[account].rest_of_share - paid, 0)
 }
