@@ -2,10 +2,10 @@ import ./plan { Plan }
 import ./records { Amount, Contract }
 import ./samples {
   add_cash, add_expected_cash, add_expected_resale, add_hardship, add_leaver, add_payment,
-  add_resale, contract, day, guaranteed, village,
+  add_resale, contract, day, guaranteed, payments, village,
 }
 
-fn with_one_leaver(left: Str = "2026-06-01") -> Village {
+fn with_a_tied_leaver(left: Str = "2026-06-01") -> Village {
   var records = village()
   add_leaver(edit records, contract("a", 100, :own_home), left)
   records
@@ -18,7 +18,7 @@ test "expected money keeps its date, unless that's in the first month" {
     ("2027-02-01", "2027-02-01"),
     ("2027-02-02", "2027-02-02"),
   )
-  var records = with_one_leaver()
+  var records = with_a_tied_leaver()
   add_expected_resale(edit records, "a", written, 10)
   add_expected_cash(edit records, written, 10)
   add_cash(edit records, written, 10)
@@ -27,7 +27,7 @@ test "expected money keeps its date, unless that's in the first month" {
 }
 
 test "expected money from before the first month has to be confirmed" {
-  var records = with_one_leaver()
+  var records = with_a_tied_leaver()
   add_expected_cash(edit records, "2026-12-31", 10)
   expect Plan.of(records) fails BadRecords.cash(day("2026-12-31"), :expected_in_past)
 
@@ -39,7 +39,7 @@ test "expected money from before the first month has to be confirmed" {
 
 test "a firm record can't have a delay, even of 0" {
   delay: Size = each(0, 2)
-  var records = with_one_leaver()
+  var records = with_a_tied_leaver()
   add_cash(edit records, "2026-03-01", 10)
   records.cash[0].delay_months = delay
   expect Plan.of(records) fails BadRecords.cash(day("2026-03-01"), :delay_on_firm)
@@ -51,7 +51,7 @@ test "a firm record can't have a delay, even of 0" {
 }
 
 test "a planned or late date has to be in the calendar" {
-  var records = with_one_leaver()
+  var records = with_a_tied_leaver()
   records.delay_months = 1 << 56
   expect Plan.of(records).months.size == 1  // Nothing is expected, so nothing has this delay.
 
@@ -68,7 +68,7 @@ test "a planned or late date has to be in the calendar" {
 }
 
 test "a resale that's written before its departure is refused, even if it's planned after it" {
-  var records = with_one_leaver("2027-01-20")
+  var records = with_a_tied_leaver("2027-01-20")
   add_expected_resale(edit records, "a", "2027-01-19", 10)
   expect Plan.of(records) fails :contract("a", :resold_before_leaving)
 
@@ -77,7 +77,7 @@ test "a resale that's written before its departure is refused, even if it's plan
 }
 
 test "a tied resident joins the queue on the planned date" {
-  var records = with_one_leaver()
+  var records = with_a_tied_leaver()
   add_expected_resale(edit records, "a", "2027-01-10", 10)
   add_leaver(edit records, contract("b", 100), "2027-01-20")
   add_cash(edit records, "2027-02-01", 5)
@@ -88,22 +88,20 @@ test "a tied resident joins the queue on the planned date" {
 }
 
 // "a" leaves the home that "other" sells.
-fn with_a_shared_home(left: Str, resold: Str) -> Village {
-  var records = with_one_leaver(left)
+fn with_another_contracts_expected_resale(left: Str, resold: Str) -> Village {
+  var records = with_a_tied_leaver(left)
   add_leaver(edit records, Contract { ..contract("other", 100), home: "Home a" }, "2026-01-01")
   add_expected_resale(edit records, "other", resold, 10)
   records
 }
 
 test "a shared home's sale can't pass a tied resident by on its planned date" {
-  expect Plan.of(with_a_shared_home("2027-02-01", "2027-01-10")) fails :contract(
-    "a",
-    :left_out_of_resale,
-  )
+  records = with_another_contracts_expected_resale("2027-02-01", "2027-01-10")
+  expect Plan.of(records) fails :contract("a", :left_out_of_resale)
 }
 
 test "records are refused if their late plan would be" {
-  var records = with_a_shared_home("2027-04-10", "2027-02-10")
+  var records = with_another_contracts_expected_resale("2027-04-10", "2027-02-10")
   records.delay_months = 1
   expect Plan.of(records).standings.size == 2
 
@@ -112,7 +110,7 @@ test "records are refused if their late plan would be" {
 }
 
 test "a month says how much of its money is expected, if any is" {
-  var records = with_one_leaver()
+  var records = with_a_tied_leaver()
   add_cash(edit records, "2027-01-10", 1)
   add_expected_cash(edit records, "2027-01-10", 2)
   add_expected_resale(edit records, "a", "2027-02-28", 4)
@@ -123,14 +121,8 @@ test "a month says how much of its money is expected, if any is" {
   expect Plan.of(records).months.map(month => (month.received, month.expected)) == amounts
 }
 
-fn payments(records: Village) -> List<Text> {
-  Plan.of(records).months
-    .flat_map(month => month.payments)
-    .map(payment => "{payment.date} {payment.contract} {payment.amount} {payment.basis}")
-}
-
 // The guarantee needs 30 of the money that's expected on March 31, if the front is paid 20.
-fn with_a_june_guarantee(delay_months: Size) -> Village {
+fn with_june_needing_expected_cash(delay_months: Size) -> Village {
   var records = Village { ..village(70), delay_months }
   add_leaver(edit records, contract("front", 100), "2026-01-01")
   add_leaver(edit records, guaranteed(contract("june", 80), "2027-06-30"), "2026-09-01")
@@ -140,30 +132,30 @@ fn with_a_june_guarantee(delay_months: Size) -> Village {
 
 test "a turn counts on expected money only if its late date is in time, until it has come" {
   june = "2027-06-30 june 80.00 guarantee"
-  expect payments(with_a_june_guarantee(3)) == ["2027-01-31 front 20.00 queue", june]
-  expect payments(with_a_june_guarantee(4)) == ["2027-03-31 front 20.00 queue", june]
+  expect payments(with_june_needing_expected_cash(3)) == ["2027-01-31 front 20.00 queue", june]
+  expect payments(with_june_needing_expected_cash(4)) == ["2027-03-31 front 20.00 queue", june]
 }
 
 test "a record's own delay wins, whether it's longer or shorter" {
   (usual, own) = each((Size(0), Size(4)), (Size(4), Size(0)))
-  var records = with_a_june_guarantee(usual)
+  var records = with_june_needing_expected_cash(usual)
   records.cash[0].delay_months = own
-  expect payments(records) == payments(with_a_june_guarantee(own))
+  expect payments(records) == payments(with_june_needing_expected_cash(own))
 }
 
 test "a delay is counted from the planned date" {
-  var records = with_a_june_guarantee(5)
+  var records = with_june_needing_expected_cash(5)
   records.cash[0].date = day("2027-01-10")
   expect payments(records)[0] == "2027-02-28 front 20.00 queue"
 }
 
 test "no margin is kept for a guarantee beyond the look-ahead" {
-  records = Village { ..with_a_june_guarantee(4), look_ahead_months: 4 }
+  records = Village { ..with_june_needing_expected_cash(4), look_ahead_months: 4 }
   expect payments(records)[0] == "2027-01-31 front 70.00 queue"
 }
 
 test "an advance waits if the resident's own resale may bring it back too late" {
-  var records = with_a_june_guarantee(0)
+  var records = with_june_needing_expected_cash(0)
   records.opening_cash = 50
   add_leaver(edit records, contract("care", 60, :own_home), "2026-12-01")
   add_hardship(edit records, "care", "2027-01-01", 40)
@@ -191,7 +183,7 @@ test "equal dates keep the rank that the planned dates give them" {
 }
 
 test "a date is at risk only if late money would leave it shorter" {
-  var records = with_a_june_guarantee(3)
+  var records = with_june_needing_expected_cash(3)
   records.opening_cash = 10
   expect Plan.of(records).missed.map(miss => miss.shortfall) == [40]
   expect Plan.of(records).at_risk.is_empty()
@@ -201,7 +193,7 @@ test "a date is at risk only if late money would leave it shorter" {
 }
 
 test "standings say how they'd fare if late only when some expected record has a delay" {
-  var records = with_a_june_guarantee(4)
+  var records = with_june_needing_expected_cash(4)
   expect Plan.of(records).standings.all(one => one.if_late is not none)
 
   records.cash[0].delay_months = 0

@@ -1,7 +1,7 @@
 import ./records { Basis, Cash, Contract, Departure, ExitFee, Fee }
 import ./samples { add_hardship, add_leaver, add_payment, add_resale, contract, day, village }
 
-fn with_one_leaver() -> Village {
+fn with_a_queued_leaver() -> Village {
   var records = village()
   add_leaver(edit records, contract("a", 100), "2026-06-01")
   records
@@ -24,13 +24,13 @@ test "the queue is in order of leaving, then of moving in, then of id" {
 }
 
 test "all of a contract's fees come off its refund" {
-  var records = with_one_leaver()
+  var records = with_a_queued_leaver()
   records.fees = [Fee { contract: "a", amount: 10 }, Fee { contract: "a", amount: 0.05 }]
   expect Opening.of(records).leavers[0].account.owed == 89.95
 }
 
 test "contracts, departures and fees have to agree" {
-  good = with_one_leaver()
+  good = with_a_queued_leaver()
   expect Opening.of(Village { ..good, contracts: good.contracts + good.contracts }) fails :contract(
     "a",
     :repeated_id,
@@ -60,7 +60,7 @@ test "amounts that can't be added up are refused" {
 }
 
 test "a home is resold once, after its resident leaves" {
-  var records = with_one_leaver()
+  var records = with_a_queued_leaver()
   add_resale(edit records, "a", "2026-06-01", 100)
   expect Opening.of(records).leavers.size == 1
   expect Opening.of(Village { ..records, departures: [] }) fails :contract(
@@ -180,7 +180,7 @@ test "a hardship needs a departure" {
 }
 
 fn after_paying(date: Str, amount: Amount, basis: Basis) -> Village {
-  var records = with_one_leaver()
+  var records = with_a_queued_leaver()
   add_hardship(edit records, "a", "2026-07-01", 10)
   add_hardship(edit records, "a", "2027-01-01", 10)
   add_payment(edit records, "a", date, amount, basis)

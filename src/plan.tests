@@ -1,13 +1,7 @@
 import ./records { Contract, Fee, Money }
 import ./samples {
-  add_cash, add_hardship, add_leaver, add_payment, add_resale, contract, day, guaranteed, village,
-}
-
-// The whole plan's payments, one to a line.
-fn payments(records: Village) -> List<Text> {
-  Plan.of(records).months
-    .flat_map(month => month.payments)
-    .map(payment => "{payment.date} {payment.contract} {payment.amount} {payment.basis}")
+  add_cash, add_hardship, add_leaver, add_payment, add_resale, contract, day, guaranteed, payments,
+  village,
 }
 
 test "the queue is paid in order as cash comes in" {
@@ -142,7 +136,7 @@ test "an own-home payment of 0 doesn't excuse a share that's missing from the op
 }
 
 // Two residents, each with a contract of their own, are tied to one home. It sells for 100.
-fn with_a_shared_home(share_of_a: Amount) -> Village {
+fn with_two_tied_to_one_home(share_of_a: Amount) -> Village {
   var records = village()
   add_leaver(edit records, contract("queued", 100), "2025-01-01")
   for id in ["a", "b"] {
@@ -158,9 +152,9 @@ fn with_a_shared_home(share_of_a: Amount) -> Village {
 }
 
 test "a shared home's proceeds don't go to the queue while someone tied to it is left out" {
-  expect payments(with_a_shared_home(100)) fails :contract("b", :left_out_of_resale)
+  expect payments(with_two_tied_to_one_home(100)) fails :contract("b", :left_out_of_resale)
 
-  var records = with_a_shared_home(50)
+  var records = with_two_tied_to_one_home(50)
   add_resale(edit records, "b", "2027-01-10", 50)
   expect payments(records) == ["2027-01-31 a 50.00 own_home", "2027-01-31 b 50.00 own_home"]
 }

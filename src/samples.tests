@@ -1,5 +1,6 @@
-// Short ways for tests to write records.
+// Short ways for tests to write records, and to read their plans.
 import time { Date }
+import ./plan { Plan }
 import ./records {
   Amount, Basis, Cash, Contract, Departure, Funding, Hardship, Payment, Resale, Village,
 }
@@ -54,4 +55,11 @@ pub fn add_hardship(edit records: Village, id: Str, date: Str, amount: Amount) {
 
 pub fn add_payment(edit records: Village, id: Str, date: Str, amount: Amount, basis: Basis) {
   records.payments.push(Payment { contract: id, date: day(date), amount, basis })
+}
+
+// The whole plan's payments, one to a line.
+pub fn payments(records: Village) -> List<Text> {
+  Plan.of(records).months
+    .flat_map(month => month.payments)
+    .map(payment => "{payment.date} {payment.contract} {payment.amount} {payment.basis}")
 }

@@ -2,18 +2,13 @@
 import ./plan { Plan }
 import ./records { Amount, Village }
 import ./samples {
-  add_cash, add_hardship, add_leaver, add_payment, add_resale, contract, day, guaranteed, village,
+  add_cash, add_hardship, add_leaver, add_payment, add_resale, contract, day, guaranteed, payments,
+  village,
 }
 
 // The smallest payment is 20.
 fn thrifty(opening_cash: Amount) -> Village {
   Village { ..village(opening_cash), smallest_payment: 20 }
-}
-
-fn payments(records: Village) -> List<Text> {
-  Plan.of(records).months
-    .flat_map(month => month.payments)
-    .map(payment => "{payment.date} {payment.contract} {payment.amount} {payment.basis}")
 }
 
 // From whom the first month's cash is held, and for whom.
