@@ -1,9 +1,7 @@
 // What a resident relies on, checked on the finished plans of generated villages.
 import random
 import time { Date, YearMonth }
-import ./generated {
-  each_smallest, each_village, generated_village, guessing_village, stalled, with_smallest,
-}
+import ./generated { Income, Smallest, generated_village }
 import ./plan { Plan }
 import ./records {
   Amount, Basis, Contract, Departure, Fee, Hardship, Money, Payment, Resale, Village,
@@ -14,8 +12,6 @@ fn payments_in(plan: Plan) -> List<Payment> { plan.months.flat_map(month => mont
 
 fn total(payments: [Payment]) -> Money { payments.sum(payment => payment.amount) }
 
-fn each_firm_village(seed: u64) -> Village { each_smallest(generated_village(seed), seed) }
-
 // Records the first month's payments, and moves on to the next.
 fn pay_first_month(edit records: Village) {
   month = Plan.of(records).months[0]
@@ -25,7 +21,7 @@ fn pay_first_month(edit records: Village) {
 }
 
 test "every cent that comes in is paid out or left over" (seed: u64) {
-  records = each_firm_village(seed)
+  records = generated_village(seed, :firm, each(:no_smallest, :smallest))
   plan = Plan.of(records)
   var cash: Money = records.opening_cash
   for month in plan.months {
@@ -49,16 +45,18 @@ fn cash_on(day: Date, records: Village, plan: Plan) -> Money {
 }
 
 test "a date is missed only if the village has no cash left at the end of that day" {
-  records = each_firm_village(u64(each(0..3000)))
+  seed = u64(each(0..3000))
+  records = generated_village(seed, :firm, each(:no_smallest, :smallest))
   plan = Plan.of(records)
   for miss in plan.missed { expect cash_on(miss.deadline, records, plan) == 0 }
 }
 
 test "a smallest payment never leaves a date shorter, when every date is in the look-ahead" {
   seed = u64(each(0..3000))
-  records = Village { ..generated_village(seed), look_ahead_months: none }
-  missed_without = Plan.of(records).missed
-  for miss in Plan.of(with_smallest(records, seed)).missed {
+  without = generated_village(seed, :firm, :no_smallest)
+  records = generated_village(seed, :firm, :smallest)
+  missed_without = Plan.of(Village { ..without, look_ahead_months: none }).missed
+  for miss in Plan.of(Village { ..records, look_ahead_months: none }).missed {
     expect missed_without.any(
       one => one.contract == miss.contract and one.shortfall >= miss.shortfall
     )
@@ -67,7 +65,7 @@ test "a smallest payment never leaves a date shorter, when every date is in the 
 
 test "having the only coming date never costs a resident a first month's advance or turn" {
   seed = u64(each(0..1000))
-  var records = stalled(generated_village(seed), seed)
+  var records = generated_village(seed, :firm, :stalled)
   for edit terms in records.contracts {
     if terms.id != "overdue" { terms.guarantee = none }
   }
@@ -84,11 +82,13 @@ test "having the only coming date never costs a resident a first month's advance
 }
 
 test "no payment uses money that's dated after it, or a tied resident's share of their home" {
-  expect_homes_to_pay_first(each_firm_village(u64(each(0..3000))))
+  seed = u64(each(0..3000))
+  expect_homes_to_pay_first(generated_village(seed, :firm, each(:no_smallest, :smallest)))
 }
 
 test "a home pays its resident first, even if a fee is lowered after its proceeds are shared out" {
-  var records = each_firm_village(u64(each(0..1000)))
+  seed = u64(each(0..1000))
+  var records = generated_village(seed, :firm, each(:no_smallest, :smallest))
   for terms in records.contracts {
     records.fees.push(Fee { contract: terms.id, amount: terms.entry_payment.div(3, :down) })
   }
@@ -126,7 +126,7 @@ fn expect_homes_to_pay_first(records: Village) {
 
 test "the first month pays no more than its firm money" {
   seed = u64(each(0..3000))
-  records = each_smallest(guessing_village(seed), seed)
+  records = generated_village(seed, :expected, each(:no_smallest, :smallest))
   var firm = copy records
   firm.cash.retain(one => not one.expected)
   firm.resales.retain(one => not one.expected)
@@ -137,7 +137,7 @@ test "the first month pays no more than its firm money" {
 test "a standing agrees with the payments, and advances come off the final refund exactly" (
   seed: u64,
 ) {
-  records = each_firm_village(seed)
+  records = generated_village(seed, :firm, each(:no_smallest, :smallest))
   plan = Plan.of(records)
   for standing in plan.standings {
     own = (records.payments + payments_in(plan)).filter(one => one.contract == standing.contract)
@@ -151,7 +151,7 @@ test "a standing agrees with the payments, and advances come off the final refun
 }
 
 test "the places that are shown are the order in which turns come" (seed: u64) {
-  plan = Plan.of(each_firm_village(seed))
+  plan = Plan.of(generated_village(seed, :firm, each(:no_smallest, :smallest)))
   for turn in payments_in(plan).filter(payment => payment.basis is :queue) {
     place = plan.standings.first_where(one => one.contract == turn.contract)?.place
     for other in plan.standings {
@@ -163,7 +163,7 @@ test "the places that are shown are the order in which turns come" (seed: u64) {
 }
 
 test "the order of the records doesn't matter" (seed: u64) {
-  records = each_village(seed)
+  records = generated_village(seed, each(Income.all), each(:no_smallest, :smallest))
   var shuffled = copy records, rng = random.new(seed)
   rng.shuffle(edit shuffled.contracts)
   rng.shuffle(edit shuffled.departures)
@@ -177,12 +177,7 @@ test "the order of the records doesn't matter" (seed: u64) {
 
 test "recording a month's payments and planning again changes nothing" {
   seed = u64(each(0..3000))
-  var records = if each(false, true) {
-    stalled(generated_village(seed), seed)
-  } else {
-    each_firm_village(seed)
-  }
-
+  var records = generated_village(seed, :firm, each(Smallest.all))
   expected = records.payments + payments_in(Plan.of(records))
   for _ in 0..18 { pay_first_month(edit records) }
   expect records.payments == expected
@@ -194,7 +189,8 @@ fn with_twin_hardships(records: Village) -> Village {
 }
 
 test "a plan's own payments are accepted once, and refused if they're copied in again" {
-  var records = with_twin_hardships(each_firm_village(u64(each(0..1000))))
+  seed = u64(each(0..1000))
+  var records = with_twin_hardships(generated_village(seed, :firm, each(:no_smallest, :smallest)))
   for _ in 0..6 { pay_first_month(edit records) }
   expect refusal_of(records) is none
   for payment in records.payments {
@@ -215,14 +211,15 @@ fn refusal_of(records: Village) -> Text? {
 }
 
 test "a fee against someone who's been paid in full changes nobody's payments" {
-  var records = each_firm_village(u64(each(0..1000)))
+  seed = u64(each(0..1000))
+  var records = generated_village(seed, :firm, each(:no_smallest, :smallest))
   for _ in 0..each(0, 2, 5) { pay_first_month(edit records) }
   expect_fees_to_change_nothing(records)
 }
 
 test "nor does it when money is expected" {
   seed = u64(each(0..1000))
-  expect_fees_to_change_nothing(each_smallest(guessing_village(seed), seed))
+  expect_fees_to_change_nothing(generated_village(seed, :expected, each(:no_smallest, :smallest)))
 }
 
 fn expect_fees_to_change_nothing(records: Village) {
@@ -238,7 +235,7 @@ fn expect_fees_to_change_nothing(records: Village) {
 }
 
 test "the generated villages reach every kind of outcome" {
-  plans = List.filled_by(400, seed => Plan.of(generated_village(u64(seed))))
+  plans = List.filled_by(400, seed => Plan.of(generated_village(u64(seed), :firm, :no_smallest)))
   for basis in Basis.all {
     expect plans.count(plan => payments_in(plan).any(payment => payment.basis == basis)) >= 40
   }
@@ -253,7 +250,7 @@ test "the generated villages reach every kind of outcome" {
 }
 
 test "a delay often changes the generated villages' payments, and puts dates at risk" {
-  villages = List.filled_by(400, seed => guessing_village(u64(seed)))
+  villages = List.filled_by(400, seed => generated_village(u64(seed), :expected, :no_smallest))
   expect villages.count(records => {
     var on_time = Village { ..records, delay_months: 0 }
     for edit resale in on_time.resales { resale.delay_months = none }
@@ -266,13 +263,13 @@ test "a delay often changes the generated villages' payments, and puts dates at 
 
 test "a smallest payment often changes the generated villages' payments" {
   expect List.filled_by(400, seed => u64(seed)).count(seed => {
-    records = generated_village(seed)
-    payments_in(Plan.of(with_smallest(records, seed))) != payments_in(Plan.of(records))
+    payments_in(Plan.of(generated_village(seed, :firm, :smallest)))
+      != payments_in(Plan.of(generated_village(seed, :firm, :no_smallest)))
   }) >= 40
 }
 
 test "the generated villages have every kind of record" {
-  villages = List.filled_by(400, seed => generated_village(u64(seed)))
+  villages = List.filled_by(400, seed => generated_village(u64(seed), :firm, :no_smallest))
   for basis in Basis.all {
     expect villages.count(one => one.payments.any(payment => payment.basis == basis)) >= 5
   }

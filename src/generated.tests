@@ -9,8 +9,30 @@ import ./records {
 import ./refund { Refund }
 import ./samples { add_hardship, add_leaver, add_payment, contract, day, guaranteed, village }
 
-// Its records are always valid.
-pub fn generated_village(seed: u64) -> Village {
+pub type Income =
+  | firm      // No money is marked as expected.
+  | expected  // Much of it is, and there are more guarantees and cash records.
+
+pub type Smallest =
+  | no_smallest  // There's no smallest payment.
+  | smallest     // It's about the size of the other amounts.
+  | stalled      // It's large, and the cash is often too little for someone who's overdue.
+
+// Its records are always valid. Every kind of village for one seed begins with the same residents.
+pub fn generated_village(seed: u64, income: Income, smallest: Smallest) -> Village {
+  records = match income {
+    :firm => firm_village(seed)
+    :expected => with_expected_money(firm_village(seed), seed)
+  }
+
+  match smallest {
+    :no_smallest => records
+    :smallest => with_smallest(records, seed)
+    :stalled => with_stalled_cash(records, seed)
+  }
+}
+
+fn firm_village(seed: u64) -> Village {
   var rng = random.new(seed)
   var records = village(amount(edit rng))
   if rng.below(4) == 0 { records.look_ahead_months = rng.below(4) }
@@ -24,9 +46,8 @@ pub fn generated_village(seed: u64) -> Village {
   records
 }
 
-// The same village, with more guarantees and cash, and much of its money marked as expected.
-pub fn guessing_village(seed: u64) -> Village {
-  var records = generated_village(seed), rng = random.new(~seed)
+fn with_expected_money(base: Village, seed: u64) -> Village {
+  var records = copy base, rng = random.new(~seed)
   start = records.month.first_day()
   records.delay_months = rng.below(7)
   for edit terms in records.contracts {
@@ -52,25 +73,14 @@ pub fn guessing_village(seed: u64) -> Village {
   records
 }
 
-// A village with only firm money, and then the same with some that's expected.
-pub fn each_village(seed: u64) -> Village {
-  records = if each(false, true) { guessing_village(seed) } else { generated_village(seed) }
-  each_smallest(records, seed)
-}
-
-// The village with no smallest payment, and then with one.
-pub fn each_smallest(records: Village, seed: u64) -> Village {
-  if each(false, true) { with_smallest(records, seed) } else { records }
-}
-
-pub fn with_smallest(records: Village, seed: u64) -> Village {
+fn with_smallest(records: Village, seed: u64) -> Village {
   var rng = random.new(seed ^ 0x5555)
   Village { ..records, smallest_payment: 1 + amount(edit rng) }
 }
 
-// Someone is overdue, and the cash is often too little to send them, though it could pay all of a
-// small hardship or refund.
-pub fn stalled(base: Village, seed: u64) -> Village {
+// Cash that's too little for the overdue resident could still pay all of a small hardship or
+// refund.
+fn with_stalled_cash(base: Village, seed: u64) -> Village {
   var records = copy base, rng = random.new(seed ^ 0xaaaa)
   records.smallest_payment = Money.units(100 * (10 + rng.below(30)))
   overdue = guaranteed(contract("overdue", 10 + amount(edit rng)), "2026-12-31")
@@ -81,10 +91,6 @@ pub fn stalled(base: Village, seed: u64) -> Village {
   }
 
   records
-}
-
-pub fn each_stalled_village(seed: u64) -> Village {
-  stalled(if each(false, true) { guessing_village(seed) } else { generated_village(seed) }, seed)
 }
 
 fn add_resident(edit records: Village, id: Str, edit rng: Rng) {

@@ -2,7 +2,7 @@
 // real one. It visits every month, and finds what can be spared by trying amounts.
 import random
 import time { Date }
-import ./generated { each_smallest, each_stalled_village, each_village, guessing_village, stalled }
+import ./generated { Income, Smallest, generated_village }
 import ./misses { Miss }
 import ./plan { Plan }
 import ./records { Basis, Cash, Contract, Hardship, Money, Payment, Resale, Village }
@@ -377,11 +377,13 @@ fn Model.run_month(edit self, month: Int) {
 
 test "a plan makes the same payments as the model" {
   set_time_limit(120s)
-  expect_same_payments(each_village(u64(each(0..3000))))
+  seed = u64(each(0..3000))
+  expect_same_payments(generated_village(seed, each(Income.all), each(:no_smallest, :smallest)))
 }
 
 test "it does so while the cash is too little for someone who's overdue" {
-  expect_same_payments(each_stalled_village(u64(each(0..1500))))
+  seed = u64(each(0..1500))
+  expect_same_payments(generated_village(seed, each(Income.all), :stalled))
 }
 
 fn expect_same_payments(records: Village) {
@@ -439,7 +441,7 @@ fn Model.expected_in(self, month: Int) -> Money {
 test "a plan's months and standings end up as the model's do" {
   set_time_limit(120s)
   seed = u64(each(0..1000))
-  records = if each(false, true) { each_stalled_village(seed) } else { each_village(seed) }
+  records = generated_village(seed, each(Income.all), each(Smallest.all))
   plan = Plan.of(records)
   var model = Model.new(records)
   for month in 0..=months_to_run {
@@ -464,7 +466,8 @@ test "a plan's months and standings end up as the model's do" {
 }
 
 test "a place goes to everyone who has joined the queue, unless their own home will pay them" {
-  records = each_village(u64(each(0..1000)))
+  seed = u64(each(0..1000))
+  records = generated_village(seed, each(Income.all), each(:no_smallest, :smallest))
   model = Model.new(records)
   var after_resales = copy model
 
@@ -494,7 +497,7 @@ fn paid_past_a_date(plan: Plan) -> List<Payment> {
 
 test "a date is missed only if it would be with no queue and no advances, and by as much" {
   seed = u64(each(0..1000))
-  base = if each(false, true) { each_stalled_village(seed) } else { each_village(seed) }
+  base = generated_village(seed, each(Income.all), each(Smallest.all))
   records = Village { ..base, look_ahead_months: none }
   var model = Model.new(records)
   for month in 0..=months_to_run { model.pay_what_must_be_paid(month) }
@@ -534,8 +537,7 @@ fn Model.short_on(self, date: Date, except: [Text]) -> Money {
 // Each of these is planned anew, so it has the queue order that the real dates give.
 test "however expected money slips, the first month's advances and turns leave no date shorter" {
   seed = u64(each(0..3000))
-  base = guessing_village(seed)
-  records = if each(false, true) { stalled(base, seed) } else { each_smallest(base, seed) }
+  records = generated_village(seed, :expected, each(Smallest.all))
   plan = Plan.of(records)
   first = plan.months[0]
 
@@ -570,7 +572,7 @@ test "however expected money slips, the first month's advances and turns leave n
 
 test "what's at risk comes from the plan with every expected record firm on its late date" {
   seed = u64(each(0..3000))
-  records = each_smallest(guessing_village(seed), seed)
+  records = generated_village(seed, :expected, each(:no_smallest, :smallest))
   today = records.month.last_day()
   late_records = slipped(records, today, (_, late_date) => late_date)
   plan = Plan.of(records)

@@ -97,7 +97,7 @@ test "the overpaid are listed after the refunds, in that table's order" {
 test "the report prints each of a plan's payments, in order, under its month and with its date" (
   seed: u64,
 ) {
-  plan = Plan.of(generated_village(seed))
+  plan = Plan.of(generated_village(seed, :firm, :no_smallest))
   var printed = List<Text>(), payday = ""
   for line in report(plan).lines() {
     if line.contains(" in, ") { payday = copy line.cut(':').0 }
