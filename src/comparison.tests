@@ -13,7 +13,7 @@ test "a plan makes the same payments as the model" {
   expect_same_payments(generated_village(seed, each(Income.all), each(:no_smallest, :smallest)))
 }
 
-test "it does so while the cash is too little for someone who's overdue" {
+test "a plan pays as the model does while the cash is too little for someone who's overdue" {
   seed = u64(each(0..1500))
   expect_same_payments(generated_village(seed, each(Income.all), :stalled))
 }

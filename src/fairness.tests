@@ -217,7 +217,7 @@ test "a fee against someone who's been paid in full changes nobody's payments" {
   expect_fees_to_change_nothing(records)
 }
 
-test "nor does it when money is expected" {
+test "with expected money, a fee against someone who's been paid in full changes no payments" {
   seed = u64(each(0..1000))
   expect_fees_to_change_nothing(generated_village(seed, :expected, each(:no_smallest, :smallest)))
 }

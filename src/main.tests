@@ -30,7 +30,7 @@ fn expect_case(name: Str, options: Str = "") {
     == CommandResult { stdout: case_file("{name}.out") }
 }
 
-test "the example's report, from a file or from standard input" with scenarios {
+test "the example gets its report, from a file or from standard input" with scenarios {
   with_tool(() => {
     expected = CommandResult { stdout: text_of(example_report) }
     expect run_command("village.json") == expected
@@ -246,7 +246,7 @@ test "a name can't send control characters to the terminal" with scenarios {
   })
 }
 
-test "a file that can't be read" with scenarios {
+test "a file that can't be read ends the tool with 2" with scenarios {
   with_tool(() => {
     expect run_command("x")
       == CommandResult { exit_code: 2, stderr: "exit-refunds: \"x\": no such file or folder\n" }

@@ -93,14 +93,14 @@ test "a guarantee is paid whatever there is on its date, and after that the cash
     == ["{date} a 8.00 guarantee", "2027-04-30 a 24.00 guarantee", "2027-05-31 a 8.00 guarantee"]
 }
 
-test "cash that's too little for a passed date goes to a later one, on its day" {
+test "cash that's too little for a passed date goes to a later date, on its day" {
   var records = with_a_passed_date(10)
   add_leaver(edit records, guaranteed(contract("met", 4), "2027-01-10"), "2026-07-01")
   add_leaver(edit records, guaranteed(contract("missed", 50), "2027-01-20"), "2026-07-01")
   expect payments(records) == ["2027-01-10 met 4.00 guarantee", "2027-01-20 missed 6.00 guarantee"]
 }
 
-test "it goes to advances and turns if no coming date needs it" {
+test "cash that's too little for a passed date goes to advances and turns if no date needs it" {
   var records = with_a_passed_date(10)
   add_leaver(edit records, contract("front", 4), "2026-01-01")
   add_hardship(edit records, "passed", "2026-12-01", 3)
@@ -113,7 +113,7 @@ test "it goes to advances and turns if no coming date needs it" {
   expect first_hold(records) is none
 }
 
-test "a turn waits if a coming date needs the cash once the passed one is paid" {
+test "a turn waits if a coming date needs the cash once a passed date is paid" {
   var records = with_a_passed_date(10)
   add_leaver(edit records, contract("front", 4), "2026-01-01")
   add_leaver(edit records, guaranteed(contract("june", 50), "2027-06-30"), "2026-07-01")
@@ -122,7 +122,7 @@ test "a turn waits if a coming date needs the cash once the passed one is paid" 
   expect Plan.of(records).missed.is_empty()
 }
 
-test "so does an advance to the resident whose date has passed" {
+test "an advance to a resident whose date has passed waits if a coming date needs the cash" {
   var records = with_a_passed_date(10)
   add_hardship(edit records, "passed", "2026-12-01", 3)
   add_leaver(edit records, guaranteed(contract("june", 10), "2027-06-30"), "2026-07-01")
@@ -145,7 +145,7 @@ test "cash isn't called held from a resident for their own date" {
   expect first_hold(records) is none
 }
 
-test "it's called held for another resident's later date, if that stops the payment" {
+test "cash is called held for another resident's later date, if that stops the payment" {
   var records = with_a_passed_date(10)
   add_leaver(edit records, guaranteed(contract("front", 5), "2027-06-30"), "2026-01-01")
   add_leaver(edit records, guaranteed(contract("july", 50), "2027-07-31"), "2026-07-01")
@@ -163,7 +163,7 @@ fn with_a_date_nearly_met() -> Village {
   records
 }
 
-test "an advance is made if the coming date needs no cash after it" {
+test "while a passed date is unpaid, an advance is made if no coming date needs cash after it" {
   var records = with_a_date_nearly_met()
   add_hardship(edit records, "passed", "2026-12-01", 3)
   expect payments(records)[0] == "2027-01-31 passed 3.00 advance"
@@ -205,7 +205,7 @@ test "a small part payment waits for the guaranteed date, even if no more money 
   expect payments(with_a_february_date(20)) == ["2027-01-31 february 20.00 guarantee"]
 }
 
-test "until then, its cash goes to no later guarantee, advance or turn" {
+test "cash that waits for a guaranteed date goes to no later guarantee, advance or turn" {
   var records = with_a_february_date(10)
   if each(false, true) { records.look_ahead_months = 0 }
   add_leaver(edit records, contract("front", 2), "2026-01-01")
@@ -216,7 +216,7 @@ test "until then, its cash goes to no later guarantee, advance or turn" {
   expect first_hold(records) == "front for february"
 }
 
-test "nor does it go to that resident's own advance" {
+test "cash that waits for a guaranteed date doesn't go to that resident's own advance" {
   var records = with_a_february_date(10)
   add_hardship(edit records, "february", "2026-12-01", 5)
   expect payments(records) == ["2027-02-20 february 10.00 guarantee"]
@@ -230,7 +230,7 @@ test "cash that waits for a resident's own date isn't called held for a later or
   expect first_hold(records) is none
 }
 
-test "it doesn't wait if someone who has yet to leave would take its cash" {
+test "a small part payment doesn't wait if someone who has yet to leave would take its cash" {
   var records = with_a_february_date(10)
   add_leaver(edit records, guaranteed(contract("sooner", 50), "2027-02-19"), "2027-02-05")
   expect payments(records) == ["2027-01-31 february 10.00 guarantee"]
