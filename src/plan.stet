@@ -23,7 +23,7 @@ import ./rules {
   sends_no_small_parts, standings_agree, starts_on_firm_money,
 }
 import ./standings { Standing, standings_of }
-import ./timeline { count_by, count_in_sight, events_of, expected_in, is_timeline }
+import ./timeline { Event, count_by, count_in_sight, events_of, expected_in, is_timeline }
 
 pub data Month {
   payday: Date,  // The month's last day. Each payment has its own date.
@@ -139,7 +139,8 @@ pub fn Plan.first_missed(self) -> read Miss? {
   @missed.first()
 }
 
-// Returns the months, and the ledger as they leave it.
+// Plans each month in which anything can happen. Returns those that `Plan.months` lists, and the
+// ledger as they leave it.
 fn run_months(village: Village, opening: Opening) -> (List<Month>, Ledger) {
   spec leavers = opening.leavers
   spec made = payments_in(result.0)
@@ -172,29 +173,26 @@ fn run_months(village: Village, opening: Opening) -> (List<Month>, Ledger) {
     ledger = planner.ledger
     payday = month.last_day()
     received = ledger.received - received_before
-    payments = ledger.entries[entries_before..].map(entry => payment_of(entry, opening.leavers))
-    if months.is_empty() or received > 0 or not payments.is_empty() {
-      expected = expected_in(events[done..end])
+    entries = ledger.entries[entries_before..]
+    if months.is_empty() or received > 0 or not entries.is_empty() {
       horizon = count_in_sight(events, payday, village.look_ahead_months)
-      hold = planner.hold(payday, events[end..horizon])
-      months.push(Month {
-        payday,
-        received,
-        expected: if expected > 0 { expected } else { none },
-        payments,
-        cash_left: ledger.cash,
-        is_cash_held: hold is not none,
-        held_from: hold.map(one => opening.leavers[one.waiting].contract.id),
-        held_for: hold.map(one => opening.leavers[one.guaranteed].contract.id),
-      })
+      months.push(
+        month_of(
+          planner,
+          payday,
+          received,
+          entries,
+          events[done..end],
+          events[end..horizon],
+          opening.leavers,
+        )
+      )
     }
 
     prove adds_month(months_before, months, before, ledger, received, payday, leavers)
     proof payments_step(months_before, months, before, ledger, received, payday, leavers)
 
-    // While a guarantee is unpaid, an advance or a turn can free one that was stopped before it.
-    may_free = not planner.due.is_empty() and payments.any(one => one.basis is :advance | :queue)
-    next = if may_free { month.plus_months(1) } else { events.get(end)?.date.year_month() }
+    next = next_to_plan(month, planner, entries, events[end..])
     proof cash_step(
       months_before, months, before, ledger, received, events, done, end, payday, next, opening,
       village,
@@ -208,6 +206,43 @@ fn run_months(village: Village, opening: Opening) -> (List<Month>, Ledger) {
   proof arrears_follow(payments_in(months), planner, events, opening, village)
   proof parts_follow(payments_in(months), planner.ledger, leavers, village)
   (months, planner.ledger)
+}
+
+// Reports a month that the planner has just finished. It took in the events `taken_in`, and made
+// the payments `entries`.
+fn month_of(
+  planner: Planner,
+  payday: Date,
+  received: Amount,
+  entries: [Entry],
+  taken_in: [Event],
+  ahead: [Event],
+  leavers: [Leaver],
+) -> Month {
+  expected = expected_in(taken_in)
+  hold = planner.hold(payday, ahead)
+  Month {
+    payday,
+    received,
+    expected: if expected > 0 { expected } else { none },
+    payments: entries.map(entry => payment_of(entry, leavers)),
+    cash_left: planner.ledger.cash,
+    is_cash_held: hold is not none,
+    held_from: hold.map(one => leavers[one.waiting].contract.id),
+    held_for: hold.map(one => leavers[one.guaranteed].contract.id),
+  }
+}
+
+// The first month after this one in which anything can happen. That's the month of the next event,
+// unless this one's payments may have freed another.
+fn next_to_plan(
+  month: YearMonth,
+  planner: Planner,
+  entries: [Entry],
+  later: [Event],
+) -> YearMonth? {
+  if planner.may_have_freed_more(entries) { return month.plus_months(1) }
+  later.first()?.date.year_month()
 }
 
 // Runs the paydays of the month whose events begin at `first`, and returns where they end.

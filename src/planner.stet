@@ -73,6 +73,12 @@ pub fn Planner.run_payday(edit self, payday: Date, today: [Event], ahead: [Event
   proof due_are_kept(old self, taken_in, honored, self, payday, today)
 }
 
+// Whether a month's payments may let another be made, though nothing else happens. While a
+// guarantee is unpaid, an advance or a turn can free an advance that was stopped before it.
+pub fn Planner.may_have_freed_more(self, entries: [Entry]) -> Bool {
+  not @due.is_empty() and entries.any(entry => entry.basis is :advance | :queue)
+}
+
 // A payday before the month's end is only for own homes, and the guarantees whose dates have come.
 fn is_extra(payday: Date) -> Bool { payday < payday.year_month().last_day() }
 

@@ -18,7 +18,7 @@ import ../rules {
   rests_come_first, step_of, unpaid_on,
 }
 import ../standings { shows }
-import ../timeline { Event, date_in_plan, inflow, inflow_by, is_recorded, proceeds_for }
+import ../timeline { date_in_plan, inflow, inflow_by, is_recorded, proceeds_for }
 
 // The invariants that hold between paydays. `last` is the latest one, or none between months.
 spec fn keeps_rules(
