@@ -84,7 +84,7 @@ pub fn spare_cash(ledger: Ledger, payee: Size, events: [Event]) -> Spare {
           held_for = account
         }
       }
-      :claim_opens => {}
+      :month_to_plan => {}
     }
 
     prove owed == all_still_owed(ledger, events[..at + 1])
@@ -169,7 +169,7 @@ fn Outlook.take_in(edit self, event: Event, ledger: Ledger) {
       if not @is_due[account] { @balance -= @owed[account] }
       @is_due[account] = true
     }
-    :claim_opens => {}
+    :month_to_plan => {}
   }
 }
 
@@ -301,7 +301,7 @@ proof fn balance_step(ledger: Ledger, events: [Event], done: Int) {
     :resale(at, proceeds) =>
       proceeds + still_owed(ledger, at, after) - still_owed(ledger, at, before)
     :falls_due(at, _) => -still_owed(ledger, at, before)
-    :claim_opens => 0
+    :month_to_plan => 0
   }
 
   accounts = range_list(0, ledger.accounts.size)

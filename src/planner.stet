@@ -199,7 +199,7 @@ fn Planner.take_in(edit self, payday: Date, today: [Event]) {
       :cash(amount) => @ledger.receive(amount)
       :resale(account, amount) => proceeds[account] += amount
       :falls_due(account, deadline) => @due.push(Due { deadline, account })
-      :claim_opens => {}
+      :month_to_plan => {}
     }
   }
 

@@ -12,7 +12,7 @@ pub type Happening =
   | cash(Amount)
   | resale(account: Size, proceeds: Amount)
   | falls_due(account: Size, deadline: Date)  // The guarantee is to be paid now.
-  | claim_opens                               // Someone may now be paid who couldn't be before.
+  | month_to_plan                             // No money moves, but its month mustn't be skipped.
 
 // It takes effect on the first payday on or after its date.
 pub data Event {
@@ -26,17 +26,22 @@ pub fn events_of(village: Village, opening: Opening) -> List<Event> {
   proved require every leaver in opening.leavers { has_recorded_deadline(leaver) }
   claim is_timeline(result, opening.leavers, village)
 
+  // The first month is always planned, and so is each in which an advance may first be paid.
   dates = [village.month.first_day()] + opening.approvals.map(approval => approval.from)
-  openings = dates.map(date => Event { date: date_in_plan(date, village), what: :claim_opens })
+  markers = dates.map(date => month_to_plan(date, village))
   receipts = cash_events(village)
   others = leaver_events(village, opening.leavers)
-  proof parts_make_a_whole(openings, receipts, others, opening.leavers, village)
-  var events = openings + receipts + others
+  proof parts_make_a_whole(markers, receipts, others, opening.leavers, village)
+  var events = markers + receipts + others
   spec unsorted = events
   events.sort_by(event => event.order())
   prove is_in_order(events)
   proof reordering_keeps_all(unsorted, events, opening.leavers, village)
   events
+}
+
+fn month_to_plan(date: Date, village: Village) -> Event {
+  Event { date: date_in_plan(date, village), what: :month_to_plan }
 }
 
 // A day's guarantees come after its receipts, which the stable sort leaves as they were.
@@ -77,7 +82,7 @@ fn leaver_events(village: Village, leavers: [Leaver]) -> List<Event> {
   for account, leaver in leavers {
     invariant has_events_of(events, leavers, account, village)
 
-    events.push(Event { date: date_in_plan(leaver.left, village), what: :claim_opens })
+    events.push(month_to_plan(leaver.left, village))  // They may be paid from then on.
     if leaver.resale is some(resale) {
       // An earlier resale is part of the opening cash, so it brings only what was set aside.
       is_earlier = resale.date < village.month.first_day()
@@ -89,7 +94,7 @@ fn leaver_events(village: Village, leavers: [Leaver]) -> List<Event> {
     if leaver.deadline is some(deadline) and leaver.account.due_on is some(due_on) {
       what = Happening.falls_due(account, deadline)
       events.push(Event { date: date_in_plan(due_on, village), what })
-      events.push(Event { date: date_in_plan(deadline, village), what: :claim_opens })
+      events.push(month_to_plan(deadline, village))  // The date itself may be a payday.
     }
   }
 
@@ -102,7 +107,7 @@ pub fn if_late(events: [Event]) -> List<Event> {
   claim is_late_list(result, events)
 
   var late = events
-    .filter(event => event.what is not :claim_opens)
+    .filter(event => event.what is not :month_to_plan)
     .map(event => Event { ..event, date: event.late else event.date })
   late.sort_by(event => event.order())
   late

@@ -72,7 +72,7 @@ pub spec fn is_late_list(late: [Event], events: [Event]) -> Bool {
 
 pub spec fn on_late_dates(events: [Event]) -> [Event] {
   events
-    .filter(event => event.what is not :claim_opens)
+    .filter(event => event.what is not :month_to_plan)
     .map(event => Event { ..event, date: event.late else event.date })
 }
 
@@ -85,7 +85,7 @@ pub spec fn is_recorded(event: Event, leavers: [Leaver], village: Village) -> Bo
       and leaver.deadline == deadline
       and leaver.account.due_on is some(due_on)
       and event.date == date_in_plan(due_on, village)
-    :cash(_) | :claim_opens => true
+    :cash(_) | :month_to_plan => true
   }
 }
 
@@ -93,7 +93,7 @@ pub spec fn amount_of(event: Event) -> Money {
   match event.what {
     :cash(amount) => amount
     :resale(_, proceeds) => proceeds
-    :falls_due(_, _) | :claim_opens => 0
+    :falls_due(_, _) | :month_to_plan => 0
   }
 }
 
@@ -116,15 +116,15 @@ pub spec fn falls_due_in(events: [Event], account: Int) -> Bool {
 }
 
 proof fn parts_make_a_whole(
-  openings: [Event],
+  markers: [Event],
   receipts: [Event],
   others: [Event],
   leavers: [Leaver],
   village: Village,
 ) {
-  require openings.size > 0 and openings[0].date == village.month.first_day()
-  require every event in openings {
-    event.what is :claim_opens and is_in_plan(event.date, village)
+  require markers.size > 0 and markers[0].date == village.month.first_day()
+  require every event in markers {
+    event.what is :month_to_plan and is_in_plan(event.date, village)
   }
 
   require every event in receipts { event.what is :cash(_) and is_in_plan(event.date, village) }
@@ -136,7 +136,7 @@ proof fn parts_make_a_whole(
   }
 
   require has_events_of(others, leavers, leavers.size, village)
-  claim has_all_events(openings + receipts + others, leavers, village)
+  claim has_all_events(markers + receipts + others, leavers, village)
 }
 
 proof fn reordering_keeps_all(
