@@ -2,7 +2,7 @@
 part proofs/timeline
 
 import time { Date }
-import ./expected { late_date }
+import ./expected { Receipt }
 import ./leaver { Leaver }
 import ./opening { Opening }
 import ./recorded { cash_by, has_recorded_deadline, is_in_plan, is_in_sight }
@@ -67,7 +67,7 @@ fn cash_events(village: Village) -> List<Event> {
     }
 
     if cash.date < village.month.first_day() { continue }  // It's part of the opening cash.
-    late = late_date(cash.date, cash.expected, cash.delay_months, village)
+    late = Receipt.of_cash(cash).late_date(village)
     events.push(Event { date: cash.date, what: :cash(cash.amount), late })
   }
 
@@ -87,7 +87,7 @@ fn leaver_events(village: Village, leavers: [Leaver]) -> List<Event> {
       // An earlier resale is part of the opening cash, so it brings only what was set aside.
       is_earlier = resale.date < village.month.first_day()
       what = Happening.resale(account, if is_earlier { leaver.set_aside } else { resale.proceeds })
-      late = late_date(resale.date, resale.expected, resale.delay_months, village)
+      late = Receipt.of_resale(resale).late_date(village)
       events.push(Event { date: date_in_plan(resale.date, village), what, late })
     }
 
