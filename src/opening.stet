@@ -62,7 +62,7 @@ pub fn Opening.of(village: Village) -> Opening {
 
 fn leavers_of(village: Village) -> List<Leaver> {
   claim if succeeds { are_as_recorded(result, village) and are_lined_up(result) }
-  claim if succeeds { are_shared_out(village.resales, result) }
+  claim if succeeds { belong_to_leavers(village.resales, result) }
 
   files = files_by_contract(village)
   var leavers = List<Leaver>()

@@ -42,7 +42,7 @@ pub fn Planner.run_payday(edit self, payday: Date, today: [Event], ahead: [Event
   claim follows(@ledger, old @ledger, payday)
   claim @ledger.received == old @ledger.received + inflow(today)
 
-  claim has_shared_out(@ledger, old @ledger, today)
+  claim has_paid_shares(@ledger, old @ledger, today)
   claim are_in_steps_from(@ledger.entries, old @ledger.entries.size)
   claim @ledger.cash == 0 or not owes_rests(@ledger)
   claim pays_rests_first(@ledger, old @ledger.entries.size)
@@ -185,7 +185,7 @@ fn Planner.first_waiting(self, payday: Date) -> (Size, Amount)? {
 
 fn Planner.take_in(edit self, payday: Date, today: [Event]) {
   claim follows_with(@ledger, old @ledger, payday, :own_home)
-  claim has_shared_out(@ledger, old @ledger, today)
+  claim has_paid_shares(@ledger, old @ledger, today)
   claim has_taken_in(self, old self, today)
   claim @ledger.cash == 0 or not owes_rests(@ledger)
 

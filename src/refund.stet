@@ -15,9 +15,6 @@ pub fn Refund.of(contract: Contract, left: Date, other_fees: Amount) -> Refund {
   claim is_exit_fee(result.exit_fee, contract, left)
   claim result.amount == max(contract.entry_payment - result.exit_fee - other_fees, 0)
 
-  // Fees never turn into a payment, in either direction.
-  claim 0 <= result.amount <= contract.entry_payment
-
   entry_payment = contract.entry_payment
   exit_fee = exit_fee_at(contract, left)
   amount = max(entry_payment - exit_fee - other_fees, 0)

@@ -4,14 +4,14 @@ part of opening
 import ../recorded { has_recorded_resale }
 
 // Each resale is the only one of some leaver.
-spec fn are_shared_out(resales: [Resale], leavers: [Leaver]) -> Bool {
+spec fn belong_to_leavers(resales: [Resale], leavers: [Leaver]) -> Bool {
   resales.all_distinct(resale => resale.contract) and every resale in resales {
     any leaver in leavers { leaver.contract.id == resale.contract }
   }
 }
 
 proof fn resales_add_up(leavers: [Leaver], resales: [Resale], start: Date, day: Date) {
-  require leavers.all_distinct(leaver => leaver.contract.id), are_shared_out(resales, leavers)
+  require leavers.all_distinct(leaver => leaver.contract.id), belong_to_leavers(resales, leavers)
   claim leavers.sum(leaver => resold_for(leaver, resales, start, day))
     == resold_by(resales, start, day)
 

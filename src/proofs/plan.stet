@@ -7,7 +7,7 @@ import ../ledger {
   turns_come_in_order,
 }
 import ../misses { are_by_date, describes, shortfall_of }
-import ../planner { are_in_steps_from, has_shared_out, is_share, pays_rests_first, share_of }
+import ../planner { are_in_steps_from, has_paid_shares, is_share, pays_rests_first, share_of }
 import ../recorded {
   advanced_by, are_approved, has_recorded_hardships, has_recorded_resale, is_ahead,
   is_plans_month_end, paid, paid_as, paid_before, paid_by, proceeds_of,
@@ -329,7 +329,7 @@ proof fn homes_step(
   require every event in events { is_recorded(event, leavers, village) }
   require before.accounts == leavers.map(leaver => leaver.account)
   require pays_homes(before, events[..done], leavers, village)
-  require has_shared_out(ledger, before, events[done..end])
+  require has_paid_shares(ledger, before, events[done..end])
   require are_in_steps_from(ledger.entries, before.entries.size)
   require pays_rests_first(ledger, before.entries.size)
   claim pays_homes(ledger, events[..end], leavers, village)
@@ -372,7 +372,7 @@ proof fn home_step(
   }
 
   require pays_home(before.entries, done, at, leavers, village)
-  require has_shared_out(ledger, before, today)
+  require has_paid_shares(ledger, before, today)
 
   claim pays_home(ledger.entries, done + today, at, leavers, village)
 

@@ -23,7 +23,8 @@ pub spec fn is_share(paid: Money, ledger: Ledger, at: Int, events: [Event]) -> B
   share <= paid <= max(share, rest_left(ledger, at))
 }
 
-pub spec fn has_shared_out(ledger: Ledger, earlier: Ledger, events: [Event]) -> Bool {
+// Whether each account has had its share from its own home since `earlier`.
+pub spec fn has_paid_shares(ledger: Ledger, earlier: Ledger, events: [Event]) -> Bool {
   every at in 0..earlier.accounts.size {
     paid = paid_to_as(ledger.entries, at, :own_home) - paid_to_as(earlier.entries, at, :own_home)
     is_share(paid, earlier, at, events)
