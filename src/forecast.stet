@@ -121,10 +121,11 @@ pub fn first_in_need(
     proof balance_step(ledger, events, at)
     outlook.take_in(event, ledger)
     account = outlook.date_to_meet(event, payday) else continue
+    if account == payee or outlook.balance >= 0 { continue }
 
     // The payment helps only as far as the payee would have been paid by now anyway.
     cost = if outlook.is_due[payee] { 0 } else { min(amount, outlook.owed[payee]) }
-    if account != payee and outlook.balance + amount - cost < 0 { return account }
+    if outlook.balance + amount - cost < 0 { return account }
   }
 
   none
