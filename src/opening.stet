@@ -9,9 +9,9 @@ import ./leaver { Leaver }
 import ./ledger { Approval, approved_by }
 import ./recorded {
   are_approved, are_as_recorded, are_lined_up, has_no_repeats, has_recorded_cash, is_as_recorded,
-  proceeds_by, recorded_by, resale_of, resold_by,
+  proceeds_by, recorded_by, resold_by,
 }
-import ./records { Amount, Money, Resale, Village }
+import ./records { Amount, Village }
 import ./refusals { BadRecords }
 import ./rules { filled_homes_are_resold, homes_pass_nobody_by }
 

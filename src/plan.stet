@@ -17,10 +17,10 @@ import ./records { Amount, Payment, Village }
 import ./refusals { BadRecords }
 import ./risks { at_risk, with_outcomes }
 import ./rules {
-  all_have_grounds, filled_homes_are_resold, firm_income_by, holds_only_for_others,
-  homes_pass_nobody_by, homes_pay_first, income_by, keeps_cash, keeps_to_paydays, lists_misses,
-  misses_only_without_cash, never_overdraws, payments_in, pays_when_due, protects_dates,
-  sends_no_small_parts, standings_agree, starts_on_firm_money,
+  all_have_grounds, filled_homes_are_resold, firm_income_by, holds_for_another,
+  holds_only_for_others, homes_pass_nobody_by, homes_pay_first, income_by, keeps_cash,
+  keeps_to_paydays, lists_misses, misses_only_without_cash, never_overdraws, payments_in,
+  pays_when_due, protects_dates, sends_no_small_parts, standings_agree, starts_on_firm_money,
 }
 import ./standings { Standing, standings_of }
 import ./timeline { Event, count_by, count_in_sight, events_of, expected_in, is_timeline }
@@ -175,18 +175,13 @@ fn run_months(village: Village, opening: Opening) -> (List<Month>, Ledger) {
     received = ledger.received - received_before
     entries = ledger.entries[entries_before..]
     if months.is_empty() or received > 0 or not entries.is_empty() {
-      horizon = count_in_sight(events, payday, village.look_ahead_months)
-      months.push(
-        month_of(
-          planner,
-          payday,
-          received,
-          entries,
-          events[done..end],
-          events[end..horizon],
-          opening.leavers,
-        )
-      )
+      taken_in = events[done..end]
+      ahead = events[end..count_in_sight(events, payday, village.look_ahead_months)]
+      listed = month_of(planner, payday, received, entries, taken_in, ahead, opening.leavers)
+
+      // The proof of rule 12 is slow without this step.
+      prove holds_for_another(listed, leavers)
+      months.push(listed)
     }
 
     prove adds_month(months_before, months, before, ledger, received, payday, leavers)

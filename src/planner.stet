@@ -6,7 +6,7 @@ part proofs/planner, proofs/slips, proofs/unpaid
 
 import time { Date }
 import ./forecast { first_beyond_help, first_in_need, spare_cash }
-import ./ledger { Ledger, follows, follows_with, owes_rests }
+import ./ledger { Entry, Ledger, follows, follows_with, owes_rests }
 import ./opening { Opening }
 import ./recorded { is_month_end }
 import ./records { Amount }

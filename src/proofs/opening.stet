@@ -1,7 +1,8 @@
 // What the proofs about the opening position need.
 part of opening
 
-import ../recorded { has_recorded_resale }
+import ../recorded { has_recorded_resale, resale_of }
+import ../records { Money, Resale }
 
 // Each resale is the only one of some leaver.
 spec fn belong_to_leavers(resales: [Resale], leavers: [Leaver]) -> Bool {

@@ -5,8 +5,8 @@ import ../forecast {
   balance_after, is_date_of, is_spare, is_to_meet, needs_no_cash, owed_past_home, still_owed,
 }
 import ../ledger {
-  Account, Entry, cash_falls_as_much, finishes, own_share, owed_only_falls, paid_to, paid_to_as,
-  rest_left, was_in_hand,
+  Account, cash_falls_as_much, finishes, owed_only_falls, own_share, paid_to, paid_to_as, rest_left,
+  was_in_hand,
 }
 import ../records { Money }
 import ../rules { step_of }
