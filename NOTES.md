@@ -55,9 +55,7 @@ README.md explains the terms. When a comment in src/ cites a rule by its number,
 - **Earlier shares.** A tied resident's unpaid share of a resale from before the first month is paid
   first. It has to be in the opening cash, unless they've had an own-home payment above 0. Otherwise
   the records are refused, and the message names everyone whose share has to be there, since any of
-  them may be the one that's missing. This is a limit when a guarantee or advances paid them in full,
-  their home's proceeds were spent, and a fee is then lowered: that share has to be in the opening
-  cash too.
+  them may be the one that's missing.
 
 ### Guarantees
 - A guarantee in months keeps the day of leaving, or falls on the last day of a month that's too
@@ -65,10 +63,9 @@ README.md explains the terms. When a comment in src/ cites a rule by its number,
   month's end this differs from the exit fee's count, and each way favors the resident.
 - A fixed guaranteed date is ignored while its contract has no departure: no cash is held, and
   there's no warning. With a departure after that date, the records are refused.
-- A guaranteed date is a payday if its resident is owed as its month begins, even if they've been
-  paid by the time it comes. A shortfall is what's still owed after that day's payments.
-- A date that passed before the plan is listed as overdue only while something is still owed. Its
-  shortfall is what's owed as the plan begins.
+- An extra payday goes ahead even if its resident has been paid by the time it comes.
+- A missed date's shortfall is what's still owed after that day's payments, and an overdue one's is
+  what's owed as the plan begins.
 
 ### Held cash
 - Cash is held to meet a guarantee on the day that it falls due, even if money that comes later would
@@ -78,7 +75,11 @@ README.md explains the terms. When a comment in src/ cites a rule by its number,
   covers March 30, but not March 31, nor any date of someone who leaves in March.
 - Cash is held only from advances and the queue. So February 28 pays a March 25 guarantee even if
   that leaves too little for someone who leaves on March 5 and is guaranteed March 19.
-- `held_for` is judged as each guarantee falls due, in their planned rank, with expected money late.
+- `held_for` is the first guarantee that would be shorter if `held_from` had one cent more than they
+  could have had. It's judged as each falls due, in their planned rank, with expected money late.
+- Cash isn't called held merely because it's too little to send. While a guarantee is due and unpaid,
+  it's called held only if it's enough to send to the first who's waiting, and the first date that
+  stops that payment is someone else's. That date gives `held_for`.
 
 ### Advances
 - An advance is never more than what's still owed, and isn't paid before the departure. The part that
