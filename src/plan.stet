@@ -161,8 +161,10 @@ fn run_months(village: Village, opening: Opening) -> (List<Month>, Ledger) {
     invariant is_before(next, planner.ledger, events, done, village)
     invariant is_ledger_of(payments_in(months), planner.ledger, leavers)
     invariant counts_cash(months, planner.ledger, events[..done], next, opening, village)
+
+    // The rules hold after every month. The prover can do without these, which are for the reader.
     invariant keeps_rules(planner, events, done, none, opening, village)
-    invariant holds_only_for_others(months, leavers)
+      and holds_only_for_others(months, leavers)
 
     entries_before = planner.ledger.entries.size
     received_before = if months.is_empty() { village.opening_cash } else { planner.ledger.received }

@@ -45,12 +45,6 @@ proof fn rests_stay_first(ledger: Ledger, earlier: Ledger, payday: Date) {
   require only_pays(ledger, earlier, payday), earlier.cash == 0 or not owes_rests(earlier)
   claim ledger.cash == 0 or not owes_rests(ledger)
   claim pays_rests_first(ledger, earlier.entries.size)
-
-  prove every at in earlier.entries.size..ledger.entries.size {
-    every payee, account in ledger.accounts {
-      paid_to(ledger.entries[..at], payee) >= account.rest_of_share
-    }
-  }
 }
 
 pub spec fn are_in_steps_from(entries: [Entry], start: Size) -> Bool {
