@@ -224,7 +224,8 @@ pub fn warning(records_json: Str) -> Text {
   was already paid can then move part of the shortfall onto their date. The total doesn't grow.
   src/expected.tests has such a case.
 - A smallest payment can cost a date that's beyond the look-ahead, since the cash of a turn that's
-  left out may go to someone else's advance.
+  left out may go to someone else's advance. With one, more cash can cost a date too, if it becomes
+  enough to send to someone who's overdue.
 - If a tied resident has had no own-home payment, a lowered fee's share still has to be in the opening
   cash. So if a guarantee or advances paid them in full, their home's proceeds were spent, and their
   fee is then lowered, the records are refused until the opening cash covers the difference.
